@@ -1,0 +1,45 @@
+// The squares that a face is carved on. A cell is numbered along the rows, from the top left.
+
+// The sky is above the grid and to its left. The mountain, which never weathers, is to its right
+// and below it.
+pub table Side | title: Str | faces_sky: Bool {
+  top          | "Top"      | true
+  left         | "Left"     | true
+  right        | "Right"    | false
+  bottom       | "Bottom"   | false
+}
+
+// A column is named by one letter, and rows have the same limit.
+pub type Length = Int where 1 <= it <= 26
+
+pub data Grid { width: Length, height: Length }
+
+pub fn Grid.size(self) -> Int { @width * @height }
+pub fn Grid.column(self, cell: Int) -> Int { cell % @width }
+pub fn Grid.row(self, cell: Int) -> Int { cell / @width }
+
+pub fn Grid.cell_at(self, column: Int, row: Int) -> Int? {
+  if 0 <= column < @width and 0 <= row < @height { row * @width + column } else { none }
+}
+
+pub fn Grid.neighbor(self, cell: Int, side: Side) -> Int? {
+  require 0 <= cell < @size()
+  claim if result is some(other) { 0 <= other < @size() and other != cell }
+
+  match side {
+    :top if cell >= @width => cell - @width
+    :left if @column(cell) > 0 => cell - 1
+    :right if @column(cell) < @width - 1 => cell + 1
+    :bottom if cell + @width < @size() => cell + @width
+    else => none
+  }
+}
+
+pub fn Grid.neighbors(self, cell: Int) -> List<Int> {
+  Side.all.filter_map(side => @neighbor(cell, side))
+}
+
+pub fn column_name(column: Int) -> Text { "{Char(u8(65 + column))}" }
+
+// A cell's name is its column's letter and its row's number, such as "C4".
+pub fn Grid.name(self, cell: Int) -> Text { "{column_name(@column(cell))}{@row(cell) + 1}" }
