@@ -9,6 +9,13 @@ pub table Side | title: Str | faces_sky: Bool {
   bottom       | "Bottom"   | false
 }
 
+pub table Side.opposite(self) -> Side {
+  :top    => :bottom
+  :left   => :right
+  :right  => :left
+  :bottom => :top
+}
+
 // A column is named by one letter, and rows have the same limit.
 pub type Length = Int where 1 <= it <= 26
 
