@@ -1,0 +1,109 @@
+// Works out how early and how late each block can have fallen, when only some veins are labeled.
+import ./survey { History, Span, Survey, hardness_at }
+import ./weather { Exposure, Hardness, Rock, Winter, outlasts }
+
+// The rock that each vein is taken to be, if any.
+pub type Labels = List<Rock?>
+
+pub spec fn agrees(history: History, labels: [Rock?]) -> Bool {
+  history.rocks.size == labels.size
+    and every vein in 0..labels.size { labels[vein] is none or labels[vein] == history.rocks[vein] }
+}
+
+// The face weathers fastest if every unlabeled vein is soft, and slowest if they're all hard.
+pub table Pace | unlabeled: Rock {
+  fastest      | :soft
+  slowest      | :hard
+}
+
+pub fn Pace.hardness(self, survey: Survey, labels: [Rock?], cell: Int) -> Hardness {
+  require labels.size == survey.veins.count() and 0 <= cell < survey.record.size
+
+  vein = survey.veins.at(cell) else return 0
+  (labels[vein] else @unlabeled).hardness
+}
+
+pub data Estimate { earliest: List<Winter>, latest: List<Winter> }
+
+pub spec fn Estimate.covers(self, history: History) -> Bool {
+  @earliest.size == history.falls.size == @latest.size
+    and every cell in 0..@latest.size { @earliest[cell] <= history.falls[cell] <= @latest[cell] }
+}
+
+pub fn Estimate.of(survey: Survey, labels: [Rock?]) -> Estimate {
+  require labels.size == survey.veins.count()
+  claim result.earliest.size == survey.record.size == result.latest.size
+  claim every history: History {
+    if history.explains(survey) and agrees(history, labels) { result.covers(history) }
+  }
+
+  // Nothing is known beyond the second outline, so what outlasts it may fall the very next winter.
+  after_record = survey.outlines.second + 1
+  Estimate {
+    earliest: replay(survey, labels, :fastest).map(fall => min(fall, after_record)),
+    latest: replay(survey, labels, :slowest),
+  }
+}
+
+pub fn Estimate.falls(self, pace: Pace) -> [Winter] {
+  if pace == :fastest { @earliest } else { @latest }
+}
+
+pub fn Estimate.span(self, cell: Int) -> Span {
+  Span { earliest: @earliest[cell], latest: @latest[cell] }
+}
+
+// Weathers the face up to the second outline, but holds each block to what the record says of it.
+fn replay(survey: Survey, labels: [Rock?], pace: Pace) -> List<Winter> {
+  require labels.size == survey.veins.count()
+  claim result.size == survey.record.size
+  claim every history: History {
+    if history.explains(survey) and agrees(history, labels) {
+      is_bound(result, pace, survey.outlines.second + 1, history)
+    }
+  }
+
+  var falls: List<Winter> = List.filled(survey.record.size, outlasts)
+  for winter in 0..survey.outlines.second + 1 {
+    invariant falls.size == survey.record.size
+    invariant every history: History {
+      if history.explains(survey) and agrees(history, labels) {
+        is_bound(falls, pace, winter, history)
+      }
+    }
+
+    falls = List.filled_by(falls.size, cell => {
+      if falls[cell] > winter and is_gone(survey, labels, pace, falls, cell, winter) {
+        winter
+      } else {
+        falls[cell]
+      }
+    })
+  }
+
+  falls
+}
+
+fn is_gone(
+  survey: Survey,
+  labels: [Rock?],
+  pace: Pace,
+  falls: [Winter],
+  cell: Int,
+  winter: Winter,
+) -> Bool {
+  recorded = survey.record[cell]
+  if winter < recorded.earliest { return false }
+  winter >= recorded.latest
+    or Exposure.of(survey.grid(), falls, cell).wear(winter) >= pace.hardness(survey, labels, cell)
+}
+
+// Whether a replay that has come as far as `winter` is on the right side of the history.
+spec fn is_bound(falls: [Winter], pace: Pace, winter: Int, history: History) -> Bool {
+  falls.size == history.falls.size and every cell in 0..falls.size {
+    match pace {
+      :fastest => min(falls[cell], winter) <= history.falls[cell]
+      :slowest => falls[cell] >= history.falls[cell]
+    }
+  }
+}

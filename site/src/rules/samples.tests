@@ -1,0 +1,49 @@
+// Small surveys for the rules' tests.
+import random
+import ./carving { Carving }
+import ./survey { History, Outlines, Survey }
+import ./veins { Veins }
+import ./weather { Rock }
+
+// A ledge of four blocks in two veins, A1 B1 and C1 D1, with only these blocks dated. If they're
+// soft and then hard, the blocks fall in winters 1, 2, 4 and 5.
+pub fn ledge(rocks: List<Rock>, dated: [Int]) -> Survey {
+  carving = Carving.parse("####") else panic("the drawing is a rectangle")
+  for seed in 0..100 {
+    var rng = random.new(seed)
+    veins = Veins.lay(carving, 2, edit rng)
+    if veins.blocks(0) != [0, 1] { continue }
+    if veins.count() != 2 { continue }
+
+    history = History.of(veins, rocks)
+    var survey = Survey.complete(veins, Outlines { first: 3, second: 6 }, history)
+    for cell in 0..4 {
+      if not dated.has(cell) { survey = survey.without_date(cell) }
+    }
+
+    return survey
+  }
+
+  panic("no seed lays two veins of two")
+}
+
+// Every way to choose a rock for each of `count` veins.
+pub fn all_choices(count: Int) -> List<List<Rock>> {
+  if count == 0 { return [[]] }
+  all_choices(count - 1).flat_map(rocks => Rock.all.map(rock => rocks + [rock]))
+}
+
+// Finds the histories that fit the record by trying them all.
+pub fn explanations(survey: Survey) -> List<History> {
+  all_choices(survey.veins.count())
+    .map(rocks => History.of(survey.veins, rocks))
+    .filter(history => fits(history, survey))
+}
+
+fn fits(history: History, survey: Survey) -> Bool {
+  for cell, span in survey.record {
+    if not span.has(history.falls[cell]) { return false }
+  }
+
+  true
+}
