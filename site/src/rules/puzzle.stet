@@ -1,0 +1,76 @@
+// Makes puzzles: lays the veins, weathers the face, and forgets every date that isn't needed.
+import random { Rng }
+import ./carving { Carving }
+import ./deduction { Inquiry, solve }
+import ./estimate { Labels, agrees }
+import ./survey { History, Outlines, Survey }
+import ./veins { Veins }
+import ./weather { Rock }
+
+// `reach` is the most blocks that one argument may pass through. A puzzle keeps `fewest_dates`
+// even if it could do with fewer.
+pub data Recipe {
+  carving: Carving,
+  outlines: Outlines,
+  vein_size: Int,
+  reach: Int,
+  fewest_dates: Int,
+}
+
+pub type Puzzle {
+  pub readonly survey: Survey,
+  pub readonly givens: Labels,
+  pub readonly answer: History,
+  pub readonly reach: Int,
+}
+  // The answer fits all the evidence, and no other labeling does.
+  claim @answer.explains(@survey) and agrees(@answer, @givens)
+  claim has_only(@answer.rocks, @survey, @givens)
+
+spec fn has_only(rocks: [Rock], survey: Survey, givens: [Rock?]) -> Bool {
+  every history: History {
+    if history.explains(survey) and agrees(history, givens) { history.rocks == rocks }
+  }
+}
+
+pub fn Puzzle.make(recipe: Recipe, seed: Int) -> Puzzle {
+  var rng = random.new(seed)
+  veins = Veins.lay(recipe.carving, recipe.vein_size, edit rng)
+  answer = History.of(veins, deal_rocks(veins.count(), edit rng))
+  survey = Survey.complete(veins, recipe.outlines, answer)
+
+  var puzzle = Puzzle { givens: silent_veins(survey, answer), survey, answer, reach: recipe.reach }
+  var dated = puzzle.survey.dated_blocks()
+  rng.shuffle(edit dated)
+  for cell in dated {
+    if puzzle.survey.dated_blocks().size > recipe.fewest_dates { puzzle.try_without_date(cell) }
+  }
+
+  puzzle
+}
+
+// Deals the three rocks in equal shares, as near as can be.
+fn deal_rocks(count: Int, edit rng: Rng) -> List<Rock> {
+  var rocks = List.filled_by(count, vein => Rock.all[vein % 3])
+  rng.shuffle(edit rocks)
+  rocks
+}
+
+// Labels the veins that even a date on every fallen block couldn't tell from another rock.
+fn silent_veins(complete: Survey, answer: History) -> Labels {
+  proved require answer.explains(complete)
+  claim agrees(answer, result) and has_only(answer.rocks, complete, result)
+
+  blank: Labels = List.filled(answer.rocks.size, none)
+  inquiry = Inquiry(complete, blank, 1)
+  List.filled_by(blank.size, vein => if inquiry.deduce(vein) is none {
+    answer.rocks[vein]
+  } else {
+    none
+  })
+}
+
+fn Puzzle.try_without_date(edit self, cell: Int) {
+  thinner = @survey.without_date(cell)
+  if solve(thinner, @givens, @reach).all(label => label is not none) { @survey = thinner }
+}
