@@ -3,13 +3,14 @@ import ./carving { Carving }
 import ./puzzle { Recipe }
 import ./survey { Outlines }
 
+// The first seeds were picked by hand, for outlines that are in one piece.
 pub table Face | title: Str     | grade: Str     | first_seed: Int {
-  child        | "The Child"    | "A first look" | 1
-  shepherd     | "The Shepherd" | "Gentle"       | 1
-  queen        | "The Queen"    | "Steady"       | 1
-  hermit       | "The Hermit"   | "Steep"        | 1
-  wolf         | "The Wolf"     | "Craggy"       | 1
-  sentinel     | "The Sentinel" | "Sheer"        | 1
+  child        | "The Child"    | "A first look" | 20
+  shepherd     | "The Shepherd" | "Gentle"       | 5
+  queen        | "The Queen"    | "Steady"       | 2
+  hermit       | "The Hermit"   | "Steep"        | 8
+  wolf         | "The Wolf"     | "Craggy"       | 5
+  giant        | "The Giant"    | "Sheer"        | 7
 }
 
 pub table Face.recipe(self) -> Recipe {
@@ -18,7 +19,7 @@ pub table Face.recipe(self) -> Recipe {
   :queen    => recipe(queen, 4, 9, reach: 2)
   :hermit   => recipe(hermit, 5, 10, reach: 2)
   :wolf     => recipe(wolf, 5, 11, reach: 3)
-  :sentinel => recipe(sentinel, 6, 12, reach: 3)
+  :giant    => recipe(giant, 6, 12, reach: 3)
 }
 
 pub fn Face.next(self) -> Face? { Face.all.get(Int(self) + 1) }
@@ -29,102 +30,112 @@ fn recipe(drawing: Str, first: Int, second: Int, reach: Int = 1) -> Recipe {
 }
 
 const child = """
-  ...#####
-  ..######
-  ..######
-  ..#.####
-  .#######
-  ########
-  ..######
-  ....####
-  ..######
-  ....####
+  ....#####
+  ...######
+  ..#######
+  ..#######
+  ..##.####
+  .########
+  #########
+  ..#######
+  ...######
+  ..#######
+  ...######
+  .....####
   """
 
 const shepherd = """
-  .....#####
-  ....######
-  ##########
-  ...#######
-  ...#.#####
-  ..########
-  .#########
-  ...#######
-  .....#####
-  ...#######
-  ...#######
-  ......####
+  ......#####
+  .....######
+  .....######
+  ###########
+  ...########
+  ...##.#####
+  ..#########
+  .##########
+  .##########
+  ...########
+  ....#######
+  ...########
+  ...########
+  .......####
   """
 
 const queen = """
-  ..#..#..#..
-  ..##.##.##.
-  ..#########
-  ...########
-  ..#########
-  ..#..######
-  ..#########
-  .##########
-  ###########
-  ..#########
-  ....#######
-  ..#########
-  ...########
-  ......#####
-  """
-
-const hermit = """
-  ......######
-  ....########
+  ..#.#.#.#.#.
+  ..#########.
   ...#########
-  ..##########
-  ...#..######
   ...#########
+  ...#########
+  ...##.######
   ..##########
   .###########
   ############
   ...#########
-  ..#...######
-  ...#########
   ..##########
-  ..#######.##
-  .######...##
+  ....########
+  ...#########
+  ...#########
+  ....########
+  .......#####
+  """
+
+const hermit = """
+  .......######
+  .....########
+  ....#########
+  ....#########
+  ...##########
+  ....##.######
+  ...##########
+  ..###########
+  .############
+  .############
+  ....#########
+  ...##########
+  ......#######
+  ...##########
+  ..###########
+  ..#######.###
+  .######...###
   """
 
 const wolf = """
-  ........#...#...
+  .........#...#..
   ........##..##..
-  .......####.###.
+  ........###.###.
+  .......#########
   ......##########
-  .....###########
-  .....##..#######
-  ..##############
+  ......##.#######
+  ....############
   ################
   ################
   .#.#...#########
-  .....###########
-  ..##############
   ......##########
+  ..##############
+  ....############
+  ........########
   .......#########
   ......##########
   """
 
-const sentinel = """
-  .....#########
-  ...###########
-  ......#..#..##
-  ....##########
-  ...###########
-  .#############
-  ...###########
-  ...#..########
-  ...###########
-  ..############
-  .#############
-  ##############
-  ...###########
-  .....#########
-  ...###########
-  ...###########
-  .......#######
+const giant = """
+  ......#########
+  .....##########
+  .....##########
+  ....###########
+  ....###########
+  ......#.#######
+  .....##########
+  ....###########
+  ...############
+  ..#############
+  .##############
+  .##############
+  ....###########
+  ...############
+  .....##########
+  ...############
+  ...############
+  ........#######
   """

@@ -36,7 +36,7 @@ spec fn has_only(rocks: [Rock], survey: Survey, givens: [Rock?]) -> Bool {
 pub fn Puzzle.make(recipe: Recipe, seed: Int) -> Puzzle {
   var rng = random.new(seed)
   veins = Veins.lay(recipe.carving, recipe.vein_size, edit rng)
-  answer = History.of(veins, deal_rocks(veins.count(), edit rng))
+  answer = History.of(veins, deal_rocks(veins, edit rng))
   survey = Survey.complete(veins, recipe.outlines, answer)
 
   var puzzle = Puzzle { givens: silent_veins(survey, answer), survey, answer, reach: recipe.reach }
@@ -49,10 +49,17 @@ pub fn Puzzle.make(recipe: Recipe, seed: Int) -> Puzzle {
   puzzle
 }
 
-// Deals the three rocks in equal shares, as near as can be.
-fn deal_rocks(count: Int, edit rng: Rng) -> List<Rock> {
-  var rocks = List.filled_by(count, vein => Rock.all[vein % 3])
-  rng.shuffle(edit rocks)
+// A vein tends to differ from those beside it, which keeps one rock from filling a whole cheek.
+fn deal_rocks(veins: Veins, edit rng: Rng) -> List<Rock> {
+  var rocks = List<Rock>()
+  for vein in 0..veins.count() {
+    beside = veins.blocks(vein)
+      .flat_map(cell => veins.grid.neighbors(cell))
+      .filter_map(cell => rocks.get(try veins.at(cell)))
+    weights = Rock.all.map(rock => 1.0 / F64(1 + 2 * beside.count(other => other == rock)))
+    rocks.push(Rock.all[rng.weighted(weights) else panic("every rock has some weight")])
+  }
+
   rocks
 }
 

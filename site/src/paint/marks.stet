@@ -1,0 +1,75 @@
+// The surveyor's marks on the face: the two outlines, and the dates.
+import browser
+import ../rules/survey { Survey }
+import ../rules/weather { Winter }
+import ./border { trace_border }
+import ./brush { Pen, fill_circle, sans, write_centered }
+import ./layout { Layout }
+
+// These match the key in style.css.
+const first_outline_color = "#ffffff"
+const second_outline_color = "#4fe3f0"
+
+// The second outline is dashed and drawn last, so that both show where they run together.
+pub fn paint_outlines(pen: Pen, layout: Layout, survey: Survey) {
+  width = (layout.block * 0.065).clamp(1.5, 3.5)
+  trace_outline(pen, layout, survey, survey.outlines.first)
+  stroke_cased(pen, first_outline_color, width)
+
+  trace_outline(pen, layout, survey, survey.outlines.second)
+  pen.set_line_dash([layout.block * 0.26, layout.block * 0.24])
+  stroke_cased(pen, second_outline_color, width)
+  pen.set_line_dash(List<F64>())
+}
+
+// Traces the rock that was still standing once this winter was over.
+fn trace_outline(pen: Pen, layout: Layout, survey: Survey, winter: Winter) {
+  is_standing = survey.record.map(span => span.earliest > winter)
+
+  // The line runs a little way inside the rock, so that it hides no seam.
+  trace_border(pen, layout, is_standing, 0.14, skips_mountain: true)
+}
+
+// A dark casing keeps a line clear on any rock.
+pub fn stroke_cased(pen: Pen, color: Str, width: F64) {
+  pen.line_cap = :round
+  pen.stroke_style = "rgb(20 23 36 / 0.8)"
+  pen.line_width = width + 2.5
+  pen.stroke()
+  pen.stroke_style = color
+  pen.line_width = width
+  pen.stroke()
+}
+
+pub fn paint_date(pen: Pen, layout: Layout, cell: Int, date: Winter) {
+  (x, y) = layout.point(cell, 0.5, 0.5)
+  radius = max(layout.block * 0.3, 8.0)
+  pen.fill_style = "#fff8e8"
+  fill_circle(pen, x, y, radius + 1.5)
+  pen.fill_style = "#1b1d29"
+  fill_circle(pen, x, y, radius)
+  pen.fill_style = "#fff8e8"
+  pen.font = "700 {radius * 1.2}px {sans}"
+  write_centered(pen, "{date}", x, y + radius * 0.07)
+}
+
+// The eye is only light and shadow in a hollow, and isn't a block.
+pub fn paint_eye(pen: Pen, layout: Layout, cell: Int) {
+  (x, y) = layout.point(cell, 0.0, 0.0)
+  pen.save()
+  pen.translate(x, y)
+  pen.scale(layout.block, layout.block)
+  pen.fill_style = "#10131e"
+  pen.fill_rect(0, 0, 1, 1)
+  pen.begin_path()
+  pen.move_to(0.07, 0.56)
+  pen.quadratic_curve_to(0.42, 0.0, 0.95, 0.54)
+  pen.quadratic_curve_to(0.46, 0.92, 0.07, 0.56)
+  pen.fill_style = "#f3dfc0"
+  pen.fill()
+  pen.fill_style = "#10131e"
+  fill_circle(pen, 0.37, 0.49, 0.2)
+  pen.fill_style = "#ffffff"
+  fill_circle(pen, 0.3, 0.44, 0.045)
+  pen.restore()
+}
