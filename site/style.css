@@ -2,4 +2,105 @@
 
 @palette { color: #e9b765; gray: cool }
 
-#face { display: block; width: 900px; height: 700px }
+:root {
+  --font-heading: "Iowan Old Style", "Palatino Linotype", Palatino, "Liberation Serif", serif;
+  --night: #171b28;
+  --panel: #1e2333;
+  --raised: #2a3044;
+  --line: #394159;
+  --ink: #f1ece0;
+  --faint: #aab2c8;
+
+  /* The canvas uses these same colors, in src/paint. */
+  --soft: #ecd096;
+  --medium: #c9784f;
+  --hard: #53688c;
+  --first-outline: #ffffff;
+  --second-outline: #4fe3f0;
+  --selection: #ffd23f;
+}
+
+body { background: var(--night) }
+
+.game {
+  --background: var(--panel);
+  --popover: var(--panel);
+  --card: var(--raised);
+  --border: var(--line);
+  --input: var(--line);
+  --muted-foreground: var(--faint);
+
+  display: grid;
+  grid-template: "stage notebook" minmax(0, 1fr) / minmax(0, 1fr) clamp(22rem, 32vw, 29rem);
+  height: 100dvh;
+  max-width: none;
+  padding: 0;
+  color: var(--ink);
+  background: var(--night);
+}
+
+/* The picture. */
+
+.stage { grid-area: stage; display: grid; grid-template: minmax(0, 1fr) auto / minmax(0, 1fr) }
+#face { display: block; width: 100%; height: 100%; outline-offset: -2px; touch-action: manipulation }
+#face.pointing { cursor: pointer }
+
+/* The notebook beside it. */
+
+.notebook {
+  grid-area: notebook;
+  display: flex;
+  flex-direction: column;
+  gap: 1rem;
+  min-height: 0;
+  padding: 1.1rem 1.25rem;
+  background: var(--panel);
+  border-left: 1px solid var(--line);
+}
+
+.heading { display: grid; grid-template-columns: 1fr auto; align-items: baseline; gap: 0.4rem }
+.heading h2 { font-size: 1.6rem; font-weight: 500 }
+.heading progress { grid-column: 1 / -1; width: 100%; height: 4px }
+.tally { color: var(--faint); font-size: 0.875rem }
+
+.rock-soft { --rock: var(--soft); --on-rock: #2a1c14 }
+.rock-medium { --rock: var(--medium); --on-rock: #1d100a }
+.rock-hard { --rock: var(--hard); --on-rock: #ffffff }
+
+.rocks { display: grid; grid-template-columns: repeat(3, 1fr); gap: 0.5rem }
+
+.rock {
+  display: flex;
+  align-items: center;
+  gap: 0.5rem;
+  padding: 0.45rem;
+  font-weight: 600;
+  background: var(--raised);
+  border: 2px solid transparent;
+  border-radius: 0.6rem;
+}
+
+.rock:hover:enabled { border-color: var(--rock) }
+.rock:disabled { opacity: 0.6 }
+.rock[aria-pressed="true"] { border-color: var(--selection) }
+
+.swatch {
+  display: grid;
+  flex: none;
+  place-items: center;
+  width: 2.1rem;
+  height: 2.1rem;
+  font: 700 1.15rem var(--font-heading);
+  color: var(--on-rock);
+  background: var(--rock);
+  border-radius: 0.35rem;
+  box-shadow: inset 0 2px rgb(255 255 255 / 0.25), inset 0 -2px rgb(0 0 0 / 0.2);
+}
+
+.tools { display: flex; gap: 0.5rem }
+
+@media (max-width: 52rem) {
+  .game { grid-template: "stage" auto "notebook" 1fr / minmax(0, 1fr); height: auto; min-height: 100dvh }
+  #face { height: min(118vw, 58svh) }
+  .notebook { gap: 0.75rem; padding: 0.75rem; border-left: 0 }
+}

@@ -1,16 +1,36 @@
+import widgets/shortcuts
+import widgets/tooltips
 import ./board { Board }
-import ./paint/scene { Scene }
-import ./rules/faces { Face }
-import ./rules/puzzle { Puzzle }
-
-var face = Face.child
-live puzzle = Puzzle.make(@face.recipe(), @face.first_seed)
+import ./commands
+import ./controls { Palette, Tools }
+import ./session
 
 view Page() {
-  <main class="game dark">
-    <Board scene={Scene { survey: @puzzle.survey, labels: @puzzle.givens }}/>
-    <select aria-label="Face" value={edit @face}>
-      for choice in Face.all { <option value={choice.name}>{choice.title}</option> }
-    </select>
+  var listener = shortcuts.Listener()
+
+  <main
+    class="game dark"
+    on.keydown={if @listener.press(event, commands.all) is some(order) { commands.run(order) }}
+  >
+    <div class="stage">
+      <Board/>
+    </div>
+    <aside class="notebook">
+      <Heading/>
+      <Palette/>
+      <Tools/>
+    </aside>
+    <tooltips.Tooltips/>
   </main>
+}
+
+view Heading() {
+  live to_find = session.attempt.to_find()
+  live labeled = @to_find - session.attempt.unlabeled()
+
+  <div class="heading">
+    <h2>{session.face.title}</h2>
+    <p class="tally">"{@labeled} of {@to_find} veins labeled"</p>
+    <progress aria-label="Veins labeled" max={@to_find} value={@labeled}></progress>
+  </div>
 }

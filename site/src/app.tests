@@ -1,8 +1,98 @@
-import test_tabs { css, open_tab, wait }
+import test_tabs { css }
+import ./player { click_block, color_in, label, open_game, rock_drawn, tally }
 
-test "the page draws a sky and a face" with test_tabs {
-  tab = open_tab("/")
-  wait(100ms)
-  sky = tab.color_at(css("#face"), 5.0, 5.0)
-  expect sky.a == 255 and sky.b > sky.r
+with test_tabs
+
+test "the face starts with only its given rock showing" {
+  tab = open_game()
+  expect tally(tab) == "0 of 11 veins labeled" and tab.is_disabled("Soft")
+  drawn = ["E1", "D6", "G7", "I7", "H8"].map(block => rock_drawn(tab, block))
+  expect drawn == ["unlabeled", "unlabeled", "Soft", "Medium", "Hard"]
+}
+
+test "the dated blocks have a plaque, and their neighbors don't" {
+  tab = open_game()
+  for block in ["F2", "C3", "D3", "D4", "C5", "F5", "C8", "E10"] {
+    expect color_in(tab, block, 0.27, 0.5).r < 40
+  }
+
+  for block in ["E2", "C4", "D5", "D10"] { expect color_in(tab, block, 0.27, 0.5).r > 100 }
+}
+
+test "each outline runs inside the rock that outlasted it" {
+  tab = open_game()
+
+  // G1 falls in winter 4, just after the first outline, and F1 in winter 3.
+  first = color_in(tab, "G1", 0.14, 0.5)
+  expect first.r > 240 and first.b > 240 and color_in(tab, "F1", 0.14, 0.5).r < 210
+
+  // E9 falls in winter 7, just after the second, and D7 in winter 6.
+  second = color_in(tab, "E9", 0.14, 0.6)
+  expect second.r < 110 and second.b > 220 and color_in(tab, "D7", 0.14, 0.6).b < 200
+}
+
+test "a label colors its whole vein and no other, and a second press takes it off" {
+  tab = open_game()
+  label(tab, "E1", "Medium")
+  expect ["F1", "G3", "I1"].map(block => rock_drawn(tab, block))
+    == ["Medium", "Medium", "unlabeled"]
+  expect tally(tab) == "1 of 11 veins labeled"
+  tab.click("Medium")
+  expect rock_drawn(tab, "G3") == "unlabeled" and tally(tab) == "0 of 11 veins labeled"
+}
+
+test "neither a given vein nor the air can be labeled" {
+  tab = open_game()
+  click_block(tab, "G7")
+  expect tab.is_disabled("Hard")
+  tab.press("h")
+  expect rock_drawn(tab, "G8") == "Soft" and tab.is_disabled("Undo")
+
+  click_block(tab, "E1")
+  expect tab.is_enabled("Hard")
+  click_block(tab, "E5")
+  expect tab.is_disabled("Hard")
+}
+
+test "the keys choose a block, hop over the eye, and label it" {
+  tab = open_game()
+  for key in ["down", "up", "left", "down", "down", "down", "down", "h"] { tab.press(key) }
+  expect rock_drawn(tab, "E8") == "Hard" and rock_drawn(tab, "E3") == "unlabeled"
+  tab.press("backspace")
+  expect rock_drawn(tab, "E8") == "unlabeled"
+}
+
+test "labels can be undone and redone, and outlast a reload" {
+  tab = open_game()
+  label(tab, "E1", "Soft")
+  tab.click("Hard")
+  tab.click("Undo")
+  expect rock_drawn(tab, "G1") == "Soft"
+  tab.click("Redo")
+  expect tab.is_disabled("Redo")
+  tab.reload()
+  expect rock_drawn(tab, "G1") == "Hard" and tab.is_disabled("Undo")
+}
+
+test "two tabs share their labels, and Undo can't erase the other's" {
+  (one, other) = (open_game(), open_game())
+  label(one, "E1", "Medium")
+  label(other, "D2", "Soft")
+  expect rock_drawn(one, "D6") == "Soft" and one.is_disabled("Undo")
+  expect tally(one) == "2 of 11 veins labeled" and tally(other) == tally(one)
+}
+
+test "the game can be played when nothing can be saved" {
+  tab = open_game()
+  tab.set_storage_full(true)
+  label(tab, "E1", "Medium")
+  label(tab, "D2", "Soft")
+  expect tally(tab) == "2 of 11 veins labeled"
+}
+
+test "a damaged save starts a fresh game" {
+  tab = open_game()
+  tab.store(:local, "stone-face", `{"last_face": "sphinx"`)
+  tab.reload()
+  expect tab.texts(css(".heading h2")) == ["The Child"] and tally(tab) == "0 of 11 veins labeled"
 }

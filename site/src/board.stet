@@ -2,9 +2,20 @@
 import browser
 import ./paint/layout { Layout }
 import ./paint/scene { Scene }
+import ./session
 
-pub view Board(scene: Scene) {
+pub view Board() {
   var size = (0.0, 0.0)
+  var hovered: Int? = none
+
+  live scene = Scene {
+    survey: session.puzzle.survey,
+    givens: session.puzzle.givens,
+    labels: session.attempt.labels,
+    estimate: session.estimate,
+    selected: session.selected,
+    hovered: @hovered,
+  }
 
   fn measure(canvas: HTMLCanvasElement) {
     ResizeObserver(_ => @size = (F64(canvas.client_width), F64(canvas.client_height)))
@@ -12,13 +23,30 @@ pub view Board(scene: Scene) {
   }
 
   task repaint {
-    restart on scene, @size
+    restart on @scene, @size
 
     await next_draw()
-    paint(document.element("canvas#face"), scene, @size.0, @size.1)
+    paint(document.element("canvas#face"), @scene, @size.0, @size.1)
   }
 
-  <canvas id="face" role="img" aria-label="The stone face" on.mount={measure(element)}></canvas>
+  <canvas
+    id="face"
+    tabindex="0"
+    role="application"
+    aria-label="The stone face. The arrow keys choose a block."
+    class.pointing={@hovered is not none}
+    on.mount={measure(element)}
+    on.click={session.select(block_under(event))}
+    on.pointermove={if not event.touch { @hovered = block_under(event) }}
+    on.pointerleave={@hovered = none}
+  ></canvas>
+}
+
+fn block_under(event: PointerEvent) -> Int? {
+  veins = session.puzzle.survey.veins
+  cell =
+    try Layout.fit(veins.grid, event.width.round(), event.height.round()).cell_at(event.x, event.y)
+  if veins.at(cell) is none { none } else { cell }
 }
 
 fn paint(canvas: HTMLCanvasElement, scene: Scene, width: F64, height: F64) {

@@ -1,14 +1,15 @@
-// The surveyor's marks on the face: the two outlines, and the dates.
+// The surveyor's marks on the face: the two outlines, the dates, and what's being looked at.
 import browser
 import ../rules/survey { Survey }
 import ../rules/weather { Winter }
 import ./border { trace_border }
-import ./brush { Pen, fill_circle, sans, write_centered }
+import ./brush { Pen, fill_circle, sans, serif, write_centered }
 import ./layout { Layout }
 
 // These match the key in style.css.
 const first_outline_color = "#ffffff"
 const second_outline_color = "#4fe3f0"
+pub const selection_color = "#ffd23f"
 
 // The second outline is dashed and drawn last, so that both show where they run together.
 pub fn paint_outlines(pen: Pen, layout: Layout, survey: Survey) {
@@ -51,6 +52,43 @@ pub fn paint_date(pen: Pen, layout: Layout, cell: Int, date: Winter) {
   pen.fill_style = "#fff8e8"
   pen.font = "700 {radius * 1.2}px {sans}"
   write_centered(pen, "{date}", x, y + radius * 0.07)
+}
+
+pub fn paint_penciled_date(
+  pen: Pen,
+  layout: Layout,
+  cell: Int,
+  date: Winter,
+  is_on_dark: Bool = false,
+) {
+  (x, y) = layout.point(cell, 0.5, 0.53)
+  pen.fill_style = if is_on_dark { "#eef3ff" } else { "#2a1c14" }
+  pen.font = "italic 600 {max(layout.block * 0.42, 12.0)}px {serif}"
+  write_centered(pen, "{date}", x, y)
+}
+
+// A pin in a block's corner shows that its rock was given.
+pub fn paint_pin(pen: Pen, layout: Layout, cell: Int) {
+  (x, y) = layout.point(cell, 0.76, 0.76)
+  pen.fill_style = "rgb(20 23 36 / 0.7)"
+  fill_circle(pen, x, y, layout.block * 0.055 + 1.0)
+  pen.fill_style = "#fff8e8"
+  fill_circle(pen, x, y, layout.block * 0.04)
+}
+
+pub fn paint_wash(pen: Pen, layout: Layout, members: [Bool], color: Str) {
+  pen.fill_style = color
+  for cell, is_member in members {
+    (x, y) = layout.point(cell, 0.0, 0.0)
+    if is_member { pen.fill_rect(x, y, layout.block, layout.block) }
+  }
+}
+
+pub fn paint_ring(pen: Pen, layout: Layout, cell: Int, color: Str) {
+  (x, y) = layout.point(cell, 0.12, 0.12)
+  pen.begin_path()
+  pen.round_rect(x, y, layout.block * 0.76, layout.block * 0.76, layout.block * 0.2)
+  stroke_cased(pen, color, (layout.block * 0.06).clamp(2.0, 3.5))
 }
 
 // The eye is only light and shadow in a hollow, and isn't a block.

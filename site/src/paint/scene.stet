@@ -1,15 +1,23 @@
 // Paints the whole picture from a plain description of it.
 import browser
-import ../rules/estimate { Labels }
+import ../rules/estimate { Estimate, Labels }
 import ../rules/grid { Side }
 import ../rules/survey { Survey }
+import ./border { trace_border }
 import ./brush { Pen }
 import ./layout { Layout }
 import ./marks
 import ./scenery
 import ./stone { Stone, rock_color }
 
-pub data Scene { survey: Survey, labels: Labels }
+pub data Scene {
+  survey: Survey,
+  givens: Labels,
+  labels: Labels,
+  estimate: Estimate,
+  selected: Int?,
+  hovered: Int?,
+}
 
 pub fn Scene.paint(self, pen: Pen, layout: Layout) {
   scenery.paint_distance(pen, layout)
@@ -25,8 +33,34 @@ pub fn Scene.paint(self, pen: Pen, layout: Layout) {
   }
 
   marks.paint_outlines(pen, layout, @survey)
-  for cell in 0..layout.grid.size() {
-    if @survey.date(cell) is some(date) { marks.paint_date(pen, layout, cell, date) }
+  @paint_attention(pen, layout)
+  for cell in 0..layout.grid.size() { @paint_writing(pen, layout, cell) }
+}
+
+fn Scene.paint_attention(self, pen: Pen, layout: Layout) {
+  if @hovered is some(cell) {
+    marks.paint_wash(pen, layout, @whole_vein(cell), "rgb(255 255 255 / 0.16)")
+  }
+
+  if @selected is some(cell) {
+    trace_border(pen, layout, @whole_vein(cell), 0.0)
+    marks.stroke_cased(pen, marks.selection_color, (layout.block * 0.07).clamp(2.0, 4.0))
+    marks.paint_ring(pen, layout, cell, marks.selection_color)
+  }
+}
+
+fn Scene.whole_vein(self, cell: Int) -> List<Bool> {
+  veins = @survey.veins
+  List.filled_by(veins.grid.size(), other => veins.at(other) == veins.at(cell))
+}
+
+// A block shows the date on record, or else the date that follows from the labels.
+fn Scene.paint_writing(self, pen: Pen, layout: Layout, cell: Int) {
+  vein = @survey.veins.at(cell) else return
+  if @givens[vein] is not none { marks.paint_pin(pen, layout, cell) }
+  if @survey.date(cell) is some(date) { return marks.paint_date(pen, layout, cell, date) }
+  if @estimate.penciled_date(@survey, @labels, cell) is some(date) {
+    marks.paint_penciled_date(pen, layout, cell, date, is_on_dark: @labels[vein] == :hard)
   }
 }
 

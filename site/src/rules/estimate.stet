@@ -53,6 +53,23 @@ pub fn Estimate.span(self, cell: Int) -> Span {
   Span { earliest: @earliest[cell], latest: @latest[cell] }
 }
 
+// The winter in which a block falls by the labels, if they settle that and it's by the second
+// outline. A wrong label can give a date that the record rules out, and spotting that is the game.
+pub fn Estimate.penciled_date(self, survey: Survey, labels: [Rock?], cell: Int) -> Winter? {
+  require labels.size == survey.veins.count() and 0 <= cell < survey.record.size
+  claim every history: History {
+    if history.explains(survey) and agrees(history, labels) and @covers(history) {
+      result is none or result == history.falls[cell]
+    }
+  }
+
+  rock = try labels[try survey.veins.at(cell)]
+  soonest = Exposure.of(survey.grid(), @earliest, cell).due(rock.hardness)
+  latest = Exposure.of(survey.grid(), @latest, cell).due(rock.hardness)
+  if soonest > survey.outlines.second { return none }
+  if soonest == latest { soonest } else { @span(cell).date() }
+}
+
 // Weathers the face up to the second outline, but holds each block to what the record says of it.
 fn replay(survey: Survey, labels: [Rock?], pace: Pace) -> List<Winter> {
   require labels.size == survey.veins.count()

@@ -11,3 +11,16 @@ test "a label dates its own blocks, and narrows those behind them" {
   expect estimate.span(0).date() == 1 and estimate.span(1).date() == 2
   expect estimate.span(2).date() == 4
 }
+
+// A block with no penciled date is given as 0.
+fn penciled_dates(labels: Labels) -> List<Int> {
+  survey = ledge([:soft, :hard], [])
+  estimate = Estimate.of(survey, labels)
+  List.filled_by(4, cell => Int(estimate.penciled_date(survey, labels, cell) else 0))
+}
+
+test "only labeled blocks get a penciled date, even one that the outlines rule out" {
+  expect penciled_dates([:soft, none]) == [1, 2, 0, 0]
+  expect penciled_dates([:soft, :hard]) == [1, 2, 4, 5]
+  expect penciled_dates([:soft, :soft]) == [1, 2, 2, 2]
+}

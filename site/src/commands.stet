@@ -1,0 +1,32 @@
+// The keyboard's shortcuts. The same list is shown in the help.
+import widgets/shortcuts { Command, Keys }
+import ./rules/grid { Side }
+import ./rules/weather { Rock }
+import ./session
+
+pub type Order = label(Rock) | erase | move(Side) | undo | redo
+
+pub const all: List<Command<Order>> = [
+  command(:label(:soft), "Label the vein soft", "s"),
+  command(:label(:medium), "Label the vein medium", "m"),
+  command(:label(:hard), "Label the vein hard", "h"),
+  command(:erase, "Erase its label", "backspace"),
+  command(:move(:top), "Go up a block", "up"),
+  command(:move(:bottom), "Go down a block", "down"),
+  command(:move(:left), "Go left a block", "left"),
+  command(:move(:right), "Go right a block", "right"),
+  command(:undo, "Undo", "mod+z"),
+  command(:redo, "Redo", "mod+shift+z"),
+]
+
+fn command(id: Order, label: Str, keys: Keys) -> Command<Order> { Command { id, label, keys } }
+
+pub fn run(order: Order) {
+  match order {
+    :label(rock) => session.label_selected(rock)
+    :erase => session.label_selected(none)
+    :move(side) => session.move_selection(side)
+    :undo => session.undo()
+    :redo => session.redo()
+  }
+}

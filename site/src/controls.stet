@@ -1,0 +1,51 @@
+// The buttons that a player labels the rock with.
+import icons { Icon }
+import ./rules/weather { Rock }
+import ./session
+
+// Pressing the rock that a vein already has takes the label off again.
+pub view Palette() {
+  live current: Rock? = if session.selected_vein is some(vein) {
+    session.attempt.labels[vein]
+  } else {
+    none
+  }
+
+  <div class="rocks" role="group" aria-label="Label this vein">
+    for rock in Rock.all {
+      <button
+        class="plain rock rock-{rock.name}"
+        aria-label={rock.title}
+        aria-pressed={@current == rock}
+        disabled={not session.can_label}
+        on.click={session.label_selected(if @current == rock { none } else { rock })}
+      >
+        <span class="swatch">"{rock.hardness}"</span>
+        <span>{rock.title}</span>
+      </button>
+    }
+  </div>
+}
+
+pub view Tools() {
+  <div class="tools">
+    <button
+      class="ghost icon end"
+      aria-label="Undo"
+      data-tip="Undo"
+      disabled={not session.history.can_undo()}
+      on.click={session.undo()}
+    >
+      <Icon name={icons.undo_2}/>
+    </button>
+    <button
+      class="ghost icon"
+      aria-label="Redo"
+      data-tip="Redo"
+      disabled={not session.history.can_redo()}
+      on.click={session.redo()}
+    >
+      <Icon name={icons.redo_2}/>
+    </button>
+  </div>
+}

@@ -1,0 +1,83 @@
+// What a player does and sees, for the page's tests.
+//
+// Most tests are played on The Child. Here's each block's rock and the winter it falls in. A star
+// marks a date on record, and a capital letter marks a given rock.
+//
+//        A    B    C    D    E    F    G    H    I
+//    1                       m2   m3   m4   m3   s2
+//    2                  s1   h5   m6*  m7   s5   s4
+//    3             h3*  s3*  h7   h10  m9   s7   s6
+//    4             h5   s4*  h5   h9   h11  M10  s8
+//    5             h4*  s2        h6*  S8   M11  s10
+//    6        m2   h6   s4   h5   h9   S10  M13  M14
+//    7   m2   m3   m5   s6   h9   S10  S11  H15  M17
+//    8             m2*  m5   h9   S10  S12  H16  M17
+//    9                  m4   m7   m9   m11  H14  s13
+//   10             m2   m4   m5*  m6   m8   H11  s11
+//   11                  s1   s2   s3   m6   s7   s9
+//   12                            s2   s4   s6   s8
+import test_tabs { BrowserTab, TestColor, css, open_tab, wait }
+import ./paint/layout { Layout }
+import ./rules/faces { Face }
+
+// One block from each vein that isn't given, with its rock.
+pub const child_answer: List<(Text, Text)> = [
+  ("E1", "Medium"), ("I1", "Soft"), ("D2", "Soft"), ("E2", "Hard"), ("C3", "Hard"), ("F5", "Hard"),
+  ("B6", "Medium"), ("D8", "Medium"), ("E9", "Medium"), ("I9", "Soft"), ("D11", "Soft"),
+]
+
+pub fn open_game() -> BrowserTab {
+  tab = open_tab("/")
+  tab.resize(1280, 800)
+  wait(100ms)
+  tab
+}
+
+// A point in a block such as "C3", measured from the canvas's corner.
+pub fn point_in(
+  tab: BrowserTab,
+  block: Str,
+  across: F64,
+  down: F64,
+  face: Face = :child,
+) -> (F64, F64) {
+  box = tab.bounding_box(css("#face"))
+  layout = Layout.fit(face.recipe().carving.grid, box.width.round(), box.height.round())
+  row = block[1..].to_int() else panic("a block's name ends with its row")
+  layout.point((row - 1) * layout.grid.width + Int(block[0]) - 65, across, down)
+}
+
+pub fn click_block(tab: BrowserTab, block: Str, face: Face = :child) {
+  (x, y) = point_in(tab, block, 0.5, 0.5, face: face)
+  tab.point_at(css("#face"), x, y)
+  tab.pointer_down()
+  tab.pointer_up()
+}
+
+pub fn label(tab: BrowserTab, block: Str, rock: Str) {
+  click_block(tab, block)
+  tab.click(rock)
+}
+
+pub fn color_in(tab: BrowserTab, block: Str, across: F64, down: F64) -> TestColor {
+  wait(50ms)
+  (x, y) = point_in(tab, block, across, down)
+  tab.color_at(css("#face"), x, y)
+}
+
+// Tells what's drawn in a block by its color, away from any marks and over several spots of grain.
+pub fn rock_drawn(tab: BrowserTab, block: Str) -> Text {
+  spots =
+    [(0.25, 0.24), (0.75, 0.24), (0.25, 0.75)].map(((x, y)) => rock_of(color_in(tab, block, x, y)))
+  if spots[0] == spots[1] { spots[0] } else { spots[2] }
+}
+
+fn rock_of(color: TestColor) -> Text {
+  if (color.r - color.b).abs() < 14 and (color.r - color.g).abs() < 8 { return "unlabeled" }
+  if color.r > 210 and color.g > 180 and 130 < color.b < 175 { return "Soft" }
+  if color.r > 180 and color.g < 150 and color.b < 115 { return "Medium" }
+  if 70 < color.r < 120 and 16 < color.g - color.r < 24 and color.b - color.g < 40 { return "Hard" }
+  "something else"
+}
+
+pub fn tally(tab: BrowserTab) -> Text { tab.texts(css(".tally")).join("") }

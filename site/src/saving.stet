@@ -1,0 +1,20 @@
+// What's kept in the browser between visits. A puzzle is remade from its face and its seed.
+import json { Json }
+import ./rules/estimate { Labels }
+import ./rules/faces { Face }
+
+pub data Progress { seed: Int, labels: Labels = [], hints: u16 = 0, checks: u16 = 0 }
+
+// `progress` goes by the name of a face.
+pub data Saved {
+  last_face: Face = :child,
+  progress: Map<Text, Progress> = Map(),
+  solved: List<Face> = [],
+}
+
+pub Progress is Json
+pub Saved is Json
+
+pub fn Saved.progress_on(self, face: Face) -> Progress {
+  @progress.get(face.name) else Progress { seed: face.first_seed }
+}

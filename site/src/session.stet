@@ -1,0 +1,87 @@
+// The state of play: which face is open, its labels, and the block that's being looked at.
+import storage
+import extra/undo
+import ./rules/attempt { Attempt }
+import ./rules/estimate { Estimate, Labels }
+import ./rules/faces { Face }
+import ./rules/grid { Side }
+import ./rules/puzzle { Puzzle }
+import ./rules/weather { Rock }
+import ./saving { Progress, Saved }
+
+live saved = storage.slot("stone-face", Saved {}, on.outside_change: forget_recent())
+
+pub var face: Face = @saved.value.last_face
+pub var selected: Int? = none
+pub var history = undo.History<Labels>.new()
+
+pub live progress: Progress = @saved.value.progress_on(@face)
+
+// This is a value of its own so that the puzzle isn't remade at each label.
+live seed = @progress.seed
+pub live puzzle: Puzzle = Puzzle.make(@face.recipe(), @seed)
+
+pub live attempt: Attempt = Attempt.resume(@puzzle, @progress.labels)
+pub live is_solved: Bool = @attempt.is_solved()
+pub live estimate: Estimate = Estimate.of(@puzzle.survey, @attempt.labels)
+
+pub live selected_vein: Int? = if @selected is some(cell) {
+  @puzzle.survey.veins.at(cell)
+} else {
+  none
+}
+
+pub live can_label: Bool =
+  not @is_solved and @selected_vein is some(vein) and not @attempt.is_given(vein)
+
+// Choosing open air chooses nothing.
+pub fn select(cell: Int?) {
+  @selected = if cell is some(chosen) and @puzzle.survey.veins.at(chosen) is not none {
+    cell
+  } else {
+    none
+  }
+}
+
+// Moves to the next block that way, across any air. With nothing chosen, it picks the first block.
+pub fn move_selection(side: Side) {
+  veins = @puzzle.survey.veins
+  var cell = @selected else return select(veins.blocks(0).first())
+  loop {
+    cell = veins.grid.neighbor(cell, side) else return
+    if veins.at(cell) is not none { return select(cell) }
+  }
+}
+
+pub fn label_selected(rock: Rock?) {
+  if not @can_label { return }
+  var labels = copy @attempt.labels
+  labels[@selected_vein else return] = rock
+  relabel(labels)
+}
+
+pub fn undo() {
+  var labels = copy @attempt.labels
+  if @history.undo(edit labels) { save_labels(labels) }
+}
+
+pub fn redo() {
+  var labels = copy @attempt.labels
+  if @history.redo(edit labels) { save_labels(labels) }
+}
+
+fn relabel(labels: Labels) {
+  if labels == @attempt.labels { return }
+  @history.record(@attempt.labels)
+  save_labels(labels)
+}
+
+fn save_labels(labels: Labels) { save(Progress { ..@progress, labels }) }
+
+fn save(next: Progress) {
+  name = @face.name
+  @saved.change(it => it.progress[name] = copy next)
+}
+
+// What was done on one puzzle means nothing on another, or once another tab has changed it.
+fn forget_recent() { @history.clear() }
