@@ -99,6 +99,63 @@ body { background: var(--night) }
 
 .tools { display: flex; gap: 0.5rem }
 
+/* The notebook's pages. */
+
+.leaves { flex: 1; min-height: 0; overflow-y: auto; margin-inline: -0.5rem; padding-inline: 0.5rem }
+.leaf { display: grid; gap: 0.75rem; font-size: 0.94rem; line-height: 1.45 }
+.leaf h3 { font-size: 1.2rem; font-weight: 600 }
+.leaf h3 small { font: 0.85rem var(--font-sans); color: var(--faint) }
+.lede { font: 1.1rem / 1.4 var(--font-heading) }
+
+.map-key, .chart-key { margin: 0; padding: 0; list-style: none }
+.map-key { display: grid; gap: 0.5rem; padding: 0.8rem; background: var(--night); border-radius: 0.6rem }
+.map-key li { display: grid; grid-template-columns: 1.8rem 1fr; align-items: center; gap: 0.75rem; min-height: 1.8rem; margin: 0 }
+.map-key .swatch { width: 1.8rem; height: 1.8rem }
+
+.plaque {
+  display: grid;
+  place-items: center;
+  height: 1.8rem;
+  font-weight: 700;
+  border: 2px solid #fff8e8;
+  border-radius: 50%;
+}
+
+.outline.first { border-top: 3px solid var(--first-outline) }
+.outline.second { border-top: 3px dashed var(--second-outline) }
+
+.swatch.pinned {
+  background: radial-gradient(circle at 74% 74%, #fff8e8 2px, #1b1d29 2.5px 3px, var(--rock) 3.5px);
+}
+
+/* A chart of one block's winters. */
+
+.ledger {
+  display: grid;
+  gap: 3px;
+  padding: 0.6rem;
+  font-size: 0.8rem;
+  font-variant-numeric: tabular-nums;
+  background: var(--night);
+  border-radius: 0.6rem;
+}
+
+.ledger > div { display: flex; gap: 2px }
+.ledger > div > span { flex: 1 1 0; min-width: 0; max-width: 2.4rem; line-height: 1.35rem; text-align: center; border-radius: 3px }
+.ledger > div > span:first-child { flex: 0 0 8.6rem; max-width: none; text-align: left; white-space: nowrap }
+.ledger small { font-size: 0.72rem; color: var(--faint) }
+.ledger .winters { color: var(--faint) }
+.ledger .total { font-weight: 700 }
+
+.mark-covered { background: #232838 }
+.mark-exposed { background: #a9cdf2 }
+.mark-perhaps { background: repeating-linear-gradient(135deg, #7fa3cc 0 2px, #232838 2px 6px) }
+.recorded { color: #ffe9a3; background: #54461f }
+
+.chart-key { display: flex; flex-wrap: wrap; gap: 0.25rem 1rem; font-size: 0.8rem; color: var(--faint) }
+.chart-key li { display: flex; align-items: center; gap: 0.4rem; margin: 0 }
+.chart-key i { width: 0.9rem; height: 0.9rem; border-radius: 3px }
+
 @media (max-width: 52rem) {
   .game { grid-template: "stage" auto "notebook" 1fr / minmax(0, 1fr); height: auto; min-height: 100dvh }
   #face { height: min(118vw, 58svh) }

@@ -3,6 +3,7 @@ import widgets/tooltips
 import ./board { Board }
 import ./commands
 import ./controls { Palette, Tools }
+import ./inspector { Inspector, Welcome }
 import ./session
 
 view Page() {
@@ -18,6 +19,7 @@ view Page() {
     <aside class="notebook">
       <Heading/>
       <Palette/>
+      <div class="leaves"><Leaf/></div>
       <Tools/>
     </aside>
     <tooltips.Tooltips/>
@@ -33,4 +35,12 @@ view Heading() {
     <p class="tally">"{@labeled} of {@to_find} veins labeled"</p>
     <progress aria-label="Veins labeled" max={@to_find} value={@labeled}></progress>
   </div>
+}
+
+view Leaf() {
+  if session.selected is some(cell) and session.selected_vein is some(vein) {
+    <Inspector cell={cell} vein={vein}/>
+  } else {
+    <Welcome/>
+  }
 }

@@ -81,3 +81,25 @@ fn rock_of(color: TestColor) -> Text {
 }
 
 pub fn tally(tab: BrowserTab) -> Text { tab.texts(css(".tally")).join("") }
+
+// Reads the charts on the page, a row at a time. A bar has # for a winter of exposure, ? for a
+// winter of doubt, and a dot for a winter under cover.
+pub fn chart_rows(tab: BrowserTab) -> List<Text> {
+  var rows = List<Text>()
+  for row in 2..=tab.count(css(".ledger > div")) {
+    cells = ".ledger > div:nth-child({row}) > span"
+    texts = tab.texts(css(cells))
+    marks = List.filled_by(texts.size - 1, index => {
+      match tab.attribute(css("{cells}:nth-child({index + 2})"), "aria-label") else "" {
+        "exposed" => "#"
+        "perhaps exposed" => "?"
+        "covered" => "."
+        else => texts[index + 1]
+      }
+    })
+
+    rows.push("{texts[0]}: {marks.join(" ")}")
+  }
+
+  rows
+}

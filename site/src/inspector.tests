@@ -1,0 +1,48 @@
+import test_tabs { css }
+import ./player { chart_rows, click_block, open_game }
+
+with test_tabs
+
+test "a dated block's chart counts its exposed sides up to the winter that it fell" {
+  tab = open_game()
+  click_block(tab, "C3")
+  expect tab.texts(css(".leaf h3")) == ["Block C3 in a vein of 4, unlabeled"]
+  expect tab.texts(css(".fate")) == ["C3 fell in winter 3."]
+  expect chart_rows(tab) == [
+    "Top open air: # # #",
+    "Left open air: # # #",
+    "Right D3 falls in 3: . . .",
+    "Bottom C4 in 4 to 5: . . .",
+    "Wear: 2 4 6",
+  ]
+  expect tab.texts(css(".total .recorded")) == ["6"]
+  expect tab.texts(css(".limits")) == [
+    "So its hardness is more than its wear after winter 2, and no more than its wear after winter 3.",
+  ]
+}
+
+test "a label turns a neighbor's doubtful winters into certain ones" {
+  tab = open_game()
+  click_block(tab, "D3")
+  expect chart_rows(tab)[0] == "Top D2 falls by 3: . ? ?"
+  expect chart_rows(tab)[4..] == ["Wear, at least: 0 0 0", "Wear, at most: 0 1 2"]
+
+  tab.click("Soft")
+  expect chart_rows(tab)[0] == "Top D2 falls in 1: . # #"
+  expect chart_rows(tab)[4..] == ["Wear: 0 1 2"]
+}
+
+test "a block without a date is described by the outlines" {
+  tab = open_game()
+  for (block, fate) in [
+    ("E1", "E1 was gone from the outline of winter 3."),
+    ("G1", "G1 stood in the outline of winter 3, and was gone by winter 6."),
+    ("I7", "I7 stood in the outline of winter 6."),
+  ] {
+    click_block(tab, block)
+    expect tab.texts(css(".fate")) == [fate]
+  }
+
+  expect tab.texts(css(".leaf h3")) == ["Block I7 in a vein of 6, given as medium"]
+  expect chart_rows(tab)[2] == "Right the mountain: . . . . . ."
+}

@@ -1,0 +1,35 @@
+// Draws a chart of one block's winters.
+import ./chart { Chart, Mark }
+
+table spoken(mark: Mark) -> Str {
+  :covered => "covered"
+  :perhaps => "perhaps exposed"
+  :exposed => "exposed"
+}
+
+pub view Ledger(chart: Chart, label: Str) {
+  <div class="ledger" role="table" aria-label={label}>
+    <div class="winters" role="row">
+      <span role="columnheader">"Winter"</span>
+      for winter in 1..=Int(chart.winters) {
+        <span role="columnheader" class.recorded={chart.recorded.has(winter)}>"{winter}"</span>
+      }
+    </div>
+    for bar in chart.bars {
+      <div class="bar" role="row">
+        <span role="rowheader">"{bar.side.title} " <small>{bar.note}</small></span>
+        for index, mark in bar.marks key index {
+          <span role="cell" class="mark-{mark.name}" aria-label={spoken(mark)}></span>
+        }
+      </div>
+    }
+    for total in chart.totals {
+      <div class="total" role="row">
+        <span role="rowheader">{total.title}</span>
+        for index, wear in total.wear key index {
+          <span role="cell" class.recorded={chart.recorded.has(index + 1)}>"{wear}"</span>
+        }
+      </div>
+    }
+  </div>
+}
