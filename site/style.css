@@ -3,7 +3,7 @@
 @palette { color: #e9b765; gray: cool }
 
 :root {
-  --font-heading: "Iowan Old Style", "Palatino Linotype", Palatino, "Liberation Serif", serif;
+  --serif: "Iowan Old Style", "Palatino Linotype", Palatino, "Liberation Serif", serif;
   --night: #171b28;
   --panel: #1e2333;
   --raised: #2a3044;
@@ -18,9 +18,12 @@
   --first-outline: #ffffff;
   --second-outline: #4fe3f0;
   --selection: #ffd23f;
+  --witness: #ff7d9c;
 }
 
 body { background: var(--night) }
+.game :is(h1, h2, h3, h4, p) { margin: 0 }
+.game :is(h1, h2, h3) { font-family: var(--serif); letter-spacing: 0 }
 
 .game {
   --background: var(--panel);
@@ -90,7 +93,7 @@ body { background: var(--night) }
   place-items: center;
   width: 2.1rem;
   height: 2.1rem;
-  font: 700 1.15rem var(--font-heading);
+  font: 700 1.15rem var(--serif);
   color: var(--on-rock);
   background: var(--rock);
   border-radius: 0.35rem;
@@ -105,7 +108,7 @@ body { background: var(--night) }
 .leaf { display: grid; gap: 0.75rem; font-size: 0.94rem; line-height: 1.45 }
 .leaf h3 { font-size: 1.2rem; font-weight: 600 }
 .leaf h3 small { font: 0.85rem var(--font-sans); color: var(--faint) }
-.lede { font: 1.1rem / 1.4 var(--font-heading) }
+.lede { font: 1.1rem / 1.4 var(--serif) }
 
 .map-key, .chart-key { margin: 0; padding: 0; list-style: none }
 .map-key { display: grid; gap: 0.5rem; padding: 0.8rem; background: var(--night); border-radius: 0.6rem }
@@ -127,6 +130,15 @@ body { background: var(--night) }
 .swatch.pinned {
   background: radial-gradient(circle at 74% 74%, #fff8e8 2px, #1b1d29 2.5px 3px, var(--rock) 3.5px);
 }
+
+/* Hints and checks. */
+
+.refutation { display: grid; gap: 0.5rem; padding-left: 0.7rem; border-left: 3px solid var(--witness) }
+.refutation h4 { font: 700 0.94rem var(--font-sans) }
+.contradiction { font-weight: 600; color: #ffb3c5 }
+.verdict { padding: 0.6rem 0.8rem; font-size: 0.9rem; background: var(--raised); border-radius: 0.6rem }
+.verdict.wrong { color: #ffd6df; background: #4a2637 }
+.game .leaves > .verdict { margin-bottom: 0.75rem }
 
 /* A chart of one block's winters. */
 
@@ -150,7 +162,7 @@ body { background: var(--night) }
 .mark-covered { background: #232838 }
 .mark-exposed { background: #a9cdf2 }
 .mark-perhaps { background: repeating-linear-gradient(135deg, #7fa3cc 0 2px, #232838 2px 6px) }
-.recorded { color: #ffe9a3; background: #54461f }
+.marked { color: #ffe9a3; background: #54461f }
 
 .chart-key { display: flex; flex-wrap: wrap; gap: 0.25rem 1rem; font-size: 0.8rem; color: var(--faint) }
 .chart-key li { display: flex; align-items: center; gap: 0.4rem; margin: 0 }

@@ -1,5 +1,6 @@
 import widgets/shortcuts
 import widgets/tooltips
+import ./advice { AdviceLeaf }
 import ./board { Board }
 import ./commands
 import ./controls { Palette, Tools }
@@ -38,7 +39,15 @@ view Heading() {
 }
 
 view Leaf() {
-  if session.selected is some(cell) and session.selected_vein is some(vein) {
+  if session.advice is none and session.attempt.unlabeled() == 0 and not session.is_solved {
+    <p class="verdict wrong" role="status">
+      "Every vein has a label, but they don't fit the record. Check will show where."
+    </p>
+  }
+
+  if session.advice is some(given) {
+    <AdviceLeaf advice={given}/>
+  } else if session.selected is some(cell) and session.selected_vein is some(vein) {
     <Inspector cell={cell} vein={vein}/>
   } else {
     <Welcome/>

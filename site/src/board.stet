@@ -8,11 +8,16 @@ pub view Board() {
   var size = (0.0, 0.0)
   var hovered: Int? = none
 
+  live penciled = List.filled_by(session.puzzle.survey.record.size, cell => {
+    session.estimate.penciled_date(session.puzzle.survey, session.working_labels, cell)
+  })
+
   live scene = Scene {
     survey: session.puzzle.survey,
     givens: session.puzzle.givens,
     labels: session.attempt.labels,
-    estimate: session.estimate,
+    penciled: @penciled,
+    witnesses: witnesses(),
     selected: session.selected,
     hovered: @hovered,
   }
@@ -36,10 +41,18 @@ pub view Board() {
     aria-label="The stone face. The arrow keys choose a block."
     class.pointing={@hovered is not none}
     on.mount={measure(element)}
-    on.click={session.select(block_under(event))}
+    on.pointerup={if event.button == 0 { session.select(block_under(event)) }}
     on.pointermove={if not event.touch { @hovered = block_under(event) }}
     on.pointerleave={@hovered = none}
   ></canvas>
+}
+
+fn witnesses() -> List<Int> {
+  match session.advice {
+    some(:hint(hint)) => hint.steps().map(step => step.cell)
+    some(:clash(clash)) => clash.steps.map(step => step.cell)
+    else => []
+  }
 }
 
 fn block_under(event: PointerEvent) -> Int? {

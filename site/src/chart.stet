@@ -1,5 +1,6 @@
 // A block's winters laid out for reading: when each side is exposed, and the wear that adds up to.
-import ./rules/estimate { Estimate }
+import ./rules/argument { Step }
+import ./rules/estimate { Estimate, Pace }
 import ./rules/grid { Side }
 import ./rules/survey { Span, Survey }
 import ./rules/weather { Exposure, Winter, outlasts }
@@ -9,8 +10,8 @@ pub type Mark = covered | perhaps | exposed
 pub data Bar { key side: Side, note: Text, marks: List<Mark> }
 pub data Total { key title: Text, wear: List<Int> }
 
-// Each list has an item for every winter from the first. `recorded` is when the block fell.
-pub data Chart { winters: Winter, bars: List<Bar>, totals: List<Total>, recorded: Span }
+// Each list has an item for every winter from the first. The `marked` ones are those that matter.
+pub data Chart { winters: Winter, bars: List<Bar>, totals: List<Total>, marked: Span }
 
 // Charts all that's known of a block, up to the winter by which it's gone or the record ends.
 pub fn Chart.of_block(survey: Survey, estimate: Estimate, cell: Int) -> Chart {
@@ -30,7 +31,41 @@ pub fn Chart.of_block(survey: Survey, estimate: Estimate, cell: Int) -> Chart {
     [Total { title: "Wear, at least", wear: least }, Total { title: "Wear, at most", wear: most }]
   }
 
-  Chart { winters, bars, totals, recorded }
+  Chart { winters, bars, totals, marked: recorded }
+}
+
+// Charts one step of an argument, with only the sides that come into it. At the slowest pace those
+// are the winters of certain exposure, and at the fastest, all the winters of possible exposure.
+pub fn Chart.of_step(survey: Survey, estimate: Estimate, pace: Pace, step: Step) -> Chart {
+  winters = telling_winter(survey, pace, step)
+  sides = Side.all.filter(side => step.exposure.is_open(side, winters))
+  bars = sides.map(side => {
+    fall = step.exposure.opens_after(side)
+    neighbor = survey.grid().neighbor(step.cell, side)
+    is_settled = fall == 0 or (neighbor is some(other) and estimate.span(other).date() == fall)
+    cover = match pace {
+      _ if is_settled => Span.exactly(fall)
+      :slowest => Span { earliest: 1, latest: fall }
+      :fastest => Span { earliest: fall, latest: outlasts }
+    }
+
+    counted = if pace == :slowest { Span.exactly(fall) } else { cover }
+    Bar {
+      side,
+      note: describe_cover(survey, step.cell, side, cover),
+      marks: marks(counted, winters),
+    }
+  })
+
+  title = if pace == :slowest { "Wear, at least" } else { "Wear, at most" }
+  totals: List<Total> = [Total { title, wear: running_wear(step.exposure, winters) }]
+  Chart { winters, bars, totals, marked: Span.exactly(winters) }
+}
+
+// The winter by which a step's block must be gone, or else after which it must still be standing.
+pub fn telling_winter(survey: Survey, pace: Pace, step: Step) -> Winter {
+  if pace == :slowest { return step.fall }
+  min(step.fall - 1, min(survey.record[step.cell].latest, survey.outlines.second))
 }
 
 fn running_wear(exposure: Exposure, winters: Winter) -> List<Int> {

@@ -4,7 +4,7 @@ import ./rules/grid { Side }
 import ./rules/weather { Rock }
 import ./session
 
-pub type Order = label(Rock) | erase | move(Side) | undo | redo
+pub type Order = label(Rock) | erase | move(Side) | hint | check | undo | redo
 
 pub const all: List<Command<Order>> = [
   command(:label(:soft), "Label the vein soft", "s"),
@@ -15,6 +15,8 @@ pub const all: List<Command<Order>> = [
   command(:move(:bottom), "Go down a block", "down"),
   command(:move(:left), "Go left a block", "left"),
   command(:move(:right), "Go right a block", "right"),
+  command(:hint, "Ask for a hint", "i"),
+  command(:check, "Check the labels", "c"),
   command(:undo, "Undo", "mod+z"),
   command(:redo, "Redo", "mod+shift+z"),
 ]
@@ -26,6 +28,8 @@ pub fn run(order: Order) {
     :label(rock) => session.label_selected(rock)
     :erase => session.label_selected(none)
     :move(side) => session.move_selection(side)
+    :hint => session.ask_for_hint()
+    :check => session.check_labels()
     :undo => session.undo()
     :redo => session.redo()
   }

@@ -29,6 +29,16 @@ pub view Palette() {
 
 pub view Tools() {
   <div class="tools">
+    <button disabled={session.is_solved} on.click={session.ask_for_hint()}>
+      <Icon name={icons.lightbulb}/>"Hint"
+    </button>
+    <button
+      class.primary={session.can_check and session.attempt.unlabeled() == 0}
+      disabled={not session.can_check}
+      on.click={session.check_labels()}
+    >
+      <Icon name={icons.search_check}/>"Check"
+    </button>
     <button
       class="ghost icon end"
       aria-label="Undo"

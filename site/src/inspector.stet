@@ -19,7 +19,7 @@ pub view Inspector(cell: Int, vein: Int) {
     <ul class="chart-key">
       <li><i class="mark-exposed"></i>"exposed"</li>
       <li><i class="mark-perhaps"></i>"perhaps exposed"</li>
-      if @chart.recorded.has(@chart.winters) { <li><i class="recorded"></i>"when it fell"</li> }
+      if @chart.marked.has(@chart.winters) { <li><i class="marked"></i>"when it fell"</li> }
     </ul>
     if session.attempt.is_given(vein) {
       <p class="muted">"This vein is given, since no date or outline could settle its rock."</p>

@@ -15,7 +15,7 @@ test "a dated block's chart counts its exposed sides up to the winter that it fe
     "Bottom C4 in 4 to 5: . . .",
     "Wear: 2 4 6",
   ]
-  expect tab.texts(css(".total .recorded")) == ["6"]
+  expect tab.texts(css(".total .marked")) == ["6"]
   expect tab.texts(css(".limits")) == [
     "So its hardness is more than its wear after winter 2, and no more than its wear after winter 3.",
   ]

@@ -3,7 +3,8 @@ import json { Json }
 import ./rules/estimate { Labels }
 import ./rules/faces { Face }
 
-pub data Progress { seed: Int, labels: Labels = [], hints: u16 = 0, checks: u16 = 0 }
+// `hinted` lists veins, so that reading the same hint again isn't counted twice.
+pub data Progress { seed: Int, labels: Labels = [], hinted: List<Int> = [], checks: u32 = 0 }
 
 // `progress` goes by the name of a face.
 pub data Saved {

@@ -1,7 +1,9 @@
 // The state of play: which face is open, its labels, and the block that's being looked at.
 import storage
 import extra/undo
+import ./rules/argument { Argument, find_clash }
 import ./rules/attempt { Attempt }
+import ./rules/deduction { Deduction }
 import ./rules/estimate { Estimate, Labels }
 import ./rules/faces { Face }
 import ./rules/grid { Side }
@@ -9,10 +11,14 @@ import ./rules/puzzle { Puzzle }
 import ./rules/weather { Rock }
 import ./saving { Progress, Saved }
 
+// The answer to the latest press of Hint or Check. It lasts until the labels or the block change.
+pub type Advice = hint(Deduction) | clash(Argument) | no_clash
+
 live saved = storage.slot("stone-face", Saved {}, on.outside_change: forget_recent())
 
 pub var face: Face = @saved.value.last_face
 pub var selected: Int? = none
+pub var advice: Advice? = none
 pub var history = undo.History<Labels>.new()
 
 pub live progress: Progress = @saved.value.progress_on(@face)
@@ -23,7 +29,15 @@ pub live puzzle: Puzzle = Puzzle.make(@face.recipe(), @seed)
 
 pub live attempt: Attempt = Attempt.resume(@puzzle, @progress.labels)
 pub live is_solved: Bool = @attempt.is_solved()
-pub live estimate: Estimate = Estimate.of(@puzzle.survey, @attempt.labels)
+
+// A hint sets the wrong labels aside, so the dates on the face do too while it's showing.
+pub live working_labels: Labels = if @advice is some(:hint(_)) {
+  @attempt.trusted()
+} else {
+  @attempt.labels
+}
+
+pub live estimate: Estimate = Estimate.of(@puzzle.survey, @working_labels)
 
 pub live selected_vein: Int? = if @selected is some(cell) {
   @puzzle.survey.veins.at(cell)
@@ -34,8 +48,13 @@ pub live selected_vein: Int? = if @selected is some(cell) {
 pub live can_label: Bool =
   not @is_solved and @selected_vein is some(vein) and not @attempt.is_given(vein)
 
+pub live can_check: Bool = not @is_solved
+  and @attempt.unlabeled() < @attempt.to_find()
+  and @advice is not some(:clash(_) | :no_clash)
+
 // Choosing open air chooses nothing.
 pub fn select(cell: Int?) {
+  @advice = none
   @selected = if cell is some(chosen) and @puzzle.survey.veins.at(chosen) is not none {
     cell
   } else {
@@ -70,13 +89,37 @@ pub fn redo() {
   if @history.redo(edit labels) { save_labels(labels) }
 }
 
+pub fn ask_for_hint() {
+  hint = @attempt.hint(@selected_vein) else return
+  select(hint.steps()[0].cell)
+  if not @progress.hinted.has(hint.vein) {
+    save(Progress { ..@progress, hinted: @progress.hinted + [hint.vein] })
+  }
+
+  @advice = :hint(hint)
+}
+
+pub fn check_labels() {
+  if not @can_check { return }
+  save(Progress { ..@progress, checks: @progress.checks.saturating_add(1) })
+  if find_clash(@puzzle.survey, @attempt.labels) is some(clash) {
+    select(clash.steps[0].cell)
+    @advice = :clash(clash)
+  } else {
+    @advice = :no_clash
+  }
+}
+
 fn relabel(labels: Labels) {
   if labels == @attempt.labels { return }
   @history.record(@attempt.labels)
   save_labels(labels)
 }
 
-fn save_labels(labels: Labels) { save(Progress { ..@progress, labels }) }
+fn save_labels(labels: Labels) {
+  @advice = none
+  save(Progress { ..@progress, labels })
+}
 
 fn save(next: Progress) {
   name = @face.name
@@ -84,4 +127,7 @@ fn save(next: Progress) {
 }
 
 // What was done on one puzzle means nothing on another, or once another tab has changed it.
-fn forget_recent() { @history.clear() }
+fn forget_recent() {
+  @history.clear()
+  @advice = none
+}

@@ -1,5 +1,10 @@
-// Puts the record into sentences.
+// Puts the record and the arguments into sentences.
+import ./chart { telling_winter }
+import ./rules/argument { Step }
+import ./rules/deduction { Refutation }
+import ./rules/estimate { Pace }
 import ./rules/survey { Survey }
+import ./rules/weather { Rock }
 
 // What the record says of a block, as a clause such as "C3 fell in winter 3".
 pub fn recorded_fate(survey: Survey, cell: Int) -> Text {
@@ -24,4 +29,33 @@ pub fn hardness_limits(survey: Survey, cell: Int) -> Text {
   within = "no more than its wear after winter {span.latest}"
   if span.earliest == 1 { return within }
   if span.latest > survey.outlines.second { above } else { "{above}, and {within}" }
+}
+
+pub fn supposition(refutation: Refutation) -> Text {
+  if refutation.rock != :medium { return "Suppose it were {refutation.rock.name}" }
+  if refutation.argument.pace == :slowest {
+    "Suppose it were medium or soft"
+  } else {
+    "Suppose it were medium or hard"
+  }
+}
+
+// Why a step may take its block to be of that rock.
+pub type Ground = supposed | labeled | unknown
+
+pub fn conclusion(survey: Survey, pace: Pace, step: Step, ground: Ground) -> Text {
+  name = survey.grid().name(step.cell)
+  rock = Rock.all.first_where(it => it.hardness == step.hardness) else panic("a step is about air")
+  subject = match ground {
+    :supposed => "Then {name}"
+    :labeled => "Being {rock.name}, {name}"
+    :unknown => "Even if it's {rock.name}, {name}"
+  }
+
+  winter = telling_winter(survey, pace, step)
+  if pace == :slowest {
+    "{subject} would be gone by winter {winter}, when its wear reaches {step.hardness}."
+  } else {
+    "{subject} would still stand after winter {winter}, with its wear short of {step.hardness}."
+  }
 }

@@ -10,6 +10,7 @@ import ./layout { Layout }
 const first_outline_color = "#ffffff"
 const second_outline_color = "#4fe3f0"
 pub const selection_color = "#ffd23f"
+pub const witness_color = "#ff7d9c"
 
 // The second outline is dashed and drawn last, so that both show where they run together.
 pub fn paint_outlines(pen: Pen, layout: Layout, survey: Survey) {

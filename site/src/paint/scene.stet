@@ -1,8 +1,9 @@
 // Paints the whole picture from a plain description of it.
 import browser
-import ../rules/estimate { Estimate, Labels }
+import ../rules/estimate { Labels }
 import ../rules/grid { Side }
 import ../rules/survey { Survey }
+import ../rules/weather { Winter }
 import ./border { trace_border }
 import ./brush { Pen }
 import ./layout { Layout }
@@ -10,11 +11,13 @@ import ./marks
 import ./scenery
 import ./stone { Stone, rock_color }
 
+// `witnesses` are the blocks that the advice on show is about.
 pub data Scene {
   survey: Survey,
   givens: Labels,
   labels: Labels,
-  estimate: Estimate,
+  penciled: List<Winter?>,
+  witnesses: List<Int>,
   selected: Int?,
   hovered: Int?,
 }
@@ -33,8 +36,20 @@ pub fn Scene.paint(self, pen: Pen, layout: Layout) {
   }
 
   marks.paint_outlines(pen, layout, @survey)
-  @paint_attention(pen, layout)
   for cell in 0..layout.grid.size() { @paint_writing(pen, layout, cell) }
+  if not @witnesses.is_empty() { @paint_spotlight(pen, layout) }
+  @paint_attention(pen, layout)
+}
+
+// Dims all but the witnesses, the blocks that cover them, and the first one's vein.
+fn Scene.paint_spotlight(self, pen: Pen, layout: Layout) {
+  lit = @witnesses.flat_map(cell => layout.grid.neighbors(cell) + [cell])
+  in_vein = @whole_vein(@witnesses[0])
+  dimmed = List.filled_by(layout.grid.size(), cell => {
+    @survey.veins.at(cell) is not none and not lit.has(cell) and not in_vein[cell]
+  })
+
+  marks.paint_wash(pen, layout, dimmed, "rgb(16 19 32 / 0.6)")
 }
 
 fn Scene.paint_attention(self, pen: Pen, layout: Layout) {
@@ -47,6 +62,8 @@ fn Scene.paint_attention(self, pen: Pen, layout: Layout) {
     marks.stroke_cased(pen, marks.selection_color, (layout.block * 0.07).clamp(2.0, 4.0))
     marks.paint_ring(pen, layout, cell, marks.selection_color)
   }
+
+  for cell in @witnesses { marks.paint_ring(pen, layout, cell, marks.witness_color) }
 }
 
 fn Scene.whole_vein(self, cell: Int) -> List<Bool> {
@@ -59,7 +76,7 @@ fn Scene.paint_writing(self, pen: Pen, layout: Layout, cell: Int) {
   vein = @survey.veins.at(cell) else return
   if @givens[vein] is not none { marks.paint_pin(pen, layout, cell) }
   if @survey.date(cell) is some(date) { return marks.paint_date(pen, layout, cell, date) }
-  if @estimate.penciled_date(@survey, @labels, cell) is some(date) {
+  if @penciled[cell] is some(date) {
     marks.paint_penciled_date(pen, layout, cell, date, is_on_dark: @labels[vein] == :hard)
   }
 }

@@ -1,5 +1,6 @@
 // A player's labels on a puzzle.
-import ./estimate { Labels }
+import ./deduction { Deduction, Inquiry, is_forced }
+import ./estimate { Labels, agrees }
 import ./puzzle { Puzzle }
 import ./weather { Rock }
 
@@ -40,4 +41,39 @@ pub fn Attempt.is_solved(self) -> Bool {
   }
 
   true
+}
+
+// The labels with the wrong ones taken off.
+pub fn Attempt.trusted(self) -> Labels {
+  claim agrees(@puzzle.answer, result)
+  claim every vein, label in result { label is none or label == @labels[vein] }
+
+  List.filled_by(@labels.size, vein => if @is_right(vein) { @labels[vein] } else { none })
+}
+
+pub fn Attempt.mistakes(self) -> Int { @trusted().count(label => label is none) - @unlabeled() }
+
+// Finds a vein that the record forces. A wrong label comes first, then the vein that the player is
+// looking at, and then the one with the plainest argument.
+pub fn Attempt.hint(self, looking_at: Int?) -> Deduction? {
+  claim if result is some(hint) { @is_sound(hint) }
+
+  inquiry = Inquiry(@puzzle.survey, @trusted(), @puzzle.reach)
+  var hints = List<Deduction>()
+  for vein in 0..@labels.size {
+    invariant every hint in hints { @is_sound(hint) }
+
+    if not @is_right(vein) and inquiry.deduce(vein) is some(hint) { hints.push(hint) }
+  }
+
+  hints.min_by(
+    hint => (@labels[hint.vein] is none, looking_at != hint.vein, hint.difficulty(@puzzle.survey))
+  )
+}
+
+// A hint is forced by the record and the right labels. It never misleads, and always helps.
+spec fn Attempt.is_sound(self, hint: Deduction) -> Bool {
+  is_forced(@puzzle.survey, @trusted(), hint.vein, hint.rock)
+    and hint.rock == @puzzle.answer.rocks[hint.vein]
+    and @labels[hint.vein] != hint.rock
 }

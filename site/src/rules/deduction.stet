@@ -1,5 +1,5 @@
 // Deduces a vein's rock from the record and the veins that are already known.
-import ./argument { Argument, pursue }
+import ./argument { Argument, Step, pursue }
 import ./estimate { Estimate, Labels, Pace, agrees }
 import ./survey { History, Survey }
 import ./weather { Rock }
@@ -10,7 +10,14 @@ pub data Refutation { rock: Rock, argument: Argument }
 
 pub data Deduction { vein: Int, rock: Rock, refutations: List<Refutation> }
 
-pub fn Deduction.step_count(self) -> Int { @refutations.sum(it => it.argument.steps.size) }
+pub fn Deduction.steps(self) -> List<Step> { @refutations.flat_map(it => it.argument.steps) }
+
+// Short arguments are the easiest to follow, then those about dated blocks, and then early ones.
+pub fn Deduction.difficulty(self, survey: Survey) -> (Int, Int, Int) {
+  steps = @steps()
+  undated = steps.count(step => survey.date(step.cell) is none)
+  (steps.size - @refutations.size, undated, steps.sum(step => Int(step.fall)))
+}
 
 // What's known so far. An argument may have as many as `reach` steps.
 pub type Inquiry { survey: Survey, known: Labels, estimate: Estimate, reach: Int }

@@ -1,0 +1,91 @@
+import test_tabs { BrowserTab, css }
+import ./player {
+  chart_rows, child_answer, click_block, color_in, label, open_game, rock_drawn, tally,
+}
+
+with test_tabs
+
+fn sentences(tab: BrowserTab) -> List<Text> {
+  tab.texts(css(".advice :is(h3, h4, .step, .contradiction)"))
+}
+
+test "a hint lays out the winters that force its answer, and can apply it" {
+  tab = open_game()
+  click_block(tab, "C5")
+  tab.click("Hint")
+  expect sentences(tab) == [
+    "The vein through C3 is hard",
+    "Suppose it were medium or soft",
+    "Then C3 would be gone by winter 2, when its wear reaches 4.",
+    "But C3 fell in winter 3.",
+  ]
+  expect chart_rows(tab) == ["Top open air: # #", "Left open air: # #", "Wear, at least: 2 4"]
+  expect color_in(tab, "C3", 0.12, 0.5).r == 255 and color_in(tab, "E11", 0.5, 0.3).r < 110
+
+  tab.click("Label it hard")
+  expect rock_drawn(tab, "C6") == "Hard" and sentences(tab).is_empty()
+}
+
+test "a medium vein is argued from both sides" {
+  tab = open_game()
+  click_block(tab, "B6")
+  tab.press("i")
+  expect sentences(tab) == [
+    "The vein through C8 is medium",
+    "Suppose it were soft",
+    "Then C8 would be gone by winter 1, when its wear reaches 2.",
+    "But C8 fell in winter 2.",
+    "Suppose it were hard",
+    "Then C8 would still stand after winter 2, with its wear short of 6.",
+    "But C8 fell in winter 2.",
+  ]
+}
+
+test "a hint puts a wrong label right before anything else, and owns up to others" {
+  tab = open_game()
+  label(tab, "C4", "Soft")
+  click_block(tab, "B6")
+  tab.click("Hint")
+  expect sentences(tab)[0] == "The vein through C3 is hard, not soft"
+  expect tab.count(css(".verdict")) == 0
+
+  label(tab, "I9", "Hard")
+  click_block(tab, "C4")
+  tab.click("Hint")
+  expect tab.texts(css(".verdict")) == ["This hint sets aside 1 wrong label elsewhere."]
+}
+
+test "a hint goes away when another tab changes the labels under it" {
+  (one, other) = (open_game(), open_game())
+  one.click("Hint")
+  expect not sentences(one).is_empty()
+  label(other, "D2", "Soft")
+  expect tally(one) == "1 of 11 veins labeled" and sentences(one).is_empty()
+}
+
+test "a check shows where a wrong label breaks the record" {
+  tab = open_game()
+  expect tab.is_disabled("Check")
+  label(tab, "E1", "Medium")
+  tab.click("Check")
+  expect sentences(tab) == ["Nothing clashes so far"] and tab.is_disabled("Check")
+
+  label(tab, "B6", "Hard")
+  tab.click("Check")
+  expect sentences(tab) == [
+    "A label is wrong",
+    "Being hard, C8 would still stand after winter 2, with its wear short of 6.",
+    "But C8 fell in winter 2.",
+  ]
+  expect chart_rows(tab) == ["Left open air: # #", "Bottom open air: # #", "Wear, at most: 2 4"]
+}
+
+test "a face that's fully labeled but wrong says so" {
+  tab = open_game()
+  for (block, rock) in child_answer {
+    label(tab, block, if block == "F5" { "Soft" } else { rock })
+  }
+
+  expect tally(tab) == "11 of 11 veins labeled"
+  expect tab.has_text(css(".verdict"), "they don't fit the record")
+}
