@@ -48,6 +48,13 @@ body { background: var(--night) }
 #face { display: block; width: 100%; height: 100%; outline-offset: -2px; touch-action: manipulation }
 #face.pointing { cursor: pointer }
 
+.timeline { display: flex; align-items: center; gap: 0.6rem; padding: 0.55rem 1rem; border-top: 1px solid var(--line) }
+.timeline .play { flex: none; border-radius: 50% }
+.timeline input { flex: 1; min-width: 3rem }
+.timeline .outline { width: 1.2rem }
+.reading { display: grid; flex: none; width: 7rem; line-height: 1.25; font-variant-numeric: tabular-nums }
+.reading small { font-size: 0.78rem; color: var(--faint); white-space: nowrap }
+
 /* The notebook beside it. */
 
 .notebook {
@@ -139,6 +146,8 @@ body { background: var(--night) }
 .verdict { padding: 0.6rem 0.8rem; font-size: 0.9rem; background: var(--raised); border-radius: 0.6rem }
 .verdict.wrong { color: #ffd6df; background: #4a2637 }
 .game .leaves > .verdict { margin-bottom: 0.75rem }
+
+.solved h3 { font-size: 1.5rem; color: var(--soft) }
 
 /* A chart of one block's winters. */
 

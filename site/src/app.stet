@@ -4,8 +4,9 @@ import ./advice { AdviceLeaf }
 import ./board { Board }
 import ./commands
 import ./controls { Palette, Tools }
-import ./inspector { Inspector, Welcome }
+import ./inspector { Inspector, Solved, Welcome }
 import ./session
+import ./timeline { Timeline }
 
 view Page() {
   var listener = shortcuts.Listener()
@@ -16,6 +17,7 @@ view Page() {
   >
     <div class="stage">
       <Board/>
+      <Timeline/>
     </div>
     <aside class="notebook">
       <Heading/>
@@ -49,6 +51,8 @@ view Leaf() {
     <AdviceLeaf advice={given}/>
   } else if session.selected is some(cell) and session.selected_vein is some(vein) {
     <Inspector cell={cell} vein={vein}/>
+  } else if session.is_solved {
+    <Solved/>
   } else {
     <Welcome/>
   }

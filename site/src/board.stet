@@ -1,12 +1,15 @@
 // The canvas that the face is drawn on.
 import browser
+import ./film
 import ./paint/layout { Layout }
+import ./paint/notes { Notes }
 import ./paint/scene { Scene }
 import ./session
 
 pub view Board() {
   var size = (0.0, 0.0)
   var hovered: Int? = none
+  var is_calm = Window.matches_media("(prefers-reduced-motion: reduce)")
 
   live penciled = List.filled_by(session.puzzle.survey.record.size, cell => {
     session.estimate.penciled_date(session.puzzle.survey, session.working_labels, cell)
@@ -14,12 +17,19 @@ pub view Board() {
 
   live scene = Scene {
     survey: session.puzzle.survey,
-    givens: session.puzzle.givens,
     labels: session.attempt.labels,
+    falls: film.falls,
+    time: if @is_calm { F64(film.winter) } else { film.time },
+    has_snowfall: film.is_playing and not @is_calm,
+  }
+
+  live notes = Notes {
+    is_solved: session.is_solved,
+    givens: session.puzzle.givens,
     penciled: @penciled,
     witnesses: witnesses(),
     selected: session.selected,
-    hovered: @hovered,
+    hovered: if film.is_playing { none } else { @hovered },
   }
 
   fn measure(canvas: HTMLCanvasElement) {
@@ -28,10 +38,10 @@ pub view Board() {
   }
 
   task repaint {
-    restart on @scene, @size
+    restart on @scene, @notes, @size
 
     await next_draw()
-    paint(document.element("canvas#face"), @scene, @size.0, @size.1)
+    paint(document.element("canvas#face"), @scene, @notes, @size.0, @size.1)
   }
 
   <canvas
@@ -62,12 +72,18 @@ fn block_under(event: PointerEvent) -> Int? {
   if veins.at(cell) is none { none } else { cell }
 }
 
-fn paint(canvas: HTMLCanvasElement, scene: Scene, width: F64, height: F64) {
+fn paint(canvas: HTMLCanvasElement, scene: Scene, notes: Notes, width: F64, height: F64) {
   if width < 1.0 or height < 1.0 { return }
   pen = canvas.get_context("2d") else return
   density = window.device_pixel_ratio
-  canvas.width = (width * density).round().to_int_clamped(1, 8192)
-  canvas.height = (height * density).round().to_int_clamped(1, 8192)
-  pen.scale(F64(canvas.width) / width, F64(canvas.height) / height)
-  scene.paint(pen, Layout.fit(scene.survey.grid(), width, height))
+  columns = (width * density).round().to_int_clamped(1, 8192)
+  rows = (height * density).round().to_int_clamped(1, 8192)
+  if canvas.width != columns { canvas.width = columns }
+  if canvas.height != rows { canvas.height = rows }
+  pen.set_transform(F64(columns) / width, 0, 0, F64(rows) / height, 0, 0)
+
+  layout = Layout.fit(scene.survey.grid(), width, height)
+  scene.paint_background(pen, layout)
+  notes.paint(pen, layout, scene)
+  scene.paint_foreground(pen, layout)
 }

@@ -1,10 +1,11 @@
 // The keyboard's shortcuts. The same list is shown in the help.
 import widgets/shortcuts { Command, Keys }
+import ./film
 import ./rules/grid { Side }
 import ./rules/weather { Rock }
 import ./session
 
-pub type Order = label(Rock) | erase | move(Side) | hint | check | undo | redo
+pub type Order = label(Rock) | erase | move(Side) | hint | check | play | undo | redo
 
 pub const all: List<Command<Order>> = [
   command(:label(:soft), "Label the vein soft", "s"),
@@ -17,6 +18,7 @@ pub const all: List<Command<Order>> = [
   command(:move(:right), "Go right a block", "right"),
   command(:hint, "Ask for a hint", "i"),
   command(:check, "Check the labels", "c"),
+  command(:play, "Play or pause the winters", "p"),
   command(:undo, "Undo", "mod+z"),
   command(:redo, "Redo", "mod+shift+z"),
 ]
@@ -30,6 +32,7 @@ pub fn run(order: Order) {
     :move(side) => session.move_selection(side)
     :hint => session.ask_for_hint()
     :check => session.check_labels()
+    :play => film.play_or_pause()
     :undo => session.undo()
     :redo => session.redo()
   }

@@ -1,6 +1,8 @@
-// The notebook's page on the chosen block, and the page that it shows until one is chosen.
+// The notebook's page on the chosen block, and the pages that it shows when there's none.
 import ./chart { Chart }
 import ./ledger { Ledger }
+import ./rules/survey { hardness_at }
+import ./rules/weather { Rock, last_winter }
 import ./session
 import ./wording
 
@@ -58,4 +60,39 @@ pub view Welcome() {
       " A dated one near the air is a good start."
     </p>
   </div>
+}
+
+pub view Solved() {
+  live puzzle = session.puzzle
+  live last_fall = @puzzle.answer.falls.max() else 0
+  live hints = session.progress.hinted.size.with_noun("hint", "hints")
+  live checks = Int(session.progress.checks).with_noun("check", "checks")
+
+  <div class="leaf solved" role="status">
+    <h3>"You've read the rock"</h3>
+    <p class="lede">
+      "Every date and both outlines are explained, with {@hints} and {@checks}. "
+      if @last_fall <= last_winter {
+        "Now watch the face soften, until its last block falls in winter {@last_fall}."
+      } else {
+        "Now watch the face soften. Its heart outlasts {last_winter} winters."
+      }
+    </p>
+    <ul class="map-key">
+      for rock in Rock.all {
+        <li>
+          <span class="swatch rock-{rock.name}"></span>
+          "{count_blocks(rock)} blocks of {rock.name} rock"
+        </li>
+      }
+    </ul>
+    <p class="muted">"Each crack is a point of wear. Drag the slider to stop at any winter."</p>
+  </div>
+}
+
+fn count_blocks(rock: Rock) -> Int {
+  (veins, rocks) = (session.puzzle.survey.veins, session.puzzle.answer.rocks)
+  List
+    .filled_by(veins.grid.size(), cell => hardness_at(veins, rocks, cell))
+    .count(it => it == rock.hardness)
 }

@@ -59,6 +59,10 @@ pub fn label(tab: BrowserTab, block: Str, rock: Str) {
   tab.click(rock)
 }
 
+pub fn solve_child(tab: BrowserTab) {
+  for (block, rock) in child_answer { label(tab, block, rock) }
+}
+
 pub fn color_in(tab: BrowserTab, block: Str, across: F64, down: F64) -> TestColor {
   wait(50ms)
   (x, y) = point_in(tab, block, across, down)

@@ -1,6 +1,7 @@
 // The state of play: which face is open, its labels, and the block that's being looked at.
 import storage
 import extra/undo
+import ./film
 import ./rules/argument { Argument, find_clash }
 import ./rules/attempt { Attempt }
 import ./rules/deduction { Deduction }
@@ -91,6 +92,7 @@ pub fn redo() {
 
 pub fn ask_for_hint() {
   hint = @attempt.hint(@selected_vein) else return
+  film.rewind()
   select(hint.steps()[0].cell)
   if not @progress.hinted.has(hint.vein) {
     save(Progress { ..@progress, hinted: @progress.hinted + [hint.vein] })
@@ -103,6 +105,7 @@ pub fn check_labels() {
   if not @can_check { return }
   save(Progress { ..@progress, checks: @progress.checks.saturating_add(1) })
   if find_clash(@puzzle.survey, @attempt.labels) is some(clash) {
+    film.rewind()
     select(clash.steps[0].cell)
     @advice = :clash(clash)
   } else {
@@ -119,6 +122,13 @@ fn relabel(labels: Labels) {
 fn save_labels(labels: Labels) {
   @advice = none
   save(Progress { ..@progress, labels })
+  if @is_solved { celebrate() }
+}
+
+fn celebrate() {
+  forget_recent()
+  @selected = none
+  film.play_or_pause()
 }
 
 fn save(next: Progress) {
@@ -130,4 +140,5 @@ fn save(next: Progress) {
 fn forget_recent() {
   @history.clear()
   @advice = none
+  film.rewind()
 }

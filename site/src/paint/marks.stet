@@ -12,24 +12,25 @@ const second_outline_color = "#4fe3f0"
 pub const selection_color = "#ffd23f"
 pub const witness_color = "#ff7d9c"
 
-// The second outline is dashed and drawn last, so that both show where they run together.
-pub fn paint_outlines(pen: Pen, layout: Layout, survey: Survey) {
-  width = (layout.block * 0.065).clamp(1.5, 3.5)
-  trace_outline(pen, layout, survey, survey.outlines.first)
-  stroke_cased(pen, first_outline_color, width)
-
-  trace_outline(pen, layout, survey, survey.outlines.second)
-  pen.set_line_dash([layout.block * 0.26, layout.block * 0.24])
-  stroke_cased(pen, second_outline_color, width)
-  pen.set_line_dash(List<F64>())
-}
-
-// Traces the rock that was still standing once this winter was over.
-fn trace_outline(pen: Pen, layout: Layout, survey: Survey, winter: Winter) {
+// Draws round the rock that was still standing once this winter was over. The second outline is
+// dashed, so that both show where they run together.
+pub fn paint_outline(pen: Pen, layout: Layout, survey: Survey, winter: Winter) {
+  is_first = winter == survey.outlines.first
   is_standing = survey.record.map(span => span.earliest > winter)
+  pen.save()
+  if not is_first {
+    pen.set_line_dash([layout.block * 0.26, layout.block * 0.24])
+  }
 
   // The line runs a little way inside the rock, so that it hides no seam.
   trace_border(pen, layout, is_standing, 0.14, skips_mountain: true)
+  pen.stroke_style = if is_first { first_outline_color } else { second_outline_color }
+  pen.line_width = (layout.block * 0.06).clamp(2.0, 3.5)
+  pen.line_cap = :round
+  pen.shadow_color = "rgb(16 19 32 / 0.9)"
+  pen.shadow_blur = 3
+  pen.stroke()
+  pen.restore()
 }
 
 // A dark casing keeps a line clear on any rock.

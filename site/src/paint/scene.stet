@@ -1,84 +1,75 @@
 // Paints the whole picture from a plain description of it.
 import browser
-import ../rules/estimate { Labels }
+import ../rules/estimate { Estimate, Labels }
 import ../rules/grid { Side }
 import ../rules/survey { Survey }
-import ../rules/weather { Winter }
-import ./border { trace_border }
+import ../rules/weather { Exposure }
 import ./brush { Pen }
 import ./layout { Layout }
 import ./marks
 import ./scenery
+import ./seasons { tumbled }
 import ./stone { Stone, rock_color }
 
-// `witnesses` are the blocks that the advice on show is about.
-pub data Scene {
-  survey: Survey,
-  givens: Labels,
-  labels: Labels,
-  penciled: List<Winter?>,
-  witnesses: List<Int>,
-  selected: Int?,
-  hovered: Int?,
-}
+// A faint scar remembers the face as it was carved.
+const scar_color = "rgb(24 28 48 / 0.2)"
 
-pub fn Scene.paint(self, pen: Pen, layout: Layout) {
+// The face at some `time`, which is counted in winters.
+pub data Scene { survey: Survey, labels: Labels, falls: Estimate, time: F64, has_snowfall: Bool }
+
+pub fn Scene.paint_background(self, pen: Pen, layout: Layout) {
   scenery.paint_distance(pen, layout)
   scenery.paint_mountain(pen, layout)
+
+  stones = @stones()
+  marks.paint_wash(pen, layout, @survey.record.map(span => span.latest > 0), scar_color)
+  for stone in stones {
+    if @progress(stone.cell) == 1.0 { seasons.paint_rubble(pen, layout, stone) }
+  }
+
   for cell in 0..layout.grid.size() {
     if @is_eye(cell) { marks.paint_eye(pen, layout, cell) }
-    stone = @stone(cell) else continue
-    (x, y) = layout.point(cell, 0.0, 0.0)
-    pen.save()
-    pen.translate(x, y)
-    stone.paint(pen, layout.block)
-    pen.restore()
   }
 
-  marks.paint_outlines(pen, layout, @survey)
-  for cell in 0..layout.grid.size() { @paint_writing(pen, layout, cell) }
-  if not @witnesses.is_empty() { @paint_spotlight(pen, layout) }
-  @paint_attention(pen, layout)
+  for stone in stones {
+    if @is_standing(stone.cell) { @paint_standing(pen, layout, stone) }
+  }
 }
 
-// Dims all but the witnesses, the blocks that cover them, and the first one's vein.
-fn Scene.paint_spotlight(self, pen: Pen, layout: Layout) {
-  lit = @witnesses.flat_map(cell => layout.grid.neighbors(cell) + [cell])
-  in_vein = @whole_vein(@witnesses[0])
-  dimmed = List.filled_by(layout.grid.size(), cell => {
-    @survey.veins.at(cell) is not none and not lit.has(cell) and not in_vein[cell]
-  })
-
-  marks.paint_wash(pen, layout, dimmed, "rgb(16 19 32 / 0.6)")
-}
-
-fn Scene.paint_attention(self, pen: Pen, layout: Layout) {
-  if @hovered is some(cell) {
-    marks.paint_wash(pen, layout, @whole_vein(cell), "rgb(255 255 255 / 0.16)")
+// What's falling passes in front of the notes on the face.
+pub fn Scene.paint_foreground(self, pen: Pen, layout: Layout) {
+  for stone in @stones() {
+    progress = @progress(stone.cell)
+    if 0.0 < progress < 1.0 { seasons.paint_tumbling(pen, layout, stone, progress) }
   }
 
-  if @selected is some(cell) {
-    trace_border(pen, layout, @whole_vein(cell), 0.0)
-    marks.stroke_cased(pen, marks.selection_color, (layout.block * 0.07).clamp(2.0, 4.0))
-    marks.paint_ring(pen, layout, cell, marks.selection_color)
-  }
-
-  for cell in @witnesses { marks.paint_ring(pen, layout, cell, marks.witness_color) }
+  if @has_snowfall { seasons.paint_snowfall(pen, layout, @time) }
 }
 
-fn Scene.whole_vein(self, cell: Int) -> List<Bool> {
-  veins = @survey.veins
-  List.filled_by(veins.grid.size(), other => veins.at(other) == veins.at(cell))
+fn Scene.progress(self, cell: Int) -> F64 { tumbled(@falls.latest[cell], @time) }
+
+// Whether the block may still be in its place.
+pub fn Scene.is_standing(self, cell: Int) -> Bool { @progress(cell) == 0.0 }
+
+// A block that may or may not have fallen by now is drawn faintly.
+fn Scene.paint_standing(self, pen: Pen, layout: Layout, stone: Stone) {
+  (x, y) = layout.point(stone.cell, 0.0, 0.0)
+  exposure = Exposure.of(layout.grid, @falls.latest, stone.cell)
+  pen.save()
+  pen.translate(x, y)
+  pen.global_alpha = 1.0 - 0.65 * tumbled(@falls.earliest[stone.cell], @time)
+  stone.paint(pen, layout.block)
+  if @time > 0.0 {
+    seasons.paint_cracks(pen, stone, layout.block, exposure.wear(seasons.winters_worn(@time)))
+    snow = (@time - F64(exposure.top)).clamp(0.0, 1.0)
+    if snow > 0.0 { seasons.paint_snowcap(pen, layout.block, snow) }
+  }
+
+  pen.restore()
 }
 
-// A block shows the date on record, or else the date that follows from the labels.
-fn Scene.paint_writing(self, pen: Pen, layout: Layout, cell: Int) {
-  vein = @survey.veins.at(cell) else return
-  if @givens[vein] is not none { marks.paint_pin(pen, layout, cell) }
-  if @survey.date(cell) is some(date) { return marks.paint_date(pen, layout, cell, date) }
-  if @penciled[cell] is some(date) {
-    marks.paint_penciled_date(pen, layout, cell, date, is_on_dark: @labels[vein] == :hard)
-  }
+fn Scene.stones(self) -> List<Stone> {
+  List.filled_by(@survey.record.size, cell => @stone(cell)).filter_map(it => it)
 }
 
 fn Scene.stone(self, cell: Int) -> Stone? {
@@ -86,9 +77,11 @@ fn Scene.stone(self, cell: Int) -> Stone? {
   vein = try veins.at(cell)
   rock = @labels[vein]
   color = if rock is some(known) { rock_color(known) } else { @unlabeled_color(cell) }
-  seams = Side.all.filter(
-    side => not (veins.grid.neighbor(cell, side) is some(other) and veins.at(other) == vein)
-  )
+  seams = Side.all.filter(side => {
+    other = veins.grid.neighbor(cell, side) else return true
+    veins.at(other) != vein or not @is_standing(other) or not @is_standing(cell)
+  })
+
   Stone { cell, rock, color, seams }
 }
 
@@ -99,8 +92,9 @@ fn Scene.unlabeled_color(self, cell: Int) -> Str {
   if earliest <= @survey.outlines.second { "#9d9ca3" } else { "#77777f" }
 }
 
-// The eye is a hollow with stone on all four sides.
+// The eye is a hollow with stone on all four sides, and it lasts while two of them stand.
 fn Scene.is_eye(self, cell: Int) -> Bool {
   veins = @survey.veins
-  veins.at(cell) is none and veins.grid.neighbors(cell).count(it => veins.at(it) is not none) == 4
+  around = veins.grid.neighbors(cell).filter(other => veins.at(other) is not none)
+  veins.at(cell) is none and around.size == 4 and around.count(other => @is_standing(other)) >= 2
 }

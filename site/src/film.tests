@@ -1,0 +1,85 @@
+import test_tabs { BrowserTab, css, wait }
+import ./player { click_block, label, open_game, rock_drawn, solve_child }
+
+with test_tabs
+
+fn reading(tab: BrowserTab) -> List<Text> { tab.texts(css(".reading > *")) }
+
+fn stop_at(tab: BrowserTab, winter: Int) {
+  tab.type("Winter", "{winter}")
+  wait(1s)
+}
+
+test "before it's solved, the film shows the outlines exactly, and stops at the second" {
+  tab = open_game()
+  expect reading(tab) == ["As carved", "78 blocks"]
+  tab.click("Outline of winter 3")
+  wait(1s)
+  expect reading(tab) == ["Winter 3", "61 blocks"]
+  expect rock_drawn(tab, "E1") == "something else" and rock_drawn(tab, "D9") == "unlabeled"
+
+  tab.click("Play the winters")
+  wait(6s)
+  expect reading(tab) == ["Winter 6", "37 blocks"] and tab.is_visible("Play the winters")
+}
+
+test "the film gives nothing away, and a label narrows its doubt" {
+  tab = open_game()
+  stop_at(tab, 1)
+
+  // Six undated blocks have two open sides or more, and so might be soft enough to go.
+  expect reading(tab) == ["Winter 1", "72 to 78 blocks"]
+  label(tab, "D2", "Soft")
+  expect reading(tab) == ["Winter 1", "72 to 77 blocks"]
+}
+
+test "the last right label solves the face, locks it, and plays it to the end" {
+  tab = open_game()
+  tab.set_frame_rate(4)
+  tab.click("Hint")
+  tab.click("Hint")
+  solve_child(tab)
+  expect tab.has_text(css(".solved"), "with 1 hint and 0 checks")
+  expect tab.has_text(css(".solved"), "its last block falls in winter 17")
+  expect tab.texts(css(".solved li"))
+    == ["30 blocks of soft rock", "29 blocks of medium rock", "19 blocks of hard rock"]
+  expect tab.is_visible("Pause")
+  wait(25s)
+  expect reading(tab) == ["Winter 17", "0 blocks"]
+
+  click_block(tab, "E1")
+  expect tab.is_disabled("Soft")
+  tab.press("ctrl+z")
+  tab.reload()
+  expect tab.is_visible("You've read the rock") and reading(tab) == ["As carved", "78 blocks"]
+}
+
+test "in the solved film, a block is there until its winter and gone after it" {
+  tab = open_game()
+  solve_child(tab)
+  stop_at(tab, 1)
+  expect reading(tab) == ["Winter 1", "76 blocks"]
+  expect rock_drawn(tab, "D2") == "something else" and rock_drawn(tab, "E1") == "Medium"
+  stop_at(tab, 8)
+  expect rock_drawn(tab, "F3") == "Hard" and rock_drawn(tab, "E3") == "something else"
+  stop_at(tab, 0)
+  expect rock_drawn(tab, "D2") == "Soft"
+}
+
+test "pausing holds the winter, and a hint brings back the whole face" {
+  tab = open_game()
+  tab.press("p")
+  wait(1500ms)
+  tab.click("Pause")
+  wait(3s)
+  expect reading(tab)[0] == "Winter 2"
+  tab.click("Hint")
+  expect reading(tab)[0] == "As carved"
+}
+
+test "the arrow keys move the slider while it has the focus, and not the chosen block" {
+  tab = open_game()
+  click_block(tab, "C3")
+  tab.press_in("Winter", "right")
+  expect reading(tab)[0] == "Winter 1" and tab.has_text(css(".leaf h3"), "Block C3")
+}

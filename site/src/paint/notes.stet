@@ -1,0 +1,77 @@
+// Paints what's written over the face: the record, the player's working, and what's being looked
+// at.
+import browser
+import ../rules/estimate { Labels }
+import ../rules/veins { Veins }
+import ../rules/weather { Winter }
+import ./border { trace_border }
+import ./brush { Pen }
+import ./layout { Layout }
+import ./marks
+import ./scene { Scene }
+
+// `witnesses` are the blocks that the advice on show is about.
+pub data Notes {
+  is_solved: Bool,
+  givens: Labels,
+  penciled: List<Winter?>,
+  witnesses: List<Int>,
+  selected: Int?,
+  hovered: Int?,
+}
+
+// A solved face is left bare, but for its dates, and each outline as its winter goes by.
+pub fn Notes.paint(self, pen: Pen, layout: Layout, scene: Scene) {
+  outlines = scene.survey.outlines
+  for winter in [outlines.first, outlines.second] {
+    if not @is_solved or (scene.time - F64(winter)).abs() < 0.45 {
+      marks.paint_outline(pen, layout, scene.survey, winter)
+    }
+  }
+
+  for cell in 0..layout.grid.size() {
+    if scene.is_standing(cell) { @paint_writing(pen, layout, scene, cell) }
+  }
+
+  if not @witnesses.is_empty() { @paint_spotlight(pen, layout, scene.survey.veins) }
+  @paint_attention(pen, layout, scene.survey.veins)
+}
+
+// A block shows the date on record, or else the date that follows from the labels.
+fn Notes.paint_writing(self, pen: Pen, layout: Layout, scene: Scene, cell: Int) {
+  vein = scene.survey.veins.at(cell) else return
+  if @givens[vein] is not none and not @is_solved { marks.paint_pin(pen, layout, cell) }
+  if scene.survey.date(cell) is some(date) { return marks.paint_date(pen, layout, cell, date) }
+  if @penciled[cell] is some(date) and not @is_solved {
+    marks.paint_penciled_date(pen, layout, cell, date, is_on_dark: scene.labels[vein] == :hard)
+  }
+}
+
+// Dims all but the witnesses, the blocks that cover them, and the first one's vein.
+fn Notes.paint_spotlight(self, pen: Pen, layout: Layout, veins: Veins) {
+  lit = @witnesses.flat_map(cell => layout.grid.neighbors(cell) + [cell])
+  in_vein = whole_vein(veins, @witnesses[0])
+  dimmed = List.filled_by(layout.grid.size(), cell => {
+    veins.at(cell) is not none and not lit.has(cell) and not in_vein[cell]
+  })
+
+  marks.paint_wash(pen, layout, dimmed, "rgb(16 19 32 / 0.6)")
+}
+
+fn Notes.paint_attention(self, pen: Pen, layout: Layout, veins: Veins) {
+  if @hovered is some(cell) {
+    marks.paint_wash(pen, layout, whole_vein(veins, cell), "rgb(255 255 255 / 0.16)")
+  }
+
+  if @selected is some(cell) {
+    trace_border(pen, layout, whole_vein(veins, cell), 0.0)
+    marks.stroke_cased(pen, marks.selection_color, (layout.block * 0.07).clamp(2.0, 4.0))
+    marks.paint_ring(pen, layout, cell, marks.selection_color)
+  }
+
+  for cell in @witnesses { marks.paint_ring(pen, layout, cell, marks.witness_color) }
+}
+
+fn whole_vein(veins: Veins, cell: Int) -> List<Bool> {
+  List.filled_by(veins.grid.size(), other => veins.at(other) == veins.at(cell))
+}
