@@ -44,11 +44,28 @@ body { background: var(--night) }
 
 /* The picture. */
 
-.stage { grid-area: stage; display: grid; grid-template: minmax(0, 1fr) auto / minmax(0, 1fr) }
-#face { display: block; width: 100%; height: 100%; outline-offset: -2px; touch-action: manipulation }
+.stage {
+  grid-area: stage;
+  display: grid;
+  grid-template: "masthead" auto "face" minmax(0, 1fr) "timeline" auto / minmax(0, 1fr);
+}
+
+.masthead { grid-area: masthead; display: flex; align-items: center; justify-content: space-between; gap: 0.75rem; padding: 0.4rem 0.75rem }
+.masthead h1 { font-size: 1.2rem; font-weight: 500 }
+.masthead nav { display: flex; gap: 0.4rem }
+.masthead button { background: rgb(255 255 255 / 0.1); border-color: transparent }
+.masthead button:hover { background: rgb(255 255 255 / 0.2) }
+
+/* A wide window has enough sky to hold the title. */
+@media (min-width: 72rem) and (min-aspect-ratio: 3 / 2) {
+  .masthead { grid-area: face; place-self: start; z-index: 1; display: grid; padding: 1.25rem }
+  .masthead h1 { width: 7.5em; font-size: 1.8rem; line-height: 1.1 }
+}
+
+#face { grid-area: face; display: block; width: 100%; height: 100%; outline-offset: -2px; touch-action: manipulation }
 #face.pointing { cursor: pointer }
 
-.timeline { display: flex; align-items: center; gap: 0.6rem; padding: 0.55rem 1rem; border-top: 1px solid var(--line) }
+.timeline { grid-area: timeline; display: flex; align-items: center; gap: 0.6rem; padding: 0.55rem 1rem; border-top: 1px solid var(--line) }
 .timeline .play { flex: none; border-radius: 50% }
 .timeline input { flex: 1; min-width: 3rem }
 .timeline .outline { width: 1.2rem }
@@ -177,7 +194,49 @@ body { background: var(--night) }
 .chart-key li { display: flex; align-items: center; gap: 0.4rem; margin: 0 }
 .chart-key i { width: 0.9rem; height: 0.9rem; border-radius: 3px }
 
+/* The dialogs. */
+
+dialog.wide-dialog { width: min(44rem, 100vw - 1.5rem); max-width: none }
+.dialog-body { display: grid; gap: 1rem }
+.dialog-body > header { display: flex; align-items: center; justify-content: space-between }
+.dialog-body h2 { font-size: 1.6rem; font-weight: 500 }
+.dialog-body h3 { font-size: 1.2rem }
+.dialog-body > footer { display: flex; flex-wrap: wrap; align-items: center; gap: 0.5rem }
+.dialog-body > footer p { flex: 1 1 16rem; font-size: 0.875rem }
+.dialog-body ul { margin: 0; padding-left: 1.2rem }
+
+.faces { display: grid; grid-template-columns: repeat(auto-fill, minmax(max(8rem, 30%), 1fr)); gap: 0.75rem }
+
+.portrait {
+  display: grid;
+  justify-content: stretch;
+  gap: 0.1rem;
+  padding: 0 0 0.6rem;
+  overflow: hidden;
+  text-align: center;
+  background: var(--night);
+  border: 2px solid transparent;
+  border-radius: 0.7rem;
+}
+
+.portrait:hover { border-color: var(--faint) }
+.portrait[aria-current="true"] { border-color: var(--selection) }
+.portrait strong { font: 600 1.1rem var(--serif) }
+.portrait small { color: var(--faint) }
+
+.portrait svg {
+  width: 100%;
+  height: 8.5rem;
+  margin-bottom: 0.4rem;
+  fill: #22283b;
+  background: linear-gradient(#3b5480, #8189ab 45%, #e0ae9f 80%, #f7d9ae);
+}
+
+.portrait.standing-solved svg { fill: #a95d3a }
+.portrait.standing-solved small { color: var(--soft) }
+
 @media (max-width: 52rem) {
+  .masthead button span { display: none }
   .game { grid-template: "stage" auto "notebook" 1fr / minmax(0, 1fr); height: auto; min-height: 100dvh }
   #face { height: min(118vw, 58svh) }
   .notebook { gap: 0.75rem; padding: 0.75rem; border-left: 0 }

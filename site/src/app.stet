@@ -1,9 +1,13 @@
+import icons { Icon }
+import widgets/dialog
 import widgets/shortcuts
 import widgets/tooltips
 import ./advice { AdviceLeaf }
 import ./board { Board }
 import ./commands
-import ./controls { Palette, Tools }
+import ./controls { Onward, Palette, Tools }
+import ./gallery { Gallery }
+import ./help { Help }
 import ./inspector { Inspector, Solved, Welcome }
 import ./session
 import ./timeline { Timeline }
@@ -16,6 +20,7 @@ view Page() {
     on.keydown={if @listener.press(event, commands.all) is some(order) { commands.run(order) }}
   >
     <div class="stage">
+      <Masthead/>
       <Board/>
       <Timeline/>
     </div>
@@ -23,10 +28,30 @@ view Page() {
       <Heading/>
       <Palette/>
       <div class="leaves"><Leaf/></div>
-      <Tools/>
+      if session.is_solved { <Onward/> } else { <Tools/> }
     </aside>
+    <dialog.ConfirmDialog/>
     <tooltips.Tooltips/>
   </main>
+}
+
+view Masthead() {
+  var shows_gallery = false
+  var shows_help = false
+
+  <header class="masthead">
+    <h1>"The Weathered Stone Face"</h1>
+    <nav>
+      <button class="small" aria-label="Faces" on.click={@shows_gallery = true}>
+        <Icon name={icons.mountain_snow}/><span>"Faces"</span>
+      </button>
+      <button class="small" aria-label="How to play" on.click={@shows_help = true}>
+        <Icon name={icons.book_open}/><span>"How to play"</span>
+      </button>
+    </nav>
+  </header>
+  if @shows_gallery { <Gallery on.close={@shows_gallery = false}/> }
+  if @shows_help { <Help on.close={@shows_help = false}/> }
 }
 
 view Heading() {

@@ -1,4 +1,4 @@
-// The buttons that a player labels the rock with.
+// The notebook's buttons.
 import icons { Icon }
 import ./rules/weather { Rock }
 import ./session
@@ -27,9 +27,20 @@ pub view Palette() {
   </div>
 }
 
+pub view Onward() {
+  <div class="tools">
+    if session.face.next() is some(next) {
+      <button class="primary" on.click={session.open_face(next)}>
+        "On to {next.title}"<Icon name={icons.arrow_right}/>
+      </button>
+    }
+    <button on.click={session.lay_new_veins()}><Icon name={icons.shuffle}/>"New veins"</button>
+  </div>
+}
+
 pub view Tools() {
   <div class="tools">
-    <button disabled={session.is_solved} on.click={session.ask_for_hint()}>
+    <button on.click={session.ask_for_hint()}>
       <Icon name={icons.lightbulb}/>"Hint"
     </button>
     <button

@@ -37,29 +37,33 @@ fn describe_label(vein: Int) -> Text {
 }
 
 pub view Welcome() {
-  live outlines = session.puzzle.survey.outlines
-
   <div class="leaf">
     <p class="lede">
       "Each winter, a block takes a point of wear for every exposed side. It falls when its wear "
       "reaches its hardness. Work out the rock of every vein from the way that this face wore down."
     </p>
-    <ul class="map-key">
-      <li><span class="plaque">"3"</span>"This block fell in winter 3."</li>
-      <li><span class="outline first"></span>"What still stood after winter {@outlines.first}."</li>
-      <li>
-        <span class="outline second"></span>"What still stood after winter {@outlines.second}."
-      </li>
-      <li><span class="swatch rock-medium pinned"></span>"Pinned rock is given."</li>
-      <li>
-        <span class="swatch rock-soft"><em>"2"</em></span>"A date that follows from your labels."
-      </li>
-    </ul>
+    <MapKey/>
     <p>
       <strong>"Choose a block to see its winters."</strong>
       " A dated one near the air is a good start."
     </p>
   </div>
+}
+
+pub view MapKey() {
+  live outlines = session.puzzle.survey.outlines
+
+  <ul class="map-key">
+    <li><span class="plaque">"3"</span>"This block fell in winter 3."</li>
+    <li><span class="outline first"></span>"What still stood after winter {@outlines.first}."</li>
+    <li>
+      <span class="outline second"></span>"What still stood after winter {@outlines.second}."
+    </li>
+    <li><span class="swatch rock-medium pinned"></span>"Pinned rock is given."</li>
+    <li>
+      <span class="swatch rock-soft"><em>"2"</em></span>"A date that follows from your labels."
+    </li>
+  </ul>
 }
 
 pub view Solved() {

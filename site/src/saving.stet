@@ -19,3 +19,15 @@ pub Saved is Json
 pub fn Saved.progress_on(self, face: Face) -> Progress {
   @progress.get(face.name) else Progress { seed: face.first_seed }
 }
+
+pub table Standing | title: Str {
+  untouched        | "Not begun"
+  begun            | "Begun"
+  solved           | "Solved"
+}
+
+// A face that has once been solved stays so, whatever is played on it later.
+pub fn Saved.standing(self, face: Face) -> Standing {
+  if @solved.has(face) { return :solved }
+  if @progress_on(face).labels.is_empty() { :untouched } else { :begun }
+}

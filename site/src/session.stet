@@ -10,7 +10,7 @@ import ./rules/faces { Face }
 import ./rules/grid { Side }
 import ./rules/puzzle { Puzzle }
 import ./rules/weather { Rock }
-import ./saving { Progress, Saved }
+import ./saving { Progress, Saved, Standing }
 
 // The answer to the latest press of Hint or Check. It lasts until the labels or the block change.
 pub type Advice = hint(Deduction) | clash(Argument) | no_clash
@@ -52,6 +52,27 @@ pub live can_label: Bool =
 pub live can_check: Bool = not @is_solved
   and @attempt.unlabeled() < @attempt.to_find()
   and @advice is not some(:clash(_) | :no_clash)
+
+pub fn open_face(chosen: Face) {
+  if chosen == @face { return }
+  @selected = none
+  forget_recent()
+  @face = chosen
+  @saved.change(it => it.last_face = chosen)
+}
+
+pub fn start_over() { begin(@seed) }
+
+// Keeps the face's shape, and makes another puzzle in it.
+pub fn lay_new_veins() { begin(Random.below(1_000_000_000)) }
+
+fn begin(next_seed: Int) {
+  @selected = none
+  forget_recent()
+  save(Progress { seed: next_seed })
+}
+
+pub fn standing(of: Face) -> Standing { @saved.value.standing(of) }
 
 // Choosing open air chooses nothing.
 pub fn select(cell: Int?) {
@@ -126,6 +147,8 @@ fn save_labels(labels: Labels) {
 }
 
 fn celebrate() {
+  solved = @face
+  @saved.change(it => if not it.solved.has(solved) { it.solved.push(solved) })
   forget_recent()
   @selected = none
   film.play_or_pause()

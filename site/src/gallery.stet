@@ -1,0 +1,97 @@
+// The dialog in which a player picks a face, or begins the present one again.
+import icons { Icon }
+import widgets/dialog
+import ./rules/carving { Carving }
+import ./rules/faces { Face }
+import ./session
+
+pub view Gallery(on.close) {
+  <dialog.Dialog class="wide-dialog" aria-label="Faces" on.close={on.close()}>
+    <div class="dialog-body">
+      <header>
+        <h2>"Six faces in the range"</h2>
+        <button class="ghost icon" aria-label="Close" on.click={on.close()}>
+          <Icon name={icons.x}/>
+        </button>
+      </header>
+      <div class="faces">
+        for face in Face.all {
+          <Portrait
+            face={face}
+            on.choose={
+              session.open_face(face)
+              on.close()
+            }
+          />
+        }
+      </div>
+      <footer>
+        <p class="muted">
+          "New veins make a fresh puzzle in {session.face.title}, as often as you like."
+        </p>
+        <button
+          on.click={
+            if await may_discard() {
+              session.start_over()
+              await on.close()
+            }
+          }
+        >
+          "Start over"
+        </button>
+        <button
+          on.click={
+            if await may_discard() {
+              session.lay_new_veins()
+              await on.close()
+            }
+          }
+        >
+          "Lay new veins"
+        </button>
+      </footer>
+    </div>
+  </dialog.Dialog>
+}
+
+fn may_discard() -> Bool {
+  if session.attempt.unlabeled() == session.attempt.to_find() { return true }
+  await dialog.confirm(
+    "Erase your labels on {session.face.title}?",
+    accept: "Erase",
+    is_destructive: true,
+  )
+}
+
+view Portrait(face: Face, on.choose) {
+  live carving = face.recipe().carving
+  live standing = session.standing(face)
+
+  <button
+    class="plain portrait standing-{@standing.name}"
+    aria-current={face == session.face}
+    autofocus={face == session.face}
+    on.click={on.choose()}
+  >
+    <svg
+      viewBox="-1 -2 {@carving.grid.width + 1} {@carving.grid.height + 2}"
+      preserveAspectRatio="xMaxYMax meet"
+      aria-hidden="true"
+    >
+      <path d={silhouette(@carving)}/>
+    </svg>
+    <strong>{face.title}</strong>
+    <small>"{face.grade} · {@standing.title}"</small>
+  </button>
+}
+
+fn silhouette(carving: Carving) -> Text {
+  var path = ""
+  for cell, is_stone in carving.is_stone {
+    if is_stone {
+      path.add("M{carving.grid.column(cell)} {carving.grid.row(cell)}h1v1h-1z")
+    }
+  }
+
+  path
+}

@@ -1,0 +1,86 @@
+import test_tabs { BrowserTab, css, role, wait }
+import ./player { click_block, label, open_game, solve_child, tally }
+
+with test_tabs
+
+fn title(tab: BrowserTab) -> Text { tab.texts(css(".heading h2")).join("") }
+
+fn go_to_face(tab: BrowserTab, name: Str) {
+  tab.click("Faces")
+  tab.click(css(".portrait strong", text: name))
+}
+
+test "each face keeps its own labels, and the last one opens again" {
+  tab = open_game()
+  label(tab, "E1", "Medium")
+  go_to_face(tab, "The Queen")
+  expect title(tab) == "The Queen"
+    and tally(tab) == "0 of 20 veins labeled"
+    and tab.is_disabled("Undo")
+  tab.reload()
+  expect title(tab) == "The Queen"
+  go_to_face(tab, "The Child")
+  expect tally(tab) == "1 of 11 veins labeled"
+}
+
+test "leaving a large face in the middle of a hint and a film leaves nothing of them behind" {
+  tab = open_game()
+  go_to_face(tab, "The Giant")
+  click_block(tab, "O18", face: :giant)
+  tab.click("Hint")
+  tab.click("Play the winters")
+  wait(500ms)
+  go_to_face(tab, "The Child")
+  wait(500ms)
+  expect tab.texts(css(".reading > *")) == ["As carved", "78 blocks"]
+  expect tab.is_visible("Choose a block to see its winters.") and tab.browser_messages().is_empty()
+}
+
+test "a solved face leads on to the next, and the gallery remembers it" {
+  tab = open_game()
+  solve_child(tab)
+  tab.click("On to The Shepherd")
+  tab.click("Hint")
+  tab.click(css(".advice button"))
+  tab.click("Faces")
+  expect tab.texts(css(".portrait small"))[..3]
+    == ["A first look · Solved", "Gentle · Begun", "Steady · Not begun"]
+}
+
+test "starting over asks before it erases labels" {
+  tab = open_game()
+  label(tab, "E1", "Medium")
+  tab.click("Faces")
+  tab.click("Start over")
+  tab.click("Cancel")
+  expect tally(tab) == "1 of 11 veins labeled"
+  tab.click("Start over")
+  tab.click("Erase")
+  expect tally(tab) == "0 of 11 veins labeled" and tab.count(role(:dialog)) == 0
+}
+
+test "new veins make another puzzle, which outlasts a reload and can be solved" {
+  tab = open_game()
+  solve_child(tab)
+  first_rocks = tab.texts(css(".solved li"))
+  tab.click("New veins")
+  fresh = tally(tab)
+  tab.reload()
+  expect tally(tab) == fresh and fresh.starts_with("0 of")
+  while tab.is_visible("Hint") {
+    tab.click("Hint")
+    tab.click(css(".advice button"))
+  }
+
+  expect tab.is_visible("You've read the rock") and tab.texts(css(".solved li")) != first_rocks
+}
+
+test "the keys do nothing to the face while the help is open" {
+  tab = open_game()
+  click_block(tab, "E1")
+  tab.click("How to play")
+  expect tab.is_visible("How stone wears")
+  tab.press("m")
+  tab.press("escape")
+  expect tally(tab) == "0 of 11 veins labeled" and not tab.is_visible("How stone wears")
+}
