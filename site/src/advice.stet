@@ -13,7 +13,7 @@ pub view AdviceLeaf(advice: Advice) {
       :clash(clash) => {
         <h3>"A label is wrong"</h3>
         <p>
-          "Here's the first place where your labels part ways with the record. The fault is in this vein, or in one that should have uncovered it."
+          "Here's the first place where your labels part ways with the record. The fault is in this vein, or in the rock that covers it."
         </p>
         <div class="refutation"><Steps argument={clash} supposed={none}/></div>
       }
@@ -67,12 +67,14 @@ view Steps(argument: Argument, supposed: Int?) {
       {wording.conclusion(@survey, argument.pace, step, ground(step.cell, supposed))}
     </p>
     <Ledger
-      chart={Chart.of_step(@survey, session.estimate, argument.pace, step)}
+      chart={Chart.of_step(@survey, session.estimate, argument, index)}
       label="The winters of {@survey.grid().name(step.cell)}"
     />
   }
   if argument.steps.last() is some(last) {
-    <p class="contradiction">"But {wording.recorded_fate(@survey, last.cell)}."</p>
+    <p class="contradiction">
+      "But {wording.contradicted_fate(@survey, argument.pace, last.cell)}."
+    </p>
   }
 }
 

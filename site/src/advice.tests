@@ -41,6 +41,28 @@ test "a medium vein is argued from both sides" {
   ]
 }
 
+test "a longer hint follows a fall from one block to the next" {
+  tab = open_game()
+  tab.click("Faces")
+  tab.click(css(".portrait strong", text: "The Queen"))
+  for _ in 0..11 {
+    tab.click("Hint")
+    tab.click(css(".advice button"))
+  }
+
+  tab.click("Hint")
+  expect sentences(tab) == [
+    "The vein through D3 is soft",
+    "Suppose it were medium or hard",
+    "Then D3 would still stand after winter 2, with its wear short of 4.",
+    "Being medium, D4 would still stand after winter 3, with its wear short of 4.",
+    "But D4 fell in winter 3.",
+  ]
+  expect tab.texts(css(".bar [role=rowheader]"))
+    == ["Left open air", "Top D3 falls in 3+", "Left open air"]
+  expect tab.texts(css(".total [role=cell]")) == ["1", "2", "1", "2", "3"]
+}
+
 test "a hint puts a wrong label right before anything else, and owns up to others" {
   tab = open_game()
   label(tab, "C4", "Soft")

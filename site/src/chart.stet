@@ -1,55 +1,60 @@
 // A block's winters laid out for reading: when each side is exposed, and the wear that adds up to.
-import ./rules/argument { Step }
+import ./rules/argument { Argument, Step }
 import ./rules/estimate { Estimate, Pace }
 import ./rules/grid { Side }
 import ./rules/survey { Span, Survey }
 import ./rules/weather { Exposure, Winter, outlasts }
+
+// A chart keeps at least this many winters, even if nothing happens in some of them.
+const fewest_winters = 6
 
 pub type Mark = covered | perhaps | exposed
 
 pub data Bar { key side: Side, note: Text, marks: List<Mark> }
 pub data Total { key title: Text, wear: List<Int> }
 
-// Each list has an item for every winter from the first. The `marked` ones are those that matter.
-pub data Chart { winters: Winter, bars: List<Bar>, totals: List<Total>, marked: Span }
+// A bar or a total has an item for each of the `winters`. The `marked` ones are those that matter.
+pub data Chart { winters: List<Winter>, bars: List<Bar>, totals: List<Total>, marked: Span }
 
 // Charts all that's known of a block, up to the winter by which it's gone or the record ends.
 pub fn Chart.of_block(survey: Survey, estimate: Estimate, cell: Int) -> Chart {
-  recorded = survey.record[cell]
-  winters = min(recorded.latest, survey.outlines.second)
+  marked = survey.record[cell]
   soonest = Exposure.of(survey.grid(), estimate.earliest, cell)
   latest = Exposure.of(survey.grid(), estimate.latest, cell)
+  winters = winters_until(min(marked.latest, survey.outlines.second), soonest)
   bars = Side.all.map(side => {
     cover = Span { earliest: soonest.opens_after(side), latest: latest.opens_after(side) }
     Bar { side, note: describe_cover(survey, cell, side, cover), marks: marks(cover, winters) }
   })
 
-  (least, most) = (running_wear(latest, winters), running_wear(soonest, winters))
-  totals: List<Total> = if least == most {
-    [Total { title: "Wear", wear: least }]
+  least = total("Wear, at least", latest, winters)
+  most = total("Wear, at most", soonest, winters)
+  totals: List<Total> = if least.wear == most.wear {
+    [total("Wear", latest, winters)]
   } else {
-    [Total { title: "Wear, at least", wear: least }, Total { title: "Wear, at most", wear: most }]
+    [least, most]
   }
 
-  Chart { winters, bars, totals, marked: recorded }
+  Chart { winters, bars, totals, marked }
 }
 
-// Charts one step of an argument, with only the sides that come into it. At the slowest pace those
-// are the winters of certain exposure, and at the fastest, all the winters of possible exposure.
-pub fn Chart.of_step(survey: Survey, estimate: Estimate, pace: Pace, step: Step) -> Chart {
-  winters = telling_winter(survey, pace, step)
-  sides = Side.all.filter(side => step.exposure.is_open(side, winters))
-  bars = sides.map(side => {
-    fall = step.exposure.opens_after(side)
-    neighbor = survey.grid().neighbor(step.cell, side)
-    is_settled = fall == 0 or (neighbor is some(other) and estimate.span(other).date() == fall)
-    cover = match pace {
-      _ if is_settled => Span.exactly(fall)
-      :slowest => Span { earliest: 1, latest: fall }
-      :fastest => Span { earliest: fall, latest: outlasts }
-    }
+// Charts one step of an argument, with only the sides that come into it. At the slowest pace it has
+// the winters of certain exposure, and at the fastest, all the winters of possible exposure.
+pub fn Chart.of_step(survey: Survey, estimate: Estimate, argument: Argument, index: Int) -> Chart {
+  (pace, step) = (argument.pace, argument.steps[index])
+  last = telling_winter(survey, pace, step)
+  winters = winters_until(last, step.exposure)
 
-    counted = if pace == :slowest { Span.exactly(fall) } else { cover }
+  // The side toward the previous step's block is the point of the step, even if it stays covered.
+  sides = Side.all.filter(side => {
+    faces_cause =
+      index > 0 and survey.grid().neighbor(step.cell, side) == argument.steps[index - 1].cell
+    faces_cause or step.exposure.is_open(side, last)
+  })
+
+  bars = sides.map(side => {
+    cover = cover_in_step(survey, estimate, pace, step, side)
+    counted = if pace == :slowest { Span.exactly(cover.latest) } else { cover }
     Bar {
       side,
       note: describe_cover(survey, step.cell, side, cover),
@@ -58,8 +63,12 @@ pub fn Chart.of_step(survey: Survey, estimate: Estimate, pace: Pace, step: Step)
   })
 
   title = if pace == :slowest { "Wear, at least" } else { "Wear, at most" }
-  totals: List<Total> = [Total { title, wear: running_wear(step.exposure, winters) }]
-  Chart { winters, bars, totals, marked: Span.exactly(winters) }
+  Chart {
+    winters,
+    bars,
+    totals: [total(title, step.exposure, winters)],
+    marked: Span.exactly(last),
+  }
 }
 
 // The winter by which a step's block must be gone, or else after which it must still be standing.
@@ -68,20 +77,34 @@ pub fn telling_winter(survey: Survey, pace: Pace, step: Step) -> Winter {
   min(step.fall - 1, min(survey.record[step.cell].latest, survey.outlines.second))
 }
 
-fn running_wear(exposure: Exposure, winters: Winter) -> List<Int> {
-  List.filled_by(winters, index => exposure.wear(index + 1))
+// A step has only a limit on each neighbor's fall, unless the neighbor's date is known anyway.
+fn cover_in_step(survey: Survey, estimate: Estimate, pace: Pace, step: Step, side: Side) -> Span {
+  limit = step.exposure.opens_after(side)
+  neighbor = survey.grid().neighbor(step.cell, side) else return Span.exactly(limit)
+  if estimate.span(neighbor).date() == limit { return Span.exactly(limit) }
+  if pace == :slowest {
+    Span { earliest: 1, latest: limit }
+  } else {
+    Span { earliest: limit, latest: outlasts }
+  }
+}
+
+// Leaves out the early winters in which a buried block took no wear, all but the last of them.
+fn winters_until(last: Winter, exposure: Exposure) -> List<Winter> {
+  last_buried = Side.all.map(side => exposure.opens_after(side)).min() else 0
+  first = max(1, min(last_buried, last + 1 - fewest_winters))
+  List.filled_by(last + 1 - first, index => first + index)
+}
+
+fn total(title: Str, exposure: Exposure, winters: [Winter]) -> Total {
+  Total { title, wear: winters.map(winter => exposure.wear(winter)) }
 }
 
 // `cover` is when the block on that side fell.
-fn marks(cover: Span, winters: Winter) -> List<Mark> {
-  List.filled_by(winters, index => {
-    if cover.latest <= index {
-      Mark.exposed
-    } else if cover.earliest <= index {
-      :perhaps
-    } else {
-      :covered
-    }
+fn marks(cover: Span, winters: [Winter]) -> List<Mark> {
+  winters.map(winter => {
+    if cover.latest < winter { return Mark.exposed }
+    if cover.earliest < winter { Mark.perhaps } else { Mark.covered }
   })
 }
 
@@ -90,10 +113,7 @@ fn describe_cover(survey: Survey, cell: Int, side: Side, cover: Span) -> Text {
   name = survey.grid().name(survey.grid().neighbor(cell, side) else return "the mountain")
   if cover.earliest > survey.outlines.second { return "{name} stands" }
   if cover.date() is some(date) { return "{name} falls in {date}" }
-  if cover.latest == outlasts { return "{name} in {cover.earliest} or later" }
-  if cover.earliest == 1 {
-    "{name} falls by {cover.latest}"
-  } else {
-    "{name} in {cover.earliest} to {cover.latest}"
-  }
+  if cover.latest == outlasts { return "{name} falls in {cover.earliest}+" }
+  if cover.earliest == 1 { return "{name} falls by {cover.latest}" }
+  "{name} falls in {cover.earliest}–{cover.latest}"
 }

@@ -21,7 +21,9 @@ pub view Inspector(cell: Int, vein: Int) {
     <ul class="chart-key">
       <li><i class="mark-exposed"></i>"exposed"</li>
       <li><i class="mark-perhaps"></i>"perhaps exposed"</li>
-      if @chart.marked.has(@chart.winters) { <li><i class="marked"></i>"when it fell"</li> }
+      if @chart.winters.any(winter => @chart.marked.has(winter)) {
+        <li><i class="marked"></i>"when it fell"</li>
+      }
     </ul>
     if session.attempt.is_given(vein) {
       <p class="muted">"This vein is given, since no date or outline could settle its rock."</p>
@@ -40,7 +42,8 @@ pub view Welcome() {
   <div class="leaf">
     <p class="lede">
       "Each winter, a block takes a point of wear for every exposed side. It falls when its wear "
-      "reaches its hardness. Work out the rock of every vein from the way that this face wore down."
+      "reaches its hardness. The dark seams part this face into veins, each of a single rock. "
+      "Work out which, from the way that it wore down."
     </p>
     <MapKey/>
     <p>

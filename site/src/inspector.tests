@@ -12,7 +12,7 @@ test "a dated block's chart counts its exposed sides up to the winter that it fe
     "Top open air: # # #",
     "Left open air: # # #",
     "Right D3 falls in 3: . . .",
-    "Bottom C4 in 4 to 5: . . .",
+    "Bottom C4 falls in 4–5: . . .",
     "Wear: 2 4 6",
   ]
   expect tab.texts(css(".total .marked")) == ["6"]

@@ -11,7 +11,7 @@ pub view Ledger(chart: Chart, label: Str) {
   <div class="ledger" role="table" aria-label={label}>
     <div class="winters" role="row">
       <span role="columnheader">"Winter"</span>
-      for winter in 1..=Int(chart.winters) {
+      for winter in chart.winters {
         <span role="columnheader" class.marked={chart.marked.has(winter)}>"{winter}"</span>
       }
     </div>
@@ -27,7 +27,7 @@ pub view Ledger(chart: Chart, label: Str) {
       <div class="total" role="row">
         <span role="rowheader">{total.title}</span>
         for index, wear in total.wear key index {
-          <span role="cell" class.marked={chart.marked.has(index + 1)}>"{wear}"</span>
+          <span role="cell" class.marked={chart.marked.has(chart.winters[index])}>"{wear}"</span>
         }
       </div>
     }

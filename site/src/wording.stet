@@ -22,6 +22,17 @@ pub fn recorded_fate(survey: Survey, cell: Int) -> Text {
   }
 }
 
+// Just the part of the record that an argument at this pace runs into.
+pub fn contradicted_fate(survey: Survey, pace: Pace, cell: Int) -> Text {
+  (name, span) = (survey.grid().name(cell), survey.record[cell])
+  if span.date() is not none { return recorded_fate(survey, cell) }
+  if pace == :slowest {
+    return "{name} stood in the outline of winter {span.earliest - 1}"
+  }
+
+  "{name} was gone from the outline of winter {span.latest}"
+}
+
 // How to read the block's hardness off its chart.
 pub fn hardness_limits(survey: Survey, cell: Int) -> Text {
   span = survey.record[cell]

@@ -58,7 +58,7 @@ pub spec fn is_forced(survey: Survey, known: [Rock?], vein: Int, rock: Rock) -> 
   }
 }
 
-// Finds the shortest argument against a rock, from a dated block if it can.
+// Finds the shortest argument against a rock, from a dated block if it can, or else an early one.
 fn Inquiry.refute(self, vein: Int, rock: Rock, pace: Pace) -> Refutation? {
   require 0 <= vein < @known.size
   claim every history: History {
@@ -69,7 +69,8 @@ fn Inquiry.refute(self, vein: Int, rock: Rock, pace: Pace) -> Refutation? {
 
   var supposed = @known
   supposed[vein] = rock
-  blocks = @survey.veins.blocks(vein).sorted_by(cell => @survey.date(cell) is none)
+  blocks = @survey.veins.blocks(vein)
+    .sorted_by(cell => (@survey.date(cell) is none, @estimate.earliest[cell]))
   for reach in 1..=@reach {
     for cell in blocks {
       steps = pursue(@survey, supposed, pace, @estimate.falls(pace), cell, reach) else continue
