@@ -31,6 +31,9 @@ body { background: var(--night) }
   --card: var(--raised);
   --border: var(--line);
   --input: var(--line);
+  --secondary: var(--raised);
+  --muted: var(--raised);
+  --accent: var(--line);
   --muted-foreground: var(--faint);
 
   display: grid;
@@ -159,6 +162,7 @@ body { background: var(--night) }
 
 .refutation { display: grid; gap: 0.5rem; padding-left: 0.7rem; border-left: 3px solid var(--witness) }
 .refutation h4 { font: 700 0.94rem var(--font-sans) }
+.advice > button { position: sticky; bottom: 0; box-shadow: 0 0 0 0.5rem var(--panel) }
 .contradiction { font-weight: 600; color: #ffb3c5 }
 .verdict { padding: 0.6rem 0.8rem; font-size: 0.9rem; background: var(--raised); border-radius: 0.6rem }
 .verdict.wrong { color: #ffd6df; background: #4a2637 }
@@ -180,7 +184,7 @@ body { background: var(--night) }
 
 .ledger > div { display: flex; gap: 2px }
 .ledger > div > span { flex: 1 1 0; min-width: 0; max-width: 2.4rem; line-height: 1.35rem; text-align: center; border-radius: 3px }
-.ledger > div > span:first-child { flex: 0 0 8.6rem; max-width: none; text-align: left; white-space: nowrap }
+.ledger > div > span:first-child { flex: 0 0 8.9rem; max-width: none; text-align: left; white-space: nowrap }
 .ledger small { font-size: 0.72rem; color: var(--faint) }
 .ledger .winters { color: var(--faint) }
 .ledger .total { font-weight: 700 }
@@ -239,5 +243,17 @@ dialog.wide-dialog { width: min(44rem, 100vw - 1.5rem); max-width: none }
   .masthead button span { display: none }
   .game { grid-template: "stage" auto "notebook" 1fr / minmax(0, 1fr); height: auto; min-height: 100dvh }
   #face { height: min(118vw, 58svh) }
-  .notebook { gap: 0.75rem; padding: 0.75rem; border-left: 0 }
+  .timeline { gap: 0.3rem; padding: 0.35rem 0.75rem }
+  .reading { width: 6rem }
+  .timeline .small { padding-inline: 0.35rem }
+  .timeline .outline { width: 0.8rem }
+
+  /* The rocks come straight after the face, and the tools stay within a thumb's reach. */
+  .notebook { gap: 0.6rem; padding: 0.6rem 0.75rem 0; border-left: 0 }
+  .rocks { order: -2 }
+  .leaves { order: -1; flex: 1 0 auto; overflow: visible }
+  .rock .swatch { width: 1.7rem; height: 1.7rem }
+  .heading h2 { font-size: 1.2rem }
+  .advice > button { position: static; box-shadow: none }
+  .tools { position: sticky; bottom: 0; padding-block: 0.4rem; background: var(--panel) }
 }

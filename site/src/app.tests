@@ -1,5 +1,5 @@
-import test_tabs { css }
-import ./player { click_block, color_in, label, open_game, rock_drawn, tally }
+import test_tabs { css, open_blank_tab }
+import ./player { click_block, color_in, label, open_game, point_in, rock_drawn, tally }
 
 with test_tabs
 
@@ -95,4 +95,33 @@ test "a damaged save starts a fresh game" {
   tab.store(:local, "stone-face", `{"last_face": "sphinx"`)
   tab.reload()
   expect tab.texts(css(".heading h2")) == ["The Child"] and tally(tab) == "0 of 11 veins labeled"
+}
+
+test "Escape lets go of the block, and brings back the key" {
+  tab = open_game()
+  click_block(tab, "C3")
+  expect not tab.is_visible("Pinned rock is given.")
+  tab.press("escape")
+  expect tab.is_visible("Pinned rock is given.") and tab.is_disabled("Soft")
+}
+
+test "on a phone, a tap chooses a block, a scroll doesn't, and nothing sticks out" {
+  tab = open_blank_tab()
+  tab.add_touch_screen()
+  tab.resize(360, 740, pixel_ratio: 3.0)
+  tab.visit("/")
+  (x, y) = point_in(tab, "F2", 0.5, 0.5)
+  tab.finger_down(css("#face"), x, y)
+  tab.cancel_touch()
+  expect tab.is_disabled("Medium")
+
+  tab.finger_down(css("#face"), x, y)
+  tab.finger_up()
+  tab.tap("Medium")
+  expect rock_drawn(tab, "G3") == "Medium" and not tab.overflows_horizontally(css("html"))
+}
+
+test "no run of clicks and keys breaks the page" {
+  set_time_limit(120s)
+  open_game().run_random_steps(80)
 }

@@ -5,7 +5,7 @@ import ./rules/grid { Side }
 import ./rules/weather { Rock }
 import ./session
 
-pub type Order = label(Rock) | erase | move(Side) | hint | check | play | undo | redo
+pub type Order = label(Rock) | erase | move(Side) | let_go | hint | check | play | undo | redo
 
 pub const all: List<Command<Order>> = [
   command(:label(:soft), "Label the vein soft", "s"),
@@ -16,6 +16,7 @@ pub const all: List<Command<Order>> = [
   command(:move(:bottom), "Go down a block", "down"),
   command(:move(:left), "Go left a block", "left"),
   command(:move(:right), "Go right a block", "right"),
+  command(:let_go, "Choose no block", "escape"),
   command(:hint, "Ask for a hint", "i"),
   command(:check, "Check the labels", "c"),
   command(:play, "Play or pause the winters", "p"),
@@ -30,6 +31,7 @@ pub fn run(order: Order) {
     :label(rock) => session.label_selected(rock)
     :erase => session.label_selected(none)
     :move(side) => session.move_selection(side)
+    :let_go => session.select(none)
     :hint => session.ask_for_hint()
     :check => session.check_labels()
     :play => film.play_or_pause()

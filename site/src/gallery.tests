@@ -26,7 +26,7 @@ test "each face keeps its own labels, and the last one opens again" {
 test "leaving a large face in the middle of a hint and a film leaves nothing of them behind" {
   tab = open_game()
   go_to_face(tab, "The Giant")
-  click_block(tab, "O18", face: :giant)
+  click_block(tab, "N18", face: :giant)
   tab.click("Hint")
   tab.click("Play the winters")
   wait(500ms)

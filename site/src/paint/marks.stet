@@ -24,20 +24,16 @@ pub fn paint_outline(pen: Pen, layout: Layout, survey: Survey, winter: Winter) {
 
   // The line runs a little way inside the rock, so that it hides no seam.
   trace_border(pen, layout, is_standing, 0.14, skips_mountain: true)
-  pen.stroke_style = if is_first { first_outline_color } else { second_outline_color }
-  pen.line_width = (layout.block * 0.06).clamp(2.0, 3.5)
-  pen.line_cap = :round
-  pen.shadow_color = "rgb(16 19 32 / 0.9)"
-  pen.shadow_blur = 3
-  pen.stroke()
+  color = if is_first { first_outline_color } else { second_outline_color }
+  stroke_cased(pen, color, (layout.block * 0.06).clamp(1.5, 3.5))
   pen.restore()
 }
 
 // A dark casing keeps a line clear on any rock.
 pub fn stroke_cased(pen: Pen, color: Str, width: F64) {
   pen.line_cap = :round
-  pen.stroke_style = "rgb(20 23 36 / 0.8)"
-  pen.line_width = width + 2.5
+  pen.stroke_style = "rgb(20 23 36 / 0.5)"
+  pen.line_width = width + 2.0
   pen.stroke()
   pen.stroke_style = color
   pen.line_width = width

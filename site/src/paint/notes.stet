@@ -55,7 +55,7 @@ fn Notes.paint_spotlight(self, pen: Pen, layout: Layout, veins: Veins) {
     veins.at(cell) is not none and not lit.has(cell) and not in_vein[cell]
   })
 
-  marks.paint_wash(pen, layout, dimmed, "rgb(16 19 32 / 0.6)")
+  marks.paint_wash(pen, layout, dimmed, "rgb(16 19 32 / 0.5)")
 }
 
 fn Notes.paint_attention(self, pen: Pen, layout: Layout, veins: Veins) {

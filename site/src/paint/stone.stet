@@ -20,7 +20,7 @@ pub fn Stone.paint(self, pen: Pen, size: F64) {
   pen.fill_style = "#1b1d29"
   pen.fill_rect(0, 0, size, size)
 
-  seam = max(1.0, (size * 0.035).round())
+  seam = max(1.0, (size * 0.045).round())
   left = if @seams.has(:left) { seam } else { 0.0 }
   top = if @seams.has(:top) { seam } else { 0.0 }
   width = size - left - (if @seams.has(:right) { seam } else { 0.0 })

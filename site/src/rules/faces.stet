@@ -81,23 +81,23 @@ const queen = """
   """
 
 const hermit = """
-  .......######
-  .....########
-  ....#########
-  ....#########
-  ...##########
-  ....##.######
-  ...##########
-  ..###########
-  .############
-  .############
-  ....#########
-  ...##########
-  ......#######
-  ...##########
-  ..###########
-  ..#######.###
-  .######...###
+  ......######
+  ....########
+  ...#########
+  ...#########
+  ..##########
+  ...##.######
+  ..##########
+  .###########
+  ############
+  ############
+  ...#########
+  ..##########
+  .....#######
+  ..##########
+  .###########
+  .#######.###
+  ######...###
   """
 
 const wolf = """
@@ -120,22 +120,22 @@ const wolf = """
   """
 
 const giant = """
-  ......#########
-  .....##########
-  .....##########
-  ....###########
-  ....###########
-  ......#.#######
-  .....##########
-  ....###########
-  ...############
-  ..#############
-  .##############
-  .##############
-  ....###########
-  ...############
-  .....##########
-  ...############
-  ...############
-  ........#######
+  .....#########
+  ....##########
+  ....##########
+  ...###########
+  ...###########
+  .....#.#######
+  ....##########
+  ...###########
+  ..############
+  .#############
+  ##############
+  ##############
+  ...###########
+  ..############
+  ....##########
+  ..############
+  ..############
+  .......#######
   """
