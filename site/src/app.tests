@@ -1,4 +1,4 @@
-import test_tabs { css, open_blank_tab }
+import test_tabs { BrowserTab, css, open_blank_tab }
 import ./player { click_block, color_in, label, open_game, point_in, rock_drawn, tally }
 
 with test_tabs
@@ -17,6 +17,31 @@ test "the dated blocks have a plaque, and their neighbors don't" {
   }
 
   for block in ["E2", "C4", "D5", "D10"] { expect color_in(tab, block, 0.27, 0.5).r > 100 }
+}
+
+// A rough picture of the figure that's written on a block.
+fn figure(tab: BrowserTab, block: Str) -> List<Bool> {
+  List.filled_by(30, spot => {
+    color_in(tab, block, 0.42 + 0.04 * F64(spot % 5), 0.38 + 0.05 * F64(spot / 5)).r < 110
+  })
+}
+
+fn differences(one: [Bool], other: [Bool]) -> Int {
+  List.filled_by(one.size, spot => one[spot] != other[spot]).count(differs => differs)
+}
+
+test "blocks that fall in the same winter show the same figure, on record or in pencil" {
+  tab = open_game()
+  three = figure(tab, "C3")
+  expect figure(tab, "D3") == three and figure(tab, "D4") != three
+
+  expect not figure(tab, "F1").has(true)
+  label(tab, "G3", "Medium")
+  penciled_three = figure(tab, "F1")
+
+  // Each block's own grain shows through the edge of a penciled stroke, and can tip a spot there.
+  expect differences(figure(tab, "H1"), penciled_three) <= 1
+  expect differences(figure(tab, "E1"), penciled_three) >= 5
 }
 
 test "each outline runs inside the rock that outlasted it" {

@@ -1,4 +1,6 @@
-// What's kept in the browser between visits. A puzzle is remade from its face and its seed.
+// What's kept in the browser between visits. A puzzle is remade from its face and its seed, so a
+// change to how puzzles are made needs a new key for the slot, or old labels would land on new
+// veins.
 import json { Json }
 import ./rules/estimate { Labels }
 import ./rules/faces { Face }

@@ -42,6 +42,18 @@ pub fn Grid.neighbor(self, cell: Int, side: Side) -> Int? {
   }
 }
 
+// A neighbor is the very next square that way, and there's one unless the grid ends there.
+pub proof fn neighbors_touch(grid: Grid, cell: Int) {
+  require 0 <= cell < grid.size()
+
+  spec column = grid.column(cell)
+  spec row = grid.row(cell)
+  claim grid.neighbor(cell, :top) == grid.cell_at(column, row - 1)
+  claim grid.neighbor(cell, :left) == grid.cell_at(column - 1, row)
+  claim grid.neighbor(cell, :right) == grid.cell_at(column + 1, row)
+  claim grid.neighbor(cell, :bottom) == grid.cell_at(column, row + 1)
+}
+
 pub fn Grid.neighbors(self, cell: Int) -> List<Int> {
   Side.all.filter_map(side => @neighbor(cell, side))
 }

@@ -25,6 +25,9 @@ pub data Exposure { top: Winter, left: Winter, right: Winter, bottom: Winter }
 
 pub fn Exposure.of(grid: Grid, falls: [Winter], cell: Int) -> Exposure {
   require falls.size == grid.size() and 0 <= cell < grid.size()
+  claim every side: Side {
+    if grid.neighbor(cell, side) is some(other) { result.opens_after(side) == falls[other] }
+  }
 
   Exposure {
     top: uncovered_in(grid, falls, cell, :top),
