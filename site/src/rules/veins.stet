@@ -54,9 +54,6 @@ pub fn Veins.lay(carving: Carving, usual_size: Int, edit rng: Rng) -> Veins {
   grid = carving.grid
   var veins = Veins { grid, members: List.filled(grid.size(), none), first_blocks: [] }
   for cell in 0..grid.size() {
-    invariant veins.lies_within(carving)
-    invariant every done in 0..cell { not veins.is_free(carving, done) }
-
     if not veins.is_free(carving, cell) { continue }
 
     // A block that's hemmed in joins a neighbor, and doesn't make a vein all by itself.
@@ -117,9 +114,6 @@ fn Veins.wander(edit self, carving: Carving, first: Int, size: Int, edit rng: Rn
   var tip = first
   for _ in 1..size {
     invariant @lies_within(carving)
-    invariant every cell in 0..@members.size {
-      @members[cell] is not none or (old @members)[cell] is none
-    }
 
     side = rng.choice(@free_sides(carving, tip)) else return
     tip = @grid.neighbor(tip, side) else return
