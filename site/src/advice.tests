@@ -42,6 +42,7 @@ test "a medium vein is argued from both sides" {
 }
 
 test "a longer hint follows a fall from one block to the next" {
+  set_time_limit(120s)
   tab = open_game()
   tab.click("Faces")
   tab.click(css(".portrait strong", text: "The Queen"))

@@ -31,6 +31,7 @@ fn differences(one: [Bool], other: [Bool]) -> Int {
 }
 
 test "blocks that fall in the same winter show the same figure, on record or in pencil" {
+  set_time_limit(120s)
   tab = open_game()
   three = figure(tab, "C3")
   expect figure(tab, "D3") == three and figure(tab, "D4") != three

@@ -8,8 +8,11 @@ import ./session
 
 pub view Board() {
   var size = (0.0, 0.0)
-  var hovered: Int? = none
+  var pointer: (F64, F64)? = none
   var is_calm = Window.matches_media("(prefers-reduced-motion: reduce)")
+
+  // The face can change under a pointer that hasn't moved, so its block is never stored.
+  live hovered: Int? = if @pointer is some(point) { block_at(point, @size) } else { none }
 
   live penciled = List.filled_by(session.puzzle.survey.record.size, cell => {
     session.estimate.penciled_date(session.puzzle.survey, session.working_labels, cell)
@@ -51,9 +54,9 @@ pub view Board() {
     aria-label="The stone face. The arrow keys choose a block."
     class.pointing={@hovered is not none}
     on.mount={measure(element)}
-    on.pointerup={if event.button == 0 { session.select(block_under(event)) }}
-    on.pointermove={if not event.touch { @hovered = block_under(event) }}
-    on.pointerleave={@hovered = none}
+    on.pointerup={if event.button == 0 { session.select(block_at((event.x, event.y), @size)) }}
+    on.pointermove={if not event.touch { @pointer = (event.x, event.y) }}
+    on.pointerleave={@pointer = none}
   ></canvas>
 }
 
@@ -65,10 +68,9 @@ fn witnesses() -> List<Int> {
   }
 }
 
-fn block_under(event: PointerEvent) -> Int? {
+fn block_at(point: (F64, F64), size: (F64, F64)) -> Int? {
   veins = session.puzzle.survey.veins
-  cell =
-    try Layout.fit(veins.grid, event.width.round(), event.height.round()).cell_at(event.x, event.y)
+  cell = try Layout.fit(veins.grid, size.0, size.1).cell_at(point.0, point.1)
   if veins.at(cell) is none { none } else { cell }
 }
 

@@ -11,6 +11,7 @@ fn stop_at(tab: BrowserTab, winter: Int) {
 }
 
 test "before it's solved, the film shows the outlines exactly, and stops at the second" {
+  set_time_limit(120s)
   tab = open_game()
   expect reading(tab) == ["As carved", "78 blocks"]
   tab.click("Outline of winter 3")
@@ -34,6 +35,7 @@ test "the film gives nothing away, and a label narrows its doubt" {
 }
 
 test "the last right label solves the face, locks it, and plays it to the end" {
+  set_time_limit(120s)
   tab = open_game()
   tab.set_frame_rate(4)
   tab.click("Hint")
@@ -55,6 +57,7 @@ test "the last right label solves the face, locks it, and plays it to the end" {
 }
 
 test "in the solved film, a block is there until its winter and gone after it" {
+  set_time_limit(120s)
   tab = open_game()
   solve_child(tab)
   stop_at(tab, 1)

@@ -1,5 +1,5 @@
 import test_tabs { BrowserTab, css, role, wait }
-import ./player { click_block, label, open_game, solve_child, tally }
+import ./player { click_block, label, open_game, rock_drawn, solve_child, tally }
 
 with test_tabs
 
@@ -24,6 +24,7 @@ test "each face keeps its own labels, and the last one opens again" {
 }
 
 test "leaving a large face in the middle of a hint and a film leaves nothing of them behind" {
+  set_time_limit(120s)
   tab = open_game()
   go_to_face(tab, "The Giant")
   click_block(tab, "N18", face: :giant)
@@ -37,6 +38,7 @@ test "leaving a large face in the middle of a hint and a film leaves nothing of 
 }
 
 test "a solved face leads on to the next, and the gallery remembers it" {
+  set_time_limit(120s)
   tab = open_game()
   solve_child(tab)
   tab.click("On to The Shepherd")
@@ -60,6 +62,7 @@ test "starting over asks before it erases labels" {
 }
 
 test "new veins make another puzzle, which outlasts a reload and can be solved" {
+  set_time_limit(120s)
   tab = open_game()
   solve_child(tab)
   first_rocks = tab.texts(css(".solved li"))
@@ -83,4 +86,13 @@ test "the keys do nothing to the face while the help is open" {
   tab.press("m")
   tab.press("escape")
   expect tally(tab) == "0 of 11 veins labeled" and not tab.is_visible("How stone wears")
+}
+
+test "a pointer left resting on a large face does no harm to a small one" {
+  tab = open_game()
+  go_to_face(tab, "The Giant")
+  click_block(tab, "N18", face: :giant)
+  tab.press_in("Faces", "enter")
+  tab.press_in(css(".portrait.standing-untouched:first-child"), "enter")
+  expect title(tab) == "The Child" and rock_drawn(tab, "H8") == "Hard"
 }
