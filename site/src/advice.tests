@@ -1,6 +1,6 @@
 import test_tabs { BrowserTab, css }
 import ./player {
-  chart_rows, child_answer, click_block, color_in, label, open_game, rock_drawn, tally,
+  chart_rows, child_answer, click_block, color_in, figure, label, open_game, rock_drawn, tally,
 }
 
 with test_tabs
@@ -76,6 +76,15 @@ test "a hint puts a wrong label right before anything else, and owns up to other
   click_block(tab, "C4")
   tab.click("Hint")
   expect tab.texts(css(".verdict")) == ["This hint sets aside 1 wrong label elsewhere."]
+}
+
+test "a wrong label's penciled dates are rubbed out while a hint shows" {
+  set_time_limit(120s)
+  tab = open_game()
+  label(tab, "H1", "Soft")
+  expect figure(tab, "H1").has(true)
+  tab.click("Hint")
+  expect not figure(tab, "H1").has(true)
 }
 
 test "a hint goes away when another tab changes the labels under it" {

@@ -1,5 +1,5 @@
-import test_tabs { BrowserTab, css, open_blank_tab }
-import ./player { click_block, color_in, label, open_game, point_in, rock_drawn, tally }
+import test_tabs { css, open_blank_tab }
+import ./player { click_block, color_in, figure, label, open_game, point_in, rock_drawn, tally }
 
 with test_tabs
 
@@ -17,13 +17,6 @@ test "the dated blocks have a plaque, and their neighbors don't" {
   }
 
   for block in ["E2", "C4", "D5", "D10"] { expect color_in(tab, block, 0.27, 0.5).r > 100 }
-}
-
-// A rough picture of the figure that's written on a block.
-fn figure(tab: BrowserTab, block: Str) -> List<Bool> {
-  List.filled_by(30, spot => {
-    color_in(tab, block, 0.42 + 0.04 * F64(spot % 5), 0.38 + 0.05 * F64(spot / 5)).r < 110
-  })
 }
 
 fn differences(one: [Bool], other: [Bool]) -> Int {
@@ -51,6 +44,9 @@ test "each outline runs inside the rock that outlasted it" {
   // G1 falls in winter 4, just after the first outline, and F1 in winter 3.
   first = color_in(tab, "G1", 0.14, 0.5)
   expect first.r > 240 and first.b > 240 and color_in(tab, "F1", 0.14, 0.5).r < 210
+
+  // C3 is dated winter 3, so the first outline passes below it.
+  expect color_in(tab, "C3", 0.14, 0.25).r < 210 and color_in(tab, "C4", 0.5, 0.14).r > 240
 
   // E9 falls in winter 7, just after the second, and D7 in winter 6.
   second = color_in(tab, "E9", 0.14, 0.6)

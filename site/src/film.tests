@@ -1,5 +1,5 @@
 import test_tabs { BrowserTab, css, wait }
-import ./player { click_block, label, open_game, rock_drawn, solve_child }
+import ./player { click_block, color_in, label, open_game, rock_drawn, solve_child }
 
 with test_tabs
 
@@ -30,7 +30,11 @@ test "the film gives nothing away, and a label narrows its doubt" {
 
   // Six undated blocks have two open sides or more, and so might be soft enough to go.
   expect reading(tab) == ["Winter 1", "72 to 78 blocks"]
+  expect 70 < color_in(tab, "D2", 0.25, 0.25).r < 150
   label(tab, "D2", "Soft")
+  tab.press("escape")
+  tab.point_at(css("#face"), 5.0, 400.0)
+  expect color_in(tab, "D2", 0.25, 0.25).r < 70
   expect reading(tab) == ["Winter 1", "72 to 77 blocks"]
 }
 
@@ -40,8 +44,13 @@ test "the last right label solves the face, locks it, and plays it to the end" {
   tab.set_frame_rate(4)
   tab.click("Hint")
   tab.click("Hint")
+  label(tab, "E1", "Hard")
+  tab.click("Check")
+  tab.click("Undo")
+  tab.click("Redo")
+  tab.click("Check")
   solve_child(tab)
-  expect tab.has_text(css(".solved"), "with 1 hint and 0 checks")
+  expect tab.has_text(css(".solved"), "with 1 hint and 2 checks")
   expect tab.has_text(css(".solved"), "its last block falls in winter 17")
   expect tab.texts(css(".solved li"))
     == ["30 blocks of soft rock", "29 blocks of medium rock", "19 blocks of hard rock"]

@@ -46,3 +46,13 @@ test "a block without a date is described by the outlines" {
   expect tab.texts(css(".leaf h3")) == ["Block I7 in a vein of 6, given as medium"]
   expect chart_rows(tab)[2] == "Right the mountain: . . . . . ."
 }
+
+test "a buried block's chart skips its idle winters, and still marks the right one" {
+  tab = open_game()
+  tab.click("Faces")
+  tab.click(css(".portrait strong", text: "The Queen"))
+  click_block(tab, "E9", face: :queen)
+  expect tab.texts(css(".winters span")) == ["Winter", "3", "4", "5", "6", "7", "8"]
+  expect tab.texts(css(".winters .marked")) == ["8"]
+  expect tab.count(css(".total .marked")) == 2 and tab.count(css(".total .marked:last-child")) == 2
+}

@@ -69,6 +69,13 @@ pub fn color_in(tab: BrowserTab, block: Str, across: F64, down: F64) -> TestColo
   tab.color_at(css("#face"), x, y)
 }
 
+// A rough picture of the figure that's written on a block.
+pub fn figure(tab: BrowserTab, block: Str) -> List<Bool> {
+  List.filled_by(30, spot => {
+    color_in(tab, block, 0.42 + 0.04 * F64(spot % 5), 0.38 + 0.05 * F64(spot / 5)).r < 110
+  })
+}
+
 // Tells what's drawn in a block by its color, away from any marks and over several spots of grain.
 pub fn rock_drawn(tab: BrowserTab, block: Str) -> Text {
   spots =
