@@ -40,6 +40,10 @@ pub fn play_or_pause() {
 
 task advance {
   run while @is_playing or @time != F64(@winter)
+  restart on @is_playing
+
+  // A solved face is left whole for a moment, to be admired.
+  if session.is_solved and @is_playing and @winter == 0 { await sleep(1200ms) }
 
   var last_frame = await Window.next_frame()
   loop {

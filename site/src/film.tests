@@ -54,7 +54,8 @@ test "the last right label solves the face, locks it, and plays it to the end" {
   expect tab.has_text(css(".solved"), "its last block falls in winter 17")
   expect tab.texts(css(".solved li"))
     == ["30 blocks of soft rock", "29 blocks of medium rock", "19 blocks of hard rock"]
-  expect tab.is_visible("Pause")
+  wait(500ms)
+  expect tab.is_visible("Pause") and reading(tab) == ["As carved", "78 blocks"]
   wait(25s)
   expect reading(tab) == ["Winter 17", "0 blocks"]
 

@@ -10,7 +10,7 @@ pub fn paint_distance(pen: Pen, layout: Layout) {
     downward(pen, 0.0, ground, ["#1d2b4a", "#3b5480", "#8189ab", "#e0ae9f", "#f7d9ae"])
   pen.fill_rect(0, 0, layout.width, layout.height)
   paint_stars(pen, layout)
-  paint_sun(pen, layout.left * 0.42, ground * 0.7, ground * 0.045)
+  paint_sun(pen, min(layout.left * 0.42, ground * 0.12), ground * 0.7, ground * 0.045)
   paint_range(pen, layout, 1, 0.3, ["#a79bb5", "#e3bcab"])
   paint_range(pen, layout, 2, 0.19, ["#797da0", "#b7a0aa"])
   paint_range(pen, layout, 3, 0.09, ["#4c5a7c", "#66688a"])
