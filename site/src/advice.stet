@@ -28,7 +28,7 @@ pub view AdviceLeaf(advice: Advice) {
 }
 
 view Hint(hint: Deduction) {
-  live name = session.puzzle.survey.grid().name(hint.steps()[0].cell)
+  live name = session.puzzle.survey.grid().name(hint.first_block())
   live label = session.attempt.labels[hint.vein]
   live other_mistakes = session.attempt.mistakes() - (if @label is none { 0 } else { 1 })
 

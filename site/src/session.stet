@@ -114,7 +114,7 @@ pub fn redo() {
 pub fn ask_for_hint() {
   hint = @attempt.hint(@selected_vein) else return
   film.rewind()
-  select(hint.steps()[0].cell)
+  select(hint.first_block())
   if not @progress.hinted.has(hint.vein) {
     save(Progress { ..@progress, hinted: @progress.hinted + [hint.vein] })
   }

@@ -3,6 +3,7 @@
 // An argument gives the labels every benefit of the doubt. At the slowest pace, it finds a block
 // that still falls too soon, and at the fastest, one that still falls too late.
 import ./estimate { Estimate, Pace, agrees }
+import ./grid { Side }
 import ./survey { History, Survey, hardness_at }
 import ./weather { Exposure, Hardness, Rock, Winter }
 
@@ -13,87 +14,111 @@ pub data Step { cell: Int, exposure: Exposure, hardness: Hardness, fall: Winter 
 // Each step's fall changes the exposure of the next, and the last one contradicts the record.
 pub data Argument { pace: Pace, steps: List<Step> }
 
-// Looks for an argument of at most `reach` steps that begins at `cell`.
-pub fn pursue(
-  survey: Survey,
-  labels: [Rock?],
-  pace: Pace,
-  falls: [Winter],
-  cell: Int,
-  reach: Int,
-) -> List<Step>? {
-  require labels.size == survey.veins.count() and falls.size == survey.record.size
-  require 0 <= cell < falls.size
-  claim if result is some(steps) {
-    steps.last() is some(last) and 0 <= last.cell < falls.size and contradicts(survey, pace, last)
-  }
+// What an argument starts from: the labels on trial, and a limit on each block's fall at this pace.
+pub data Premises { survey: read Survey, labels: [Rock?], pace: Pace, falls: [Winter] }
+  where labels.size == survey.veins.count() and falls.size == survey.record.size
 
-  claim every history: History {
-    if result is not none and history.explains(survey) {
-      not is_paced_by(history, survey, labels, pace, falls)
+// Whether these steps make a whole argument, with no gap for a reader to fill.
+pub spec fn Premises.are_refuted_by(self, steps: [Step], cause: Step?) -> Bool {
+  steps.size > 0
+    and (every i, step in steps {
+      @support(step, if i == 0 { cause } else { steps[i - 1] })
+    })
+    and (every i in 1..steps.size { @survey.grid().touch(steps[i - 1].cell, steps[i].cell) })
+    and @contradict(steps[steps.size - 1])
+}
+
+// A step takes all that it says from the premises, apart from the fall of its cause next door.
+pub spec fn Premises.support(self, step: Step, cause: Step?) -> Bool {
+  grid = @survey.grid()
+  0 <= step.cell < @falls.size
+    and step.hardness == @pace.hardness(@survey, @labels, step.cell)
+    and every side: Side {
+      if cause is some(before) and grid.neighbor(step.cell, side) == before.cell {
+        step.exposure.opens_after(side) == before.fall
+      } else {
+        step.exposure.opens_after(side) == Exposure.of(grid, @falls, step.cell).opens_after(side)
+      }
     }
-  }
-
-  step = count_winters(survey, labels, pace, falls, cell)
-  if contradicts(survey, pace, step) { return [step] }
-
-  is_news = if pace == :slowest { step.fall < falls[cell] } else { step.fall > falls[cell] }
-  if reach <= 1 or not is_news { return none }
-
-  var narrowed: List<Winter> = copy falls
-  narrowed[cell] = step.fall
-  for neighbor in survey.grid().neighbors(cell) {
-    if pursue(survey, labels, pace, narrowed, neighbor, reach - 1) is some(rest) {
-      return [step] + rest
-    }
-  }
-
-  none
 }
 
 // Whether the history is no faster than the fastest pace, or no slower than the slowest.
-pub spec fn is_paced_by(
-  history: History,
-  survey: Survey,
-  labels: [Rock?],
-  pace: Pace,
-  falls: [Winter],
-) -> Bool {
-  history.is_lawful(survey.veins)
-    and labels.size == history.rocks.size
-    and falls.size == history.falls.size
-    and every cell in 0..falls.size {
-      is_limit(pace, falls[cell], history.falls[cell])
-        and is_limit(
-          pace,
-          pace.hardness(survey, labels, cell),
-          hardness_at(survey.veins, history.rocks, cell),
-        )
-    }
+pub spec fn Premises.allow(self, history: History) -> Bool {
+  history.explains(@survey) and every cell in 0..@falls.size {
+    is_limit(@pace, @falls[cell], history.falls[cell])
+      and is_limit(
+        @pace,
+        @pace.hardness(@survey, @labels, cell),
+        hardness_at(@survey.veins, history.rocks, cell),
+      )
+  }
 }
 
 pub spec fn is_limit(pace: Pace, limit: Int, actual: Int) -> Bool {
   if pace == :fastest { limit <= actual } else { limit >= actual }
 }
 
-fn count_winters(survey: Survey, labels: [Rock?], pace: Pace, falls: [Winter], cell: Int) -> Step {
-  require labels.size == survey.veins.count() and falls.size == survey.record.size
-  require 0 <= cell < falls.size
-  claim result.cell == cell
-  claim every history: History {
-    if is_paced_by(history, survey, labels, pace, falls) {
-      is_limit(pace, result.fall, history.falls[cell])
+// The steps alone rule the premises out, however they were found.
+pub proof fn steps_suffice(premises: Premises, steps: [Step], history: History) {
+  require premises.are_refuted_by(steps, none)
+
+  claim not premises.allow(history)
+
+  if premises.allow(history) {
+    prove every i in 0..steps.size {
+      is_limit(premises.pace, steps[i].fall, history.falls[steps[i].cell])
     }
   }
+}
 
-  exposure = Exposure.of(survey.grid(), falls, cell)
-  hardness = pace.hardness(survey, labels, cell)
+// Looks for an argument of at most `reach` steps that begins at `cell`, and follows on from
+// `cause`.
+pub fn Premises.pursue(self, cell: Int, cause: Step?, reach: Int) -> List<Step>? {
+  require 0 <= cell < @falls.size
+  claim if result is some(steps) {
+    @are_refuted_by(steps, cause) and steps[0].cell == cell and steps.size <= max(1, reach)
+  }
+
+  step = @count_winters(cell, cause)
+  if @contradict(step) { return [step] }
+  if reach <= 1 or not @are_narrowed_by(step) { return none }
+
+  for side in Side.all {
+    neighbor = @survey.grid().neighbor(cell, side) else continue
+    if @pursue(neighbor, step, reach - 1) is some(rest) { return [step] + rest }
+  }
+
+  none
+}
+
+fn Premises.count_winters(self, cell: Int, cause: Step?) -> Step {
+  require 0 <= cell < @falls.size
+  claim result.cell == cell and @support(result, cause)
+
+  grid = @survey.grid()
+  var exposure = Exposure.of(grid, @falls, cell)
+  if cause is some(before) {
+    if grid.neighbor(cell, :top) == before.cell { exposure.top = before.fall }
+    if grid.neighbor(cell, :left) == before.cell { exposure.left = before.fall }
+    if grid.neighbor(cell, :right) == before.cell { exposure.right = before.fall }
+    if grid.neighbor(cell, :bottom) == before.cell { exposure.bottom = before.fall }
+  }
+
+  hardness = @pace.hardness(@survey, @labels, cell)
   Step { cell, exposure, hardness, fall: exposure.due(hardness) }
 }
 
-fn contradicts(survey: Survey, pace: Pace, step: Step) -> Bool {
-  recorded = survey.record[step.cell]
-  if pace == :slowest { step.fall < recorded.earliest } else { step.fall > recorded.latest }
+fn Premises.contradict(self, step: Step) -> Bool {
+  require 0 <= step.cell < @falls.size
+
+  recorded = @survey.record[step.cell]
+  if @pace == :slowest { step.fall < recorded.earliest } else { step.fall > recorded.latest }
+}
+
+fn Premises.are_narrowed_by(self, step: Step) -> Bool {
+  require 0 <= step.cell < @falls.size
+
+  if @pace == :slowest { step.fall < @falls[step.cell] } else { step.fall > @falls[step.cell] }
 }
 
 // Finds the first place where the labels part ways with the record. It never sees the answer.
@@ -106,8 +131,14 @@ pub fn find_clash(survey: Survey, labels: [Rock?]) -> Argument? {
   estimate = Estimate.of(survey, labels)
   var clashes = List<Argument>()
   for pace in Pace.all {
+    premises = Premises { survey, labels, pace, falls: estimate.falls(pace) }
     for cell in 0..survey.record.size {
-      steps = pursue(survey, labels, pace, estimate.falls(pace), cell, 1) else continue
+      steps = premises.pursue(cell, none, 1) else continue
+      prove every history: History { not premises.allow(history) } by {
+        steps_suffice(premises, steps, history)
+      }
+
+      prove every history: History { not (history.explains(survey) and agrees(history, labels)) }
       clashes.push(Argument { pace, steps })
     }
   }

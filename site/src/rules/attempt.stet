@@ -53,15 +53,18 @@ pub fn Attempt.trusted(self) -> Labels {
 
 pub fn Attempt.mistakes(self) -> Int { @trusted().count(label => label is none) - @unlabeled() }
 
+fn Attempt.inquiry(self) -> Inquiry { Inquiry(@puzzle.survey, @trusted(), @puzzle.reach) }
+
 // Finds a vein that the record forces. A wrong label comes first, then the vein that the player is
 // looking at, and then the one with the plainest argument.
 pub fn Attempt.hint(self, looking_at: Int?) -> Deduction? {
-  claim if result is some(hint) { @is_sound(hint) }
+  claim if result is some(hint) { @is_sound(hint) and @inquiry().bears_out(hint) }
+  claim if result is some(hint) { @puzzle.survey.veins.at(hint.first_block()) == hint.vein }
 
-  inquiry = Inquiry(@puzzle.survey, @trusted(), @puzzle.reach)
+  inquiry = @inquiry()
   var hints = List<Deduction>()
   for vein in 0..@labels.size {
-    invariant every hint in hints { @is_sound(hint) }
+    invariant every hint in hints { @is_sound(hint) and inquiry.bears_out(hint) }
 
     if not @is_right(vein) and inquiry.deduce(vein) is some(hint) { hints.push(hint) }
   }

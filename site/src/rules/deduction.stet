@@ -1,5 +1,5 @@
 // Deduces a vein's rock from the record and the veins that are already known.
-import ./argument { Argument, Step, pursue }
+import ./argument { Argument, Premises, Step, is_limit, steps_suffice }
 import ./estimate { Estimate, Labels, Pace, agrees }
 import ./survey { History, Survey }
 import ./weather { Rock }
@@ -8,9 +8,16 @@ import ./weather { Rock }
 // rules out this rock and any that's harder.
 pub data Refutation { rock: Rock, argument: Argument }
 
+spec fn Refutation.rules_out(self, rock: Rock) -> Bool {
+  is_limit(@argument.pace, @rock.hardness, rock.hardness)
+}
+
 pub data Deduction { vein: Int, rock: Rock, refutations: List<Refutation> }
 
 pub fn Deduction.steps(self) -> List<Step> { @refutations.flat_map(it => it.argument.steps) }
+
+// The block that a hint names, and chooses for its button to label.
+pub fn Deduction.first_block(self) -> Int { @refutations[0].argument.steps[0].cell }
 
 // Short arguments are the easiest to follow, then those about dated blocks, and then early ones.
 pub fn Deduction.difficulty(self, survey: Survey) -> (Int, Int, Int) {
@@ -34,11 +41,58 @@ pub fn Inquiry.new(take survey: Survey, take known: Labels, reach: Int) -> Inqui
   Inquiry { estimate: Estimate.of(survey, known), survey, known, reach }
 }
 
+// Whether the deduction's own steps rule out every other rock.
+pub spec fn Inquiry.bears_out(self, deduction: Deduction) -> Bool {
+  (every refutation in deduction.refutations { @upholds(refutation, deduction.vein) })
+    and every rock: Rock {
+      rock == deduction.rock
+        or any refutation in deduction.refutations { refutation.rules_out(rock) }
+    }
+}
+
+// Whether the refutation is a whole argument, which begins in this vein.
+spec fn Inquiry.upholds(self, refutation: Refutation, vein: Int) -> Bool {
+  Argument { pace, steps } = refutation.argument
+  0 <= vein < @known.size
+    and @supposing(vein, refutation.rock, pace).are_refuted_by(steps, none)
+    and @survey.veins.at(steps[0].cell) == vein
+}
+
+spec fn Inquiry.supposing(self, vein: Int, rock: Rock, pace: Pace) -> Premises {
+  require 0 <= vein < @known.size
+
+  Premises {
+    survey: @survey,
+    labels: @known.with_item_at(vein, some(rock)),
+    pace,
+    falls: @estimate.falls(pace),
+  }
+}
+
+// Rule 6: the steps that a hint shows force its answer, whatever else the search came across.
+pub proof fn shown_steps_force(inquiry: Inquiry, deduction: Deduction) {
+  require inquiry.bears_out(deduction)
+  claim is_forced(inquiry.survey, inquiry.known, deduction.vein, deduction.rock)
+
+  prove deduction.refutations.size > 0 by { cases deduction.rock }
+  prove every refutation in deduction.refutations {
+    every history: History {
+      if history.explains(inquiry.survey) and agrees(history, inquiry.known) {
+        not refutation.rules_out(history.rocks[deduction.vein])
+      }
+    }
+  } by {
+    premises = inquiry.supposing(deduction.vein, refutation.rock, refutation.argument.pace)
+    steps_suffice(premises, refutation.argument.steps, history)
+  }
+}
+
 // A rock is forced once the next softer and the next harder have both been ruled out.
 pub fn Inquiry.deduce(self, vein: Int) -> Deduction? {
   require 0 <= vein < @known.size
-  claim if result is some(deduction) {
-    deduction.vein == vein and is_forced(@survey, @known, vein, deduction.rock)
+  claim if result is some(deduction) { deduction.vein == vein and @bears_out(deduction) }
+  claim if result is some(deduction) { is_forced(@survey, @known, vein, deduction.rock) } by {
+    if result is some(found) { shown_steps_force(self, found) }
   }
 
   not_soft = @refute(vein, :soft, :slowest)
@@ -61,19 +115,18 @@ pub spec fn is_forced(survey: Survey, known: [Rock?], vein: Int, rock: Rock) -> 
 // Finds the shortest argument against a rock, from a dated block if it can, or else an early one.
 fn Inquiry.refute(self, vein: Int, rock: Rock, pace: Pace) -> Refutation? {
   require 0 <= vein < @known.size
-  claim every history: History {
-    if result is not none and history.explains(@survey) and agrees(history, @known) {
-      not argument.is_limit(pace, rock.hardness, history.rocks[vein].hardness)
-    }
+  claim if result is some(found) {
+    found.rock == rock and found.argument.pace == pace and @upholds(found, vein)
   }
 
   var supposed = @known
   supposed[vein] = rock
+  premises = Premises { survey: @survey, labels: supposed, pace, falls: @estimate.falls(pace) }
   blocks = @survey.veins.blocks(vein)
     .sorted_by(cell => (@survey.date(cell) is none, @estimate.earliest[cell]))
   for reach in 1..=@reach {
     for cell in blocks {
-      steps = pursue(@survey, supposed, pace, @estimate.falls(pace), cell, reach) else continue
+      steps = premises.pursue(cell, none, reach) else continue
       return Refutation { rock, argument: Argument { pace, steps } }
     }
   }

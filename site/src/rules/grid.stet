@@ -54,6 +54,10 @@ pub proof fn neighbors_touch(grid: Grid, cell: Int) {
   claim grid.neighbor(cell, :bottom) == grid.cell_at(column, row + 1)
 }
 
+pub spec fn Grid.touch(self, cell: Int, other: Int) -> Bool {
+  0 <= cell < @size() and any side: Side { @neighbor(cell, side) == other }
+}
+
 pub fn Grid.neighbors(self, cell: Int) -> List<Int> {
   Side.all.filter_map(side => @neighbor(cell, side))
 }

@@ -36,6 +36,9 @@ pub fn Veins.at(self, cell: Int) -> Int? {
 }
 
 pub fn Veins.blocks(self, vein: Int) -> List<Int> {
+  claim every cell in result { 0 <= cell < @grid.size() and @at(cell) == vein }
+  claim every cell in 0..@grid.size() { @at(cell) != vein or result.has(cell) }
+
   var blocks = List<Int>()
   for cell in 0..@grid.size() {
     if @at(cell) == vein { blocks.push(cell) }
