@@ -2,7 +2,7 @@
 import storage
 import extra/undo
 import ./film
-import ./rules/argument { Argument, find_clash }
+import ./rules/argument { Argument }
 import ./rules/attempt { Attempt }
 import ./rules/deduction { Deduction }
 import ./rules/estimate { Estimate, Labels }
@@ -125,7 +125,7 @@ pub fn ask_for_hint() {
 pub fn check_labels() {
   if not @can_check { return }
   save(Progress { ..@progress, checks: @progress.checks.saturating_add(1) })
-  if find_clash(@puzzle.survey, @attempt.labels) is some(clash) {
+  if @attempt.clash() is some(clash) {
     film.rewind()
     select(clash.steps[0].cell)
     @advice = :clash(clash)

@@ -2,10 +2,12 @@
 //
 // An argument gives the labels every benefit of the doubt. At the slowest pace, it finds a block
 // that still falls too soon, and at the fastest, one that still falls too late.
-import ./estimate { Estimate, Pace, agrees }
+import ./estimate { Estimate, Pace, agrees, is_replayed }
 import ./grid { Side }
-import ./survey { History, Survey, hardness_at }
+import ./survey { History, Survey, hardness_at, rocks_settle_falls }
 import ./weather { Exposure, Hardness, Rock, Winter }
+
+part proofs/argument
 
 // One block's winters, counted out.
 pub data Step { cell: Int, exposure: Exposure, hardness: Hardness, fall: Winter }
@@ -17,6 +19,10 @@ pub data Argument { pace: Pace, steps: List<Step> }
 // What an argument starts from: the labels on trial, and a limit on each block's fall at this pace.
 pub data Premises { survey: read Survey, labels: [Rock?], pace: Pace, falls: [Winter] }
   where labels.size == survey.veins.count() and falls.size == survey.record.size
+
+pub fn Premises.of(survey: Survey, labels: [Rock?], estimate: Estimate, pace: Pace) -> Premises {
+  Premises { survey, labels, pace, falls: estimate.falls(pace) }
+}
 
 // Whether these steps make a whole argument, with no gap for a reader to fill.
 pub spec fn Premises.are_refuted_by(self, steps: [Step], cause: Step?) -> Bool {
@@ -79,6 +85,8 @@ pub fn Premises.pursue(self, cell: Int, cause: Step?, reach: Int) -> List<Step>?
     @are_refuted_by(steps, cause) and steps[0].cell == cell and steps.size <= max(1, reach)
   }
 
+  claim (result is not none) == @break_within(cell, cause, reach)
+
   step = @count_winters(cell, cause)
   if @contradict(step) { return [step] }
   if reach <= 1 or not @are_narrowed_by(step) { return none }
@@ -89,6 +97,18 @@ pub fn Premises.pursue(self, cell: Int, cause: Step?, reach: Int) -> List<Step>?
   }
 
   none
+}
+
+// Whether there's such an argument to find.
+pub spec fn Premises.break_within(self, cell: Int, cause: Step?, reach: Int) -> Bool {
+  require 0 <= cell < @falls.size
+  decreases max(reach, 0)
+
+  step = @count_winters(cell, cause)
+  @contradict(step)
+    or (reach > 1 and @are_narrowed_by(step) and any side: Side {
+      @survey.grid().neighbor(cell, side) is some(next) and @break_within(next, step, reach - 1)
+    })
 }
 
 fn Premises.count_winters(self, cell: Int, cause: Step?) -> Step {
@@ -128,20 +148,56 @@ pub fn find_clash(survey: Survey, labels: [Rock?]) -> Argument? {
     if result is not none and history.explains(survey) { not agrees(history, labels) }
   }
 
-  estimate = Estimate.of(survey, labels)
-  var clashes = List<Argument>()
-  for pace in Pace.all {
-    premises = Premises { survey, labels, pace, falls: estimate.falls(pace) }
-    for cell in 0..survey.record.size {
-      steps = premises.pursue(cell, none, 1) else continue
-      prove every history: History { not premises.allow(history) } by {
-        steps_suffice(premises, steps, history)
-      }
-
-      prove every history: History { not (history.explains(survey) and agrees(history, labels)) }
-      clashes.push(Argument { pace, steps })
-    }
+  claim if result is some(clash) {
+    Premises.of(survey, labels, Estimate.of(survey, labels), clash.pace)
+      .are_refuted_by(clash.steps, none)
   }
 
-  clashes.min_by(clash => min(clash.steps[0].fall, survey.record[clash.steps[0].cell].latest))
+  // Once every vein has a label, there's a clash unless the labels explain the whole record.
+  claim every history: History {
+    if result is none and is_history_of(survey, labels, history) { history.explains(survey) }
+  }
+
+  estimate = Estimate.of(survey, labels)
+  too_late = Premises.of(survey, labels, estimate, :fastest).clashes()
+  too_soon = Premises.of(survey, labels, estimate, :slowest).clashes()
+  clash = (too_late + too_soon).min_by(
+    it => min(it.steps[0].fall, survey.record[it.steps[0].cell].latest)
+  ) else {
+    prove every history: History {
+      if is_history_of(survey, labels, history) { history.explains(survey) }
+    } by {
+      full_labels_explain(survey, labels, estimate, history)
+    }
+
+    return none
+  }
+
+  spec premises = Premises.of(survey, labels, estimate, clash.pace)
+  prove every history: History { not (history.explains(survey) and agrees(history, labels)) } by {
+    steps_suffice(premises, clash.steps, history)
+  }
+
+  clash
+}
+
+// Whether every vein has a label, and this is how a face of those rocks weathers.
+spec fn is_history_of(survey: Survey, labels: [Rock?], history: History) -> Bool {
+  not labels.has(none) and agrees(history, labels) and history.is_lawful(survey.veins)
+}
+
+// An argument for each block that contradicts the record by itself.
+fn Premises.clashes(self) -> List<Argument> {
+  claim every clash in result { clash.pace == @pace and @are_refuted_by(clash.steps, none) }
+  claim if result.is_empty() { @fit_before(@falls.size) }
+
+  var clashes = List<Argument>()
+  for cell in 0..@falls.size {
+    invariant if clashes.is_empty() { @fit_before(cell) }
+
+    steps = @pursue(cell, none, 1) else continue
+    clashes.push(Argument { pace: @pace, steps })
+  }
+
+  clashes
 }

@@ -1,7 +1,9 @@
 // A player's labels on a puzzle.
+import ./argument { Argument, find_clash }
 import ./deduction { Deduction, Inquiry, is_forced }
 import ./estimate { Labels, agrees }
 import ./puzzle { Puzzle }
+import ./survey { History }
 import ./weather { Rock }
 
 pub type Attempt { pub readonly puzzle: Puzzle, pub readonly labels: Labels }
@@ -52,6 +54,21 @@ pub fn Attempt.trusted(self) -> Labels {
 }
 
 pub fn Attempt.mistakes(self) -> Int { @trusted().count(label => label is none) - @unlabeled() }
+
+// Checks the labels against the record.
+pub fn Attempt.clash(self) -> Argument? {
+  // A player who's right so far is never told otherwise.
+  claim if agrees(@puzzle.answer, @labels) { result is none }
+
+  // A player who has labeled every vein, and is wrong, is always shown where.
+  claim if @unlabeled() == 0 and not @is_solved() { result is not none } by {
+    guess = History.of(@puzzle.survey.veins, @labels.map(label => label else Rock.soft))
+    prove agrees(guess, @labels) and agrees(guess, @puzzle.givens)
+    prove not guess.explains(@puzzle.survey)
+  }
+
+  find_clash(@puzzle.survey, @labels)
+}
 
 fn Attempt.inquiry(self) -> Inquiry { Inquiry(@puzzle.survey, @trusted(), @puzzle.reach) }
 

@@ -1,5 +1,4 @@
 import random
-import ./argument { find_clash }
 import ./faces { Face }
 
 fn child() -> Puzzle { Puzzle.make(Face.child.recipe(), Face.child.first_seed) }
@@ -42,5 +41,31 @@ test "a fully labeled face clashes with the record unless it's the answer" {
       expect (find_clash(puzzle.survey, labels) is none)
         == (labels[vein] == puzzle.answer.rocks[vein])
     }
+  }
+}
+
+// The first winter after which a block that falls then would be at odds with the record, if any.
+fn first_at_odds(puzzle: Puzzle, cell: Int, fall: Int) -> Int? {
+  span = puzzle.survey.record[cell]
+  if span.has(fall) { none } else { min(fall, span.latest) }
+}
+
+test "a check of full labels names a block that's the first to go wrong" (face: Face, seed: Int) {
+  set_time_limit(120s)
+  var rng = random.new(seed)
+  puzzle = Puzzle.make(face.recipe(), seed)
+  for slip_rate in [0.05, 0.2, 1.0] {
+    labels: Labels = puzzle.answer.rocks.map(rock => if rng.chance(slip_rate) {
+      Rock.all.get(rng.below(3))
+    } else {
+      some(rock)
+    })
+
+    attempt = Attempt.resume(copy puzzle, labels)
+    guess = History.of(puzzle.survey.veins, attempt.labels.filter_map(it => it))
+    odds = List.filled_by(guess.falls.size, cell => first_at_odds(puzzle, cell, guess.falls[cell]))
+    named: Int? = if attempt.clash() is some(clash) { odds[clash.steps[0].cell] } else { none }
+    expect named == odds.filter_map(it => it).min()
+    expect (named is none) == attempt.is_solved()
   }
 }

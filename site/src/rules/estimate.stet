@@ -30,9 +30,17 @@ pub spec fn Estimate.covers(self, history: History) -> Bool {
     and every cell in 0..@latest.size { @earliest[cell] <= history.falls[cell] <= @latest[cell] }
 }
 
+// Whether this is just the estimate that the labels give, and no looser.
+pub spec fn Estimate.follows_from(self, survey: Survey, labels: [Rock?]) -> Bool {
+  every pace: Pace {
+    is_replayed(survey, labels, pace, @falls(pace), survey.outlines.second + 1)
+  }
+}
+
 pub fn Estimate.of(survey: Survey, labels: [Rock?]) -> Estimate {
   require labels.size == survey.veins.count()
   claim result.earliest.size == survey.record.size == result.latest.size
+  claim result.follows_from(survey, labels)
   claim every history: History {
     if history.explains(survey) and agrees(history, labels) { result.covers(history) }
   }
@@ -74,6 +82,7 @@ pub fn Estimate.penciled_date(self, survey: Survey, labels: [Rock?], cell: Int) 
 fn replay(survey: Survey, labels: [Rock?], pace: Pace) -> List<Winter> {
   require labels.size == survey.veins.count()
   claim result.size == survey.record.size
+  claim is_replayed(survey, labels, pace, result, survey.outlines.second + 1)
   claim every history: History {
     if history.explains(survey) and agrees(history, labels) {
       is_bound(result, pace, survey.outlines.second + 1, history)
@@ -83,6 +92,8 @@ fn replay(survey: Survey, labels: [Rock?], pace: Pace) -> List<Winter> {
   var falls: List<Winter> = List.filled(survey.record.size, outlasts)
   for winter in 0..survey.outlines.second + 1 {
     invariant falls.size == survey.record.size
+    invariant every fall in falls { fall < winter or fall == outlasts }
+    invariant is_replayed(survey, labels, pace, falls, winter)
     invariant every history: History {
       if history.explains(survey) and agrees(history, labels) {
         is_bound(falls, pace, winter, history)
@@ -109,10 +120,30 @@ fn is_gone(
   cell: Int,
   winter: Winter,
 ) -> Bool {
+  require labels.size == survey.veins.count() and falls.size == survey.record.size
+  require 0 <= cell < falls.size
+
   recorded = survey.record[cell]
   if winter < recorded.earliest { return false }
   winter >= recorded.latest
     or Exposure.of(survey.grid(), falls, cell).wear(winter) >= pace.hardness(survey, labels, cell)
+}
+
+// Whether each block falls in the first winter that it's gone, in all the winters before `end`.
+pub spec fn is_replayed(
+  survey: Survey,
+  labels: [Rock?],
+  pace: Pace,
+  falls: [Winter],
+  end: Int,
+) -> Bool {
+  labels.size == survey.veins.count()
+    and falls.size == survey.record.size
+    and every cell, fall in falls {
+      last_standing = min(fall, end) - 1
+      (fall >= end or is_gone(survey, labels, pace, falls, cell, fall))
+        and (last_standing < 0 or not is_gone(survey, labels, pace, falls, cell, last_standing))
+    }
 }
 
 // Whether a replay that has come as far as `winter` is on the right side of the history.

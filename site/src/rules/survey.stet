@@ -71,6 +71,32 @@ pub spec fn History.explains(self, survey: Survey) -> Bool {
     and every cell in 0..@falls.size { survey.record[cell].has(@falls[cell]) }
 }
 
+// The record can't tell apart the winters after its second outline.
+pub spec fn Survey.seen(self, fall: Int) -> Int { min(fall, @outlines.second + 1) }
+
+pub spec fn Survey.sees_alike(self, falls: [Winter], others: [Winter]) -> Bool {
+  falls.size == others.size
+    and every cell in 0..falls.size { @seen(falls[cell]) == @seen(others[cell]) }
+}
+
+// The law leaves no choice: any falls that keep it, for a history's rocks, are that history's.
+pub proof fn rocks_settle_falls(survey: Survey, history: History, falls: [Winter]) {
+  require history.is_lawful(survey.veins) and falls.size == history.falls.size
+  require every cell in 0..falls.size {
+    Exposure.of(survey.grid(), falls, cell).seems_to_fell(
+      hardness_at(survey.veins, history.rocks, cell),
+      falls[cell],
+      survey.outlines.second,
+    )
+  }
+
+  claim survey.sees_alike(falls, history.falls)
+
+  prove every winter in 0..survey.outlines.second + 2 {
+    every cell in 0..falls.size { min(falls[cell], winter) == min(history.falls[cell], winter) }
+  }
+}
+
 // Draws both outlines, and dates every block that fell before the second.
 pub fn Survey.complete(take veins: Veins, outlines: Outlines, history: History) -> Survey {
   proved require history.is_lawful(veins)

@@ -68,6 +68,11 @@ pub fn Exposure.fells(self, hardness: Hardness, fall: Winter) -> Bool {
   (fall == outlasts or @wear(fall) >= hardness) and (fall == 0 or @wear(fall - 1) < hardness)
 }
 
+// The same, as far as anyone could tell by the end of winter `last`.
+pub spec fn Exposure.seems_to_fell(self, hardness: Hardness, fall: Winter, last: Winter) -> Bool {
+  (fall > last or @wear(fall) >= hardness) and (fall == 0 or @wear(min(fall - 1, last)) < hardness)
+}
+
 // The winter in which a block of this hardness would fall.
 pub fn Exposure.due(self, hardness: Hardness) -> Winter {
   claim @fells(hardness, result)
