@@ -111,6 +111,12 @@ pub spec fn Premises.break_within(self, cell: Int, cause: Step?, reach: Int) -> 
     })
 }
 
+pub spec fn Premises.break_in(self, vein: Int, reach: Int) -> Bool {
+  any cell in 0..@falls.size {
+    @survey.veins.at(cell) == vein and @break_within(cell, none, reach)
+  }
+}
+
 fn Premises.count_winters(self, cell: Int, cause: Step?) -> Step {
   require 0 <= cell < @falls.size
   claim result.cell == cell and @support(result, cause)

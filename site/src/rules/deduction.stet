@@ -1,8 +1,10 @@
 // Deduces a vein's rock from the record and the veins that are already known.
-import ./argument { Argument, Premises, Step, is_limit, steps_suffice }
+import ./argument { Argument, Premises, Step, is_limit, more_reach_will_do, steps_suffice }
 import ./estimate { Estimate, Labels, Pace, agrees }
-import ./survey { History, Survey }
-import ./weather { Rock }
+import ./survey { History, Survey, hardness_at, rocks_settle_falls }
+import ./weather { Exposure, Rock }
+
+part proofs/deduction
 
 // At the slowest pace, the argument rules out this rock and any that's softer. At the fastest, it
 // rules out this rock and any that's harder.
@@ -26,19 +28,32 @@ pub fn Deduction.difficulty(self, survey: Survey) -> (Int, Int, Int) {
   (steps.size - @refutations.size, undated, steps.sum(step => Int(step.fall)))
 }
 
-// What's known so far. An argument may have as many as `reach` steps.
-pub type Inquiry { survey: Survey, known: Labels, estimate: Estimate, reach: Int }
+// The most steps that an argument may have.
+pub type Reach = Size where it >= 1
+
+// What's known so far.
+pub type Inquiry {
+  pub readonly survey: Survey,
+  pub readonly known: Labels,
+  estimate: Estimate,
+  pub readonly reach: Reach,
+}
   claim @known.size == @survey.veins.count()
   claim @estimate.earliest.size == @survey.record.size == @estimate.latest.size
+  claim @estimate.follows_from(@survey, @known)
   claim every history: History {
     if history.explains(@survey) and agrees(history, @known) { @estimate.covers(history) }
   }
 
-pub fn Inquiry.new(take survey: Survey, take known: Labels, reach: Int) -> Inquiry {
+pub fn Inquiry.new(take survey: Survey, take known: Labels, reach: Reach) -> Inquiry {
   require known.size == survey.veins.count()
-  claim result.survey == survey and result.known == known
+  claim result.survey == survey and result.known == known and result.reach == reach
 
   Inquiry { estimate: Estimate.of(survey, known), survey, known, reach }
+}
+
+pub spec fn Inquiry.is_about(self, history: History) -> Bool {
+  history.explains(@survey) and agrees(history, @known)
 }
 
 // Whether the deduction's own steps rule out every other rock.
@@ -61,12 +76,7 @@ spec fn Inquiry.upholds(self, refutation: Refutation, vein: Int) -> Bool {
 spec fn Inquiry.supposing(self, vein: Int, rock: Rock, pace: Pace) -> Premises {
   require 0 <= vein < @known.size
 
-  Premises {
-    survey: @survey,
-    labels: @known.with_item_at(vein, some(rock)),
-    pace,
-    falls: @estimate.falls(pace),
-  }
+  Premises.of(@survey, @known.with_item_at(vein, some(rock)), @estimate, pace)
 }
 
 // Rule 6: the steps that a hint shows force its answer, whatever else the search came across.
@@ -95,6 +105,8 @@ pub fn Inquiry.deduce(self, vein: Int) -> Deduction? {
     if result is some(found) { shown_steps_force(self, found) }
   }
 
+  claim (result is not none) == @settles(vein)
+
   not_soft = @refute(vein, :soft, :slowest)
     else return Deduction { vein, rock: :soft, refutations: [try @refute(vein, :medium, :fastest)] }
 
@@ -103,6 +115,16 @@ pub fn Inquiry.deduce(self, vein: Int) -> Deduction? {
   }
 
   Deduction { vein, rock: :medium, refutations: [not_soft, try @refute(vein, :hard, :fastest)] }
+}
+
+// Whether there are arguments that leave the vein only one rock.
+pub spec fn Inquiry.settles(self, vein: Int) -> Bool {
+  if not @can_refute(vein, :soft, :slowest) { return @can_refute(vein, :medium, :fastest) }
+  @can_refute(vein, :medium, :slowest) or @can_refute(vein, :hard, :fastest)
+}
+
+spec fn Inquiry.can_refute(self, vein: Int, rock: Rock, pace: Pace) -> Bool {
+  0 <= vein < @known.size and @supposing(vein, rock, pace).break_in(vein, @reach)
 }
 
 // Whether the vein has this rock in every history that fits the record and what's known.
@@ -119,14 +141,19 @@ fn Inquiry.refute(self, vein: Int, rock: Rock, pace: Pace) -> Refutation? {
     found.rock == rock and found.argument.pace == pace and @upholds(found, vein)
   }
 
+  claim (result is not none) == @can_refute(vein, rock, pace)
+
   var supposed = @known
   supposed[vein] = rock
-  premises = Premises { survey: @survey, labels: supposed, pace, falls: @estimate.falls(pace) }
+  premises = Premises.of(@survey, supposed, @estimate, pace)
+  prove identical(premises, @supposing(vein, rock, pace))
+
   blocks = @survey.veins.blocks(vein)
     .sorted_by(cell => (@survey.date(cell) is none, @estimate.earliest[cell]))
   for reach in 1..=@reach {
     for cell in blocks {
       steps = premises.pursue(cell, none, reach) else continue
+      proof more_reach_will_do(premises, cell, none, reach, @reach)
       return Refutation { rock, argument: Argument { pace, steps } }
     }
   }
@@ -135,7 +162,7 @@ fn Inquiry.refute(self, vein: Int, rock: Rock, pace: Pace) -> Refutation? {
 }
 
 // Labels all the veins that deductions can reach, round after round.
-pub fn solve(survey: Survey, givens: [Rock?], reach: Int) -> Labels {
+pub fn solve(survey: Survey, givens: [Rock?], reach: Reach) -> Labels {
   require givens.size == survey.veins.count()
   claim result.size == givens.size
   claim every history: History {

@@ -1,19 +1,18 @@
 // Makes puzzles: lays the veins, weathers the face, and forgets every date that isn't needed.
 import random { Rng }
 import ./carving { Carving }
-import ./deduction { Inquiry, solve }
+import ./deduction { Inquiry, Reach, solve, unsettled_is_silent }
 import ./estimate { Labels, agrees }
 import ./survey { History, Outlines, Survey }
 import ./veins { Veins }
 import ./weather { Rock }
 
-// `reach` is the most blocks that one argument may pass through. A puzzle keeps `fewest_dates`
-// even if it could do with fewer.
+// A puzzle keeps `fewest_dates` even if it could do with fewer.
 pub data Recipe {
   carving: Carving,
   outlines: Outlines,
   vein_size: Int,
-  reach: Int,
+  reach: Reach,
   fewest_dates: Int,
 }
 
@@ -21,11 +20,28 @@ pub type Puzzle {
   pub readonly survey: Survey,
   pub readonly givens: Labels,
   pub readonly answer: History,
-  pub readonly reach: Int,
+  pub readonly reach: Reach,
 }
   // The answer fits all the evidence, and no other labeling does.
   claim @answer.explains(@survey) and agrees(@answer, @givens)
   claim has_only(@answer.rocks, @survey, @givens)
+  // Only a vein that leaves no evidence is given.
+  claim every vein, given in @givens { given is none or @answer.leaves_no_evidence(@survey, vein) }
+
+// And every such vein is given, or else the puzzle would have two answers.
+pub proof fn silent_veins_are_given(puzzle: Puzzle, vein: Int) {
+  require puzzle.answer.leaves_no_evidence(puzzle.survey, vein)
+  claim puzzle.givens[vein] is not none
+
+  prove every rock: Rock {
+    if puzzle.givens[vein] is none and puzzle.answer.would_hide(puzzle.survey, vein, rock) {
+      rock == puzzle.answer.rocks[vein]
+    }
+  } by {
+    other = History.of(puzzle.survey.veins, puzzle.answer.rocks.with_item_at(vein, rock))
+    prove other.explains(puzzle.survey) and agrees(other, puzzle.givens)
+  }
+}
 
 spec fn has_only(rocks: [Rock], survey: Survey, givens: [Rock?]) -> Bool {
   every history: History {
@@ -65,11 +81,18 @@ fn deal_rocks(veins: Veins, edit rng: Rng) -> List<Rock> {
 
 // Labels the veins that even a date on every fallen block couldn't tell from another rock.
 fn silent_veins(complete: Survey, answer: History) -> Labels {
-  proved require answer.explains(complete)
+  proved require answer.explains(complete) and complete.is_complete()
   claim agrees(answer, result) and has_only(answer.rocks, complete, result)
+  claim every vein, given in result { given is none or answer.leaves_no_evidence(complete, vein) }
 
   blank: Labels = List.filled(answer.rocks.size, none)
   inquiry = Inquiry(complete, blank, 1)
+  prove every vein in 0..blank.size {
+    if not inquiry.settles(vein) { answer.leaves_no_evidence(complete, vein) }
+  } by {
+    unsettled_is_silent(inquiry, answer, vein)
+  }
+
   List.filled_by(blank.size, vein => if inquiry.deduce(vein) is none {
     answer.rocks[vein]
   } else {

@@ -38,7 +38,7 @@ fn leaves_no_evidence(puzzle: Puzzle, vein: Int) -> Bool {
 }
 
 test "the given veins are just those that leave no evidence" {
-  face = each(Face.child, Face.shepherd, Face.queen)
+  face = each(Face.all)
   puzzle = Puzzle.make(face.recipe(), each(0..3))
   for vein, given in puzzle.givens {
     expect (given is not none) == leaves_no_evidence(puzzle, vein)

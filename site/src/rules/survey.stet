@@ -79,6 +79,21 @@ pub spec fn Survey.sees_alike(self, falls: [Winter], others: [Winter]) -> Bool {
     and every cell in 0..falls.size { @seen(falls[cell]) == @seen(others[cell]) }
 }
 
+// Whether some other rock in this vein would have left every fall up to the second outline
+// unchanged.
+pub spec fn History.leaves_no_evidence(self, survey: Survey, vein: Int) -> Bool {
+  0 <= vein < @rocks.size
+    and any rock: Rock { rock != @rocks[vein] and @would_hide(survey, vein, rock) }
+}
+
+pub spec fn History.would_hide(self, survey: Survey, vein: Int, rock: Rock) -> Bool {
+  0 <= vein < @rocks.size and every other: History {
+    if other.is_lawful(survey.veins) and other.rocks == @rocks.with_item_at(vein, rock) {
+      survey.sees_alike(@falls, other.falls)
+    }
+  }
+}
+
 // The law leaves no choice: any falls that keep it, for a history's rocks, are that history's.
 pub proof fn rocks_settle_falls(survey: Survey, history: History, falls: [Winter]) {
   require history.is_lawful(survey.veins) and falls.size == history.falls.size
@@ -97,10 +112,15 @@ pub proof fn rocks_settle_falls(survey: Survey, history: History, falls: [Winter
   }
 }
 
+// Whether every block that's missing from the second outline has a date.
+pub spec fn Survey.is_complete(self) -> Bool {
+  every span in @record { @seen(span.earliest) == @seen(span.latest) }
+}
+
 // Draws both outlines, and dates every block that fell before the second.
 pub fn Survey.complete(take veins: Veins, outlines: Outlines, history: History) -> Survey {
   proved require history.is_lawful(veins)
-  claim history.explains(result)
+  claim history.explains(result) and result.is_complete()
 
   record = history.falls.map(fall => {
     if fall <= outlines.second { Span.exactly(fall) } else { outlines.band(fall) }

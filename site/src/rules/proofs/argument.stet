@@ -47,3 +47,23 @@ proof fn full_labels_explain(
   softer_falls_sooner(slowest, fastest)
   rocks_settle_falls(survey, history, estimate.latest)
 }
+
+pub proof fn more_reach_will_do(
+  premises: Premises,
+  cell: Int,
+  cause: Step?,
+  reach: Int,
+  more: Int,
+) {
+  require 0 <= cell < premises.falls.size and reach <= more
+  decreases max(reach, 0)
+  claim if premises.break_within(cell, cause, reach) { premises.break_within(cell, cause, more) }
+
+  if reach <= 1 { return }
+  step = premises.count_winters(cell, cause)
+  prove every next in 0..premises.falls.size {
+    if premises.break_within(next, step, reach - 1) { premises.break_within(next, step, more - 1) }
+  } by {
+    more_reach_will_do(premises, next, step, reach - 1, more - 1)
+  }
+}
