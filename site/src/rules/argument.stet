@@ -21,6 +21,8 @@ pub data Premises { survey: read Survey, labels: [Rock?], pace: Pace, falls: [Wi
   where labels.size == survey.veins.count() and falls.size == survey.record.size
 
 pub fn Premises.of(survey: Survey, labels: [Rock?], estimate: Estimate, pace: Pace) -> Premises {
+  require labels.size == survey.veins.count() and estimate.falls(pace).size == survey.record.size
+
   Premises { survey, labels, pace, falls: estimate.falls(pace) }
 }
 

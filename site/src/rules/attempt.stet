@@ -49,6 +49,7 @@ pub fn Attempt.is_solved(self) -> Bool {
 pub fn Attempt.trusted(self) -> Labels {
   claim agrees(@puzzle.answer, result)
   claim every vein, label in result { label is none or label == @labels[vein] }
+  claim every vein, label in result { (label is not none) == @is_right(vein) }
 
   List.filled_by(@labels.size, vein => if @is_right(vein) { @labels[vein] } else { none })
 }
@@ -75,6 +76,7 @@ fn Attempt.inquiry(self) -> Inquiry { Inquiry(@puzzle.survey, @trusted(), @puzzl
 // Finds a vein that the record forces. A wrong label comes first, then the vein that the player is
 // looking at, and then the one with the plainest argument.
 pub fn Attempt.hint(self, looking_at: Int?) -> Deduction? {
+  claim (result is none) == @is_solved()
   claim if result is some(hint) { @is_sound(hint) and @inquiry().bears_out(hint) }
   claim if result is some(hint) { @puzzle.survey.veins.at(hint.first_block()) == hint.vein }
 
@@ -82,6 +84,9 @@ pub fn Attempt.hint(self, looking_at: Int?) -> Deduction? {
   var hints = List<Deduction>()
   for vein in 0..@labels.size {
     invariant every hint in hints { @is_sound(hint) and inquiry.bears_out(hint) }
+    invariant if hints.is_empty() {
+      every passed in 0..vein { @is_right(passed) or not inquiry.settles(passed) }
+    }
 
     if not @is_right(vein) and inquiry.deduce(vein) is some(hint) { hints.push(hint) }
   }

@@ -56,6 +56,19 @@ pub spec fn Inquiry.is_about(self, history: History) -> Bool {
   history.explains(@survey) and agrees(history, @known)
 }
 
+// Whether this inquiry has the same record, and at least these labels and this reach.
+pub spec fn Inquiry.builds_on(self, survey: Survey, labels: [Rock?], reach: Int) -> Bool {
+  identical(@survey, survey)
+    and @reach >= reach
+    and @known.size == labels.size
+    and every vein, label in labels { label is none or @known[vein] == label }
+}
+
+// Whether no argument settles any of the veins that are left.
+pub spec fn Inquiry.is_exhausted(self) -> Bool {
+  every vein, label in @known { label is not none or not @settles(vein) }
+}
+
 // Whether the deduction's own steps rule out every other rock.
 pub spec fn Inquiry.bears_out(self, deduction: Deduction) -> Bool {
   (every refutation in deduction.refutations { @upholds(refutation, deduction.vein) })
@@ -169,13 +182,45 @@ pub fn solve(survey: Survey, givens: [Rock?], reach: Reach) -> Labels {
     if history.explains(survey) and agrees(history, givens) { agrees(history, result) }
   }
 
+  claim always_reached(result, survey, givens, reach)
+
   var known: Labels = copy givens
   loop {
+    invariant always_reached(known, survey, givens, reach)
+
     inquiry = Inquiry(copy survey, copy known, reach)
     for vein in 0..known.size {
-      if known[vein] is none and inquiry.deduce(vein) is some(found) { known[vein] = found.rock }
+      invariant always_reached(known, survey, givens, reach)
+
+      if known[vein] is none and inquiry.deduce(vein) is some(found) {
+        prove every later: Inquiry {
+          every answer: History {
+            if later.builds_on(survey, inquiry.known, reach) and later.is_about(answer) {
+              later.settles(vein)
+            }
+          }
+        } by {
+          still_settled(inquiry, later, answer, vein)
+        }
+
+        known[vein] = found.rock
+      }
     }
 
     if known == inquiry.known { return known }
+  }
+}
+
+// Whether anyone who starts from the givens and makes no mistake has these labels by the time that
+// they run out of arguments, whichever veins they find or guess on the way.
+pub spec fn always_reached(labels: [Rock?], survey: Survey, givens: [Rock?], reach: Int) -> Bool {
+  every inquiry: Inquiry {
+    every answer: History {
+      if inquiry.builds_on(survey, givens, reach)
+          and inquiry.is_about(answer)
+          and inquiry.is_exhausted() {
+        inquiry.builds_on(survey, labels, reach)
+      }
+    }
   }
 }

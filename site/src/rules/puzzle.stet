@@ -1,7 +1,7 @@
 // Makes puzzles: lays the veins, weathers the face, and forgets every date that isn't needed.
 import random { Rng }
 import ./carving { Carving }
-import ./deduction { Inquiry, Reach, solve, unsettled_is_silent }
+import ./deduction { Inquiry, Reach, solve, still_settled, unsettled_is_silent }
 import ./estimate { Labels, agrees }
 import ./survey { History, Outlines, Survey }
 import ./veins { Veins }
@@ -27,6 +27,7 @@ pub type Puzzle {
   claim has_only(@answer.rocks, @survey, @givens)
   // Only a vein that leaves no evidence is given.
   claim every vein, given in @givens { given is none or @answer.leaves_no_evidence(@survey, vein) }
+  claim needs_no_guess(@answer, @survey, @givens, @reach)
 
 // And every such vein is given, or else the puzzle would have two answers.
 pub proof fn silent_veins_are_given(puzzle: Puzzle, vein: Int) {
@@ -46,6 +47,17 @@ pub proof fn silent_veins_are_given(puzzle: Puzzle, vein: Int) {
 spec fn has_only(rocks: [Rock], survey: Survey, givens: [Rock?]) -> Bool {
   every history: History {
     if history.explains(survey) and agrees(history, givens) { history.rocks == rocks }
+  }
+}
+
+// Whichever veins a player has right, an argument settles another, until there are none left.
+spec fn needs_no_guess(answer: History, survey: Survey, givens: [Rock?], reach: Int) -> Bool {
+  every inquiry: Inquiry {
+    if inquiry.builds_on(survey, givens, reach)
+        and inquiry.is_about(answer)
+        and inquiry.is_exhausted() {
+      every label in inquiry.known { label is not none }
+    }
   }
 }
 
@@ -84,6 +96,7 @@ fn silent_veins(complete: Survey, answer: History) -> Labels {
   proved require answer.explains(complete) and complete.is_complete()
   claim agrees(answer, result) and has_only(answer.rocks, complete, result)
   claim every vein, given in result { given is none or answer.leaves_no_evidence(complete, vein) }
+  claim needs_no_guess(answer, complete, result, 1)
 
   blank: Labels = List.filled(answer.rocks.size, none)
   inquiry = Inquiry(complete, blank, 1)
@@ -91,6 +104,16 @@ fn silent_veins(complete: Survey, answer: History) -> Labels {
     if not inquiry.settles(vein) { answer.leaves_no_evidence(complete, vein) }
   } by {
     unsettled_is_silent(inquiry, answer, vein)
+  }
+
+  prove every later: Inquiry {
+    every vein in 0..blank.size {
+      if later.builds_on(complete, blank, 1) and later.is_about(answer) and inquiry.settles(vein) {
+        later.settles(vein)
+      }
+    }
+  } by {
+    still_settled(inquiry, later, answer, vein)
   }
 
   List.filled_by(blank.size, vein => if inquiry.deduce(vein) is none {

@@ -54,3 +54,73 @@ proof fn unrefuted_is_hidden(
     rocks_settle_falls(survey, other, answer.falls)
   }
 }
+
+// Right labels never spoil a deduction, so veins can be found in any order.
+pub proof fn still_settled(earlier: Inquiry, later: Inquiry, answer: History, vein: Int) {
+  require later.builds_on(earlier.survey, earlier.known, earlier.reach) and later.is_about(answer)
+  require earlier.settles(vein)
+  claim later.settles(vein)
+
+  prove every rock: Rock {
+    every pace: Pace {
+      if earlier.can_refute(vein, rock, pace) { later.can_refute(vein, rock, pace) }
+    }
+  } by {
+    still_refuted(earlier, later, answer, vein, rock, pace)
+  }
+
+  // If the vein is soft, no argument can say otherwise.
+  refuted_is_false(later, answer, vein, :soft, :slowest)
+  refuted_is_false(later, answer, vein, :medium, :fastest)
+}
+
+proof fn refuted_is_false(inquiry: Inquiry, answer: History, vein: Int, rock: Rock, pace: Pace) {
+  require inquiry.is_about(answer) and 0 <= vein < inquiry.known.size
+  claim if inquiry.can_refute(vein, rock, pace) {
+    not is_limit(pace, rock.hardness, answer.rocks[vein].hardness)
+  }
+
+  premises = inquiry.supposing(vein, rock, pace)
+  if not is_limit(pace, rock.hardness, answer.rocks[vein].hardness) { return }
+  prove every cell in 0..premises.falls.size {
+    not premises.break_within(cell, none, inquiry.reach)
+  } by {
+    argument.truth_is_unbroken(premises, answer, cell, none, inquiry.reach)
+  }
+}
+
+proof fn still_refuted(
+  earlier: Inquiry,
+  later: Inquiry,
+  answer: History,
+  vein: Int,
+  rock: Rock,
+  pace: Pace,
+) {
+  require later.builds_on(earlier.survey, earlier.known, earlier.reach) and later.is_about(answer)
+  require earlier.can_refute(vein, rock, pace)
+  claim later.can_refute(vein, rock, pace)
+
+  knew = Premises.of(earlier.survey, earlier.known, earlier.estimate, pace)
+  knows = Premises.of(later.survey, later.known, later.estimate, pace)
+  if pace == :fastest {
+    argument.softer_falls_sooner(knew, knows)
+  } else {
+    argument.softer_falls_sooner(knows, knew)
+  }
+
+  loose = earlier.supposing(vein, rock, pace)
+  tight = later.supposing(vein, rock, pace)
+  prove tight.tighten(loose)
+  prove every cell in 0..tight.falls.size {
+    if later.survey.veins.at(cell) != vein { tight.are_spent_at(cell) }
+  } by {
+    argument.replay_is_spent(knows, tight, answer, cell)
+  }
+
+  prove every cell in 0..tight.falls.size {
+    if loose.break_within(cell, none, earlier.reach) { tight.break_in(vein, later.reach) }
+  } by {
+    argument.argument_survives(loose, tight, vein, cell, none, none, earlier.reach, later.reach)
+  }
+}
