@@ -58,6 +58,9 @@ pub fn Attempt.mistakes(self) -> Int { @trusted().count(label => label is none) 
 
 // Checks the labels against the record.
 pub fn Attempt.clash(self) -> Argument? {
+  claim never panics except ["deep recursion"]
+  claim terminates
+
   // A player who's right so far is never told otherwise.
   claim if agrees(@puzzle.answer, @labels) { result is none }
 
@@ -76,6 +79,8 @@ fn Attempt.inquiry(self) -> Inquiry { Inquiry(@puzzle.survey, @trusted(), @puzzl
 // Finds a vein that the record forces. A wrong label comes first, then the vein that the player is
 // looking at, and then the one with the plainest argument.
 pub fn Attempt.hint(self, looking_at: Int?) -> Deduction? {
+  claim never panics except ["deep recursion"]
+  claim terminates
   claim (result is none) == @is_solved()
   claim if result is some(hint) { @is_sound(hint) and @inquiry().bears_out(hint) }
   claim if result is some(hint) { @puzzle.survey.veins.at(hint.first_block()) == hint.vein }

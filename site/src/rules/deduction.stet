@@ -16,7 +16,13 @@ spec fn Refutation.rules_out(self, rock: Rock) -> Bool {
 
 pub data Deduction { vein: Int, rock: Rock, refutations: List<Refutation> }
 
-pub fn Deduction.steps(self) -> List<Step> { @refutations.flat_map(it => it.argument.steps) }
+pub fn Deduction.steps(self) -> List<Step> {
+  claim every step in result {
+    any refutation in @refutations { refutation.argument.steps.has(step) }
+  }
+
+  @refutations.flat_map(it => it.argument.steps)
+}
 
 // The block that a hint names, and chooses for its button to label.
 pub fn Deduction.first_block(self) -> Int { @refutations[0].argument.steps[0].cell }
@@ -177,6 +183,7 @@ fn Inquiry.refute(self, vein: Int, rock: Rock, pace: Pace) -> Refutation? {
 // Labels all the veins that deductions can reach, round after round.
 pub fn solve(survey: Survey, givens: [Rock?], reach: Reach) -> Labels {
   require givens.size == survey.veins.count()
+  claim terminates
   claim result.size == givens.size
   claim every history: History {
     if history.explains(survey) and agrees(history, givens) { agrees(history, result) }
@@ -187,10 +194,12 @@ pub fn solve(survey: Survey, givens: [Rock?], reach: Reach) -> Labels {
   var known: Labels = copy givens
   loop {
     invariant always_reached(known, survey, givens, reach)
+    decreases known.count_of(none)
 
     inquiry = Inquiry(copy survey, copy known, reach)
     for vein in 0..known.size {
       invariant always_reached(known, survey, givens, reach)
+      invariant known == inquiry.known or known.count_of(none) < inquiry.known.count_of(none)
 
       if known[vein] is none and inquiry.deduce(vein) is some(found) {
         prove every later: Inquiry {

@@ -62,6 +62,11 @@ spec fn needs_no_guess(answer: History, survey: Survey, givens: [Rock?], reach: 
 }
 
 pub fn Puzzle.make(recipe: Recipe, seed: Int) -> Puzzle {
+  claim result.survey.grid() == recipe.carving.grid and result.survey.outlines == recipe.outlines
+  claim every cell, is_stone in recipe.carving.is_stone {
+    is_stone == (result.survey.veins.at(cell) is not none)
+  }
+
   var rng = random.new(seed)
   veins = Veins.lay(recipe.carving, recipe.vein_size, edit rng)
   answer = History.of(veins, deal_rocks(veins, edit rng))
@@ -71,6 +76,8 @@ pub fn Puzzle.make(recipe: Recipe, seed: Int) -> Puzzle {
   var dated = puzzle.survey.dated_blocks()
   rng.shuffle(edit dated)
   for cell in dated {
+    invariant puzzle.survey.outlines == recipe.outlines
+
     if puzzle.survey.dated_blocks().size > recipe.fewest_dates { puzzle.try_without_date(cell) }
   }
 
@@ -124,6 +131,8 @@ fn silent_veins(complete: Survey, answer: History) -> Labels {
 }
 
 fn Puzzle.try_without_date(edit self, cell: Int) {
+  claim @survey.veins == old @survey.veins and @survey.outlines == old @survey.outlines
+
   thinner = @survey.without_date(cell)
   if solve(thinner, @givens, @reach).all(label => label is not none) { @survey = thinner }
 }
