@@ -4,7 +4,7 @@ import ./ledger { Ledger }
 import ./rules/argument { Argument }
 import ./rules/deduction { Deduction }
 import ./session { Advice }
-import ./wording { Ground }
+import ./wording
 
 pub view AdviceLeaf(advice: Advice) {
   <div class="leaf advice" role="status">
@@ -64,7 +64,7 @@ view Steps(argument: Argument, supposed: Int?) {
 
   for index, step in argument.steps key index {
     <p class="step">
-      {wording.conclusion(@survey, argument.pace, step, ground(step.cell, supposed))}
+      {wording.conclusion(@survey, session.working_labels, supposed, argument.pace, step)}
     </p>
     <Ledger
       chart={Chart.of_step(@survey, session.estimate, argument, index)}
@@ -76,10 +76,4 @@ view Steps(argument: Argument, supposed: Int?) {
       "But {wording.contradicted_fate(@survey, argument.pace, last.cell)}."
     </p>
   }
-}
-
-fn ground(cell: Int, supposed: Int?) -> Ground {
-  vein = session.puzzle.survey.veins.at(cell) else panic("a step is about air")
-  if supposed == vein { return :supposed }
-  if session.working_labels[vein] is none { :unknown } else { :labeled }
 }

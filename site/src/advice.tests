@@ -1,6 +1,7 @@
 import test_tabs { BrowserTab, css }
 import ./player {
-  chart_rows, child_answer, click_block, color_in, figure, label, open_game, rock_drawn, tally,
+  chart_rows, child_answer, click_block, color_in, figure, label, open_game, open_puzzle,
+  rock_drawn, tally,
 }
 
 with test_tabs
@@ -62,6 +63,48 @@ test "a longer hint follows a fall from one block to the next" {
   expect tab.texts(css(".bar [role=rowheader]"))
     == ["Left open air", "Top D3 falls in 3+", "Left open air"]
   expect tab.texts(css(".total [role=cell]")) == ["1", "2", "1", "2", "3"]
+}
+
+test "a hint of three steps shows them all, through an unlabeled block to an outline" {
+  set_time_limit(120s)
+  tab = open_puzzle(:wolf, 19)
+
+  // A wrong label mustn't make a block count as known, so O7 gets one.
+  for block in ["O7", "P6"] {
+    click_block(tab, block, face: :wolf)
+    tab.click("Hard")
+  }
+
+  tab.click("Hint")
+  expect sentences(tab) == [
+    "The vein through P6 is medium, not hard",
+    "Suppose it were soft",
+    "Then P6 would be gone by winter 7, when its wear reaches 2.",
+    "Then P7 would be gone by winter 9, when its wear reaches 2.",
+    "But P7 stood in the outline of winter 11.",
+    "Suppose it were hard",
+    "Then O5 would still stand after winter 6, with its wear short of 6.",
+    "Then O6 would still stand after winter 9, with its wear short of 6.",
+    "Even if it's soft, O7 would still stand after winter 11, with its wear short of 2.",
+    "But O7 was gone from the outline of winter 11.",
+  ]
+  expect tab.texts(css(".bar [role=rowheader]")) == [
+    "Top P5 falls by 5", "Top P6 falls by 7", "Top O4 falls in 3+", "Right P5 falls in 4+",
+    "Top O5 falls in 7+", "Right P6 falls in 6+", "Top O6 falls in 10+",
+  ]
+
+  ringed = ["O4", "O5", "O6", "O7", "P5", "P6", "P7"].filter(block => {
+    color = color_in(tab, block, 0.12, 0.5, face: :wolf)
+    color.r > 240 and color.g < 150
+  })
+
+  expect ringed == ["O5", "O6", "O7", "P6", "P7"]
+
+  tab.click("Label it medium")
+  click_block(tab, "O5", face: :wolf)
+  expect tab.has_text(css(".leaf h3"), "labeled medium")
+  click_block(tab, "O7", face: :wolf)
+  expect tab.has_text(css(".leaf h3"), "labeled hard")
 }
 
 test "a hint puts a wrong label right before anything else, and owns up to others" {

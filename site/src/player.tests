@@ -16,9 +16,11 @@
 //   10             m2   m4   m5*  m6   m8   H11  s11
 //   11                  s1   s2   s3   m6   s7   s9
 //   12                            s2   s4   s6   s8
+import json
 import test_tabs { BrowserTab, TestColor, css, open_tab, wait }
 import ./paint/layout { Layout }
 import ./rules/faces { Face }
+import ./saving { Progress, Saved }
 
 // One block from each vein that isn't given, with its rock.
 pub const child_answer: List<(Text, Text)> = [
@@ -29,6 +31,17 @@ pub const child_answer: List<(Text, Text)> = [
 pub fn open_game() -> BrowserTab {
   tab = open_tab("/")
   tab.resize(1280, 800)
+  wait(100ms)
+  tab
+}
+
+// Opens a face with the veins that this seed lays.
+pub fn open_puzzle(face: Face, seed: Int) -> BrowserTab {
+  var saved = Saved { last_face: face }
+  saved.progress[face.name] = Progress { seed }
+  tab = open_game()
+  tab.store(:local, "stone-face", json.encode(saved))
+  tab.reload()
   wait(100ms)
   tab
 }
@@ -63,9 +76,9 @@ pub fn solve_child(tab: BrowserTab) {
   for (block, rock) in child_answer { label(tab, block, rock) }
 }
 
-pub fn color_in(tab: BrowserTab, block: Str, across: F64, down: F64) -> TestColor {
+pub fn color_in(tab: BrowserTab, block: Str, across: F64, down: F64, face: Face = :child) -> TestColor {
   wait(50ms)
-  (x, y) = point_in(tab, block, across, down)
+  (x, y) = point_in(tab, block, across, down, face: face)
   tab.color_at(css("#face"), x, y)
 }
 

@@ -4,7 +4,7 @@ import ./rules/argument { Step }
 import ./rules/deduction { Refutation }
 import ./rules/estimate { Pace }
 import ./rules/survey { Survey }
-import ./rules/weather { Rock }
+import ./rules/weather { Rock, outlasts }
 
 // What the record says of a block, as a clause such as "C3 fell in winter 3".
 pub fn recorded_fate(survey: Survey, cell: Int) -> Text {
@@ -24,6 +24,17 @@ pub fn recorded_fate(survey: Survey, cell: Int) -> Text {
 
 // Just the part of the record that an argument at this pace runs into.
 pub fn contradicted_fate(survey: Survey, pace: Pace, cell: Int) -> Text {
+  require 0 <= cell < survey.record.size
+  claim every fall in 1..=outlasts {
+    is_ruled_out = if pace == :slowest {
+      fall < survey.record[cell].earliest
+    } else {
+      fall > survey.record[cell].latest
+    }
+
+    if is_ruled_out { quotes_against(result, survey, cell, fall) }
+  }
+
   (name, span) = (survey.grid().name(cell), survey.record[cell])
   if span.date() is not none { return recorded_fate(survey, cell) }
   if pace == :slowest {
@@ -31,6 +42,22 @@ pub fn contradicted_fate(survey: Survey, pace: Pace, cell: Int) -> Text {
   }
 
   "{name} was gone from the outline of winter {span.latest}"
+}
+
+// Whether the clause is a true quote of a date or an outline, and one that this fall would belie.
+spec fn quotes_against(clause: Str, survey: Survey, cell: Int, fall: Int) -> Bool {
+  require 0 <= cell < survey.record.size
+
+  (name, span) = (survey.grid().name(cell), survey.record[cell])
+  if span.date() is some(date) {
+    return clause == "{name} fell in winter {date}" and fall != date
+  }
+
+  any winter in [survey.outlines.first, survey.outlines.second] {
+    (clause == "{name} stood in the outline of winter {winter}" and fall <= winter < span.earliest)
+      or (clause == "{name} was gone from the outline of winter {winter}"
+        and span.latest <= winter < fall)
+  }
 }
 
 // How to read the block's hardness off its chart.
@@ -51,16 +78,25 @@ pub fn supposition(refutation: Refutation) -> Text {
   }
 }
 
-// Why a step may take its block to be of that rock.
-pub type Ground = supposed | labeled | unknown
+// `supposed` is the vein whose rock the argument is trying out.
+pub fn conclusion(survey: Survey, labels: [Rock?], supposed: Int?, pace: Pace, step: Step) -> Text {
+  require labels.size == survey.veins.count() and 0 <= step.cell < survey.record.size
 
-pub fn conclusion(survey: Survey, pace: Pace, step: Step, ground: Ground) -> Text {
+  // A block's rock is stated as a fact just when it has a label that isn't on trial.
+  claim if survey.veins.at(step.cell) is some(vein) {
+    result.starts_with("Being ") == (supposed != vein and labels[vein] is not none)
+      and result.starts_with("Even if ") == (supposed != vein and labels[vein] is none)
+  }
+
   name = survey.grid().name(step.cell)
+  vein = survey.veins.at(step.cell) else panic("a step is about air")
   rock = Rock.all.first_where(it => it.hardness == step.hardness) else panic("a step is about air")
-  subject = match ground {
-    :supposed => "Then {name}"
-    :labeled => "Being {rock.name}, {name}"
-    :unknown => "Even if it's {rock.name}, {name}"
+  subject = if supposed == vein {
+    "Then {name}"
+  } else if labels[vein] is none {
+    "Even if it's {rock.name}, {name}"
+  } else {
+    "Being {rock.name}, {name}"
   }
 
   winter = telling_winter(survey, pace, step)

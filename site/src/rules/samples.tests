@@ -1,6 +1,10 @@
-// Small surveys for the rules' tests.
+// Small surveys and random games, for the tests that need no page.
 import random
+import ./attempt { Attempt }
 import ./carving { Carving }
+import ./deduction { Deduction }
+import ./estimate { Labels }
+import ./puzzle { Puzzle }
 import ./survey { History, Outlines, Survey }
 import ./veins { Veins }
 import ./weather { Rock }
@@ -46,4 +50,17 @@ fn fits(history: History, survey: Survey) -> Bool {
   }
 
   true
+}
+
+// Solves a puzzle by asking about its veins in a random order. Each hint comes with the labels that
+// it was given on.
+pub fn hints_in_a_game(puzzle: Puzzle, seed: Int) -> List<(Labels, Deduction)> {
+  var rng = random.new(seed)
+  var labels = copy puzzle.givens, hints = List<(Labels, Deduction)>()
+  while Attempt.resume(copy puzzle, labels).hint(rng.below(labels.size)) is some(hint) {
+    hints.push((labels, hint))
+    labels[hint.vein] = hint.rock
+  }
+
+  hints
 }
