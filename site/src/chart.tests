@@ -1,6 +1,8 @@
+import random
 import ./rules/attempt { Attempt }
 import ./rules/faces { Face }
 import ./rules/puzzle { Puzzle }
+import ./rules/samples { hints_in_a_game }
 
 // Each winter's total must be the last one plus the sides that the bars show as open.
 fn adds_up(chart: Chart, wear: [Int], counts_perhaps: Bool) -> Bool {
@@ -50,5 +52,75 @@ test "every chart in every hint adds up, and ends on the total that its sentence
     }
 
     labels[hint.vein] = hint.rock
+  }
+}
+
+// The winters in which a bar's note says that the cover on its side may have fallen.
+fn read_note(survey: Survey, cell: Int, bar: Bar) -> Span {
+  if bar.note == "open air" { return Span.exactly(0) }
+  if bar.note == "the mountain" { return Span.exactly(outlasts) }
+
+  cover = survey.grid().neighbor(cell, bar.side) else panic("there's no block on that side")
+  fate = bar.note.strip_prefix("{survey.grid().name(cover)} ") else panic("it names another block")
+  if fate == "stands" {
+    return Span { earliest: survey.outlines.second + 1, latest: outlasts }
+  }
+
+  range = fate.replace("falls by ", "1–").replace("falls in ", "").replace("+", "–{outlasts}")
+  ends = range.replace("–", " ").words().list().filter_map(word => word.to_int())
+  Span { earliest: ends[0], latest: ends[ends.size - 1] }
+}
+
+test "every note on a block's chart is true, and its bar says the same" (face: Face, seed: Int) {
+  set_time_limit(120s)
+  var rng = random.new(seed)
+  puzzle = Puzzle.make(face.recipe(), seed)
+  labels = puzzle.answer.rocks.map(rock => if rng.chance(0.3) { some(rock) } else { none })
+  estimate = Estimate.of(puzzle.survey, labels)
+  for cell, fall in puzzle.answer.falls {
+    if fall == 0 { continue }
+    chart = Chart.of_block(puzzle.survey, estimate, cell)
+    truth = Exposure.of(puzzle.survey.grid(), puzzle.answer.falls, cell)
+    for bar in chart.bars {
+      noted = read_note(puzzle.survey, cell, bar)
+      expect noted.has(truth.opens_after(bar.side))
+      for column, winter in chart.winters {
+        expect (bar.marks[column] == :exposed) == (winter > noted.latest)
+        expect (bar.marks[column] == :covered) == (winter <= noted.earliest)
+      }
+    }
+  }
+}
+
+// A side that faces the step before has to follow from that step. Any other has to be true.
+fn read_step_chart(puzzle: Puzzle, estimate: Estimate, argument: Argument, index: Int) {
+  (grid, step) = (puzzle.survey.grid(), argument.steps[index])
+  chart = Chart.of_step(puzzle.survey, estimate, argument, index)
+  truth = Exposure.of(grid, puzzle.answer.falls, step.cell)
+  wear = chart.totals[0].wear
+  expect adds_up(chart, wear, argument.pace == :fastest)
+  expect (wear[wear.size - 1] >= step.hardness) == (argument.pace == :slowest)
+  for side in Side.all {
+    faces_cause = index > 0 and grid.neighbor(step.cell, side) == argument.steps[index - 1].cell
+    fall = if faces_cause { argument.steps[index - 1].fall } else { truth.opens_after(side) }
+    if chart.bars.first_where(it => it.side == side) is some(bar) {
+      expect read_note(puzzle.survey, step.cell, bar).has(fall)
+    } else {
+      // "Wear, at most" can only leave out a side that stayed covered.
+      expect not faces_cause and (argument.pace == :slowest or fall >= chart.marked.latest)
+    }
+  }
+}
+
+test "a hint's charts rest on nothing but the truth and the step before" (face: Face, seed: Int) {
+  set_time_limit(120s)
+  puzzle = Puzzle.make(face.recipe(), seed)
+  for (labels, hint) in hints_in_a_game(puzzle, seed) {
+    estimate = Estimate.of(puzzle.survey, labels)
+    for refutation in hint.refutations {
+      for index in 0..refutation.argument.steps.size {
+        read_step_chart(puzzle, estimate, refutation.argument, index)
+      }
+    }
   }
 }

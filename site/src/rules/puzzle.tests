@@ -52,3 +52,8 @@ test "every face in the gallery can be solved by arguments, from a few dates" {
     == puzzle.answer.rocks.map(it => some(it))
   expect 5 <= puzzle.survey.dated_blocks().size <= puzzle.survey.record.size / 6
 }
+
+test "a seed from a save that was changed by hand still makes a puzzle" {
+  puzzle = Puzzle.make(Face.child.recipe(), each(-1, Int.min_value(), Int.max_value()))
+  expect puzzle.givens.has(none) and puzzle.survey.dated_blocks().size >= 8
+}
