@@ -9,8 +9,11 @@ import ./controls { Onward, Palette, Tools }
 import ./gallery { Gallery }
 import ./help { Help }
 import ./inspector { Inspector, Solved, Welcome }
+import ./paint/brush { CanvasLettering, Lettering }
 import ./session
 import ./timeline { Timeline }
+
+with Lettering = CanvasLettering {}
 
 view Page() {
   var listener = shortcuts.Listener()

@@ -19,6 +19,7 @@
 import json
 import test_tabs { BrowserTab, TestColor, css, open_tab, wait }
 import ./paint/layout { Layout }
+import ./rules/estimate { Labels }
 import ./rules/faces { Face }
 import ./saving { Progress, Saved }
 
@@ -36,14 +37,19 @@ pub fn open_game() -> BrowserTab {
 }
 
 // Opens a face with the veins that this seed lays.
-pub fn open_puzzle(face: Face, seed: Int) -> BrowserTab {
+pub fn open_puzzle(face: Face, seed: Int, labels: Labels = []) -> BrowserTab {
   var saved = Saved { last_face: face }
-  saved.progress[face.name] = Progress { seed }
+  saved.progress[face.name] = Progress { seed, labels }
   tab = open_game()
   tab.store(:local, "stone-face", json.encode(saved))
   tab.reload()
   wait(100ms)
   tab
+}
+
+pub fn layout_of(tab: BrowserTab, face: Face) -> Layout {
+  box = tab.bounding_box(css("#face"))
+  Layout.fit(face.recipe().carving.grid, box.width.round(), box.height.round())
 }
 
 // A point in a block such as "C3", measured from the canvas's corner.
@@ -54,8 +60,7 @@ pub fn point_in(
   down: F64,
   face: Face = :child,
 ) -> (F64, F64) {
-  box = tab.bounding_box(css("#face"))
-  layout = Layout.fit(face.recipe().carving.grid, box.width.round(), box.height.round())
+  layout = layout_of(tab, face)
   row = block[1..].to_int() else panic("a block's name ends with its row")
   layout.point((row - 1) * layout.grid.width + Int(block[0]) - 65, across, down)
 }

@@ -29,10 +29,19 @@ pub fn add_line(pen: Pen, from: (F64, F64), to: (F64, F64)) {
   pen.line_to(to.0, to.1)
 }
 
+// All the writing on the canvas goes through this port, so that a test can read it.
+pub port Lettering { write(pen: Pen, text: Str, x: F64, y: F64) }
+
+pub data CanvasLettering {}
+
+pub CanvasLettering is Lettering {
+  fn write(self, pen: Pen, text: Str, x: F64, y: F64) { pen.fill_text(text, x, y) }
+}
+
 pub fn write_centered(pen: Pen, text: Str, x: F64, y: F64) {
   pen.text_align = :center
   pen.text_baseline = :middle
-  pen.fill_text(text, x, y)
+  Lettering.write(pen, text, x, y)
 }
 
 // A gradient from `top` down to `bottom`, with its colors evenly spaced.

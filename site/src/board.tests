@@ -1,0 +1,101 @@
+// Reads the player's evidence back from the canvas.
+import test_tabs { BrowserTab, css, wait }
+import ./paint/brush { Lettering, Pen }
+import ./player { click_block, label, layout_of, open_game, open_puzzle, point_in }
+import ./rules/faces { Face }
+import ./rules/puzzle { Puzzle }
+
+with test_tabs
+
+type NoInk {}
+
+NoInk is Lettering {
+  fn write(self, _pen: Pen, _text: Str, _x: F64, _y: F64) {}
+}
+
+data Writing { text: Text, x: F64, y: F64 }
+
+// What the latest picture says. Each picture begins with the name of column A.
+fn writings() -> List<Writing> {
+  wait(50ms)
+  var written = List<Writing>()
+  for call in Lettering.write.calls {
+    if call.args.text == "A" { written.clear() }
+    written.push(Writing { text: call.args.text, x: call.args.x, y: call.args.y })
+  }
+
+  written
+}
+
+// The writing on each block, such as "C3=3".
+fn dates_written(tab: BrowserTab, face: Face) -> List<Text> {
+  layout = layout_of(tab, face)
+  writings().filter_map(it => "{layout.grid.name(try layout.cell_at(it.x, it.y))}={it.text}")
+}
+
+test "The Giant's dates are written in full" with Lettering = NoInk {} {
+  set_time_limit(120s)
+  tab = open_puzzle(:giant, Face.giant.first_seed)
+  expect dates_written(tab, :giant).join(" ")
+    == "K1=4 M1=4 E3=3 H3=9 E5=2 I9=10 C11=4 E12=5 G12=11 D16=2"
+}
+
+test "every face shows the true date on each dated block, and gives no other away"
+    with Lettering = NoInk {} {
+  set_time_limit(120s)
+  face = each(Face.all)
+  puzzle = Puzzle.make(face.recipe(), 999_999_999)
+  expect dates_written(open_puzzle(face, 999_999_999), face) == puzzle.survey.dated_blocks()
+    .map(cell => "{puzzle.survey.grid().name(cell)}={puzzle.answer.falls[cell]}")
+}
+
+test "a label pencils in its dates, and a wrong one never hides a date on record"
+    with Lettering = NoInk {} {
+  tab = open_game()
+  label(tab, "E1", "Medium")
+  expect dates_written(tab, :child)[..4] == ["E1=2", "F1=3", "G1=4", "H1=3"]
+  label(tab, "C3", "Soft")
+  expect dates_written(tab, :child).filter(it => it.starts_with("C3")) == ["C3=3"]
+}
+
+test "late in a game, every penciled date is written in full" with Lettering = NoInk {} {
+  set_time_limit(120s)
+  puzzle = Puzzle.make(Face.giant.recipe(), Face.giant.first_seed)
+  var labels = puzzle.answer.rocks.map(it => some(it))
+  labels[0] = none
+  written = dates_written(open_puzzle(:giant, Face.giant.first_seed, labels: labels), :giant)
+  grid = puzzle.survey.grid()
+  truth = List.filled_by(grid.size(), cell => "{grid.name(cell)}={puzzle.answer.falls[cell]}")
+  expect written.filter(it => not truth.has(it)).is_empty()
+  expect written.any(it => it.ends_with("=12"))
+}
+
+test "each column and row has the name that the notebook calls it by" with Lettering = NoInk {} {
+  layout = layout_of(open_game(), :child)
+  columns = writings().filter(it => it.y > layout.bottom())
+  rows = writings().filter(it => it.x > layout.right())
+  expect columns.size == 9 and rows.size == 12
+  for column in columns {
+    for row in rows {
+      cell = layout.cell_at(column.x, row.y) else panic("a name is beside no block")
+      expect layout.grid.name(cell) == column.text + row.text
+    }
+  }
+}
+
+// How many pixels lie between the ends of the figure on one of The Giant's plaques.
+fn figure_width(tab: BrowserTab, block: Str) -> Int {
+  (x, y) = point_in(tab, block, 0.5, 0.5, face: :giant)
+  inked = List.filled_by(18, index => index - 9).filter(across => {
+    [-3.0, 0.0, 3.0].any(down => tab.color_at(css("#face"), x + F64(across), y + down).r > 140)
+  })
+
+  inked[inked.size - 1] - inked[0]
+}
+
+test "in real ink, a date of two digits is wider than a date of one" {
+  set_time_limit(120s)
+  tab = open_puzzle(:giant, Face.giant.first_seed)
+  nine = figure_width(tab, "H3")
+  expect figure_width(tab, "I9") > nine + 3 and figure_width(tab, "G12") > nine + 3
+}
