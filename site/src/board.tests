@@ -1,8 +1,10 @@
 // Reads the player's evidence back from the canvas.
-import test_tabs { BrowserTab, css, wait }
+import test_tabs { BrowserTab, TestColor, css, wait }
 import ./paint/brush { Lettering, Pen }
+import ./paint/layout { Layout }
 import ./player { click_block, label, layout_of, open_game, open_puzzle, point_in }
 import ./rules/faces { Face }
+import ./rules/grid { Side }
 import ./rules/puzzle { Puzzle }
 
 with test_tabs
@@ -98,4 +100,85 @@ test "in real ink, a date of two digits is wider than a date of one" {
   tab = open_puzzle(:giant, Face.giant.first_seed)
   nine = figure_width(tab, "H3")
   expect figure_width(tab, "I9") > nine + 3 and figure_width(tab, "G12") > nine + 3
+}
+
+// The color at a point that's `depth` inside one side of a block, and `along` that side.
+fn color_by_side(
+  tab: BrowserTab,
+  layout: Layout,
+  cell: Int,
+  side: Side,
+  depth: F64,
+  along: F64,
+) -> TestColor {
+  (x, y) = match side {
+    :top => layout.point(cell, along, depth)
+    :left => layout.point(cell, depth, along)
+    :right => layout.point(cell, 1.0 - depth, along)
+    :bottom => layout.point(cell, along, 1.0 - depth)
+  }
+
+  tab.color_at(css("#face"), x, y)
+}
+
+fn child() -> Puzzle { Puzzle.make(Face.child.recipe(), Face.child.first_seed) }
+
+// Names the sides of The Child's blocks that pass a test, such as "C3 top".
+fn sides_where(passes: fn(Int, Side) -> Bool) -> List<Text> {
+  carving = Face.child.recipe().carving
+  var found = List<Text>()
+  for cell, is_stone in carving.is_stone {
+    for side in Side.all {
+      if is_stone and passes(cell, side) { found.push("{carving.grid.name(cell)} {side.name}") }
+    }
+  }
+
+  found
+}
+
+test "a seam is drawn wherever a vein ends, and nowhere else" {
+  set_time_limit(120s)
+  (tab, veins) = (open_game(), child().survey.veins)
+  layout = layout_of(tab, :child)
+  drawn = sides_where((cell, side) => color_by_side(tab, layout, cell, side, 0.02, 0.5).r < 40)
+  expect drawn == sides_where((cell, side) => {
+    veins.at(cell) != veins.at(veins.grid.neighbor(cell, side) else return true)
+  })
+}
+
+// The sides of The Child's blocks that were still standing, and open to the air, after this winter.
+fn true_outline(winter: Int) -> List<Text> {
+  puzzle = child()
+  falls = puzzle.answer.falls
+  sides_where((cell, side) => {
+    if falls[cell] <= winter { return false }
+    falls[puzzle.survey.grid().neighbor(cell, side) else return side is :top | :left] <= winter
+  })
+}
+
+test "each outline is drawn along every side that it should be, and no other" {
+  set_time_limit(120s)
+  tab = open_game()
+  layout = layout_of(tab, :child)
+
+  // One of these spots is sure to be on a dash, and one in a gap between dashes.
+  spots = [0.3, 0.4, 0.5, 0.6, 0.7]
+  winter = each(3, 6)
+  drawn = sides_where((cell, side) => spots.any(along => {
+    color = color_by_side(tab, layout, cell, side, 0.14, along)
+    color.g > 220 and color.b > 235 and (color.r > 200) == (winter == 3)
+  }))
+
+  expect drawn == true_outline(winter)
+}
+
+test "just the blocks of the given veins are pinned" {
+  (tab, puzzle) = (open_game(), child())
+  layout = layout_of(tab, :child)
+  for cell in 0..layout.grid.size() {
+    vein = puzzle.survey.veins.at(cell) else continue
+    (x, y) = layout.point(cell, 0.76, 0.76)
+    is_pinned = tab.color_at(css("#face"), x, y) == TestColor { r: 255, g: 248, b: 232, a: 255 }
+    expect is_pinned == (puzzle.givens[vein] is not none)
+  }
 }
