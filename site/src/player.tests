@@ -81,7 +81,13 @@ pub fn solve_child(tab: BrowserTab) {
   for (block, rock) in child_answer { label(tab, block, rock) }
 }
 
-pub fn color_in(tab: BrowserTab, block: Str, across: F64, down: F64, face: Face = :child) -> TestColor {
+pub fn color_in(
+  tab: BrowserTab,
+  block: Str,
+  across: F64,
+  down: F64,
+  face: Face = :child,
+) -> TestColor {
   wait(50ms)
   (x, y) = point_in(tab, block, across, down, face: face)
   tab.color_at(css("#face"), x, y)

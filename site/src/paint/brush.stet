@@ -30,7 +30,9 @@ pub fn add_line(pen: Pen, from: (F64, F64), to: (F64, F64)) {
 }
 
 // All the writing on the canvas goes through this port, so that a test can read it.
-pub port Lettering { write(pen: Pen, text: Str, x: F64, y: F64) }
+pub port Lettering {
+  write(pen: Pen, text: Str, x: F64, y: F64)
+}
 
 pub data CanvasLettering {}
 

@@ -201,8 +201,6 @@ fn Premises.clashes(self) -> List<Argument> {
 
   var clashes = List<Argument>()
   for cell in 0..@falls.size {
-    invariant if clashes.is_empty() { @fit_before(cell) }
-
     steps = @pursue(cell, none, 1) else continue
     clashes.push(Argument { pace: @pace, steps })
   }

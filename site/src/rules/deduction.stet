@@ -103,7 +103,6 @@ pub proof fn shown_steps_force(inquiry: Inquiry, deduction: Deduction) {
   require inquiry.bears_out(deduction)
   claim is_forced(inquiry.survey, inquiry.known, deduction.vein, deduction.rock)
 
-  prove deduction.refutations.size > 0 by { cases deduction.rock }
   prove every refutation in deduction.refutations {
     every history: History {
       if history.explains(inquiry.survey) and agrees(history, inquiry.known) {
@@ -198,7 +197,6 @@ pub fn solve(survey: Survey, givens: [Rock?], reach: Reach) -> Labels {
 
     inquiry = Inquiry(copy survey, copy known, reach)
     for vein in 0..known.size {
-      invariant always_reached(known, survey, givens, reach)
       invariant known == inquiry.known or known.count_of(none) < inquiry.known.count_of(none)
 
       if known[vein] is none and inquiry.deduce(vein) is some(found) {

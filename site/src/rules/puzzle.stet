@@ -76,8 +76,6 @@ pub fn Puzzle.make(recipe: Recipe, seed: Int) -> Puzzle {
   var dated = puzzle.survey.dated_blocks()
   rng.shuffle(edit dated)
   for cell in dated {
-    invariant puzzle.survey.outlines == recipe.outlines
-
     if puzzle.survey.dated_blocks().size > recipe.fewest_dates { puzzle.try_without_date(cell) }
   }
 

@@ -68,6 +68,7 @@ pub proof fn more_reach_will_do(
   }
 }
 
+// The search finds no argument against premises that a history fits.
 pub proof fn truth_is_unbroken(
   premises: Premises,
   history: History,

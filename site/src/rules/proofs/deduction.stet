@@ -16,6 +16,7 @@ pub proof fn unsettled_is_silent(inquiry: Inquiry, answer: History, vein: Int) {
   }
 }
 
+// A rock leaves no trace if it lies between one that isn't too soft and one that isn't too hard.
 proof fn unrefuted_is_hidden(
   inquiry: Inquiry,
   answer: History,
@@ -111,6 +112,8 @@ proof fn still_refuted(
 
   loose = earlier.supposing(vein, rock, pace)
   tight = later.supposing(vein, rock, pace)
+
+  // More labels give a tighter estimate, which leaves nothing to learn outside the vein.
   prove tight.tighten(loose)
   prove every cell in 0..tight.falls.size {
     if later.survey.veins.at(cell) != vein { tight.are_spent_at(cell) }
