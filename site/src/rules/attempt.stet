@@ -74,7 +74,12 @@ pub fn Attempt.clash(self) -> Argument? {
   find_clash(@puzzle.survey, @labels)
 }
 
-fn Attempt.inquiry(self) -> Inquiry { Inquiry(@puzzle.survey, @trusted(), @puzzle.reach) }
+fn Attempt.inquiry(self) -> Inquiry {
+  // A hint argues from nothing that the player doesn't have.
+  claim result.survey == @puzzle.survey and result.known == @trusted()
+
+  Inquiry(@puzzle.survey, @trusted(), @puzzle.reach)
+}
 
 // Finds a vein that the record forces. A wrong label comes first, then the vein that the player is
 // looking at, and then the one with the plainest argument.
