@@ -33,28 +33,42 @@ Where the brief was silent, I decided these:
 
 ## What's proved
 
-These hold for every carving and seed, by the claims in site/src/rules.
+These hold for every carving and seed. The claims are in site/src/rules, apart from those in wording.stet.
 
-- The simulation fells each block in the first winter that its wear reaches its hardness, and that wear grows by the number of sides that were open when the winter began (weather.stet, grid.stet).
-- The veins cover just the stone, and each is connected (veins.stet).
-- The answer fits the record, and no other labeling fits both the record and the givens (puzzle.stet). The record holds only dates and the two outlines (survey.stet).
-- Any hint that's found names the true rock, for a vein that you don't yet have right. The record and your right labels force that rock (attempt.stet, deduction.stet).
-- If Check finds a clash, no history that fits the record has your labels (argument.stet).
-- While your labels are right, each penciled date is the true one, and each true fall is inside the range that's worked out for it (estimate.stet).
-- The labels never differ from a given, and a face counts as solved just when they all match the answer (attempt.stet).
+- **The law (rules 1 and 2).** The simulation fells each block in the first winter that its wear reaches its hardness, and that wear grows by the number of sides that were open when the winter began (weather.stet, grid.stet).
+- **The veins (rule 3)** cover just the stone, and each is connected (veins.stet, puzzle.stet).
+- **One answer (rule 4).** The answer fits the record, and no other labeling fits both the record and the givens (puzzle.stet). The record holds only dates and the two outlines (survey.stet).
+- **The givens (rule 5)** are just the veins that leave no evidence (puzzle.stet).
+- **A hint's steps force its answer (rule 6).** They rule out both other rocks. Each argument begins in the hinted vein, goes from a block to its neighbor with no step missing, and ends at odds with the record. A step uses only the step before it, the rock on trial, your right labels, and the range of each neighbor's fall that those labels and the record give. Those ranges are proved true, but a hint states them without arguing for them (argument.stet, deduction.stet, attempt.stet).
+- **There's a hint until the face is solved,** whatever you've labeled, so you never have to guess. It names the true rock, for a vein that you don't yet have right, and the block that it names is in that vein (attempt.stet).
+- **An argument's closing "But…"** quotes a date or an outline truly, and picks one that rules the fall out. A step says "Being…" just when its block is labeled, and "Even if…" just when it isn't, outside the vein on trial (wording.stet).
+- **Check** finds no clash while your labels are right, and always finds one if they're full but wrong. The step that it shows is at odds with the record (attempt.stet, argument.stet).
+- **Penciled dates** are true while your labels are right, and each true fall is inside the range that's worked out for it (estimate.stet).
+- **The labels** never differ from a given, and a face counts as solved just when they all match the answer (attempt.stet).
+
+The proofs stop at the values that the page is handed. None says what a view or the canvas shows, or that the page passes the right values in. They take Stet's own libraries on trust.
+
+Finding a hint or a clash is proved to end without a panic, given enough memory and stack. The other claims are about calls that return.
+
+## What's checked at run time
+
+Indexes, ranges and `require` lines that the compiler can't prove are guarded. The page also panics if a face's drawing isn't a rectangle, or if a step that it puts into words is about air.
 
 ## What's only tested
 
-- That there's always a hint, so that you never have to guess, and that Check always finds a clash in a full but wrong labeling.
-- That the given veins are just those that leave no evidence.
-- That the charts add up, and that a hint's sentences and charts tell the argument that was found.
-- All that the page draws and does: the colors, outlines and counts, the film, the keys, touch, saving, and two tabs at once. The figures on the canvas are only compared with one another, and aren't read. Snow, cracks and scenery were checked by eye.
+- That the hardnesses are 2, 4 and 6, and which edges are sky. The claims take both from the code.
+- That making a puzzle never panics, on generated seeds. That it keeps only a few dates, and that a saved seed still makes the same puzzle, on fixed ones.
+- That Check's clash is the first one, for full labelings on generated seeds. Which hint comes first is tested by example.
+- The rest of a hint's sentences, and the notes, bars and totals of the charts. They're read against the true falls, on generated seeds.
+- The evidence on the canvas. The dates are read on every face, and the penciled dates on two. They're read as the text that's handed to the canvas, while the inked figures are only compared with one another. Every seam, outline and pin is read by its pixels, on The Child alone.
+- All else that the page draws and does: the colors and counts, the "Label it" button, the film, the keys, touch, saving, and two tabs at once. Snow, cracks and scenery were checked by eye.
 
 ## The code
 
 | In site/src | What's there |
 |-|-|
 | rules/ | The law, the puzzle maker and the reasoning, with no vars or views. Start at weather.stet |
+| rules/proofs/ | The lemmas behind the claims on givens, on Check, and on there always being a hint |
 | paint/ | The canvas, painted from a plain description of the scene |
 | session.stet, film.stet, saving.stet | The state of play |
 | chart.stet, wording.stet | The notebook's charts and sentences |
