@@ -75,6 +75,8 @@ pub proof fn steps_suffice(premises: Premises, steps: [Step], history: History) 
   if premises.allow(history) {
     prove every i in 0..steps.size {
       is_limit(premises.pace, steps[i].fall, history.falls[steps[i].cell])
+    } by {
+      step_is_sound(premises, history, steps[i], if i == 0 { none } else { steps[i - 1] })
     }
   }
 }

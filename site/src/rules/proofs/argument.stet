@@ -68,6 +68,17 @@ pub proof fn more_reach_will_do(
   }
 }
 
+// A step gives a true limit on its block's fall, if its cause did.
+proof fn step_is_sound(premises: Premises, history: History, step: Step, cause: Step?) {
+  require premises.allow(history) and premises.support(step, cause)
+  require if cause is some(before) {
+    0 <= before.cell < history.falls.size
+      and is_limit(premises.pace, before.fall, history.falls[before.cell])
+  }
+
+  claim is_limit(premises.pace, step.fall, history.falls[step.cell])
+}
+
 // The search finds no argument against premises that a history fits.
 pub proof fn truth_is_unbroken(
   premises: Premises,
@@ -86,7 +97,7 @@ pub proof fn truth_is_unbroken(
   claim not premises.break_within(cell, cause, reach)
 
   step = premises.count_winters(cell, cause)
-  prove is_limit(premises.pace, step.fall, history.falls[cell])
+  step_is_sound(premises, history, step, cause)
   if reach <= 1 { return }
   prove every next in 0..premises.falls.size {
     not premises.break_within(next, step, reach - 1)
