@@ -60,6 +60,14 @@ test "a label pencils in its dates, and a wrong one never hides a date on record
   expect dates_written(tab, :child).filter(it => it.starts_with("C3")) == ["C3=3"]
 }
 
+test "a label pencils in no date that its rock couldn't have fallen on" with Lettering = NoInk {} {
+  tab = open_game()
+
+  // H1 was gone by winter 3. A hard H1 would have lasted until winter 4 or 5, depending on I1.
+  label(tab, "H1", "Hard")
+  expect dates_written(tab, :child)[..4] == ["E1=3", "F1=5", "G1=4", "F2=6"]
+}
+
 test "late in a game, every penciled date is written in full" with Lettering = NoInk {} {
   set_time_limit(120s)
   puzzle = Puzzle.make(Face.giant.recipe(), Face.giant.first_seed)
