@@ -65,9 +65,30 @@ pub fn Estimate.span(self, cell: Int) -> Span {
 // outline. A wrong label can give a date that the record rules out, and spotting that is the game.
 pub fn Estimate.penciled_date(self, survey: Survey, labels: [Rock?], cell: Int) -> Winter? {
   require labels.size == survey.veins.count() and 0 <= cell < survey.record.size
+  require @earliest.size == survey.record.size == @latest.size
   claim every history: History {
     if history.explains(survey) and agrees(history, labels) and @covers(history) {
       result is none or result == history.falls[cell]
+    }
+  }
+
+  spec fastest = Exposure.of(survey.grid(), @earliest, cell)
+  spec slowest = Exposure.of(survey.grid(), @latest, cell)
+
+  // Right or wrong, a label only pencils in a winter that its rock could have fallen in.
+  claim if result is some(date) {
+    survey.veins.at(cell) is some(vein)
+      and labels[vein] is some(rock)
+      and fastest.wear(date) >= rock.hardness
+      and slowest.wear(date - 1) < rock.hardness
+  }
+
+  // And it does pencil one in, if the block falls then however fast its neighbors go.
+  claim if survey.veins.at(cell) is some(vein) and labels[vein] is some(rock) {
+    every date in 0..survey.outlines.second + 1 {
+      if fastest.fells(rock.hardness, date) and slowest.fells(rock.hardness, date) {
+        result == date
+      }
     }
   }
 
