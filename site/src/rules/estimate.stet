@@ -96,7 +96,11 @@ pub fn Estimate.penciled_date(self, survey: Survey, labels: [Rock?], cell: Int) 
   soonest = Exposure.of(survey.grid(), @earliest, cell).due(rock.hardness)
   latest = Exposure.of(survey.grid(), @latest, cell).due(rock.hardness)
   if soonest > survey.outlines.second { return none }
-  if soonest == latest { soonest } else { @span(cell).date() }
+  if soonest == latest { return soonest }
+
+  // The record may pick out one of the winters that the label leaves open.
+  settled = try @span(cell).date()
+  if soonest <= settled <= latest { settled } else { none }
 }
 
 // Weathers the face up to the second outline, but holds each block to what the record says of it.
