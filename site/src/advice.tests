@@ -107,6 +107,28 @@ test "a hint of three steps shows them all, through an unlabeled block to an out
   expect tab.has_text(css(".leaf h3"), "labeled hard")
 }
 
+test "a hint shows the sides that it needs to have stayed covered" {
+  set_time_limit(120s)
+  tab = open_puzzle(:giant, 7)
+  tab.click("Hint")
+  expect sentences(tab) == [
+    "The vein through E5 is soft",
+    "Suppose it were medium or hard",
+    "Then E5 would still stand after winter 2, with its wear short of 4.",
+    "But E5 fell in winter 2.",
+  ]
+
+  // All that the record says of E4 and F5 is that they were gone by winter 6. If either had fallen
+  // in winter 1, E5 could be medium.
+  expect chart_rows(tab) == [
+    "Top E4 falls in 3+: . .",
+    "Left D5 falls in 1+: . ?",
+    "Right F5 falls in 3+: . .",
+    "Bottom open air: # #",
+    "Wear, at most: 1 3",
+  ]
+}
+
 test "a hint puts a wrong label right before anything else, and owns up to others" {
   tab = open_game()
   label(tab, "C4", "Soft")
