@@ -41,6 +41,18 @@ pub fn Chart.of_block(survey: Survey, estimate: Estimate, cell: Int) -> Chart {
 // Charts one step of an argument, with only the sides that come into it. At the slowest pace it has
 // the winters of certain exposure, and at the fastest, all the winters of possible exposure.
 pub fn Chart.of_step(survey: Survey, estimate: Estimate, argument: Argument, index: Int) -> Chart {
+  require 0 <= index < argument.steps.size and 0 <= argument.steps[index].cell < survey.record.size
+
+  // "At most" rests on all four sides. So each has a bar, unless the record alone keeps it covered.
+  claim if argument.pace == :fastest {
+    every side: Side {
+      if survey.grid().neighbor(argument.steps[index].cell, side) is some(cover) {
+        survey.record[cover].earliest >= result.marked.latest
+          or any bar in result.bars { bar.side == side }
+      }
+    }
+  }
+
   (pace, step) = (argument.pace, argument.steps[index])
   last = telling_winter(survey, pace, step)
   winters = winters_until(last, step.exposure)
