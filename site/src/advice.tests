@@ -60,8 +60,13 @@ test "a longer hint follows a fall from one block to the next" {
     "Being medium, D4 would still stand after winter 3, with its wear short of 4.",
     "But D4 fell in winter 3.",
   ]
-  expect tab.texts(css(".bar [role=rowheader]"))
-    == ["Left open air", "Top D3 falls in 3+", "Left open air"]
+  expect tab.texts(css(".bar [role=rowheader]")) == [
+    "Top D2 falls in 2+",
+    "Left open air",
+    "Top D3 falls in 3+",
+    "Left open air",
+    "Bottom D5 falls in 4",
+  ]
   expect tab.texts(css(".total [role=cell]")) == ["1", "2", "1", "2", "3"]
 }
 
@@ -90,7 +95,7 @@ test "a hint of three steps shows them all, through an unlabeled block to an out
   ]
   expect tab.texts(css(".bar [role=rowheader]")) == [
     "Top P5 falls by 5", "Top P6 falls by 7", "Top O4 falls in 3+", "Right P5 falls in 4+",
-    "Top O5 falls in 7+", "Right P6 falls in 6+", "Top O6 falls in 10+",
+    "Top O5 falls in 7+", "Right P6 falls in 6+", "Bottom O7 falls in 9+", "Top O6 falls in 10+",
   ]
 
   ringed = ["O4", "O5", "O6", "O7", "P5", "P6", "P7"].filter(block => {

@@ -42,6 +42,7 @@ pub fn Chart.of_block(survey: Survey, estimate: Estimate, cell: Int) -> Chart {
 // the winters of certain exposure, and at the fastest, all the winters of possible exposure.
 pub fn Chart.of_step(survey: Survey, estimate: Estimate, argument: Argument, index: Int) -> Chart {
   require 0 <= index < argument.steps.size and 0 <= argument.steps[index].cell < survey.record.size
+  claim result.marked == Span.exactly(telling_winter(survey, argument.pace, argument.steps[index]))
 
   // "At most" rests on all four sides. So each has a bar, unless the record alone keeps it covered.
   claim if argument.pace == :fastest {
@@ -58,10 +59,12 @@ pub fn Chart.of_step(survey: Survey, estimate: Estimate, argument: Argument, ind
   winters = winters_until(last, step.exposure)
 
   // The side toward the previous step's block is the point of the step, even if it stays covered.
+  // So is a side that the step needs to have stayed covered, when the record doesn't say that.
   sides = Side.all.filter(side => {
-    faces_cause =
-      index > 0 and survey.grid().neighbor(step.cell, side) == argument.steps[index - 1].cell
-    faces_cause or step.exposure.is_open(side, last)
+    if step.exposure.is_open(side, last) { return true }
+    neighbor = survey.grid().neighbor(step.cell, side) else return false
+    faces_cause = index > 0 and neighbor == argument.steps[index - 1].cell
+    faces_cause or (pace == :fastest and survey.record[neighbor].earliest < last)
   })
 
   bars = sides.map(side => {
