@@ -1,5 +1,8 @@
 import test_tabs { css, open_blank_tab }
-import ./player { click_block, color_in, figure, label, open_game, point_in, rock_drawn, tally }
+import ./player {
+  click_block, color_in, figure, label, open_game, point_in, rock_drawn, save_elsewhere, tally,
+}
+import ./saving { Progress }
 
 with test_tabs
 
@@ -102,6 +105,14 @@ test "two tabs share their labels, and Undo can't erase the other's" {
   label(other, "D2", "Soft")
   expect rock_drawn(one, "D6") == "Soft" and one.is_disabled("Undo")
   expect tally(one) == "2 of 11 veins labeled" and tally(other) == tally(one)
+}
+
+test "a tab that slept through another's labels doesn't save over them" {
+  tab = open_game()
+  save_elsewhere(tab, :child, Progress { seed: 20, labels: [:medium] }, is_heard: false)
+  tab.click("Hint")
+  tab.reload()
+  expect tally(tab) == "1 of 11 veins labeled"
 }
 
 test "the game can be played when nothing can be saved" {

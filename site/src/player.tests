@@ -47,6 +47,18 @@ pub fn open_puzzle(face: Face, seed: Int, labels: Labels = []) -> BrowserTab {
   tab
 }
 
+pub fn saved_in(tab: BrowserTab) -> Saved {
+  text = tab.stored(:local, "stone-face") else return Saved {}
+  json.try_decode<Saved>(text) else panic("the page saves what it can read")
+}
+
+// Saves as another tab would. A tab that the browser has frozen doesn't hear of that.
+pub fn save_elsewhere(tab: BrowserTab, face: Face, progress: Progress, is_heard: Bool = true) {
+  var saved = saved_in(tab)
+  saved.progress[face.name] = progress
+  tab.store(:local, "stone-face", json.encode(saved), is_heard: is_heard)
+}
+
 pub fn layout_of(tab: BrowserTab, face: Face) -> Layout {
   box = tab.bounding_box(css("#face"))
   Layout.fit(face.recipe().carving.grid, box.width.round(), box.height.round())
