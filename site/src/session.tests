@@ -1,0 +1,50 @@
+// What a tab does about the saves of another.
+import test_tabs { BrowserTab }
+import ./commands
+import ./player { label, open_game, open_puzzle, save_elsewhere, saved_in }
+
+with test_tabs
+
+// Leaves a block chosen, and something both to undo and to redo.
+fn game_under_way() -> BrowserTab {
+  tab = open_game()
+  label(tab, "D2", "Soft")
+  label(tab, "I1", "Soft")
+  tab.click("Undo")
+  tab
+}
+
+fn solved_game() -> BrowserTab {
+  answer = Puzzle.make(Face.child.recipe(), Face.child.first_seed).answer
+  open_puzzle(:child, Face.child.first_seed, labels: answer.rocks.map(it => some(it)))
+}
+
+// Has another tab label a vein of The Child, or of new veins in it, without this one hearing.
+fn survives_unheard(tab: BrowserTab, steps: fn()) -> Bool {
+  their_seed = each(Face.child.first_seed, 1)
+  save_elsewhere(tab, :child, Progress { seed: their_seed, labels: [:hard] }, is_heard: false)
+  steps()
+  kept = saved_in(tab).progress_on(:child)
+  kept.seed == their_seed
+    and kept.labels.first() == some(some(Rock.hard))
+    and tab.browser_messages().is_empty()
+}
+
+test "no key erases a label that its tab hasn't seen" {
+  set_time_limit(120s)
+  tab = game_under_way()
+  expect survives_unheard(tab, () => tab.press(each(commands.all).keys.replace("mod", "ctrl")))
+}
+
+test "beginning again erases no label that its tab hasn't seen" {
+  set_time_limit(120s)
+  tab = open_game()
+  tab.click("Faces")
+  expect survives_unheard(tab, () => tab.click(each("Start over", "Lay new veins")))
+}
+
+test "leaving a solved face erases no label that its tab hasn't seen" {
+  set_time_limit(120s)
+  tab = solved_game()
+  expect survives_unheard(tab, () => tab.click(each("New veins", "On to The Shepherd")))
+}
