@@ -22,6 +22,20 @@ pub fn Saved.progress_on(self, face: Face) -> Progress {
   @progress.get(face.name) else Progress { seed: face.first_seed }
 }
 
+// Saves the `next` progress in place of what a tab has `seen`. Returns false if that's no longer
+// what's saved, since another tab's work would be lost.
+pub fn Saved.replace(edit self, face: Face, seen: Progress, next: Progress) -> Bool {
+  claim result == (old @progress_on(face) == seen)
+  claim if result { @progress_on(face) == next } else { identical(self, old self) }
+  claim every other: Face {
+    other == face or @progress_on(other) == old @progress_on(other)
+  }
+
+  if @progress_on(face) != seen { return false }
+  @progress[face.name] = next
+  true
+}
+
 pub table Standing | title: Str {
   untouched        | "Not begun"
   begun            | "Begun"

@@ -69,7 +69,7 @@ pub fn lay_new_veins() { begin(Random.below(1_000_000_000)) }
 fn begin(next_seed: Int) {
   @selected = none
   forget_recent()
-  save(Progress { seed: next_seed })
+  _ = save(Progress { seed: next_seed })
 }
 
 pub fn standing(of: Face) -> Standing { @saved.value.standing(of) }
@@ -113,18 +113,17 @@ pub fn redo() {
 
 pub fn ask_for_hint() {
   hint = @attempt.hint(@selected_vein) else return
+  var next = copy @progress
+  if not next.hinted.has(hint.vein) { next.hinted.push(hint.vein) }
+  if not save(next) { return }
   film.rewind()
   select(hint.first_block())
-  if not @progress.hinted.has(hint.vein) {
-    save(Progress { ..@progress, hinted: @progress.hinted + [hint.vein] })
-  }
-
   @advice = :hint(hint)
 }
 
 pub fn check_labels() {
   if not @can_check { return }
-  save(Progress { ..@progress, checks: @progress.checks.saturating_add(1) })
+  if not save(Progress { ..@progress, checks: @progress.checks.saturating_add(1) }) { return }
   if @attempt.clash() is some(clash) {
     film.rewind()
     select(clash.steps[0].cell)
@@ -142,8 +141,7 @@ fn relabel(labels: Labels) {
 
 fn save_labels(labels: Labels) {
   @advice = none
-  save(Progress { ..@progress, labels })
-  if @is_solved { celebrate() }
+  if save(Progress { ..@progress, labels }) and @is_solved { celebrate() }
 }
 
 fn celebrate() {
@@ -154,9 +152,10 @@ fn celebrate() {
   film.play_or_pause()
 }
 
-fn save(next: Progress) {
-  name = @face.name
-  @saved.change(it => it.progress[name] = copy next)
+// Returns false if this tab had missed another's save. It then shows that, and saves nothing.
+fn save(next: Progress) -> Bool {
+  (played, seen) = (@face, copy @progress)
+  @saved.change(it => it.replace(played, seen, next))
 }
 
 // What was done on one puzzle means nothing on another, or once another tab has changed it.

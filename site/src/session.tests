@@ -1,7 +1,7 @@
 // What a tab does about the saves of another.
-import test_tabs { BrowserTab }
+import test_tabs { BrowserTab, css }
 import ./commands
-import ./player { label, open_game, open_puzzle, save_elsewhere, saved_in }
+import ./player { label, open_game, open_puzzle, save_elsewhere, saved_in, tally }
 
 with test_tabs
 
@@ -47,4 +47,14 @@ test "leaving a solved face erases no label that its tab hasn't seen" {
   set_time_limit(120s)
   tab = solved_game()
   expect survives_unheard(tab, () => tab.click(each("New veins", "On to The Shepherd")))
+}
+
+test "a press that finds its tab out of date catches up, and play goes on from there" {
+  tab = game_under_way()
+  save_elsewhere(tab, :child, Progress { seed: 20, labels: [:medium, :soft] }, is_heard: false)
+  tab.click("Hint")
+  expect tally(tab) == "2 of 11 veins labeled" and tab.count(css(".advice")) == 0
+  expect tab.is_disabled("Undo") and tab.is_disabled("Redo")
+  label(tab, "D2", "Soft")
+  expect tally(tab) == "3 of 11 veins labeled"
 }
