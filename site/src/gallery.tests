@@ -49,6 +49,13 @@ test "a solved face leads on to the next, and the gallery remembers it" {
     == ["A first look · Solved", "Gentle · Begun", "Steady · Not begun"]
 }
 
+test "opening another face in a second tab leaves the first tab its Undo" {
+  (one, other) = (open_game(), open_game())
+  label(one, "E1", "Medium")
+  go_to_face(other, "The Queen")
+  expect one.is_enabled("Undo")
+}
+
 test "starting over asks before it erases labels" {
   tab = open_game()
   label(tab, "E1", "Medium")
