@@ -58,3 +58,28 @@ test "a press that finds its tab out of date catches up, and play goes on from t
   label(tab, "D2", "Soft")
   expect tally(tab) == "3 of 11 veins labeled"
 }
+
+// All that a tab shows of its own play, none of which is saved.
+fn own_play(tab: BrowserTab) -> (Bool, Bool, List<Text>) {
+  (tab.is_enabled("Undo"), tab.is_enabled("Redo"), tab.texts(css(".advice h3, .reading strong")))
+}
+
+test "a tab keeps its Undo, hint and winter unless another changes the puzzle or its labels" {
+  set_time_limit(120s)
+  tab = game_under_way()
+  tab.click("Hint")
+  tab.click("Outline of winter 3")
+  before = own_play(tab)
+  expect before == (true, true, ["Winter 3", "The vein through I3 is soft"])
+
+  own = saved_in(tab).progress_on(:child)
+  (changed, theirs, is_stale) = each(
+    (Face.queen, Progress { seed: 2, labels: [:soft] }, false),
+    (Face.child, Progress { ..own, hinted: [0, 1], checks: 3 }, false),
+    (Face.child, Progress { ..own, labels: [:medium] }, true),
+    (Face.child, Progress { ..own, seed: 1 }, true),
+  )
+
+  save_elsewhere(tab, changed, theirs)
+  expect own_play(tab) == (if is_stale { (false, false, ["As carved"]) } else { before })
+}
