@@ -15,7 +15,7 @@ import ./saving { Progress, Saved, Standing }
 // The answer to the latest press of Hint or Check. It lasts until the labels or the block change.
 pub type Advice = hint(Deduction) | clash(Argument) | no_clash
 
-live saved = storage.slot("stone-face", Saved {}, on.outside_change: forget_recent())
+live saved = storage.slot("stone-face", Saved {}, on.outside_change: notice_other_tab())
 
 pub var face: Face = @saved.value.last_face
 pub var selected: Int? = none
@@ -23,6 +23,10 @@ pub var advice: Advice? = none
 pub var history = undo.History<Labels>.new()
 
 pub live progress: Progress = @saved.value.progress_on(@face)
+
+// The seed and the labels as this tab last knew them, which the history and the advice are about.
+var noticed: (Int, Labels) = (@progress.seed, @progress.labels)
+tested claim @noticed == (@progress.seed, @progress.labels)
 
 // This is a value of its own so that the puzzle isn't remade at each label.
 live seed = @progress.seed
@@ -58,6 +62,7 @@ pub fn open_face(chosen: Face) {
   @selected = none
   forget_recent()
   @face = chosen
+  @noticed = (@progress.seed, @progress.labels)
   @saved.change(it => it.last_face = chosen)
 }
 
@@ -155,7 +160,17 @@ fn celebrate() {
 // Returns false if this tab had missed another's save. It then shows that, and saves nothing.
 fn save(next: Progress) -> Bool {
   (played, seen) = (@face, copy @progress)
-  @saved.change(it => it.replace(played, seen, next))
+  @noticed = (next.seed, next.labels)
+  is_saved = @saved.change(it => it.replace(played, seen, next))
+  if not is_saved { forget_recent() }
+  is_saved
+}
+
+// All the faces share a slot, so most of what another tab saves has no bearing on this one.
+fn notice_other_tab() {
+  if @noticed == (@progress.seed, @progress.labels) { return }
+  @noticed = (@progress.seed, @progress.labels)
+  forget_recent()
 }
 
 // What was done on one puzzle means nothing on another, or once another tab has changed it.
