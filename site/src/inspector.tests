@@ -1,5 +1,5 @@
-import test_tabs { css }
-import ./player { chart_rows, click_block, open_game }
+import test_tabs { css, wait }
+import ./player { chart_rows, click_block, open_game, open_puzzle }
 
 with test_tabs
 
@@ -55,4 +55,14 @@ test "a buried block's chart skips its idle winters, and still marks the right o
   expect tab.texts(css(".winters span")) == ["Winter", "3", "4", "5", "6", "7", "8"]
   expect tab.texts(css(".winters .marked")) == ["8"]
   expect tab.count(css(".total .marked")) == 2 and tab.count(css(".total .marked:last-child")) == 2
+}
+
+test "the totals on a long chart don't run into one another" {
+  set_time_limit(120s)
+  tab = open_puzzle(:giant, 7)
+  tab.resize(1024, 700)
+  wait(100ms)
+  click_block(tab, "G2", face: :giant)
+  last_total = css(".total:last-child > :last-child")
+  expect tab.texts(last_total) == ["33"] and not tab.overflows_horizontally(last_total)
 }
