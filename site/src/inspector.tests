@@ -1,5 +1,8 @@
 import test_tabs { css, wait }
 import ./player { chart_rows, click_block, open_game, open_puzzle }
+import ./rules/estimate { Estimate }
+import ./rules/faces { Face }
+import ./rules/puzzle { Puzzle }
 
 with test_tabs
 
@@ -65,4 +68,33 @@ test "the totals on a long chart don't run into one another" {
   click_block(tab, "G2", face: :giant)
   last_total = css(".total:last-child > :last-child")
   expect tab.texts(last_total) == ["33"] and not tab.overflows_horizontally(last_total)
+}
+
+// One block for each length of chart that the puzzle has.
+fn blocks_by_chart_length(puzzle: Puzzle) -> List<Text> {
+  estimate = Estimate.of(puzzle.survey, puzzle.givens)
+  var blocks = Map<Int, Text>()
+  for cell, fall in puzzle.answer.falls {
+    if fall == 0 { continue }
+    blocks[Chart.of_block(puzzle.survey, estimate, cell).winters.size] =
+      puzzle.survey.grid().name(cell)
+  }
+
+  blocks.values()
+}
+
+test "every figure and note fits its place, on a chart of any length in a window of any width" {
+  set_time_limit(120s)
+  tab = open_puzzle(:giant, 7)
+  tab.resize(each(320, 390, 840, 1280), 800)
+  wait(100ms)
+  blocks = blocks_by_chart_length(Puzzle.make(Face.giant.recipe(), 7))
+  expect blocks.size >= 10
+  for block in blocks {
+    click_block(tab, block, face: :giant)
+    expect tab.has_text(css(".leaf h3"), "Block {block} ")
+    expect not tab.overflows_horizontally(css("html, .ledger, .ledger > div > span"))
+    tab.press("i")
+    expect not tab.overflows_horizontally(css("html, .ledger, .ledger > div > span"))
+  }
 }
