@@ -182,9 +182,19 @@ body { background: var(--night) }
   border-radius: 0.6rem;
 }
 
-.ledger > div { display: flex; gap: 2px }
-.ledger > div > span { flex: 1 1 0; min-width: 0; max-width: 2.4rem; line-height: 1.35rem; text-align: center; border-radius: 3px }
-.ledger > div > span:first-child { flex: 0 0 8.9rem; max-width: none; text-align: left; white-space: nowrap }
+.ledger > div { display: flex; flex-wrap: wrap; gap: 0 2px }
+.ledger > div > span { flex: 1 1 0; min-width: 0; max-width: 2.4rem; min-height: 1.35rem; line-height: 1.35rem; text-align: center; border-radius: 3px }
+
+/* A row's name takes a line of its own if the winters wouldn't fit beside it. */
+.ledger > div > span:first-child {
+  --shortfall: calc(8.9rem + var(--winters) * 1.25rem - 100%);
+
+  flex: 0 0 clamp(8.9rem, var(--shortfall) * 9999, 100%);
+  max-width: none;
+  text-align: left;
+  white-space: nowrap;
+}
+
 .ledger small { font-size: 0.72rem; color: var(--faint) }
 .ledger .winters { color: var(--faint) }
 .ledger .total { font-weight: 700 }

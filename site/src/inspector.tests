@@ -1,4 +1,4 @@
-import test_tabs { css, wait }
+import test_tabs { BrowserTab, css, wait }
 import ./player { chart_rows, click_block, open_game, open_puzzle }
 import ./rules/estimate { Estimate }
 import ./rules/faces { Face }
@@ -83,6 +83,13 @@ fn blocks_by_chart_length(puzzle: Puzzle) -> List<Text> {
   blocks.values()
 }
 
+fn charts_fit(tab: BrowserTab) -> Bool {
+  cells = tab.bounding_boxes(css(".ledger > div > span"))
+  cells.size == tab.count(css(".ledger > div > span"))
+    and cells.all(cell => min(cell.width, cell.height) >= 16.0)
+    and not tab.overflows_horizontally(css("html, .ledger, .ledger > div > span"))
+}
+
 test "every figure and note fits its place, on a chart of any length in a window of any width" {
   set_time_limit(120s)
   tab = open_puzzle(:giant, 7)
@@ -93,8 +100,8 @@ test "every figure and note fits its place, on a chart of any length in a window
   for block in blocks {
     click_block(tab, block, face: :giant)
     expect tab.has_text(css(".leaf h3"), "Block {block} ")
-    expect not tab.overflows_horizontally(css("html, .ledger, .ledger > div > span"))
+    expect charts_fit(tab)
     tab.press("i")
-    expect not tab.overflows_horizontally(css("html, .ledger, .ledger > div > span"))
+    expect charts_fit(tab)
   }
 }

@@ -8,7 +8,7 @@ table spoken(mark: Mark) -> Str {
 }
 
 pub view Ledger(chart: Chart, label: Str) {
-  <div class="ledger" role="table" aria-label={label}>
+  <div class="ledger" role="table" aria-label={label} style.--winters={chart.winters.size}>
     <div class="winters" role="row">
       <span role="columnheader">"Winter"</span>
       for winter in chart.winters {
