@@ -93,6 +93,19 @@ test "each column and row has the name that the notebook calls it by" with Lette
   }
 }
 
+// How far a figure has to be from the next, if the next one's plaque isn't to cover it.
+const figure_room = 16.0
+
+test "on a phone held sideways, one date doesn't cover another" with Lettering = NoInk {} {
+  set_time_limit(120s)
+  tab = open_puzzle(:hermit, Face.hermit.first_seed)
+  tab.resize(740, 360)
+  wait(100ms)
+  expect dates_written(tab, :hermit).join(" ").ends_with("J14=10 J15=9")
+  [nine, ten, ..] = writings().reversed() else panic("both dates are written")
+  expect nine.y - ten.y >= figure_room
+}
+
 // How many pixels lie between the ends of the figure on one of The Giant's plaques.
 fn figure_width(tab: BrowserTab, block: Str) -> Int {
   (x, y) = point_in(tab, block, 0.5, 0.5, face: :giant)
