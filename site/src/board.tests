@@ -106,6 +106,26 @@ test "on a phone held sideways, one date doesn't cover another" with Lettering =
   expect nine.y - ten.y >= figure_room
 }
 
+test "on every face and in any window, each figure has room, and is on the canvas"
+    with Lettering = NoInk {} {
+  set_time_limit(120s)
+  face = each(Face.all)
+  tab = open_puzzle(face, face.first_seed)
+  for (width, height) in [(320, 480), (568, 260), (832, 400), (844, 300), (1200, 340)] {
+    tab.resize(width, height)
+    wait(100ms)
+    (written, canvas) = (writings(), tab.bounding_box(css("#face")))
+    for index, one in written {
+      expect 4.0 <= one.x <= canvas.width - 4.0 and 4.0 <= one.y <= canvas.height - 4.0
+
+      // A penciled date sits up to half a pixel lower than a plaque's.
+      expect written[..index].all(
+        it => max((it.x - one.x).abs(), (it.y - one.y).abs()) >= figure_room - 0.5
+      )
+    }
+  }
+}
+
 // How many pixels lie between the ends of the figure on one of The Giant's plaques.
 fn figure_width(tab: BrowserTab, block: Str) -> Int {
   (x, y) = point_in(tab, block, 0.5, 0.5, face: :giant)
