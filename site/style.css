@@ -11,6 +11,9 @@
   --ink: #f1ece0;
   --faint: #aab2c8;
 
+  /* Any shorter, and the dates on the tallest face would cover one another. */
+  --least-canvas: 320px;
+
   /* The canvas uses these same colors, in src/paint. */
   --soft: #ecd096;
   --medium: #c9784f;
@@ -39,6 +42,7 @@ body { background: var(--night) }
   display: grid;
   grid-template: "stage notebook" minmax(0, 1fr) / minmax(0, 1fr) clamp(22rem, 32vw, 29rem);
   height: 100dvh;
+  min-height: calc(var(--least-canvas) + 6rem);
   max-width: none;
   padding: 0;
   color: var(--ink);
@@ -252,7 +256,7 @@ dialog.wide-dialog { width: min(44rem, 100vw - 1.5rem); max-width: none }
 @media (max-width: 52rem) {
   .masthead button span { display: none }
   .game { grid-template: "stage" auto "notebook" 1fr / minmax(0, 1fr); height: auto; min-height: 100dvh }
-  #face { height: min(118vw, 58svh) }
+  #face { height: max(min(118vw, 58svh), var(--least-canvas)) }
   .timeline { gap: 0.3rem; padding: 0.35rem 0.75rem }
   .reading { width: 6rem }
   .timeline .small { padding-inline: 0.35rem }
