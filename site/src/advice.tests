@@ -1,6 +1,6 @@
 import test_tabs { BrowserTab, css }
 import ./player {
-  chart_rows, child_answer, click_block, color_in, figure, label, open_game, open_puzzle,
+  chart_rows, child_answer, click_block, color_in, figure, label, open_game, open_puzzle, point_in,
   rock_drawn, tally,
 }
 
@@ -163,6 +163,17 @@ test "a hint goes away when another tab changes the labels under it" {
   expect not sentences(one).is_empty()
   label(other, "D2", "Soft")
   expect tally(one) == "1 of 11 veins labeled" and sentences(one).is_empty()
+}
+
+test "a hint stays when a drag across its words ends over the face" {
+  tab = open_game()
+  tab.click("Hint")
+  tab.point_at(css(".step"), 200.0, 10.0)
+  tab.pointer_down()
+  (x, y) = point_in(tab, "H3", 0.5, 0.5)
+  tab.point_at(css("#face"), x, y)
+  tab.pointer_up()
+  expect tab.texts(css(".leaf h3")) == ["The vein through C3 is hard"]
 }
 
 test "a check shows where a wrong label breaks the record" {
