@@ -138,6 +138,23 @@ test "Escape lets go of the block, and brings back the key" {
   expect tab.is_visible("Pinned rock is given.") and tab.is_disabled("Soft")
 }
 
+test "a drag chooses a block just when it begins and ends on the face" {
+  set_time_limit(120s)
+  tab = open_game()
+  (x, y) = point_in(tab, "F2", 0.5, 0.5)
+  places = [("#face", x, y), (".tally", 5.0, 5.0), (".reading", 5.0, 5.0), ("h1", 5.0, 5.0)]
+  for from in places {
+    for to in places {
+      tab.point_at(css(from.0), from.1, from.2)
+      tab.pointer_down()
+      tab.point_at(css(to.0), to.1, to.2)
+      tab.pointer_up()
+      expect tab.is_enabled("Soft") == (from.0 == "#face" and to.0 == "#face")
+      tab.press("escape")
+    }
+  }
+}
+
 test "on a phone, a tap chooses a block, a scroll doesn't, and nothing sticks out" {
   tab = open_blank_tab()
   tab.add_touch_screen()
