@@ -9,6 +9,7 @@ import ./session
 pub view Board() {
   var size = (0.0, 0.0)
   var pointer: (F64, F64)? = none
+  var is_pressed = false
   var is_calm = Window.matches_media("(prefers-reduced-motion: reduce)")
 
   // The face can change under a pointer that hasn't moved, so its block is never stored.
@@ -54,9 +55,16 @@ pub view Board() {
     aria-label="The stone face. The arrow keys choose a block."
     class.pointing={@hovered is not none}
     on.mount={measure(element)}
-    on.pointerup={if event.button == 0 { session.select(block_at((event.x, event.y), @size)) }}
+    on.pointerdown={@is_pressed = event.button == 0}
+    on.pointerup={
+      if @is_pressed { session.select(block_at((event.x, event.y), @size)) }
+      @is_pressed = false
+    }
     on.pointermove={if not event.touch { @pointer = (event.x, event.y) }}
-    on.pointerleave={@pointer = none}
+    on.pointerleave={
+      @pointer = none
+      @is_pressed = false
+    }
   ></canvas>
 }
 
