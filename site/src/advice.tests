@@ -3,6 +3,9 @@ import ./player {
   chart_rows, child_answer, click_block, color_in, figure, label, open_game, open_puzzle, point_in,
   rock_drawn, tally,
 }
+import ./rules/faces { Face }
+import ./rules/puzzle { Puzzle }
+import ./rules/weather { Rock }
 
 with test_tabs
 
@@ -191,6 +194,22 @@ test "a check shows where a wrong label breaks the record" {
     "But C8 fell in winter 2.",
   ]
   expect chart_rows(tab) == ["Left open air: # #", "Bottom open air: # #", "Wear, at most: 2 4"]
+}
+
+test "a check allows that the wrong label may be some way from the block that it names" {
+  set_time_limit(120s)
+  puzzle = Puzzle.make(Face.wolf.recipe(), Face.wolf.first_seed)
+  veins = puzzle.survey.veins
+  var labels = puzzle.answer.rocks.map(it => some(it))
+
+  // The only wrong vein is H15, G16 and H16, and none of them touches J15.
+  wrong = veins.at(14 * veins.grid.width + 7) else panic("H15 is a block")
+  expect veins.blocks(wrong).map(cell => veins.grid.name(cell)) == ["H15", "G16", "H16"]
+  labels[wrong] = Rock.soft
+  tab = open_puzzle(:wolf, Face.wolf.first_seed, labels: labels)
+  tab.click("Check")
+  expect sentences(tab)[1].starts_with("Being soft, J15 would be gone")
+  expect tab.has_text(css(".advice"), "or farther out")
 }
 
 test "a face that's fully labeled but wrong says so" {
