@@ -13,7 +13,7 @@ pub view AdviceLeaf(advice: Advice) {
       :clash(clash) => {
         <h3>"A label is wrong"</h3>
         <p>
-          "Here's the first place where your labels part ways with the record. The fault is in this vein, or in the rock that covers it."
+          "Here's the first place where your labels part ways with the record. The fault may be in this vein, in the rock that covers it, or farther out."
         </p>
         <div class="refutation"><Steps argument={clash} supposed={none}/></div>
       }
