@@ -59,6 +59,9 @@ pub spec fn Grid.touch(self, cell: Int, other: Int) -> Bool {
 }
 
 pub fn Grid.neighbors(self, cell: Int) -> List<Int> {
+  require 0 <= cell < @size()
+  claim every other in result { 0 <= other < @size() }
+
   Side.all.filter_map(side => @neighbor(cell, side))
 }
 

@@ -11,7 +11,7 @@ import ./weather { Rock }
 pub data Recipe {
   carving: Carving,
   outlines: Outlines,
-  vein_size: Int,
+  vein_size: Size,
   reach: Reach,
   fewest_dates: Int,
 }
@@ -62,6 +62,8 @@ spec fn needs_no_guess(answer: History, survey: Survey, givens: [Rock?], reach: 
 }
 
 pub fn Puzzle.make(recipe: Recipe, seed: Int) -> Puzzle {
+  claim never panics except ["deep recursion", weights_refused]
+  claim terminates
   claim result.survey.grid() == recipe.carving.grid and result.survey.outlines == recipe.outlines
   claim every cell, is_stone in recipe.carving.is_stone {
     is_stone == (result.survey.veins.at(cell) is not none)
@@ -84,17 +86,22 @@ pub fn Puzzle.make(recipe: Recipe, seed: Int) -> Puzzle {
 
 // A vein tends to differ from those beside it, which keeps one rock from filling a whole cheek.
 fn deal_rocks(veins: Veins, edit rng: Rng) -> List<Rock> {
+  claim result.size == veins.count()
+
   var rocks = List<Rock>()
   for vein in 0..veins.count() {
     beside = veins.blocks(vein)
       .flat_map(cell => veins.grid.neighbors(cell))
       .filter_map(cell => rocks.get(try veins.at(cell)))
     weights = Rock.all.map(rock => 1.0 / F64(1 + 2 * beside.count(other => other == rock)))
-    rocks.push(Rock.all[rng.weighted(weights) else panic("every rock has some weight")])
+    rocks.push(Rock.all[rng.weighted(weights) else weights_refused()])
   }
 
   rocks
 }
+
+// `weighted` is said to accept any weights with a positive total, but it doesn't claim that.
+fn weights_refused() -> never { panic("every rock has some weight") }
 
 // Labels the veins that even a date on every fallen block couldn't tell from another rock.
 fn silent_veins(complete: Survey, answer: History) -> Labels {
@@ -129,6 +136,7 @@ fn silent_veins(complete: Survey, answer: History) -> Labels {
 }
 
 fn Puzzle.try_without_date(edit self, cell: Int) {
+  require 0 <= cell < @survey.record.size
   claim @survey.veins == old @survey.veins and @survey.outlines == old @survey.outlines
 
   thinner = @survey.without_date(cell)

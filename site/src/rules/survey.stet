@@ -147,6 +147,8 @@ pub fn Survey.date(self, cell: Int) -> Winter? {
 }
 
 pub fn Survey.dated_blocks(self) -> List<Int> {
+  claim every cell in result { 0 <= cell < @record.size }
+
   var blocks = List<Int>()
   for cell in 0..@record.size {
     if @date(cell) is not none { blocks.push(cell) }

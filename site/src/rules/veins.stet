@@ -8,6 +8,9 @@ data Member { vein: Int, steps: Size }
 
 pub type Veins { pub readonly grid: Grid, members: List<Member?>, first_blocks: List<Int> }
   claim @members.size == @grid.size()
+  claim every member in @members {
+    if member is some(placed) { placed.steps < @members.size - @members.count_of(none) }
+  }
   // Every vein is connected, since from any of its blocks there's a way back to its first one.
   claim every cell in 0..@members.size {
     if @members[cell] is some(member) {
@@ -48,7 +51,7 @@ pub fn Veins.blocks(self, vein: Int) -> List<Int> {
 }
 
 // Lays veins of about `usual_size` blocks.
-pub fn Veins.lay(carving: Carving, usual_size: Int, edit rng: Rng) -> Veins {
+pub fn Veins.lay(carving: Carving, usual_size: Size, edit rng: Rng) -> Veins {
   claim result.grid == carving.grid
   claim every cell in 0..carving.grid.size() {
     (result.at(cell) is not none) == carving.is_stone[cell]
@@ -78,14 +81,20 @@ spec fn Veins.lies_within(self, carving: Carving) -> Bool {
 }
 
 fn Veins.is_free(self, carving: Carving, cell: Int) -> Bool {
+  require @grid == carving.grid and 0 <= cell < @members.size
+
   carving.is_stone[cell] and @members[cell] is none
 }
 
 fn Veins.free_sides(self, carving: Carving, cell: Int) -> List<Side> {
+  require @grid == carving.grid and 0 <= cell < @members.size
+
   Side.all.filter(side => @grid.neighbor(cell, side) is some(other) and @is_free(carving, other))
 }
 
 fn Veins.side_with_vein(self, cell: Int) -> Side? {
+  require 0 <= cell < @members.size
+
   Side.all.first_where(side => @grid.neighbor(cell, side) is some(other) and @at(other) is not none)
 }
 
@@ -108,7 +117,7 @@ fn Veins.join(edit self, cell: Int, side: Side) -> ignorable Bool {
 
 // Grows a vein from its tip, until it has `size` blocks or has nowhere to go.
 fn Veins.wander(edit self, carving: Carving, first: Int, size: Int, edit rng: Rng) {
-  proved require @lies_within(carving)
+  proved require @lies_within(carving) and 0 <= first < @members.size
   claim @lies_within(carving)
   claim every cell in 0..@members.size {
     @members[cell] is not none or (old @members)[cell] is none
@@ -116,7 +125,7 @@ fn Veins.wander(edit self, carving: Carving, first: Int, size: Int, edit rng: Rn
 
   var tip = first
   for _ in 1..size {
-    invariant @lies_within(carving)
+    invariant @lies_within(carving) and 0 <= tip < @members.size
 
     side = rng.choice(@free_sides(carving, tip)) else return
     tip = @grid.neighbor(tip, side) else return
