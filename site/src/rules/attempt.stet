@@ -1,7 +1,7 @@
 // A player's labels on a puzzle.
-import ./argument { Argument, find_clash }
+import ./argument { Argument, Premises, find_clash }
 import ./deduction { Deduction, Inquiry, is_forced }
-import ./estimate { Labels, agrees }
+import ./estimate { Estimate, Labels, agrees }
 import ./puzzle { Puzzle }
 import ./survey { History }
 import ./weather { Rock }
@@ -69,6 +69,12 @@ pub fn Attempt.clash(self) -> Argument? {
     guess = History.of(@puzzle.survey.veins, @labels.map(label => label else Rock.soft))
     prove agrees(guess, @labels) and agrees(guess, @puzzle.givens)
     prove not guess.explains(@puzzle.survey)
+  }
+
+  // What's shown follows from the player's own labels, and is at odds with the record.
+  claim if result is some(clash) {
+    Premises.of(@puzzle.survey, @labels, Estimate.of(@puzzle.survey, @labels), clash.pace)
+      .are_refuted_by(clash.steps, none)
   }
 
   find_clash(@puzzle.survey, @labels)
