@@ -3,6 +3,7 @@ import ./rules/attempt { Attempt }
 import ./rules/faces { Face }
 import ./rules/puzzle { Puzzle }
 import ./rules/samples { hints_in_a_game }
+import ./rules/weather { Rock }
 
 // Each winter's total must be the last one plus the sides that the bars show as open.
 fn adds_up(chart: Chart, wear: [Int], counts_perhaps: Bool) -> Bool {
@@ -122,5 +123,26 @@ test "a hint's charts rest on nothing but the truth and the step before" (face: 
         read_step_chart(puzzle, estimate, refutation.argument, index)
       }
     }
+  }
+}
+
+test "whatever the labels, a clash's chart adds up to what its sentence relies on" (
+  face: Face,
+  seed: Int,
+) {
+  set_time_limit(120s)
+  var rng = random.new(seed)
+  puzzle = Puzzle.make(face.recipe(), seed)
+  for slip_rate in [0.05, 0.2, 1.0] {
+    // A slip is any rock, or no label at all.
+    attempt = Attempt.resume(copy puzzle, puzzle.answer.rocks.map(rock => {
+      if rng.chance(slip_rate) { Rock.all.get(rng.below(4)) } else { some(rock) }
+    }))
+
+    clash = attempt.clash() else continue
+    chart = Chart.of_step(puzzle.survey, Estimate.of(puzzle.survey, attempt.labels), clash, 0)
+    wear = chart.totals[0].wear
+    expect adds_up(chart, wear, clash.pace == :fastest)
+    expect (wear[wear.size - 1] >= clash.steps[0].hardness) == (clash.pace == :slowest)
   }
 }
