@@ -7,13 +7,19 @@ A deduction puzzle on a canvas. A face was carved in a mountainside, from veins 
 
 It's written in Stet, whose pages are experimental. It has only been tried in Chromium. Running it needs Node 22.15 or later, and its tests need Chromium too.
 
+## Questions for the owner
+
+1. **Should a hint argue for its neighbors' falls too?** It lays out the winters of the blocks in its argument, and states what it needs of each neighbor, such as "E4 falls in 3+". Those ranges are proved true, but many are neither on record nor penciled in, so the player has to work them out, or choose the neighbor and lose the hint. About two hints in three cite one (87 of 130, on the six first puzzles). The alternative is a further chart for each such neighbor, and for its neighbors in turn, which makes hints much longer.
+2. **Should a vein be given if it leaves some evidence, but not enough?** A vein that's known not to be soft, but could be medium or hard, is given. The alternative is to give only veins with no evidence at all, and to lay the veins again until the rest can be settled.
+3. **Should "New veins" on a solved face ask first?** It replaces the solved puzzle and its film at one press, though the same thing under Faces asks. Neither offers a way back to a face's first, hand-picked puzzle.
+
 ## How to play
 
 - **Choose a block,** by pointer or arrow keys. The notebook charts the winters in which each of its sides was exposed, and the wear that adds up to.
-- **Label its vein** Soft, Medium or Hard (S, M, H). The dates that follow from your labels are penciled in, and they tell you about the blocks behind. A wrong label isn't flagged until you ask.
+- **Label its vein** Soft, Medium or Hard (S, M, H). The dates that follow from your labels are penciled in, and they tell you about the blocks behind. A wrong label isn't flagged until you ask, though it may pencil in a date that the record rules out. The blocks behind it are still worked out from the record.
 - **Hint** lays out the winters that force one vein. **Check** shows the first block at which your labels break the record.
 - **The slider** shows the face after any winter, as far as that's known. Once you've solved it, the film runs for up to 30 winters.
-- **Faces** has six carvings, from easy to hard. Each can be given new veins as often as you like. Your progress is kept in the browser.
+- **Faces** has six carvings, from easy to hard. Each can be given new veins as often as you like. Your progress is kept in the browser, and shared by its tabs. If a tab has missed another's work on the same face, your next press there only brings it up to date.
 
 ## The rules
 
@@ -33,22 +39,24 @@ Where the brief was silent, I decided these:
 
 ## What's proved
 
-These hold for every carving and seed. The claims are in site/src/rules, apart from those in wording.stet.
+These hold for every carving and seed. The claims are in site/src/rules, apart from those in wording.stet, chart.stet and saving.stet.
 
 - **The law (rules 1 and 2).** The simulation fells each block in the first winter that its wear reaches its hardness, and that wear grows by the number of sides that were open when the winter began (weather.stet, grid.stet).
 - **The veins (rule 3)** cover just the stone, and each is connected (veins.stet, puzzle.stet).
 - **One answer (rule 4).** The answer fits the record, and no other labeling fits both the record and the givens (puzzle.stet). The record holds only dates and the two outlines (survey.stet).
 - **The givens (rule 5)** are just the veins that leave no evidence (puzzle.stet).
 - **A hint's steps force its answer (rule 6).** They rule out both other rocks. Each argument begins in the hinted vein, goes from a block to its neighbor with no step missing, and ends at odds with the record. A step uses only the step before it, the rock on trial, your right labels, and the range of each neighbor's fall that those labels and the record give. Those ranges are proved true, but a hint states them without arguing for them (argument.stet, deduction.stet, attempt.stet).
+- **A chart of "Wear, at most"** in a hint or a check has a bar for each neighbor, unless the record alone says that it still stood (chart.stet).
 - **There's a hint until the face is solved,** whatever you've labeled, so you never have to guess. It names the true rock, for a vein that you don't yet have right, and the block that it names is in that vein (attempt.stet).
 - **An argument's closing "But…"** quotes a date or an outline truly, and picks one that rules the fall out. A step says "Being…" just when its block is labeled, and "Even if…" just when it isn't, outside the vein on trial (wording.stet).
 - **Check** finds no clash while your labels are right, and always finds one if they're full but wrong. The step that it shows is at odds with the record (attempt.stet, argument.stet).
-- **Penciled dates** are true while your labels are right, and each true fall is inside the range that's worked out for it (estimate.stet).
+- **Penciled dates** are true while your labels are right, and each true fall is inside the range that's worked out for it. Whatever the labels, a penciled date is one that the label's rock could have fallen in, given its neighbors' ranges. If those ranges leave it just one winter, up to the second outline, that's penciled in (estimate.stet).
 - **The labels** never differ from a given, and a face counts as solved just when they all match the answer (attempt.stet).
+- **Saving a face's progress** changes nothing if what's saved isn't what the tab last saw, and never changes another face's (saving.stet). That every key and button saves that way is only tested. The browser has no lock, so two saves within a few milliseconds can still lose one.
 
 The proofs stop at the values that the page is handed. None says what a view or the canvas shows, or that the page passes the right values in. They take Stet's own libraries on trust.
 
-Finding a hint or a clash is proved to end without a panic, given enough memory and stack. The other claims are about calls that return.
+Making a puzzle, and finding a hint or a clash, are proved to end without a panic, given enough memory and stack. For making a puzzle, that trusts the random library to accept three positive weights. The other claims are about calls that return.
 
 ## What's checked at run time
 
@@ -57,10 +65,12 @@ Indexes, ranges and `require` lines that the compiler can't prove are guarded. T
 ## What's only tested
 
 - That the hardnesses are 2, 4 and 6, and which edges are sky. The claims take both from the code.
-- That making a puzzle never panics, on generated seeds. That it keeps only a few dates, and that a saved seed still makes the same puzzle, on fixed ones.
+- That a puzzle keeps only a few dates, and that a saved seed still makes the same puzzle, on fixed seeds.
 - That Check's clash is the first one, for full labelings on generated seeds. Which hint comes first is tested by example.
 - The rest of a hint's sentences, and the notes, bars and totals of the charts. They're read against the true falls, on generated seeds.
 - The evidence on the canvas. The dates are read on every face, and the penciled dates on two. They're read as the text that's handed to the canvas, while the inked figures are only compared with one another. Every seam, outline and pin is read by its pixels, on The Child alone.
+- That the canvas's figures and the charts' totals have room, in windows from 320 pixels wide and 260 high.
+- That another tab's save clears Undo, the hint and the film only if it changes this puzzle or its labels.
 - All else that the page draws and does: the colors and counts, the "Label it" button, the film, the keys, touch, saving, and two tabs at once. Snow, cracks and scenery were checked by eye.
 
 ## The code

@@ -8,6 +8,7 @@ data Member { vein: Int, steps: Size }
 
 pub type Veins { pub readonly grid: Grid, members: List<Member?>, first_blocks: List<Int> }
   claim @members.size == @grid.size()
+  // A way is shorter than the number of blocks laid, so counting its steps can't overflow.
   claim every member in @members {
     if member is some(placed) { placed.steps < @members.size - @members.count_of(none) }
   }
