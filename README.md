@@ -7,19 +7,14 @@ A deduction puzzle on a canvas. A face was carved in a mountainside, from veins 
 
 It's written in Stet, whose pages are experimental. It has only been tried in Chromium. Running it needs Node 22.15 or later, and its tests need Chromium too.
 
-## Questions for the owner
-
-1. **Should a hint argue for its neighbors' falls too?** It lays out the winters of the blocks in its argument, and states what it needs of each neighbor, such as "E4 falls in 3+". Those ranges are proved true, but many are neither on record nor penciled in, so the player has to work them out, or choose the neighbor and lose the hint. About two hints in three cite one (87 of 130, on the six first puzzles). The alternative is a further chart for each such neighbor, and for its neighbors in turn, which makes hints much longer.
-2. **Should a vein be given if it leaves some evidence, but not enough?** A vein that's known not to be soft, but could be medium or hard, is given. The alternative is to give only veins with no evidence at all, and to lay the veins again until the rest can be settled.
-3. **Should "New veins" on a solved face ask first?** It replaces the solved puzzle and its film at one press, though the same thing under Faces asks. Neither offers a way back to a face's first, hand-picked puzzle.
-
 ## How to play
 
 - **Choose a block,** by pointer or arrow keys. The notebook charts the winters in which each of its sides was exposed, and the wear that adds up to.
 - **Label its vein** Soft, Medium or Hard (S, M, H). The dates that follow from your labels are penciled in, and they tell you about the blocks behind. A wrong label isn't flagged until you ask, though it may pencil in a date that the record rules out. The blocks behind it are still worked out from the record.
 - **Hint** lays out the winters that force one vein. **Check** shows the first block at which your labels break the record.
+- **Why?** beside a bar of a hint or a check opens that neighbor's winters, and rings it on the face. Press it again to close them.
 - **The slider** shows the face after any winter, as far as that's known. Once you've solved it, the film runs for up to 30 winters.
-- **Faces** has six carvings, from easy to hard. Each can be given new veins as often as you like. Your progress is kept in the browser, and shared by its tabs. If a tab has missed another's work on the same face, your next press there only brings it up to date.
+- **Faces** has six carvings, from easy to hard. Each can be given new veins as often as you like, and "First puzzle" brings back its hand-picked one. Your progress is kept in the browser, and shared by its tabs. If a tab has missed another's work on the same face, your next press there only brings it up to date.
 
 ## The rules
 
@@ -27,8 +22,15 @@ It's written in Stet, whose pages are experimental. It has only been tried in Ch
 2. A winter's falls happen together, so the sides that they uncover wear from the next winter.
 3. Every block is in one connected vein, and a vein is all one rock.
 4. Just one labeling fits the dates, the outlines and the given veins.
-5. A vein is given if its hardness leaves no evidence.
+5. A vein is given if its hardness leaves no evidence, or too little to settle it.
 6. A hint's answer is forced by the winters that it shows.
+7. In a hint or a check, a bar offers "Why?" just when its chart relies on a limit to that neighbor's fall which neither the record nor the step before gives. A penciled date is no exception.
+8. "Why?" opens one sentence and one chart, under the chart that it was asked from. They add up, and force the limit as the bar states it, in the direction that's relied on. In a hint, all that they say is true.
+9. There, a labeled or given block is taken as its rock, and any other gets the benefit of the doubt. A hint sets aside wrong labels and the vein on trial, and a check takes the labels as they stand.
+10. The new chart's bars offer "Why?" by the same rule. Every chain ends, and rests on nothing but open air, the record and the labels that it names.
+11. Every "Why?" begins closed, and closing one closes any that were opened from it. While its chart is open, a block is marked on the face, undimmed. Asking changes nothing else, and isn't counted.
+12. No single press throws away a puzzle that has your labels. "Start over", "First puzzle" and both buttons for new veins ask first, just when it has some. "First puzzle" is disabled while that puzzle is open, and a face that was once solved stays marked so.
+13. A hint or a check dims only rock, and never a date or an outline. Pressing either brings its heading and first chart into view.
 
 Where the brief was silent, I decided these:
 
@@ -36,6 +38,9 @@ Where the brief was silent, I decided these:
 - The sky is above and to the left, and the eye's hollow counts as air. The mountain to the right and below never weathers.
 - Only wear brings a block down, so one can stand after all its neighbors have gone.
 - The record ends at the second outline. "No evidence" means that another rock in that vein would have left every fall up to then unchanged.
+- A "Why?" chart's bars state no more than it needs. If it ends at winter 4, a neighbor that lasts until winter 7 "falls in 4+". Otherwise two neighbors could each be the reason for the other, without end.
+- Several "Why?" charts can be open at once. The newest comes straight under the chart that it was asked from, and each is headed by its bar's words and the blocks that led to it.
+- In a window too short for both a hint's heading and its first chart, the heading is the one in view.
 
 ## What's proved
 
