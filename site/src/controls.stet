@@ -1,5 +1,6 @@
 // The notebook's buttons.
 import icons { Icon }
+import ./gallery { may_discard }
 import ./rules/weather { Rock }
 import ./session
 
@@ -34,7 +35,9 @@ pub view Onward() {
         "On to {next.title}"<Icon name={icons.arrow_right}/>
       </button>
     }
-    <button on.click={session.lay_new_veins()}><Icon name={icons.shuffle}/>"New veins"</button>
+    <button on.click={if await may_discard() { session.lay_new_veins() }}>
+      <Icon name={icons.shuffle}/>"New veins"
+    </button>
   </div>
 }
 

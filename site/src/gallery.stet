@@ -54,7 +54,8 @@ pub view Gallery(on.close) {
   </dialog.Dialog>
 }
 
-fn may_discard() -> Bool {
+// Asks before the open puzzle is replaced, if it has any of the player's labels.
+pub fn may_discard() -> Bool {
   if session.attempt.unlabeled() == session.attempt.to_find() { return true }
   await dialog.confirm(
     "Erase your labels on {session.face.title}?",

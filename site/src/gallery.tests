@@ -68,12 +68,31 @@ test "starting over asks before it erases labels" {
   expect tally(tab) == "0 of 11 veins labeled" and tab.count(role(:dialog)) == 0
 }
 
+test "on a solved face New veins asks first, and declining keeps the puzzle and its film" {
+  set_time_limit(120s)
+  tab = open_game()
+  solve_child(tab)
+  tab.click("New veins")
+  expect tab.is_visible("Erase your labels on The Child?")
+
+  // Enter is a way to decline, so a key that's held down can't both ask and accept.
+  match each("Cancel", "escape", "enter") {
+    "Cancel" => tab.click("Cancel")
+    key => tab.press(key)
+  }
+
+  wait(2s)
+  expect tab.count(role(:dialog)) == 0 and tally(tab) == "11 of 11 veins labeled"
+  expect tab.is_visible("Pause") and tab.texts(css(".reading strong")) == ["Winter 1"]
+}
+
 test "new veins make another puzzle, which outlasts a reload and can be solved" {
   set_time_limit(120s)
   tab = open_game()
   solve_child(tab)
   first_rocks = tab.texts(css(".solved li"))
   tab.click("New veins")
+  tab.click("Erase")
   fresh = tally(tab)
   tab.reload()
   expect tally(tab) == fresh and fresh.starts_with("0 of")

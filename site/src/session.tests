@@ -46,7 +46,11 @@ test "beginning again erases no label that its tab hasn't seen" {
 test "leaving a solved face erases no label that its tab hasn't seen" {
   set_time_limit(120s)
   tab = solved_game()
-  expect survives_unheard(tab, () => tab.click(each("New veins", "On to The Shepherd")))
+  expect survives_unheard(tab, () => {
+    way_out = each("New veins", "On to The Shepherd")
+    tab.click(way_out)
+    if way_out == "New veins" { tab.click("Erase") }
+  })
 }
 
 test "a press that finds its tab out of date catches up, and play goes on from there" {
