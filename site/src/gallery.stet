@@ -40,6 +40,17 @@ pub view Gallery(on.close) {
           "Start over"
         </button>
         <button
+          disabled={session.progress.seed == session.face.first_seed}
+          on.click={
+            if await may_discard() {
+              session.return_to_first_puzzle()
+              await on.close()
+            }
+          }
+        >
+          "First puzzle"
+        </button>
+        <button
           on.click={
             if await may_discard() {
               session.lay_new_veins()

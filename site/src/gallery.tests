@@ -1,5 +1,9 @@
 import test_tabs { BrowserTab, css, role, wait }
-import ./player { click_block, label, open_game, rock_drawn, solve_child, tally }
+import ./player {
+  click_block, label, open_game, open_puzzle, rock_drawn, saved_in, solve_child, tally,
+}
+import ./rules/faces { Face }
+import ./saving { Progress }
 
 with test_tabs
 
@@ -102,6 +106,42 @@ test "new veins make another puzzle, which outlasts a reload and can be solved" 
   }
 
   expect tab.is_visible("You've read the rock") and tab.texts(css(".solved li")) != first_rocks
+}
+
+test "First puzzle brings back the hand-picked puzzle, and the face stays solved" {
+  set_time_limit(120s)
+  tab = open_game()
+  solve_child(tab)
+  tab.click("New veins")
+  tab.click("Erase")
+  tab.click("Faces")
+  tab.click("First puzzle")
+  expect tab.count(role(:dialog)) == 0 and tally(tab) == "0 of 11 veins labeled"
+  click_block(tab, "C3")
+  expect tab.texts(css(".fate")) == ["C3 fell in winter 3."]
+  tab.click("Faces")
+  expect tab.is_disabled("First puzzle")
+  expect tab.texts(css(".portrait small"))[0] == "A first look · Solved"
+}
+
+test "every way to begin again asks before it erases a label, and begins the right puzzle" {
+  set_time_limit(120s)
+  button = each("Start over", "First puzzle", "Lay new veins")
+  tab = open_puzzle(:shepherd, 1)
+  tab.click("Hint")
+  tab.click(css(".advice button.primary"))
+  before = saved_in(tab).progress_on(:shepherd)
+  tab.click("Faces")
+  tab.click(button)
+  tab.click("Cancel")
+  expect saved_in(tab).progress_on(:shepherd) == before and tally(tab).starts_with("1 of")
+
+  tab.click(button)
+  tab.click("Erase")
+  after = saved_in(tab).progress_on(:shepherd)
+  expect after == Progress { seed: after.seed } and tally(tab).starts_with("0 of")
+  expect (after.seed == 1) == (button == "Start over")
+  expect (after.seed == Face.shepherd.first_seed) == (button == "First puzzle")
 }
 
 test "the keys do nothing to the face while the help is open" {

@@ -71,6 +71,8 @@ pub fn start_over() { begin(@seed) }
 // Keeps the face's shape, and makes another puzzle in it.
 pub fn lay_new_veins() { begin(Random.below(1_000_000_000)) }
 
+pub fn return_to_first_puzzle() { begin(@face.first_seed) }
+
 fn begin(next_seed: Int) {
   @selected = none
   forget_recent()

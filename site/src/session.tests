@@ -43,6 +43,13 @@ test "beginning again erases no label that its tab hasn't seen" {
   expect survives_unheard(tab, () => tab.click(each("Start over", "Lay new veins")))
 }
 
+test "going back to the first puzzle erases no label that its tab hasn't seen" {
+  set_time_limit(120s)
+  tab = open_puzzle(:child, 1)
+  tab.click("Faces")
+  expect survives_unheard(tab, () => tab.click("First puzzle"))
+}
+
 test "leaving a solved face erases no label that its tab hasn't seen" {
   set_time_limit(120s)
   tab = solved_game()
