@@ -130,6 +130,10 @@ test "a damaged save starts a fresh game" {
   expect tab.texts(css(".heading h2")) == ["The Child"] and tally(tab) == "0 of 11 veins labeled"
 }
 
+test "the key's date is worded as a sample" {
+  expect open_game().has_text(css(".map-key"), "A sample date. A block marked 3 fell in winter 3.")
+}
+
 test "Escape lets go of the block, and brings back the key" {
   tab = open_game()
   click_block(tab, "C3")

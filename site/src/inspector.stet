@@ -57,7 +57,7 @@ pub view MapKey() {
   live outlines = session.puzzle.survey.outlines
 
   <ul class="map-key">
-    <li><span class="plaque">"3"</span>"This block fell in winter 3."</li>
+    <li><span class="plaque">"3"</span>"A sample date. A block marked 3 fell in winter 3."</li>
     <li><span class="outline first"></span>"What still stood after winter {@outlines.first}."</li>
     <li>
       <span class="outline second"></span>"What still stood after winter {@outlines.second}."
