@@ -2,7 +2,7 @@
 import test_tabs { BrowserTab, TestColor, css, wait }
 import ./paint/brush { Lettering, Pen }
 import ./paint/layout { Layout }
-import ./player { click_block, label, layout_of, open_game, open_puzzle, point_in }
+import ./player { click_block, color_in, label, layout_of, open_game, open_puzzle, point_in }
 import ./rules/faces { Face }
 import ./rules/grid { Side }
 import ./rules/puzzle { Puzzle }
@@ -222,4 +222,34 @@ test "just the blocks of the given veins are pinned" {
     is_pinned = tab.color_at(css("#face"), x, y) == TestColor { r: 255, g: 248, b: 232, a: 255 }
     expect is_pinned == (puzzle.givens[vein] is not none)
   }
+}
+
+test "a hint or a clash dims the rock, and leaves the dates and outlines as they were" {
+  set_time_limit(120s)
+  tab = open_game()
+  label(tab, "B6", "Hard")
+
+  // These are on E10's plaque and its rim, on the first outline, and on the second.
+  spots = [("E10", 0.27, 0.5), ("E10", 0.185, 0.5), ("G1", 0.14, 0.5), ("E9", 0.14, 0.6)]
+  before = spots.map(((block, x, y)) => color_in(tab, block, x, y))
+  expect before[1].r > 220 and before[2].r > 240 and before[3].b > 220
+  rock = color_in(tab, "G1", 0.5, 0.5)
+
+  tab.click(each("Hint", "Check"))
+  expect color_in(tab, "G1", 0.5, 0.5).r < rock.r - 50
+  for index, (block, x, y) in spots {
+    // The edge of a line lets a little of the rock through.
+    expect (color_in(tab, block, x, y).g - before[index].g).abs() <= 8
+  }
+}
+
+test "a penciled date on dimmed rock is written in light ink" {
+  set_time_limit(120s)
+  tab = open_game()
+  (block, rock) = each(("F1", "Medium"), ("D11", "Soft"))
+  label(tab, block, rock)
+  click_block(tab, "C3")
+  tab.click("Hint")
+  across = List.filled_by(21, spot => color_in(tab, block, 0.3 + 0.02 * F64(spot), 0.53).b)
+  expect across[0] < 110 and across.any(blue => blue > 200)
 }

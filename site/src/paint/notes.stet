@@ -22,6 +22,10 @@ pub data Notes {
 
 // A solved face is left bare, but for its dates, and each outline as its winter goes by.
 pub fn Notes.paint(self, pen: Pen, layout: Layout, scene: Scene) {
+  // The rock is dimmed first, so that what's written on it stays clear.
+  dimmed = @dimmed(scene.survey.veins)
+  marks.paint_wash(pen, layout, dimmed, "rgb(16 19 32 / 0.5)")
+
   outlines = scene.survey.outlines
   for winter in [outlines.first, outlines.second] {
     if not @is_solved or (scene.time - F64(winter)).abs() < 0.45 {
@@ -29,33 +33,32 @@ pub fn Notes.paint(self, pen: Pen, layout: Layout, scene: Scene) {
     }
   }
 
-  for cell in 0..layout.grid.size() {
-    if scene.is_standing(cell) { @paint_writing(pen, layout, scene, cell) }
+  for cell, is_dimmed in dimmed {
+    if scene.is_standing(cell) { @paint_writing(pen, layout, scene, cell, is_dimmed) }
   }
 
-  if not @witnesses.is_empty() { @paint_spotlight(pen, layout, scene.survey.veins) }
   @paint_attention(pen, layout, scene.survey.veins)
 }
 
 // A block shows the date on record, or else the date that follows from the labels.
-fn Notes.paint_writing(self, pen: Pen, layout: Layout, scene: Scene, cell: Int) {
+fn Notes.paint_writing(self, pen: Pen, layout: Layout, scene: Scene, cell: Int, is_dimmed: Bool) {
   vein = scene.survey.veins.at(cell) else return
   if @givens[vein] is not none and not @is_solved { marks.paint_pin(pen, layout, cell) }
   if scene.survey.date(cell) is some(date) { return marks.paint_date(pen, layout, cell, date) }
   if @penciled[cell] is some(date) and not @is_solved {
-    marks.paint_penciled_date(pen, layout, cell, date, is_on_dark: scene.labels[vein] == :hard)
+    is_on_dark = is_dimmed or scene.labels[vein] == :hard
+    marks.paint_penciled_date(pen, layout, cell, date, is_on_dark: is_on_dark)
   }
 }
 
-// Dims all but the witnesses, the blocks that cover them, and the first one's vein.
-fn Notes.paint_spotlight(self, pen: Pen, layout: Layout, veins: Veins) {
-  lit = @witnesses.flat_map(cell => layout.grid.neighbors(cell) + [cell])
-  in_vein = whole_vein(veins, @witnesses[0])
-  dimmed = List.filled_by(layout.grid.size(), cell => {
+// Advice dims all but its witnesses, the blocks that cover them, and the first one's vein.
+fn Notes.dimmed(self, veins: Veins) -> List<Bool> {
+  first = @witnesses.first() else return List.filled(veins.grid.size(), false)
+  lit = @witnesses.flat_map(cell => veins.grid.neighbors(cell) + [cell])
+  in_vein = whole_vein(veins, first)
+  List.filled_by(veins.grid.size(), cell => {
     veins.at(cell) is not none and not lit.has(cell) and not in_vein[cell]
   })
-
-  marks.paint_wash(pen, layout, dimmed, "rgb(16 19 32 / 0.5)")
 }
 
 fn Notes.paint_attention(self, pen: Pen, layout: Layout, veins: Veins) {
