@@ -2,6 +2,7 @@
 import ./rules/argument { Argument, Step }
 import ./rules/estimate { Estimate, Pace }
 import ./rules/grid { Side }
+import ./rules/reason { Limit, Reason }
 import ./rules/survey { Span, Survey }
 import ./rules/weather { Exposure, Winter, outlasts }
 
@@ -10,7 +11,8 @@ const fewest_winters = 6
 
 pub type Mark = covered | perhaps | exposed
 
-pub data Bar { key side: Side, note: Text, marks: List<Mark> }
+// A bar offers "Why?" if it has a `question`.
+pub data Bar { key side: Side, note: Text, marks: List<Mark>, question: Limit? = none }
 pub data Total { key title: Text, wear: List<Int> }
 
 // A bar or a total has an item for each of the `winters`. The `marked` ones are those that matter.
@@ -38,8 +40,7 @@ pub fn Chart.of_block(survey: Survey, estimate: Estimate, cell: Int) -> Chart {
   Chart { winters, bars, totals, marked }
 }
 
-// Charts one step of an argument, with only the sides that come into it. At the slowest pace it has
-// the winters of certain exposure, and at the fastest, all the winters of possible exposure.
+// Charts one step of an argument.
 pub fn Chart.of_step(survey: Survey, estimate: Estimate, argument: Argument, index: Int) -> Chart {
   require 0 <= index < argument.steps.size and 0 <= argument.steps[index].cell < survey.record.size
   claim result.marked == Span.exactly(telling_winter(survey, argument.pace, argument.steps[index]))
@@ -54,26 +55,44 @@ pub fn Chart.of_step(survey: Survey, estimate: Estimate, argument: Argument, ind
     }
   }
 
+  Chart.of_reason(survey, estimate, reason_in_step(survey, argument, index))
+}
+
+fn reason_in_step(survey: Survey, argument: Argument, index: Int) -> Reason {
   (pace, step) = (argument.pace, argument.steps[index])
-  last = telling_winter(survey, pace, step)
-  winters = winters_until(last, step.exposure)
+  Reason {
+    limit: Limit { cell: step.cell, pace, winter: telling_winter(survey, pace, step) },
+    exposure: step.exposure,
+    hardness: step.hardness,
+    cause: if index == 0 { none } else { argument.steps[index - 1].cell },
+  }
+}
+
+// Charts a step or the answer to a "Why?", with only the sides that come into it. At the slowest
+// pace it has the winters of certain exposure, and at the fastest, all the winters of possible
+// exposure.
+pub fn Chart.of_reason(survey: Survey, estimate: Estimate, reason: Reason) -> Chart {
+  require 0 <= reason.limit.cell < survey.record.size
+
+  (cell, pace, last) = (reason.limit.cell, reason.limit.pace, reason.limit.winter)
+  winters = winters_until(last, reason.exposure)
 
   // The side toward the previous step's block is the point of the step, even if it stays covered.
-  // So is a side that the step needs to have stayed covered, when the record doesn't say that.
+  // So is a side that the count needs to have stayed covered, when the record doesn't say that.
   sides = Side.all.filter(side => {
-    if step.exposure.is_open(side, last) { return true }
-    neighbor = survey.grid().neighbor(step.cell, side) else return false
-    faces_cause = index > 0 and neighbor == argument.steps[index - 1].cell
-    faces_cause or (pace == :fastest and survey.record[neighbor].earliest < last)
+    if reason.exposure.is_open(side, last) { return true }
+    neighbor = survey.grid().neighbor(cell, side) else return false
+    reason.cause == neighbor or (pace == :fastest and survey.record[neighbor].earliest < last)
   })
 
   bars = sides.map(side => {
-    cover = cover_in_step(survey, estimate, pace, step, side)
+    cover = cover_in_reason(survey, estimate, reason, side)
     counted = if pace == :slowest { Span.exactly(cover.latest) } else { cover }
     Bar {
       side,
-      note: describe_cover(survey, step.cell, side, cover),
+      note: describe_cover(survey, cell, side, cover),
       marks: marks(counted, winters),
+      question: reason.question(survey, side),
     }
   })
 
@@ -81,7 +100,7 @@ pub fn Chart.of_step(survey: Survey, estimate: Estimate, argument: Argument, ind
   Chart {
     winters,
     bars,
-    totals: [total(title, step.exposure, winters)],
+    totals: [total(title, reason.exposure, winters)],
     marked: Span.exactly(last),
   }
 }
@@ -92,12 +111,12 @@ pub fn telling_winter(survey: Survey, pace: Pace, step: Step) -> Winter {
   min(step.fall - 1, min(survey.record[step.cell].latest, survey.outlines.second))
 }
 
-// A step has only a limit on each neighbor's fall, unless the neighbor's date is known anyway.
-fn cover_in_step(survey: Survey, estimate: Estimate, pace: Pace, step: Step, side: Side) -> Span {
-  limit = step.exposure.opens_after(side)
-  neighbor = survey.grid().neighbor(step.cell, side) else return Span.exactly(limit)
+// A reason has only a limit on each neighbor's fall, unless the neighbor's date is known anyway.
+fn cover_in_reason(survey: Survey, estimate: Estimate, reason: Reason, side: Side) -> Span {
+  limit = reason.exposure.opens_after(side)
+  neighbor = survey.grid().neighbor(reason.limit.cell, side) else return Span.exactly(limit)
   if estimate.span(neighbor).date() == limit { return Span.exactly(limit) }
-  if pace == :slowest {
+  if reason.limit.pace == :slowest {
     Span { earliest: 1, latest: limit }
   } else {
     Span { earliest: limit, latest: outlasts }

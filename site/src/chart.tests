@@ -4,6 +4,7 @@ import ./rules/faces { Face }
 import ./rules/puzzle { Puzzle }
 import ./rules/samples { hints_in_a_game }
 import ./rules/weather { Rock }
+import ./wording
 
 // Each winter's total must be the last one plus the sides that the bars show as open.
 fn adds_up(chart: Chart, wear: [Int], counts_perhaps: Bool) -> Bool {
@@ -144,5 +145,120 @@ test "whatever the labels, a clash's chart adds up to what its sentence relies o
     wear = chart.totals[0].wear
     expect adds_up(chart, wear, clash.pace == :fastest)
     expect (wear[wear.size - 1] >= clash.steps[0].hardness) == (clash.pace == :slowest)
+  }
+}
+
+// What a reader would ask of a bar, going by its note and its marks and by the record.
+fn expected_question(survey: Survey, chart: Chart, cell: Int, bar: Bar) -> Limit? {
+  cover = try survey.grid().neighbor(cell, bar.side)
+  (noted, recorded) = (read_note(survey, cell, bar), survey.record[cover])
+  pace: Pace = if chart.totals[0].title == "Wear, at most" { :fastest } else { :slowest }
+  for column, winter in chart.winters {
+    if pace == :fastest and bar.marks[column] == :covered and winter > recorded.earliest {
+      return Limit { cell: cover, pace, winter: noted.earliest - 1 }
+    }
+
+    if pace == :slowest and bar.marks[column] == :exposed and winter <= recorded.latest {
+      return Limit { cell: cover, pace, winter: noted.latest }
+    }
+  }
+
+  none
+}
+
+// Checks which bars offer "Why?", and returns what they ask.
+fn read_questions(survey: Survey, chart: Chart, cell: Int, cause: Int?) -> List<Limit> {
+  for bar in chart.bars {
+    faces_cause = cause is some(before) and survey.grid().neighbor(cell, bar.side) == before
+    expect bar.question
+      == (if faces_cause { none } else { expected_question(survey, chart, cell, bar) })
+  }
+
+  chart.bars.filter_map(bar => bar.question)
+}
+
+// Checks that a sentence and a chart force their limit, and returns the chart.
+fn read_answer(survey: Survey, labels: [Rock?], estimate: Estimate, limit: Limit) -> Chart {
+  reason = Reason.of(survey, labels, estimate, limit)
+  chart = Chart.of_reason(survey, estimate, reason)
+  label = labels[survey.veins.at(limit.cell) else panic("air needs no reason")]
+  (is_gone, wear) = (limit.pace == :slowest, chart.totals[0].wear)
+  rock = label else (if is_gone { Rock.hard } else { Rock.soft })
+  expect adds_up(chart, wear, not is_gone) and chart.winters.last() == limit.winter
+  expect (wear[wear.size - 1] >= rock.hardness) == is_gone
+
+  opening = if label is none { "Even if it's" } else { "Being" }
+  fate = if is_gone { "is gone by" } else { "still stands after" }
+  sentence = wording.explanation(survey, labels, reason)
+  name = survey.grid().name(limit.cell)
+  expect sentence.starts_with("{opening} {rock.name}, {name} {fate} winter {limit.winter}, ")
+  expect sentence.contains(if is_gone { "reaches {rock.hardness}" } else { "of {rock.hardness}" })
+
+  // "At most" can only leave out a side that the record keeps covered.
+  recorded = Exposure.of(survey.grid(), survey.record.map(span => span.earliest), limit.cell)
+  for side in Side.all {
+    expect is_gone
+      or chart.bars.any(bar => bar.side == side)
+      or not recorded.is_open(side, limit.winter)
+  }
+
+  chart
+}
+
+// Presses every "Why?" that an argument leads to, and returns each limit with its chart.
+fn ask_everything(survey: Survey, labels: [Rock?], argument: Argument) -> Map<Limit, Chart> {
+  estimate = Estimate.of(survey, labels)
+  var waiting = List<Limit>(), answers = Map<Limit, Chart>()
+  for index, step in argument.steps {
+    cause: Int? = if index == 0 { none } else { argument.steps[index - 1].cell }
+    chart = Chart.of_step(survey, estimate, argument, index)
+    waiting.append(read_questions(survey, chart, step.cell, cause))
+  }
+
+  while waiting.pop() is some(limit) {
+    if answers.has(limit) { continue }
+    chart = read_answer(survey, labels, estimate, limit)
+    further = read_questions(survey, chart, limit.cell, none)
+    expect further.all(next => next.winter < limit.winter)
+    waiting.append(further)
+    answers[limit] = chart
+  }
+
+  answers
+}
+
+test "every Why in a hint is offered by the rule, forces its limit, and is true" (
+  face: Face,
+  seed: Int,
+) {
+  set_time_limit(120s)
+  puzzle = Puzzle.make(face.recipe(), seed)
+  (survey, falls) = (puzzle.survey, puzzle.answer.falls)
+  for (labels, hint) in hints_in_a_game(puzzle, seed) {
+    for refutation in hint.refutations {
+      for limit, chart in ask_everything(survey, labels, refutation.argument) {
+        expect (falls[limit.cell] <= limit.winter) == (limit.pace == :slowest)
+        truth = Exposure.of(survey.grid(), falls, limit.cell)
+        for bar in chart.bars {
+          expect read_note(survey, limit.cell, bar).has(truth.opens_after(bar.side))
+        }
+      }
+    }
+  }
+}
+
+test "whatever the labels, every Why in a check is offered by the rule, and forces its limit" (
+  face: Face,
+  seed: Int,
+) {
+  set_time_limit(120s)
+  var rng = random.new(seed)
+  puzzle = Puzzle.make(face.recipe(), seed)
+  for slip_rate in [0.02, 0.05, 0.1, 0.2, 1.0] {
+    attempt = Attempt.resume(copy puzzle, puzzle.answer.rocks.map(rock => {
+      if rng.chance(slip_rate) { Rock.all.get(rng.below(4)) } else { some(rock) }
+    }))
+
+    _ = ask_everything(puzzle.survey, attempt.labels, attempt.clash() else continue)
   }
 }

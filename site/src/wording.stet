@@ -3,8 +3,9 @@ import ./chart { telling_winter }
 import ./rules/argument { Step }
 import ./rules/deduction { Refutation }
 import ./rules/estimate { Pace }
+import ./rules/reason { Reason }
 import ./rules/survey { Survey }
-import ./rules/weather { Rock, outlasts }
+import ./rules/weather { Hardness, Rock, outlasts }
 
 // What the record says of a block, as a clause such as "C3 fell in winter 3".
 pub fn recorded_fate(survey: Survey, cell: Int) -> Text {
@@ -88,21 +89,38 @@ pub fn conclusion(survey: Survey, labels: [Rock?], supposed: Int?, pace: Pace, s
       and result.starts_with("Even if ") == (supposed != vein and labels[vein] is none)
   }
 
-  name = survey.grid().name(step.cell)
-  vein = survey.veins.at(step.cell) else panic("a step is about air")
-  rock = Rock.all.first_where(it => it.hardness == step.hardness) else panic("a step is about air")
-  subject = if supposed == vein {
-    "Then {name}"
-  } else if labels[vein] is none {
-    "Even if it's {rock.name}, {name}"
-  } else {
-    "Being {rock.name}, {name}"
-  }
-
+  subject = introduce(survey, labels, supposed, step.cell, step.hardness)
   winter = telling_winter(survey, pace, step)
   if pace == :slowest {
     "{subject} would be gone by winter {winter}, when its wear reaches {step.hardness}."
   } else {
     "{subject} would still stand after winter {winter}, with its wear short of {step.hardness}."
+  }
+}
+
+// The answer to a "Why?". It supposes nothing, so it says what is, and not what would be.
+pub fn explanation(survey: Survey, labels: [Rock?], reason: Reason) -> Text {
+  require labels.size == survey.veins.count() and 0 <= reason.limit.cell < survey.record.size
+
+  subject = introduce(survey, labels, none, reason.limit.cell, reason.hardness)
+  (winter, hardness) = (reason.limit.winter, reason.hardness)
+  if reason.limit.pace == :slowest {
+    "{subject} is gone by winter {winter}, as its wear reaches {hardness} by then."
+  } else {
+    "{subject} still stands after winter {winter}, with its wear short of {hardness}."
+  }
+}
+
+// Names a block, and the rock that it's taken to be.
+fn introduce(survey: Survey, labels: [Rock?], supposed: Int?, cell: Int, hardness: Hardness) -> Text {
+  name = survey.grid().name(cell)
+  vein = survey.veins.at(cell) else panic("a step is about air")
+  rock = Rock.all.first_where(it => it.hardness == hardness) else panic("a step is about air")
+  if supposed == vein {
+    "Then {name}"
+  } else if labels[vein] is none {
+    "Even if it's {rock.name}, {name}"
+  } else {
+    "Being {rock.name}, {name}"
   }
 }
