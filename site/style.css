@@ -22,6 +22,7 @@
   --second-outline: #4fe3f0;
   --selection: #ffd23f;
   --witness: #ff7d9c;
+  --asked: #9cf08a;
 }
 
 body { background: var(--night) }
@@ -135,6 +136,9 @@ body { background: var(--night) }
 
 /* The notebook's pages. */
 
+/* What's scrolled to stays clear of the buttons that stick to the bottom. */
+html, .leaves { scroll-padding-block: 0.25rem 3.5rem }
+
 .leaves { flex: 1; min-height: 0; overflow-y: auto; margin-inline: -0.5rem; padding-inline: 0.5rem }
 .leaf { display: grid; gap: 0.75rem; font-size: 0.94rem; line-height: 1.45 }
 .leaf h3 { font-size: 1.2rem; font-weight: 600 }
@@ -167,6 +171,10 @@ body { background: var(--night) }
 .refutation { display: grid; gap: 0.5rem; padding-left: 0.7rem; border-left: 3px solid var(--witness) }
 .refutation h4 { font: 700 0.94rem var(--font-sans) }
 .advice > button { position: sticky; bottom: 0; box-shadow: 0 0 0 0.5rem var(--panel) }
+.answer { display: grid; gap: 0.4rem; margin-left: calc(-0.7rem - 3px); padding: 0.2rem 0 0.2rem 0.7rem; border-left: 3px solid var(--asked) }
+.answer header { display: flex; flex-wrap: wrap; align-items: baseline; gap: 0 0.6rem }
+.answer header strong { color: var(--asked) }
+.answer header small { font-size: 0.8rem; color: var(--faint) }
 .contradiction { font-weight: 600; color: #ffb3c5 }
 .verdict { padding: 0.6rem 0.8rem; font-size: 0.9rem; background: var(--raised); border-radius: 0.6rem }
 .verdict.wrong { color: #ffd6df; background: #4a2637 }
@@ -177,6 +185,8 @@ body { background: var(--night) }
 /* A chart of one block's winters. */
 
 .ledger {
+  --name-width: 8.9rem;
+
   display: grid;
   gap: 3px;
   padding: 0.6rem;
@@ -191,9 +201,9 @@ body { background: var(--night) }
 
 /* A row's name takes a line of its own if the winters wouldn't fit beside it. */
 .ledger > div > span:first-child {
-  --shortfall: calc(8.9rem + var(--winters) * 1.25rem - 100%);
+  --shortfall: calc(var(--name-width) + var(--winters) * 1.25rem - 100%);
 
-  flex: 0 0 clamp(8.9rem, var(--shortfall) * 9999, 100%);
+  flex: 0 0 clamp(var(--name-width), var(--shortfall) * 9999, 100%);
   max-width: none;
   text-align: left;
   white-space: nowrap;
@@ -202,6 +212,23 @@ body { background: var(--night) }
 .ledger small { font-size: 0.72rem; color: var(--faint) }
 .ledger .winters { color: var(--faint) }
 .ledger .total { font-weight: 700 }
+
+.ledger:has(.why) { --name-width: 11.6rem }
+.bar > span:has(.why) { display: flex; align-items: baseline; gap: 0.25em }
+
+.why {
+  min-height: 1.5rem;
+  margin-inline: auto 0.2rem;
+  padding: 0 0.35rem;
+  font-size: 0.75rem;
+  font-weight: 600;
+  color: var(--asked);
+  background: var(--raised);
+  border-radius: 0.35rem;
+}
+
+.why:hover { background: var(--line) }
+.why[aria-expanded="true"] { color: var(--night); background: var(--asked) }
 
 .mark-covered { background: #232838 }
 .mark-exposed { background: #a9cdf2 }

@@ -1,13 +1,16 @@
 // The notebook's pages for a hint and for a check.
+import browser
+import ./asking { Place, Why }
 import ./chart { Chart }
 import ./ledger { Ledger }
 import ./rules/argument { Argument }
 import ./rules/deduction { Deduction }
+import ./rules/reason { Reason }
 import ./session { Advice }
 import ./wording
 
 pub view AdviceLeaf(advice: Advice) {
-  <div class="leaf advice" role="status">
+  <div class="leaf advice" role="status" aria-atomic="false">
     match advice {
       :hint(hint) => <Hint hint={hint}/>
       :clash(clash) => {
@@ -15,7 +18,7 @@ pub view AdviceLeaf(advice: Advice) {
         <p>
           "Here's the first place where your labels part ways with the record. The fault may be in this vein, in the rock that covers it, or farther out."
         </p>
-        <div class="refutation"><Steps argument={clash} supposed={none}/></div>
+        <div class="refutation"><Steps argument={clash} number={0} supposed={none}/></div>
       }
       :no_clash => {
         <h3>"Nothing clashes so far"</h3>
@@ -41,10 +44,10 @@ view Hint(hint: Deduction) {
       "This hint sets aside {@other_mistakes.with_noun("wrong label", "wrong labels")} elsewhere."
     </p>
   }
-  for refutation in hint.refutations key refutation.rock {
+  for number, refutation in hint.refutations key refutation.rock {
     <div class="refutation">
       <h4>{wording.supposition(refutation)}</h4>
-      <Steps argument={refutation.argument} supposed={hint.vein}/>
+      <Steps argument={refutation.argument} number={number} supposed={hint.vein}/>
     </div>
   }
   <button
@@ -58,22 +61,58 @@ view Hint(hint: Deduction) {
   </button>
 }
 
-// `supposed` is the vein whose rock the argument is trying out.
-view Steps(argument: Argument, supposed: Int?) {
+// `number` tells a hint's two arguments apart. `supposed` is the vein whose rock is being tried
+// out.
+view Steps(argument: Argument, number: Int, supposed: Int?) {
   live survey = session.puzzle.survey
 
   for index, step in argument.steps key index {
+    place = Place { argument: number, step: index }
     <p class="step">
       {wording.conclusion(@survey, session.working_labels, supposed, argument.pace, step)}
     </p>
-    <Ledger
+    <Winters
       chart={Chart.of_step(@survey, session.estimate, argument, index)}
-      label="The winters of {@survey.grid().name(step.cell)}"
+      cell={step.cell}
+      place={place}
     />
+
+    // The answers aren't drawn inside one another, so a deep one is as wide as the first.
+    for why in asking.open_under(place) key why.place() {
+      <Answer why={why} step_cell={step.cell}/>
+    }
   }
   if argument.steps.last() is some(last) {
     <p class="contradiction">
       "But {wording.contradicted_fate(@survey, argument.pace, last.cell)}."
     </p>
   }
+}
+
+view Answer(why: Why, step_cell: Int) {
+  live survey = session.puzzle.survey
+  live reason = Reason.of(@survey, session.working_labels, session.estimate, why.limit)
+  live trail = [step_cell] + why.from.asked.map(limit => limit.cell)
+
+  <div class="answer" on.mount={element.scroll_into_view(block: :nearest)}>
+    <header>
+      <strong>"Why “{why.note}”?"</strong>
+      <small>"Asked from {@trail.map(cell => @survey.grid().name(cell)).join(" › ")}"</small>
+    </header>
+    <p>{wording.explanation(@survey, session.working_labels, @reason)}</p>
+    <Winters
+      chart={Chart.of_reason(@survey, session.estimate, @reason)}
+      cell={why.limit.cell}
+      place={why.place()}
+    />
+  </div>
+}
+
+view Winters(chart: Chart, cell: Int, place: Place) {
+  <Ledger
+    chart={chart}
+    label="The winters of {session.puzzle.survey.grid().name(cell)}"
+    asked={asking.asked_from(place)}
+    on.ask={asking.toggle(Why { from: place, limit: value.question else return, note: value.note })}
+  />
 }

@@ -52,7 +52,7 @@ test "a longer hint follows a fall from one block to the next" {
   tab.click(css(".portrait strong", text: "The Queen"))
   for _ in 0..11 {
     tab.click("Hint")
-    tab.click(css(".advice button"))
+    tab.click(css(".advice > button"))
   }
 
   tab.click("Hint")
@@ -64,11 +64,11 @@ test "a longer hint follows a fall from one block to the next" {
     "But D4 fell in winter 3.",
   ]
   expect tab.texts(css(".bar [role=rowheader]")) == [
-    "Top D2 falls in 2+",
+    "Top D2 falls in 2+ Why?",
     "Left open air",
     "Top D3 falls in 3+",
     "Left open air",
-    "Bottom D5 falls in 4",
+    "Bottom D5 falls in 4 Why?",
   ]
   expect tab.texts(css(".total [role=cell]")) == ["1", "2", "1", "2", "3"]
 }
@@ -97,8 +97,14 @@ test "a hint of three steps shows them all, through an unlabeled block to an out
     "But O7 was gone from the outline of winter 11.",
   ]
   expect tab.texts(css(".bar [role=rowheader]")) == [
-    "Top P5 falls by 5", "Top P6 falls by 7", "Top O4 falls in 3+", "Right P5 falls in 4+",
-    "Top O5 falls in 7+", "Right P6 falls in 6+", "Bottom O7 falls in 9+", "Top O6 falls in 10+",
+    "Top P5 falls by 5",
+    "Top P6 falls by 7",
+    "Top O4 falls in 3+ Why?",
+    "Right P5 falls in 4+ Why?",
+    "Top O5 falls in 7+",
+    "Right P6 falls in 6+",
+    "Bottom O7 falls in 9+ Why?",
+    "Top O6 falls in 10+",
   ]
 
   ringed = ["O4", "O5", "O6", "O7", "P5", "P6", "P7"].filter(block => {
@@ -129,9 +135,9 @@ test "a hint shows the sides that it needs to have stayed covered" {
   // All that the record says of E4 and F5 is that they were gone by winter 6. If either had fallen
   // in winter 1, E5 could be medium.
   expect chart_rows(tab) == [
-    "Top E4 falls in 3+: . .",
+    "Top E4 falls in 3+ Why?: . .",
     "Left D5 falls in 1+: . ?",
-    "Right F5 falls in 3+: . .",
+    "Right F5 falls in 3+ Why?: . .",
     "Bottom open air: # #",
     "Wear, at most: 1 3",
   ]

@@ -47,7 +47,7 @@ test "a solved face leads on to the next, and the gallery remembers it" {
   solve_child(tab)
   tab.click("On to The Shepherd")
   tab.click("Hint")
-  tab.click(css(".advice button"))
+  tab.click(css(".advice > button"))
   tab.click("Faces")
   expect tab.texts(css(".portrait small"))[..3]
     == ["A first look · Solved", "Gentle · Begun", "Steady · Not begun"]
@@ -102,7 +102,7 @@ test "new veins make another puzzle, which outlasts a reload and can be solved" 
   expect tally(tab) == fresh and fresh.starts_with("0 of")
   while tab.is_visible("Hint") {
     tab.click("Hint")
-    tab.click(css(".advice button"))
+    tab.click(css(".advice > button"))
   }
 
   expect tab.is_visible("You've read the rock") and tab.texts(css(".solved li")) != first_rocks
@@ -129,7 +129,7 @@ test "every way to begin again asks before it erases a label, and begins the rig
   button = each("Start over", "First puzzle", "Lay new veins")
   tab = open_puzzle(:shepherd, 1)
   tab.click("Hint")
-  tab.click(css(".advice button.primary"))
+  tab.click(css(".advice > button"))
   before = saved_in(tab).progress_on(:shepherd)
   tab.click("Faces")
   tab.click(button)

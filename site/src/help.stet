@@ -58,6 +58,9 @@ view Method() {
       "Each label pencils in more dates, which tell you when the blocks behind were uncovered."
     </li>
     <li>
+      "If a hint takes a neighbor's fall for granted, press Why? to see that neighbor's winters too."
+    </li>
+    <li>
       "From The Queen on, you'll have to work backward. Try a label, and see whether a neighbor could still have fallen when it did."
     </li>
   </ul>

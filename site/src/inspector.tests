@@ -1,5 +1,5 @@
 import test_tabs { BrowserTab, css, wait }
-import ./player { chart_rows, click_block, open_game, open_puzzle }
+import ./player { chart_rows, charts_fit, click_block, open_game, open_puzzle }
 import ./rules/estimate { Estimate }
 import ./rules/faces { Face }
 import ./rules/puzzle { Puzzle }
@@ -81,13 +81,6 @@ fn blocks_by_chart_length(puzzle: Puzzle) -> List<Text> {
   }
 
   blocks.values()
-}
-
-fn charts_fit(tab: BrowserTab) -> Bool {
-  cells = tab.bounding_boxes(css(".ledger > div > span"))
-  cells.size == tab.count(css(".ledger > div > span"))
-    and cells.all(cell => min(cell.width, cell.height) >= 16.0)
-    and not tab.overflows_horizontally(css("html, .ledger, .ledger > div > span"))
 }
 
 test "every figure and note fits its place, on a chart of any length in a window of any width" {

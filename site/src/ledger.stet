@@ -1,5 +1,6 @@
 // Draws a chart of one block's winters.
-import ./chart { Chart, Mark }
+import ./chart { Bar, Chart, Mark }
+import ./rules/reason { Limit }
 
 table spoken(mark: Mark) -> Str {
   :covered => "covered"
@@ -7,7 +8,8 @@ table spoken(mark: Mark) -> Str {
   :exposed => "exposed"
 }
 
-pub view Ledger(chart: Chart, label: Str) {
+// `asked` are the questions whose answers are open.
+pub view Ledger(chart: Chart, label: Str, asked: [Limit] = [], on.ask: Bar) {
   <div class="ledger" role="table" aria-label={label} style.--winters={chart.winters.size}>
     <div class="winters" role="row">
       <span role="columnheader">"Winter"</span>
@@ -17,7 +19,20 @@ pub view Ledger(chart: Chart, label: Str) {
     </div>
     for bar in chart.bars {
       <div class="bar" role="row">
-        <span role="rowheader">"{bar.side.title} " <small>{bar.note}</small></span>
+        <span role="rowheader">
+          "{bar.side.title} " <small>{bar.note}</small>
+          if bar.question is some(limit) {
+            " "
+            <button
+              class="plain why"
+              aria-label="Why? {bar.note}"
+              aria-expanded={asked.has(limit)}
+              on.click={on.ask(bar)}
+            >
+              "Why?"
+            </button>
+          }
+        </span>
         for index, mark in bar.marks key index {
           <span role="cell" class="mark-{mark.name}" aria-label={spoken(mark)}></span>
         }

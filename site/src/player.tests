@@ -129,12 +129,12 @@ fn rock_of(color: TestColor) -> Text {
 
 pub fn tally(tab: BrowserTab) -> Text { tab.texts(css(".tally")).join("") }
 
-// Reads the charts on the page, a row at a time. A bar has # for a winter of exposure, ? for a
+// Reads a chart, a row at a time. A bar has # for a winter of exposure, ? for a
 // winter of doubt, and a dot for a winter under cover.
-pub fn chart_rows(tab: BrowserTab) -> List<Text> {
+pub fn chart_rows(tab: BrowserTab, chart: Str = ".ledger") -> List<Text> {
   var rows = List<Text>()
-  for row in 2..=tab.count(css(".ledger > div")) {
-    cells = ".ledger > div:nth-child({row}) > span"
+  for row in 2..=tab.count(css("{chart} > div")) {
+    cells = "{chart} > div:nth-child({row}) > span"
     texts = tab.texts(css(cells))
     marks = List.filled_by(texts.size - 1, index => {
       match tab.attribute(css("{cells}:nth-child({index + 2})"), "aria-label") else "" {
@@ -149,4 +149,11 @@ pub fn chart_rows(tab: BrowserTab) -> List<Text> {
   }
 
   rows
+}
+
+pub fn charts_fit(tab: BrowserTab) -> Bool {
+  cells = tab.bounding_boxes(css(".ledger > div > span"))
+  cells.size == tab.count(css(".ledger > div > span"))
+    and cells.all(cell => min(cell.width, cell.height) >= 16.0)
+    and not tab.overflows_horizontally(css("html, .ledger, .ledger > div > span"))
 }

@@ -1,6 +1,7 @@
 // The state of play: which face is open, its labels, and the block that's being looked at.
 import storage
 import extra/undo
+import ./asking
 import ./film
 import ./rules/argument { Argument }
 import ./rules/attempt { Attempt }
@@ -21,6 +22,8 @@ pub var face: Face = @saved.value.last_face
 pub var selected: Int? = none
 pub var advice: Advice? = none
 pub var history = undo.History<Labels>.new()
+
+tested claim asking.open.is_empty() or @advice is some(:hint(_) | :clash(_))
 
 pub live progress: Progress = @saved.value.progress_on(@face)
 
@@ -83,7 +86,7 @@ pub fn standing(of: Face) -> Standing { @saved.value.standing(of) }
 
 // Choosing open air chooses nothing.
 pub fn select(cell: Int?) {
-  @advice = none
+  dismiss_advice()
   @selected = if cell is some(chosen) and @puzzle.survey.veins.at(chosen) is not none {
     cell
   } else {
@@ -136,8 +139,14 @@ pub fn check_labels() {
     select(clash.steps[0].cell)
     @advice = :clash(clash)
   } else {
+    dismiss_advice()
     @advice = :no_clash
   }
+}
+
+fn dismiss_advice() {
+  @advice = none
+  asking.close_all()
 }
 
 fn relabel(labels: Labels) {
@@ -147,7 +156,7 @@ fn relabel(labels: Labels) {
 }
 
 fn save_labels(labels: Labels) {
-  @advice = none
+  dismiss_advice()
   if save(Progress { ..@progress, labels }) and @is_solved { celebrate() }
 }
 
@@ -178,6 +187,6 @@ fn notice_other_tab() {
 // What was done on one puzzle means nothing on another, or once another tab has changed it.
 fn forget_recent() {
   @history.clear()
-  @advice = none
+  dismiss_advice()
   film.rewind()
 }

@@ -112,7 +112,13 @@ pub fn explanation(survey: Survey, labels: [Rock?], reason: Reason) -> Text {
 }
 
 // Names a block, and the rock that it's taken to be.
-fn introduce(survey: Survey, labels: [Rock?], supposed: Int?, cell: Int, hardness: Hardness) -> Text {
+fn introduce(
+  survey: Survey,
+  labels: [Rock?],
+  supposed: Int?,
+  cell: Int,
+  hardness: Hardness,
+) -> Text {
   name = survey.grid().name(cell)
   vein = survey.veins.at(cell) else panic("a step is about air")
   rock = Rock.all.first_where(it => it.hardness == hardness) else panic("a step is about air")

@@ -36,7 +36,11 @@ pub fn Reason.question(self, survey: Survey, side: Side) -> Limit? {
   if @cause == cell { return none }
   (pace, fall, recorded) = (@limit.pace, @exposure.opens_after(side), survey.record[cell])
   match pace {
-    :fastest if min(fall, @limit.winter) > recorded.earliest => Limit { cell, pace, winter: fall - 1 }
+    :fastest if min(fall, @limit.winter) > recorded.earliest => Limit {
+      cell,
+      pace,
+      winter: fall - 1,
+    }
     :slowest if fall < min(@limit.winter, recorded.latest) => Limit { cell, pace, winter: fall }
     else => none
   }
