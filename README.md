@@ -12,7 +12,7 @@ It's written in Stet, whose pages are experimental. It has only been tried in Ch
 - **Choose a block,** by pointer or arrow keys. The notebook charts the winters in which each of its sides was exposed, and the wear that adds up to.
 - **Label its vein** Soft, Medium or Hard (S, M, H). The dates that follow from your labels are penciled in, and they tell you about the blocks behind. A wrong label isn't flagged until you ask, though it may pencil in a date that the record rules out. The blocks behind it are still worked out from the record.
 - **Hint** lays out the winters that force one vein. **Check** shows the first block at which your labels break the record.
-- **Why?** beside a bar of a hint or a check opens that neighbor's winters, and rings it on the face. Press it again to close them.
+- **Why?** beside a bar of a hint or a check opens that neighbor's winters, and frames it on the face. Press it again to close them.
 - **The slider** shows the face after any winter, as far as that's known. Once you've solved it, the film runs for up to 30 winters.
 - **Faces** has six carvings, from easy to hard. Each can be given new veins as often as you like, and "First puzzle" brings back its hand-picked one. Your progress is kept in the browser, and shared by its tabs. If a tab has missed another's work on the same face, your next press there only brings it up to date.
 

@@ -1,6 +1,6 @@
 import test_tabs { BrowserTab, css, open_blank_tab, wait }
 import ./player {
-  chart_rows, charts_fit, click_block, label, open_game, open_puzzle, saved_in, tally,
+  chart_rows, charts_fit, click_block, color_in, label, open_game, open_puzzle, saved_in, tally,
 }
 import ./rules/faces { Face }
 import ./rules/puzzle { Puzzle }
@@ -141,6 +141,36 @@ test "each answer says which bar it's for, and closes with the one that it was a
   expect headings(tab) == from_f5
   tab.click("Why? E4 falls in 3+")
   expect headings(tab) == from_e4[..1] + from_f5
+}
+
+fn framed(tab: BrowserTab) -> List<Text> {
+  blocks: List<Text> = ["E3", "E4", "E5", "F4", "F5", "G5"]
+  blocks.filter(block => {
+    [(0.5, 0.0), (0.0, 0.5), (1.0, 0.5), (0.5, 1.0)].all(((x, y)) => {
+      color = color_in(tab, block, x, y, face: :giant)
+      color.g > 230 and color.r < 170 and color.b < 150
+    })
+  })
+}
+
+test "a block is marked on the face, undimmed, for as long as its chart is open" {
+  set_time_limit(120s)
+  tab = open_puzzle(:giant, Face.giant.first_seed)
+  undimmed = color_in(tab, "G5", 0.5, 0.5, face: :giant)
+  tab.click("Hint")
+  dimmed = color_in(tab, "G5", 0.5, 0.5, face: :giant)
+  expect dimmed.r < undimmed.r - 50 and framed(tab).is_empty()
+
+  tab.click("Why? F5 falls in 3+")
+  ask_in(tab, 1, "G5 falls in 2+")
+  expect framed(tab) == ["F5", "G5"] and color_in(tab, "G5", 0.5, 0.5, face: :giant) == undimmed
+  tab.click("Why? F5 falls in 3+")
+  expect framed(tab).is_empty() and color_in(tab, "G5", 0.5, 0.5, face: :giant) == dimmed
+
+  tab.click("Why? E4 falls in 3+")
+  expect framed(tab) == ["E4"]
+  tab.click("Label it soft")
+  expect framed(tab).is_empty()
 }
 
 test "an answer opens under its own step, in its own argument" {

@@ -1,5 +1,6 @@
 // The canvas that the face is drawn on.
 import browser
+import ./asking
 import ./film
 import ./paint/layout { Layout }
 import ./paint/notes { Notes }
@@ -32,6 +33,7 @@ pub view Board() {
     givens: session.puzzle.givens,
     penciled: @penciled,
     witnesses: witnesses(),
+    asked: asking.open.map(why => why.limit.cell),
     selected: session.selected,
     hovered: if film.is_playing { none } else { @hovered },
   }

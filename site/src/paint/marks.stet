@@ -11,6 +11,7 @@ const first_outline_color = "#ffffff"
 const second_outline_color = "#4fe3f0"
 pub const selection_color = "#ffd23f"
 pub const witness_color = "#ff7d9c"
+const asked_color = "#9cf08a"
 
 // Draws round the rock that was still standing once this winter was over. The second outline is
 // dashed, so that both show where they run together.
@@ -87,6 +88,15 @@ pub fn paint_ring(pen: Pen, layout: Layout, cell: Int, color: Str) {
   pen.begin_path()
   pen.round_rect(x, y, layout.block * 0.76, layout.block * 0.76, layout.block * 0.2)
   stroke_cased(pen, color, (layout.block * 0.06).clamp(2.0, 3.5))
+}
+
+// Marks a block that's been asked about. The frame is at its edge, so that a ring or an outline can
+// show inside it.
+pub fn paint_frame(pen: Pen, layout: Layout, cell: Int) {
+  (x, y) = layout.point(cell, 0.0, 0.0)
+  pen.begin_path()
+  pen.round_rect(x, y, layout.block, layout.block, layout.block * 0.12)
+  stroke_cased(pen, asked_color, (layout.block * 0.09).clamp(2.5, 5.0))
 }
 
 // The eye is only light and shadow in a hollow, and isn't a block.

@@ -10,12 +10,13 @@ import ./layout { Layout }
 import ./marks
 import ./scene { Scene }
 
-// `witnesses` are the blocks that the advice on show is about.
+// `witnesses` are the blocks that the advice on show is about, and `asked` are those whose "Why?" is open.
 pub data Notes {
   is_solved: Bool,
   givens: Labels,
   penciled: List<Winter?>,
   witnesses: List<Int>,
+  asked: List<Int>,
   selected: Int?,
   hovered: Int?,
 }
@@ -51,10 +52,10 @@ fn Notes.paint_writing(self, pen: Pen, layout: Layout, scene: Scene, cell: Int, 
   }
 }
 
-// Advice dims all but its witnesses, the blocks that cover them, and the first one's vein.
+// Advice dims all but the blocks that it charts, those that cover them, and the first one's vein.
 fn Notes.dimmed(self, veins: Veins) -> List<Bool> {
   first = @witnesses.first() else return List.filled(veins.grid.size(), false)
-  lit = @witnesses.flat_map(cell => veins.grid.neighbors(cell) + [cell])
+  lit = (@witnesses + @asked).flat_map(cell => veins.grid.neighbors(cell) + [cell])
   in_vein = whole_vein(veins, first)
   List.filled_by(veins.grid.size(), cell => {
     veins.at(cell) is not none and not lit.has(cell) and not in_vein[cell]
@@ -73,6 +74,7 @@ fn Notes.paint_attention(self, pen: Pen, layout: Layout, veins: Veins) {
   }
 
   for cell in @witnesses { marks.paint_ring(pen, layout, cell, marks.witness_color) }
+  for cell in @asked { marks.paint_frame(pen, layout, cell) }
 }
 
 fn whole_vein(veins: Veins, cell: Int) -> List<Bool> {
