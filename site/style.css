@@ -136,9 +136,6 @@ body { background: var(--night) }
 
 /* The notebook's pages. */
 
-/* What's scrolled to stays clear of the buttons that stick to the bottom. */
-html, .leaves { scroll-padding-block: 0.25rem 3.5rem }
-
 .leaves { flex: 1; min-height: 0; overflow-y: auto; margin-inline: -0.5rem; padding-inline: 0.5rem }
 .leaf { display: grid; gap: 0.75rem; font-size: 0.94rem; line-height: 1.45 }
 .leaf h3 { font-size: 1.2rem; font-weight: 600 }
@@ -179,6 +176,9 @@ html, .leaves { scroll-padding-block: 0.25rem 3.5rem }
 .verdict { padding: 0.6rem 0.8rem; font-size: 0.9rem; background: var(--raised); border-radius: 0.6rem }
 .verdict.wrong { color: #ffd6df; background: #4a2637 }
 .game .leaves > .verdict { margin-bottom: 0.75rem }
+
+/* What's scrolled to stays clear of the buttons that stick to the bottom. */
+#advice-heading, #advice-opening, .answer, .why { scroll-margin-block: 0.25rem 3.75rem }
 
 .solved h3 { font-size: 1.5rem; color: var(--soft) }
 

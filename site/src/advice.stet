@@ -14,15 +14,15 @@ pub view AdviceLeaf(advice: Advice) {
     match advice {
       :hint(hint) => <Hint hint={hint}/>
       :clash(clash) => {
-        <h3>"A label is wrong"</h3>
+        <h3 id="advice-heading">"A label is wrong"</h3>
         <p>
           "Here's the first place where your labels part ways with the record. The fault may be in this vein, in the rock that covers it, or farther out."
         </p>
         <div class="refutation"><Steps argument={clash} number={0} supposed={none}/></div>
       }
       :no_clash => {
-        <h3>"Nothing clashes so far"</h3>
-        <p>
+        <h3 id="advice-heading">"Nothing clashes so far"</h3>
+        <p id="advice-opening">
           "No block is at odds with the record yet. A wrong label may only show once the veins around it have theirs."
         </p>
       }
@@ -35,7 +35,7 @@ view Hint(hint: Deduction) {
   live label = session.attempt.labels[hint.vein]
   live other_mistakes = session.attempt.mistakes() - (if @label is none { 0 } else { 1 })
 
-  <h3>
+  <h3 id="advice-heading">
     "The vein through {@name} is {hint.rock.name}"
     if @label is some(wrong) { ", not {wrong.name}" }
   </h3>
@@ -110,6 +110,7 @@ view Answer(why: Why, step_cell: Int) {
 
 view Winters(chart: Chart, cell: Int, place: Place) {
   <Ledger
+    id={if place == Place { argument: 0, step: 0 } { "advice-opening" } else { none }}
     chart={chart}
     label="The winters of {session.puzzle.survey.grid().name(cell)}"
     asked={asking.asked_from(place)}

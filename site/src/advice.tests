@@ -1,4 +1,4 @@
-import test_tabs { BrowserTab, css }
+import test_tabs { BrowserTab, css, open_blank_tab, wait }
 import ./player {
   chart_rows, child_answer, click_block, color_in, figure, label, open_game, open_puzzle, point_in,
   rock_drawn, tally,
@@ -226,4 +226,68 @@ test "a face that's fully labeled but wrong says so" {
 
   expect tally(tab) == "11 of 11 veins labeled"
   expect tab.has_text(css(".verdict"), "they don't fit the record")
+}
+
+// Whether these are all in the window, and clear of the buttons that stick to its bottom.
+fn in_view(tab: BrowserTab, parts: [Str]) -> Bool {
+  wait(100ms)
+  floor = tab.bounding_box(css(".tools")).y
+  parts.all(part => {
+    box = tab.bounding_boxes(css(part))[0]
+    box.y >= 0.0 and box.y + box.height <= floor
+  })
+}
+
+test "on a phone, Hint brings its heading and first chart into view, and E3's date stays clear" {
+  set_time_limit(120s)
+  tab = open_puzzle(:giant, Face.giant.first_seed)
+  tab.resize(390, 800)
+  wait(100ms)
+  spots = [0.3, 0.4, 0.5, 0.6, 0.7]
+  date = spots.map(across => color_in(tab, "E3", across, 0.5, face: :giant))
+  tab.click("Hint")
+  expect in_view(tab, [".advice h3", ".total"])
+  expect tab.texts(css(".total [role=rowheader]")) == ["Wear, at most"]
+
+  // The page goes no farther than it has to, which keeps most of the face in the window.
+  chart = tab.bounding_box(css(".ledger"))
+  expect tab.bounding_box(css(".tools")).y - (chart.y + chart.height) < 20.0
+  expect spots.map(across => color_in(tab, "E3", across, 0.5, face: :giant)) == date
+}
+
+test "on a small phone, Check brings what it found into view, by button or by key" {
+  set_time_limit(120s)
+  tab = open_blank_tab()
+  tab.add_touch_screen()
+  tab.resize(320, 480)
+  tab.visit("/")
+  wait(100ms)
+  (rock, found) = each(("h", ".ledger"), ("m", ".advice p"))
+  click_block(tab, "B6")
+  tab.press(rock)
+  if each(true, false) { tab.click("Check") } else { tab.press("c") }
+  expect in_view(tab, [".advice h3", found])
+}
+
+test "in a window that's too short for both, the heading is what shows" {
+  set_time_limit(120s)
+  tab = open_puzzle(:giant, Face.giant.first_seed)
+  tab.resize(568, 260)
+  tab.press("i")
+  expect in_view(tab, [".advice h3"]) and not in_view(tab, [".ledger"])
+}
+
+test "Hint goes back to its heading from far down the notebook" {
+  set_time_limit(120s)
+  tab = open_game()
+  tab.resize(1280, 560)
+  wait(100ms)
+  click_block(tab, "B6")
+  tab.click("Hint")
+  tab.scroll_by(css(".leaves"), 0.0, 1000.0)
+  wait(500ms)
+  expect tab.bounding_box(css(".advice h3")).y < tab.bounding_box(css(".leaves")).y
+  tab.click("Hint")
+  expect in_view(tab, [".ledger"])
+  expect tab.bounding_box(css(".advice h3")).y >= tab.bounding_box(css(".leaves")).y
 }

@@ -9,8 +9,8 @@ table spoken(mark: Mark) -> Str {
 }
 
 // `asked` are the questions whose answers are open.
-pub view Ledger(chart: Chart, label: Str, asked: [Limit] = [], on.ask: Bar) {
-  <div class="ledger" role="table" aria-label={label} style.--winters={chart.winters.size}>
+pub view Ledger(chart: Chart, label: Str, asked: [Limit] = [], on.ask: Bar, ...div) {
+  <div class="ledger" role="table" aria-label={label} style.--winters={chart.winters.size} ...>
     <div class="winters" role="row">
       <span role="columnheader">"Winter"</span>
       for winter in chart.winters {

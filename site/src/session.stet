@@ -128,7 +128,7 @@ pub fn ask_for_hint() {
   if not save(next) { return }
   film.rewind()
   select(hint.first_block())
-  @advice = :hint(hint)
+  give_advice(:hint(hint))
 }
 
 pub fn check_labels() {
@@ -137,11 +137,18 @@ pub fn check_labels() {
   if @attempt.clash() is some(clash) {
     film.rewind()
     select(clash.steps[0].cell)
-    @advice = :clash(clash)
+    give_advice(:clash(clash))
   } else {
-    dismiss_advice()
-    @advice = :no_clash
+    give_advice(:no_clash)
   }
+}
+
+// The heading is scrolled to last, so that it's what shows if the window is too short for both.
+fn give_advice(given: Advice) {
+  dismiss_advice()
+  @advice = given
+  Window.scroll_into_view("advice-opening")
+  Window.scroll_into_view("advice-heading")
 }
 
 fn dismiss_advice() {
