@@ -1,10 +1,10 @@
 // A block's winters laid out for reading: when each side is exposed, and the wear that adds up to.
-import ./rules/argument { Argument, Step }
+import ./rules/argument { Argument, Premises, Step }
 import ./rules/estimate { Estimate, Pace }
 import ./rules/grid { Side }
 import ./rules/reason { Limit, Reason }
 import ./rules/survey { Span, Survey }
-import ./rules/weather { Exposure, Winter, outlasts }
+import ./rules/weather { Exposure, Rock, Winter, outlasts }
 
 // A chart keeps at least this many winters, even if nothing happens in some of them.
 const fewest_winters = 6
@@ -55,7 +55,39 @@ pub fn Chart.of_step(survey: Survey, estimate: Estimate, argument: Argument, ind
     }
   }
 
+  claim every bar in result.bars {
+    bar.question == reason_in_step(survey, argument, index).question(survey, bar.side)
+  }
+
   Chart.of_reason(survey, estimate, reason_in_step(survey, argument, index))
+}
+
+// Whatever a step's chart asks is a limit that has an answer. The labels `on_trial` may be any.
+pub proof fn steps_ask_what_has_an_answer(
+  survey: Survey,
+  labels: [Rock?],
+  on_trial: [Rock?],
+  argument: Argument,
+  index: Int,
+) {
+  require labels.size == survey.veins.count() == on_trial.size and 0 <= index < argument.steps.size
+
+  spec estimate = Estimate.of(survey, labels)
+
+  require Premises.of(survey, on_trial, estimate, argument.pace)
+    .are_refuted_by(argument.steps, none)
+
+  claim if Chart.of_step(survey, estimate, argument, index) returns chart {
+    every bar in chart.bars {
+      if bar.question is some(limit) { limit.is_found_by(survey, estimate) }
+    }
+  }
+
+  prove if reason_in_step(survey, argument, index) returns reason {
+    every side: Side {
+      if reason.question(survey, side) is some(limit) { limit.is_found_by(survey, estimate) }
+    }
+  }
 }
 
 fn reason_in_step(survey: Survey, argument: Argument, index: Int) -> Reason {
@@ -73,6 +105,24 @@ fn reason_in_step(survey: Survey, argument: Argument, index: Int) -> Reason {
 // exposure.
 pub fn Chart.of_reason(survey: Survey, estimate: Estimate, reason: Reason) -> Chart {
   require 0 <= reason.limit.cell < survey.record.size
+  claim result.marked == Span.exactly(reason.limit.winter)
+
+  // Every question is offered, and on its own side's bar.
+  claim every bar in result.bars { bar.question == reason.question(survey, bar.side) }
+  claim every side: Side {
+    reason.question(survey, side) is none or any bar in result.bars { bar.side == side }
+  }
+
+  // The total is the reason's wear, and it ends at the limit's winter.
+  claim result.totals.size == 1
+  claim result.totals[0].wear == result.winters.map(winter => reason.exposure.wear(winter))
+  claim reason.limit.winter == 0 or result.winters.last() == reason.limit.winter
+
+  // It adds up: it starts from nothing, and grows by the bars that aren't covered in each winter.
+  claim every column, wear in result.totals[0].wear {
+    before = if column == 0 { 0 } else { result.totals[0].wear[column - 1] }
+    wear == before + result.bars.count(bar => bar.marks.get(column) != Mark.covered)
+  }
 
   (cell, pace, last) = (reason.limit.cell, reason.limit.pace, reason.limit.winter)
   winters = winters_until(last, reason.exposure)
@@ -95,6 +145,18 @@ pub fn Chart.of_reason(survey: Survey, estimate: Estimate, reason: Reason) -> Ch
       question: reason.question(survey, side),
     }
   })
+
+  prove every column, winter in winters {
+    bars.count(bar => bar.marks.get(column) != Mark.covered)
+      == Side.all.count(side => reason.exposure.is_open(side, winter))
+  } by {
+    prove every i, bar in bars {
+      (bar.marks.get(column) != Mark.covered) == reason.exposure.is_open(sides[i], winter)
+    }
+
+    prove bars.count(bar => bar.marks.get(column) != Mark.covered)
+      == sides.count(side => reason.exposure.is_open(side, winter))
+  }
 
   title = if pace == :slowest { "Wear, at least" } else { "Wear, at most" }
   Chart {
@@ -125,6 +187,9 @@ fn cover_in_reason(survey: Survey, estimate: Estimate, reason: Reason, side: Sid
 
 // Leaves out the early winters in which a buried block took no wear, all but the last of them.
 fn winters_until(last: Winter, exposure: Exposure) -> List<Winter> {
+  claim every column, winter in result { 1 <= winter == last + 1 - result.size + column }
+  claim if result.first() is some(first) { exposure.wear(first - 1) == 0 } else { last == 0 }
+
   last_buried = Side.all.map(side => exposure.opens_after(side)).min() else 0
   first = max(1, min(last_buried, last + 1 - fewest_winters))
   List.filled_by(last + 1 - first, index => first + index)

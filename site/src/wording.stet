@@ -101,6 +101,10 @@ pub fn conclusion(survey: Survey, labels: [Rock?], supposed: Int?, pace: Pace, s
 // The answer to a "Why?". It supposes nothing, so it says what is, and not what would be.
 pub fn explanation(survey: Survey, labels: [Rock?], reason: Reason) -> Text {
   require labels.size == survey.veins.count() and 0 <= reason.limit.cell < survey.record.size
+  claim if survey.veins.at(reason.limit.cell) is some(vein) {
+    result.starts_with("Being ") == (labels[vein] is not none)
+      and result.starts_with("Even if ") == (labels[vein] is none)
+  }
 
   subject = introduce(survey, labels, none, reason.limit.cell, reason.hardness)
   (winter, hardness) = (reason.limit.winter, reason.hardness)

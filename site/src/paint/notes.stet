@@ -10,7 +10,8 @@ import ./layout { Layout }
 import ./marks
 import ./scene { Scene }
 
-// `witnesses` are the blocks that the advice on show is about, and `asked` are those whose "Why?" is open.
+// `witnesses` are the blocks that the advice on show is about, and `asked` are those whose "Why?"
+// is open.
 pub data Notes {
   is_solved: Bool,
   givens: Labels,

@@ -96,6 +96,18 @@ pub fn Attempt.hint(self, looking_at: Int?) -> Deduction? {
   claim if result is some(hint) { @is_sound(hint) and @inquiry().bears_out(hint) }
   claim if result is some(hint) { @puzzle.survey.veins.at(hint.first_block()) == hint.vein }
 
+  // Its steps take their limits from the same estimate that "Why?" argues for.
+  claim if result is some(hint) {
+    every refutation in hint.refutations {
+      Premises.of(
+        @puzzle.survey,
+        @trusted().with_item_at(hint.vein, some(refutation.rock)),
+        Estimate.of(@puzzle.survey, @trusted()),
+        refutation.argument.pace,
+      ).are_refuted_by(refutation.argument.steps, none)
+    }
+  }
+
   inquiry = @inquiry()
   var hints = List<Deduction>()
   for vein in 0..@labels.size {

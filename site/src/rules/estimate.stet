@@ -41,6 +41,8 @@ pub fn Estimate.of(survey: Survey, labels: [Rock?]) -> Estimate {
   require labels.size == survey.veins.count()
   claim result.earliest.size == survey.record.size == result.latest.size
   claim result.follows_from(survey, labels)
+  claim every fall in result.earliest { fall <= survey.outlines.second + 1 }
+  claim every fall in result.latest { fall <= survey.outlines.second or fall == outlasts }
   claim every history: History {
     if history.explains(survey) and agrees(history, labels) { result.covers(history) }
   }
@@ -107,6 +109,7 @@ pub fn Estimate.penciled_date(self, survey: Survey, labels: [Rock?], cell: Int) 
 fn replay(survey: Survey, labels: [Rock?], pace: Pace) -> List<Winter> {
   require labels.size == survey.veins.count()
   claim result.size == survey.record.size
+  claim every fall in result { fall <= survey.outlines.second or fall == outlasts }
   claim is_replayed(survey, labels, pace, result, survey.outlines.second + 1)
   claim every history: History {
     if history.explains(survey) and agrees(history, labels) {
