@@ -1,6 +1,5 @@
 // The notebook's buttons.
 import icons { Icon }
-import ./gallery { may_discard }
 import ./rules/weather { Rock }
 import ./session
 
@@ -35,7 +34,7 @@ pub view Onward() {
         "On to {next.title}"<Icon name={icons.arrow_right}/>
       </button>
     }
-    <button on.click={if await may_discard() { session.lay_new_veins() }}>
+    <button on.click={_ = await session.begin_again(:new_veins)}>
       <Icon name={icons.shuffle}/>"New veins"
     </button>
   </div>

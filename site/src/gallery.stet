@@ -3,9 +3,13 @@ import icons { Icon }
 import widgets/dialog
 import ./rules/carving { Carving }
 import ./rules/faces { Face }
-import ./session
+import ./session { Start }
 
 pub view Gallery(on.close) {
+  fn begin_again(start: Start) {
+    if await session.begin_again(start) { await on.close() }
+  }
+
   <dialog.Dialog class="wide-dialog" aria-label="Faces" on.close={on.close()}>
     <div class="dialog-body">
       <header>
@@ -29,50 +33,17 @@ pub view Gallery(on.close) {
         <p class="muted">
           "New veins make a fresh puzzle in {session.face.title}, as often as you like."
         </p>
-        <button
-          on.click={
-            if await may_discard() {
-              session.start_over()
-              await on.close()
-            }
-          }
-        >
-          "Start over"
-        </button>
+        <button on.click={await begin_again(:same_puzzle)}>"Start over"</button>
         <button
           disabled={session.progress.seed == session.face.first_seed}
-          on.click={
-            if await may_discard() {
-              session.return_to_first_puzzle()
-              await on.close()
-            }
-          }
+          on.click={await begin_again(:first_puzzle)}
         >
           "First puzzle"
         </button>
-        <button
-          on.click={
-            if await may_discard() {
-              session.lay_new_veins()
-              await on.close()
-            }
-          }
-        >
-          "Lay new veins"
-        </button>
+        <button on.click={await begin_again(:new_veins)}>"Lay new veins"</button>
       </footer>
     </div>
   </dialog.Dialog>
-}
-
-// Asks before the open puzzle is replaced, if it has any of the player's labels.
-pub fn may_discard() -> Bool {
-  if session.attempt.unlabeled() == session.attempt.to_find() { return true }
-  await dialog.confirm(
-    "Erase your labels on {session.face.title}?",
-    accept: "Erase",
-    is_destructive: true,
-  )
 }
 
 view Portrait(face: Face, on.choose) {

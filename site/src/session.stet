@@ -1,6 +1,7 @@
 // The state of play: which face is open, its labels, and the block that's being looked at.
 import storage
 import extra/undo
+import widgets/dialog
 import ./asking
 import ./film
 import ./rules/argument { Argument }
@@ -15,6 +16,9 @@ import ./saving { Progress, Saved, Standing }
 
 // The answer to the latest press of Hint or Check. It lasts until the labels or the block change.
 pub type Advice = hint(Deduction) | clash(Argument) | no_clash
+
+// New veins keep the face's shape, and make another puzzle in it.
+pub type Start = same_puzzle | first_puzzle | new_veins
 
 live saved = storage.slot("stone-face", Saved {}, on.outside_change: notice_other_tab())
 
@@ -69,17 +73,27 @@ pub fn open_face(chosen: Face) {
   @saved.change(it => it.last_face = chosen)
 }
 
-pub fn start_over() { begin(@seed) }
+// This is the only way to replace a puzzle. It returns false if the player would rather not.
+pub fn begin_again(start: Start) -> Bool {
+  if not await may_discard() { return false }
+  next_seed = match start {
+    :same_puzzle => @seed
+    :first_puzzle => @face.first_seed
+    :new_veins => Random.below(1_000_000_000)
+  }
 
-// Keeps the face's shape, and makes another puzzle in it.
-pub fn lay_new_veins() { begin(Random.below(1_000_000_000)) }
-
-pub fn return_to_first_puzzle() { begin(@face.first_seed) }
-
-fn begin(next_seed: Int) {
   @selected = none
   forget_recent()
   _ = save(Progress { seed: next_seed })
+  true
+}
+
+fn may_discard() -> Bool {
+  // No single press throws away a puzzle that has the player's labels.
+  claim if result and (old @attempt).is_begun() { dialog.confirm returned true }
+
+  if not @attempt.is_begun() { return true }
+  await dialog.confirm("Erase your labels on {@face.title}?", accept: "Erase", is_destructive: true)
 }
 
 pub fn standing(of: Face) -> Standing { @saved.value.standing(of) }

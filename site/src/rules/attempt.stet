@@ -29,6 +29,13 @@ pub fn Attempt.is_given(self, vein: Int) -> Bool { @puzzle.givens[vein] is not n
 pub fn Attempt.to_find(self) -> Int { @puzzle.givens.count(given => given is none) }
 pub fn Attempt.unlabeled(self) -> Int { @labels.count(label => label is none) }
 
+// Whether the player has labeled anything.
+pub fn Attempt.is_begun(self) -> Bool {
+  claim result == any vein, label in @labels { label is not none and not @is_given(vein) }
+
+  @labels != @puzzle.givens
+}
+
 pub fn Attempt.is_right(self, vein: Int) -> Bool {
   require 0 <= vein < @labels.size
 
