@@ -1,7 +1,7 @@
 // What a tab does about the saves of another.
 import test_tabs { BrowserTab, css }
 import ./commands
-import ./player { label, open_game, open_puzzle, save_elsewhere, saved_in, tally }
+import ./player { click_block, label, open_game, open_puzzle, save_elsewhere, saved_in, tally }
 
 with test_tabs
 
@@ -93,4 +93,20 @@ test "a tab keeps its Undo, hint and winter unless another changes the puzzle or
 
   save_elsewhere(tab, changed, theirs)
   expect own_play(tab) == (if is_stale { (false, false, ["As carved"]) } else { before })
+}
+
+test "an open Why lasts just as long as its hint, whatever another tab saves" {
+  set_time_limit(120s)
+  tab = open_game()
+  click_block(tab, "F12")
+  tab.click("Hint")
+  tab.click("Why? F11 falls in 3")
+  own = saved_in(tab).progress_on(:child)
+  save_elsewhere(tab, :child, Progress { ..own, checks: 1 })
+  expect tab.count(css(".answer")) == 1
+
+  save_elsewhere(tab, :child, each(Progress { ..own, labels: [:medium] }, Progress { seed: 1 }))
+  expect tab.count(css(".advice")) == 0 and tab.browser_messages().is_empty()
+  tab.click("Hint")
+  expect tab.count(css(".advice")) == 1 and tab.count(css(".answer")) == 0
 }
