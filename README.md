@@ -40,23 +40,27 @@ Where the brief was silent, I decided these:
 - The record ends at the second outline. "No evidence" means that another rock in that vein would have left every fall up to then unchanged.
 - A "Why?" chart's bars state no more than it needs. If it ends at winter 4, a neighbor that lasts until winter 7 "falls in 4+". Otherwise two neighbors could each be the reason for the other, without end.
 - Several "Why?" charts can be open at once. The newest comes straight under the chart that it was asked from, and each is headed by its bar's words and the blocks that led to it.
-- In a window too short for both a hint's heading and its first chart, the heading is the one in view.
+- In a window too short for both a hint's heading and its first chart, the heading is the one in view. The page scrolls no farther than it has to, but on a phone that can take the top rows of the face out of the window.
 
 ## What's proved
 
-These hold for every carving and seed. The claims are in site/src/rules, apart from those in wording.stet, chart.stet and saving.stet.
+These hold for every carving and seed. The claims are in site/src/rules, apart from those in wording.stet, chart.stet, saving.stet and session.stet.
 
 - **The law (rules 1 and 2).** The simulation fells each block in the first winter that its wear reaches its hardness, and that wear grows by the number of sides that were open when the winter began (weather.stet, grid.stet).
 - **The veins (rule 3)** cover just the stone, and each is connected (veins.stet, puzzle.stet).
 - **One answer (rule 4).** The answer fits the record, and no other labeling fits both the record and the givens (puzzle.stet). The record holds only dates and the two outlines (survey.stet).
 - **The givens (rule 5)** are just the veins that leave no evidence (puzzle.stet).
-- **A hint's steps force its answer (rule 6).** They rule out both other rocks. Each argument begins in the hinted vein, goes from a block to its neighbor with no step missing, and ends at odds with the record. A step uses only the step before it, the rock on trial, your right labels, and the range of each neighbor's fall that those labels and the record give. Those ranges are proved true, but a hint states them without arguing for them (argument.stet, deduction.stet, attempt.stet).
+- **A hint's steps force its answer (rule 6).** They rule out both other rocks. Each argument begins in the hinted vein, goes from a block to its neighbor with no step missing, and ends at odds with the record. A step uses only the step before it, the rock on trial, your right labels, and the range of each neighbor's fall that those labels and the record give. Those ranges are proved true (argument.stet, deduction.stet, attempt.stet).
+- **A bar offers "Why?" (rule 7)** just when its chart counts some winter on that side in a way that the record leaves in doubt, unless that's the side of the step before. It asks for just the limit that was counted (reason.stet, chart.stet). That the bar's words state that limit is only tested.
+- **An answer to "Why?" forces its limit (rules 8 to 10),** whatever the labels. It needs only the record, open air, its own block's label if it has one, and the limits that its bars offer "Why?" for. Each of those has such an answer too, about an earlier winter, so every chain ends. With no wrong label, as in a hint, its limit and those that it takes from its neighbors are true. Its sentence says "Being…" just when its block is labeled, and "Even if…" just when it isn't (reason.stet, chart.stet, wording.stet).
+- **The charts of steps and answers add up.** The total starts from nothing, and grows each winter by the number of bars that aren't covered (chart.stet).
 - **A chart of "Wear, at most"** in a hint or a check has a bar for each neighbor, unless the record alone says that it still stood (chart.stet).
 - **There's a hint until the face is solved,** whatever you've labeled, so you never have to guess. It names the true rock, for a vein that you don't yet have right, and the block that it names is in that vein (attempt.stet).
 - **An argument's closing "But…"** quotes a date or an outline truly, and picks one that rules the fall out. A step says "Being…" just when its block is labeled, and "Even if…" just when it isn't, outside the vein on trial (wording.stet).
 - **Check** finds no clash while your labels are right, and always finds one if they're full but wrong. The step that it shows is at odds with the record (attempt.stet, argument.stet).
 - **Penciled dates** are true while your labels are right, and each true fall is inside the range that's worked out for it. Whatever the labels, a penciled date is one that the label's rock could have fallen in, given its neighbors' ranges. If those ranges leave it just one winter, up to the second outline, that's penciled in (estimate.stet).
 - **The labels** never differ from a given, and a face counts as solved just when they all match the answer (attempt.stet).
+- **Leave to replace a puzzle (rule 12)** is given only if you've labeled nothing, or have answered yes (session.stet, attempt.stet). That all four buttons wait for that is only tested.
 - **Saving a face's progress** changes nothing if what's saved isn't what the tab last saw, and never changes another face's (saving.stet). That every key and button saves that way is only tested. The browser has no lock, so two saves within a few milliseconds can still lose one.
 
 The proofs stop at the values that the page is handed. None says what a view or the canvas shows, or that the page passes the right values in. They take Stet's own libraries on trust.
@@ -65,14 +69,16 @@ Making a puzzle, and finding a hint or a clash, are proved to end without a pani
 
 ## What's checked at run time
 
-Indexes, ranges and `require` lines that the compiler can't prove are guarded. The page also panics if a face's drawing isn't a rectangle, or if a step that it puts into words is about air.
+Indexes, ranges and `require` lines that the compiler can't prove are guarded. The page also panics if a face's drawing isn't a rectangle, or if a step or an answer that it puts into words is about air.
 
 ## What's only tested
 
 - That the hardnesses are 2, 4 and 6, and which edges are sky. The claims take both from the code.
 - That a puzzle keeps only a few dates, and that a saved seed still makes the same puzzle, on fixed seeds.
 - That Check's clash is the first one, for full labelings on generated seeds. Which hint comes first is tested by example.
-- The rest of a hint's sentences, and the notes, bars and totals of the charts. They're read against the true falls, on generated seeds.
+- The rest of the sentences of hints and answers, the notes on the bars, and a chosen block's own chart. They're read against the true falls, on generated seeds, with every "Why?" followed to its end.
+- Opening and closing "Why?", where its answer goes, and its block's frame (rule 11). One chain is followed at least eight deep, at 320 pixels wide.
+- The dimming, and what's scrolled into view (rule 13).
 - The evidence on the canvas. The dates are read on every face, and the penciled dates on two. They're read as the text that's handed to the canvas, while the inked figures are only compared with one another. Every seam, outline and pin is read by its pixels, on The Child alone.
 - That the canvas's figures and the charts' totals have room, in windows from 320 pixels wide and 260 high.
 - That another tab's save clears Undo, the hint and the film only if it changes this puzzle or its labels.
@@ -85,8 +91,8 @@ Indexes, ranges and `require` lines that the compiler can't prove are guarded. T
 | rules/ | The law, the puzzle maker and the reasoning, with no vars or views. Start at weather.stet |
 | rules/proofs/ | The lemmas behind the claims on givens, on Check, and on there always being a hint |
 | paint/ | The canvas, painted from a plain description of the scene |
-| session.stet, film.stet, saving.stet | The state of play |
+| session.stet, asking.stet, film.stet, saving.stet | The state of play |
 | chart.stet, wording.stet | The notebook's charts and sentences |
 | The rest | The views, from app.stet down |
 
-It uses Stet's look, icons, dialogs, tooltips, shortcuts and extra/undo. It leaves two parts that might have fitted. The chart of winters isn't an extra/data_table, since it's a diagram of bars over time, with no records to sort or filter. The face isn't in an extra/zoomable, since it always fits the canvas and the arrow keys are needed to choose blocks.
+It uses Stet's look, icons, dialogs, tooltips, shortcuts and extra/undo. It leaves three parts that might have fitted. The chart of winters isn't an extra/data_table, since it's a diagram of bars over time, with no records to sort or filter. The face isn't in an extra/zoomable, since it always fits the canvas and the arrow keys are needed to choose blocks. The answers to "Why?" aren't an extra/tree_view, since each is a sentence and a chart rather than a row, and indenting them would leave a deep one no room on a phone.
