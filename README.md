@@ -11,7 +11,9 @@ It's written in Stet, whose pages are experimental. It has only been tried in Ch
 
 - **Choose a block,** by pointer or arrow keys. The notebook charts the winters in which each of its sides was exposed, and the wear that adds up to.
 - **Label its vein** Soft, Medium or Hard (S, M, H). The dates that follow from your labels are penciled in, and they tell you about the blocks behind. A wrong label isn't flagged until you ask, though it may pencil in a date that the record rules out. The blocks behind it are still worked out from the record.
-- **Hint** lays out the winters that force one vein. **Check** shows the first block at which your labels break the record.
+- **Cross out** a rock that an unlabeled vein can't be (Shift with S, M or H). The charts, the penciled dates and the slider follow.
+- **Suppose** a rock (T, and then S, M or H) to open a trial. What you change in it is hatched on the face, until you **Keep** it (K), **Drop** it (D) or **Rule it out** (R).
+- **Hint** lays out the winters that force one vein. **Check** shows the first block at which your labels and crosses break the record.
 - **Why?** beside a bar of a hint or a check opens that neighbor's winters, and frames it on the face. Press it again to close them.
 - **The slider** shows the face after any winter, as far as that's known. Once you've solved it, the film runs for up to 30 winters.
 - **Faces** has six carvings, from easy to hard. Each can be given new veins as often as you like, and "First puzzle" brings back its hand-picked one. Your progress is kept in the browser, and shared by its tabs. If a tab has missed another's work on the same face, your next press there only brings it up to date.
@@ -26,11 +28,19 @@ It's written in Stet, whose pages are experimental. It has only been tried in Ch
 6. A hint's answer is forced by the winters that it shows.
 7. In a hint or a check, a bar offers "Why?" just when its chart relies on a limit to that neighbor's fall which neither the record nor the step before gives. A penciled date is no exception.
 8. "Why?" opens one sentence and one chart, under the chart that it was asked from. They add up, and force the limit as the bar states it, in the direction that's relied on. In a hint, all that they say is true.
-9. There, a labeled or given block is taken as its rock, and any other gets the benefit of the doubt. A hint sets aside wrong labels and the vein on trial, and a check takes the labels as they stand.
-10. The new chart's bars offer "Why?" by the same rule. Every chain ends, and rests on nothing but open air, the record and the labels that it names.
+9. There, a labeled or given block is taken as its rock, and any other gets the benefit of the doubt. A hint sets aside wrong labels, all crosses and the vein that it's about. A check takes the labels and crosses as they stand, and a sentence that relies on a cross names it.
+10. The new chart's bars offer "Why?" by the same rule. Every chain ends, and rests on nothing but open air, the record, and the labels and crosses that it names.
 11. Every "Why?" begins closed, and closing one closes any that were opened from it. While its chart is open, a block is marked on the face, undimmed. Asking changes nothing else, and isn't counted.
-12. No single press throws away a puzzle that has your labels. "Start over", "First puzzle" and both buttons for new veins ask first, just when it has some. "First puzzle" is disabled while that puzzle is open, and a face that was once solved stays marked so.
+12. No single press throws away a puzzle that has your labels or crosses. "Start over", "First puzzle" and both buttons for new veins ask first, just when it has some. "First puzzle" is disabled while that puzzle is open, and a face that was once solved stays marked so.
 13. A hint or a check dims only rock, and never a date or an outline. Pressing either brings its heading and first chart into view.
+14. An unlabeled vein can have one rock crossed out. Crossing out a second labels it with the third, and the first cross stays underneath. A label hides its vein's cross, which counts for nothing until the label is erased. Labeling a vein with its crossed-out rock removes the cross.
+15. With soft crossed out, a vein is at least medium, and with hard crossed out, at most medium. Crossing out medium narrows nothing. Only labeled blocks get penciled dates, and the tally counts only labels.
+16. While your labels and crosses are right, every range and penciled date is true, and Check finds no clash.
+17. For a hint, a vein whose true rock is crossed out ranks with the wrongly labeled ones. Its hint says that the cross is wrong.
+18. Supposing a rock labels an unlabeled vein, and opens a trial. The rock can't be one that's crossed out, and there's one trial at a time. In it, the supposed vein can't be changed, Hint is disabled, and nothing is flagged until you press Check.
+19. "Keep" ends a trial and changes nothing else. "Drop" gives back exactly the labels and crosses that you had before it, whatever you did in between. "Rule it out" drops it, and then crosses out the supposed rock, on your word. Solving the face ends a trial for good.
+20. Each cross, supposition and end of a trial is one step of Undo. Crosses and an open trial are saved with their face, and a cross marks it Begun.
+21. Neither a cross nor the look of a trial hides a date or an outline, and neither needs color to be read.
 
 Where the brief was silent, I decided these:
 
