@@ -62,19 +62,20 @@ pub fn Chart.of_step(survey: Survey, estimate: Estimate, argument: Argument, ind
   Chart.of_reason(survey, estimate, reason_in_step(survey, argument, index))
 }
 
-// Whatever a step's chart asks is a limit that has an answer. The labels `on_trial` may be any.
+// Whatever a step's chart asks is a limit that has an answer. The labels `tried` may be any.
 pub proof fn steps_ask_what_has_an_answer(
   survey: Survey,
   labels: [Rock?],
-  on_trial: [Rock?],
+  crosses: [Rock?],
+  tried: [Rock?],
   argument: Argument,
   index: Int,
 ) {
-  require labels.size == survey.veins.count() == on_trial.size and 0 <= index < argument.steps.size
+  require labels.size == survey.veins.count() == tried.size and 0 <= index < argument.steps.size
 
-  spec estimate = Estimate.of(survey, labels)
+  spec estimate = Estimate.of(survey, labels, crosses: crosses)
 
-  require Premises.of(survey, on_trial, estimate, argument.pace)
+  require Premises.of(survey, tried, estimate, argument.pace, crosses: crosses)
     .are_refuted_by(argument.steps, none)
 
   claim if Chart.of_step(survey, estimate, argument, index) returns chart {

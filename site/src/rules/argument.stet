@@ -1,8 +1,9 @@
-// Arguments from winters of exposure, which show that some labels can't be squared with the record.
+// Arguments from winters of exposure, which show that some labels and crosses can't be squared with
+// the record.
 //
-// An argument gives the labels every benefit of the doubt. At the slowest pace, it finds a block
+// An argument gives them every benefit of the doubt. At the slowest pace, it finds a block
 // that still falls too soon, and at the fastest, one that still falls too late.
-import ./estimate { Estimate, Pace, agrees, is_replayed }
+import ./estimate { Estimate, Pace, agrees, avoids, is_replayed }
 import ./grid { Side }
 import ./survey { History, Survey, hardness_at, rocks_settle_falls }
 import ./weather { Exposure, Hardness, Rock, Winter }
@@ -16,14 +17,26 @@ pub data Step { cell: Int, exposure: Exposure, hardness: Hardness, fall: Winter 
 // Each step's fall changes the exposure of the next, and the last one contradicts the record.
 pub data Argument { pace: Pace, steps: List<Step> }
 
-// What an argument starts from: the labels on trial, and a limit on each block's fall at this pace.
-pub data Premises { survey: read Survey, labels: [Rock?], pace: Pace, falls: [Winter] }
-  where labels.size == survey.veins.count() and falls.size == survey.record.size
+// What an argument starts from: the labels and crosses that it tests, and a limit on each block's
+// fall at this pace.
+pub data Premises {
+  survey: read Survey,
+  labels: [Rock?],
+  crosses: [Rock?],
+  pace: Pace,
+  falls: [Winter],
+} where labels.size == survey.veins.count() and falls.size == survey.record.size
 
-pub fn Premises.of(survey: Survey, labels: [Rock?], estimate: Estimate, pace: Pace) -> Premises {
+pub fn Premises.of(
+  survey: Survey,
+  labels: [Rock?],
+  estimate: Estimate,
+  pace: Pace,
+  crosses: [Rock?] = [],
+) -> Premises {
   require labels.size == survey.veins.count() and estimate.falls(pace).size == survey.record.size
 
-  Premises { survey, labels, pace, falls: estimate.falls(pace) }
+  Premises { survey, labels, crosses, pace, falls: estimate.falls(pace) }
 }
 
 // Whether these steps make a whole argument, with no gap for a reader to fill.
@@ -40,7 +53,7 @@ pub spec fn Premises.are_refuted_by(self, steps: [Step], cause: Step?) -> Bool {
 pub spec fn Premises.support(self, step: Step, cause: Step?) -> Bool {
   grid = @survey.grid()
   0 <= step.cell < @falls.size
-    and step.hardness == @pace.hardness(@survey, @labels, step.cell)
+    and step.hardness == @pace.hardness(@survey, @labels, @crosses, step.cell)
     and every side: Side {
       if cause is some(before) and grid.neighbor(step.cell, side) == before.cell {
         step.exposure.opens_after(side) == before.fall
@@ -56,7 +69,7 @@ pub spec fn Premises.allow(self, history: History) -> Bool {
     is_limit(@pace, @falls[cell], history.falls[cell])
       and is_limit(
         @pace,
-        @pace.hardness(@survey, @labels, cell),
+        @pace.hardness(@survey, @labels, @crosses, cell),
         hardness_at(@survey.veins, history.rocks, cell),
       )
   }
@@ -134,7 +147,7 @@ fn Premises.count_winters(self, cell: Int, cause: Step?) -> Step {
     if grid.neighbor(cell, :bottom) == before.cell { exposure.bottom = before.fall }
   }
 
-  hardness = @pace.hardness(@survey, @labels, cell)
+  hardness = @pace.hardness(@survey, @labels, @crosses, cell)
   Step { cell, exposure, hardness, fall: exposure.due(hardness) }
 }
 
@@ -151,16 +164,24 @@ fn Premises.are_narrowed_by(self, step: Step) -> Bool {
   if @pace == :slowest { step.fall < @falls[step.cell] } else { step.fall > @falls[step.cell] }
 }
 
-// Finds the first place where the labels part ways with the record. It never sees the answer.
-pub fn find_clash(survey: Survey, labels: [Rock?]) -> Argument? {
+// Finds the first place where the labels and crosses part ways with the record. It never sees the
+// answer.
+pub fn find_clash(survey: Survey, labels: [Rock?], crosses: [Rock?] = []) -> Argument? {
   require labels.size == survey.veins.count()
   claim every history: History {
-    if result is not none and history.explains(survey) { not agrees(history, labels) }
+    if result is not none and history.explains(survey) {
+      not (agrees(history, labels) and avoids(history, crosses))
+    }
   }
 
   claim if result is some(clash) {
-    Premises.of(survey, labels, Estimate.of(survey, labels), clash.pace)
-      .are_refuted_by(clash.steps, none)
+    Premises.of(
+      survey,
+      labels,
+      Estimate.of(survey, labels, crosses: crosses),
+      clash.pace,
+      crosses: crosses,
+    ).are_refuted_by(clash.steps, none)
   }
 
   // Once every vein has a label, there's a clash unless the labels explain the whole record.
@@ -168,23 +189,25 @@ pub fn find_clash(survey: Survey, labels: [Rock?]) -> Argument? {
     if result is none and is_history_of(survey, labels, history) { history.explains(survey) }
   }
 
-  estimate = Estimate.of(survey, labels)
-  too_late = Premises.of(survey, labels, estimate, :fastest).clashes()
-  too_soon = Premises.of(survey, labels, estimate, :slowest).clashes()
+  estimate = Estimate.of(survey, labels, crosses: crosses)
+  too_late = Premises.of(survey, labels, estimate, :fastest, crosses: crosses).clashes()
+  too_soon = Premises.of(survey, labels, estimate, :slowest, crosses: crosses).clashes()
   clash = (too_late + too_soon).min_by(
     it => min(it.steps[0].fall, survey.record[it.steps[0].cell].latest)
   ) else {
     prove every history: History {
       if is_history_of(survey, labels, history) { history.explains(survey) }
     } by {
-      full_labels_explain(survey, labels, estimate, history)
+      full_labels_explain(survey, labels, crosses, estimate, history)
     }
 
     return none
   }
 
-  spec premises = Premises.of(survey, labels, estimate, clash.pace)
-  prove every history: History { not (history.explains(survey) and agrees(history, labels)) } by {
+  spec premises = Premises.of(survey, labels, estimate, clash.pace, crosses: crosses)
+  prove every history: History {
+    not (history.explains(survey) and agrees(history, labels) and avoids(history, crosses))
+  } by {
     steps_suffice(premises, clash.steps, history)
   }
 

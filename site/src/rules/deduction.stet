@@ -46,7 +46,7 @@ pub type Inquiry {
 }
   claim @known.size == @survey.veins.count()
   claim @estimate.earliest.size == @survey.record.size == @estimate.latest.size
-  claim @estimate.follows_from(@survey, @known)
+  claim @estimate.follows_from(@survey, @known, [])
   claim every history: History {
     if history.explains(@survey) and agrees(history, @known) { @estimate.covers(history) }
   }

@@ -1,4 +1,5 @@
-// Works out how early and how late each block can have fallen, when only some veins are labeled.
+// Works out how early and how late each block can have fallen, when only some veins are labeled, or
+// have a rock crossed out.
 import ./survey { History, Span, Survey, hardness_at }
 import ./weather { Exposure, Hardness, Rock, Winter, outlasts }
 
@@ -10,17 +11,53 @@ pub spec fn agrees(history: History, labels: [Rock?]) -> Bool {
     and every vein in 0..labels.size { labels[vein] is none or labels[vein] == history.rocks[vein] }
 }
 
+// The rock that each vein is taken not to be, if any. The veins past the list's end have no cross.
+pub type Crosses = List<Rock?>
+
+pub fn cross_on(crosses: [Rock?], vein: Int) -> Rock? { crosses.get(vein) else none }
+
+// Whether none of the history's rocks is crossed out.
+pub spec fn avoids(history: History, crosses: [Rock?]) -> Bool {
+  every vein, rock in history.rocks { cross_on(crosses, vein) != rock }
+}
+
 // The face weathers fastest if every unlabeled vein is soft, and slowest if they're all hard.
 pub table Pace | unlabeled: Rock {
   fastest      | :soft
   slowest      | :hard
 }
 
-pub fn Pace.hardness(self, survey: Survey, labels: [Rock?], cell: Int) -> Hardness {
+// The softest rock that a cross leaves, or else the hardest.
+pub fn Pace.rock_despite(self, cross: Rock?) -> Rock {
+  claim cross != result
+  claim every rock: Rock {
+    cross == rock
+      or if self == :fastest {
+        result.hardness <= rock.hardness
+      } else {
+        result.hardness >= rock.hardness
+      }
+  }
+
+  if cross == @unlabeled { :medium } else { @unlabeled }
+}
+
+pub fn Pace.hardness(
+  self,
+  survey: Survey,
+  labels: [Rock?],
+  crosses: [Rock?],
+  cell: Int,
+) -> Hardness {
   require labels.size == survey.veins.count() and 0 <= cell < survey.record.size
 
   vein = survey.veins.at(cell) else return 0
-  (labels[vein] else @unlabeled).hardness
+  (labels[vein] else @rock_despite(cross_on(crosses, vein))).hardness
+}
+
+// Whether a count at this pace relies on the vein's cross.
+pub spec fn is_narrowed(labels: [Rock?], crosses: [Rock?], pace: Pace, vein: Int) -> Bool {
+  0 <= vein < labels.size and labels[vein] is none and cross_on(crosses, vein) == pace.unlabeled
 }
 
 pub data Estimate { earliest: List<Winter>, latest: List<Winter> }
@@ -30,28 +67,30 @@ pub spec fn Estimate.covers(self, history: History) -> Bool {
     and every cell in 0..@latest.size { @earliest[cell] <= history.falls[cell] <= @latest[cell] }
 }
 
-// Whether this is just the estimate that the labels give, and no looser.
-pub spec fn Estimate.follows_from(self, survey: Survey, labels: [Rock?]) -> Bool {
+// Whether this is just the estimate that the labels and crosses give, and no looser.
+pub spec fn Estimate.follows_from(self, survey: Survey, labels: [Rock?], crosses: [Rock?]) -> Bool {
   every pace: Pace {
-    is_replayed(survey, labels, pace, @falls(pace), survey.outlines.second + 1)
+    is_replayed(survey, labels, crosses, pace, @falls(pace), survey.outlines.second + 1)
   }
 }
 
-pub fn Estimate.of(survey: Survey, labels: [Rock?]) -> Estimate {
+pub fn Estimate.of(survey: Survey, labels: [Rock?], crosses: [Rock?] = []) -> Estimate {
   require labels.size == survey.veins.count()
   claim result.earliest.size == survey.record.size == result.latest.size
-  claim result.follows_from(survey, labels)
+  claim result.follows_from(survey, labels, crosses)
   claim every fall in result.earliest { fall <= survey.outlines.second + 1 }
   claim every fall in result.latest { fall <= survey.outlines.second or fall == outlasts }
   claim every history: History {
-    if history.explains(survey) and agrees(history, labels) { result.covers(history) }
+    if history.explains(survey) and agrees(history, labels) and avoids(history, crosses) {
+      result.covers(history)
+    }
   }
 
   // Nothing is known beyond the second outline, so what outlasts it may fall the very next winter.
   after_record = survey.outlines.second + 1
   Estimate {
-    earliest: replay(survey, labels, :fastest).map(fall => min(fall, after_record)),
-    latest: replay(survey, labels, :slowest),
+    earliest: replay(survey, labels, crosses, :fastest).map(fall => min(fall, after_record)),
+    latest: replay(survey, labels, crosses, :slowest),
   }
 }
 
@@ -106,13 +145,13 @@ pub fn Estimate.penciled_date(self, survey: Survey, labels: [Rock?], cell: Int) 
 }
 
 // Weathers the face up to the second outline, but holds each block to what the record says of it.
-fn replay(survey: Survey, labels: [Rock?], pace: Pace) -> List<Winter> {
+fn replay(survey: Survey, labels: [Rock?], crosses: [Rock?], pace: Pace) -> List<Winter> {
   require labels.size == survey.veins.count()
   claim result.size == survey.record.size
   claim every fall in result { fall <= survey.outlines.second or fall == outlasts }
-  claim is_replayed(survey, labels, pace, result, survey.outlines.second + 1)
+  claim is_replayed(survey, labels, crosses, pace, result, survey.outlines.second + 1)
   claim every history: History {
-    if history.explains(survey) and agrees(history, labels) {
+    if history.explains(survey) and agrees(history, labels) and avoids(history, crosses) {
       is_bound(result, pace, survey.outlines.second + 1, history)
     }
   }
@@ -121,15 +160,15 @@ fn replay(survey: Survey, labels: [Rock?], pace: Pace) -> List<Winter> {
   for winter in 0..survey.outlines.second + 1 {
     invariant falls.size == survey.record.size
     invariant every fall in falls { fall < winter or fall == outlasts }
-    invariant is_replayed(survey, labels, pace, falls, winter)
+    invariant is_replayed(survey, labels, crosses, pace, falls, winter)
     invariant every history: History {
-      if history.explains(survey) and agrees(history, labels) {
+      if history.explains(survey) and agrees(history, labels) and avoids(history, crosses) {
         is_bound(falls, pace, winter, history)
       }
     }
 
     falls = List.filled_by(falls.size, cell => {
-      if falls[cell] > winter and is_gone(survey, labels, pace, falls, cell, winter) {
+      if falls[cell] > winter and is_gone(survey, labels, crosses, pace, falls, cell, winter) {
         winter
       } else {
         falls[cell]
@@ -143,6 +182,7 @@ fn replay(survey: Survey, labels: [Rock?], pace: Pace) -> List<Winter> {
 fn is_gone(
   survey: Survey,
   labels: [Rock?],
+  crosses: [Rock?],
   pace: Pace,
   falls: [Winter],
   cell: Int,
@@ -154,13 +194,15 @@ fn is_gone(
   recorded = survey.record[cell]
   if winter < recorded.earliest { return false }
   winter >= recorded.latest
-    or Exposure.of(survey.grid(), falls, cell).wear(winter) >= pace.hardness(survey, labels, cell)
+    or Exposure.of(survey.grid(), falls, cell).wear(winter)
+      >= pace.hardness(survey, labels, crosses, cell)
 }
 
 // Whether each block falls in the first winter that it's gone, in all the winters before `end`.
 pub spec fn is_replayed(
   survey: Survey,
   labels: [Rock?],
+  crosses: [Rock?],
   pace: Pace,
   falls: [Winter],
   end: Int,
@@ -169,8 +211,9 @@ pub spec fn is_replayed(
     and falls.size == survey.record.size
     and every cell, fall in falls {
       last_standing = min(fall, end) - 1
-      (fall >= end or is_gone(survey, labels, pace, falls, cell, fall))
-        and (last_standing < 0 or not is_gone(survey, labels, pace, falls, cell, last_standing))
+      (fall >= end or is_gone(survey, labels, crosses, pace, falls, cell, fall))
+        and (last_standing < 0
+          or not is_gone(survey, labels, crosses, pace, falls, cell, last_standing))
     }
 }
 

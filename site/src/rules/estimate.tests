@@ -24,3 +24,20 @@ test "only labeled blocks get a penciled date, even one that the outlines rule o
   expect penciled_dates([:soft, :hard]) == [1, 2, 4, 5]
   expect penciled_dates([:soft, :soft]) == [1, 2, 2, 2]
 }
+
+test "crossing out soft or hard narrows one end of each span, and medium narrows nothing" {
+  survey = ledge([:medium, :hard], [])
+  open = Estimate.of(survey, [none, none])
+  expect open.span(0) == Span { earliest: 1, latest: 3 }
+  expect Estimate.of(survey, [none, none], crosses: [:soft]).span(0)
+    == Span { earliest: 2, latest: 3 }
+  expect Estimate.of(survey, [none, none], crosses: [:hard]).span(0)
+    == Span { earliest: 1, latest: 2 }
+  expect Estimate.of(survey, [none, none], crosses: [:medium, :medium]) == open
+}
+
+test "a cross under a label counts for nothing" {
+  survey = ledge([:soft, :hard], [])
+  labels: Labels = [each(Rock.all), none]
+  expect Estimate.of(survey, labels, crosses: [each(Rock.all)]) == Estimate.of(survey, labels)
+}

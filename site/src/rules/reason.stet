@@ -1,6 +1,6 @@
 // Answers "Why?" about a limit on a block's fall, by counting that block's winters in their turn.
 import ./argument { is_limit }
-import ./estimate { Estimate, Pace, agrees }
+import ./estimate { Estimate, Pace, agrees, avoids, cross_on, is_narrowed }
 import ./grid { Side }
 import ./survey { History, Survey, hardness_at }
 import ./weather { Exposure, Hardness, Rock, Winter }
@@ -29,7 +29,13 @@ pub spec fn Limit.is_found_by(self, survey: Survey, estimate: Estimate) -> Bool 
 pub data Reason { limit: Limit, exposure: Exposure, hardness: Hardness, cause: Int? = none }
 
 // Counts the winters behind a limit that the estimate has found.
-pub fn Reason.of(survey: Survey, labels: [Rock?], estimate: Estimate, limit: Limit) -> Reason {
+pub fn Reason.of(
+  survey: Survey,
+  labels: [Rock?],
+  estimate: Estimate,
+  limit: Limit,
+  crosses: [Rock?] = [],
+) -> Reason {
   require labels.size == survey.veins.count() and 0 <= limit.cell < survey.record.size
   require estimate.falls(limit.pace).size == survey.record.size
 
@@ -40,7 +46,7 @@ pub fn Reason.of(survey: Survey, labels: [Rock?], estimate: Estimate, limit: Lim
   Reason {
     limit,
     exposure: Exposure.of(survey.grid(), falls, limit.cell),
-    hardness: limit.pace.hardness(survey, labels, limit.cell),
+    hardness: limit.pace.hardness(survey, labels, crosses, limit.cell),
   }
 }
 
@@ -90,14 +96,14 @@ spec fn Reason.outruns_record(self, survey: Survey, side: Side) -> Bool {
 
 // Each answer's wear forces its limit, and what it asks in turn has an answer of the same kind,
 // about an earlier winter. So every chain ends.
-pub proof fn answers_lead_back(survey: Survey, labels: [Rock?], limit: Limit) {
+pub proof fn answers_lead_back(survey: Survey, labels: [Rock?], crosses: [Rock?], limit: Limit) {
   require labels.size == survey.veins.count()
 
-  spec estimate = Estimate.of(survey, labels)
+  spec estimate = Estimate.of(survey, labels, crosses: crosses)
 
   require limit.is_found_by(survey, estimate)
 
-  spec reason = Reason.of(survey, labels, estimate, limit)
+  spec reason = Reason.of(survey, labels, estimate, limit, crosses: crosses)
   claim reason.limit == limit
   claim (reason.exposure.wear(limit.winter) >= reason.hardness) == (limit.pace == :slowest)
   claim every side: Side {
@@ -107,24 +113,30 @@ pub proof fn answers_lead_back(survey: Survey, labels: [Rock?], limit: Limit) {
   }
 }
 
-// An answer needs only the record, the one label that it names, and the limits that it offers a
-// "Why?" for. The history's other rocks may be anything.
+// An answer needs only the record, the one label or cross that it names, and the limits that it
+// offers a "Why?" for. The history's other rocks may be anything.
 pub proof fn answer_rests_on_no_more(
   survey: Survey,
   labels: [Rock?],
+  crosses: [Rock?],
   limit: Limit,
   history: History,
 ) {
   require labels.size == survey.veins.count() and history.explains(survey)
 
-  spec estimate = Estimate.of(survey, labels)
+  spec estimate = Estimate.of(survey, labels, crosses: crosses)
 
   require limit.is_found_by(survey, estimate)
 
-  spec reason = Reason.of(survey, labels, estimate, limit)
+  spec reason = Reason.of(survey, labels, estimate, limit, crosses: crosses)
 
   require if survey.veins.at(limit.cell) is some(vein) and labels[vein] is some(rock) {
     history.rocks[vein] == rock
+  }
+
+  require if survey.veins.at(limit.cell) is some(vein)
+      and is_narrowed(labels, crosses, limit.pace, vein) {
+    cross_on(crosses, vein) != history.rocks[vein]
   }
 
   require every side: Side {
@@ -133,18 +145,25 @@ pub proof fn answer_rests_on_no_more(
 
   claim limit.allows(history.falls[limit.cell])
 
-  answers_lead_back(survey, labels, limit)
+  answers_lead_back(survey, labels, crosses, limit)
 }
 
-// With no wrong label, as in a hint, an answer is about a real block and its limit is true.
-pub proof fn answer_is_true(survey: Survey, labels: [Rock?], limit: Limit, history: History) {
-  require history.explains(survey) and agrees(history, labels)
+// With no wrong label or cross, as in a hint, an answer is about a real block and its limit is
+// true.
+pub proof fn answer_is_true(
+  survey: Survey,
+  labels: [Rock?],
+  crosses: [Rock?],
+  limit: Limit,
+  history: History,
+) {
+  require history.explains(survey) and agrees(history, labels) and avoids(history, crosses)
 
-  spec estimate = Estimate.of(survey, labels)
+  spec estimate = Estimate.of(survey, labels, crosses: crosses)
 
   require limit.is_found_by(survey, estimate)
 
-  spec reason = Reason.of(survey, labels, estimate, limit)
+  spec reason = Reason.of(survey, labels, estimate, limit, crosses: crosses)
   claim survey.veins.at(limit.cell) is not none and limit.allows(history.falls[limit.cell])
   claim is_limit(limit.pace, reason.hardness, hardness_at(survey.veins, history.rocks, limit.cell))
   claim every side: Side {
