@@ -1,18 +1,29 @@
-// A player's labels on a puzzle.
+// A player's labels and crosses on a puzzle.
 import ./argument { Argument, Premises, find_clash }
 import ./deduction { Deduction, Inquiry, is_forced }
-import ./estimate { Estimate, Labels, agrees }
+import ./estimate { Crosses, Estimate, Labels, agrees, avoids, cross_on }
 import ./puzzle { Puzzle }
 import ./survey { History }
 import ./weather { Rock }
 
-pub type Attempt { pub readonly puzzle: Puzzle, pub readonly labels: Labels }
-  claim @labels.size == @puzzle.givens.size
+part moves
+
+// `crosses` includes those that are hidden under a label.
+pub type Attempt {
+  pub readonly puzzle: Puzzle,
+  pub readonly labels: Labels,
+  pub readonly crosses: Crosses,
+}
+  claim @labels.size == @puzzle.givens.size == @crosses.size
   // A given vein always has its given rock.
   claim every vein, given in @puzzle.givens { given is none or @labels[vein] == given }
+  // It has no cross, and no vein is labeled with the rock that's crossed out on it.
+  claim every vein, cross in @crosses {
+    cross is none or (@puzzle.givens[vein] is none and @labels[vein] != cross)
+  }
 
-// Saved labels may be missing, or may have been changed by hand.
-pub fn Attempt.resume(take puzzle: Puzzle, saved: [Rock?]) -> Attempt {
+// What was saved may be missing, or may have been changed by hand.
+pub fn Attempt.resume(take puzzle: Puzzle, saved: [Rock?], crosses: [Rock?] = []) -> Attempt {
   labels = List.filled_by(puzzle.givens.size, vein => {
     if puzzle.givens[vein] is none and vein < saved.size {
       saved[vein]
@@ -21,7 +32,12 @@ pub fn Attempt.resume(take puzzle: Puzzle, saved: [Rock?]) -> Attempt {
     }
   })
 
-  Attempt { puzzle, labels }
+  kept = List.filled_by(labels.size, vein => {
+    cross = cross_on(crosses, vein)
+    if puzzle.givens[vein] is none and labels[vein] != cross { cross } else { none }
+  })
+
+  Attempt { puzzle, labels, crosses: kept }
 }
 
 pub fn Attempt.is_given(self, vein: Int) -> Bool { @puzzle.givens[vein] is not none }
@@ -29,17 +45,43 @@ pub fn Attempt.is_given(self, vein: Int) -> Bool { @puzzle.givens[vein] is not n
 pub fn Attempt.to_find(self) -> Int { @puzzle.givens.count(given => given is none) }
 pub fn Attempt.unlabeled(self) -> Int { @labels.count(label => label is none) }
 
-// Whether the player has labeled anything.
-pub fn Attempt.is_begun(self) -> Bool {
-  claim result == any vein, label in @labels { label is not none and not @is_given(vein) }
+// The rock that's crossed out on a vein, unless a label hides it.
+pub fn Attempt.cross(self, vein: Int) -> Rock? {
+  if @labels[vein] is none { @crosses[vein] } else { none }
+}
 
-  @labels != @puzzle.givens
+pub fn Attempt.shows_a_cross(self) -> Bool {
+  for vein in 0..@labels.size {
+    if @cross(vein) is not none { return true }
+  }
+
+  false
+}
+
+// Whether the player has labeled or crossed out anything.
+pub fn Attempt.is_begun(self) -> Bool {
+  claim result == any vein, label in @labels {
+    (label is not none and not @is_given(vein)) or @crosses[vein] is not none
+  }
+
+  @labels != @puzzle.givens or @shows_a_cross()
 }
 
 pub fn Attempt.is_right(self, vein: Int) -> Bool {
   require 0 <= vein < @labels.size
 
   @labels[vein] == @puzzle.answer.rocks[vein]
+}
+
+// Whether the vein has a wrong label, or else has its true rock crossed out.
+fn Attempt.is_mistaken(self, vein: Int) -> Bool {
+  require 0 <= vein < @labels.size
+
+  if @labels[vein] is none {
+    @crosses[vein] == @puzzle.answer.rocks[vein]
+  } else {
+    not @is_right(vein)
+  }
 }
 
 pub fn Attempt.is_solved(self) -> Bool {
@@ -63,13 +105,13 @@ pub fn Attempt.trusted(self) -> Labels {
 
 pub fn Attempt.mistakes(self) -> Int { @trusted().count(label => label is none) - @unlabeled() }
 
-// Checks the labels against the record.
+// Checks the labels and crosses against the record.
 pub fn Attempt.clash(self) -> Argument? {
   claim never panics except ["deep recursion"]
   claim terminates
 
   // A player who's right so far is never told otherwise.
-  claim if agrees(@puzzle.answer, @labels) { result is none }
+  claim if agrees(@puzzle.answer, @labels) and avoids(@puzzle.answer, @crosses) { result is none }
 
   // A player who has labeled every vein, and is wrong, is always shown where.
   claim if @unlabeled() == 0 and not @is_solved() { result is not none } by {
@@ -78,13 +120,18 @@ pub fn Attempt.clash(self) -> Argument? {
     prove not guess.explains(@puzzle.survey)
   }
 
-  // What's shown follows from the player's own labels, and is at odds with the record.
+  // What's shown follows from the player's own labels and crosses, and is at odds with the record.
   claim if result is some(clash) {
-    Premises.of(@puzzle.survey, @labels, Estimate.of(@puzzle.survey, @labels), clash.pace)
-      .are_refuted_by(clash.steps, none)
+    Premises.of(
+      @puzzle.survey,
+      @labels,
+      Estimate.of(@puzzle.survey, @labels, crosses: @crosses),
+      clash.pace,
+      crosses: @crosses,
+    ).are_refuted_by(clash.steps, none)
   }
 
-  find_clash(@puzzle.survey, @labels)
+  find_clash(@puzzle.survey, @labels, crosses: @crosses)
 }
 
 fn Attempt.inquiry(self) -> Inquiry {
@@ -94,8 +141,8 @@ fn Attempt.inquiry(self) -> Inquiry {
   Inquiry(@puzzle.survey, @trusted(), @puzzle.reach)
 }
 
-// Finds a vein that the record forces. A wrong label comes first, then the vein that the player is
-// looking at, and then the one with the plainest argument.
+// Finds a vein that the record forces. A wrong label or cross comes first, then the vein that the
+// player is looking at, and then the one with the plainest argument.
 pub fn Attempt.hint(self, looking_at: Int?) -> Deduction? {
   claim never panics except ["deep recursion"]
   claim terminates
@@ -127,7 +174,7 @@ pub fn Attempt.hint(self, looking_at: Int?) -> Deduction? {
   }
 
   hints.min_by(
-    hint => (@labels[hint.vein] is none, looking_at != hint.vein, hint.difficulty(@puzzle.survey))
+    hint => (not @is_mistaken(hint.vein), looking_at != hint.vein, hint.difficulty(@puzzle.survey))
   )
 }
 

@@ -1,5 +1,6 @@
 import random
 import ./faces { Face }
+import ./samples { all_choices }
 
 fn child() -> Puzzle { Puzzle.make(Face.child.recipe(), Face.child.first_seed) }
 
@@ -68,4 +69,49 @@ test "a check of full labels names a block that's the first to go wrong" (face: 
     expect named == odds.filter_map(it => it).min()
     expect (named is none) == attempt.is_solved()
   }
+}
+
+test "saved crosses come back, but not on a given or on the rock of a label" (
+  labels: List<Rock?>,
+  crosses: List<Rock?>,
+) {
+  attempt = Attempt.resume(child(), labels, crosses: crosses)
+  for vein, given in attempt.puzzle.givens {
+    saved = crosses.get(vein) else none
+    is_kept = given is none and saved != attempt.labels[vein]
+    expect attempt.crosses[vein] == (if is_kept { saved } else { none })
+  }
+}
+
+test "a second cross labels the vein with the third rock, and the first stays underneath" {
+  [first, second, third] =
+    each(all_choices(3).filter(it => Set.of(it).size == 3)) else panic("there are three rocks")
+  var attempt = Attempt.resume(child(), [])
+  attempt.play(:cross(0, first))
+  expect attempt.cross(0) == first and attempt.labels == child().givens and attempt.is_begun()
+  attempt.play(:cross(0, second))
+  expect attempt.labels[0] == third and attempt.cross(0) is none
+  expect not attempt.allows(:cross(0, first))
+  attempt.play(:label(0, none))
+  expect attempt.cross(0) == first
+
+  // Either of these takes the cross off.
+  attempt.play(each(Move.cross(0, first), Move.label(0, first)))
+  attempt.play(:label(0, none))
+  expect attempt.cross(0) is none and not attempt.is_begun()
+}
+
+test "a hint argues as if there were no crosses, and puts a wrong one first" {
+  // The first hint is about C3. E1's vein is medium, and D2's is soft.
+  puzzle = child()
+  (e1, d2) = (0, puzzle.survey.veins.at(12) else panic("D2 is a block"))
+  plain = Attempt.resume(copy puzzle, [])
+  var attempt = copy plain
+  attempt.play(:cross(e1, :hard))
+  expect attempt.hint(none) == plain.hint(none) and plain.hint(none)?.vein != d2
+
+  attempt.play(:cross(d2, :soft))
+  expect attempt.hint(e1) == plain.hint(d2) and plain.hint(d2)?.vein == d2
+  attempt.play(:label(d2, :soft))
+  expect attempt.hint(e1)?.vein != d2
 }
