@@ -1,5 +1,6 @@
 import random
 import ./rules/attempt { Attempt }
+import ./rules/estimate { Labels }
 import ./rules/faces { Face }
 import ./rules/puzzle { Puzzle }
 import ./rules/samples { hints_in_a_game }
@@ -177,19 +178,41 @@ fn read_questions(survey: Survey, chart: Chart, cell: Int, cause: Int?) -> List<
   chart.bars.filter_map(bar => bar.question)
 }
 
+// The rock that a block should be taken as, and how a sentence about it should open.
+fn expected_opening(
+  survey: Survey,
+  labels: [Rock?],
+  crosses: [Rock?],
+  cell: Int,
+  is_gone: Bool,
+) -> (Rock, Text) {
+  vein = survey.veins.at(cell) else panic("air needs no reason")
+  match (labels[vein], crosses.get(vein) else none, is_gone) {
+    (some(label), _, _) => (label, "Being")
+    (none, some(:hard), true) => (:medium, "With hard crossed out, even if it's")
+    (none, some(:soft), false) => (:medium, "With soft crossed out, even if it's")
+    (none, _, true) => (:hard, "Even if it's")
+    (none, _, false) => (:soft, "Even if it's")
+  }
+}
+
 // Checks that a sentence and a chart force their limit, and returns the chart.
-fn read_answer(survey: Survey, labels: [Rock?], estimate: Estimate, limit: Limit) -> Chart {
-  reason = Reason.of(survey, labels, estimate, limit)
+fn read_answer(
+  survey: Survey,
+  labels: [Rock?],
+  crosses: [Rock?],
+  estimate: Estimate,
+  limit: Limit,
+) -> Chart {
+  reason = Reason.of(survey, labels, estimate, limit, crosses: crosses)
   chart = Chart.of_reason(survey, estimate, reason)
-  label = labels[survey.veins.at(limit.cell) else panic("air needs no reason")]
   (is_gone, wear) = (limit.pace == :slowest, chart.totals[0].wear)
-  rock = label else (if is_gone { Rock.hard } else { Rock.soft })
+  (rock, opening) = expected_opening(survey, labels, crosses, limit.cell, is_gone)
   expect adds_up(chart, wear, not is_gone) and chart.winters.last() == limit.winter
   expect (wear[wear.size - 1] >= rock.hardness) == is_gone
 
-  opening = if label is none { "Even if it's" } else { "Being" }
   fate = if is_gone { "is gone by" } else { "still stands after" }
-  sentence = wording.explanation(survey, labels, reason)
+  sentence = wording.explanation(survey, labels, reason, crosses: crosses)
   name = survey.grid().name(limit.cell)
   expect sentence.starts_with("{opening} {rock.name}, {name} {fate} winter {limit.winter}, ")
   expect sentence.contains(if is_gone { "reaches {rock.hardness}" } else { "of {rock.hardness}" })
@@ -206,8 +229,13 @@ fn read_answer(survey: Survey, labels: [Rock?], estimate: Estimate, limit: Limit
 }
 
 // Presses every "Why?" that an argument leads to, and returns each limit with its chart.
-fn ask_everything(survey: Survey, labels: [Rock?], argument: Argument) -> Map<Limit, Chart> {
-  estimate = Estimate.of(survey, labels)
+fn ask_everything(
+  survey: Survey,
+  labels: [Rock?],
+  argument: Argument,
+  crosses: [Rock?] = [],
+) -> Map<Limit, Chart> {
+  estimate = Estimate.of(survey, labels, crosses: crosses)
   var waiting = List<Limit>(), answers = Map<Limit, Chart>()
   for index, step in argument.steps {
     cause: Int? = if index == 0 { none } else { argument.steps[index - 1].cell }
@@ -217,7 +245,7 @@ fn ask_everything(survey: Survey, labels: [Rock?], argument: Argument) -> Map<Li
 
   while waiting.pop() is some(limit) {
     if answers.has(limit) { continue }
-    chart = read_answer(survey, labels, estimate, limit)
+    chart = read_answer(survey, labels, crosses, estimate, limit)
     further = read_questions(survey, chart, limit.cell, none)
     expect further.all(next => next.winter < limit.winter)
     waiting.append(further)
@@ -260,5 +288,42 @@ test "whatever the labels, every Why in a check is offered by the rule, and forc
     }))
 
     _ = ask_everything(puzzle.survey, attempt.labels, attempt.clash() else continue)
+  }
+}
+
+test "a check and its Why name just the crosses that they rely on, and right ones never clash" (
+  face: Face,
+  seed: Int,
+) {
+  set_time_limit(120s)
+  var rng = random.new(seed)
+  puzzle = Puzzle.make(face.recipe(), seed)
+  survey = puzzle.survey
+  for slip_rate in [0.0, 0.1, 0.3, 1.0] {
+    labels: Labels =
+      puzzle.answer.rocks.map(rock => if rng.chance(0.4) { some(rock) } else { none })
+    crosses = puzzle.answer.rocks.map(rock => {
+      cross = Rock.all.get(rng.below(4))
+      if cross != rock or rng.chance(slip_rate) { cross } else { none }
+    })
+
+    attempt = Attempt.resume(copy puzzle, labels, crosses: crosses)
+    estimate = Estimate.of(survey, attempt.labels, crosses: attempt.crosses)
+    if slip_rate == 0.0 {
+      expect attempt.clash() is none
+      for cell, fall in puzzle.answer.falls {
+        expect estimate.span(cell).has(fall)
+        expect (estimate.penciled_date(survey, attempt.labels, cell) else fall) == fall
+      }
+    }
+
+    clash = attempt.clash() else continue
+    (step, is_gone) = (clash.steps[0], clash.pace == :slowest)
+    (rock, opening) = expected_opening(survey, attempt.labels, attempt.crosses, step.cell, is_gone)
+    sentence =
+      wording.conclusion(survey, attempt.labels, none, clash.pace, step, crosses: attempt.crosses)
+    expect sentence.starts_with("{opening} {rock.name}, {survey.grid().name(step.cell)} would ")
+    expect step.hardness == rock.hardness
+    _ = ask_everything(survey, attempt.labels, clash, crosses: attempt.crosses)
   }
 }

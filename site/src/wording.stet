@@ -2,7 +2,7 @@
 import ./chart { telling_winter }
 import ./rules/argument { Step }
 import ./rules/deduction { Refutation }
-import ./rules/estimate { Pace }
+import ./rules/estimate { Pace, cross_on, is_narrowed }
 import ./rules/reason { Reason }
 import ./rules/survey { Survey }
 import ./rules/weather { Hardness, Rock, outlasts }
@@ -80,16 +80,28 @@ pub fn supposition(refutation: Refutation) -> Text {
 }
 
 // `supposed` is the vein whose rock the argument is trying out.
-pub fn conclusion(survey: Survey, labels: [Rock?], supposed: Int?, pace: Pace, step: Step) -> Text {
+pub fn conclusion(
+  survey: Survey,
+  labels: [Rock?],
+  supposed: Int?,
+  pace: Pace,
+  step: Step,
+  crosses: [Rock?] = [],
+) -> Text {
   require labels.size == survey.veins.count() and 0 <= step.cell < survey.record.size
 
-  // A block's rock is stated as a fact just when it has a label that isn't on trial.
+  // A block's rock is stated as a fact just when it has a label that isn't being tried out. Its
+  // cross is named just when the count relies on that.
   claim if survey.veins.at(step.cell) is some(vein) {
+    is_crossed = is_narrowed(labels, crosses, pace, vein)
     result.starts_with("Being ") == (supposed != vein and labels[vein] is not none)
-      and result.starts_with("Even if ") == (supposed != vein and labels[vein] is none)
+      and result.starts_with("Even if ")
+        == (supposed != vein and labels[vein] is none and not is_crossed)
+      and result.starts_with("With {pace.unlabeled.name} crossed out, even if ")
+        == (supposed != vein and is_crossed)
   }
 
-  subject = introduce(survey, labels, supposed, step.cell, step.hardness)
+  subject = introduce(survey, labels, crosses, supposed, pace, step.cell, step.hardness)
   winter = telling_winter(survey, pace, step)
   if pace == :slowest {
     "{subject} would be gone by winter {winter}, when its wear reaches {step.hardness}."
@@ -99,14 +111,18 @@ pub fn conclusion(survey: Survey, labels: [Rock?], supposed: Int?, pace: Pace, s
 }
 
 // The answer to a "Why?". It supposes nothing, so it says what is, and not what would be.
-pub fn explanation(survey: Survey, labels: [Rock?], reason: Reason) -> Text {
+pub fn explanation(survey: Survey, labels: [Rock?], reason: Reason, crosses: [Rock?] = []) -> Text {
   require labels.size == survey.veins.count() and 0 <= reason.limit.cell < survey.record.size
   claim if survey.veins.at(reason.limit.cell) is some(vein) {
+    pace = reason.limit.pace
+    is_crossed = is_narrowed(labels, crosses, pace, vein)
     result.starts_with("Being ") == (labels[vein] is not none)
-      and result.starts_with("Even if ") == (labels[vein] is none)
+      and result.starts_with("Even if ") == (labels[vein] is none and not is_crossed)
+      and result.starts_with("With {pace.unlabeled.name} crossed out, even if ") == is_crossed
   }
 
-  subject = introduce(survey, labels, none, reason.limit.cell, reason.hardness)
+  subject =
+    introduce(survey, labels, crosses, none, reason.limit.pace, reason.limit.cell, reason.hardness)
   (winter, hardness) = (reason.limit.winter, reason.hardness)
   if reason.limit.pace == :slowest {
     "{subject} is gone by winter {winter}, as its wear reaches {hardness} by then."
@@ -119,7 +135,9 @@ pub fn explanation(survey: Survey, labels: [Rock?], reason: Reason) -> Text {
 fn introduce(
   survey: Survey,
   labels: [Rock?],
+  crosses: [Rock?],
   supposed: Int?,
+  pace: Pace,
   cell: Int,
   hardness: Hardness,
 ) -> Text {
@@ -128,9 +146,11 @@ fn introduce(
   rock = Rock.all.first_where(it => it.hardness == hardness) else panic("a step is about air")
   if supposed == vein {
     "Then {name}"
-  } else if labels[vein] is none {
-    "Even if it's {rock.name}, {name}"
-  } else {
+  } else if labels[vein] is not none {
     "Being {rock.name}, {name}"
+  } else if cross_on(crosses, vein) == pace.unlabeled {
+    "With {pace.unlabeled.name} crossed out, even if it's {rock.name}, {name}"
+  } else {
+    "Even if it's {rock.name}, {name}"
   }
 }
