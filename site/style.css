@@ -102,7 +102,7 @@ body { background: var(--night) }
 .rock-medium { --rock: var(--medium); --on-rock: #1d100a }
 .rock-hard { --rock: var(--hard); --on-rock: #ffffff }
 
-.rocks { display: grid; grid-template-columns: repeat(3, 1fr); gap: 0.5rem }
+.rocks { display: grid; grid-template-columns: repeat(3, 1fr); gap: 0.25rem 0.5rem }
 
 .rock {
   display: flex;
@@ -118,6 +118,26 @@ body { background: var(--night) }
 .rock:hover:enabled { border-color: var(--rock) }
 .rock:disabled { opacity: 0.6 }
 .rock[aria-pressed="true"] { border-color: var(--selection) }
+
+.rock.crossed > :last-child { text-decoration: line-through 2px }
+
+/* The buttons under each rock. */
+.working {
+  display: flex;
+  align-items: center;
+  justify-content: center;
+  gap: 0.25rem;
+  min-height: 1.75rem;
+  padding: 0;
+  font-size: 0.8rem;
+  background: var(--raised);
+  border: 2px solid transparent;
+  border-radius: 0.45rem;
+}
+
+.working:hover:enabled { border-color: var(--faint) }
+.working:disabled { opacity: 0.45 }
+.working[aria-pressed="true"]:enabled { font-weight: 700; border-color: var(--selection) }
 
 .swatch {
   display: grid;

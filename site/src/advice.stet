@@ -10,20 +10,24 @@ import ./session { Advice }
 import ./wording
 
 pub view AdviceLeaf(advice: Advice) {
+  live has_crosses = session.attempt.shows_a_cross()
+  live suspect = if @has_crosses { "label or cross" } else { "label" }
+  live suspects = if @has_crosses { "labels and crosses" } else { "labels" }
+
   <div class="leaf advice" role="status" aria-atomic="false">
     match advice {
       :hint(hint) => <Hint hint={hint}/>
       :clash(clash) => {
-        <h3 id="advice-heading">"A label is wrong"</h3>
+        <h3 id="advice-heading">"A {@suspect} is wrong"</h3>
         <p>
-          "Here's the first place where your labels part ways with the record. The fault may be in this vein, in the rock that covers it, or farther out."
+          "Here's the first place where your {@suspects} part ways with the record. The fault may be in this vein, in the rock that covers it, or farther out."
         </p>
         <div class="refutation"><Steps argument={clash} number={0} supposed={none}/></div>
       }
       :no_clash => {
         <h3 id="advice-heading">"Nothing clashes so far"</h3>
         <p id="advice-opening">
-          "No block is at odds with the record yet. A wrong label may only show once the veins around it have theirs."
+          "No block is at odds with the record yet. A wrong {@suspect} may only show once the veins around it have theirs."
         </p>
       }
     }
@@ -39,6 +43,11 @@ view Hint(hint: Deduction) {
     "The vein through {@name} is {hint.rock.name}"
     if @label is some(wrong) { ", not {wrong.name}" }
   </h3>
+  if session.attempt.cross(hint.vein) == hint.rock {
+    <p class="verdict wrong">
+      "You've crossed out {hint.rock.name} there, and that cross is wrong."
+    </p>
+  }
   if @other_mistakes > 0 {
     <p class="verdict wrong">
       "This hint sets aside {@other_mistakes.with_noun("wrong label", "wrong labels")} elsewhere."
@@ -69,7 +78,14 @@ view Steps(argument: Argument, number: Int, supposed: Int?) {
   for index, step in argument.steps key index {
     place = Place { argument: number, step: index }
     <p class="step">
-      {wording.conclusion(@survey, session.working_labels, supposed, argument.pace, step)}
+      {wording.conclusion(
+        @survey,
+        session.working_labels,
+        supposed,
+        argument.pace,
+        step,
+        crosses: session.working_crosses,
+      )}
     </p>
     <Winters
       chart={Chart.of_step(@survey, session.estimate, argument, index)}
@@ -91,7 +107,13 @@ view Steps(argument: Argument, number: Int, supposed: Int?) {
 
 view Answer(why: Why, step_cell: Int) {
   live survey = session.puzzle.survey
-  live reason = Reason.of(@survey, session.working_labels, session.estimate, why.limit)
+  live reason = Reason.of(
+    @survey,
+    session.working_labels,
+    session.estimate,
+    why.limit,
+    crosses: session.working_crosses,
+  )
   live trail = [step_cell] + why.from.asked.map(limit => limit.cell)
 
   <div class="answer" on.mount={element.scroll_into_view(block: :nearest)}>
@@ -99,7 +121,14 @@ view Answer(why: Why, step_cell: Int) {
       <strong>"Why “{why.note}”?"</strong>
       <small>"Asked from {@trail.map(cell => @survey.grid().name(cell)).join(" › ")}"</small>
     </header>
-    <p>{wording.explanation(@survey, session.working_labels, @reason)}</p>
+    <p>
+      {wording.explanation(
+        @survey,
+        session.working_labels,
+        @reason,
+        crosses: session.working_crosses,
+      )}
+    </p>
     <Winters
       chart={Chart.of_reason(@survey, session.estimate, @reason)}
       cell={why.limit.cell}

@@ -1,17 +1,13 @@
 import test_tabs { BrowserTab, css, open_blank_tab, wait }
 import ./player {
   chart_rows, child_answer, click_block, color_in, figure, label, open_game, open_puzzle, point_in,
-  rock_drawn, tally,
+  rock_drawn, sentences, tally,
 }
 import ./rules/faces { Face }
 import ./rules/puzzle { Puzzle }
 import ./rules/weather { Rock }
 
 with test_tabs
-
-fn sentences(tab: BrowserTab) -> List<Text> {
-  tab.texts(css(".advice :is(h3, h4, .step, .contradiction)"))
-}
 
 test "a hint lays out the winters that force its answer, and can apply it" {
   tab = open_game()

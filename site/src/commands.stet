@@ -5,13 +5,16 @@ import ./rules/grid { Side }
 import ./rules/weather { Rock }
 import ./session
 
-pub type Order = label(Rock) | erase | move(Side) | let_go | hint | check | play | undo | redo
+pub type Order = label(Rock) | erase | cross(Rock) | move(Side) | let_go | hint | check | play | undo | redo
 
 pub const all: List<Command<Order>> = [
   command(:label(:soft), "Label the vein soft", "s"),
   command(:label(:medium), "Label the vein medium", "m"),
   command(:label(:hard), "Label the vein hard", "h"),
   command(:erase, "Erase its label", "backspace"),
+  command(:cross(:soft), "Cross out soft", "shift+s"),
+  command(:cross(:medium), "Cross out medium", "shift+m"),
+  command(:cross(:hard), "Cross out hard", "shift+h"),
   command(:move(:top), "Go up a block", "up"),
   command(:move(:bottom), "Go down a block", "down"),
   command(:move(:left), "Go left a block", "left"),
@@ -30,6 +33,7 @@ pub fn run(order: Order) {
   match order {
     :label(rock) => session.label_selected(rock)
     :erase => session.label_selected(none)
+    :cross(rock) => session.cross_selected(rock)
     :move(side) => session.move_selection(side)
     :let_go => session.select(none)
     :hint => session.ask_for_hint()

@@ -3,7 +3,7 @@ import icons { Icon }
 import ./rules/weather { Rock }
 import ./session
 
-// Pressing the rock that a vein already has takes the label off again.
+// Pressing the rock that a vein already has takes the label off again, and likewise a cross.
 pub view Palette() {
   live current: Rock? = if session.selected_vein is some(vein) {
     session.attempt.labels[vein]
@@ -11,10 +11,17 @@ pub view Palette() {
     none
   }
 
-  <div class="rocks" role="group" aria-label="Label this vein">
+  live crossed: Rock? = if session.selected_vein is some(vein) {
+    session.attempt.cross(vein)
+  } else {
+    none
+  }
+
+  <div class="rocks" role="group" aria-label="Mark this vein">
     for rock in Rock.all {
       <button
         class="plain rock rock-{rock.name}"
+        class.crossed={@crossed == rock}
         aria-label={rock.title}
         aria-pressed={@current == rock}
         disabled={not session.can_label}
@@ -22,6 +29,17 @@ pub view Palette() {
       >
         <span class="swatch">"{rock.hardness}"</span>
         <span>{rock.title}</span>
+      </button>
+    }
+    for rock in Rock.all {
+      <button
+        class="plain working"
+        aria-label="Cross out {rock.name}"
+        aria-pressed={@crossed == rock}
+        disabled={not session.can_cross(rock)}
+        on.click={session.cross_selected(rock)}
+      >
+        <Icon name={icons.x}/>"Cross out"
       </button>
     }
   </div>

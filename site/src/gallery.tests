@@ -1,6 +1,6 @@
 import test_tabs { BrowserTab, css, role, wait }
 import ./player {
-  click_block, label, open_game, open_puzzle, rock_drawn, saved_in, solve_child, tally,
+  click_block, go_to_face, label, open_game, open_puzzle, rock_drawn, saved_in, solve_child, tally,
 }
 import ./rules/faces { Face }
 import ./saving { Progress }
@@ -8,11 +8,6 @@ import ./saving { Progress }
 with test_tabs
 
 fn title(tab: BrowserTab) -> Text { tab.texts(css(".heading h2")).join("") }
-
-fn go_to_face(tab: BrowserTab, name: Str) {
-  tab.click("Faces")
-  tab.click(css(".portrait strong", text: name))
-}
 
 test "each face keeps its own labels, and the last one opens again" {
   tab = open_game()

@@ -34,6 +34,7 @@ pub view Inspector(cell: Int, vein: Int) {
 }
 
 fn describe_label(vein: Int) -> Text {
+  if session.attempt.cross(vein) is some(cross) { return "unlabeled, with {cross.name} crossed out" }
   rock = session.attempt.labels[vein] else return "unlabeled"
   if session.attempt.is_given(vein) { "given as {rock.name}" } else { "labeled {rock.name}" }
 }

@@ -89,6 +89,27 @@ pub fn label(tab: BrowserTab, block: Str, rock: Str) {
   tab.click(rock)
 }
 
+pub fn cross_out(tab: BrowserTab, block: Str, rock: Str, face: Face = :child) {
+  click_block(tab, block, face: face)
+  tab.click("Cross out {rock}")
+}
+
+// What the notebook says of a block's vein, such as "labeled soft".
+pub fn marking(tab: BrowserTab, block: Str, face: Face = :child) -> Text {
+  click_block(tab, block, face: face)
+  tab.texts(css(".leaf h3 small")).join("").cut_text(", ").1 else panic("no vein is described")
+}
+
+// The headings and sentences of a hint or a check.
+pub fn sentences(tab: BrowserTab) -> List<Text> {
+  tab.texts(css(".advice :is(h3, h4, .step, .contradiction)"))
+}
+
+pub fn go_to_face(tab: BrowserTab, name: Str) {
+  tab.click("Faces")
+  tab.click(css(".portrait strong", text: name))
+}
+
 pub fn solve_child(tab: BrowserTab) {
   for (block, rock) in child_answer { label(tab, block, rock) }
 }

@@ -2,11 +2,12 @@
 // change to how puzzles are made needs a new key for the slot, or old labels would land on new
 // veins.
 import json { Json }
-import ./rules/estimate { Labels }
+import ./rules/attempt { Work }
+import ./rules/estimate { Crosses, Labels }
 import ./rules/faces { Face }
 
 // `hinted` lists veins, so that reading the same hint again isn't counted twice.
-pub data Progress { seed: Int, labels: Labels = [], hinted: List<Int> = [], checks: u32 = 0 }
+pub data Progress { seed: Int, labels: Labels = [], crosses: Crosses = [], hinted: List<Int> = [], checks: u32 = 0 }
 
 // `progress` goes by the name of a face.
 pub data Saved {
@@ -17,6 +18,14 @@ pub data Saved {
 
 pub Progress is Json
 pub Saved is Json
+
+pub fn Progress.work(self) -> Work { Work { labels: @labels, crosses: @crosses } }
+
+pub fn Progress.with_work(self, work: Work) -> Progress {
+  claim result.work() == work
+
+  Progress { ..self, labels: work.labels, crosses: work.crosses }
+}
 
 pub fn Saved.progress_on(self, face: Face) -> Progress {
   @progress.get(face.name) else Progress { seed: face.first_seed }
@@ -45,5 +54,6 @@ pub table Standing | title: Str {
 // A face that has once been solved stays so, whatever is played on it later.
 pub fn Saved.standing(self, face: Face) -> Standing {
   if @solved.has(face) { return :solved }
-  if @progress_on(face).labels.is_empty() { :untouched } else { :begun }
+  progress = @progress_on(face)
+  if progress.labels.is_empty() and progress.crosses.is_empty() { :untouched } else { :begun }
 }

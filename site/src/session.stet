@@ -1,20 +1,20 @@
-// The state of play: which face is open, its labels, and the block that's being looked at.
+// The state of play: which face is open, the work on it, and the block that's being looked at.
 import storage
 import extra/undo
 import widgets/dialog
 import ./asking
 import ./film
 import ./rules/argument { Argument }
-import ./rules/attempt { Attempt }
+import ./rules/attempt { Attempt, Move, Work }
 import ./rules/deduction { Deduction }
-import ./rules/estimate { Estimate, Labels }
+import ./rules/estimate { Crosses, Estimate, Labels }
 import ./rules/faces { Face }
 import ./rules/grid { Side }
 import ./rules/puzzle { Puzzle }
 import ./rules/weather { Rock }
 import ./saving { Progress, Saved, Standing }
 
-// The answer to the latest press of Hint or Check. It lasts until the labels or the block change.
+// The answer to the latest press of Hint or Check. It lasts until the work or the block changes.
 pub type Advice = hint(Deduction) | clash(Argument) | no_clash
 
 // New veins keep the face's shape, and make another puzzle in it.
@@ -25,31 +25,35 @@ live saved = storage.slot("stone-face", Saved {}, on.outside_change: notice_othe
 pub var face: Face = @saved.value.last_face
 pub var selected: Int? = none
 pub var advice: Advice? = none
-pub var history = undo.History<Labels>.new()
+pub var history = undo.History<Work>.new()
 
 tested claim asking.open.is_empty() or @advice is some(:hint(_) | :clash(_))
 
 pub live progress: Progress = @saved.value.progress_on(@face)
 
-// The seed and the labels as this tab last knew them, which the history and the advice are about.
-var noticed: (Int, Labels) = (@progress.seed, @progress.labels)
-tested claim @noticed == (@progress.seed, @progress.labels)
+// The seed and the work as this tab last knew them, which the history and the advice are about.
+var noticed: (Int, Work) = (@progress.seed, @progress.work())
+tested claim @noticed == (@progress.seed, @progress.work())
 
 // This is a value of its own so that the puzzle isn't remade at each label.
 live seed = @progress.seed
 pub live puzzle: Puzzle = Puzzle.make(@face.recipe(), @seed)
 
-pub live attempt: Attempt = Attempt.resume(@puzzle, @progress.labels)
+pub live attempt: Attempt = Attempt.resume(@puzzle, @progress.labels, crosses: @progress.crosses)
 pub live is_solved: Bool = @attempt.is_solved()
 
-// A hint sets the wrong labels aside, so the dates on the face do too while it's showing.
+// A hint sets aside the wrong labels and all the crosses, so the dates on the face do too while
+// it's showing.
 pub live working_labels: Labels = if @advice is some(:hint(_)) {
   @attempt.trusted()
 } else {
   @attempt.labels
 }
 
-pub live estimate: Estimate = Estimate.of(@puzzle.survey, @working_labels)
+pub live working_crosses: Crosses = if @advice is some(:hint(_)) { [] } else { @attempt.crosses }
+
+pub live estimate: Estimate =
+  Estimate.of(@puzzle.survey, @working_labels, crosses: @working_crosses)
 
 pub live selected_vein: Int? = if @selected is some(cell) {
   @puzzle.survey.veins.at(cell)
@@ -57,19 +61,21 @@ pub live selected_vein: Int? = if @selected is some(cell) {
   none
 }
 
-pub live can_label: Bool =
-  not @is_solved and @selected_vein is some(vein) and not @attempt.is_given(vein)
+pub live can_label: Bool = @selected_vein is some(vein) and @attempt.allows(:label(vein, none))
 
-pub live can_check: Bool = not @is_solved
-  and @attempt.unlabeled() < @attempt.to_find()
-  and @advice is not some(:clash(_) | :no_clash)
+pub fn can_cross(rock: Rock) -> Bool {
+  @selected_vein is some(vein) and @attempt.allows(:cross(vein, rock))
+}
+
+pub live can_check: Bool =
+  not @is_solved and @attempt.is_begun() and @advice is not some(:clash(_) | :no_clash)
 
 pub fn open_face(chosen: Face) {
   if chosen == @face { return }
   @selected = none
   forget_recent()
   @face = chosen
-  @noticed = (@progress.seed, @progress.labels)
+  @noticed = (@progress.seed, @progress.work())
   @saved.change(it => it.last_face = chosen)
 }
 
@@ -89,11 +95,12 @@ pub fn begin_again(start: Start) -> Bool {
 }
 
 fn may_discard() -> Bool {
-  // No single press throws away a puzzle that has the player's labels.
+  // No single press throws away a puzzle that has the player's labels or crosses.
   claim if result and (old @attempt).is_begun() { dialog.confirm returned true }
 
   if not @attempt.is_begun() { return true }
-  await dialog.confirm("Erase your labels on {@face.title}?", accept: "Erase", is_destructive: true)
+  lost = if @attempt.shows_a_cross() { "labels and crosses" } else { "labels" }
+  await dialog.confirm("Erase your {lost} on {@face.title}?", accept: "Erase", is_destructive: true)
 }
 
 pub fn standing(of: Face) -> Standing { @saved.value.standing(of) }
@@ -118,21 +125,17 @@ pub fn move_selection(side: Side) {
   }
 }
 
-pub fn label_selected(rock: Rock?) {
-  if not @can_label { return }
-  var labels = copy @attempt.labels
-  labels[@selected_vein else return] = rock
-  relabel(labels)
-}
+pub fn label_selected(rock: Rock?) { play(:label(@selected_vein else return, rock)) }
+pub fn cross_selected(rock: Rock) { play(:cross(@selected_vein else return, rock)) }
 
 pub fn undo() {
-  var labels = copy @attempt.labels
-  if @history.undo(edit labels) { save_labels(labels) }
+  var work = @attempt.work()
+  if @history.undo(edit work) { save_work(work) }
 }
 
 pub fn redo() {
-  var labels = copy @attempt.labels
-  if @history.redo(edit labels) { save_labels(labels) }
+  var work = @attempt.work()
+  if @history.redo(edit work) { save_work(work) }
 }
 
 pub fn ask_for_hint() {
@@ -170,15 +173,18 @@ fn dismiss_advice() {
   asking.close_all()
 }
 
-fn relabel(labels: Labels) {
-  if labels == @attempt.labels { return }
-  @history.record(@attempt.labels)
-  save_labels(labels)
+// A move that changes anything is one step of Undo.
+fn play(move: Move) {
+  var next = copy @attempt
+  next.play(move)
+  if next.work() == @attempt.work() { return }
+  @history.record(@attempt.work())
+  save_work(next.work())
 }
 
-fn save_labels(labels: Labels) {
+fn save_work(work: Work) {
   dismiss_advice()
-  if save(Progress { ..@progress, labels }) and @is_solved { celebrate() }
+  if save(@progress.with_work(work)) and @is_solved { celebrate() }
 }
 
 fn celebrate() {
@@ -192,7 +198,7 @@ fn celebrate() {
 // Returns false if this tab had missed another's save. It then shows that, and saves nothing.
 fn save(next: Progress) -> Bool {
   (played, seen) = (@face, copy @progress)
-  @noticed = (next.seed, next.labels)
+  @noticed = (next.seed, next.work())
   is_saved = @saved.change(it => it.replace(played, seen, next))
   if not is_saved { forget_recent() }
   is_saved
@@ -200,8 +206,8 @@ fn save(next: Progress) -> Bool {
 
 // All the faces share a slot, so most of what another tab saves has no bearing on this one.
 fn notice_other_tab() {
-  if @noticed == (@progress.seed, @progress.labels) { return }
-  @noticed = (@progress.seed, @progress.labels)
+  if @noticed == (@progress.seed, @progress.work()) { return }
+  @noticed = (@progress.seed, @progress.work())
   forget_recent()
 }
 

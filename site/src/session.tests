@@ -75,7 +75,7 @@ fn own_play(tab: BrowserTab) -> (Bool, Bool, List<Text>) {
   (tab.is_enabled("Undo"), tab.is_enabled("Redo"), tab.texts(css(".advice h3, .reading strong")))
 }
 
-test "a tab keeps its Undo, hint and winter unless another changes the puzzle or its labels" {
+test "a tab keeps its Undo, hint and winter unless another changes the puzzle or its work" {
   set_time_limit(120s)
   tab = game_under_way()
   tab.click("Hint")
@@ -88,6 +88,7 @@ test "a tab keeps its Undo, hint and winter unless another changes the puzzle or
     (Face.queen, Progress { seed: 2, labels: [:soft] }, false),
     (Face.child, Progress { ..own, hinted: [0, 1], checks: 3 }, false),
     (Face.child, Progress { ..own, labels: [:medium] }, true),
+    (Face.child, Progress { ..own, crosses: [:soft] }, true),
     (Face.child, Progress { ..own, seed: 1 }, true),
   )
 

@@ -40,6 +40,11 @@ pub fn Attempt.resume(take puzzle: Puzzle, saved: [Rock?], crosses: [Rock?] = []
   Attempt { puzzle, labels, crosses: kept }
 }
 
+// All that the player has put down, which is what's saved and what Undo brings back.
+pub data Work { labels: Labels, crosses: Crosses }
+
+pub fn Attempt.work(self) -> Work { Work { labels: @labels, crosses: @crosses } }
+
 pub fn Attempt.is_given(self, vein: Int) -> Bool { @puzzle.givens[vein] is not none }
 
 pub fn Attempt.to_find(self) -> Int { @puzzle.givens.count(given => given is none) }
