@@ -23,6 +23,7 @@
   --selection: #ffd23f;
   --witness: #ff7d9c;
   --asked: #9cf08a;
+  --cross: #e8594c;
 }
 
 body { background: var(--night) }
@@ -137,7 +138,7 @@ body { background: var(--night) }
 
 .working:hover:enabled { border-color: var(--faint) }
 .working:disabled { opacity: 0.45 }
-.working[aria-pressed="true"]:enabled { font-weight: 700; border-color: var(--selection) }
+.working[aria-pressed="true"]:enabled { border-color: var(--selection) }
 
 .swatch {
   display: grid;
@@ -173,6 +174,18 @@ body { background: var(--night) }
   height: 1.8rem;
   font-weight: 700;
   border: 2px solid #fff8e8;
+  border-radius: 50%;
+}
+
+.cross {
+  display: grid;
+  place-items: center;
+  height: 1.8rem;
+  font-size: 1.2rem;
+  font-weight: 700;
+  line-height: 1;
+  color: #1b1d29;
+  background: linear-gradient(135deg, #fff8e8 46%, var(--cross) 47% 53%, #fff8e8 54%);
   border-radius: 50%;
 }
 

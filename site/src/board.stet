@@ -31,6 +31,7 @@ pub view Board() {
   live notes = Notes {
     is_solved: session.is_solved,
     givens: session.puzzle.givens,
+    crosses: List.filled_by(session.attempt.labels.size, vein => session.attempt.cross(vein)),
     penciled: @penciled,
     witnesses: witnesses(),
     asked: asking.open.map(why => why.limit.cell),

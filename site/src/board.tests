@@ -2,10 +2,15 @@
 import test_tabs { BrowserTab, TestColor, css, wait }
 import ./paint/brush { Lettering, Pen }
 import ./paint/layout { Layout }
-import ./player { click_block, color_in, label, layout_of, open_game, open_puzzle, point_in }
+import ./player {
+  click_block, color_in, cross_out, label, layout_of, open_game, open_puzzle, point_in,
+  save_elsewhere,
+}
 import ./rules/faces { Face }
 import ./rules/grid { Side }
 import ./rules/puzzle { Puzzle }
+import ./rules/weather { Rock }
+import ./saving { Progress }
 
 with test_tabs
 
@@ -252,4 +257,54 @@ test "a penciled date on dimmed rock is written in light ink" {
   tab.click("Hint")
   across = List.filled_by(21, spot => color_in(tab, block, 0.3 + 0.02 * F64(spot), 0.53).b)
   expect across[0] < 110 and across.any(blue => blue > 200)
+}
+
+// The crosses on the face, such as "C4=S".
+fn crosses_written(tab: BrowserTab, face: Face) -> List<Text> {
+  dates_written(tab, face).filter(it => not it[it.size - 1].is_digit())
+}
+
+test "the face shows which rock is crossed out, until a label hides it" with Lettering = NoInk {} {
+  set_time_limit(120s)
+  tab = open_game()
+  (rock, initial) = each(("soft", "S"), ("medium", "M"), ("hard", "H"))
+  cross_out(tab, "E1", rock)
+  expect crosses_written(tab, :child) == ["E1={initial}"]
+  tab.click(if rock == "hard" { "Soft" } else { "Hard" })
+  expect crosses_written(tab, :child).is_empty()
+  tab.press("backspace")
+  expect crosses_written(tab, :child) == ["E1={initial}"]
+}
+
+test "a cross can pencil a date on a labeled block, though a hint sets it aside"
+    with Lettering = NoInk {} {
+  set_time_limit(120s)
+  tab = open_puzzle(:queen, Face.queen.first_seed)
+  before = dates_written(tab, :queen)
+  cross_out(tab, "F4", "soft", face: :queen)
+  expect dates_written(tab, :queen).size == before.size + 1
+  click_block(tab, "E1", face: :queen)
+  tab.click("Hard")
+  expect dates_written(tab, :queen).has("G4=9")
+  if each(true, false) { cross_out(tab, "F4", "soft", face: :queen) } else { tab.click("Hint") }
+  expect not dates_written(tab, :queen).any(it => it.starts_with("G4="))
+}
+
+test "on a small phone, every vein's cross is written once, clear of every date"
+    with Lettering = NoInk {} {
+  set_time_limit(120s)
+
+  // In this puzzle of The Queen, both blocks of E13's vein are dated.
+  (face, seed) = each((Face.giant, Face.giant.first_seed), (Face.queen, 158))
+  givens = Puzzle.make(face.recipe(), seed).givens
+  tab = open_puzzle(face, seed)
+  tab.resize(320, 480)
+  save_elsewhere(tab, face, Progress { seed, crosses: List.filled(givens.size, some(Rock.medium)) })
+  wait(100ms)
+  written = writings().filter(it => it.y < layout_of(tab, face).bottom())
+  (crosses, dates) = (written.filter(it => it.text == "M"), written.filter(it => it.text != "M"))
+  expect crosses.size == givens.count(given => given is none)
+  for cross in crosses {
+    expect dates.all(date => (date.x - cross.x).hypot(date.y - cross.y) >= 13.0)
+  }
 }

@@ -5,7 +5,17 @@ import ./rules/grid { Side }
 import ./rules/weather { Rock }
 import ./session
 
-pub type Order = label(Rock) | erase | cross(Rock) | move(Side) | let_go | hint | check | play | undo | redo
+pub type Order =
+  | label(Rock)
+  | erase
+  | cross(Rock)
+  | move(Side)
+  | let_go
+  | hint
+  | check
+  | play
+  | undo
+  | redo
 
 pub const all: List<Command<Order>> = [
   command(:label(:soft), "Label the vein soft", "s"),

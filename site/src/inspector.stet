@@ -34,7 +34,10 @@ pub view Inspector(cell: Int, vein: Int) {
 }
 
 fn describe_label(vein: Int) -> Text {
-  if session.attempt.cross(vein) is some(cross) { return "unlabeled, with {cross.name} crossed out" }
+  if session.attempt.cross(vein) is some(cross) {
+    return "unlabeled, with {cross.name} crossed out"
+  }
+
   rock = session.attempt.labels[vein] else return "unlabeled"
   if session.attempt.is_given(vein) { "given as {rock.name}" } else { "labeled {rock.name}" }
 }
@@ -67,6 +70,7 @@ pub view MapKey() {
     <li>
       <span class="swatch rock-soft"><em>"2"</em></span>"A date that follows from your labels."
     </li>
+    <li><span class="cross">"S"</span>"A rock that you've crossed out: S, M or H."</li>
   </ul>
 }
 

@@ -7,7 +7,13 @@ import ./rules/estimate { Crosses, Labels }
 import ./rules/faces { Face }
 
 // `hinted` lists veins, so that reading the same hint again isn't counted twice.
-pub data Progress { seed: Int, labels: Labels = [], crosses: Crosses = [], hinted: List<Int> = [], checks: u32 = 0 }
+pub data Progress {
+  seed: Int,
+  labels: Labels = [],
+  crosses: Crosses = [],
+  hinted: List<Int> = [],
+  checks: u32 = 0,
+}
 
 // `progress` goes by the name of a face.
 pub data Saved {

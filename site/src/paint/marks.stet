@@ -1,9 +1,9 @@
 // The surveyor's marks on the face: the two outlines, the dates, and what's being looked at.
 import browser
 import ../rules/survey { Survey }
-import ../rules/weather { Winter }
+import ../rules/weather { Rock, Winter }
 import ./border { trace_border }
-import ./brush { Pen, fill_circle, sans, serif, write_centered }
+import ./brush { Pen, add_line, fill_circle, sans, serif, write_centered }
 import ./layout { Layout }
 
 // These match the key in style.css.
@@ -12,6 +12,7 @@ const second_outline_color = "#4fe3f0"
 pub const selection_color = "#ffd23f"
 pub const witness_color = "#ff7d9c"
 const asked_color = "#9cf08a"
+const cross_color = "#e8594c"
 
 // Draws round the rock that was still standing once this winter was over. The second outline is
 // dashed, so that both show where they run together.
@@ -64,6 +65,25 @@ pub fn paint_penciled_date(
   pen.fill_style = if is_on_dark { "#eef3ff" } else { "#2a1c14" }
   pen.font = "italic 600 {max(layout.block * 0.42, 12.0)}px {serif}"
   write_centered(pen, "{date}", x, y)
+}
+
+// A rock's initial, struck through. It's a letter, so that it can't be taken for a date.
+pub fn paint_cross(pen: Pen, layout: Layout, center: (F64, F64), rock: Rock) {
+  (x, y) = center
+  size = max(layout.block * 0.5, 12.0)
+  pen.fill_style = "#fff8e8"
+  fill_circle(pen, x, y, size * 0.56)
+
+  // The stroke goes under the letter, which would be lost under it on a phone.
+  pen.begin_path()
+  add_line(pen, (x - size * 0.52, y + size * 0.52), (x + size * 0.52, y - size * 0.52))
+  pen.line_cap = :round
+  pen.stroke_style = cross_color
+  pen.line_width = size * 0.1
+  pen.stroke()
+  pen.fill_style = "#1b1d29"
+  pen.font = "700 {size * 0.86}px {sans}"
+  write_centered(pen, rock.title.first_bytes(1), x, y + size * 0.05)
 }
 
 // A pin in a block's corner shows that its rock was given.

@@ -1,9 +1,11 @@
 // Paints what's written over the face: the record, the player's working, and what's being looked
 // at.
 import browser
-import ../rules/estimate { Labels }
+import ../rules/estimate { Crosses, Labels }
+import ../rules/grid { Side }
+import ../rules/survey { Survey }
 import ../rules/veins { Veins }
-import ../rules/weather { Winter }
+import ../rules/weather { Exposure, Winter, outlasts }
 import ./border { trace_border }
 import ./brush { Pen }
 import ./layout { Layout }
@@ -11,10 +13,11 @@ import ./marks
 import ./scene { Scene }
 
 // `witnesses` are the blocks that the advice on show is about, and `asked` are those whose "Why?"
-// is open.
+// is open. `crosses` are those that no label hides.
 pub data Notes {
   is_solved: Bool,
   givens: Labels,
+  crosses: Crosses,
   penciled: List<Winter?>,
   witnesses: List<Int>,
   asked: List<Int>,
@@ -28,6 +31,12 @@ pub fn Notes.paint(self, pen: Pen, layout: Layout, scene: Scene) {
   dimmed = @dimmed(scene.survey.veins)
   marks.paint_wash(pen, layout, dimmed, "rgb(16 19 32 / 0.5)")
 
+  // The crosses go under the record, so that they can't hide any of it.
+  for vein, cross in @crosses {
+    rock = cross else continue
+    marks.paint_cross(pen, layout, place_for_cross(layout, scene, vein) else continue, rock)
+  }
+
   outlines = scene.survey.outlines
   for winter in [outlines.first, outlines.second] {
     if not @is_solved or (scene.time - F64(winter)).abs() < 0.45 {
@@ -40,6 +49,41 @@ pub fn Notes.paint(self, pen: Pen, layout: Layout, scene: Scene) {
   }
 
   @paint_attention(pen, layout, scene.survey.veins)
+}
+
+// A vein shows its cross once, on the undated block that has least of the outlines. If all that's
+// left of it is dated, the cross hangs from a corner.
+fn place_for_cross(layout: Layout, scene: Scene, vein: Int) -> (F64, F64)? {
+  survey = scene.survey
+  standing = survey.veins.blocks(vein).filter(cell => scene.is_standing(cell))
+  undated = standing.filter(cell => survey.date(cell) is none)
+  if undated.min_by(it => outlined_sides(survey, it)) is some(cell) {
+    return layout.point(cell, 0.5, 0.5)
+  }
+
+  (cell, across, down) = try airiest_corner(survey, standing)
+  layout.point(cell, 0.5 + 0.55 * F64(across), 0.5 + 0.55 * F64(down))
+}
+
+fn outlined_sides(survey: Survey, cell: Int) -> Int {
+  exposure = Exposure.of(survey.grid(), survey.record.map(span => span.earliest), cell)
+  [survey.outlines.first, survey.outlines.second].sum(winter => Side.all.count(side => {
+    exposure.opens_after(side) <= winter < survey.record[cell].earliest
+  }))
+}
+
+// The corner of these blocks whose neighbors go soonest, which has the least written around it.
+// It's given as a block, and a step across and a step down from that.
+fn airiest_corner(survey: Survey, blocks: [Int]) -> (Int, Int, Int)? {
+  grid = survey.grid()
+  corners = blocks.flat_map(cell => [(cell, -1, -1), (cell, -1, 1), (cell, 1, -1), (cell, 1, 1)])
+  corners.min_by(
+    ((cell, across, down)) => [(across, 0), (0, down), (across, down)].sum(((x, y)) => {
+      (column, row) = (grid.column(cell) + x, grid.row(cell) + y)
+      if grid.cell_at(column, row) is some(other) { return Int(survey.record[other].earliest) }
+      if column < 0 or row < 0 { 0 } else { outlasts }
+    })
+  )
 }
 
 // A block shows the date on record, or else the date that follows from the labels.
