@@ -8,42 +8,82 @@ import ./weather { Rock }
 
 part moves
 
+// The `rock` that's supposed of this cell's vein, and the labels and crosses from just before.
+pub data Trial { cell: Int, rock: Rock, labels: Labels, crosses: Crosses }
+
 // `crosses` includes those that are hidden under a label.
 pub type Attempt {
   pub readonly puzzle: Puzzle,
   pub readonly labels: Labels,
   pub readonly crosses: Crosses,
+  pub readonly trial: Trial?,
 }
-  claim @labels.size == @puzzle.givens.size == @crosses.size
-  // A given vein always has its given rock.
-  claim every vein, given in @puzzle.givens { given is none or @labels[vein] == given }
-  // It has no cross, and no vein is labeled with the rock that's crossed out on it.
-  claim every vein, cross in @crosses {
-    cross is none or (@puzzle.givens[vein] is none and @labels[vein] != cross)
+  claim are_in_order(@puzzle.givens, @labels, @crosses)
+  claim if @trial is some(trial) { are_in_order(@puzzle.givens, trial.labels, trial.crosses) }
+  // The supposed vein was unlabeled, and it keeps a rock that wasn't crossed out.
+  claim if @trial is some(trial) {
+    vein_at(@puzzle, trial.cell) is some(vein)
+      and trial.labels[vein] is none
+      and trial.crosses[vein] != trial.rock
+      and @labels[vein] == trial.rock
   }
+  // A solved face has no trial.
+  claim @trial is none or any vein, rock in @puzzle.answer.rocks { @labels[vein] != rock }
+
+// A given vein has its given rock and no cross, and no vein is labeled with its crossed-out rock.
+spec fn are_in_order(givens: [Rock?], labels: [Rock?], crosses: [Rock?]) -> Bool {
+  labels.size == givens.size == crosses.size and every vein, given in givens {
+    (given is none or (labels[vein] == given and crosses[vein] is none))
+      and (crosses[vein] is none or crosses[vein] != labels[vein])
+  }
+}
+
+fn vein_at(puzzle: Puzzle, cell: Int) -> Int? {
+  if 0 <= cell < puzzle.survey.record.size { puzzle.survey.veins.at(cell) } else { none }
+}
 
 // What was saved may be missing, or may have been changed by hand.
-pub fn Attempt.resume(take puzzle: Puzzle, saved: [Rock?], crosses: [Rock?] = []) -> Attempt {
-  labels = List.filled_by(puzzle.givens.size, vein => {
-    if puzzle.givens[vein] is none and vein < saved.size {
-      saved[vein]
-    } else {
-      puzzle.givens[vein]
-    }
+pub fn Attempt.resume(
+  take puzzle: Puzzle,
+  saved: [Rock?],
+  crosses: [Rock?] = [],
+  trial: Trial? = none,
+) -> Attempt {
+  (labels, kept) = put_in_order(puzzle.givens, saved, crosses)
+  var attempt = Attempt { puzzle, labels, crosses: kept, trial: none }
+  if trial is some(open) { attempt.reopen(open) }
+  attempt
+}
+
+fn put_in_order(givens: [Rock?], labels: [Rock?], crosses: [Rock?]) -> (Labels, Crosses) {
+  claim are_in_order(givens, result.0, result.1)
+
+  fitted = List.filled_by(givens.size, vein => {
+    if givens[vein] is none and vein < labels.size { labels[vein] } else { givens[vein] }
   })
 
-  kept = List.filled_by(labels.size, vein => {
+  kept = List.filled_by(givens.size, vein => {
     cross = cross_on(crosses, vein)
-    if puzzle.givens[vein] is none and labels[vein] != cross { cross } else { none }
+    if givens[vein] is none and fitted[vein] != cross { cross } else { none }
   })
 
-  Attempt { puzzle, labels, crosses: kept }
+  (fitted, kept)
+}
+
+// A saved trial that couldn't have come about is taken to have been kept.
+fn Attempt.reopen(edit self, saved: Trial) {
+  vein = vein_at(@puzzle, saved.cell) else return
+  (labels, crosses) = put_in_order(@puzzle.givens, saved.labels, saved.crosses)
+  could_suppose = labels[vein] is none and crosses[vein] != saved.rock
+  if could_suppose and @labels[vein] == saved.rock and not @is_solved() {
+    @trial = Trial { ..saved, labels, crosses }
+  }
 }
 
 // All that the player has put down, which is what's saved and what Undo brings back.
-pub data Work { labels: Labels, crosses: Crosses }
+pub data Work { labels: Labels, crosses: Crosses, trial: Trial? = none }
 
-pub fn Attempt.work(self) -> Work { Work { labels: @labels, crosses: @crosses } }
+pub fn Attempt.work(self) -> Work { Work { labels: @labels, crosses: @crosses, trial: @trial } }
 
 pub fn Attempt.is_given(self, vein: Int) -> Bool { @puzzle.givens[vein] is not none }
 
@@ -61,6 +101,15 @@ pub fn Attempt.shows_a_cross(self) -> Bool {
   }
 
   false
+}
+
+pub fn Attempt.supposed_vein(self) -> Int? { vein_at(@puzzle, try @trial?.cell) }
+
+// Whether a vein shows another label or cross than it did before the trial.
+pub fn Attempt.is_provisional(self, vein: Int) -> Bool {
+  before = @trial else return false
+  @labels[vein] != before.labels[vein]
+    or (@labels[vein] is none and @crosses[vein] != before.crosses[vein])
 }
 
 // Whether the player has labeled or crossed out anything.

@@ -115,3 +115,130 @@ test "a hint argues as if there were no crosses, and puts a wrong one first" {
   attempt.play(:label(d2, :soft))
   expect attempt.hint(e1)?.vein != d2
 }
+
+// One vein in a plain model of rules 14, 18 and 19.
+data Note { label: Rock?, cross: Rock? }
+
+fn Note.crossing(self, rock: Rock) -> Note {
+  if @label is not none { return self }
+  first = @cross else return Note { label: none, cross: rock }
+  left = Rock.all.filter(it => it != first and it != rock)
+  if left.size == 1 {
+    Note { label: left[0], cross: first }
+  } else {
+    Note { label: none, cross: none }
+  }
+}
+
+data Model { notes: List<Note>, trial: (Int, Rock, List<Note>)? }
+
+fn Model.play(edit self, puzzle: Puzzle, move: Move) {
+  supposed = @trial.map(it => it.0)
+  match move {
+    :label(vein, _) | :cross(vein, _) if supposed == vein or puzzle.givens[vein] is not none => {}
+    :label(vein, rock) => {
+      cross = @notes[vein].cross
+      @notes[vein] = Note { label: rock, cross: if cross == rock { none } else { cross } }
+    }
+    :cross(vein, rock) => @notes[vein] = @notes[vein].crossing(rock)
+    :suppose(cell, rock) => {
+      vein = puzzle.survey.veins.at(cell) else return
+      if supposed is not none or @notes[vein].label is not none or @notes[vein].cross == rock {
+        return
+      }
+
+      @trial = (vein, rock, @notes)
+      @notes[vein].label = rock
+    }
+    :end_trial(ending) => {
+      (vein, rock, before) = @trial.take() else return
+      if ending != :keep { @notes = before }
+      if ending == :rule_out { @notes[vein] = @notes[vein].crossing(rock) }
+    }
+  }
+}
+
+// Each move is on one of a few veins, so that they run into one another. The last is given.
+fn random_move(puzzle: Puzzle, edit rng: random.Rng) -> Move {
+  vein = [0, 1, 2, puzzle.givens.size - 1][rng.below(4)]
+  rock = Rock.all[rng.below(3)]
+  match rng.below(7) {
+    0 => :label(vein, rock)
+    1 | 2 => :label(vein, none)
+    3 | 4 => :cross(vein, rock)
+    5 => :suppose(puzzle.survey.veins.blocks(vein)[0], rock)
+    else => :end_trial(Ending.all[rng.below(3)])
+  }
+}
+
+test "any run of moves matches a plain model, and can be resumed after each" (seed: Int) {
+  set_time_limit(120s)
+  var rng = random.new(seed)
+  puzzle = child()
+  var attempt = Attempt.resume(copy puzzle, [])
+  var model = Model { notes: puzzle.givens.map(label => Note { label, cross: none }), trial: none }
+  for _ in 0..60 {
+    move = random_move(puzzle, edit rng)
+    attempt.play(move)
+    model.play(puzzle, move)
+    expect attempt.labels == model.notes.map(it => it.label)
+    expect attempt.crosses == model.notes.map(it => it.cross)
+    expect attempt.supposed_vein() == model.trial.map(it => it.0)
+
+    work = attempt.work()
+    attempt = Attempt.resume(copy puzzle, work.labels, crosses: work.crosses, trial: work.trial)
+    expect attempt.work() == work
+  }
+}
+
+test "solving the face ends a trial for good, by a label, a cross, a supposition or ruling one out" {
+  // E1, which is cell 4, is in vein 0. That's medium, and vein 1 is soft.
+  puzzle = child()
+  var labels: Labels = puzzle.answer.rocks.map(it => some(it))
+  labels[0] = none
+  labels[1] = none
+  var attempt = Attempt.resume(puzzle, labels)
+  moves: List<Move> = match each(0..4) {
+    0 => [:suppose(4, :medium), :label(1, :soft)]
+    1 => [:suppose(4, :medium), :cross(1, :hard), :cross(1, :medium)]
+    2 => [:label(1, :soft), :suppose(4, :medium)]
+    else => [:label(1, :soft), :cross(0, :soft), :suppose(4, :hard), :end_trial(:rule_out)]
+  }
+
+  for move in moves { attempt.play(move) }
+  expect attempt.is_solved() and attempt.trial is none
+  attempt.play(each(Move.end_trial(:drop), Move.label(0, none)))
+  expect attempt.is_solved()
+}
+
+test "a vein is provisional just while it shows something else than before the trial" {
+  var attempt = Attempt.resume(child(), [none, :soft, :hard], crosses: [none, none, none, :soft])
+  attempt.play(:suppose(4, :soft))
+  attempt.play(:label(1, none))
+  attempt.play(:cross(4, :hard))
+  expect [0, 1, 2, 3, 4].filter(vein => attempt.is_provisional(vein)) == [0, 1, 4]
+
+  // This leaves vein 1 with its old label, over a new cross.
+  for move in [Move.cross(1, :hard), Move.cross(1, :medium), Move.cross(4, :hard)] {
+    attempt.play(move)
+  }
+
+  expect [0, 1, 2, 3, 4].filter(vein => attempt.is_provisional(vein)) == [0]
+}
+
+test "a saved trial that couldn't have come about is kept" {
+  sound = Trial { cell: 4, rock: :soft, labels: [], crosses: [] }
+  expect Attempt.resume(child(), [:soft], trial: sound).supposed_vein() == 0
+
+  damaged = each(
+    Trial { ..sound, cell: -1 },
+    Trial { ..sound, cell: 0 },
+    Trial { ..sound, cell: 9999 },
+    Trial { ..sound, rock: :hard },
+    Trial { ..sound, labels: [:medium] },
+    Trial { ..sound, crosses: [:soft] },
+  )
+
+  attempt = Attempt.resume(child(), [:soft], trial: damaged)
+  expect attempt.trial is none and attempt.labels[0] == :soft
+}
