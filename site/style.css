@@ -154,6 +154,11 @@ body { background: var(--night) }
 }
 
 .tools { display: flex; gap: 0.5rem }
+.tools:has(.trial) { flex-wrap: wrap; row-gap: 0.35rem }
+
+.trial { display: flex; flex: 0 0 100%; align-items: center; gap: 0.25rem; padding: 0.25rem 0.25rem 0.25rem 0.45rem; background: var(--night); border: 1px dashed var(--faint); border-radius: 0.6rem }
+.trial p { flex: 1; font-size: clamp(0.75rem, 3.6vw, 0.9rem); line-height: 1.2 }
+.trial button { flex: none; padding-inline: 0.4rem }
 
 /* The notebook's pages. */
 
@@ -325,9 +330,20 @@ dialog.wide-dialog { width: min(44rem, 100vw - 1.5rem); max-width: none }
   /* The rocks come straight after the face, and the tools stay within a thumb's reach. */
   .notebook { gap: 0.6rem; padding: 0.6rem 0.75rem 0; border-left: 0 }
   .rocks { order: -2 }
-  .leaves { order: -1; flex: 1 0 auto; overflow: visible }
+  .leaves { order: -1 }
   .rock .swatch { width: 1.7rem; height: 1.7rem }
   .heading h2 { font-size: 1.2rem }
+}
+
+/* In a narrow or a short window, all of the notebook scrolls but its tools. */
+@media (max-width: 52rem), (max-height: 32rem) {
+  .notebook { padding-bottom: 0 }
+  .leaves { flex: 1 0 auto; overflow: visible }
   .advice > button { position: static; box-shadow: none }
   .tools { position: sticky; bottom: 0; padding-block: 0.4rem; background: var(--panel) }
+  .notebook:has(.trial) :is(#advice-heading, #advice-opening, .answer, .why) { scroll-margin-bottom: 6.75rem }
+}
+
+@media (width > 52rem) and (max-height: 32rem) {
+  .notebook { overflow-y: auto }
 }

@@ -69,7 +69,10 @@ view Heading() {
 }
 
 view Leaf() {
-  if session.advice is none and session.attempt.unlabeled() == 0 and not session.is_solved {
+  live is_full_but_wrong = session.attempt.unlabeled() == 0 and not session.is_solved
+
+  // In a trial, nothing is flagged until the player asks.
+  if @is_full_but_wrong and session.advice is none and session.attempt.trial is none {
     <p class="verdict wrong" role="status">
       "Every vein has a label, but they don't fit the record. Check will show where."
     </p>

@@ -4,7 +4,7 @@ import ./paint/brush { Lettering, Pen }
 import ./paint/layout { Layout }
 import ./player {
   click_block, color_in, cross_out, label, layout_of, open_game, open_puzzle, point_in,
-  save_elsewhere,
+  save_elsewhere, suppose,
 }
 import ./rules/faces { Face }
 import ./rules/grid { Side }
@@ -307,4 +307,19 @@ test "on a small phone, every vein's cross is written once, clear of every date"
   for cross in crosses {
     expect dates.all(date => (date.x - cross.x).hypot(date.y - cross.y) >= 13.0)
   }
+}
+
+test "a supposition pencils in its dates, and ruling it out rubs them out"
+    with Lettering = NoInk {} {
+  set_time_limit(120s)
+  tab = open_puzzle(:queen, Face.queen.first_seed)
+  recorded = dates_written(tab, :queen)
+  suppose(tab, "E11", "soft", face: :queen)
+  expect dates_written(tab, :queen).filter(it => not recorded.has(it))
+    == ["C11=1", "D11=2", "E11=4"]
+  tab.click("Rule it out")
+  expect dates_written(tab, :queen).filter(it => not recorded.has(it)) == ["C11=S"]
+  tab.click("Suppose hard")
+  expect dates_written(tab, :queen).filter(it => not recorded.has(it))
+    == ["C11=2", "D11=4", "E11=8"]
 }

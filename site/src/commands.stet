@@ -1,6 +1,7 @@
 // The keyboard's shortcuts. The same list is shown in the help.
 import widgets/shortcuts { Command, Keys }
 import ./film
+import ./rules/attempt { Ending }
 import ./rules/grid { Side }
 import ./rules/weather { Rock }
 import ./session
@@ -9,6 +10,8 @@ pub type Order =
   | label(Rock)
   | erase
   | cross(Rock)
+  | suppose(Rock)
+  | end_trial(Ending)
   | move(Side)
   | let_go
   | hint
@@ -25,6 +28,12 @@ pub const all: List<Command<Order>> = [
   command(:cross(:soft), "Cross out soft", "shift+s"),
   command(:cross(:medium), "Cross out medium", "shift+m"),
   command(:cross(:hard), "Cross out hard", "shift+h"),
+  command(:suppose(:soft), "Suppose it's soft", "t s"),
+  command(:suppose(:medium), "Suppose it's medium", "t m"),
+  command(:suppose(:hard), "Suppose it's hard", "t h"),
+  command(:end_trial(:keep), "Keep the trial", "k"),
+  command(:end_trial(:drop), "Drop the trial", "d"),
+  command(:end_trial(:rule_out), "Rule out the supposed rock", "r"),
   command(:move(:top), "Go up a block", "up"),
   command(:move(:bottom), "Go down a block", "down"),
   command(:move(:left), "Go left a block", "left"),
@@ -44,6 +53,8 @@ pub fn run(order: Order) {
     :label(rock) => session.label_selected(rock)
     :erase => session.label_selected(none)
     :cross(rock) => session.cross_selected(rock)
+    :suppose(rock) => session.suppose_selected(rock)
+    :end_trial(ending) => session.end_trial(ending)
     :move(side) => session.move_selection(side)
     :let_go => session.select(none)
     :hint => session.ask_for_hint()

@@ -1,5 +1,6 @@
 // The notebook's buttons.
 import icons { Icon }
+import ./rules/attempt { Ending, Trial }
 import ./rules/weather { Rock }
 import ./session
 
@@ -42,6 +43,16 @@ pub view Palette() {
         <Icon name={icons.x}/>"Cross out"
       </button>
     }
+    for rock in Rock.all {
+      <button
+        class="plain working"
+        aria-label="Suppose {rock.name}"
+        disabled={not session.can_suppose(rock)}
+        on.click={session.suppose_selected(rock)}
+      >
+        <Icon name={icons.flask_conical}/>"Suppose"
+      </button>
+    }
   </div>
 }
 
@@ -58,9 +69,23 @@ pub view Onward() {
   </div>
 }
 
+// An open trial is shown among the tools, which stay in view whatever else the notebook shows.
+view OpenTrial(trial: Trial) {
+  <div class="trial" role="group" aria-label="Trial">
+    <p role="status">
+      "Supposing {session.puzzle.survey.grid().name(trial.cell)}'s vein is "
+      <strong>{trial.rock.name}</strong>
+    </p>
+    for ending in Ending.all {
+      <button class="small" on.click={session.end_trial(ending)}>{ending.title}</button>
+    }
+  </div>
+}
+
 pub view Tools() {
   <div class="tools">
-    <button on.click={session.ask_for_hint()}>
+    if session.attempt.trial is some(trial) { <OpenTrial trial={trial}/> }
+    <button disabled={not session.can_hint} on.click={session.ask_for_hint()}>
       <Icon name={icons.lightbulb}/>"Hint"
     </button>
     <button

@@ -1,8 +1,8 @@
-// Crossing out a rock, on the page.
-import test_tabs { BrowserTab, css }
+// Crosses and trials, on the page.
+import test_tabs { BrowserTab, css, open_blank_tab, wait }
 import ./player {
-  chart_rows, click_block, cross_out, go_to_face, label, marking, open_game, open_puzzle, saved_in,
-  sentences, tally,
+  chart_rows, child_answer, click_block, cross_out, go_to_face, label, marking, open_game,
+  open_puzzle, saved_in, sentences, suppose, tally,
 }
 import ./rules/faces { Face }
 import ./saving { Progress }
@@ -160,4 +160,158 @@ test "a save from before there were crosses loads as it did" {
   expect tally(tab) == "1 of 11 veins labeled" and marking(tab, "E1") == "labeled medium"
   cross_out(tab, "C3", "soft")
   expect saved_in(tab).progress_on(:child).checks == 2
+}
+
+fn supposition(tab: BrowserTab) -> Text { tab.texts(css(".trial p")).join("") }
+
+test "a trial is checked and ruled out, and ruling out a second rock labels the vein" {
+  set_time_limit(120s)
+  tab = open_queen()
+  suppose(tab, "E11", "soft", face: :queen)
+  expect supposition(tab) == "Supposing E11's vein is soft" and tab.count(css(".verdict")) == 0
+  tab.press("i")
+  expect tab.is_disabled("Hint") and sentences(tab).is_empty()
+  tab.click("Check")
+  expect sentences(tab)[1].starts_with("Being soft, E11 ")
+  expect sentences(tab)[2] == "But E11 stood in the outline of winter 4."
+  expect supposition(tab) == "Supposing E11's vein is soft"
+
+  tab.click("Rule it out")
+  expect marking(tab, "E11", face: :queen) == "unlabeled, with soft crossed out"
+  expect supposition(tab) == "" and tab.is_enabled("Hint") and tab.is_disabled("Suppose soft")
+  progress = saved_in(tab).progress_on(:queen)
+  expect progress.checks == 1 and progress.hinted.is_empty()
+
+  tab.click("Suppose hard")
+  tab.click("Rule it out")
+  expect marking(tab, "E11", face: :queen) == "labeled medium"
+  tab.click("Undo")
+  expect supposition(tab) == "Supposing E11's vein is hard"
+  tab.click("Redo")
+  expect supposition(tab) == "" and marking(tab, "E11", face: :queen) == "labeled medium"
+}
+
+fn markings(tab: BrowserTab) -> List<Text> {
+  ["E1", "C3", "D2", "E9"].map(block => marking(tab, block))
+}
+
+test "a trial outlasts a visit and a reload, and Drop puts back what Keep would leave" {
+  set_time_limit(120s)
+  tab = open_game()
+  label(tab, "C3", "Hard")
+  cross_out(tab, "E9", "soft")
+  suppose(tab, "E1", "medium")
+  label(tab, "C3", "Soft")
+  label(tab, "D2", "Soft")
+  cross_out(tab, "E9", "hard")
+  click_block(tab, "I1")
+  expect tab.is_disabled("Suppose soft") and tab.is_enabled("Cross out soft")
+  click_block(tab, "E1")
+  tab.press("backspace")
+  expect tab.is_disabled("Medium") and tally(tab) == "4 of 11 veins labeled"
+
+  go_to_face(tab, "The Queen")
+  expect supposition(tab) == "" and tab.is_enabled("Hint")
+  go_to_face(tab, "The Child")
+  tab.reload()
+  expect supposition(tab) == "Supposing E1's vein is medium"
+  expect markings(tab) == ["supposed medium", "labeled soft", "labeled soft", "labeled medium"]
+
+  tab.click("Drop")
+  expect markings(tab)
+    == ["unlabeled", "labeled hard", "unlabeled", "unlabeled, with soft crossed out"]
+  expect tally(tab) == "1 of 11 veins labeled"
+  tab.click("Undo")
+  tab.click("Keep")
+  expect markings(tab) == ["labeled medium", "labeled soft", "labeled soft", "labeled medium"]
+  expect tally(tab) == "4 of 11 veins labeled" and supposition(tab) == ""
+}
+
+test "a supposition or a ruling that solves the face plays the film, and leaves no trial" {
+  set_time_limit(120s)
+  tab = open_game()
+  for (block, rock) in child_answer {
+    if block != "D11" { label(tab, block, rock) }
+  }
+
+  if each(true, false) {
+    suppose(tab, "D11", "soft")
+  } else {
+    cross_out(tab, "D11", "medium")
+    tab.click("Suppose hard")
+    expect tally(tab) == "11 of 11 veins labeled" and tab.count(css(".verdict")) == 0
+    tab.click("Keep")
+    expect tab.count(css(".verdict")) == 1
+    tab.click("Undo")
+    tab.click("Rule it out")
+  }
+
+  expect tab.is_visible("You've read the rock") and tab.is_visible("Pause")
+  for key in ["d", "ctrl+z"] { tab.press(key) }
+  tab.reload()
+  expect tab.is_visible("You've read the rock") and supposition(tab) == ""
+  expect saved_in(tab).progress_on(:child).trial is none and saved_in(tab).solved == [:child]
+}
+
+test "a trial works by key, and each tab can carry on the other's" {
+  set_time_limit(120s)
+  (tab, other) = (open_game(), open_game())
+  cross_out(other, "D2", "hard")
+  other.click("Hint")
+  click_block(tab, "E1")
+  tab.press("t")
+  tab.press("h")
+  expect supposition(other) == "Supposing E1's vein is hard" and sentences(other).is_empty()
+  label(other, "D2", "Soft")
+  expect tab.is_disabled("Undo")
+
+  (key, e1, d2) = each(
+    ("k", "labeled hard", "labeled soft"),
+    ("d", "unlabeled", "unlabeled, with hard crossed out"),
+    ("r", "unlabeled, with hard crossed out", "unlabeled, with hard crossed out"),
+  )
+
+  tab.press(key)
+  expect supposition(other) == "" and other.is_disabled("Undo")
+  expect marking(other, "E1") == e1 and marking(other, "D2") == d2
+}
+
+test "a supposition is one step of Undo, and starting over asks before it ends a trial" {
+  set_time_limit(120s)
+  tab = open_game()
+  suppose(tab, "E1", "soft")
+  tab.click("Undo")
+  expect supposition(tab) == "" and marking(tab, "E1") == "unlabeled" and tab.is_disabled("Undo")
+  tab.click("Redo")
+  expect supposition(tab) == "Supposing E1's vein is soft"
+  tab.click("Faces")
+  tab.click("Start over")
+  tab.click("Erase")
+  expect supposition(tab) == "" and saved_in(tab).progress_on(:child) == Progress { seed: 20 }
+}
+
+test "on a phone, a trial works by touch, stays in view, and leaves the face its size" {
+  set_time_limit(120s)
+  (width, height) = each((320, 568), (390, 800), (844, 420))
+  tab = open_blank_tab()
+  tab.add_touch_screen()
+  tab.resize(width, height)
+  tab.visit("/")
+  wait(100ms)
+  face = tab.bounding_box(css("#face"))
+  click_block(tab, "C3")
+  tab.tap("Cross out soft")
+  tab.tap("Suppose medium")
+  tab.tap("Check")
+  wait(100ms)
+  (trial, heading) = (tab.bounding_box(css(".trial")), tab.bounding_box(css(".advice h3")))
+  chart = tab.bounding_box(css(".ledger"))
+  expect heading.y >= 0.0 and chart.y + chart.height <= trial.y
+  expect trial.y + trial.height <= F64(height)
+    and not tab.overflows_horizontally(css("html, .trial"))
+  during = tab.bounding_box(css("#face"))
+  expect during.width == face.width and during.height == face.height
+
+  tab.tap("Rule it out")
+  expect tab.texts(css(".leaf h3")) == ["Block C3 in a vein of 4, labeled hard"]
 }

@@ -94,6 +94,11 @@ pub fn cross_out(tab: BrowserTab, block: Str, rock: Str, face: Face = :child) {
   tab.click("Cross out {rock}")
 }
 
+pub fn suppose(tab: BrowserTab, block: Str, rock: Str, face: Face = :child) {
+  click_block(tab, block, face: face)
+  tab.click("Suppose {rock}")
+}
+
 // What the notebook says of a block's vein, such as "labeled soft".
 pub fn marking(tab: BrowserTab, block: Str, face: Face = :child) -> Text {
   click_block(tab, block, face: face)

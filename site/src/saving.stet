@@ -2,7 +2,7 @@
 // change to how puzzles are made needs a new key for the slot, or old labels would land on new
 // veins.
 import json { Json }
-import ./rules/attempt { Work }
+import ./rules/attempt { Trial, Work }
 import ./rules/estimate { Crosses, Labels }
 import ./rules/faces { Face }
 
@@ -11,6 +11,7 @@ pub data Progress {
   seed: Int,
   labels: Labels = [],
   crosses: Crosses = [],
+  trial: Trial? = none,
   hinted: List<Int> = [],
   checks: u32 = 0,
 }
@@ -25,12 +26,12 @@ pub data Saved {
 pub Progress is Json
 pub Saved is Json
 
-pub fn Progress.work(self) -> Work { Work { labels: @labels, crosses: @crosses } }
+pub fn Progress.work(self) -> Work { Work { labels: @labels, crosses: @crosses, trial: @trial } }
 
 pub fn Progress.with_work(self, work: Work) -> Progress {
   claim result.work() == work
 
-  Progress { ..self, labels: work.labels, crosses: work.crosses }
+  Progress { ..self, labels: work.labels, crosses: work.crosses, trial: work.trial }
 }
 
 pub fn Saved.progress_on(self, face: Face) -> Progress {

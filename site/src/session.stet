@@ -5,7 +5,7 @@ import widgets/dialog
 import ./asking
 import ./film
 import ./rules/argument { Argument }
-import ./rules/attempt { Attempt, Move, Work }
+import ./rules/attempt { Attempt, Ending, Move, Work }
 import ./rules/deduction { Deduction }
 import ./rules/estimate { Crosses, Estimate, Labels }
 import ./rules/faces { Face }
@@ -39,7 +39,9 @@ tested claim @noticed == (@progress.seed, @progress.work())
 live seed = @progress.seed
 pub live puzzle: Puzzle = Puzzle.make(@face.recipe(), @seed)
 
-pub live attempt: Attempt = Attempt.resume(@puzzle, @progress.labels, crosses: @progress.crosses)
+pub live attempt: Attempt =
+  Attempt.resume(@puzzle, @progress.labels, crosses: @progress.crosses, trial: @progress.trial)
+
 pub live is_solved: Bool = @attempt.is_solved()
 
 // A hint sets aside the wrong labels and all the crosses, so the dates on the face do too while
@@ -66,6 +68,12 @@ pub live can_label: Bool = @selected_vein is some(vein) and @attempt.allows(:lab
 pub fn can_cross(rock: Rock) -> Bool {
   @selected_vein is some(vein) and @attempt.allows(:cross(vein, rock))
 }
+
+pub fn can_suppose(rock: Rock) -> Bool {
+  @selected is some(cell) and @attempt.allows(:suppose(cell, rock))
+}
+
+pub live can_hint: Bool = @attempt.trial is none
 
 pub live can_check: Bool =
   not @is_solved and @attempt.is_begun() and @advice is not some(:clash(_) | :no_clash)
@@ -127,6 +135,8 @@ pub fn move_selection(side: Side) {
 
 pub fn label_selected(rock: Rock?) { play(:label(@selected_vein else return, rock)) }
 pub fn cross_selected(rock: Rock) { play(:cross(@selected_vein else return, rock)) }
+pub fn suppose_selected(rock: Rock) { play(:suppose(@selected else return, rock)) }
+pub fn end_trial(ending: Ending) { play(:end_trial(ending)) }
 
 pub fn undo() {
   var work = @attempt.work()
@@ -139,6 +149,7 @@ pub fn redo() {
 }
 
 pub fn ask_for_hint() {
+  if not @can_hint { return }
   hint = @attempt.hint(@selected_vein) else return
   var next = copy @progress
   if not next.hinted.has(hint.vein) { next.hinted.push(hint.vein) }

@@ -2,6 +2,7 @@
 import test_tabs { BrowserTab, css }
 import ./commands
 import ./player { click_block, label, open_game, open_puzzle, save_elsewhere, saved_in, tally }
+import ./rules/attempt { Trial }
 
 with test_tabs
 
@@ -33,7 +34,12 @@ fn survives_unheard(tab: BrowserTab, steps: fn()) -> Bool {
 test "no key erases a label that its tab hasn't seen" {
   set_time_limit(120s)
   tab = game_under_way()
-  expect survives_unheard(tab, () => tab.press(each(commands.all).keys.replace("mod", "ctrl")))
+  command = each(commands.all)
+
+  if command.id is :end_trial(_) { tab.click("Suppose hard") }
+  expect survives_unheard(tab, () => {
+    for key in command.keys.replace("mod", "ctrl").split(' ') { tab.press(key) }
+  })
 }
 
 test "beginning again erases no label that its tab hasn't seen" {
@@ -89,6 +95,11 @@ test "a tab keeps its Undo, hint and winter unless another changes the puzzle or
     (Face.child, Progress { ..own, hinted: [0, 1], checks: 3 }, false),
     (Face.child, Progress { ..own, labels: [:medium] }, true),
     (Face.child, Progress { ..own, crosses: [:soft] }, true),
+    (
+      Face.child,
+      Progress { ..own, trial: Trial { cell: 12, rock: :soft, labels: [], crosses: [] } },
+      true,
+    ),
     (Face.child, Progress { ..own, seed: 1 }, true),
   )
 

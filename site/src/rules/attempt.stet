@@ -1,4 +1,5 @@
 // A player's labels and crosses on a puzzle.
+import json { Json }
 import ./argument { Argument, Premises, find_clash }
 import ./deduction { Deduction, Inquiry, is_forced }
 import ./estimate { Crosses, Estimate, Labels, agrees, avoids, cross_on }
@@ -10,6 +11,8 @@ part moves
 
 // The `rock` that's supposed of this cell's vein, and the labels and crosses from just before.
 pub data Trial { cell: Int, rock: Rock, labels: Labels, crosses: Crosses }
+
+pub Trial is Json
 
 // `crosses` includes those that are hidden under a label.
 pub type Attempt {
