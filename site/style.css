@@ -201,6 +201,10 @@ body { background: var(--night) }
   background: radial-gradient(circle at 74% 74%, #fff8e8 2px, #1b1d29 2.5px 3px, var(--rock) 3.5px);
 }
 
+.swatch.hatched {
+  background: repeating-linear-gradient(45deg, rgb(20 23 36 / 0.5) 0 2px, rgb(255 255 255 / 0.35) 2px 4px, transparent 4px 7px), var(--rock);
+}
+
 /* Hints and checks. */
 
 .refutation { display: grid; gap: 0.5rem; padding-left: 0.7rem; border-left: 3px solid var(--witness) }

@@ -32,6 +32,10 @@ pub view Board() {
     is_solved: session.is_solved,
     givens: session.puzzle.givens,
     crosses: List.filled_by(session.attempt.labels.size, vein => session.attempt.cross(vein)),
+    provisional: List.filled_by(
+      session.attempt.labels.size,
+      vein => session.attempt.is_provisional(vein),
+    ),
     penciled: @penciled,
     witnesses: witnesses(),
     asked: asking.open.map(why => why.limit.cell),

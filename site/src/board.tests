@@ -6,6 +6,7 @@ import ./player {
   click_block, color_in, cross_out, label, layout_of, open_game, open_puzzle, point_in,
   save_elsewhere, suppose,
 }
+import ./rules/attempt { Trial }
 import ./rules/faces { Face }
 import ./rules/grid { Side }
 import ./rules/puzzle { Puzzle }
@@ -322,4 +323,80 @@ test "a supposition pencils in its dates, and ruling it out rubs them out"
   tab.click("Suppose hard")
   expect dates_written(tab, :queen).filter(it => not recorded.has(it))
     == ["C11=2", "D11=4", "E11=8"]
+}
+
+fn lightness(color: TestColor) -> Int { (3 * color.r + 6 * color.g + color.b) / 10 }
+
+// Whether a line across a block, near its top, meets stripes that differ by lightness alone.
+fn is_hatched(tab: BrowserTab, block: Str, face: Face = :child) -> Bool {
+  wait(50ms)
+  (layout, (x, y)) = (layout_of(tab, face), point_in(tab, block, 0.25, 0.1, face: face))
+  line = List.filled_by(12, spot => {
+    lightness(tab.color_at(css("#face"), x + layout.block * 0.04 * F64(spot), y))
+  })
+
+  (line.max() else 0) - (line.min() else 0) > 50
+}
+
+test "just what a trial has changed is hatched, until it's kept" {
+  set_time_limit(120s)
+  tab = open_game()
+  label(tab, "C3", "Hard")
+  label(tab, "B6", "Medium")
+  label(tab, "D11", "Soft")
+  cross_out(tab, "E9", "soft")
+  cross_out(tab, "I9", "hard")
+  suppose(tab, "E1", "medium")
+  label(tab, "C3", "Soft")
+  label(tab, "D2", "Soft")
+  cross_out(tab, "E9", "hard")
+  cross_out(tab, "I1", "hard")
+  label(tab, "D11", "Soft")
+  tab.press("escape")
+  tab.point_at(css("#face"), 5.0, 400.0)
+
+  // Each of these is in another vein, and has no outline along its top.
+  changed: List<Text> = ["E1", "C3", "D2", "G10", "I1", "D11"]
+  blocks = changed + ["B6", "I10", "F7"]
+  expect blocks.filter(block => is_hatched(tab, block)) == changed
+  tab.press("k")
+  expect blocks.filter(block => is_hatched(tab, block)).is_empty()
+}
+
+// The color of each date's plaque, and of the first outline on the left of each block that has it.
+fn record_in_ink(tab: BrowserTab, puzzle: Puzzle) -> List<TestColor> {
+  wait(100ms)
+  (layout, survey) = (layout_of(tab, :giant), puzzle.survey)
+  var colors = survey.dated_blocks().map(cell => color_by_side(tab, layout, cell, :top, 0.12, 0.5))
+  for cell, span in survey.record {
+    left = survey.grid().neighbor(cell, :left) else continue
+    if survey.record[left].earliest <= survey.outlines.first < span.earliest {
+      colors.push(color_by_side(tab, layout, cell, :left, 0.14, 0.5))
+    }
+  }
+
+  colors
+}
+
+test "on The Giant at 320 pixels, hatching shows without color, and no mark covers the record" {
+  set_time_limit(120s)
+  puzzle = Puzzle.make(Face.giant.recipe(), Face.giant.first_seed)
+  tab = open_puzzle(:giant, Face.giant.first_seed)
+  tab.resize(320, 640, pixel_ratio: 3.0)
+  before = record_in_ink(tab, puzzle)
+  expect before.size > 25
+
+  // F1 is cell 5, in vein 0. Every other vein has a cross.
+  rock = each(Rock.all)
+  save_elsewhere(tab, :giant, Progress {
+    seed: Face.giant.first_seed,
+    labels: [rock],
+    crosses: List.filled(puzzle.givens.size, some(rock)),
+    trial: Trial { cell: 5, rock, labels: [], crosses: [] },
+  })
+
+  expect record_in_ink(tab, puzzle) == before
+  expect is_hatched(tab, "F1", face: :giant) and is_hatched(tab, "C12", face: :giant)
+  tab.press("k")
+  expect not is_hatched(tab, "F1", face: :giant) and not is_hatched(tab, "C12", face: :giant)
 }

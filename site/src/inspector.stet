@@ -72,6 +72,7 @@ pub view MapKey() {
       <span class="swatch rock-soft"><em>"2"</em></span>"A date that follows from your labels."
     </li>
     <li><span class="cross">"S"</span>"A rock that you've crossed out: S, M or H."</li>
+    <li><span class="swatch rock-soft hatched"></span>"Hatched rock has changed in a trial."</li>
   </ul>
 }
 

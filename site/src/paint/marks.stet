@@ -1,5 +1,6 @@
 // The surveyor's marks on the face: the two outlines, the dates, and what's being looked at.
 import browser
+import math { tau }
 import ../rules/survey { Survey }
 import ../rules/weather { Rock, Winter }
 import ./border { trace_border }
@@ -65,6 +66,38 @@ pub fn paint_penciled_date(
   pen.fill_style = if is_on_dark { "#eef3ff" } else { "#2a1c14" }
   pen.font = "italic 600 {max(layout.block * 0.42, 12.0)}px {serif}"
   write_centered(pen, "{date}", x, y)
+}
+
+// Hatches a block that's provisional. Each stripe is dark and light, so that it shows on any rock.
+// They run against the grain of hard rock, and with `spares_center` they leave room for a figure.
+pub fn paint_hatching(pen: Pen, layout: Layout, cell: Int, opacity: F64, spares_center: Bool) {
+  (x, y) = layout.point(cell, 0.0, 0.0)
+  pen.save()
+  pen.translate(x, y)
+  pen.scale(layout.block, layout.block)
+  pen.global_alpha = opacity
+  pen.begin_path()
+  pen.rect(0.07, 0.07, 0.86, 0.86)
+  if spares_center {
+    radius = max(0.28, 6.5 / layout.block)
+    pen.move_to(0.5 + radius, 0.5)
+    pen.arc(0.5, 0.5, radius, 0, tau)
+  }
+
+  pen.clip(:evenodd)
+  pen.line_width = 0.07
+  for (color, shift) in [("rgb(20 23 36 / 0.5)", 0.0), ("rgb(255 255 255 / 0.35)", 0.1)] {
+    pen.begin_path()
+    for stripe in -3..=3 {
+      start = F64(stripe) / 3.0 + shift
+      add_line(pen, (start, 0.0), (start + 1.0, 1.0))
+    }
+
+    pen.stroke_style = color
+    pen.stroke()
+  }
+
+  pen.restore()
 }
 
 // A rock's initial, struck through. It's a letter, so that it can't be taken for a date.

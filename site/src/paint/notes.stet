@@ -13,11 +13,13 @@ import ./marks
 import ./scene { Scene }
 
 // `witnesses` are the blocks that the advice on show is about, and `asked` are those whose "Why?"
-// is open. `crosses` are those that no label hides.
+// is open. `crosses` are those that no label hides, and `provisional` says which veins a trial has
+// changed.
 pub data Notes {
   is_solved: Bool,
   givens: Labels,
   crosses: Crosses,
+  provisional: List<Bool>,
   penciled: List<Winter?>,
   witnesses: List<Int>,
   asked: List<Int>,
@@ -27,6 +29,13 @@ pub data Notes {
 
 // A solved face is left bare, but for its dates, and each outline as its winter goes by.
 pub fn Notes.paint(self, pen: Pen, layout: Layout, scene: Scene) {
+  for cell, date in @penciled {
+    vein = scene.survey.veins.at(cell) else continue
+    if @provisional[vein] and scene.is_standing(cell) {
+      marks.paint_hatching(pen, layout, cell, scene.opacity(cell), date is not none)
+    }
+  }
+
   // The rock is dimmed first, so that what's written on it stays clear.
   dimmed = @dimmed(scene.survey.veins)
   marks.paint_wash(pen, layout, dimmed, "rgb(16 19 32 / 0.5)")

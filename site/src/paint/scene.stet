@@ -52,12 +52,14 @@ fn Scene.progress(self, cell: Int) -> F64 { tumbled(@falls.latest[cell], @time) 
 pub fn Scene.is_standing(self, cell: Int) -> Bool { @progress(cell) == 0.0 }
 
 // A block that may or may not have fallen by now is drawn faintly.
+pub fn Scene.opacity(self, cell: Int) -> F64 { 1.0 - 0.65 * tumbled(@falls.earliest[cell], @time) }
+
 fn Scene.paint_standing(self, pen: Pen, layout: Layout, stone: Stone) {
   (x, y) = layout.point(stone.cell, 0.0, 0.0)
   exposure = Exposure.of(layout.grid, @falls.latest, stone.cell)
   pen.save()
   pen.translate(x, y)
-  pen.global_alpha = 1.0 - 0.65 * tumbled(@falls.earliest[stone.cell], @time)
+  pen.global_alpha = @opacity(stone.cell)
   stone.paint(pen, layout.block)
   if @time > 0.0 {
     seasons.paint_cracks(pen, stone, layout.block, exposure.wear(seasons.winters_worn(@time)))
