@@ -315,3 +315,18 @@ test "on a phone, a trial works by touch, stays in view, and leaves the face its
   tab.tap("Rule it out")
   expect tab.texts(css(".leaf h3")) == ["Block C3 in a vein of 4, labeled hard"]
 }
+
+test "How to play explains crosses and trials, and lists their keys" {
+  tab = open_game()
+  tab.click("How to play")
+  for words in [
+    "Crossing out a second rock labels the vein with the third.",
+    "Drop puts back every label and cross as it was.",
+    "Hatched rock has changed in a trial.",
+    "Cross out soft",
+    "Suppose it's hard",
+    "Rule out the supposed rock",
+  ] {
+    expect tab.has_text(css("dialog"), words)
+  }
+}

@@ -21,6 +21,7 @@ pub view Help(on.close) {
       <h3>"The record"</h3>
       <MapKey/>
       <Method/>
+      <CrossesAndTrials/>
       <h3>"Keys"</h3>
       <shortcuts.Sheet commands={commands.all}/>
     </div>
@@ -61,7 +62,32 @@ view Method() {
       "If a hint takes a neighbor's fall for granted, press Why? to see that neighbor's winters too."
     </li>
     <li>
-      "From The Queen on, you'll have to work backward. Try a label, and see whether a neighbor could still have fallen when it did."
+      "From The Queen on, you'll have to work backward. Suppose a rock, and see whether a neighbor could still have fallen when it did."
     </li>
+  </ul>
+}
+
+view CrossesAndTrials() {
+  <h3>"Crosses"</h3>
+  <ul>
+    <li>
+      "If an unlabeled vein can't be some rock, cross that out. Press again to take the cross off. Crossing out a second rock labels the vein with the third."
+    </li>
+    <li>
+      "With soft crossed out, a vein is at least medium, and with hard crossed out, at most medium. The charts, the penciled dates and the slider follow. Crossing out medium is only a note."
+    </li>
+    <li>
+      "A label hides the cross until you erase it. Check takes your crosses as they stand, and a hint sets them aside."
+    </li>
+  </ul>
+  <h3>"Trials"</h3>
+  <ul>
+    <li>
+      "To try a rock on an unlabeled vein, press Suppose. Then label and cross out the other veins as usual. Whatever you change is hatched. Check works, but Hint waits until the trial ends."
+    </li>
+    <li>
+      "Keep leaves everything as it stands. Drop puts back every label and cross as it was. Rule it out does that too, and then crosses out the rock that you supposed, on your word."
+    </li>
+    <li>"Undo reopens a trial that you've ended, unless the face is solved."</li>
   </ul>
 }
