@@ -12,7 +12,7 @@ It's written in Stet, whose pages are experimental. It has only been tried in Ch
 - **Choose a block,** by pointer or arrow keys. The notebook charts the winters in which each of its sides was exposed, and the wear that adds up to.
 - **Label its vein** Soft, Medium or Hard (S, M, H). The dates that follow from your labels are penciled in, and they tell you about the blocks behind. A wrong label isn't flagged until you ask, though it may pencil in a date that the record rules out. The blocks behind it are still worked out from the record.
 - **Cross out** a rock that an unlabeled vein can't be (Shift with S, M or H). The charts, the penciled dates and the slider follow.
-- **Suppose** a rock (T, and then S, M or H) to open a trial. What you change in it is hatched on the face, until you **Keep** it (K), **Drop** it (D) or **Rule it out** (R).
+- **Suppose** a rock (1, 2 or 3, from soft to hard) to open a trial. What you change in it is hatched on the face, until you **Keep** it (K), **Drop** it (D) or **Rule it out** (R).
 - **Hint** lays out the winters that force one vein. **Check** shows the first block at which your labels and crosses break the record.
 - **Why?** beside a bar of a hint or a check opens that neighbor's winters, and frames it on the face. Press it again to close them.
 - **The slider** shows the face after any winter, as far as that's known. Once you've solved it, the film runs for up to 30 winters.

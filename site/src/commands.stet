@@ -28,9 +28,9 @@ pub const all: List<Command<Order>> = [
   command(:cross(:soft), "Cross out soft", "shift+s"),
   command(:cross(:medium), "Cross out medium", "shift+m"),
   command(:cross(:hard), "Cross out hard", "shift+h"),
-  command(:suppose(:soft), "Suppose it's soft", "t s"),
-  command(:suppose(:medium), "Suppose it's medium", "t m"),
-  command(:suppose(:hard), "Suppose it's hard", "t h"),
+  command(:suppose(:soft), "Suppose it's soft", "1"),
+  command(:suppose(:medium), "Suppose it's medium", "2"),
+  command(:suppose(:hard), "Suppose it's hard", "3"),
   command(:end_trial(:keep), "Keep the trial", "k"),
   command(:end_trial(:drop), "Drop the trial", "d"),
   command(:end_trial(:rule_out), "Rule out the supposed rock", "r"),

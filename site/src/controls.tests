@@ -259,8 +259,7 @@ test "a trial works by key, and each tab can carry on the other's" {
   cross_out(other, "D2", "hard")
   other.click("Hint")
   click_block(tab, "E1")
-  tab.press("t")
-  tab.press("h")
+  tab.press("3")
   expect supposition(other) == "Supposing E1's vein is hard" and sentences(other).is_empty()
   label(other, "D2", "Soft")
   expect tab.is_disabled("Undo")

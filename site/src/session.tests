@@ -37,9 +37,7 @@ test "no key erases a label that its tab hasn't seen" {
   command = each(commands.all)
 
   if command.id is :end_trial(_) { tab.click("Suppose hard") }
-  expect survives_unheard(tab, () => {
-    for key in command.keys.replace("mod", "ctrl").split(' ') { tab.press(key) }
-  })
+  expect survives_unheard(tab, () => tab.press(command.keys.replace("mod", "ctrl")))
 }
 
 test "beginning again erases no label that its tab hasn't seen" {
