@@ -8,6 +8,7 @@ import ./survey { History }
 import ./weather { Rock }
 
 part moves
+part proofs/attempt
 
 // The `rock` that's supposed of this cell's vein, and the labels and crosses from just before.
 pub data Trial { cell: Int, rock: Rock, labels: Labels, crosses: Crosses }
@@ -134,6 +135,9 @@ pub fn Attempt.is_right(self, vein: Int) -> Bool {
 fn Attempt.is_mistaken(self, vein: Int) -> Bool {
   require 0 <= vein < @labels.size
 
+  spec rock = @puzzle.answer.rocks[vein]
+  claim result == ((@labels[vein] else rock) != rock or @cross(vein) == rock)
+
   if @labels[vein] is none {
     @crosses[vein] == @puzzle.answer.rocks[vein]
   } else {
@@ -207,6 +211,13 @@ pub fn Attempt.hint(self, looking_at: Int?) -> Deduction? {
   claim if result is some(hint) { @is_sound(hint) and @inquiry().bears_out(hint) }
   claim if result is some(hint) { @puzzle.survey.veins.at(hint.first_block()) == hint.vein }
 
+  // A mistake comes first, if any can be argued yet.
+  claim every vein in 0..@labels.size {
+    if @is_mistaken(vein) and @inquiry().settles(vein) {
+      result is some(hint) and @is_mistaken(hint.vein)
+    }
+  }
+
   // Its steps take their limits from the same estimate that "Why?" argues for.
   claim if result is some(hint) {
     every refutation in hint.refutations {
@@ -223,8 +234,8 @@ pub fn Attempt.hint(self, looking_at: Int?) -> Deduction? {
   var hints = List<Deduction>()
   for vein in 0..@labels.size {
     invariant every hint in hints { @is_sound(hint) and inquiry.bears_out(hint) }
-    invariant if hints.is_empty() {
-      every passed in 0..vein { @is_right(passed) or not inquiry.settles(passed) }
+    invariant every passed in 0..vein {
+      @is_right(passed) or not inquiry.settles(passed) or any hint in hints { hint.vein == passed }
     }
 
     if not @is_right(vein) and inquiry.deduce(vein) is some(hint) { hints.push(hint) }

@@ -169,6 +169,9 @@ fn Inquiry.refute(self, vein: Int, rock: Rock, pace: Pace) -> Refutation? {
   blocks = @survey.veins.blocks(vein)
     .sorted_by(cell => (@survey.date(cell) is none, @estimate.earliest[cell]))
   for reach in 1..=@reach {
+    invariant reach == 1
+      or every cell in blocks { not premises.break_within(cell, none, reach - 1) }
+
     for cell in blocks {
       steps = premises.pursue(cell, none, reach) else continue
       proof more_reach_will_do(premises, cell, none, reach, @reach)

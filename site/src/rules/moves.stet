@@ -16,6 +16,22 @@ pub type Move =
   | end_trial(Ending)
 
 pub fn Attempt.allows(self, move: Move) -> Bool {
+  // A move is refused only where rules 14 and 18 say so.
+  claim match move {
+    :label(vein, _) => result
+      == (0 <= vein < @labels.size
+        and not @is_given(vein)
+        and @supposed_vein() != vein
+        and not @is_solved())
+    :cross(vein, _) => result == (0 <= vein < @labels.size and @labels[vein] is none)
+    :suppose(cell, rock) => result
+      == (@trial is none
+        and vein_at(@puzzle, cell) is some(vein)
+        and @labels[vein] is none
+        and @cross(vein) != rock)
+    :end_trial(_) => result == (@trial is not none)
+  }
+
   match move {
     :label(vein, _) => @can_change(vein)
     :cross(vein, _) => @can_change(vein) and @labels[vein] is none
@@ -33,6 +49,19 @@ fn Attempt.can_change(self, vein: Int) -> Bool {
 
 // A move that isn't allowed changes nothing.
 pub fn Attempt.play(edit self, move: Move) {
+  claim never panics
+  claim identical(@puzzle, old @puzzle)
+  claim if not (old self).allows(move) { identical(self, old self) }
+  claim if (old self).allows(move) { @follows(old self, move) }
+
+  // Nothing but ending a trial or solving the face touches what the trial has put by.
+  claim if (old @trial) is not none and move is not :end_trial(_) {
+    @trial == old @trial or @is_solved()
+  }
+
+  // Solving the face is final.
+  claim if (old self).is_solved() { identical(self, old self) }
+
   if not @allows(move) { return }
   match move {
     :label(vein, rock) => @label(vein, rock)
@@ -42,7 +71,56 @@ pub fn Attempt.play(edit self, move: Move) {
   }
 }
 
+// Rules 14, 18 and 19: whether the labels, the crosses and the trial are what this move leaves.
+spec fn Attempt.follows(self, before: Attempt, move: Move) -> Bool {
+  match move {
+    :label(vein, rock) => @is_labeled(before.labels, before.crosses, vein, rock)
+      and (@trial == before.trial or @is_solved())
+    :cross(vein, rock) => @is_crossed(before.labels, before.crosses, vein, rock)
+      and (@trial == before.trial or @is_solved())
+    :suppose(cell, rock) => vein_at(before.puzzle, cell) is some(vein)
+      and @is_labeled(before.labels, before.crosses, vein, rock)
+      and (@trial == Trial { cell, rock, labels: before.labels, crosses: before.crosses }
+        or @is_solved())
+    :end_trial(ending) => @trial is none and before.trial is some(trial) and match ending {
+      :keep => @labels == before.labels and @crosses == before.crosses
+      :drop => @labels == trial.labels and @crosses == trial.crosses
+      :rule_out => before.supposed_vein() is some(vein)
+        and @is_crossed(trial.labels, trial.crosses, vein, trial.rock)
+    }
+  }
+}
+
+spec fn Attempt.is_labeled(
+  self,
+  labels: [Rock?],
+  crosses: [Rock?],
+  vein: Int,
+  rock: Rock?,
+) -> Bool {
+  @differs_only_in(labels, crosses, vein)
+    and @labels[vein] == rock
+    and @crosses[vein] == (if crosses[vein] == rock { none } else { crosses[vein] })
+}
+
+spec fn Attempt.is_crossed(self, labels: [Rock?], crosses: [Rock?], vein: Int, rock: Rock) -> Bool {
+  if not @differs_only_in(labels, crosses, vein) { return false }
+  first = crosses[vein] else return @labels[vein] is none and @crosses[vein] == rock
+  if first == rock { return @labels[vein] is none and @crosses[vein] is none }
+  @crosses[vein] == first and @labels[vein] is some(third) and third != first and third != rock
+}
+
+spec fn Attempt.differs_only_in(self, labels: [Rock?], crosses: [Rock?], vein: Int) -> Bool {
+  0 <= vein < labels.size
+    and labels.size == @labels.size == crosses.size
+    and every other in 0..labels.size {
+      other == vein or (@labels[other] == labels[other] and @crosses[other] == crosses[other])
+    }
+}
+
 fn Attempt.label(edit self, vein: Int, rock: Rock?) {
+  proved require 0 <= vein < @labels.size and not @is_given(vein) and @supposed_vein() != vein
+
   trial = @trial.take()
   @labels[vein] = rock
   if @crosses[vein] == rock { @crosses[vein] = none }
@@ -52,6 +130,8 @@ fn Attempt.label(edit self, vein: Int, rock: Rock?) {
 }
 
 fn Attempt.cross_out(edit self, vein: Int, rock: Rock) {
+  proved require 0 <= vein < @labels.size and @labels[vein] is none
+
   match @crosses[vein] {
     none => @crosses[vein] = rock
     some(first) if first == rock => @crosses[vein] = none
@@ -60,6 +140,8 @@ fn Attempt.cross_out(edit self, vein: Int, rock: Rock) {
 }
 
 fn Attempt.suppose(edit self, cell: Int, rock: Rock) {
+  proved require @allows(:suppose(cell, rock))
+
   trial = Trial { cell, rock, labels: @labels, crosses: @crosses }
   @label(vein_at(@puzzle, cell) else panic("air has no rock to suppose"), rock)
   if not @is_solved() { @trial = trial }
