@@ -241,6 +241,13 @@ pub fn Attempt.hint(self, looking_at: Int?) -> Deduction? {
     if not @is_right(vein) and inquiry.deduce(vein) is some(hint) { hints.push(hint) }
   }
 
+  // Ranking a hint looks up its blocks' dates, so each has to be on the face.
+  prove every hint in hints {
+    every refutation in hint.refutations {
+      every step in refutation.argument.steps { 0 <= step.cell < @puzzle.survey.record.size }
+    }
+  }
+
   hints.min_by(
     hint => (not @is_mistaken(hint.vein), looking_at != hint.vein, hint.difficulty(@puzzle.survey))
   )
