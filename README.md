@@ -50,6 +50,11 @@ Where the brief was silent, I decided these:
 - The record ends at the second outline. "No evidence" means that another rock in that vein would have left every fall up to then unchanged.
 - A "Why?" chart's bars state no more than it needs. If it ends at winter 4, a neighbor that lasts until winter 7 "falls in 4+". Otherwise two neighbors could each be the reason for the other, without end.
 - Several "Why?" charts can be open at once. The newest comes straight under the chart that it was asked from, and each is headed by its bar's words and the blocks that led to it.
+- A vein shows its cross once, as the rock's initial struck through, on an undated block. If all its blocks are dated, the cross hangs from a corner.
+- Check's heading says "A label or cross is wrong" when a cross is showing, and "A label is wrong" when none is.
+- A vein is hatched while it shows another label or cross than before the trial, so one that was erased is hatched too.
+- In a trial, the notice that every vein is labeled but doesn't fit is held back, since nothing is flagged until you ask.
+- A saved trial that couldn't have come about, as in a save that was changed by hand, is taken to have been kept.
 - In a window too short for both a hint's heading and its first chart, the heading is the one in view. The page scrolls no farther than it has to, but on a phone that can take the top rows of the face out of the window.
 
 ## What's proved
@@ -60,17 +65,19 @@ These hold for every carving and seed. The claims are in site/src/rules, apart f
 - **The veins (rule 3)** cover just the stone, and each is connected (veins.stet, puzzle.stet).
 - **One answer (rule 4).** The answer fits the record, and no other labeling fits both the record and the givens (puzzle.stet). The record holds only dates and the two outlines (survey.stet).
 - **The givens (rule 5)** are just the veins that leave no evidence (puzzle.stet).
-- **A hint's steps force its answer (rule 6).** They rule out both other rocks. Each argument begins in the hinted vein, goes from a block to its neighbor with no step missing, and ends at odds with the record. A step uses only the step before it, the rock on trial, your right labels, and the range of each neighbor's fall that those labels and the record give. Those ranges are proved true (argument.stet, deduction.stet, attempt.stet).
+- **A hint's steps force its answer (rule 6).** They rule out both other rocks. Each argument begins in the hinted vein, goes from a block to its neighbor with no step missing, and ends at odds with the record. A step uses only the step before it, the rock that it supposes, your right labels, and the range of each neighbor's fall that those labels and the record give. Those ranges are proved true (argument.stet, deduction.stet, attempt.stet).
 - **A bar offers "Why?" (rule 7)** just when its chart counts some winter on that side in a way that the record leaves in doubt, unless that's the side of the step before. It asks for just the limit that was counted (reason.stet, chart.stet). That the bar's words state that limit is only tested.
-- **An answer to "Why?" forces its limit (rules 8 to 10),** whatever the labels. It needs only the record, open air, its own block's label if it has one, and the limits that its bars offer "Why?" for. Each of those has such an answer too, about an earlier winter, so every chain ends. With no wrong label, as in a hint, its limit and those that it takes from its neighbors are true. Its sentence says "Being…" just when its block is labeled, and "Even if…" just when it isn't (reason.stet, chart.stet, wording.stet).
+- **An answer to "Why?" forces its limit (rules 8 to 10),** whatever the labels and crosses. It needs only the record, open air, the label or cross that it names on its own block, and the limits that its bars offer "Why?" for. Each of those has such an answer too, about an earlier winter, so every chain ends. With no wrong label or cross, as in a hint, its limit and those that it takes from its neighbors are true. Its sentence says "Being…" just when its block is labeled, "With … crossed out" just when its count relies on that cross, and otherwise "Even if…" (reason.stet, chart.stet, wording.stet).
 - **The charts of steps and answers add up.** The total starts from nothing, and grows each winter by the number of bars that aren't covered (chart.stet).
 - **A chart of "Wear, at most"** in a hint or a check has a bar for each neighbor, unless the record alone says that it still stood (chart.stet).
-- **There's a hint until the face is solved,** whatever you've labeled, so you never have to guess. It names the true rock, for a vein that you don't yet have right, and the block that it names is in that vein (attempt.stet).
-- **An argument's closing "But…"** quotes a date or an outline truly, and picks one that rules the fall out. A step says "Being…" just when its block is labeled, and "Even if…" just when it isn't, outside the vein on trial (wording.stet).
-- **Check** finds no clash while your labels are right, and always finds one if they're full but wrong. The step that it shows is at odds with the record (attempt.stet, argument.stet).
-- **Penciled dates** are true while your labels are right, and each true fall is inside the range that's worked out for it. Whatever the labels, a penciled date is one that the label's rock could have fallen in, given its neighbors' ranges. If those ranges leave it just one winter, up to the second outline, that's penciled in (estimate.stet).
+- **There's a hint until the face is solved,** whatever you've labeled or crossed out, so you never have to guess. It names the true rock, for a vein that you don't yet have right, and the block that it names is in that vein. Its steps use no cross. If a vein with a wrong label or cross can be argued yet, the hint is about such a vein (rule 17, attempt.stet). That it says the cross is wrong, and waits for a trial to end, is only tested.
+- **An argument's closing "But…"** quotes a date or an outline truly, and picks one that rules the fall out. Outside the vein that a hint is about, a step says "Being…" just when its block is labeled, "With … crossed out" just when its count relies on that cross, and otherwise "Even if…" (wording.stet).
+- **Check** finds no clash while your labels and crosses are right (rule 16), and always finds one if the labels are full but wrong. The step that it shows is at odds with the record (attempt.stet, argument.stet).
+- **Penciled dates** are true while your labels and crosses are right, and each true fall is then inside the range that's worked out for it (rule 16, proofs/attempt.stet). Those ranges take an unlabeled vein to run from the softest to the hardest rock that isn't crossed out (rule 15). Whatever the labels, a penciled date is one that the label's rock could have fallen in, given its neighbors' ranges. If those ranges leave it just one winter, up to the second outline, that's penciled in (estimate.stet).
 - **The labels** never differ from a given, and a face counts as solved just when they all match the answer (attempt.stet).
-- **Leave to replace a puzzle (rule 12)** is given only if you've labeled nothing, or have answered yes (session.stet, attempt.stet). That all four buttons wait for that is only tested.
+- **Each move (rules 14, 18 and 19)** is allowed just when those rules say, does just what they say to the labels, the crosses and the trial, and doesn't panic. The supposed vein keeps its rock for as long as the trial is open, and a solved face has no trial and takes no more moves (moves.stet, attempt.stet).
+- **Drop gives back exactly the labels and crosses from before the trial (rule 19),** hidden crosses included, after any run of moves that neither ends the trial nor solves the face. Resuming saved work loses none of it (proofs/attempt.stet). That the browser's storage and Undo hand that work back unchanged is only tested.
+- **Leave to replace a puzzle (rule 12)** is given only if you've labeled and crossed out nothing, or have answered yes (session.stet, attempt.stet). That all four buttons wait for that is only tested.
 - **Saving a face's progress** changes nothing if what's saved isn't what the tab last saw, and never changes another face's (saving.stet). That every key and button saves that way is only tested. The browser has no lock, so two saves within a few milliseconds can still lose one.
 
 The proofs stop at the values that the page is handed. None says what a view or the canvas shows, or that the page passes the right values in. They take Stet's own libraries on trust.
@@ -85,21 +92,23 @@ Indexes, ranges and `require` lines that the compiler can't prove are guarded. T
 
 - That the hardnesses are 2, 4 and 6, and which edges are sky. The claims take both from the code.
 - That a puzzle keeps only a few dates, and that a saved seed still makes the same puzzle, on fixed seeds.
-- That Check's clash is the first one, for full labelings on generated seeds. Which hint comes first is tested by example.
+- That Check's clash is the first one, for full labelings on generated seeds. Beyond putting a mistake first, which hint comes first is tested by example.
 - The rest of the sentences of hints and answers, the notes on the bars, and a chosen block's own chart. They're read against the true falls, on generated seeds, with every "Why?" followed to its end.
 - Opening and closing "Why?", where its answer goes, and its block's frame (rule 11). One chain is followed at least eight deep, at 320 pixels wide.
 - The dimming, and what's scrolled into view (rule 13).
 - The evidence on the canvas. The dates are read on every face, and the penciled dates on two. They're read as the text that's handed to the canvas, while the inked figures are only compared with one another. Every seam, outline and pin is read by its pixels, on The Child alone.
+- The buttons and keys for crosses and trials, their Undo, and saving and sharing them (rule 20), by example. The moves are also compared with a plain model, on generated runs.
+- Which veins are hatched, and which initial is written where (rule 21). On The Giant at 320 pixels wide, the hatching is read by lightness alone, and the plaques and the first outline by their pixels. That the initials can be read there was checked by eye.
 - That the canvas's figures and the charts' totals have room, in windows from 320 pixels wide and 260 high.
-- That another tab's save clears Undo, the hint and the film only if it changes this puzzle or its labels.
+- That another tab's save clears Undo, the hint and the film only if it changes this puzzle, or its labels, crosses or trial.
 - All else that the page draws and does: the colors and counts, the "Label it" button, the film, the keys, touch, saving, and two tabs at once. Snow, cracks and scenery were checked by eye.
 
 ## The code
 
 | In site/src | What's there |
 |-|-|
-| rules/ | The law, the puzzle maker and the reasoning, with no vars or views. Start at weather.stet |
-| rules/proofs/ | The lemmas behind the claims on givens, on Check, and on there always being a hint |
+| rules/ | The law, the puzzle maker, the reasoning and the player's moves, with no vars or views. Start at weather.stet |
+| rules/proofs/ | The lemmas behind the claims on givens, on Check, on there always being a hint, and on crosses and trials |
 | paint/ | The canvas, painted from a plain description of the scene |
 | session.stet, asking.stet, film.stet, saving.stet | The state of play |
 | chart.stet, wording.stet | The notebook's charts and sentences |

@@ -195,6 +195,7 @@ pub fn solve(survey: Survey, givens: [Rock?], reach: Reach) -> Labels {
 
   var known: Labels = copy givens
   loop {
+    // Each round adds only labels that any player would reach too.
     invariant always_reached(known, survey, givens, reach)
     decreases known.count_of(none)
 
