@@ -55,7 +55,7 @@ Where the brief was silent, I decided these:
 - A vein is hatched while it shows another label or cross than before the trial, so one that was erased is hatched too.
 - In a trial, the notice that every vein is labeled but doesn't fit is held back, since nothing is flagged until you ask.
 - A saved trial that couldn't have come about, as in a save that was changed by hand, is taken to have been kept.
-- In a window too short for both a hint's heading and its first chart, the heading is the one in view. The page scrolls no farther than it has to, but on a phone that can take the top rows of the face out of the window.
+- In a window too short for both a hint's heading and its first chart, the heading is the one in view. The page scrolls no farther than it has to, but on a phone that can take the top rows of the face out of the window, and on a small one all of it.
 
 ## What's proved
 
