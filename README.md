@@ -17,6 +17,7 @@ It's written in Stet, whose pages are experimental. It has only been tried in Ch
 - **Why?** beside a bar of a hint or a check opens that neighbor's winters, and frames it on the face. Press it again to close them.
 - **The slider** shows the face after any winter, as far as that's known. Once you've solved it, the film runs for up to 30 winters.
 - **Faces** has six carvings, from easy to hard. Each can be given new veins as often as you like, and "First puzzle" brings back its hand-picked one. Your progress is kept in the browser, and shared by its tabs. If a tab has missed another's work on the same face, your next press there only brings it up to date.
+- **Copy link,** in Faces or on a solved face, gives a link to the open puzzle, to send to a friend or to come back to.
 
 ## The rules
 
@@ -31,7 +32,7 @@ It's written in Stet, whose pages are experimental. It has only been tried in Ch
 9. There, a labeled or given block is taken as its rock, and any other gets the benefit of the doubt. A hint sets aside wrong labels, all crosses and the vein that it's about. A check takes the labels and crosses as they stand, and a sentence that relies on a cross names it.
 10. The new chart's bars offer "Why?" by the same rule. Every chain ends, and rests on nothing but open air, the record, and the labels and crosses that it names.
 11. Every "Why?" begins closed, and closing one closes any that were opened from it. While its chart is open, a block is marked on the face, undimmed. Asking changes nothing else, and isn't counted.
-12. No single press throws away a puzzle that has your labels or crosses. "Start over", "First puzzle" and both buttons for new veins ask first, just when it has some. "First puzzle" is disabled while that puzzle is open, and a face that was once solved stays marked so.
+12. No single press throws away a puzzle that has your labels or crosses. "Start over", "First puzzle", both buttons for new veins and a link to another puzzle ask first, just when it has some. "First puzzle" is disabled while that puzzle is open, and a face that was once solved stays marked so.
 13. A hint or a check dims only rock, and never a date or an outline. Pressing either brings its heading and first chart into view.
 14. An unlabeled vein can have one rock crossed out. Crossing out a second labels it with the third, and the first cross stays underneath. A label hides its vein's cross, which counts for nothing until the label is erased. Labeling a vein with its crossed-out rock removes the cross.
 15. With soft crossed out, a vein is at least medium, and with hard crossed out, at most medium. Crossing out medium narrows nothing. Only labeled blocks get penciled dates, and the tally counts only labels.
@@ -41,6 +42,10 @@ It's written in Stet, whose pages are experimental. It has only been tried in Ch
 19. "Keep" ends a trial and changes nothing else. "Drop" gives back exactly the labels and crosses that you had before it, whatever you did in between. "Rule it out" drops it, and then crosses out the supposed rock, on your word. Solving the face ends a trial for good.
 20. Each cross, supposition and end of a trial is one step of Undo. Crosses and an open trial are saved with their face, and a cross marks it Begun.
 21. Neither a cross nor the look of a trial hides a date or an outline, and neither needs color to be read.
+22. A puzzle's number is the one that its veins are laid from, 0 to 999999999. Its link is the page's own address with `?face=wolf&puzzle=41`, and holds nothing but the face and the number.
+23. A link opens the same face, veins, dates and outlines for everyone. From then on that's the face's puzzle, and is saved like any other. A reload shows whatever was last played.
+24. A link is bad if it has just one of the two parts, an unknown face, or a number that isn't plain digits in range. The page then opens as usual, changes nothing, and says "That link isn't a puzzle." Other parts of an address are ignored.
+25. On a phone, Cross out and Suppose are put away while a hint or a check shows. Choosing a block brings them back.
 
 Where the brief was silent, I decided these:
 
@@ -55,6 +60,10 @@ Where the brief was silent, I decided these:
 - A vein is hatched while it shows another label or cross than before the trial, so one that was erased is hatched too.
 - In a trial, the notice that every vein is labeled but doesn't fit is held back, since nothing is flagged until you ask.
 - A saved trial that couldn't have come about, as in a save that was changed by hand, is taken to have been kept.
+- A link to the puzzle that its face already has keeps your work on it, even if it's solved.
+- If a link would erase your work (rule 12), the page shows that work and asks. Declining changes nothing, and goes back to the face that you last played.
+- Once a link has been dealt with, the address goes back to the page's plain one. If an address gives a part twice, the first counts.
+- A save that was changed by hand can have a number that's out of range. No link could open that puzzle, so "Copy link" is disabled.
 - In a window too short for both a hint's heading and its first chart, the heading is the one in view. The page scrolls no farther than it has to, but on a phone that can take the top rows of the face out of the window, and on a small one all of it.
 
 ## What's proved
