@@ -337,6 +337,9 @@ dialog.wide-dialog { width: min(44rem, 100vw - 1.5rem); max-width: none }
   .leaves { order: -1 }
   .rock .swatch { width: 1.7rem; height: 1.7rem }
   .heading h2 { font-size: 1.2rem }
+
+  /* Each row between the face and a hint would scroll that much more of the face away. */
+  .notebook:has(.advice) .working { display: none }
 }
 
 /* In a narrow or a short window, all of the notebook scrolls but its tools. */

@@ -1,7 +1,7 @@
 import test_tabs { BrowserTab, css, open_blank_tab, wait }
 import ./player {
-  chart_rows, child_answer, click_block, color_in, figure, label, open_game, open_puzzle, point_in,
-  rock_drawn, sentences, tally,
+  chart_rows, child_answer, click_block, color_in, cross_out, figure, label, open_game, open_puzzle,
+  point_in, rock_drawn, sentences, tally,
 }
 import ./rules/faces { Face }
 import ./rules/puzzle { Puzzle }
@@ -249,6 +249,40 @@ test "on a phone, Hint brings its heading and first chart into view, and E3's da
   chart = tab.bounding_box(css(".ledger"))
   expect tab.bounding_box(css(".tools")).y - (chart.y + chart.height) < 20.0
   expect spots.map(across => color_in(tab, "E3", across, 0.5, face: :giant)) == date
+}
+
+test "on a phone, The Child's first hint leaves C3 in view, and choosing it brings back its buttons" {
+  set_time_limit(120s)
+  tab = open_game()
+  tab.resize(390, 800)
+  wait(100ms)
+  tab.click("Hint")
+  expect sentences(tab)[0] == "The vein through C3 is hard"
+  expect in_view(tab, [".advice h3", ".ledger"])
+  expect tab.bounding_box(css("#face")).y + point_in(tab, "C3", 0.0, 0.0).1 >= 0.0
+
+  click_block(tab, "C3")
+  expect in_view(tab, ["[aria-label='Cross out soft']", "[aria-label='Suppose hard']"])
+  tab.click("Cross out soft")
+  tab.click("Suppose hard")
+  expect tab.is_visible("Rule it out")
+}
+
+test "only a phone puts Cross out and Suppose away for a hint or a check, and their keys still work" {
+  set_time_limit(120s)
+  (width, is_put_away) = each((390, true), (1280, false))
+  (rock, key) = each(("soft", "i"), ("soft", "c"), ("hard", "c"))
+  tab = open_game()
+  tab.resize(width, 800)
+  wait(100ms)
+  cross_out(tab, "C3", rock)
+  tab.press(key)
+  expect tab.count(css(".advice")) == 1 and tab.is_visible("Soft")
+  expect tab.is_visible("Cross out soft") != is_put_away
+  expect tab.is_visible("Suppose medium") != is_put_away
+
+  tab.press("2")
+  expect tab.is_visible("Rule it out") and tab.is_visible("Cross out soft")
 }
 
 test "on a small phone, Check brings what it found into view, by button or by key" {
