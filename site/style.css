@@ -281,6 +281,9 @@ body { background: var(--night) }
 .chart-key li { display: flex; align-items: center; gap: 0.4rem; margin: 0 }
 .chart-key i { width: 0.9rem; height: 0.9rem; border-radius: 3px }
 
+/* A notice stays clear of the notebook's tools. */
+.toasts { --toasts-inset: auto 1rem 4.25rem auto }
+
 /* The dialogs. */
 
 dialog.wide-dialog { width: min(44rem, 100vw - 1.5rem); max-width: none }

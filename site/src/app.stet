@@ -1,6 +1,7 @@
 import icons { Icon }
 import widgets/dialog
 import widgets/shortcuts
+import widgets/toasts
 import widgets/tooltips
 import ./advice { AdviceLeaf }
 import ./board { Board }
@@ -11,12 +12,15 @@ import ./help { Help }
 import ./inspector { Inspector, Solved, Welcome }
 import ./paint/brush { CanvasLettering, Lettering }
 import ./session
+import ./sharing
 import ./timeline { Timeline }
 
 with Lettering = CanvasLettering {}
 
 view Page() {
   var listener = shortcuts.Listener()
+
+  task follow_link { await sharing.follow_link() }
 
   <main
     class="game dark"
@@ -34,6 +38,7 @@ view Page() {
       if session.is_solved { <Onward/> } else { <Tools/> }
     </aside>
     <dialog.ConfirmDialog/>
+    <toasts.ToastList/>
     <tooltips.Tooltips/>
   </main>
 }

@@ -1,13 +1,12 @@
-import test_tabs { BrowserTab, css, role, wait }
+import test_tabs { css, role, wait }
 import ./player {
   click_block, go_to_face, label, open_game, open_puzzle, rock_drawn, saved_in, solve_child, tally,
+  title,
 }
 import ./rules/faces { Face }
 import ./saving { Progress }
 
 with test_tabs
-
-fn title(tab: BrowserTab) -> Text { tab.texts(css(".heading h2")).join("") }
 
 test "each face keeps its own labels, and the last one opens again" {
   tab = open_game()

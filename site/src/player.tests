@@ -29,8 +29,8 @@ pub const child_answer: List<(Text, Text)> = [
   ("B6", "Medium"), ("D8", "Medium"), ("E9", "Medium"), ("I9", "Soft"), ("D11", "Soft"),
 ]
 
-pub fn open_game() -> BrowserTab {
-  tab = open_tab("/")
+pub fn open_game(address: Str = "/", browser: Str = "tab") -> BrowserTab {
+  tab = open_tab(address, browser: browser)
   tab.resize(1280, 800)
   wait(100ms)
   tab
@@ -153,6 +153,7 @@ fn rock_of(color: TestColor) -> Text {
   "something else"
 }
 
+pub fn title(tab: BrowserTab) -> Text { tab.texts(css(".heading h2")).join("") }
 pub fn tally(tab: BrowserTab) -> Text { tab.texts(css(".tally")).join("") }
 
 // Reads a chart, a row at a time. A bar has # for a winter of exposure, ? for a

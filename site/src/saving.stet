@@ -1,6 +1,6 @@
 // What's kept in the browser between visits. A puzzle is remade from its face and its seed, so a
 // change to how puzzles are made needs a new key for the slot, or old labels would land on new
-// veins.
+// veins. It would also change what the links that have been sent open.
 import json { Json }
 import ./rules/attempt { Trial, Work }
 import ./rules/estimate { Crosses, Labels }

@@ -10,6 +10,7 @@ import ./rules/deduction { Deduction }
 import ./rules/estimate { Crosses, Estimate, Labels }
 import ./rules/faces { Face }
 import ./rules/grid { Side }
+import ./rules/link { Link, Number, last_number }
 import ./rules/puzzle { Puzzle }
 import ./rules/weather { Rock }
 import ./saving { Progress, Saved, Standing }
@@ -18,7 +19,7 @@ import ./saving { Progress, Saved, Standing }
 pub type Advice = hint(Deduction) | clash(Argument) | no_clash
 
 // New veins keep the face's shape, and make another puzzle in it.
-pub type Start = same_puzzle | first_puzzle | new_veins
+pub type Start = same_puzzle | first_puzzle | new_veins | linked(Number)
 
 live saved = storage.slot("stone-face", Saved {}, on.outside_change: notice_other_tab())
 
@@ -80,20 +81,39 @@ pub live can_check: Bool =
 
 pub fn open_face(chosen: Face) {
   if chosen == @face { return }
+  show_face(chosen)
+  @saved.change(it => it.last_face = chosen)
+}
+
+fn show_face(chosen: Face) {
   @selected = none
   forget_recent()
   @face = chosen
   @noticed = (@progress.seed, @progress.work())
-  @saved.change(it => it.last_face = chosen)
+}
+
+// The face is shown first, so that the player can see any work that the link would erase. If it has
+// the link's puzzle already, that work is kept.
+pub fn open_link(link: Link) {
+  last_played = @face
+  show_face(link.face)
+
+  // This comes round again only if the tab had missed another's save.
+  while @seed != link.number {
+    if not await begin_again(:linked(link.number)) { return show_face(last_played) }
+  }
+
+  @saved.change(it => it.last_face = link.face)
 }
 
 // This is the only way to replace a puzzle. It returns false if the player would rather not.
 pub fn begin_again(start: Start) -> Bool {
-  if not await may_discard() { return false }
+  if not await may_discard(start) { return false }
   next_seed = match start {
     :same_puzzle => @seed
     :first_puzzle => @face.first_seed
-    :new_veins => Random.below(1_000_000_000)
+    :new_veins => Random.below(last_number + 1)
+    :linked(number) => number
   }
 
   @selected = none
@@ -102,13 +122,24 @@ pub fn begin_again(start: Start) -> Bool {
   true
 }
 
-fn may_discard() -> Bool {
+fn may_discard(start: Start) -> Bool {
   // No single press throws away a puzzle that has the player's labels or crosses.
   claim if result and (old @attempt).is_begun() { dialog.confirm returned true }
 
   if not @attempt.is_begun() { return true }
   lost = if @attempt.shows_a_cross() { "labels and crosses" } else { "labels" }
-  await dialog.confirm("Erase your {lost} on {@face.title}?", accept: "Erase", is_destructive: true)
+  detail = if start is :linked(number) {
+    "The link opens no. {number} in place of no. {@seed}, which you've begun."
+  } else {
+    ""
+  }
+
+  await dialog.confirm(
+    "Erase your {lost} on {@face.title}?",
+    detail: detail,
+    accept: "Erase",
+    is_destructive: true,
+  )
 }
 
 pub fn standing(of: Face) -> Standing { @saved.value.standing(of) }
