@@ -154,7 +154,8 @@ body { background: var(--night) }
 }
 
 .tools { display: flex; gap: 0.5rem }
-.tools:has(.trial) { flex-wrap: wrap; row-gap: 0.35rem }
+.tools:has(.trial), .onward { flex-wrap: wrap; row-gap: 0.35rem }
+.onward button { flex: auto }
 
 .trial { display: flex; flex: 0 0 100%; align-items: center; gap: 0.25rem; padding: 0.25rem 0.25rem 0.25rem 0.45rem; background: var(--night); border: 1px dashed var(--faint); border-radius: 0.6rem }
 .trial p { flex: 1; font-size: clamp(0.75rem, 3.6vw, 0.9rem); line-height: 1.2 }
@@ -283,6 +284,8 @@ body { background: var(--night) }
 
 /* A notice stays clear of the notebook's tools. */
 .toasts { --toasts-inset: auto 1rem 4.25rem auto }
+.game:has(.onward, .trial) .toasts { --toasts-inset: auto 1rem 7rem auto }
+.toast[data-kind="success"] { --muted-foreground: var(--line); color: var(--night); background: var(--ink) }
 
 /* The dialogs. */
 
@@ -294,6 +297,25 @@ dialog.wide-dialog { width: min(44rem, 100vw - 1.5rem); max-width: none }
 .dialog-body > footer { display: flex; flex-wrap: wrap; align-items: center; gap: 0.5rem }
 .dialog-body > footer p { flex: 1 1 16rem; font-size: 0.875rem }
 .dialog-body ul { margin: 0; padding-left: 1.2rem }
+
+/* Faces opens at the present portrait, which on a phone can be far down, so this stays in view. */
+.open-puzzle {
+  position: sticky;
+  top: -1.5rem;
+  display: flex;
+  flex-wrap: wrap;
+  align-items: center;
+  gap: 0.5rem 0.75rem;
+  margin: -0.5rem;
+  padding: 0.5rem;
+  background: var(--panel);
+}
+
+.open-puzzle h3 { flex: 1 1 0; max-width: max-content }
+
+/* One press selects the whole link. */
+.uncopied { flex: 0 0 100%; font-size: 0.875rem; color: var(--faint) }
+.uncopied code { display: block; color: var(--ink); overflow-wrap: anywhere; user-select: all }
 
 .faces { display: grid; grid-template-columns: repeat(auto-fill, minmax(max(8rem, 30%), 1fr)); gap: 0.75rem }
 
@@ -307,6 +329,7 @@ dialog.wide-dialog { width: min(44rem, 100vw - 1.5rem); max-width: none }
   background: var(--night);
   border: 2px solid transparent;
   border-radius: 0.7rem;
+  scroll-margin-top: 4rem;
 }
 
 .portrait:hover { border-color: var(--faint) }

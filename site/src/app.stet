@@ -12,10 +12,11 @@ import ./help { Help }
 import ./inspector { Inspector, Solved, Welcome }
 import ./paint/brush { CanvasLettering, Lettering }
 import ./session
-import ./sharing
+import ./sharing { BrowserCopier, Copier }
 import ./timeline { Timeline }
 
 with Lettering = CanvasLettering {}
+with Copier = BrowserCopier {}
 
 view Page() {
   var listener = shortcuts.Listener()

@@ -3,6 +3,7 @@ import icons { Icon }
 import ./rules/attempt { Ending, Trial }
 import ./rules/weather { Rock }
 import ./session
+import ./sharing { CopyLink }
 
 // Pressing the rock that a vein already has takes the label off again, and likewise a cross.
 pub view Palette() {
@@ -57,7 +58,7 @@ pub view Palette() {
 }
 
 pub view Onward() {
-  <div class="tools">
+  <div class="tools onward">
     if session.face.next() is some(next) {
       <button class="primary" on.click={session.open_face(next)}>
         "On to {next.title}"<Icon name={icons.arrow_right}/>
@@ -66,6 +67,7 @@ pub view Onward() {
     <button on.click={_ = await session.begin_again(:new_veins)}>
       <Icon name={icons.shuffle}/>"New veins"
     </button>
+    <CopyLink/>
   </div>
 }
 

@@ -4,6 +4,7 @@ import widgets/dialog
 import ./rules/carving { Carving }
 import ./rules/faces { Face }
 import ./session { Start }
+import ./sharing { CopyLink }
 
 pub view Gallery(on.close) {
   fn begin_again(start: Start) {
@@ -18,6 +19,10 @@ pub view Gallery(on.close) {
           <Icon name={icons.x}/>
         </button>
       </header>
+      <div class="open-puzzle">
+        <h3>"{session.face.title}, no. {session.progress.seed}"</h3>
+        <CopyLink/>
+      </div>
       <div class="faces">
         for face in Face.all {
           <Portrait

@@ -1,8 +1,47 @@
-// Following a link to a puzzle.
+// Copying the link to a puzzle, and following one.
+import browser
+import icons { Icon }
 import router
 import widgets/toasts
-import ./rules/link
+import ./rules/link { Link }
 import ./session
+
+// The clipboard is behind a port so that a test can have it refuse.
+pub port Copier {
+  write(text: Str) within forever -> copied | refused
+}
+
+pub data BrowserCopier {}
+
+pub BrowserCopier is Copier {
+  fn write(self, text: Str) -> Copier.write {
+    if await Clipboard.write(text) { :copied } else { :refused }
+  }
+}
+
+pub view CopyLink() {
+  var refused: Link? = none
+  live current: Link? = Link.to(session.face, session.progress.seed)
+
+  fn copy_link() {
+    wanted = @current else return
+    is_copied = await Copier.write(address_of(wanted)) is :copied
+    @refused = if is_copied { none } else { wanted }
+    if is_copied { toasts.show("Copied", kind: :success, duration: 3s) }
+  }
+
+  <button disabled={@current is none} on.click={await copy_link()}>
+    <Icon name={icons.link}/>"Copy link"
+  </button>
+  if @refused is some(shown) and shown == @current {
+    <p class="uncopied" role="status">
+      "This browser wouldn't copy it. Here's the link: "
+      <code>{address_of(shown)}</code>
+    </p>
+  }
+}
+
+fn address_of(puzzle: Link) -> Text { puzzle.text(window.origin + router.url) }
 
 // Afterward the address is the page's plain one, so that a reload shows what was last played.
 pub fn follow_link() {
