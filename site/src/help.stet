@@ -22,6 +22,7 @@ pub view Help(on.close) {
       <MapKey/>
       <Method/>
       <CrossesAndTrials/>
+      <Links/>
       <h3>"Keys"</h3>
       <shortcuts.Sheet commands={commands.all}/>
     </div>
@@ -89,5 +90,17 @@ view CrossesAndTrials() {
       "Keep leaves everything as it stands. Drop puts back every label and cross as it was. Rule it out does that too, and then crosses out the rock that you supposed, on your word."
     </li>
     <li>"Undo reopens a trial that you've ended, unless the face is solved."</li>
+  </ul>
+}
+
+view Links() {
+  <h3>"Links"</h3>
+  <ul>
+    <li>
+      "Every puzzle has a number and a link. Press Copy link, in Faces or on a solved face, to send it to a friend or to come back to it. The link holds none of your work."
+    </li>
+    <li>
+      "Opening a link makes its puzzle that face's own. If you've begun another puzzle there, you're asked first."
+    </li>
   </ul>
 }

@@ -294,3 +294,9 @@ test "a link opens when nothing can be saved" {
   expect title(tab) == "The Wolf" and tally(tab) == "0 of 21 veins labeled"
   expect saved_in(tab).progress_on(:wolf).seed == 5
 }
+
+test "How to play explains links" {
+  tab = open_game()
+  tab.click("How to play")
+  expect tab.has_text(css("dialog"), "Every puzzle has a number and a link. Press Copy link")
+}
