@@ -48,8 +48,8 @@ pub fn follow_link() {
   match link.read(router.url) {
     :no_link => return
     :bad_link => {
-      // A link is often opened in a tab behind, where the notice would run out unseen.
-      while not Window.is_visible() { await Window.wait_for(["visibilitychange"]) }
+      // A hidden tab gets no frames, so the notice can't run out unseen in a tab that opens behind.
+      _ = await Window.next_frame()
       toasts.show("That link isn't a puzzle.", kind: :warning, duration: 10s)
     }
     :link(given) => await session.open_link(given)
