@@ -45,7 +45,7 @@ It's written in Stet, whose pages are experimental. It has only been tried in Ch
 22. A puzzle's number is the one that its veins are laid from, 0 to 999999999. Its link is the page's own address with `?face=wolf&puzzle=41`, and holds nothing but the face and the number.
 23. A link opens the same face, veins, dates and outlines for everyone. From then on that's the face's puzzle, and is saved like any other. A reload shows whatever was last played.
 24. A link is bad if it has just one of the two parts, an unknown face, or a number that isn't plain digits in range. The page then opens as usual, changes nothing, and says "That link isn't a puzzle." Other parts of an address are ignored.
-25. On a phone, Cross out and Suppose are put away while a hint or a check shows. Choosing a block brings them back.
+25. On a phone, or in any window narrow enough to have the notebook under the face, Cross out and Suppose are put away while a hint or a check shows. Choosing a block brings them back.
 
 Where the brief was silent, I decided these:
 
@@ -63,6 +63,7 @@ Where the brief was silent, I decided these:
 - A link to the puzzle that its face already has keeps your work on it, even if it's solved.
 - If a link would erase your work (rule 12), the page shows that work and asks. Declining changes nothing, and goes back to the face that you last played.
 - Once a link has been dealt with, the address goes back to the page's plain one. If an address gives a part twice, the first counts.
+- "Copied" and "That link isn't a puzzle." go by themselves, after 3 and 10 seconds. In Faces, the number and "Copy link" stay in view while the portraits scroll.
 - A save that was changed by hand can have a number that's out of range. No link could open that puzzle, so "Copy link" is disabled.
 - In a window too short for both a hint's heading and its first chart, the heading is the one in view. The page scrolls no farther than it has to, but on a phone that can take the top rows of the face out of the window, and on a small one all of it.
 
@@ -86,7 +87,9 @@ These hold for every carving and seed. The claims are in site/src/rules, apart f
 - **The labels** never differ from a given, and a face counts as solved just when they all match the answer (attempt.stet).
 - **Each move (rules 14, 18 and 19)** is allowed just when those rules say, does just what they say to the labels, the crosses and the trial, and doesn't panic. The supposed vein keeps its rock for as long as the trial is open, and a solved face has no trial and takes no more moves (moves.stet, attempt.stet).
 - **Drop gives back exactly the labels and crosses from before the trial (rule 19),** hidden crosses included, after any run of moves that neither ends the trial nor solves the face. Resuming saved work loses none of it (proofs/attempt.stet). That the browser's storage and Undo hand that work back unchanged is only tested.
-- **Leave to replace a puzzle (rule 12)** is given only if you've labeled and crossed out nothing, or have answered yes (session.stet, attempt.stet). That all four buttons wait for that is only tested.
+- **Leave to replace a puzzle (rule 12)** is given only if you've labeled and crossed out nothing, or have answered yes (session.stet, attempt.stet). That all four buttons and a link wait for that is only tested.
+- **A link (rules 22 and 23)** is just the address that it's written from, less any query or fragment, with the face and the number. Every puzzle from 0 to 999999999 has one, and it's read back as that same face and number (link.stet). That the page copies the open puzzle's link, and opens the one that it has read, is only tested.
+- **A link is good (rule 24)** just when its face is one of the six and its number is plain digits in range. With neither part it's no link, and otherwise it's bad (link.stet). Picking those two parts out of an address that the page didn't write is only tested.
 - **Saving a face's progress** changes nothing if what's saved isn't what the tab last saw, and never changes another face's (saving.stet). That every key and button saves that way is only tested. The browser has no lock, so two saves within a few milliseconds can still lose one.
 
 The proofs stop at the values that the page is handed. None says what a view or the canvas shows, or that the page passes the right values in. They take Stet's own libraries on trust.
@@ -100,11 +103,12 @@ Indexes, ranges and `require` lines that the compiler can't prove are guarded. T
 ## What's only tested
 
 - That the hardnesses are 2, 4 and 6, and which edges are sky. The claims take both from the code.
-- That a puzzle keeps only a few dates, and that a saved seed still makes the same puzzle, on fixed seeds.
+- That a puzzle keeps only a few dates, and that a saved seed or a link still makes the same puzzle, on fixed seeds. One link's face is compared by its pixels in a second browser, though both are Chromium.
+- Copying a link, showing it if the browser refuses, and what opening one does to the saves, the address and other tabs (rules 22 to 24), by example.
 - That Check's clash is the first one, for full labelings on generated seeds. Beyond putting a mistake first, which hint comes first is tested by example.
 - The rest of the sentences of hints and answers, the notes on the bars, and a chosen block's own chart. They're read against the true falls, on generated seeds, with every "Why?" followed to its end.
 - Opening and closing "Why?", where its answer goes, and its block's frame (rule 11). One chain is followed at least eight deep, at 320 pixels wide.
-- The dimming, and what's scrolled into view (rule 13).
+- The dimming, and what's scrolled into view or put away (rules 13 and 25).
 - The evidence on the canvas. The dates are read on every face, and the penciled dates on two. They're read as the text that's handed to the canvas, while the inked figures are only compared with one another. Every seam, outline and pin is read by its pixels, on The Child alone.
 - The buttons and keys for crosses and trials, their Undo, and saving and sharing them (rule 20), by example. The moves are also compared with a plain model, on generated runs.
 - Which veins are hatched, and which initial is written where (rule 21). On The Giant at 320 pixels wide, the hatching is read by lightness alone, and the plaques and the first outline by their pixels. That the initials can be read there was checked by eye.
@@ -116,11 +120,12 @@ Indexes, ranges and `require` lines that the compiler can't prove are guarded. T
 
 | In site/src | What's there |
 |-|-|
-| rules/ | The law, the puzzle maker, the reasoning and the player's moves, with no vars or views. Start at weather.stet |
+| rules/ | The law, the puzzle maker, the reasoning, the player's moves and links, with no vars or views. Start at weather.stet |
 | rules/proofs/ | The lemmas behind the claims on givens, on Check, on there always being a hint, and on crosses and trials |
 | paint/ | The canvas, painted from a plain description of the scene |
 | session.stet, asking.stet, film.stet, saving.stet | The state of play |
+| sharing.stet | Copying a link, and following one |
 | chart.stet, wording.stet | The notebook's charts and sentences |
 | The rest | The views, from app.stet down |
 
-It uses Stet's look, icons, dialogs, tooltips, shortcuts and extra/undo. It leaves three parts that might have fitted. The chart of winters isn't an extra/data_table, since it's a diagram of bars over time, with no records to sort or filter. The face isn't in an extra/zoomable, since it always fits the canvas and the arrow keys are needed to choose blocks. The answers to "Why?" aren't an extra/tree_view, since each is a sentence and a chart rather than a row, and indenting them would leave a deep one no room on a phone.
+It uses Stet's look, icons, dialogs, toasts, tooltips, shortcuts and extra/undo. It leaves three parts that might have fitted. The chart of winters isn't an extra/data_table, since it's a diagram of bars over time, with no records to sort or filter. The face isn't in an extra/zoomable, since it always fits the canvas and the arrow keys are needed to choose blocks. The answers to "Why?" aren't an extra/tree_view, since each is a sentence and a chart rather than a row, and indenting them would leave a deep one no room on a phone.
