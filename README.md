@@ -69,32 +69,43 @@ Where the brief was silent, I decided these:
 
 ## What's proved
 
-These hold for every carving and seed. The claims are in site/src/rules, apart from those in wording.stet, chart.stet, saving.stet and session.stet.
+These hold for every carving and puzzle number. They're about the values that the page works out. No proof says what the screen shows, or that the page passes the right values in.
 
-- **The law (rules 1 and 2).** The simulation fells each block in the first winter that its wear reaches its hardness, and that wear grows by the number of sides that were open when the winter began (weather.stet, grid.stet).
+**The puzzle**
+
+- **The law (rules 1 and 2).** Each winter, a block's wear grows by the number of sides that were open when the winter began. It falls in the first winter that its wear reaches its hardness (weather.stet, grid.stet).
 - **The veins (rule 3)** cover just the stone, and each is connected (veins.stet, puzzle.stet).
-- **One answer (rule 4).** The answer fits the record, and no other labeling fits both the record and the givens (puzzle.stet). The record holds only dates and the two outlines (survey.stet).
-- **The givens (rule 5)** are just the veins that leave no evidence (puzzle.stet).
-- **A hint's steps force its answer (rule 6).** They rule out both other rocks. Each argument begins in the hinted vein, goes from a block to its neighbor with no step missing, and ends at odds with the record. A step uses only the step before it, the rock that it supposes, your right labels, and the range of each neighbor's fall that those labels and the record give. Those ranges are proved true (argument.stet, deduction.stet, attempt.stet).
-- **A bar offers "Why?" (rule 7)** just when its chart counts some winter on that side in a way that the record leaves in doubt, unless that's the side of the step before. It asks for just the limit that was counted (reason.stet, chart.stet). That the bar's words state that limit is only tested.
-- **An answer to "Why?" forces its limit (rules 8 to 10),** whatever the labels and crosses. It needs only the record, open air, the label or cross that it names on its own block, and the limits that its bars offer "Why?" for. Each of those has such an answer too, about an earlier winter, so every chain ends. With no wrong label or cross, as in a hint, its limit and those that it takes from its neighbors are true. Its sentence says "Being…" just when its block is labeled, "With … crossed out" just when its count relies on that cross, and otherwise "Even if…" (reason.stet, chart.stet, wording.stet).
-- **The charts of steps and answers add up.** The total starts from nothing, and grows each winter by the number of bars that aren't covered (chart.stet).
-- **A chart of "Wear, at most"** in a hint or a check has a bar for each neighbor, unless the record alone says that it still stood (chart.stet).
-- **There's a hint until the face is solved,** whatever you've labeled or crossed out, so you never have to guess. It names the true rock, for a vein that you don't yet have right, and the block that it names is in that vein. Its steps use no cross. If a vein with a wrong label or cross can be argued yet, the hint is about such a vein (rule 17, attempt.stet). That it says the cross is wrong, and waits for a trial to end, is only tested.
-- **An argument's closing "But…"** quotes a date or an outline truly, and picks one that rules the fall out. Outside the vein that a hint is about, a step says "Being…" just when its block is labeled, "With … crossed out" just when its count relies on that cross, and otherwise "Even if…" (wording.stet).
-- **Check** finds no clash while your labels and crosses are right (rule 16), and always finds one if the labels are full but wrong. The step that it shows is at odds with the record (attempt.stet, argument.stet).
-- **Penciled dates** are true while your labels and crosses are right, and each true fall is then inside the range that's worked out for it (rule 16, proofs/attempt.stet). Those ranges take an unlabeled vein to run from the softest to the hardest rock that isn't crossed out (rule 15). Whatever the labels, a penciled date is one that the label's rock could have fallen in, given its neighbors' ranges. If those ranges leave it just one winter, up to the second outline, that's penciled in (estimate.stet).
-- **The labels** never differ from a given, and a face counts as solved just when they all match the answer (attempt.stet).
-- **Each move (rules 14, 18 and 19)** is allowed just when those rules say, does just what they say to the labels, the crosses and the trial, and doesn't panic. The supposed vein keeps its rock for as long as the trial is open, and a solved face has no trial and takes no more moves (moves.stet, attempt.stet).
-- **Drop gives back exactly the labels and crosses from before the trial (rule 19),** hidden crosses included, after any run of moves that neither ends the trial nor solves the face. Resuming saved work loses none of it (proofs/attempt.stet). That the browser's storage and Undo hand that work back unchanged is only tested.
-- **Leave to replace a puzzle (rule 12)** is given only if you've labeled and crossed out nothing, or have answered yes (session.stet, attempt.stet). That all four buttons and a link wait for that is only tested.
-- **A link (rules 22 and 23)** is just the address that it's written from, less any query or fragment, with the face and the number. Every puzzle from 0 to 999999999 has one, and it's read back as that same face and number (link.stet). That the page copies the open puzzle's link, and opens the one that it has read, is only tested.
-- **A link is good (rule 24)** just when its face is one of the six and its number is plain digits in range. With neither part it's no link, and otherwise it's bad (link.stet). Picking those two parts out of an address that the page didn't write is only tested.
-- **Saving a face's progress** changes nothing if what's saved isn't what the tab last saw, and never changes another face's (saving.stet). That every key and button saves that way is only tested. The browser has no lock, so two saves within a few milliseconds can still lose one.
+- **There's one answer (rule 4).** It fits the record and the givens, and no other labeling does. The record holds only dates and the two outlines (puzzle.stet, survey.stet).
+- **A vein is given (rule 5)** just when another rock there would have changed no fall up to the second outline (puzzle.stet).
 
-The proofs stop at the values that the page is handed. None says what a view or the canvas shows, or that the page passes the right values in. They take Stet's own libraries on trust.
+**Hints and checks**
 
-Making a puzzle, and finding a hint or a clash, are proved to end without a panic, given enough memory and stack. For making a puzzle, that trusts the random library to accept three positive weights. The other claims are about calls that return.
+- **There's a hint until the face is solved,** whatever you've labeled or crossed out. It names the true rock of a vein that you don't yet have right, and a block in that vein. If a vein with a wrong label or cross can be argued yet, the hint is about such a vein (rule 17, attempt.stet).
+- **A hint's steps rule out both other rocks (rule 6).** They begin in the hinted vein, go from neighbor to neighbor with no gap, and end at odds with the record. Each uses only the step before, the rock that's being tried, your right labels, and true limits on when its neighbors fell. None uses a cross (argument.stet, deduction.stet, attempt.stet).
+- **Check** finds no clash while your labels and crosses are right (rule 16). It always finds one if every vein is labeled and a label is wrong, but until then it can miss a mistake. What it finds is at odds with the record (attempt.stet, argument.stet).
+- **A bar offers "Why?" (rule 7)** just when its chart relies on more about that neighbor than the record or the step before gives. It asks about just the limit that was relied on (reason.stet, chart.stet).
+- **An answer to "Why?" forces its limit (rules 8 to 10).** It needs only the record, open air, its own block's label or cross, and the limits that it offers "Why?" for in turn. Those are about earlier winters, so every chain ends. With no wrong label or cross, as in a hint, all those limits are true (reason.stet, chart.stet).
+- **The charts of hints, checks and answers add up.** The total starts from nothing, and grows each winter by the number of bars that aren't covered. A chart of "Wear, at most" has a bar for each neighbor, unless the record alone says that it still stood (chart.stet).
+- **A sentence says what it assumes.** Unless its rock is the one that a hint is trying, it begins "Being…" for a labeled block, "With … crossed out" for one whose cross bears on the count, and otherwise "Even if…". The closing "But…" truly quotes a date or an outline that rules the fall out (wording.stet).
+
+**Your work**
+
+- **Ranges and penciled dates are true** while your labels and crosses are right (rule 16, proofs/attempt.stet).
+- **Even a wrong label** pencils in only a winter that its rock could have fallen in, given its neighbors' ranges. If those leave just one winter, up to the second outline, that one is penciled in (estimate.stet).
+- **The labels** never differ from a given. A face counts as solved just when they all match the answer, and it then has no trial and takes no more moves (attempt.stet, moves.stet).
+- **Labeling, crossing out, supposing and ending a trial (rules 14, 18 and 19)** are allowed just when those rules say, do just what they say, and don't panic. The supposed vein keeps its rock while the trial is open (moves.stet, attempt.stet).
+- **Drop (rule 19)** gives back exactly the labels and crosses from before the trial, hidden crosses included, whatever you did in it short of solving the face (moves.stet, proofs/attempt.stet).
+- **Replacing a puzzle (rule 12)** that has your labels or crosses needs a yes from you (session.stet, attempt.stet). But the proof doesn't cover what changes while you're being asked. If another tab changes the face then, "Erase" erases the newer work (REVIEWS.md, bug 1).
+- **Saving a face** changes nothing if its save differs from the tab's own copy, and it leaves the other faces as it read them (saving.stet). That doesn't cover two tabs that save together, since the browser has no lock. While a link is opening, saves a tenth of a second apart can lose a label or the link's puzzle (REVIEWS.md, bug 2).
+
+**Links**
+
+- **A link (rule 22)** is the page's address, less any query or fragment, with just the face and the number. Every puzzle from 0 to 999999999 has one, and it's read back as that same face and number (link.stet). That they then open the same puzzle for everyone (rule 23) is only tested.
+- **A link is good (rule 24)** just when its face is one of the six and its number is plain digits in range. With neither part it's no link, and otherwise it's bad (link.stet).
+
+Making a puzzle, and finding a hint or a clash, are proved to end without a panic, given enough memory and stack. The other claims are about calls that return. The proofs take Stet's own libraries on trust, including that the random library accepts three positive weights.
+
+The claims are in site/src/rules, apart from those in wording.stet, chart.stet, saving.stet and session.stet.
 
 ## What's checked at run time
 
@@ -104,13 +115,16 @@ Indexes, ranges and `require` lines that the compiler can't prove are guarded. T
 
 - That the hardnesses are 2, 4 and 6, and which edges are sky. The claims take both from the code.
 - That a puzzle keeps only a few dates, and that a saved seed or a link still makes the same puzzle, on fixed seeds. One link's face is compared by its pixels in a second browser, though both are Chromium.
-- Copying a link, showing it if the browser refuses, and what opening one does to the saves, the address and other tabs (rules 22 to 24), by example.
-- That Check's clash is the first one, for full labelings on generated seeds. Beyond putting a mistake first, which hint comes first is tested by example.
-- The rest of the sentences of hints and answers, the notes on the bars, and a chosen block's own chart. They're read against the true falls, on generated seeds, with every "Why?" followed to its end.
+- Copying the open puzzle's link, and showing it if the browser refuses. Picking the two parts out of an address that the page didn't write, and what opening a link does to the saves, the address and other tabs (rules 22 to 24). These are tested by example.
+- That all four buttons and a link wait for your yes (rule 12), and that every key and button saves in the way that's proved.
+- That a cross narrows the ranges and the counts (rule 15). The proofs would still pass if it narrowed nothing.
+- That a step's sentence and chart stop at the winter that settles it. The proofs would still pass if both stopped a winter short.
+- That Check's clash is the first one, for full labelings on generated seeds. Beyond putting a mistake first, which hint comes first is tested by example. So is that a hint says when a cross is wrong, and waits for a trial to end.
+- The rest of the sentences of hints and answers, such as the rock that they name, the limits written on the bars, and a chosen block's own chart. They're read against the true falls, on generated seeds, with every "Why?" followed to its end.
 - Opening and closing "Why?", where its answer goes, and its block's frame (rule 11). One chain is followed at least eight deep, at 320 pixels wide.
 - The dimming, and what's scrolled into view or put away (rules 13 and 25).
 - The evidence on the canvas. The dates are read on every face, and the penciled dates on two. They're read as the text that's handed to the canvas, while the inked figures are only compared with one another. Every seam, outline and pin is read by its pixels, on The Child alone.
-- The buttons and keys for crosses and trials, their Undo, and saving and sharing them (rule 20), by example. The moves are also compared with a plain model, on generated runs.
+- The buttons and keys for crosses and trials, and that Undo, a reload and another tab give back all your work (rule 20), by example. The moves are also compared with a plain model, on generated runs.
 - Which veins are hatched, and which initial is written where (rule 21). On The Giant at 320 pixels wide, the hatching is read by lightness alone, and the plaques and the first outline by their pixels. That the initials can be read there was checked by eye.
 - That the canvas's figures and the charts' totals have room, in windows from 320 pixels wide and 260 high.
 - That another tab's save clears Undo, the hint and the film only if it changes this puzzle, or its labels, crosses or trial.
