@@ -66,6 +66,22 @@ test "starting over asks before it erases labels" {
   expect tally(tab) == "0 of 11 veins labeled" and tab.count(role(:dialog)) == 0
 }
 
+test "a yes to Start over erases nothing once another tab has labeled one more vein" {
+  set_time_limit(120s)
+  (one, other) = (open_game(), open_game())
+  label(one, "C3", "Hard")
+  one.click("Faces")
+  one.click("Start over")
+  label(other, "E1", "Soft")
+  one.click("Erase")
+  expect tally(one) == "2 of 11 veins labeled" and tally(other) == tally(one)
+
+  one.click("Faces")
+  one.click("Start over")
+  one.click("Erase")
+  expect tally(one) == "0 of 11 veins labeled" and tally(other) == tally(one)
+}
+
 test "on a solved face New veins asks first, and declining keeps the puzzle and its film" {
   set_time_limit(120s)
   tab = open_game()

@@ -276,6 +276,41 @@ test "a link erases no label that its tab hasn't seen, and asks again if it has 
   expect tab.is_visible("Erase") == (theirs.seed == 20)
 }
 
+// Labels The Child, and leaves a link's question about that open.
+fn asked_about_no_20() -> BrowserTab {
+  tab = open_game()
+  label(tab, "C3", "Hard")
+  follow(tab, "/?face=child&puzzle=3")
+  tab
+}
+
+test "a yes to a link keeps the work that another tab has since done on the link's puzzle" {
+  set_time_limit(120s)
+  (one, other) = (asked_about_no_20(), open_game(address: "/?face=child&puzzle=3"))
+  other.click("Erase")
+  for block in ["E1", "C3", "E9", "D11", "B6"] { label(other, block, "Soft") }
+  one.click("Erase")
+  for tab in [one, other] {
+    expect tally(tab) == "5 of 12 veins labeled" and puzzle_named(tab) == "The Child, no. 3"
+    tab.reload()
+    expect tally(tab) == "5 of 12 veins labeled" and puzzle_named(tab) == "The Child, no. 3"
+  }
+}
+
+test "a link asks afresh about a puzzle that another tab has since begun" {
+  set_time_limit(120s)
+  (one, other) = (asked_about_no_20(), open_game(address: "/?face=child&puzzle=0"))
+  other.click("Erase")
+  label(other, "E1", "Soft")
+
+  // The second click of a double one is no answer to the new question.
+  if each(true, false) { one.click("Erase") } else { one.double_click("Erase") }
+  expect tally(other) == "1 of 11 veins labeled" and puzzle_named(other) == "The Child, no. 0"
+  expect one.is_visible("The link opens no. 3 in place of no. 0, which you've begun.")
+  one.click("Erase")
+  expect tally(other) == "0 of 12 veins labeled" and puzzle_named(one) == "The Child, no. 3"
+}
+
 test "a tab that's open on the same face follows a link that another opens" {
   set_time_limit(120s)
   one = open_game()
