@@ -43,6 +43,9 @@ pub live puzzle: Puzzle = Puzzle.make(@face.recipe(), @seed)
 pub live attempt: Attempt =
   Attempt.resume(@puzzle, @progress.labels, crosses: @progress.crosses, trial: @progress.trial)
 
+// What the player stands to lose if this puzzle is replaced.
+live stake: (Face, Int, Work) = (@face, @seed, @attempt.work())
+
 pub live is_solved: Bool = @attempt.is_solved()
 
 // A hint sets aside the wrong labels and all the crosses, so the dates on the face do too while
@@ -125,6 +128,9 @@ pub fn begin_again(start: Start) -> Bool {
 fn may_discard(start: Start) -> Bool {
   // No single press throws away a puzzle that has the player's labels or crosses.
   claim if result and (old @attempt).is_begun() { dialog.confirm returned true }
+
+  // A yes counts only for the puzzle and the work that were there when it was asked for.
+  claim if result { @stake == old @stake }
 
   if not @attempt.is_begun() { return true }
   lost = if @attempt.shows_a_cross() { "labels and crosses" } else { "labels" }

@@ -64,6 +64,45 @@ test "leaving a solved face erases no label that its tab hasn't seen" {
   })
 }
 
+// Leaves open one of the questions that come before a puzzle of The Child is replaced.
+fn asked_by(way: Str) -> BrowserTab {
+  tab = if way == "New veins" { solved_game() } else { open_puzzle(:child, 1, labels: [:soft]) }
+  if way == "a link" {
+    tab.visit("/?face=child&puzzle=3")
+  } else {
+    if way != "New veins" { tab.click("Faces") }
+    tab.click(way)
+  }
+
+  tab
+}
+
+test "a yes erases just when the puzzle and the work are those that it was asked about" {
+  set_time_limit(120s)
+  tab = asked_by(each("a link", "Start over", "First puzzle", "Lay new veins", "New veins"))
+  own = saved_in(tab).progress_on(:child)
+  (theirs, is_same) = each(
+    (Progress { ..own, hinted: [1], checks: 3 }, true),
+    (Progress { ..own, labels: [:hard] }, false),
+    (Progress { ..own, labels: [:soft], crosses: [:hard] }, false),
+    (
+      Progress {
+        ..own,
+        labels: [:soft],
+        trial: Trial { cell: 4, rock: :soft, labels: [], crosses: [] },
+      },
+      false,
+    ),
+    (Progress { ..own, seed: 0 }, false),
+    (Progress { seed: 3, checks: 1 }, false),
+  )
+
+  save_elsewhere(tab, :child, theirs)
+  tab.click("Erase")
+  after = saved_in(tab).progress_on(:child)
+  expect after == (if is_same { Progress { seed: after.seed } } else { theirs })
+}
+
 test "a press that finds its tab out of date catches up, and play goes on from there" {
   tab = game_under_way()
   save_elsewhere(tab, :child, Progress { seed: 20, labels: [:medium, :soft] }, is_heard: false)
