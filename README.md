@@ -32,7 +32,7 @@ It's written in Stet, whose pages are experimental. It has only been tried in Ch
 9. There, a labeled or given block is taken as its rock, and any other gets the benefit of the doubt. A hint sets aside wrong labels, all crosses and the vein that it's about. A check takes the labels and crosses as they stand, and a sentence that relies on a cross names it.
 10. The new chart's bars offer "Why?" by the same rule. Every chain ends, and rests on nothing but open air, the record, and the labels and crosses that it names.
 11. Every "Why?" begins closed, and closing one closes any that were opened from it. While its chart is open, a block is marked on the face, undimmed. Asking changes nothing else, and isn't counted.
-12. No single press throws away a puzzle that has your labels or crosses. "Start over", "First puzzle", both buttons for new veins and a link to another puzzle ask first, just when it has some. "First puzzle" is disabled while that puzzle is open, and a face that was once solved stays marked so.
+12. No single press throws away a puzzle that has your labels or crosses. "Start over", "First puzzle", both buttons for new veins and a link to another puzzle ask first, just when it has some. A yes counts only for the puzzle and the work that were there when you were asked. "First puzzle" is disabled while that puzzle is open, and a face that was once solved stays marked so.
 13. A hint or a check dims only rock, and never a date or an outline. Pressing either brings its heading and first chart into view.
 14. An unlabeled vein can have one rock crossed out. Crossing out a second labels it with the third, and the first cross stays underneath. A label hides its vein's cross, which counts for nothing until the label is erased. Labeling a vein with its crossed-out rock removes the cross.
 15. With soft crossed out, a vein is at least medium, and with hard crossed out, at most medium. Crossing out medium narrows nothing. Only labeled blocks get penciled dates, and the tally counts only labels.
@@ -62,6 +62,7 @@ Where the brief was silent, I decided these:
 - A saved trial that couldn't have come about, as in a save that was changed by hand, is taken to have been kept.
 - A link to the puzzle that its face already has keeps your work on it, even if it's solved.
 - If a link would erase your work (rule 12), the page shows that work and asks. Declining changes nothing, and goes back to the face that you last played.
+- If another tab changes the puzzle or its work while you're being asked, "Erase" erases nothing, and a notice says why. A button then has to be pressed again. A link starts afresh by itself, so it keeps the work on its own puzzle, and asks about the work on any other.
 - Once a link has been dealt with, the address goes back to the page's plain one. If an address gives a part twice, the first counts.
 - "Copied" and "That link isn't a puzzle." go by themselves, after 3 and 10 seconds. In Faces, the number and "Copy link" stay in view while the portraits scroll.
 - A save that was changed by hand can have a number that's out of range. No link could open that puzzle, so "Copy link" is disabled.
@@ -95,7 +96,7 @@ These hold for every carving and puzzle number. They're about the values that th
 - **The labels** never differ from a given. A face counts as solved just when they all match the answer, and it then has no trial and takes no more moves (attempt.stet, moves.stet).
 - **Labeling, crossing out, supposing and ending a trial (rules 14, 18 and 19)** are allowed just when those rules say, do just what they say, and don't panic. The supposed vein keeps its rock while the trial is open (moves.stet, attempt.stet).
 - **Drop (rule 19)** gives back exactly the labels and crosses from before the trial, hidden crosses included, whatever you did in it short of solving the face (moves.stet, proofs/attempt.stet).
-- **Replacing a puzzle (rule 12)** that has your labels or crosses needs a yes from you (session.stet, attempt.stet). But the proof doesn't cover what changes while you're being asked. If another tab changes the face then, "Erase" erases the newer work (REVIEWS.md, bug 1).
+- **Replacing a puzzle (rule 12)** that has your labels or crosses needs a yes from you, and the yes counts only if the tab still has the face, the puzzle and the work that it asked about (session.stet, attempt.stet).
 - **Saving a face** changes nothing if its save differs from the tab's own copy, and it leaves the other faces as it read them (saving.stet). That doesn't cover two tabs that save together, since the browser has no lock. While a link is opening, saves a tenth of a second apart can lose a label or the link's puzzle (REVIEWS.md, bug 2).
 
 **Links**
@@ -116,7 +117,7 @@ Indexes, ranges and `require` lines that the compiler can't prove are guarded. T
 - That the hardnesses are 2, 4 and 6, and which edges are sky. The claims take both from the code.
 - That a puzzle keeps only a few dates, and that a saved seed or a link still makes the same puzzle, on fixed seeds. One link's face is compared by its pixels in a second browser, though both are Chromium.
 - Copying the open puzzle's link, and showing it if the browser refuses. Picking the two parts out of an address that the page didn't write, and what opening a link does to the saves, the address and other tabs (rules 22 to 24). These are tested by example.
-- That all four buttons and a link wait for your yes (rule 12), and that every key and button saves in the way that's proved.
+- That all four buttons and a link wait for a yes that counts (rule 12), and that every key and button saves in the way that's proved.
 - That a cross narrows the ranges and the counts (rule 15). The proofs would still pass if it narrowed nothing.
 - That a step's sentence and chart stop at the winter that settles it. The proofs would still pass if both stopped a winter short.
 - That Check's clash is the first one, for full labelings on generated seeds. Beyond putting a mistake first, which hint comes first is tested by example. So is that a hint says when a cross is wrong, and waits for a trial to end.

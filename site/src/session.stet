@@ -2,6 +2,7 @@
 import storage
 import extra/undo
 import widgets/dialog
+import widgets/toasts
 import ./asking
 import ./film
 import ./rules/argument { Argument }
@@ -101,7 +102,7 @@ pub fn open_link(link: Link) {
   last_played = @face
   show_face(link.face)
 
-  // This comes round again only if the tab had missed another's save.
+  // This comes round again only if another tab has changed the face, and then asks afresh.
   while @seed != link.number {
     if not await begin_again(:linked(link.number)) { return show_face(last_played) }
   }
@@ -109,9 +110,48 @@ pub fn open_link(link: Link) {
   @saved.change(it => it.last_face = link.face)
 }
 
-// This is the only way to replace a puzzle. It returns false if the player would rather not.
+// This is the only way to replace a puzzle. It returns false if the player would rather not. If
+// another tab has changed the face meanwhile, that change is shown instead.
 pub fn begin_again(start: Start) -> Bool {
-  if not await may_discard(start) { return false }
+  consent = await seek_consent(start)
+  if consent == :refused { return false }
+  if consent == :outdated or not replace_puzzle(start) {
+    toasts.show("Nothing was erased, since another tab has changed this face.", duration: 10s)
+  }
+
+  true
+}
+
+type Consent = given | refused | outdated
+
+fn seek_consent(start: Start) -> Consent {
+  // No single press throws away a puzzle that has the player's labels or crosses.
+  claim if result == :given and (old @attempt).is_begun() { dialog.confirm returned true }
+
+  // A yes counts only for the puzzle and the work that were there when it was asked for.
+  claim if result == :given { @stake == old @stake }
+
+  if not @attempt.is_begun() { return :given }
+  asked_about = copy @stake
+  lost = if @attempt.shows_a_cross() { "labels and crosses" } else { "labels" }
+  detail = if start is :linked(number) {
+    "The link opens no. {number} in place of no. {@seed}, which you've begun."
+  } else {
+    ""
+  }
+
+  is_yes = await dialog.confirm(
+    "Erase your {lost} on {@face.title}?",
+    detail: detail,
+    accept: "Erase",
+    is_destructive: true,
+  )
+
+  if not is_yes { return :refused }
+  if @stake == asked_about { :given } else { :outdated }
+}
+
+fn replace_puzzle(start: Start) -> Bool {
   next_seed = match start {
     :same_puzzle => @seed
     :first_puzzle => @face.first_seed
@@ -121,31 +161,7 @@ pub fn begin_again(start: Start) -> Bool {
 
   @selected = none
   forget_recent()
-  _ = save(Progress { seed: next_seed })
-  true
-}
-
-fn may_discard(start: Start) -> Bool {
-  // No single press throws away a puzzle that has the player's labels or crosses.
-  claim if result and (old @attempt).is_begun() { dialog.confirm returned true }
-
-  // A yes counts only for the puzzle and the work that were there when it was asked for.
-  claim if result { @stake == old @stake }
-
-  if not @attempt.is_begun() { return true }
-  lost = if @attempt.shows_a_cross() { "labels and crosses" } else { "labels" }
-  detail = if start is :linked(number) {
-    "The link opens no. {number} in place of no. {@seed}, which you've begun."
-  } else {
-    ""
-  }
-
-  await dialog.confirm(
-    "Erase your {lost} on {@face.title}?",
-    detail: detail,
-    accept: "Erase",
-    is_destructive: true,
-  )
+  save(Progress { seed: next_seed })
 }
 
 pub fn standing(of: Face) -> Standing { @saved.value.standing(of) }
