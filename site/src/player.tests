@@ -115,6 +115,13 @@ pub fn go_to_face(tab: BrowserTab, name: Str) {
   tab.click(css(".portrait strong", text: name))
 }
 
+pub fn puzzle_named(tab: BrowserTab) -> Text {
+  tab.click("Faces")
+  name = tab.texts(css(".open-puzzle h3")).join("")
+  tab.click("Close")
+  name
+}
+
 pub fn solve_child(tab: BrowserTab) {
   for (block, rock) in child_answer { label(tab, block, rock) }
 }

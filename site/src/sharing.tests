@@ -1,6 +1,6 @@
 import test_tabs { BrowserTab, TestColor, css, role, wait }
 import ./player {
-  click_block, cross_out, go_to_face, label, layout_of, marking, open_game, open_puzzle,
+  click_block, cross_out, go_to_face, label, layout_of, marking, open_game, open_puzzle, puzzle_named,
   save_elsewhere, saved_in, solve_child, suppose, tally, title,
 }
 import ./rules/faces { Face }
@@ -19,13 +19,6 @@ fn follow(tab: BrowserTab, address: Str) {
 fn fate(tab: BrowserTab, block: Str, face: Face) -> Text {
   click_block(tab, block, face: face)
   tab.texts(css(".fate")).join("")
-}
-
-fn puzzle_named(tab: BrowserTab) -> Text {
-  tab.click("Faces")
-  name = tab.texts(css(".open-puzzle h3")).join("")
-  tab.click("Close")
-  name
 }
 
 // What's on the clipboard, after the site's own name.
