@@ -37,10 +37,10 @@ pub fn open_game(address: Str = "/", browser: Str = "tab") -> BrowserTab {
 }
 
 // Opens a face with the veins that this seed lays.
-pub fn open_puzzle(face: Face, seed: Int, labels: Labels = []) -> BrowserTab {
+pub fn open_puzzle(face: Face, seed: Int, labels: Labels = [], browser: Str = "tab") -> BrowserTab {
   var saved = Saved { last_face: face }
   saved.progress[face.name] = Progress { seed, labels }
-  tab = open_game()
+  tab = open_game(browser: browser)
   tab.store(:local, "stone-face", json.encode(saved))
   tab.reload()
   wait(100ms)
