@@ -46,6 +46,7 @@ It's written in Stet, whose pages are experimental. It has only been tried in Ch
 23. A link opens the same face, veins, dates and outlines for everyone. From then on that's the face's puzzle, and is saved like any other. A reload shows whatever was last played.
 24. A link is bad if it has just one of the two parts, an unknown face, or a number that isn't plain digits in range. The page then opens as usual, changes nothing, and says "That link isn't a puzzle." Other parts of an address are ignored.
 25. On a phone, or in any window narrow enough to have the notebook under the face, Cross out and Suppose are put away while a hint or a check shows. Choosing a block brings them back.
+26. Tabs on different faces never undo each other's puzzles, work or Solved marks. Saves from earlier versions of the page open with everything in them.
 
 Where the brief was silent, I decided these:
 
@@ -67,6 +68,11 @@ Where the brief was silent, I decided these:
 - "Copied" and "That link isn't a puzzle." go by themselves, after 3 and 10 seconds. In Faces, the number and "Copy link" stay in view while the portraits scroll.
 - A save that was changed by hand can have a number that's out of range. No link could open that puzzle, so "Copy link" is disabled.
 - In a window too short for both a hint's heading and its first chart, the heading is the one in view. The page scrolls no farther than it has to, but on a phone that can take the top rows of the face out of the window, and on a small one all of it.
+
+## Limits
+
+- If two tabs change the same face at nearly the same moment, either change may stand, since a browser has no lock on its storage. While one of them is opening a link, that moment can last a few tenths of a second.
+- Each face is saved by itself, where earlier versions saved all six together. Once this version has saved a face, a tab that's still running an earlier one no longer shares that face with it.
 
 ## What's proved
 
@@ -97,7 +103,7 @@ These hold for every carving and puzzle number. They're about the values that th
 - **Labeling, crossing out, supposing and ending a trial (rules 14, 18 and 19)** are allowed just when those rules say, do just what they say, and don't panic. The supposed vein keeps its rock while the trial is open (moves.stet, attempt.stet).
 - **Drop (rule 19)** gives back exactly the labels and crosses from before the trial, hidden crosses included, whatever you did in it short of solving the face (moves.stet, proofs/attempt.stet).
 - **Replacing a puzzle (rule 12)** that has your labels or crosses needs a yes from you, and the yes counts only if the tab still has the face, the puzzle and the work that it asked about (session.stet, attempt.stet).
-- **Saving a face** changes nothing if its save differs from the tab's own copy, and it leaves the other faces as it read them (saving.stet). That doesn't cover two tabs that save together, since the browser has no lock. While a link is opening, saves a tenth of a second apart can lose a label or the link's puzzle (REVIEWS.md, bug 2).
+- **Saving a face** changes nothing if its save differs from the tab's own copy, and never takes off its Solved mark (saving.stet). That doesn't cover two tabs that save the same face together (see Limits). That other faces are left alone is only tested.
 
 **Links**
 
@@ -118,6 +124,7 @@ Indexes, ranges and `require` lines that the compiler can't prove are guarded. T
 - That a puzzle keeps only a few dates, and that a saved seed or a link still makes the same puzzle, on fixed seeds. One link's face is compared by its pixels in a second browser, though both are Chromium.
 - Copying the open puzzle's link, and showing it if the browser refuses. Picking the two parts out of an address that the page didn't write, and what opening a link does to the saves, the address and other tabs (rules 22 to 24). These are tested by example.
 - That all four buttons and a link wait for a yes that counts (rule 12), and that every key and button saves in the way that's proved.
+- That tabs on different faces don't undo each other, and that an old save opens whole (rule 26). Each kind of save is tried against a tab that hasn't seen it, and test/tabs.mjs races real tabs.
 - That a cross narrows the ranges and the counts (rule 15). The proofs would still pass if it narrowed nothing.
 - That a step's sentence and chart stop at the winter that settles it. The proofs would still pass if both stopped a winter short.
 - That Check's clash is the first one, for full labelings on generated seeds. Beyond putting a mistake first, which hint comes first is tested by example. So is that a hint says when a cross is wrong, and waits for a trial to end.
@@ -138,7 +145,8 @@ Indexes, ranges and `require` lines that the compiler can't prove are guarded. T
 | rules/ | The law, the puzzle maker, the reasoning, the player's moves and links, with no vars or views. Start at weather.stet |
 | rules/proofs/ | The lemmas behind the claims on givens, on Check, on there always being a hint, and on crosses and trials |
 | paint/ | The canvas, painted from a plain description of the scene |
-| session.stet, asking.stet, film.stet, saving.stet | The state of play |
+| session.stet, asking.stet, film.stet | The state of play |
+| saving.stet, slots.stet | What's saved, and under which keys |
 | sharing.stet | Copying a link, and following one |
 | chart.stet, wording.stet | The notebook's charts and sentences |
 | The rest | The views, from app.stet down |

@@ -125,7 +125,8 @@ test "the game can be played when nothing can be saved" {
 
 test "a damaged save starts a fresh game" {
   tab = open_game()
-  tab.store(:local, "stone-face", `{"last_face": "sphinx"`)
+  key = each("stone-face", "stone-face/child", "stone-face/last-played")
+  tab.store(:local, key, `{"last_face": "sphinx"`)
   tab.reload()
   expect tab.texts(css(".heading h2")) == ["The Child"] and tally(tab) == "0 of 11 veins labeled"
 }

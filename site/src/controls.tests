@@ -250,7 +250,8 @@ test "a supposition or a ruling that solves the face plays the film, and leaves 
   for key in ["d", "ctrl+z"] { tab.press(key) }
   tab.reload()
   expect tab.is_visible("You've read the rock") and supposition(tab) == ""
-  expect saved_in(tab).progress_on(:child).trial is none and saved_in(tab).solved == [:child]
+  expect saved_in(tab).progress_on(:child).trial is none
+    and Face.all.filter(face => saved_in(tab).of(face).was_solved) == [:child]
 }
 
 test "a trial works by key, and each tab can carry on the other's" {

@@ -21,7 +21,7 @@ import test_tabs { BrowserTab, TestColor, css, open_tab, wait }
 import ./paint/layout { Layout }
 import ./rules/estimate { Labels }
 import ./rules/faces { Face }
-import ./saving { Progress, Saved }
+import ./saving { FaceSave, Progress }
 
 // One block from each vein that isn't given, with its rock.
 pub const child_answer: List<(Text, Text)> = [
@@ -38,25 +38,40 @@ pub fn open_game(address: Str = "/", browser: Str = "tab") -> BrowserTab {
 
 // Opens a face with the veins that this seed lays.
 pub fn open_puzzle(face: Face, seed: Int, labels: Labels = [], browser: Str = "tab") -> BrowserTab {
-  var saved = Saved { last_face: face }
-  saved.progress[face.name] = Progress { seed, labels }
   tab = open_game(browser: browser)
-  tab.store(:local, "stone-face", json.encode(saved))
+  tab.store(:local, key_of(face), json.encode(FaceSave { progress: Progress { seed, labels } }))
+  tab.store(:local, "stone-face/last-played", json.encode(face))
   tab.reload()
   wait(100ms)
   tab
 }
 
+fn key_of(face: Face) -> Text { "stone-face/{face.name}" }
+
+// All that the page has saved. `faces` is in the order of Face.all.
+pub data Saved { last_face: Face, faces: List<FaceSave> }
+
+pub fn Saved.of(self, face: Face) -> FaceSave { @faces[Int(face)] }
+pub fn Saved.progress_on(self, face: Face) -> Progress { @of(face).progress }
+
 pub fn saved_in(tab: BrowserTab) -> Saved {
-  text = tab.stored(:local, "stone-face") else return Saved {}
-  json.try_decode<Saved>(text) else panic("the page saves what it can read")
+  Saved {
+    last_face: stored_value<Face>(tab, "stone-face/last-played") else :child,
+    faces: Face.all.map(face => {
+      stored_value<FaceSave>(tab, key_of(face))
+        else FaceSave { progress: Progress { seed: face.first_seed } }
+    }),
+  }
+}
+
+fn stored_value<T: json.Json + Owned>(tab: BrowserTab, key: Str) -> T? {
+  json.try_decode<T>(try tab.stored(:local, key)) else panic("the page saves what it can read")
 }
 
 // Saves as another tab would. A tab that the browser has frozen doesn't hear of that.
 pub fn save_elsewhere(tab: BrowserTab, face: Face, progress: Progress, is_heard: Bool = true) {
-  var saved = saved_in(tab)
-  saved.progress[face.name] = progress
-  tab.store(:local, "stone-face", json.encode(saved), is_heard: is_heard)
+  saved = FaceSave { ..saved_in(tab).of(face), progress }
+  tab.store(:local, key_of(face), json.encode(saved), is_heard: is_heard)
 }
 
 pub fn layout_of(tab: BrowserTab, face: Face) -> Layout {

@@ -1,5 +1,5 @@
 // What's kept in the browser between visits. A puzzle is remade from its face and its seed, so a
-// change to how puzzles are made needs a new key for the slot, or old labels would land on new
+// change to how puzzles are made needs new keys for the slots, or old labels would land on new
 // veins. It would also change what the links that have been sent open.
 import json { Json }
 import ./rules/attempt { Trial, Work }
@@ -16,15 +16,19 @@ pub data Progress {
   checks: u32 = 0,
 }
 
-// `progress` goes by the name of a face.
-pub data Saved {
+// A face that has once been solved stays so, whatever is played on it later.
+pub data FaceSave { progress: Progress, was_solved: Bool = false }
+
+// Earlier versions of the page saved every face together. `progress` goes by the name of a face.
+pub data OldSave {
   last_face: Face = :child,
   progress: Map<Text, Progress> = Map(),
   solved: List<Face> = [],
 }
 
 pub Progress is Json
-pub Saved is Json
+pub FaceSave is Json
+pub OldSave is Json
 
 pub fn Progress.work(self) -> Work { Work { labels: @labels, crosses: @crosses, trial: @trial } }
 
@@ -34,21 +38,22 @@ pub fn Progress.with_work(self, work: Work) -> Progress {
   Progress { ..self, labels: work.labels, crosses: work.crosses, trial: work.trial }
 }
 
-pub fn Saved.progress_on(self, face: Face) -> Progress {
-  @progress.get(face.name) else Progress { seed: face.first_seed }
+pub fn OldSave.of(self, face: Face) -> FaceSave {
+  FaceSave {
+    progress: @progress.get(face.name) else Progress { seed: face.first_seed },
+    was_solved: @solved.has(face),
+  }
 }
 
 // Saves the `next` progress in place of what a tab has `seen`. Returns false if that's no longer
 // what's saved, since another tab's work would be lost.
-pub fn Saved.replace(edit self, face: Face, seen: Progress, next: Progress) -> Bool {
-  claim result == (old @progress_on(face) == seen)
-  claim if result { @progress_on(face) == next } else { identical(self, old self) }
-  claim every other: Face {
-    other == face or @progress_on(other) == old @progress_on(other)
-  }
+pub fn FaceSave.replace(edit self, seen: Progress, next: Progress) -> Bool {
+  claim result == (old @progress == seen)
+  claim if result { @progress == next } else { identical(self, old self) }
+  claim @was_solved == old @was_solved
 
-  if @progress_on(face) != seen { return false }
-  @progress[face.name] = next
+  if @progress != seen { return false }
+  @progress = next
   true
 }
 
@@ -58,9 +63,7 @@ pub table Standing | title: Str {
   solved           | "Solved"
 }
 
-// A face that has once been solved stays so, whatever is played on it later.
-pub fn Saved.standing(self, face: Face) -> Standing {
-  if @solved.has(face) { return :solved }
-  progress = @progress_on(face)
-  if progress.labels.is_empty() and progress.crosses.is_empty() { :untouched } else { :begun }
+pub fn FaceSave.standing(self) -> Standing {
+  if @was_solved { return :solved }
+  if @progress.labels.is_empty() and @progress.crosses.is_empty() { :untouched } else { :begun }
 }

@@ -1,8 +1,9 @@
-// Tabs that save at the same moment. Each plays in a browser of its own, so that it can't see what
-// the others write, and then all their writes land in every one.
-import test_tabs { BrowserTab, css, wait }
+// Tabs that save at the same moment, and saves from earlier versions. Each racing tab plays in a
+// browser of its own, so that it can't see what the others write, and then their writes land.
+import test_tabs { BrowserTab, css, open_blank_tab, wait }
 import ./player {
-  click_block, go_to_face, label, open_game, open_puzzle, puzzle_named, solve_child, tally,
+  click_block, go_to_face, label, marking, open_game, open_puzzle, puzzle_named, solve_child, tally,
+  title,
 }
 import ./rules/puzzle { Puzzle }
 
@@ -112,4 +113,53 @@ test "all six faces can be begun at the same moment" {
     go_to_face(tab, face.title)
     expect puzzle_named(tab) == "{face.title}, no. {100 + Int(face)}"
   }
+}
+
+// The page wrote this when it kept every face under one key. The Child is solved, and The Queen has
+// a label, a cross and an open trial.
+const old_save: [u8] = embed "old-save.json"
+
+fn open_old_save(address: Str, browser: Str = "tab") -> BrowserTab {
+  tab = open_blank_tab(browser: browser)
+  tab.store(:local, "stone-face", old_save.utf8())
+  tab.visit(address)
+  wait(100ms)
+  tab
+}
+
+test "an old save opens with everything in it, and play goes on from there" {
+  set_time_limit(120s)
+  tab = open_old_save("/")
+  expect title(tab) == "The Queen" and tally(tab) == "2 of 20 veins labeled"
+  expect ["E1", "F4", "E11"].map(block => marking(tab, block, face: :queen))
+    == ["labeled hard", "unlabeled, with soft crossed out", "supposed soft"]
+  tab.click("Drop")
+  tab.reload()
+  expect ["E1", "F4", "E11"].map(block => marking(tab, block, face: :queen))
+    == ["labeled hard", "unlabeled, with soft crossed out", "unlabeled"]
+
+  go_to_face(tab, "The Child")
+  expect tab.has_text(css(".solved"), "with 1 hint and 2 checks.")
+  for step in ["New veins", "Erase"] { tab.click(step) }
+  tab.reload()
+  expect title(tab) == "The Child" and tally(tab).starts_with("0 of")
+  expect standings(tab)[..3] == ["A first look · Solved", "Gentle · Not begun", "Steady · Begun"]
+}
+
+test "two tabs that open an old save together don't undo each other" {
+  set_time_limit(120s)
+  tab = open_old_save("/")
+  tab.click("Drop")
+  land(tab, contents(open_old_save("/?face=wolf&puzzle=41", browser: "behind")))
+  expect tally(tab) == "1 of 20 veins labeled" and standings(tab)[0] == "A first look · Solved"
+}
+
+test "a tab follows an earlier version's saves of a face, until it has saved that face itself" {
+  set_time_limit(120s)
+  tab = open_game()
+  tab.store(:local, "stone-face", old_save.utf8())
+  expect title(tab) == "The Child" and tally(tab) == "11 of 11 veins labeled"
+  for step in ["New veins", "Erase"] { tab.click(step) }
+  tab.store(:local, "stone-face", `{"progress":{"child":{"seed":20,"labels":["soft"]}}}`)
+  expect tally(tab).starts_with("0 of")
 }

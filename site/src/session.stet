@@ -1,5 +1,4 @@
 // The state of play: which face is open, the work on it, and the block that's being looked at.
-import storage
 import extra/undo
 import widgets/dialog
 import widgets/toasts
@@ -14,7 +13,8 @@ import ./rules/grid { Side }
 import ./rules/link { Link, Number, last_number }
 import ./rules/puzzle { Puzzle }
 import ./rules/weather { Rock }
-import ./saving { Progress, Saved, Standing }
+import ./saving { Progress, Standing }
+import ./slots { slots }
 
 // The answer to the latest press of Hint or Check. It lasts until the work or the block changes.
 pub type Advice = hint(Deduction) | clash(Argument) | no_clash
@@ -22,16 +22,16 @@ pub type Advice = hint(Deduction) | clash(Argument) | no_clash
 // New veins keep the face's shape, and make another puzzle in it.
 pub type Start = same_puzzle | first_puzzle | new_veins | linked(Number)
 
-live saved = storage.slot("stone-face", Saved {}, on.outside_change: notice_other_tab())
+live saved = slots(on.outside_change: notice_other_tab())
 
-pub var face: Face = @saved.value.last_face
+pub var face: Face = @saved.last_played
 pub var selected: Int? = none
 pub var advice: Advice? = none
 pub var history = undo.History<Work>.new()
 
 tested claim asking.open.is_empty() or @advice is some(:hint(_) | :clash(_))
 
-pub live progress: Progress = @saved.value.progress_on(@face)
+pub live progress: Progress = @saved.of(@face).progress
 
 // The seed and the work as this tab last knew them, which the history and the advice are about.
 var noticed: (Int, Work) = (@progress.seed, @progress.work())
@@ -86,7 +86,7 @@ pub live can_check: Bool =
 pub fn open_face(chosen: Face) {
   if chosen == @face { return }
   show_face(chosen)
-  @saved.change(it => it.last_face = chosen)
+  @saved.set_last_played(chosen)
 }
 
 fn show_face(chosen: Face) {
@@ -107,7 +107,7 @@ pub fn open_link(link: Link) {
     if not await begin_again(:linked(link.number)) { return show_face(last_played) }
   }
 
-  @saved.change(it => it.last_face = link.face)
+  @saved.set_last_played(link.face)
 }
 
 // This is the only way to replace a puzzle. It returns false if the player would rather not. If
@@ -164,7 +164,7 @@ fn replace_puzzle(start: Start) -> Bool {
   save(Progress { seed: next_seed })
 }
 
-pub fn standing(of: Face) -> Standing { @saved.value.standing(of) }
+pub fn standing(of: Face) -> Standing { @saved.of(of).standing() }
 
 // Choosing open air chooses nothing.
 pub fn select(cell: Int?) {
@@ -252,8 +252,7 @@ fn save_work(work: Work) {
 }
 
 fn celebrate() {
-  solved = @face
-  @saved.change(it => if not it.solved.has(solved) { it.solved.push(solved) })
+  @saved.change(@face, it => it.was_solved = true)
   forget_recent()
   @selected = none
   film.play_or_pause()
@@ -261,14 +260,14 @@ fn celebrate() {
 
 // Returns false if this tab had missed another's save. It then shows that, and saves nothing.
 fn save(next: Progress) -> Bool {
-  (played, seen) = (@face, copy @progress)
+  seen = copy @progress
   @noticed = (next.seed, next.work())
-  is_saved = @saved.change(it => it.replace(played, seen, next))
+  is_saved = @saved.change(@face, it => it.replace(seen, next))
   if not is_saved { forget_recent() }
   is_saved
 }
 
-// All the faces share a slot, so most of what another tab saves has no bearing on this one.
+// A save of another face, or of a count of hints or checks, has no bearing on this tab's play.
 fn notice_other_tab() {
   if @noticed == (@progress.seed, @progress.work()) { return }
   @noticed = (@progress.seed, @progress.work())

@@ -1,7 +1,7 @@
 import test_tabs { BrowserTab, TestColor, css, role, wait }
 import ./player {
-  click_block, cross_out, go_to_face, label, layout_of, marking, open_game, open_puzzle, puzzle_named,
-  save_elsewhere, saved_in, solve_child, suppose, tally, title,
+  click_block, cross_out, go_to_face, label, layout_of, marking, open_game, open_puzzle,
+  puzzle_named, save_elsewhere, saved_in, solve_child, suppose, tally, title,
 }
 import ./rules/faces { Face }
 import ./saving { Progress }
@@ -254,7 +254,7 @@ test "a link asks before it replaces a solved puzzle, and the face stays solved"
   solve_child(tab)
   follow(tab, "/?face=child&puzzle=3")
   tab.click("Erase")
-  expect tally(tab) == "0 of 12 veins labeled" and saved_in(tab).standing(:child) == :solved
+  expect tally(tab) == "0 of 12 veins labeled" and saved_in(tab).of(:child).standing() == :solved
 }
 
 test "a link erases no label that its tab hasn't seen, and asks again if it has to" {

@@ -1,4 +1,5 @@
 // The faces in the gallery, from the easiest to the hardest. Each looks to the left.
+import json { Json }
 import ./carving { Carving }
 import ./puzzle { Recipe }
 import ./survey { Outlines }
@@ -12,6 +13,8 @@ pub table Face | title: Str     | grade: Str     | first_seed: Int {
   wolf         | "The Wolf"     | "Craggy"       | 5
   giant        | "The Giant"    | "Sheer"        | 7
 }
+
+pub Face is Json
 
 pub table Face.recipe(self) -> Recipe {
   :child    => recipe(child, 3, 6, reach: 1)
