@@ -1,5 +1,6 @@
 #!/usr/bin/env node
-// Tabs on different faces that really do save at the same time.
+// Tabs on different faces that really do save at the same time, and a page that Back brings out of
+// the browser's cache.
 import assert from "node:assert/strict";
 import { setTimeout as sleep } from "node:timers/promises";
 import { check, newBrowser } from "./chromium.mjs";
@@ -55,7 +56,30 @@ async function labelWhileALinkOpens(gap) {
   await browser.close();
 }
 
+async function labelAfterBack() {
+  const browser = await newBrowser();
+  const tab = await browser.open("/");
+  const shows = (title) => document.querySelector(".heading h2").innerText === title;
+  await tab.run(() => location.assign("/?face=wolf&puzzle=41"));
+  await tab.until(shows, "The Wolf");
+  await tab.loaded();
+  await tab.run(() => history.back());
+  await tab.until(shows, "The Child");
+
+  // These keys label E1 medium, and C3 hard.
+  await tab.run(() => document.querySelector("#face").focus());
+  await tab.press("ArrowDown", "m", "ArrowDown", "ArrowDown", "ArrowLeft", "ArrowLeft", "h");
+  await tab.run(() => void (window.isStale = true));
+  await tab.send("Page.reload");
+  await tab.until(() => !window.isStale && document.querySelector("#face"));
+  assert.equal(await tab.text(".heading h2"), "The Child");
+  assert.equal(await tab.text(".tally"), "2 of 11 veins labeled");
+  assert.equal(await puzzleOf(tab, "The Wolf"), "The Wolf, no. 41");
+  await browser.close();
+}
+
 await check(async () => {
   for (const gap of [0, 50, 100]) await openThreeLinks(gap);
   for (const gap of [50, 100, 200]) await labelWhileALinkOpens(gap);
+  await labelAfterBack();
 });

@@ -148,6 +148,16 @@ test "a reload shows what was last played, and not the link again" {
   expect puzzle_named(tab) == "The Child, no. 20" and tally(tab) == "0 of 11 veins labeled"
 }
 
+test "a reload shows the face that was labeled last, and not one that a link opened before that" {
+  set_time_limit(120s)
+  (tab, other) = (open_game(), open_game(address: "/?face=wolf&puzzle=41"))
+  label(tab, "C3", "Hard")
+  label(tab, "E1", "Medium")
+  tab.reload()
+  expect title(tab) == "The Child" and tally(tab) == "2 of 11 veins labeled"
+  expect puzzle_named(other) == "The Wolf, no. 41"
+}
+
 test "the least and the greatest numbers open, and so does one with leading zeros" {
   set_time_limit(120s)
   tab = open_game(address: "/?face=child&puzzle=0")
