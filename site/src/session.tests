@@ -1,7 +1,9 @@
 // What a tab does about the saves of another.
 import test_tabs { BrowserTab, css }
 import ./commands
-import ./player { click_block, label, open_game, open_puzzle, save_elsewhere, saved_in, tally }
+import ./player {
+  click_block, label, open_game, open_puzzle, save_elsewhere, saved_in, tally, title, go_to_face,
+}
 import ./rules/attempt { Trial }
 
 with test_tabs
@@ -158,4 +160,54 @@ test "an open Why lasts just as long as its hint, whatever another tab saves" {
   expect tab.count(css(".advice")) == 0 and tab.browser_messages().is_empty()
   tab.click("Hint")
   expect tab.count(css(".advice")) == 1 and tab.count(css(".answer")) == 0
+}
+
+test "the face last played is the last to be chosen, opened by a link, or worked on, in any tab" {
+  set_time_limit(120s)
+  (clicks, is_play) = each<(List<Text>, Bool)>(
+    (["Faces", css(".portrait strong", text: "The Child")], true),
+    (["Hard"], true),
+    (["Cross out hard"], true),
+    (["Suppose hard"], true),
+    (["Keep"], true),
+    (["Undo"], true),
+    (["Redo"], true),
+    (["Faces", "Start over", "Erase"], true),
+    (["Faces", "Lay new veins", "Erase"], true),
+    (["Faces", "Start over", "Cancel"], false),
+    (["Hint"], false),
+    (["Check"], false),
+    (["Outline of winter 3"], false),
+  )
+
+  tab = game_under_way()
+  if clicks[0] == "Keep" { tab.click("Suppose hard") }
+  other = open_game(address: "/?face=wolf&puzzle=41")
+  expect title(tab) == "The Child"
+  for target in clicks { tab.click(target) }
+  expect title(other) == "The Wolf"
+  other.reload()
+  expect title(other) == (if is_play { "The Child" } else { "The Wolf" })
+}
+
+test "declining a link goes back to the face last played, even if that was since it asked" {
+  set_time_limit(120s)
+  tab = asked_by("a link")
+  if each(true, false) {
+    go_to_face(open_game(), "The Queen")
+  } else {
+    tab.store(:local, "stone-face/last-played", `"queen"`, is_heard: false)
+  }
+
+  expect title(tab) == "The Child"
+  tab.click("Cancel")
+  expect title(tab) == "The Queen" and saved_in(tab).last_face == :queen
+}
+
+test "a label makes its face the last played, even if its tab slept through another's play" {
+  tab = game_under_way()
+  tab.store(:local, "stone-face/last-played", `"wolf"`, is_heard: false)
+  tab.click("Hard")
+  tab.reload()
+  expect title(tab) == "The Child"
 }
