@@ -43,10 +43,11 @@ It's written in Stet, whose pages are experimental. It has only been tried in Ch
 20. Each cross, supposition and end of a trial is one step of Undo. Crosses and an open trial are saved with their face, and a cross marks it Begun.
 21. Neither a cross nor the look of a trial hides a date or an outline, and neither needs color to be read.
 22. A puzzle's number is the one that its veins are laid from, 0 to 999999999. Its link is the page's own address with `?face=wolf&puzzle=41`, and holds nothing but the face and the number.
-23. A link opens the same face, veins, dates and outlines for everyone. From then on that's the face's puzzle, and is saved like any other. A reload shows whatever was last played.
+23. A link opens the same face, veins, dates and outlines for everyone. From then on that's the face's puzzle, and is saved like any other.
 24. A link is bad if it has just one of the two parts, an unknown face, or a number that isn't plain digits in range. The page then opens as usual, changes nothing, and says "That link isn't a puzzle." Other parts of an address are ignored.
 25. On a phone, or in any window narrow enough to have the notebook under the face, Cross out and Suppose are put away while a hint or a check shows. Choosing a block brings them back.
 26. Tabs on different faces never undo each other's puzzles, work or Solved marks. Saves from earlier versions of the page open with everything in them.
+27. The face last played is the one that most recently, in any tab, was chosen in Faces, opened by a link, or had its labels, crosses or trial changed. A reload shows it, and declining a link goes back to it. A tab that's already open stays on its own face.
 
 Where the brief was silent, I decided these:
 
@@ -62,8 +63,9 @@ Where the brief was silent, I decided these:
 - In a trial, the notice that every vein is labeled but doesn't fit is held back, since nothing is flagged until you ask.
 - A saved trial that couldn't have come about, as in a save that was changed by hand, is taken to have been kept.
 - A link to the puzzle that its face already has keeps your work on it, even if it's solved.
-- If a link would erase your work (rule 12), the page shows that work and asks. Declining changes nothing, and goes back to the face that you last played.
+- If a link would erase your work (rule 12), the page shows that work and asks. Declining changes nothing.
 - If another tab changes the puzzle or its work while you're being asked, "Erase" erases nothing, and a notice says why. A button then has to be pressed again. A link starts afresh by itself, so it keeps the work on its own puzzle, and asks about the work on any other.
+- "On to…" counts as choosing a face (rule 27), and so does giving it another puzzle. A hint, a check and the film don't make it the face last played.
 - Once a link has been dealt with, the address goes back to the page's plain one. If an address gives a part twice, the first counts.
 - "Copied" and "That link isn't a puzzle." go by themselves, after 3 and 10 seconds. In Faces, the number and "Copy link" stay in view while the portraits scroll.
 - A save that was changed by hand can have a number that's out of range. No link could open that puzzle, so "Copy link" is disabled.
@@ -125,6 +127,7 @@ Indexes, ranges and `require` lines that the compiler can't prove are guarded. T
 - Copying the open puzzle's link, and showing it if the browser refuses. Picking the two parts out of an address that the page didn't write, and what opening a link does to the saves, the address and other tabs (rules 22 to 24). These are tested by example.
 - That all four buttons and a link wait for a yes that counts (rule 12), and that every key and button saves in the way that's proved.
 - That tabs on different faces don't undo each other, and that an old save opens whole (rule 26). Each kind of save is tried against a tab that hasn't seen it, and test/tabs.mjs races real tabs.
+- Which face was last played (rule 27), for each kind of press. Back is tried in test/tabs.mjs.
 - That a cross narrows the ranges and the counts (rule 15). The proofs would still pass if it narrowed nothing.
 - That a step's sentence and chart stop at the winter that settles it. The proofs would still pass if both stopped a winter short.
 - That Check's clash is the first one, for full labelings on generated seeds. Beyond putting a mistake first, which hint comes first is tested by example. So is that a hint says when a cross is wrong, and waits for a trial to end.

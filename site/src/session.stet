@@ -84,8 +84,7 @@ pub live can_check: Bool =
   not @is_solved and @attempt.is_begun() and @advice is not some(:clash(_) | :no_clash)
 
 pub fn open_face(chosen: Face) {
-  if chosen == @face { return }
-  show_face(chosen)
+  if chosen != @face { show_face(chosen) }
   @saved.set_last_played(chosen)
 }
 
@@ -99,12 +98,14 @@ fn show_face(chosen: Face) {
 // The face is shown first, so that the player can see any work that the link would erase. If it has
 // the link's puzzle already, that work is kept.
 pub fn open_link(link: Link) {
-  last_played = @face
   show_face(link.face)
 
   // This comes round again only if another tab has changed the face, and then asks afresh.
   while @seed != link.number {
-    if not await begin_again(:linked(link.number)) { return show_face(last_played) }
+    if not await begin_again(:linked(link.number)) {
+      @saved.recall_last_played()
+      return show_face(@saved.last_played)
+    }
   }
 
   @saved.set_last_played(link.face)
@@ -260,10 +261,13 @@ fn celebrate() {
 
 // Returns false if this tab had missed another's save. It then shows that, and saves nothing.
 fn save(next: Progress) -> Bool {
-  seen = copy @progress
+  (seen, before) = (copy @progress, copy @stake)
   @noticed = (next.seed, next.work())
   is_saved = @saved.change(@face, it => it.replace(seen, next))
   if not is_saved { forget_recent() }
+
+  // A hint or a check only changes a count, which doesn't make this the face last played.
+  if is_saved and @stake != before { @saved.set_last_played(@face) }
   is_saved
 }
 

@@ -48,6 +48,9 @@ pub helper slots(on.outside_change) {
 
   pub fn set_last_played(face: Face) { @last.set(face) }
 
+  // A tab that the browser has frozen doesn't hear what the others play.
+  pub fn recall_last_played() { @last.read_again() }
+
   pub fn of(face: Face) -> FaceSave {
     match face {
       :child => @child.value
