@@ -400,3 +400,56 @@ test "on The Giant at 320 pixels, hatching shows without color, and no mark cove
   tab.press("k")
   expect not is_hatched(tab, "F1", face: :giant) and not is_hatched(tab, "C12", face: :giant)
 }
+
+fn is_outline(color: TestColor) -> Bool { color.g > 220 and color.b > 235 }
+
+// The sides of a block along which an outline shows.
+fn outlined(tab: BrowserTab, face: Face, block: Str) -> List<Side> {
+  wait(100ms)
+  (layout, (x, y)) = (layout_of(tab, face), point_in(tab, block, 0.5, 0.5, face: face))
+  cell = layout.cell_at(x, y) else panic("the block is on the face")
+  Side.all.filter(side => {
+    [0.3, 0.4, 0.5, 0.6, 0.7].any(
+      along => is_outline(color_by_side(tab, layout, cell, side, 0.14, along))
+    )
+  })
+}
+
+test "a block that stands alone in an outline keeps all four sides of it under a ring" {
+  set_time_limit(120s)
+  (seed, block, winter) = each((27, "B7", 3), (25, "D6", 6))
+  tab = open_puzzle(:child, seed)
+  expect outlined(tab, :child, block) == Side.all
+  click_block(tab, block)
+  expect outlined(tab, :child, block) == Side.all
+  tab.click("Hint")
+  expect tab.is_visible("But {block} stood in the outline of winter {winter}.")
+  expect outlined(tab, :child, block) == Side.all
+}
+
+// Which spots in one of The Giant's blocks have the dark ink of a penciled date.
+fn pencil_strokes(tab: BrowserTab, block: Str) -> List<Bool> {
+  wait(100ms)
+  (size, (x, y)) = (layout_of(tab, :giant).block, point_in(tab, block, 0.1, 0.3, face: :giant))
+  List.filled_by(33 * 9, spot => {
+    (across, down) = (0.025 * F64(spot % 33), 0.05 * F64(spot / 33))
+    tab.color_at(css("#face"), x + size * across, y + size * down)
+      == TestColor { r: 42, g: 28, b: 20, a: 255 }
+  })
+}
+
+test "a check's ring leaves the outline that it quotes, and the penciled date, whole" {
+  set_time_limit(120s)
+  tab = open_puzzle(:giant, Face.giant.first_seed)
+  (width, height) = each((1280, 800), (320, 568))
+  tab.resize(width, height, pixel_ratio: 3.0)
+  click_block(tab, "I9", face: :giant)
+  for key in ["s", "escape"] { tab.press(key) }
+  tab.hover("Hint")
+  twelve = pencil_strokes(tab, "J9")
+  expect twelve.count(it => it) > 10 and outlined(tab, :giant, "J9").has(:left)
+
+  tab.click("Check")
+  expect tab.is_visible("But J9 stood in the outline of winter 12.")
+  expect outlined(tab, :giant, "J9").has(:left) and pencil_strokes(tab, "J9") == twelve
+}
