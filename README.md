@@ -48,6 +48,7 @@ It's written in Stet, whose pages are experimental. It has only been tried in Ch
 25. On a phone, or in any window narrow enough to have the notebook under the face, Cross out and Suppose are put away while a hint or a check shows. Choosing a block brings them back.
 26. Tabs on different faces never undo each other's puzzles, work or Solved marks. Saves from earlier versions of the page open with everything in them.
 27. The face last played is the one that most recently, in any tab, was chosen in Faces, opened by a link, or had its labels, crosses or trial changed. A reload shows it, and declining a link goes back to it. A tab that's already open stays on its own face.
+28. No ring or frame hides a date or an outline, and you can still see which block it marks.
 
 Where the brief was silent, I decided these:
 
@@ -135,6 +136,7 @@ Indexes, ranges and `require` lines that the compiler can't prove are guarded. T
 - Opening and closing "Why?", where its answer goes, and its block's frame (rule 11). One chain is followed at least eight deep, at 320 pixels wide.
 - The dimming, and what's scrolled into view or put away (rules 13 and 25).
 - The evidence on the canvas. The dates are read on every face, and the penciled dates on two. They're read as the text that's handed to the canvas, while the inked figures are only compared with one another. Every seam, outline and pin is read by its pixels, on The Child alone.
+- That no ring or frame covers a pixel of a date or an outline (rule 28), on one puzzle of each face, solved by hints (test/marks.mjs). That a chosen block's ring still shows is read on The Giant. That the figures can be read beside it was checked by eye.
 - The buttons and keys for crosses and trials, and that Undo, a reload and another tab give back all your work (rule 20), by example. The moves are also compared with a plain model, on generated runs.
 - Which veins are hatched, and which initial is written where (rule 21). On The Giant at 320 pixels wide, the hatching is read by lightness alone, and the plaques and the first outline by their pixels. That the initials can be read there was checked by eye.
 - That the canvas's figures and the charts' totals have room, in windows from 320 pixels wide and 260 high.

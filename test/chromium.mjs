@@ -76,6 +76,12 @@ class Tab {
     return this.until(() => document.querySelector("#face") && !location.search);
   }
 
+  async reload() {
+    await this.run(() => void (window.isStale = true));
+    await this.send("Page.reload");
+    await this.until(() => !window.isStale && document.querySelector("#face"));
+  }
+
   text(selector) {
     return this.run((selector) => document.querySelector(selector)?.innerText, selector);
   }

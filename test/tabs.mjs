@@ -69,9 +69,7 @@ async function labelAfterBack() {
   // These keys label E1 medium, and C3 hard.
   await tab.run(() => document.querySelector("#face").focus());
   await tab.press("ArrowDown", "m", "ArrowDown", "ArrowDown", "ArrowLeft", "ArrowLeft", "h");
-  await tab.run(() => void (window.isStale = true));
-  await tab.send("Page.reload");
-  await tab.until(() => !window.isStale && document.querySelector("#face"));
+  await tab.reload();
   assert.equal(await tab.text(".heading h2"), "The Child");
   assert.equal(await tab.text(".tally"), "2 of 11 veins labeled");
   assert.equal(await puzzleOf(tab, "The Wolf"), "The Wolf, no. 41");

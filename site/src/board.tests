@@ -453,3 +453,25 @@ test "a check's ring leaves the outline that it quotes, and the penciled date, w
   expect tab.is_visible("But J9 stood in the outline of winter 12.")
   expect outlined(tab, :giant, "J9").has(:left) and pencil_strokes(tab, "J9") == twelve
 }
+
+test "a chosen block's ring shows on every side, even past a plaque on a small phone" {
+  set_time_limit(120s)
+  tab = open_puzzle(:giant, Face.giant.first_seed)
+  (width, height) = each((1280, 800), (320, 568))
+  tab.resize(width, height, pixel_ratio: 3.0)
+  wait(100ms)
+  (layout, survey) =
+    (layout_of(tab, :giant), Puzzle.make(Face.giant.recipe(), Face.giant.first_seed).survey)
+  for cell in survey.dated_blocks() + survey.veins.blocks(0) {
+    click_block(tab, layout.grid.name(cell), face: :giant)
+    wait(50ms)
+    ringed = Side.all.filter(
+      side => [0.0, -0.05, -0.12].any(depth => [0.5, 0.2, 0.8, 0.05, 0.95].any(along => {
+        color_by_side(tab, layout, cell, side, depth, along)
+          == TestColor { r: 255, g: 210, b: 63, a: 255 }
+      }))
+    )
+
+    expect ringed == Side.all
+  }
+}

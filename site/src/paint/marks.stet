@@ -15,6 +15,8 @@ pub const witness_color = "#ff7d9c"
 const asked_color = "#9cf08a"
 const cross_color = "#e8594c"
 
+const casing_color = "rgb(20 23 36 / 0.5)"
+
 // Draws round the rock that was still standing once this winter was over. The second outline is
 // dashed, so that both show where they run together.
 pub fn paint_outline(pen: Pen, layout: Layout, survey: Survey, winter: Winter) {
@@ -35,7 +37,7 @@ pub fn paint_outline(pen: Pen, layout: Layout, survey: Survey, winter: Winter) {
 // A dark casing keeps a line clear on any rock.
 pub fn stroke_cased(pen: Pen, color: Str, width: F64) {
   pen.line_cap = :round
-  pen.stroke_style = "rgb(20 23 36 / 0.5)"
+  pen.stroke_style = casing_color
   pen.line_width = width + 2.0
   pen.stroke()
   pen.stroke_style = color
@@ -43,9 +45,11 @@ pub fn stroke_cased(pen: Pen, color: Str, width: F64) {
   pen.stroke()
 }
 
+fn plaque_radius(layout: Layout) -> F64 { max(layout.block * 0.3, 8.0) }
+
 pub fn paint_date(pen: Pen, layout: Layout, cell: Int, date: Winter) {
   (x, y) = layout.point(cell, 0.5, 0.5)
-  radius = max(layout.block * 0.3, 8.0)
+  radius = plaque_radius(layout)
   pen.fill_style = "#fff8e8"
   fill_circle(pen, x, y, radius + 1.5)
   pen.fill_style = "#1b1d29"
@@ -136,20 +140,37 @@ pub fn paint_wash(pen: Pen, layout: Layout, members: [Bool], color: Str) {
   }
 }
 
-pub fn paint_ring(pen: Pen, layout: Layout, cell: Int, color: Str) {
-  (x, y) = layout.point(cell, 0.12, 0.12)
-  pen.begin_path()
-  pen.round_rect(x, y, layout.block * 0.76, layout.block * 0.76, layout.block * 0.2)
-  stroke_cased(pen, color, (layout.block * 0.06).clamp(2.0, 3.5))
+// How far a ring reaches from its block's center. On a small face, a plaque is wider than its
+// block.
+pub fn ring_reach(layout: Layout, survey: Survey, cell: Int) -> F64 {
+  reach = layout.block * 0.5 + 2.0
+  if survey.date(cell) is none { reach } else { max(reach, plaque_radius(layout) + 3.5) }
 }
 
-// Marks a block that's been asked about. The frame is at its edge, so that a ring or an outline can
-// show inside it.
-pub fn paint_frame(pen: Pen, layout: Layout, cell: Int) {
-  (x, y) = layout.point(cell, 0.0, 0.0)
+// A ring is a band round a block's edge, wide enough to show outside any outline that's drawn on
+// it. It leaves room for a penciled date.
+pub fn paint_ring(pen: Pen, layout: Layout, survey: Survey, cell: Int, color: Str) {
   pen.begin_path()
-  pen.round_rect(x, y, layout.block, layout.block, layout.block * 0.12)
+  add_square(pen, layout, cell, ring_reach(layout, survey, cell), 0.1)
+  add_square(pen, layout, cell, max(layout.block * 0.36, 7.25), 0.2)
+  pen.stroke_style = casing_color
+  pen.line_width = 1.5
+  pen.stroke()
+  pen.fill_style = color
+  pen.fill(:evenodd)
+}
+
+// Marks a block that's been asked about.
+pub fn paint_frame(pen: Pen, layout: Layout, cell: Int, reach: F64) {
+  pen.begin_path()
+  add_square(pen, layout, cell, reach, 0.12)
   stroke_cased(pen, asked_color, (layout.block * 0.09).clamp(2.5, 5.0))
+}
+
+// `rounding` is a fraction of a block.
+fn add_square(pen: Pen, layout: Layout, cell: Int, reach: F64, rounding: F64) {
+  (x, y) = layout.point(cell, 0.5, 0.5)
+  pen.round_rect(x - reach, y - reach, 2.0 * reach, 2.0 * reach, layout.block * rounding)
 }
 
 // The eye is only light and shadow in a hollow, and isn't a block.

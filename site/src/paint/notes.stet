@@ -40,7 +40,8 @@ pub fn Notes.paint(self, pen: Pen, layout: Layout, scene: Scene) {
   dimmed = @dimmed(scene.survey.veins)
   marks.paint_wash(pen, layout, dimmed, "rgb(16 19 32 / 0.5)")
 
-  // The crosses go under the record, so that they can't hide any of it.
+  // Rings, frames and crosses go under the outlines and the dates, so that they can't hide any.
+  @paint_attention(pen, layout, scene.survey)
   for vein, cross in @crosses {
     rock = cross else continue
     marks.paint_cross(pen, layout, place_for_cross(layout, scene, vein) else continue, rock)
@@ -56,8 +57,6 @@ pub fn Notes.paint(self, pen: Pen, layout: Layout, scene: Scene) {
   for cell, is_dimmed in dimmed {
     if scene.is_standing(cell) { @paint_writing(pen, layout, scene, cell, is_dimmed) }
   }
-
-  @paint_attention(pen, layout, scene.survey.veins)
 }
 
 // A vein shows its cross once, on the undated block that has least of the outlines. If all that's
@@ -116,19 +115,39 @@ fn Notes.dimmed(self, veins: Veins) -> List<Bool> {
   })
 }
 
-fn Notes.paint_attention(self, pen: Pen, layout: Layout, veins: Veins) {
+fn Notes.paint_attention(self, pen: Pen, layout: Layout, survey: Survey) {
+  veins = survey.veins
   if @hovered is some(cell) {
     marks.paint_wash(pen, layout, whole_vein(veins, cell), "rgb(255 255 255 / 0.16)")
   }
 
   if @selected is some(cell) {
     trace_border(pen, layout, whole_vein(veins, cell), 0.0)
-    marks.stroke_cased(pen, marks.selection_color, (layout.block * 0.07).clamp(2.0, 4.0))
-    marks.paint_ring(pen, layout, cell, marks.selection_color)
+    marks.stroke_cased(pen, marks.selection_color, (layout.block * 0.07).clamp(1.0, 4.0))
   }
 
-  for cell in @witnesses { marks.paint_ring(pen, layout, cell, marks.witness_color) }
-  for cell in @asked { marks.paint_frame(pen, layout, cell) }
+  // A frame runs along the middle of its neighbor's ring. On a small face that would leave nothing
+  // of the ring, so there the frame goes underneath.
+  has_room = layout.block >= 24.0
+  if not has_room { @paint_frames(pen, layout, survey) }
+  if @selected is some(cell) and not @witnesses.has(cell) {
+    marks.paint_ring(pen, layout, survey, cell, marks.selection_color)
+  }
+
+  for cell in @witnesses {
+    marks.paint_ring(pen, layout, survey, cell, marks.witness_color)
+  }
+
+  if has_room { @paint_frames(pen, layout, survey) }
+}
+
+// A frame is at its block's edge, or else just outside its ring.
+fn Notes.paint_frames(self, pen: Pen, layout: Layout, survey: Survey) {
+  for cell in @asked {
+    outside_ring = marks.ring_reach(layout, survey, cell) + 1.0
+    reach = if @witnesses.has(cell) { outside_ring } else { layout.block * 0.5 }
+    marks.paint_frame(pen, layout, cell, reach)
+  }
 }
 
 fn whole_vein(veins: Veins, cell: Int) -> List<Bool> {
