@@ -23,25 +23,31 @@ async function readColors(screenshot, selector) {
   });
 }
 
+function settled(tab) {
+  return tab.run(() => Promise.allSettled(document.getAnimations().map((it) => it.finished)));
+}
+
 async function looks(tab, selector) {
-  await tab.run(() => Promise.allSettled(document.getAnimations().map((it) => it.finished)));
+  await settled(tab);
   const { data } = await tab.send("Page.captureScreenshot");
   const found = await tab.run(readColors, data, selector);
   assert.ok(found.length > 0, `Nothing matches ${selector}.`);
   return found;
 }
 
+function forceColors(tab, scheme) {
+  const forced = [
+    { name: "forced-colors", value: "active" },
+    { name: "prefers-color-scheme", value: scheme },
+  ];
+  return tab.send("Emulation.setEmulatedMedia", { features: scheme ? forced : [] });
+}
+
 async function open(address, scheme) {
   const tab = await (await newBrowser()).open(address);
   const window = { width: 1280, height: 1000, deviceScaleFactor: 1, mobile: false };
   await tab.send("Emulation.setDeviceMetricsOverride", window);
-  await tab.send("Emulation.setEmulatedMedia", {
-    features: [
-      { name: "forced-colors", value: "active" },
-      { name: "prefers-color-scheme", value: scheme },
-    ],
-  });
-
+  await forceColors(tab, scheme);
   await tab.run(() => document.querySelector("#face").focus());
   return tab;
 }
@@ -76,8 +82,72 @@ async function swatchesMatchTheRock(scheme) {
   }
 }
 
+// This runs in the page. It names the elements that would be blank, or whose words can't be read.
+// `data-painted` is on those that have a background in the usual look, and nothing inside.
+function findUnreadable() {
+  const parts = (color) => color.match(/[\d.]+/g).map(Number);
+  const lightness = (color) => parts(color).slice(0, 3).reduce((sum, part) => sum + part) / 3;
+  function paper(element) {
+    const color = getComputedStyle(element).backgroundColor;
+    if ((parts(color)[3] ?? 1) > 0.5) return color;
+    return element.parentElement ? paper(element.parentElement) : color;
+  }
+
+  function isUnreadable(element) {
+    const style = getComputedStyle(element);
+    if (element.hasAttribute("data-painted")) {
+      const isFilled = style.backgroundImage.includes("gradient") || paper(element) !== paper(element.parentElement);
+      return !isFilled && style.borderTopStyle === "none" && style.outlineStyle === "none";
+    }
+
+    const hasWords = [...element.childNodes].some((node) => node instanceof Text && node.data.trim());
+    const isOnPlain = hasWords && !style.backgroundImage.includes("gradient");
+    return isOnPlain && Math.abs(lightness(style.color) - lightness(paper(element))) < 80;
+  }
+
+  return [...document.querySelectorAll("main *")]
+    .filter((element) => element.checkVisibility() && isUnreadable(element))
+    .map((element) => element.className || element.textContent);
+}
+
+function tagPainted() {
+  for (const element of document.querySelectorAll("main :is(span, i, div):empty")) {
+    const { backgroundColor, backgroundImage } = getComputedStyle(element);
+    element.toggleAttribute("data-painted", backgroundImage !== "none" || backgroundColor !== "rgba(0, 0, 0, 0)");
+  }
+}
+
+async function nothingIsLost(scheme) {
+  const tab = await open("/?face=giant&puzzle=7", null);
+  const screens = {
+    "the key": () => {},
+    "a block": () => tab.press("ArrowDown"),
+    "a cross": () => tab.click("Cross out soft"),
+    "a label": () => tab.click("Hard"),
+    "an outline": () => tab.click("Outline of winter 6"),
+    "a hint": () => tab.press("Escape").then(() => tab.click("Hint")),
+    "an answer": () => tab.click("Why?"),
+    "a trial": () => tab.click("Suppose medium"),
+    Faces: () => tab.click("Faces"),
+  };
+
+  const lost = [];
+  for (const [screen, reach] of Object.entries(screens)) {
+    await forceColors(tab, null);
+    await reach();
+    await settled(tab);
+    await tab.run(tagPainted);
+    await forceColors(tab, scheme);
+    await settled(tab);
+    for (const name of new Set(await tab.run(findUnreadable))) lost.push(`${name} in ${screen}`);
+  }
+
+  assert.deepEqual(lost, []);
+}
+
 await check(async () => {
-  for (const scheme of ["light", "dark"]) {
+  for (const scheme of ["dark", "light"]) {
+    await nothingIsLost(scheme);
     await chartsShowTheirWinters(scheme);
     await swatchesMatchTheRock(scheme);
   }
