@@ -49,6 +49,7 @@ It's written in Stet, whose pages are experimental. It has only been tried in Ch
 26. Tabs on different faces never undo each other's puzzles, work or Solved marks. Saves from earlier versions of the page open with everything in them.
 27. The face last played is the one that most recently, in any tab, was chosen in Faces, opened by a link, or had its labels, crosses or trial changed. A reload shows it, and declining a link goes back to it. A tab that's already open stays on its own face.
 28. No ring or frame hides a date or an outline, and you can still see which block it marks.
+29. In a high-contrast theme (forced colors), exposed, perhaps exposed and covered winters look different from one another, and match the key. The marked winter shows, and each swatch matches its rock on the face.
 
 Where the brief was silent, I decided these:
 
@@ -76,6 +77,7 @@ Where the brief was silent, I decided these:
 
 - If two tabs change the same face at nearly the same moment, either change may stand, since a browser has no lock on its storage. While one of them is opening a link, that moment can last a few tenths of a second.
 - Each face is saved by itself, where earlier versions saved all six together. Once this version has saved a face, a tab that's still running an earlier one no longer shares that face with it.
+- If the browser resets its graphics, the face goes blank until something redraws it, such as a tap on a block.
 
 ## What's proved
 
@@ -137,6 +139,7 @@ Indexes, ranges and `require` lines that the compiler can't prove are guarded. T
 - The dimming, and what's scrolled into view or put away (rules 13 and 25).
 - The evidence on the canvas. The dates are read on every face, and the penciled dates on two. They're read as the text that's handed to the canvas, while the inked figures are only compared with one another. Every seam, outline and pin is read by its pixels, on The Child alone.
 - That no ring or frame covers a pixel of a date or an outline (rule 28), on one puzzle of each face, solved by hints (test/marks.mjs). That a chosen block's ring still shows is read on The Giant. That the figures can be read beside it was checked by eye.
+- The charts, keys, swatches and words in a high-contrast theme (rule 29), with Chromium's emulation of a light and a dark one (test/contrast.mjs).
 - The buttons and keys for crosses and trials, and that Undo, a reload and another tab give back all your work (rule 20), by example. The moves are also compared with a plain model, on generated runs.
 - Which veins are hatched, and which initial is written where (rule 21). On The Giant at 320 pixels wide, the hatching is read by lightness alone, and the plaques and the first outline by their pixels. That the initials can be read there was checked by eye.
 - That the canvas's figures and the charts' totals have room, in windows from 320 pixels wide and 260 high.

@@ -280,6 +280,7 @@ body { background: var(--night) }
 
 .chart-key { display: flex; flex-wrap: wrap; gap: 0.25rem 1rem; font-size: 0.8rem; color: var(--faint) }
 .chart-key li { display: flex; align-items: center; gap: 0.4rem; margin: 0 }
+.chart-key li:has(.mark-covered) { display: none }
 .chart-key i { width: 0.9rem; height: 0.9rem; border-radius: 3px }
 
 /* A notice stays clear of the notebook's tools. */
@@ -379,4 +380,27 @@ dialog.wide-dialog { width: min(44rem, 100vw - 1.5rem); max-width: none }
 
 @media (width > 52rem) and (max-height: 32rem) {
   .notebook { overflow-y: auto }
+}
+
+/* A high-contrast theme drops backgrounds, and some of them are all there is to see. */
+@media (forced-colors: active) {
+  /* The charts take the theme's colors. A covered winter is an empty box, so the key shows it. */
+  .mark-covered, .mark-exposed, .mark-perhaps, .marked { forced-color-adjust: none; outline: 1px solid CanvasText; outline-offset: -1px }
+  .mark-covered { background: Canvas }
+  .mark-exposed { background: CanvasText }
+  .mark-perhaps { background: repeating-linear-gradient(135deg, CanvasText 0 3px, Canvas 3px 7px) }
+  .marked { color: MarkText; background: Mark }
+  .chart-key li:has(.mark-covered) { display: flex }
+
+  /* These stand for what's on the canvas, which keeps its own colors. */
+  .swatch, .cross { forced-color-adjust: none }
+
+  /* A disabled rock isn't faded, so that its swatch stays true. Chromium only repaints it if the colors are named. */
+  .rock { color: ButtonText; border-color: ButtonText; transition: none }
+  .rock:disabled { color: GrayText; border-color: GrayText; opacity: 1 }
+
+  /* Stet's look writes on a pressed button in HighlightText, which needs this behind it. */
+  :is(.rock, .working)[aria-pressed="true"], .portrait[aria-current="true"] { color: HighlightText; background: Highlight }
+  .game .portrait[aria-current="true"] small { color: inherit }
+  .outline.first, .outline.second { border-color: currentColor }
 }

@@ -21,6 +21,7 @@ pub view Inspector(cell: Int, vein: Int) {
     <ul class="chart-key">
       <li><i class="mark-exposed"></i>"exposed"</li>
       <li><i class="mark-perhaps"></i>"perhaps exposed"</li>
+      <li><i class="mark-covered"></i>"covered"</li>
       if @chart.winters.any(winter => @chart.marked.has(winter)) {
         <li><i class="marked"></i>"when it fell"</li>
       }
