@@ -159,4 +159,6 @@ Indexes, ranges and `require` lines that the compiler can't prove are guarded. T
 | chart.stet, wording.stet | The notebook's charts and sentences |
 | The rest | The views, from app.stet down |
 
+The scripts in test/ drive the built site in Chromium, for what a page test can't do. `stet test --scripts` runs them.
+
 It uses Stet's look, icons, dialogs, toasts, tooltips, shortcuts and extra/undo. It leaves three parts that might have fitted. The chart of winters isn't an extra/data_table, since it's a diagram of bars over time, with no records to sort or filter. The face isn't in an extra/zoomable, since it always fits the canvas and the arrow keys are needed to choose blocks. The answers to "Why?" aren't an extra/tree_view, since each is a sentence and a chart rather than a row, and indenting them would leave a deep one no room on a phone.

@@ -75,6 +75,7 @@ test "a yes to Start over erases nothing once another tab has labeled one more v
   label(other, "E1", "Soft")
   one.click("Erase")
   expect tally(one) == "2 of 11 veins labeled" and tally(other) == tally(one)
+  expect one.is_visible("Nothing was erased, since another tab has changed this face.")
 
   one.click("Faces")
   one.click("Start over")
