@@ -153,6 +153,16 @@ test "a hint puts a wrong label right before anything else, and owns up to other
   expect tab.texts(css(".verdict")) == ["This hint sets aside 1 wrong label elsewhere."]
 }
 
+test "a hint counts the wrong labels that it sets aside" {
+  tab = open_game()
+  label(tab, "I9", "Hard")
+  label(tab, "D11", "Hard")
+  label(tab, "C3", "Soft")
+  tab.click("Hint")
+  expect sentences(tab)[0] == "The vein through C3 is hard, not soft"
+  expect tab.texts(css(".verdict")) == ["This hint sets aside 2 wrong labels elsewhere."]
+}
+
 test "a wrong label's penciled dates are rubbed out while a hint shows" {
   set_time_limit(120s)
   tab = open_game()
@@ -196,6 +206,16 @@ test "a check shows where a wrong label breaks the record" {
     "But C8 fell in winter 2.",
   ]
   expect chart_rows(tab) == ["Left open air: # #", "Bottom open air: # #", "Wear, at most: 2 4"]
+}
+
+test "a check that finds nothing allows that a cross may yet be wrong" {
+  tab = open_game()
+  cross_out(tab, "C3", "soft")
+  tab.click("Check")
+  expect tab.texts(css(".advice > *")) == [
+    "Nothing clashes so far",
+    "No block is at odds with the record yet. A wrong label or cross may only show once the veins around it have theirs.",
+  ]
 }
 
 test "a check allows that the wrong label may be some way from the block that it names" {

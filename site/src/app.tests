@@ -87,6 +87,24 @@ test "the keys choose a block, hop over the eye, and label it" {
   expect rock_drawn(tab, "E8") == "unlabeled"
 }
 
+test "the arrows cross the eye both ways and stop at the edge, and keys undo and redo a label" {
+  tab = open_game()
+  click_block(tab, "C5")
+  for (key, block) in [
+    ("right", "D5"), ("right", "F5"), ("left", "D5"), ("left", "C5"), ("left", "C5"),
+  ] {
+    tab.press(key)
+    expect tab.has_text(css(".leaf h3"), "Block {block} ")
+  }
+
+  tab.press("h")
+  expect tally(tab) == "1 of 11 veins labeled"
+  tab.press("ctrl+z")
+  expect tally(tab) == "0 of 11 veins labeled"
+  tab.press("ctrl+shift+z")
+  expect tally(tab) == "1 of 11 veins labeled"
+}
+
 test "labels can be undone and redone, and outlast a reload" {
   tab = open_game()
   label(tab, "E1", "Soft")

@@ -1,5 +1,5 @@
 // Reads the player's evidence back from the canvas.
-import test_tabs { BrowserTab, TestColor, css, wait }
+import test_tabs { BrowserTab, TestColor, css, open_blank_tab, wait }
 import ./paint/brush { Lettering, Pen }
 import ./paint/layout { Layout }
 import ./player {
@@ -473,5 +473,54 @@ test "a chosen block's ring shows on every side, even past a plaque on a small p
     )
 
     expect ringed == Side.all
+  }
+}
+
+test "a resting pointer lightens its vein and no other, and chooses nothing" {
+  tab = open_game()
+  blocks = ["C4", "C6", "D5", "C7"]
+  before = blocks.map(block => color_in(tab, block, 0.5, 0.5))
+  (x, y) = point_in(tab, "C3", 0.5, 0.5)
+  tab.point_at(css("#face"), x, y)
+  after = blocks.map(block => color_in(tab, block, 0.5, 0.5))
+  expect lightness(after[0]) > lightness(before[0]) and lightness(after[1]) > lightness(before[1])
+  expect after[2..] == before[2..]
+  expect tab.is_visible("Choose a block to see its winters.") and tab.is_disabled("Soft")
+}
+
+fn pictures_painted() -> Int { Lettering.write.calls.count(call => call.args.text == "A") }
+
+// A color from each cell in The Child's top two rows, which lose a block in each of winters 1 to 6.
+fn rough_picture(tab: BrowserTab) -> List<TestColor> {
+  layout = layout_of(tab, :child)
+  List.filled_by(2 * layout.grid.width, cell => color_by_side(tab, layout, cell, :top, 0.25, 0.25))
+}
+
+test "with reduced motion, the film is one still picture for each winter"
+    with Lettering = NoInk {} {
+  set_time_limit(120s)
+  tab = open_blank_tab()
+  tab.set_reduced_motion(true)
+  tab.resize(1280, 800)
+  tab.visit("/")
+  wait(100ms)
+  before = pictures_painted()
+  var shown: List<List<TestColor>> = [rough_picture(tab)]
+  tab.click("Play the winters")
+  for _ in 0..40 {
+    wait(200ms)
+    if pictures_painted() - before == shown.size { shown.push(rough_picture(tab)) }
+  }
+
+  expect pictures_painted() - before == 6 and Set.of(shown).size == 7
+  expect tab.texts(css(".reading > *")) == ["Winter 6", "37 blocks"]
+
+  // Each is what the usual film shows once it has stopped, with no snow or block in the air.
+  usual = open_game(browser: "usual")
+  usual.set_frame_rate(4)
+  for winter, picture in shown {
+    usual.type("Winter", "{winter}")
+    wait(2s)
+    expect rough_picture(usual) == picture
   }
 }

@@ -96,3 +96,28 @@ test "the arrow keys move the slider while it has the focus, and not the chosen 
   tab.press_in("Winter", "right")
   expect reading(tab)[0] == "Winter 1" and tab.has_text(css(".leaf h3"), "Block C3")
 }
+
+test "The Giant's heart outlasts the film, and there's no face to go on to" {
+  set_time_limit(120s)
+  tab = open_game(address: "/?face=giant&puzzle=7")
+  tab.set_frame_rate(4)
+  while tab.is_visible("Hint") {
+    tab.click("Hint")
+    tab.click(css(".advice > button"))
+  }
+
+  expect tab.has_text(css(".solved"), "Now watch the face soften. Its heart outlasts 30 winters.")
+  expect tab.texts(css(".solved li"))
+    == ["74 blocks of soft rock", "61 blocks of medium rock", "62 blocks of hard rock"]
+  expect tab.texts(css(".tools button")) == ["New veins", "Copy link"]
+  tab.press_in("Winter", "end")
+  expect reading(tab) == ["Winter 30", "6 blocks"]
+}
+
+test "a second press of an outline's button goes back to the face as carved" {
+  tab = open_game()
+  tab.click("Outline of winter 6")
+  expect reading(tab) == ["Winter 6", "37 blocks"]
+  tab.click("Outline of winter 6")
+  expect reading(tab) == ["As carved", "78 blocks"]
+}

@@ -98,3 +98,10 @@ test "every figure and note fits its place, on a chart of any length in a window
     expect charts_fit(tab)
   }
 }
+
+test "a given block's page says why it's given" {
+  tab = open_game()
+  click_block(tab, "G7")
+  expect tab.texts(css(".leaf h3")) == ["Block G7 in a vein of 6, given as soft"]
+  expect tab.is_visible("This vein is given, since no date or outline could settle its rock.")
+}
