@@ -173,3 +173,16 @@ test "a pointer left resting on a large face does no harm to a small one" {
   tab.press_in(css(".portrait.standing-untouched:first-child"), "enter")
   expect title(tab) == "The Child" and rock_drawn(tab, "H8") == "Hard"
 }
+
+test "a face stays Begun once its last label is taken off, though there's nothing left to erase" {
+  tab = open_game()
+  label(tab, "E1", "Medium")
+  tab.click(each("Medium", "Undo"))
+  expect tab.is_disabled("Check")
+  tab.click("Faces")
+  expect tab.texts(css(".portrait small"))[0] == "A first look · Begun"
+  tab.click("Start over")
+  expect tab.count(role(:dialog)) == 0
+  tab.click("Faces")
+  expect tab.texts(css(".portrait small"))[0] == "A first look · Not begun"
+}

@@ -211,3 +211,20 @@ test "a label makes its face the last played, even if its tab slept through anot
   tab.reload()
   expect title(tab) == "The Child"
 }
+
+test "starting over clears another tab's Undo, even if its labels had all been taken off" {
+  (tab, other) = (open_game(), open_game())
+  label(tab, "E1", "Medium")
+  tab.click("Medium")
+  expect tab.is_enabled("Undo")
+  for step in ["Faces", "Start over"] { other.click(step) }
+  expect tab.is_disabled("Undo")
+}
+
+test "a yes still counts if another tab has only saved the same labels in full" {
+  tab = asked_by("Start over")
+  own = saved_in(tab).progress_on(:child)
+  save_elsewhere(tab, :child, Progress { ..own, labels: own.labels + [none] })
+  tab.click("Erase")
+  expect saved_in(tab).progress_on(:child) == Progress { seed: own.seed }
+}
