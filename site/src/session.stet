@@ -262,8 +262,8 @@ fn celebrate() {
 // Returns false if this tab had missed another's save. It then shows that, and saves nothing.
 fn save(next: Progress) -> Bool {
   (seen, before) = (copy @progress, copy @stake)
-  @noticed = (next.seed, next.work())
   is_saved = @saved.change(@face, it => it.replace(seen, next))
+  @noticed = (@progress.seed, @progress.work())
   if not is_saved { forget_recent() }
 
   // A hint or a check only changes a count, which doesn't make this the face last played.

@@ -1,10 +1,12 @@
 // What a tab does about the saves of another.
+import json
 import test_tabs { BrowserTab, css }
 import ./commands
 import ./player {
   click_block, label, open_game, open_puzzle, save_elsewhere, saved_in, tally, title, go_to_face,
 }
 import ./rules/attempt { Trial }
+import ./saving { FaceSave }
 
 with test_tabs
 
@@ -227,4 +229,13 @@ test "a yes still counts if another tab has only saved the same labels in full" 
   save_elsewhere(tab, :child, Progress { ..own, labels: own.labels + [none] })
   tab.click("Erase")
   expect saved_in(tab).progress_on(:child) == Progress { seed: own.seed }
+}
+
+test "a move keeps its Undo when its save comes upon a Solved mark that the tab hadn't heard of" {
+  tab = game_under_way()
+  marked = FaceSave { ..saved_in(tab).of(:child), was_solved: true }
+  tab.store(:local, "stone-face/child", json.encode(marked), is_heard: false)
+  tab.click("Hard")
+  expect tally(tab) == "2 of 11 veins labeled" and tab.is_enabled("Undo")
+  expect saved_in(tab).of(:child).was_solved
 }
