@@ -1,11 +1,10 @@
-import test_tabs { BrowserTab, css, open_blank_tab, wait }
+import test_tabs { BrowserTab, css, wait }
 import ./player {
-  chart_rows, child_answer, click_block, color_in, cross_out, figure, label, open_game, open_puzzle,
-  point_in, rock_drawn, sentences, tally,
+  chart_rows, child_answer, click_block, color_in, cross_out, figure, go_to_face, label, open_first,
+  open_game, open_puzzle, open_touch_phone, open_wolf_with_h15_wrong, point_in, rock_drawn,
+  sentences, take_hint, tally,
 }
-import ./rules/faces { Face }
-import ./rules/puzzle { Puzzle }
-import ./rules/weather { Rock }
+import ./rules/samples { first_puzzle, vein_through }
 
 with test_tabs
 
@@ -44,12 +43,8 @@ test "a medium vein is argued from both sides" {
 test "a longer hint follows a fall from one block to the next" {
   set_time_limit(120s)
   tab = open_game()
-  tab.click("Faces")
-  tab.click(css(".portrait strong", text: "The Queen"))
-  for _ in 0..11 {
-    tab.click("Hint")
-    tab.click(css(".advice > button"))
-  }
+  go_to_face(tab, "The Queen")
+  for _ in 0..11 { take_hint(tab) }
 
   tab.click("Hint")
   expect sentences(tab) == [
@@ -119,7 +114,7 @@ test "a hint of three steps shows them all, through an unlabeled block to an out
 
 test "a hint shows the sides that it needs to have stayed covered" {
   set_time_limit(120s)
-  tab = open_puzzle(:giant, 7)
+  tab = open_first(:giant)
   tab.click("Hint")
   expect sentences(tab) == [
     "The vein through E5 is soft",
@@ -220,15 +215,12 @@ test "a check that finds nothing allows that a cross may yet be wrong" {
 
 test "a check allows that the wrong label may be some way from the block that it names" {
   set_time_limit(120s)
-  puzzle = Puzzle.make(Face.wolf.recipe(), Face.wolf.first_seed)
-  veins = puzzle.survey.veins
-  var labels = puzzle.answer.rocks.map(it => some(it))
+  puzzle = first_puzzle(:wolf)
+  wrong = puzzle.survey.veins.blocks(vein_through(puzzle, "H15"))
 
-  // The only wrong vein is H15, G16 and H16, and none of them touches J15.
-  wrong = veins.at(14 * veins.grid.width + 7) else panic("H15 is a block")
-  expect veins.blocks(wrong).map(cell => veins.grid.name(cell)) == ["H15", "G16", "H16"]
-  labels[wrong] = Rock.soft
-  tab = open_puzzle(:wolf, Face.wolf.first_seed, labels: labels)
+  // None of the wrong blocks touches J15.
+  expect wrong.map(cell => puzzle.survey.grid().name(cell)) == ["H15", "G16", "H16"]
+  tab = open_wolf_with_h15_wrong()
   tab.click("Check")
   expect sentences(tab)[1].starts_with("Being soft, J15 would be gone")
   expect tab.has_text(css(".advice"), "or farther out")
@@ -256,7 +248,7 @@ fn in_view(tab: BrowserTab, parts: [Str]) -> Bool {
 
 test "on a phone, Hint brings its heading and first chart into view, and E3's date stays clear" {
   set_time_limit(120s)
-  tab = open_puzzle(:giant, Face.giant.first_seed)
+  tab = open_first(:giant)
   tab.resize(390, 800)
   wait(100ms)
   spots = [0.3, 0.4, 0.5, 0.6, 0.7]
@@ -307,11 +299,7 @@ test "only a phone puts Cross out and Suppose away for a hint or a check, and th
 
 test "on a small phone, Check brings what it found into view, by button or by key" {
   set_time_limit(120s)
-  tab = open_blank_tab()
-  tab.add_touch_screen()
-  tab.resize(320, 480)
-  tab.visit("/")
-  wait(100ms)
+  tab = open_touch_phone(320, 480)
   (rock, found) = each(("h", ".ledger"), ("m", ".advice p"))
   click_block(tab, "B6")
   tab.press(rock)
@@ -321,7 +309,7 @@ test "on a small phone, Check brings what it found into view, by button or by ke
 
 test "in a window that's too short for both, the heading is what shows" {
   set_time_limit(120s)
-  tab = open_puzzle(:giant, Face.giant.first_seed)
+  tab = open_first(:giant)
   tab.resize(568, 260)
   tab.press("i")
   expect in_view(tab, [".advice h3"]) and not in_view(tab, [".ledger"])

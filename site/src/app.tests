@@ -1,6 +1,7 @@
-import test_tabs { css, open_blank_tab }
+import test_tabs { css }
 import ./player {
-  click_block, color_in, figure, label, open_game, point_in, rock_drawn, save_elsewhere, tally,
+  click_block, color_in, figure, label, open_game, open_touch_phone, point_in, rock_drawn,
+  save_elsewhere, tally,
 }
 import ./saving { Progress }
 
@@ -179,10 +180,7 @@ test "a drag chooses a block just when it begins and ends on the face" {
 }
 
 test "on a phone, a tap chooses a block, a scroll doesn't, and nothing sticks out" {
-  tab = open_blank_tab()
-  tab.add_touch_screen()
-  tab.resize(360, 740, pixel_ratio: 3.0)
-  tab.visit("/")
+  tab = open_touch_phone(360, 740, pixel_ratio: 3.0)
   (x, y) = point_in(tab, "F2", 0.5, 0.5)
   tab.finger_down(css("#face"), x, y)
   tab.cancel_touch()

@@ -1,10 +1,9 @@
-import test_tabs { BrowserTab, css, open_blank_tab, wait }
+import test_tabs { BrowserTab, css, wait }
 import ./player {
-  chart_rows, charts_fit, click_block, color_in, label, open_game, open_puzzle, saved_in, tally,
+  chart_rows, charts_fit, click_block, color_in, label, open_first, open_game, open_puzzle,
+  open_touch_phone, open_wolf_with_h15_wrong, saved_in, tally,
 }
-import ./rules/faces { Face }
-import ./rules/puzzle { Puzzle }
-import ./rules/weather { Rock }
+import ./rules/samples { first_puzzle, right_labels }
 
 with test_tabs
 
@@ -23,7 +22,7 @@ fn ask_in(tab: BrowserTab, number: Int, note: Str) {
 fn headings(tab: BrowserTab) -> List<Text> { tab.texts(css(".answer header")) }
 
 fn giants_hint() -> BrowserTab {
-  tab = open_puzzle(:giant, Face.giant.first_seed)
+  tab = open_first(:giant)
   tab.click("Hint")
   tab
 }
@@ -59,7 +58,7 @@ test "Why shows that a neighbor still stood, and changes nothing else" {
 
 test "Why shows that a neighbor was gone, and a second press closes it" {
   set_time_limit(120s)
-  tab = open_puzzle(:hermit, Face.hermit.first_seed)
+  tab = open_first(:hermit)
   click_block(tab, "E3", face: :hermit)
   tab.click("Hint")
   expect tab.is_visible("Why? D3 falls by 3")
@@ -100,11 +99,7 @@ test "a chain of Why can come back to the vein on trial, which counts as unlabel
 
 test "in a check, Why follows the labels as they stand, back to the wrong one" {
   set_time_limit(120s)
-  puzzle = Puzzle.make(Face.wolf.recipe(), Face.wolf.first_seed)
-  veins = puzzle.survey.veins
-  var labels = puzzle.answer.rocks.map(it => some(it))
-  labels[veins.at(14 * veins.grid.width + 7) else panic("H15 is a block")] = Rock.soft
-  tab = open_puzzle(:wolf, Face.wolf.first_seed, labels: labels)
+  tab = open_wolf_with_h15_wrong()
   tab.click("Check")
   tab.click("Why? I15 falls in 3")
   ask_in(tab, 1, "H15 falls in 1")
@@ -155,7 +150,7 @@ fn framed(tab: BrowserTab) -> List<Text> {
 
 test "a block is marked on the face, undimmed, for as long as its chart is open" {
   set_time_limit(120s)
-  tab = open_puzzle(:giant, Face.giant.first_seed)
+  tab = open_first(:giant)
   undimmed = color_in(tab, "G5", 0.5, 0.5, face: :giant)
   tab.click("Hint")
   dimmed = color_in(tab, "G5", 0.5, 0.5, face: :giant)
@@ -202,10 +197,7 @@ test "every hint begins with its answers closed" {
 
 test "Why works by the keyboard and by touch" {
   set_time_limit(120s)
-  tab = open_blank_tab()
-  tab.add_touch_screen()
-  tab.resize(390, 800)
-  tab.visit("/")
+  tab = open_touch_phone(390, 800)
   click_block(tab, "F12")
   tab.press("i")
   tab.press_in("Why? F11 falls in 3", "enter")
@@ -226,10 +218,8 @@ fn latest_note(tab: BrowserTab, within: Str) -> Text? {
 
 test "however deep a chain goes, its charts fit, and the newest is in view" {
   set_time_limit(120s)
-  puzzle = Puzzle.make(Face.giant.recipe(), Face.giant.first_seed)
-  var labels = puzzle.answer.rocks.map(it => some(it))
-  labels[28] = none
-  tab = open_puzzle(:giant, Face.giant.first_seed, labels: labels)
+  labels = right_labels(first_puzzle(:giant), left_out: ["G12"])
+  tab = open_first(:giant, labels: labels)
   tab.resize(each(840, 320), 800)
   wait(100ms)
   tab.click("Hint")

@@ -3,13 +3,13 @@ import test_tabs { BrowserTab, TestColor, css, open_blank_tab, wait }
 import ./paint/brush { Lettering, Pen }
 import ./paint/layout { Layout }
 import ./player {
-  click_block, color_in, cross_out, label, layout_of, open_game, open_puzzle, point_in,
+  click_block, color_in, cross_out, label, layout_of, open_first, open_game, open_puzzle, point_in,
   save_elsewhere, suppose,
 }
-import ./rules/attempt { Trial }
 import ./rules/faces { Face }
 import ./rules/grid { Side }
 import ./rules/puzzle { Puzzle }
+import ./rules/samples { cell_of, first_puzzle, right_labels, trial_at, vein_through }
 import ./rules/weather { Rock }
 import ./saving { Progress }
 
@@ -43,7 +43,7 @@ fn dates_written(tab: BrowserTab, face: Face) -> List<Text> {
 
 test "The Giant's dates are written in full" with Lettering = NoInk {} {
   set_time_limit(120s)
-  tab = open_puzzle(:giant, Face.giant.first_seed)
+  tab = open_first(:giant)
   expect dates_written(tab, :giant).join(" ")
     == "K1=4 M1=4 E3=3 H3=9 E5=2 I9=10 C11=4 E12=5 G12=11 D16=2"
 }
@@ -76,10 +76,9 @@ test "a label pencils in no date that its rock couldn't have fallen on" with Let
 
 test "late in a game, every penciled date is written in full" with Lettering = NoInk {} {
   set_time_limit(120s)
-  puzzle = Puzzle.make(Face.giant.recipe(), Face.giant.first_seed)
-  var labels = puzzle.answer.rocks.map(it => some(it))
-  labels[0] = none
-  written = dates_written(open_puzzle(:giant, Face.giant.first_seed, labels: labels), :giant)
+  puzzle = first_puzzle(:giant)
+  labels = right_labels(puzzle, left_out: ["F1"])
+  written = dates_written(open_first(:giant, labels: labels), :giant)
   grid = puzzle.survey.grid()
   truth = List.filled_by(grid.size(), cell => "{grid.name(cell)}={puzzle.answer.falls[cell]}")
   expect written.filter(it => not truth.has(it)).is_empty()
@@ -104,7 +103,7 @@ const figure_room = 16.0
 
 test "on a phone held sideways, one date doesn't cover another" with Lettering = NoInk {} {
   set_time_limit(120s)
-  tab = open_puzzle(:hermit, Face.hermit.first_seed)
+  tab = open_first(:hermit)
   tab.resize(740, 360)
   wait(100ms)
   expect dates_written(tab, :hermit).join(" ").ends_with("J14=10 J15=9")
@@ -116,7 +115,7 @@ test "on every face and in any window, each figure has room, and is on the canva
     with Lettering = NoInk {} {
   set_time_limit(120s)
   face = each(Face.all)
-  tab = open_puzzle(face, face.first_seed)
+  tab = open_first(face)
   for (width, height) in [(320, 480), (568, 260), (832, 400), (844, 300), (1200, 340)] {
     tab.resize(width, height)
     wait(100ms)
@@ -144,7 +143,7 @@ fn figure_width(tab: BrowserTab, block: Str) -> Int {
 
 test "in real ink, a date of two digits is wider than a date of one" {
   set_time_limit(120s)
-  tab = open_puzzle(:giant, Face.giant.first_seed)
+  tab = open_first(:giant)
   nine = figure_width(tab, "H3")
   expect figure_width(tab, "I9") > nine + 3 and figure_width(tab, "G12") > nine + 3
 }
@@ -168,8 +167,6 @@ fn color_by_side(
   tab.color_at(css("#face"), x, y)
 }
 
-fn child() -> Puzzle { Puzzle.make(Face.child.recipe(), Face.child.first_seed) }
-
 // Names the sides of The Child's blocks that pass a test, such as "C3 top".
 fn sides_where(passes: fn(Int, Side) -> Bool) -> List<Text> {
   carving = Face.child.recipe().carving
@@ -185,7 +182,7 @@ fn sides_where(passes: fn(Int, Side) -> Bool) -> List<Text> {
 
 test "a seam is drawn wherever a vein ends, and nowhere else" {
   set_time_limit(120s)
-  (tab, veins) = (open_game(), child().survey.veins)
+  (tab, veins) = (open_game(), first_puzzle(:child).survey.veins)
   layout = layout_of(tab, :child)
   drawn = sides_where((cell, side) => color_by_side(tab, layout, cell, side, 0.02, 0.5).r < 40)
   expect drawn == sides_where((cell, side) => {
@@ -195,7 +192,7 @@ test "a seam is drawn wherever a vein ends, and nowhere else" {
 
 // The sides of The Child's blocks that were still standing, and open to the air, after this winter.
 fn true_outline(winter: Int) -> List<Text> {
-  puzzle = child()
+  puzzle = first_puzzle(:child)
   falls = puzzle.answer.falls
   sides_where((cell, side) => {
     if falls[cell] <= winter { return false }
@@ -220,7 +217,7 @@ test "each outline is drawn along every side that it should be, and no other" {
 }
 
 test "just the blocks of the given veins are pinned" {
-  (tab, puzzle) = (open_game(), child())
+  (tab, puzzle) = (open_game(), first_puzzle(:child))
   layout = layout_of(tab, :child)
   for cell in 0..layout.grid.size() {
     vein = puzzle.survey.veins.at(cell) else continue
@@ -280,7 +277,7 @@ test "the face shows which rock is crossed out, until a label hides it" with Let
 test "a cross can pencil a date on a labeled block, though a hint sets it aside"
     with Lettering = NoInk {} {
   set_time_limit(120s)
-  tab = open_puzzle(:queen, Face.queen.first_seed)
+  tab = open_first(:queen)
   before = dates_written(tab, :queen)
   cross_out(tab, "F4", "soft", face: :queen)
   expect dates_written(tab, :queen).size == before.size + 1
@@ -313,7 +310,7 @@ test "on a small phone, every vein's cross is written once, clear of every date"
 test "a supposition pencils in its dates, and ruling it out rubs them out"
     with Lettering = NoInk {} {
   set_time_limit(120s)
-  tab = open_puzzle(:queen, Face.queen.first_seed)
+  tab = open_first(:queen)
   recorded = dates_written(tab, :queen)
   suppose(tab, "E11", "soft", face: :queen)
   expect dates_written(tab, :queen).filter(it => not recorded.has(it))
@@ -380,19 +377,19 @@ fn record_in_ink(tab: BrowserTab, puzzle: Puzzle) -> List<TestColor> {
 
 test "on The Giant at 320 pixels, hatching shows without color, and no mark covers the record" {
   set_time_limit(120s)
-  puzzle = Puzzle.make(Face.giant.recipe(), Face.giant.first_seed)
-  tab = open_puzzle(:giant, Face.giant.first_seed)
+  puzzle = first_puzzle(:giant)
+  tab = open_first(:giant)
   tab.resize(320, 640, pixel_ratio: 3.0)
   before = record_in_ink(tab, puzzle)
   expect before.size > 25
 
-  // F1 is cell 5, in vein 0. Every other vein has a cross.
+  // F1's vein comes first, so it gets the label. Every other vein has a cross.
   rock = each(Rock.all)
   save_elsewhere(tab, :giant, Progress {
     seed: Face.giant.first_seed,
     labels: [rock],
     crosses: List.filled(puzzle.givens.size, some(rock)),
-    trial: Trial { cell: 5, rock, labels: [], crosses: [] },
+    trial: trial_at(:giant, "F1", rock),
   })
 
   expect record_in_ink(tab, puzzle) == before
@@ -406,8 +403,8 @@ fn is_outline(color: TestColor) -> Bool { color.g > 220 and color.b > 235 }
 // The sides of a block along which an outline shows.
 fn outlined(tab: BrowserTab, face: Face, block: Str) -> List<Side> {
   wait(100ms)
-  (layout, (x, y)) = (layout_of(tab, face), point_in(tab, block, 0.5, 0.5, face: face))
-  cell = layout.cell_at(x, y) else panic("the block is on the face")
+  layout = layout_of(tab, face)
+  cell = cell_of(layout.grid, block)
   Side.all.filter(side => {
     [0.3, 0.4, 0.5, 0.6, 0.7].any(
       along => is_outline(color_by_side(tab, layout, cell, side, 0.14, along))
@@ -440,7 +437,7 @@ fn pencil_strokes(tab: BrowserTab, block: Str) -> List<Bool> {
 
 test "a check's ring leaves the outline that it quotes, and the penciled date, whole" {
   set_time_limit(120s)
-  tab = open_puzzle(:giant, Face.giant.first_seed)
+  tab = open_first(:giant)
   (width, height) = each((1280, 800), (320, 568))
   tab.resize(width, height, pixel_ratio: 3.0)
   click_block(tab, "I9", face: :giant)
@@ -456,13 +453,13 @@ test "a check's ring leaves the outline that it quotes, and the penciled date, w
 
 test "a chosen block's ring shows on every side, even past a plaque on a small phone" {
   set_time_limit(120s)
-  tab = open_puzzle(:giant, Face.giant.first_seed)
+  tab = open_first(:giant)
   (width, height) = each((1280, 800), (320, 568))
   tab.resize(width, height, pixel_ratio: 3.0)
   wait(100ms)
-  (layout, survey) =
-    (layout_of(tab, :giant), Puzzle.make(Face.giant.recipe(), Face.giant.first_seed).survey)
-  for cell in survey.dated_blocks() + survey.veins.blocks(0) {
+  (layout, puzzle) = (layout_of(tab, :giant), first_puzzle(:giant))
+  for cell in puzzle.survey.dated_blocks()
+      + puzzle.survey.veins.blocks(vein_through(puzzle, "F1")) {
     click_block(tab, layout.grid.name(cell), face: :giant)
     wait(50ms)
     ringed = Side.all.filter(

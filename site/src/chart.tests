@@ -3,7 +3,7 @@ import ./rules/attempt { Attempt }
 import ./rules/estimate { Labels }
 import ./rules/faces { Face }
 import ./rules/puzzle { Puzzle }
-import ./rules/samples { hints_in_a_game }
+import ./rules/samples { first_puzzle, hints_in_a_game }
 import ./rules/weather { Rock }
 import ./wording
 
@@ -23,7 +23,7 @@ fn adds_up(chart: Chart, wear: [Int], counts_perhaps: Bool) -> Bool {
 
 test "every block's chart adds up, and its true wear lies between the totals" {
   face = each(Face.all)
-  puzzle = Puzzle.make(face.recipe(), face.first_seed)
+  puzzle = first_puzzle(face)
   estimate = Estimate.of(puzzle.survey, puzzle.givens)
   for cell, fall in puzzle.answer.falls {
     if fall == 0 { continue }
@@ -40,7 +40,7 @@ test "every block's chart adds up, and its true wear lies between the totals" {
 
 test "every chart in every hint adds up, and ends on the total that its sentence relies on" {
   face = each(Face.all)
-  puzzle = Puzzle.make(face.recipe(), face.first_seed)
+  puzzle = first_puzzle(face)
   var labels = copy puzzle.givens
   while Attempt.resume(copy puzzle, labels).hint(none) is some(hint) {
     estimate = Estimate.of(puzzle.survey, labels)

@@ -1,15 +1,13 @@
 // Crosses and trials, on the page.
-import test_tabs { BrowserTab, css, open_blank_tab, wait }
+import test_tabs { BrowserTab, css, wait }
 import ./player {
-  chart_rows, child_answer, click_block, cross_out, go_to_face, label, marking, open_game,
-  open_puzzle, saved_in, sentences, suppose, tally,
+  chart_rows, child_answer, click_block, cross_out, go_to_face, label, marking, open_first,
+  open_game, open_touch_phone, saved_in, sentences, suppose, tally,
 }
 import ./rules/faces { Face }
 import ./saving { Progress }
 
 with test_tabs
-
-fn open_queen() -> BrowserTab { open_puzzle(:queen, Face.queen.first_seed) }
 
 fn notes_on(tab: BrowserTab, block: Str, face: Face = :child) -> List<Text> {
   click_block(tab, block, face: face)
@@ -18,7 +16,7 @@ fn notes_on(tab: BrowserTab, block: Str, face: Face = :child) -> List<Text> {
 
 test "a cross narrows a neighbor's chart, and isn't tallied" {
   set_time_limit(120s)
-  tab = open_queen()
+  tab = open_first(:queen)
   expect notes_on(tab, "E4", face: :queen).has("F4 falls in 5–9")
   cross_out(tab, "F4", "soft", face: :queen)
   expect tab.attribute("Cross out soft", "aria-pressed") == "true"
@@ -38,7 +36,7 @@ test "a cross narrows the slider's doubt" {
 
 test "a second cross labels the vein, and the first stays until its rock is labeled" {
   set_time_limit(120s)
-  tab = open_queen()
+  tab = open_first(:queen)
   cross_out(tab, "F4", "soft", face: :queen)
   tab.click("Cross out hard")
   expect marking(tab, "F4", face: :queen) == "labeled medium"
@@ -166,7 +164,7 @@ fn supposition(tab: BrowserTab) -> Text { tab.texts(css(".trial p")).join("") }
 
 test "a trial is checked and ruled out, and ruling out a second rock labels the vein" {
   set_time_limit(120s)
-  tab = open_queen()
+  tab = open_first(:queen)
   suppose(tab, "E11", "soft", face: :queen)
   expect supposition(tab) == "Supposing E11's vein is soft" and tab.count(css(".verdict")) == 0
   tab.press("i")
@@ -293,11 +291,7 @@ test "a supposition is one step of Undo, and starting over asks before it ends a
 test "on a phone, a trial works by touch, stays in view, and leaves the face its size" {
   set_time_limit(120s)
   (width, height) = each((320, 568), (390, 800), (844, 420))
-  tab = open_blank_tab()
-  tab.add_touch_screen()
-  tab.resize(width, height)
-  tab.visit("/")
-  wait(100ms)
+  tab = open_touch_phone(width, height)
   face = tab.bounding_box(css("#face"))
   click_block(tab, "C3")
   tab.tap("Cross out soft")

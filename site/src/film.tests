@@ -1,5 +1,5 @@
 import test_tabs { BrowserTab, css, wait }
-import ./player { click_block, color_in, label, open_game, rock_drawn, solve_child }
+import ./player { click_block, color_in, label, open_game, rock_drawn, solve_child, take_hint }
 
 with test_tabs
 
@@ -101,10 +101,7 @@ test "The Giant's heart outlasts the film, and there's no face to go on to" {
   set_time_limit(120s)
   tab = open_game(address: "/?face=giant&puzzle=7")
   tab.set_frame_rate(4)
-  while tab.is_visible("Hint") {
-    tab.click("Hint")
-    tab.click(css(".advice > button"))
-  }
+  while tab.is_visible("Hint") { take_hint(tab) }
 
   expect tab.has_text(css(".solved"), "Now watch the face soften. Its heart outlasts 30 winters.")
   expect tab.texts(css(".solved li"))

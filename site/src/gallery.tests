@@ -1,7 +1,7 @@
 import test_tabs { css, role, wait }
 import ./player {
-  click_block, go_to_face, label, open_game, open_puzzle, rock_drawn, saved_in, solve_child, tally,
-  title,
+  click_block, go_to_face, label, open_game, open_puzzle, rock_drawn, saved_in, solve_child,
+  take_hint, tally, title,
 }
 import ./rules/faces { Face }
 import ./saving { Progress }
@@ -40,8 +40,7 @@ test "a solved face leads on to the next, and the gallery remembers it" {
   tab = open_game()
   solve_child(tab)
   tab.click("On to The Shepherd")
-  tab.click("Hint")
-  tab.click(css(".advice > button"))
+  take_hint(tab)
   tab.click("Faces")
   expect tab.texts(css(".portrait small"))[..3]
     == ["A first look · Solved", "Gentle · Begun", "Steady · Not begun"]
@@ -111,10 +110,7 @@ test "new veins make another puzzle, which outlasts a reload and can be solved" 
   fresh = tally(tab)
   tab.reload()
   expect tally(tab) == fresh and fresh.starts_with("0 of")
-  while tab.is_visible("Hint") {
-    tab.click("Hint")
-    tab.click(css(".advice > button"))
-  }
+  while tab.is_visible("Hint") { take_hint(tab) }
 
   expect tab.is_visible("You've read the rock") and tab.texts(css(".solved li")) != first_rocks
 }
@@ -139,8 +135,7 @@ test "every way to begin again asks before it erases a label, and begins the rig
   set_time_limit(120s)
   button = each("Start over", "First puzzle", "Lay new veins")
   tab = open_puzzle(:shepherd, 1)
-  tab.click("Hint")
-  tab.click(css(".advice > button"))
+  take_hint(tab)
   before = saved_in(tab).progress_on(:shepherd)
   tab.click("Faces")
   tab.click(button)

@@ -1,8 +1,8 @@
-import test_tabs { BrowserTab, css, wait }
-import ./player { chart_rows, charts_fit, click_block, open_game, open_puzzle }
+import test_tabs { css, wait }
+import ./player { chart_rows, charts_fit, click_block, go_to_face, open_first, open_game }
 import ./rules/estimate { Estimate }
-import ./rules/faces { Face }
 import ./rules/puzzle { Puzzle }
+import ./rules/samples { first_puzzle }
 
 with test_tabs
 
@@ -52,8 +52,7 @@ test "a block without a date is described by the outlines" {
 
 test "a buried block's chart skips its idle winters, and still marks the right one" {
   tab = open_game()
-  tab.click("Faces")
-  tab.click(css(".portrait strong", text: "The Queen"))
+  go_to_face(tab, "The Queen")
   click_block(tab, "E9", face: :queen)
   expect tab.texts(css(".winters span")) == ["Winter", "3", "4", "5", "6", "7", "8"]
   expect tab.texts(css(".winters .marked")) == ["8"]
@@ -62,7 +61,7 @@ test "a buried block's chart skips its idle winters, and still marks the right o
 
 test "the totals on a long chart don't run into one another" {
   set_time_limit(120s)
-  tab = open_puzzle(:giant, 7)
+  tab = open_first(:giant)
   tab.resize(1024, 700)
   wait(100ms)
   click_block(tab, "G2", face: :giant)
@@ -85,10 +84,10 @@ fn blocks_by_chart_length(puzzle: Puzzle) -> List<Text> {
 
 test "every figure and note fits its place, on a chart of any length in a window of any width" {
   set_time_limit(120s)
-  tab = open_puzzle(:giant, 7)
+  tab = open_first(:giant)
   tab.resize(each(320, 390, 840, 1280), 800)
   wait(100ms)
-  blocks = blocks_by_chart_length(Puzzle.make(Face.giant.recipe(), 7))
+  blocks = blocks_by_chart_length(first_puzzle(:giant))
   expect blocks.size >= 10
   for block in blocks {
     click_block(tab, block, face: :giant)

@@ -17,10 +17,11 @@
 //   11                  s1   s2   s3   m6   s7   s9
 //   12                            s2   s4   s6   s8
 import json
-import test_tabs { BrowserTab, TestColor, css, open_tab, wait }
+import test_tabs { BrowserTab, TestColor, css, open_blank_tab, open_tab, wait }
 import ./paint/layout { Layout }
 import ./rules/estimate { Labels }
 import ./rules/faces { Face }
+import ./rules/samples { cell_of, first_puzzle, right_labels, vein_through }
 import ./saving { FaceSave, Progress }
 
 // One block from each vein that isn't given, with its rock.
@@ -42,6 +43,27 @@ pub fn open_puzzle(face: Face, seed: Int, labels: Labels = [], browser: Str = "t
   tab.store(:local, key_of(face), json.encode(FaceSave { progress: Progress { seed, labels } }))
   tab.store(:local, "stone-face/last-played", json.encode(face))
   tab.reload()
+  wait(100ms)
+  tab
+}
+
+pub fn open_first(face: Face, labels: Labels = [], browser: Str = "tab") -> BrowserTab {
+  open_puzzle(face, face.first_seed, labels: labels, browser: browser)
+}
+
+// The Wolf with every vein right but one. That's H15, G16 and H16, and it's labeled soft.
+pub fn open_wolf_with_h15_wrong() -> BrowserTab {
+  puzzle = first_puzzle(:wolf)
+  var labels = right_labels(puzzle)
+  labels[vein_through(puzzle, "H15")] = :soft
+  open_first(:wolf, labels: labels)
+}
+
+pub fn open_touch_phone(width: Int, height: Int, pixel_ratio: F64 = 1.0) -> BrowserTab {
+  tab = open_blank_tab()
+  tab.add_touch_screen()
+  tab.resize(width, height, pixel_ratio: pixel_ratio)
+  tab.visit("/")
   wait(100ms)
   tab
 }
@@ -88,8 +110,7 @@ pub fn point_in(
   face: Face = :child,
 ) -> (F64, F64) {
   layout = layout_of(tab, face)
-  row = block[1..].to_int() else panic("a block's name ends with its row")
-  layout.point((row - 1) * layout.grid.width + Int(block[0]) - 65, across, down)
+  layout.point(cell_of(layout.grid, block), across, down)
 }
 
 pub fn click_block(tab: BrowserTab, block: Str, face: Face = :child) {
@@ -125,9 +146,20 @@ pub fn sentences(tab: BrowserTab) -> List<Text> {
   tab.texts(css(".advice :is(h3, h4, .step, .contradiction)"))
 }
 
+// Asks for a hint, and presses its "Label it" button.
+pub fn take_hint(tab: BrowserTab) {
+  tab.click("Hint")
+  tab.click(css(".advice > button"))
+}
+
 pub fn go_to_face(tab: BrowserTab, name: Str) {
   tab.click("Faces")
   tab.click(css(".portrait strong", text: name))
+}
+
+pub fn follow(tab: BrowserTab, address: Str) {
+  tab.visit(address)
+  wait(100ms)
 }
 
 pub fn puzzle_named(tab: BrowserTab) -> Text {
@@ -139,6 +171,30 @@ pub fn puzzle_named(tab: BrowserTab) -> Text {
 
 pub fn solve_child(tab: BrowserTab) {
   for (block, rock) in child_answer { label(tab, block, rock) }
+}
+
+pub fn open_solved_child() -> BrowserTab {
+  open_first(:child, labels: right_labels(first_puzzle(:child)))
+}
+
+// Leaves open one of the questions that come before a puzzle of The Child is replaced. Only a
+// solved face has "New veins". The other ways are asked on the puzzle of this `seed`, with E1
+// labeled soft.
+pub fn asked_by(way: Str, seed: Int = 1) -> BrowserTab {
+  tab = if way == "New veins" {
+    open_solved_child()
+  } else {
+    open_puzzle(:child, seed, labels: [:soft])
+  }
+
+  if way == "a link" {
+    follow(tab, "/?face=child&puzzle=3")
+  } else {
+    if way != "New veins" { tab.click("Faces") }
+    tab.click(way)
+  }
+
+  tab
 }
 
 pub fn color_in(

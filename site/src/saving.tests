@@ -2,10 +2,10 @@
 // browser of its own, so that it can't see what the others write, and then their writes land.
 import test_tabs { BrowserTab, css, open_blank_tab, wait }
 import ./player {
-  click_block, go_to_face, label, marking, open_game, open_puzzle, puzzle_named, solve_child, tally,
-  title,
+  click_block, go_to_face, label, marking, open_first, open_game, puzzle_named, solve_child,
+  take_hint, tally, title,
 }
-import ./rules/puzzle { Puzzle }
+import ./rules/samples { first_puzzle, right_labels }
 
 with test_tabs
 
@@ -50,10 +50,8 @@ test "a label outlasts a link to another face that opens behind it" {
 
 // The Shepherd with one vein left to label, which is the one that the down arrow chooses.
 fn nearly_solved(browser: Str) -> BrowserTab {
-  answer = Puzzle.make(Face.shepherd.recipe(), Face.shepherd.first_seed).answer
-  var labels = answer.rocks.map(it => some(it))
-  labels[0] = none
-  tab = open_puzzle(:shepherd, Face.shepherd.first_seed, labels: labels, browser: browser)
+  labels = right_labels(first_puzzle(:shepherd), left_out: ["G1"])
+  tab = open_first(:shepherd, labels: labels, browser: browser)
   tab.press("down")
   tab
 }
@@ -75,9 +73,7 @@ test "whatever a tab saves, it leaves another face's puzzle, work and Solved mar
     "trial" => theirs.press("1")
     "hint" => theirs.click("Hint")
     "check" => theirs.click("Check")
-    "solve" => {
-      for step in ["Hint", css(".advice > button")] { theirs.click(step) }
-    }
+    "solve" => take_hint(theirs)
     "erase" => {
       for step in ["Faces", "Lay new veins", "Erase"] { theirs.click(step) }
     }
@@ -102,7 +98,7 @@ test "all six faces can be begun at the same moment" {
   set_time_limit(120s)
   writes = Face.all.flat_map(face => {
     tab = open_game(address: "/?face={face.name}&puzzle={100 + Int(face)}", browser: face.name)
-    for step in ["Hint", css(".advice > button")] { tab.click(step) }
+    take_hint(tab)
     contents(tab)
   })
 

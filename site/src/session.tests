@@ -3,9 +3,10 @@ import json
 import test_tabs { BrowserTab, css }
 import ./commands
 import ./player {
-  click_block, label, open_game, open_puzzle, save_elsewhere, saved_in, tally, title, go_to_face,
+  asked_by, click_block, go_to_face, label, open_game, open_puzzle, open_solved_child,
+  save_elsewhere, saved_in, tally, title,
 }
-import ./rules/attempt { Trial }
+import ./rules/samples { trial_at }
 import ./saving { FaceSave }
 
 with test_tabs
@@ -17,11 +18,6 @@ fn game_under_way() -> BrowserTab {
   label(tab, "I1", "Soft")
   tab.click("Undo")
   tab
-}
-
-fn solved_game() -> BrowserTab {
-  answer = Puzzle.make(Face.child.recipe(), Face.child.first_seed).answer
-  open_puzzle(:child, Face.child.first_seed, labels: answer.rocks.map(it => some(it)))
 }
 
 // Has another tab label a vein of The Child, or of new veins in it, without this one hearing.
@@ -60,25 +56,12 @@ test "going back to the first puzzle erases no label that its tab hasn't seen" {
 
 test "leaving a solved face erases no label that its tab hasn't seen" {
   set_time_limit(120s)
-  tab = solved_game()
+  tab = open_solved_child()
   expect survives_unheard(tab, () => {
     way_out = each("New veins", "On to The Shepherd")
     tab.click(way_out)
     if way_out == "New veins" { tab.click("Erase") }
   })
-}
-
-// Leaves open one of the questions that come before a puzzle of The Child is replaced.
-fn asked_by(way: Str) -> BrowserTab {
-  tab = if way == "New veins" { solved_game() } else { open_puzzle(:child, 1, labels: [:soft]) }
-  if way == "a link" {
-    tab.visit("/?face=child&puzzle=3")
-  } else {
-    if way != "New veins" { tab.click("Faces") }
-    tab.click(way)
-  }
-
-  tab
 }
 
 test "a yes erases just when the puzzle and the work are those that it was asked about" {
@@ -89,14 +72,7 @@ test "a yes erases just when the puzzle and the work are those that it was asked
     (Progress { ..own, hinted: [1], checks: 3 }, true),
     (Progress { ..own, labels: [:hard] }, false),
     (Progress { ..own, labels: [:soft], crosses: [:hard] }, false),
-    (
-      Progress {
-        ..own,
-        labels: [:soft],
-        trial: Trial { cell: 4, rock: :soft, labels: [], crosses: [] },
-      },
-      false,
-    ),
+    (Progress { ..own, labels: [:soft], trial: trial_at(:child, "E1", :soft) }, false),
     (Progress { ..own, seed: 0 }, false),
     (Progress { seed: 3, checks: 1 }, false),
   )
@@ -136,11 +112,7 @@ test "a tab keeps its Undo, hint and winter unless another changes the puzzle or
     (Face.child, Progress { ..own, hinted: [0, 1], checks: 3 }, false),
     (Face.child, Progress { ..own, labels: [:medium] }, true),
     (Face.child, Progress { ..own, crosses: [:soft] }, true),
-    (
-      Face.child,
-      Progress { ..own, trial: Trial { cell: 12, rock: :soft, labels: [], crosses: [] } },
-      true,
-    ),
+    (Face.child, Progress { ..own, trial: trial_at(:child, "D2", :soft) }, true),
     (Face.child, Progress { ..own, seed: 1 }, true),
   )
 

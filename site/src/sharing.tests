@@ -1,7 +1,7 @@
 import test_tabs { BrowserTab, TestColor, css, role, wait }
 import ./player {
-  click_block, cross_out, go_to_face, label, layout_of, marking, open_game, open_puzzle,
-  puzzle_named, save_elsewhere, saved_in, solve_child, suppose, tally, title,
+  asked_by, click_block, cross_out, follow, go_to_face, label, layout_of, marking, open_game,
+  open_puzzle, puzzle_named, save_elsewhere, saved_in, solve_child, suppose, tally, title,
 }
 import ./rules/faces { Face }
 import ./saving { Progress }
@@ -10,11 +10,6 @@ with test_tabs
 
 const site = "https://page.test"
 const complaint = "That link isn't a puzzle."
-
-fn follow(tab: BrowserTab, address: Str) {
-  tab.visit(address)
-  wait(100ms)
-}
 
 fn fate(tab: BrowserTab, block: Str, face: Face) -> Text {
   click_block(tab, block, face: face)
@@ -279,17 +274,9 @@ test "a link erases no label that its tab hasn't seen, and asks again if it has 
   expect tab.is_visible("Erase") == (theirs.seed == 20)
 }
 
-// Labels The Child, and leaves a link's question about that open.
-fn asked_about_no_20() -> BrowserTab {
-  tab = open_game()
-  label(tab, "C3", "Hard")
-  follow(tab, "/?face=child&puzzle=3")
-  tab
-}
-
 test "a yes to a link keeps the work that another tab has since done on the link's puzzle" {
   set_time_limit(120s)
-  (one, other) = (asked_about_no_20(), open_game(address: "/?face=child&puzzle=3"))
+  (one, other) = (asked_by("a link", seed: 20), open_game(address: "/?face=child&puzzle=3"))
   other.click("Erase")
   for block in ["E1", "C3", "E9", "D11", "B6"] { label(other, block, "Soft") }
   one.click("Erase")
@@ -302,7 +289,7 @@ test "a yes to a link keeps the work that another tab has since done on the link
 
 test "a link asks afresh about a puzzle that another tab has since begun" {
   set_time_limit(120s)
-  (one, other) = (asked_about_no_20(), open_game(address: "/?face=child&puzzle=0"))
+  (one, other) = (asked_by("a link", seed: 20), open_game(address: "/?face=child&puzzle=0"))
   other.click("Erase")
   label(other, "E1", "Soft")
 

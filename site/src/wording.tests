@@ -1,6 +1,6 @@
 import ./rules/faces { Face }
 import ./rules/puzzle { Puzzle }
-import ./rules/samples { hints_in_a_game, ledge }
+import ./rules/samples { cell_of, first_puzzle, hints_in_a_game, ledge }
 
 test "a contradiction quotes the outline that it runs into" {
   // The outlines are of winters 3 and 6. A1 falls before the first, and C1 between the two.
@@ -11,13 +11,14 @@ test "a contradiction quotes the outline that it runs into" {
 }
 
 test "an outline limits a block's hardness only on the side that it has seen" {
-  // These are E1, G1 and I7, which fall before, between and after the outlines of winters 3 and 6.
-  survey = Puzzle.make(Face.child.recipe(), Face.child.first_seed).survey
-  expect [4, 6, 62].map(cell => hardness_limits(survey, cell)) == [
-    "no more than its wear after winter 3",
-    "more than its wear after winter 3, and no more than its wear after winter 6",
-    "more than its wear after winter 6",
-  ]
+  // These fall before, between and after the outlines of winters 3 and 6.
+  survey = first_puzzle(:child).survey
+  expect ["E1", "G1", "I7"].map(block => hardness_limits(survey, cell_of(survey.grid(), block)))
+    == [
+      "no more than its wear after winter 3",
+      "more than its wear after winter 3, and no more than its wear after winter 6",
+      "more than its wear after winter 6",
+    ]
 }
 
 fn numbers_in(sentence: Str) -> List<Int> {

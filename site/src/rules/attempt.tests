@@ -1,17 +1,26 @@
 import random
 import ./faces { Face }
-import ./samples { all_choices }
+import ./samples { all_choices, cell_of, first_puzzle, right_labels, trial_at, vein_through }
 
-fn child() -> Puzzle { Puzzle.make(Face.child.recipe(), Face.child.first_seed) }
+// The Child's first five veins, by a block of each. They're medium, soft, soft, hard and hard.
+const e1 = vein_through(first_puzzle(:child), "E1")
+const i1 = vein_through(first_puzzle(:child), "I1")
+const d2 = vein_through(first_puzzle(:child), "D2")
+const e2 = vein_through(first_puzzle(:child), "E2")
+const c3 = vein_through(first_puzzle(:child), "C3")
+
+fn supposing_e1(rock: Rock) -> Move {
+  :suppose(cell_of(Face.child.recipe().carving.grid, "E1"), rock)
+}
 
 test "a new attempt has only the givens" {
-  attempt = Attempt.resume(child(), [])
-  expect attempt.labels == child().givens and attempt.unlabeled() == attempt.to_find()
+  attempt = Attempt.resume(first_puzzle(:child), [])
+  expect attempt.labels == first_puzzle(:child).givens and attempt.unlabeled() == attempt.to_find()
   expect not attempt.is_solved()
 }
 
 test "saved labels come back, but can't change a given" (saved: List<Rock?>) {
-  attempt = Attempt.resume(child(), saved)
+  attempt = Attempt.resume(first_puzzle(:child), saved)
   for vein, given in attempt.puzzle.givens {
     expected: Rock? = if given is none { saved.get(vein) else none } else { given }
     expect attempt.labels[vein] == expected
@@ -37,7 +46,7 @@ test "a fully labeled face clashes with the record unless it's the answer" {
   puzzle = Puzzle.make(Face.queen.recipe(), each(1, 2))
   for vein, given in puzzle.givens {
     for rock in Rock.all {
-      var labels: Labels = puzzle.answer.rocks.map(it => some(it))
+      var labels = right_labels(puzzle)
       if given is none { labels[vein] = rock }
       expect (find_clash(puzzle.survey, labels) is none)
         == (labels[vein] == puzzle.answer.rocks[vein])
@@ -75,7 +84,7 @@ test "saved crosses come back, but not on a given or on the rock of a label" (
   labels: List<Rock?>,
   crosses: List<Rock?>,
 ) {
-  attempt = Attempt.resume(child(), labels, crosses: crosses)
+  attempt = Attempt.resume(first_puzzle(:child), labels, crosses: crosses)
   for vein, given in attempt.puzzle.givens {
     saved = crosses.get(vein) else none
     is_kept = given is none and saved != attempt.labels[vein]
@@ -86,25 +95,26 @@ test "saved crosses come back, but not on a given or on the rock of a label" (
 test "a second cross labels the vein with the third rock, and the first stays underneath" {
   [first, second, third] =
     each(all_choices(3).filter(it => Set.of(it).size == 3)) else panic("there are three rocks")
-  var attempt = Attempt.resume(child(), [])
-  attempt.play(:cross(0, first))
-  expect attempt.cross(0) == first and attempt.labels == child().givens and attempt.is_begun()
-  attempt.play(:cross(0, second))
-  expect attempt.labels[0] == third and attempt.cross(0) is none
-  expect not attempt.allows(:cross(0, first))
-  attempt.play(:label(0, none))
-  expect attempt.cross(0) == first
+  var attempt = Attempt.resume(first_puzzle(:child), [])
+  attempt.play(:cross(e1, first))
+  expect attempt.cross(e1) == first
+    and attempt.labels == first_puzzle(:child).givens
+    and attempt.is_begun()
+  attempt.play(:cross(e1, second))
+  expect attempt.labels[e1] == third and attempt.cross(e1) is none
+  expect not attempt.allows(:cross(e1, first))
+  attempt.play(:label(e1, none))
+  expect attempt.cross(e1) == first
 
   // Either of these takes the cross off.
-  attempt.play(each(Move.cross(0, first), Move.label(0, first)))
-  attempt.play(:label(0, none))
-  expect attempt.cross(0) is none and not attempt.is_begun()
+  attempt.play(each(Move.cross(e1, first), Move.label(e1, first)))
+  attempt.play(:label(e1, none))
+  expect attempt.cross(e1) is none and not attempt.is_begun()
 }
 
 test "a hint argues as if there were no crosses, and puts a wrong one first" {
-  // The first hint is about C3. E1's vein is medium, and D2's is soft.
-  puzzle = child()
-  (e1, d2) = (0, puzzle.survey.veins.at(12) else panic("D2 is a block"))
+  // The first hint is about C3.
+  puzzle = first_puzzle(:child)
   plain = Attempt.resume(copy puzzle, [])
   var attempt = copy plain
   attempt.play(:cross(e1, :hard))
@@ -160,7 +170,7 @@ fn Model.play(edit self, puzzle: Puzzle, move: Move) {
 
 // Each move is on one of a few veins, so that they run into one another. The last is given.
 fn random_move(puzzle: Puzzle, edit rng: random.Rng) -> Move {
-  vein = [0, 1, 2, puzzle.givens.size - 1][rng.below(4)]
+  vein = [e1, i1, d2, puzzle.givens.size - 1][rng.below(4)]
   rock = Rock.all[rng.below(3)]
   match rng.below(7) {
     0 => :label(vein, rock)
@@ -174,7 +184,7 @@ fn random_move(puzzle: Puzzle, edit rng: random.Rng) -> Move {
 test "any run of moves matches a plain model, and can be resumed after each" (seed: Int) {
   set_time_limit(120s)
   var rng = random.new(seed)
-  puzzle = child()
+  puzzle = first_puzzle(:child)
   var attempt = Attempt.resume(copy puzzle, [])
   var model = Model { notes: puzzle.givens.map(label => Note { label, cross: none }), trial: none }
   for _ in 0..60 {
@@ -192,43 +202,41 @@ test "any run of moves matches a plain model, and can be resumed after each" (se
 }
 
 test "solving the face ends a trial for good, by a label, a cross, a supposition or ruling one out" {
-  // E1, which is cell 4, is in vein 0. That's medium, and vein 1 is soft.
-  puzzle = child()
-  var labels: Labels = puzzle.answer.rocks.map(it => some(it))
-  labels[0] = none
-  labels[1] = none
+  puzzle = first_puzzle(:child)
+  labels = right_labels(puzzle, left_out: ["E1", "I1"])
   var attempt = Attempt.resume(puzzle, labels)
   moves: List<Move> = match each(0..4) {
-    0 => [:suppose(4, :medium), :label(1, :soft)]
-    1 => [:suppose(4, :medium), :cross(1, :hard), :cross(1, :medium)]
-    2 => [:label(1, :soft), :suppose(4, :medium)]
-    else => [:label(1, :soft), :cross(0, :soft), :suppose(4, :hard), :end_trial(:rule_out)]
+    0 => [supposing_e1(:medium), :label(i1, :soft)]
+    1 => [supposing_e1(:medium), :cross(i1, :hard), :cross(i1, :medium)]
+    2 => [:label(i1, :soft), supposing_e1(:medium)]
+    else => [:label(i1, :soft), :cross(e1, :soft), supposing_e1(:hard), :end_trial(:rule_out)]
   }
 
   for move in moves { attempt.play(move) }
   expect attempt.is_solved() and attempt.trial is none
-  attempt.play(each(Move.end_trial(:drop), Move.label(0, none)))
+  attempt.play(each(Move.end_trial(:drop), Move.label(e1, none)))
   expect attempt.is_solved()
 }
 
 test "a vein is provisional just while it shows something else than before the trial" {
-  var attempt = Attempt.resume(child(), [none, :soft, :hard], crosses: [none, none, none, :soft])
-  attempt.play(:suppose(4, :soft))
-  attempt.play(:label(1, none))
-  attempt.play(:cross(4, :hard))
-  expect [0, 1, 2, 3, 4].filter(vein => attempt.is_provisional(vein)) == [0, 1, 4]
+  var attempt =
+    Attempt.resume(first_puzzle(:child), [none, :soft, :hard], crosses: [none, none, none, :soft])
+  attempt.play(supposing_e1(:soft))
+  attempt.play(:label(i1, none))
+  attempt.play(:cross(c3, :hard))
+  expect [e1, i1, d2, e2, c3].filter(vein => attempt.is_provisional(vein)) == [e1, i1, c3]
 
-  // This leaves vein 1 with its old label, over a new cross.
-  for move in [Move.cross(1, :hard), Move.cross(1, :medium), Move.cross(4, :hard)] {
+  // This leaves I1's vein with its old label, over a new cross.
+  for move in [Move.cross(i1, :hard), Move.cross(i1, :medium), Move.cross(c3, :hard)] {
     attempt.play(move)
   }
 
-  expect [0, 1, 2, 3, 4].filter(vein => attempt.is_provisional(vein)) == [0]
+  expect [e1, i1, d2, e2, c3].filter(vein => attempt.is_provisional(vein)) == [e1]
 }
 
 test "a saved trial that couldn't have come about is kept" {
-  sound = Trial { cell: 4, rock: :soft, labels: [], crosses: [] }
-  expect Attempt.resume(child(), [:soft], trial: sound).supposed_vein() == 0
+  sound = trial_at(:child, "E1", :soft)
+  expect Attempt.resume(first_puzzle(:child), [:soft], trial: sound).supposed_vein() == e1
 
   damaged = each(
     Trial { ..sound, cell: -1 },
@@ -239,6 +247,6 @@ test "a saved trial that couldn't have come about is kept" {
     Trial { ..sound, crosses: [:soft] },
   )
 
-  attempt = Attempt.resume(child(), [:soft], trial: damaged)
-  expect attempt.trial is none and attempt.labels[0] == :soft
+  attempt = Attempt.resume(first_puzzle(:child), [:soft], trial: damaged)
+  expect attempt.trial is none and attempt.labels[e1] == :soft
 }

@@ -1,5 +1,5 @@
 import ./faces { Face }
-import ./samples { explanations }
+import ./samples { explanations, first_puzzle, right_labels }
 
 fn small_recipe(reach: Int) -> Recipe {
   carving = Carving.parse(".###\n####\n.###\n####") else panic("the drawing is a rectangle")
@@ -47,9 +47,8 @@ test "the given veins are just those that leave no evidence" {
 
 test "every face in the gallery can be solved by arguments, from a few dates" {
   face = each(Face.all)
-  puzzle = Puzzle.make(face.recipe(), face.first_seed)
-  expect solve(puzzle.survey, puzzle.givens, puzzle.reach)
-    == puzzle.answer.rocks.map(it => some(it))
+  puzzle = first_puzzle(face)
+  expect solve(puzzle.survey, puzzle.givens, puzzle.reach) == right_labels(puzzle)
   expect 5 <= puzzle.survey.dated_blocks().size <= puzzle.survey.record.size / 6
 }
 

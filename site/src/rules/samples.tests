@@ -1,13 +1,39 @@
-// Small surveys and random games, for the tests that need no page.
+// Puzzles, labels and games for the tests to start from. None of them needs a page.
 import random
-import ./attempt { Attempt }
+import ./attempt { Attempt, Trial }
 import ./carving { Carving }
 import ./deduction { Deduction }
 import ./estimate { Labels }
+import ./faces { Face }
+import ./grid { Grid }
 import ./puzzle { Puzzle }
 import ./survey { History, Outlines, Survey }
 import ./veins { Veins }
 import ./weather { Rock }
+
+pub fn first_puzzle(face: Face) -> Puzzle { Puzzle.make(face.recipe(), face.first_seed) }
+
+// The cell of a block such as "C3".
+pub fn cell_of(grid: Grid, block: Str) -> Int {
+  row = block[1..].to_int() else panic("a block's name ends with its row")
+  (row - 1) * grid.width + Int(block[0]) - 65
+}
+
+pub fn vein_through(puzzle: Puzzle, block: Str) -> Int {
+  puzzle.survey.veins.at(cell_of(puzzle.survey.grid(), block)) else panic("that's open air")
+}
+
+// The answer as labels, with none on the veins through the blocks that are `left_out`.
+pub fn right_labels(puzzle: Puzzle, left_out: [Str] = []) -> Labels {
+  var labels: Labels = puzzle.answer.rocks.map(it => some(it))
+  for block in left_out { labels[vein_through(puzzle, block)] = none }
+  labels
+}
+
+// A trial of the vein through a block, begun when nothing was labeled or crossed out.
+pub fn trial_at(face: Face, block: Str, rock: Rock) -> Trial {
+  Trial { cell: cell_of(face.recipe().carving.grid, block), rock, labels: [], crosses: [] }
+}
 
 // A ledge of four blocks in two veins, A1 B1 and C1 D1, with only these blocks dated. If they're
 // soft and then hard, the blocks fall in winters 1, 2, 4 and 5.
