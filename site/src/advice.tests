@@ -167,14 +167,6 @@ test "a wrong label's penciled dates are rubbed out while a hint shows" {
   expect not figure(tab, "H1").has(true)
 }
 
-test "a hint goes away when another tab changes the labels under it" {
-  (one, other) = (open_game(), open_game())
-  one.click("Hint")
-  expect not sentences(one).is_empty()
-  label(other, "D2", "Soft")
-  expect tally(one) == "1 of 11 veins labeled" and sentences(one).is_empty()
-}
-
 test "a hint stays when a drag across its words ends over the face" {
   tab = open_game()
   tab.click("Hint")

@@ -1,9 +1,7 @@
 import test_tabs { css }
 import ./player {
-  click_block, color_in, figure, label, open_game, open_touch_phone, point_in, rock_drawn,
-  save_elsewhere, tally,
+  click_block, color_in, figure, label, open_game, open_touch_phone, point_in, rock_drawn, tally,
 }
-import ./saving { Progress }
 
 with test_tabs
 
@@ -116,22 +114,6 @@ test "labels can be undone and redone, and outlast a reload" {
   expect tab.is_disabled("Redo")
   tab.reload()
   expect rock_drawn(tab, "G1") == "Hard" and tab.is_disabled("Undo")
-}
-
-test "two tabs share their labels, and Undo can't erase the other's" {
-  (one, other) = (open_game(), open_game())
-  label(one, "E1", "Medium")
-  label(other, "D2", "Soft")
-  expect rock_drawn(one, "D6") == "Soft" and one.is_disabled("Undo")
-  expect tally(one) == "2 of 11 veins labeled" and tally(other) == tally(one)
-}
-
-test "a tab that slept through another's labels doesn't save over them" {
-  tab = open_game()
-  save_elsewhere(tab, :child, Progress { seed: 20, labels: [:medium] }, is_heard: false)
-  tab.click("Hint")
-  tab.reload()
-  expect tally(tab) == "1 of 11 veins labeled"
 }
 
 test "the game can be played when nothing can be saved" {

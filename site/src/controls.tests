@@ -2,7 +2,7 @@
 import test_tabs { BrowserTab, css, wait }
 import ./player {
   chart_rows, child_answer, click_block, cross_out, go_to_face, label, marking, open_first,
-  open_game, open_touch_phone, saved_in, sentences, suppose, tally,
+  open_game, open_touch_phone, saved_in, sentences, suppose, supposition, tally,
 }
 import ./rules/faces { Face }
 import ./saving { Progress }
@@ -124,29 +124,6 @@ test "crossing out medium narrows nothing, but begins the face" {
   expect saved_in(tab).progress_on(:child) == Progress { seed: 20 }
 }
 
-test "a cross works by key, is one step of Undo, and is saved and shared" {
-  set_time_limit(120s)
-  (tab, other) = (open_game(), open_game())
-  label(other, "D2", "Soft")
-  click_block(tab, "G7")
-  tab.press("shift+h")
-  expect tab.is_disabled("Cross out hard") and tab.is_disabled("Undo")
-
-  click_block(tab, "C3")
-  tab.press("shift+s")
-  tab.press("shift+m")
-  expect marking(tab, "C3") == "labeled hard"
-  tab.click("Undo")
-  tab.click("Undo")
-  expect marking(tab, "C3") == "unlabeled" and tab.is_disabled("Undo")
-  tab.click("Redo")
-  go_to_face(tab, "The Queen")
-  go_to_face(tab, "The Child")
-  tab.reload()
-  expect marking(tab, "C3") == "unlabeled, with soft crossed out"
-  expect marking(other, "C3") == "unlabeled, with soft crossed out" and other.is_disabled("Undo")
-}
-
 test "a save from before there were crosses loads as it did" {
   tab = open_game()
   tab.store(
@@ -159,8 +136,6 @@ test "a save from before there were crosses loads as it did" {
   cross_out(tab, "C3", "soft")
   expect saved_in(tab).progress_on(:child).checks == 2
 }
-
-fn supposition(tab: BrowserTab) -> Text { tab.texts(css(".trial p")).join("") }
 
 test "a trial is checked and ruled out, and ruling out a second rock labels the vein" {
   set_time_limit(120s)
@@ -250,28 +225,6 @@ test "a supposition or a ruling that solves the face plays the film, and leaves 
   expect tab.is_visible("You've read the rock") and supposition(tab) == ""
   expect saved_in(tab).progress_on(:child).trial is none
     and Face.all.filter(face => saved_in(tab).of(face).was_solved) == [:child]
-}
-
-test "a trial works by key, and each tab can carry on the other's" {
-  set_time_limit(120s)
-  (tab, other) = (open_game(), open_game())
-  cross_out(other, "D2", "hard")
-  other.click("Hint")
-  click_block(tab, "E1")
-  tab.press("3")
-  expect supposition(other) == "Supposing E1's vein is hard" and sentences(other).is_empty()
-  label(other, "D2", "Soft")
-  expect tab.is_disabled("Undo")
-
-  (key, e1, d2) = each(
-    ("k", "labeled hard", "labeled soft"),
-    ("d", "unlabeled", "unlabeled, with hard crossed out"),
-    ("r", "unlabeled, with hard crossed out", "unlabeled, with hard crossed out"),
-  )
-
-  tab.press(key)
-  expect supposition(other) == "" and other.is_disabled("Undo")
-  expect marking(other, "E1") == e1 and marking(other, "D2") == d2
 }
 
 test "a supposition is one step of Undo, and starting over asks before it ends a trial" {

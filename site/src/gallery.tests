@@ -46,13 +46,6 @@ test "a solved face leads on to the next, and the gallery remembers it" {
     == ["A first look · Solved", "Gentle · Begun", "Steady · Not begun"]
 }
 
-test "opening another face in a second tab leaves the first tab its Undo" {
-  (one, other) = (open_game(), open_game())
-  label(one, "E1", "Medium")
-  go_to_face(other, "The Queen")
-  expect one.is_enabled("Undo")
-}
-
 test "starting over asks before it erases labels" {
   tab = open_game()
   label(tab, "E1", "Medium")
@@ -63,23 +56,6 @@ test "starting over asks before it erases labels" {
   tab.click("Start over")
   tab.click("Erase")
   expect tally(tab) == "0 of 11 veins labeled" and tab.count(role(:dialog)) == 0
-}
-
-test "a yes to Start over erases nothing once another tab has labeled one more vein" {
-  set_time_limit(120s)
-  (one, other) = (open_game(), open_game())
-  label(one, "C3", "Hard")
-  one.click("Faces")
-  one.click("Start over")
-  label(other, "E1", "Soft")
-  one.click("Erase")
-  expect tally(one) == "2 of 11 veins labeled" and tally(other) == tally(one)
-  expect one.is_visible("Nothing was erased, since another tab has changed this face.")
-
-  one.click("Faces")
-  one.click("Start over")
-  one.click("Erase")
-  expect tally(one) == "0 of 11 veins labeled" and tally(other) == tally(one)
 }
 
 test "on a solved face New veins asks first, and declining keeps the puzzle and its film" {

@@ -231,6 +231,7 @@ fn rock_of(color: TestColor) -> Text {
   "something else"
 }
 
+pub fn supposition(tab: BrowserTab) -> Text { tab.texts(css(".trial p")).join("") }
 pub fn title(tab: BrowserTab) -> Text { tab.texts(css(".heading h2")).join("") }
 pub fn tally(tab: BrowserTab) -> Text { tab.texts(css(".tally")).join("") }
 

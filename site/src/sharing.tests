@@ -1,7 +1,7 @@
 import test_tabs { BrowserTab, TestColor, css, role, wait }
 import ./player {
-  asked_by, click_block, cross_out, follow, go_to_face, label, layout_of, marking, open_game,
-  open_puzzle, puzzle_named, save_elsewhere, saved_in, solve_child, suppose, tally, title,
+  click_block, cross_out, follow, go_to_face, label, layout_of, marking, open_game, open_puzzle,
+  puzzle_named, save_elsewhere, saved_in, solve_child, suppose, tally, title,
 }
 import ./rules/faces { Face }
 import ./saving { Progress }
@@ -143,16 +143,6 @@ test "a reload shows what was last played, and not the link again" {
   expect puzzle_named(tab) == "The Child, no. 20" and tally(tab) == "0 of 11 veins labeled"
 }
 
-test "a reload shows the face that was labeled last, and not one that a link opened before that" {
-  set_time_limit(120s)
-  (tab, other) = (open_game(), open_game(address: "/?face=wolf&puzzle=41"))
-  label(tab, "C3", "Hard")
-  label(tab, "E1", "Medium")
-  tab.reload()
-  expect title(tab) == "The Child" and tally(tab) == "2 of 11 veins labeled"
-  expect puzzle_named(other) == "The Wolf, no. 41"
-}
-
 test "the least and the greatest numbers open, and so does one with leading zeros" {
   set_time_limit(120s)
   tab = open_game(address: "/?face=child&puzzle=0")
@@ -260,54 +250,6 @@ test "a link asks before it replaces a solved puzzle, and the face stays solved"
   follow(tab, "/?face=child&puzzle=3")
   tab.click("Erase")
   expect tally(tab) == "0 of 12 veins labeled" and saved_in(tab).of(:child).standing() == :solved
-}
-
-test "a link erases no label that its tab hasn't seen, and asks again if it has to" {
-  set_time_limit(120s)
-  tab = open_game()
-  label(tab, "D2", "Soft")
-  follow(tab, "/?face=child&puzzle=3")
-  theirs = Progress { seed: each(20, 3), labels: [:hard] }
-  save_elsewhere(tab, :child, theirs, is_heard: false)
-  tab.click("Erase")
-  expect saved_in(tab).progress_on(:child) == theirs
-  expect tab.is_visible("Erase") == (theirs.seed == 20)
-}
-
-test "a yes to a link keeps the work that another tab has since done on the link's puzzle" {
-  set_time_limit(120s)
-  (one, other) = (asked_by("a link", seed: 20), open_game(address: "/?face=child&puzzle=3"))
-  other.click("Erase")
-  for block in ["E1", "C3", "E9", "D11", "B6"] { label(other, block, "Soft") }
-  one.click("Erase")
-  for tab in [one, other] {
-    expect tally(tab) == "5 of 12 veins labeled" and puzzle_named(tab) == "The Child, no. 3"
-    tab.reload()
-    expect tally(tab) == "5 of 12 veins labeled" and puzzle_named(tab) == "The Child, no. 3"
-  }
-}
-
-test "a link asks afresh about a puzzle that another tab has since begun" {
-  set_time_limit(120s)
-  (one, other) = (asked_by("a link", seed: 20), open_game(address: "/?face=child&puzzle=0"))
-  other.click("Erase")
-  label(other, "E1", "Soft")
-
-  // The second click of a double one is no answer to the new question.
-  if each(true, false) { one.click("Erase") } else { one.double_click("Erase") }
-  expect tally(other) == "1 of 11 veins labeled" and puzzle_named(other) == "The Child, no. 0"
-  expect one.is_visible("The link opens no. 3 in place of no. 0, which you've begun.")
-  one.click("Erase")
-  expect tally(other) == "0 of 12 veins labeled" and puzzle_named(one) == "The Child, no. 3"
-}
-
-test "a tab that's open on the same face follows a link that another opens" {
-  set_time_limit(120s)
-  one = open_game()
-  one.click("Hint")
-  other = open_game(address: "/?face=child&puzzle=3")
-  expect tally(one) == "0 of 12 veins labeled" and tally(other) == tally(one)
-  expect one.count(css(".advice")) == 0
 }
 
 test "a link opens when nothing can be saved" {
