@@ -104,34 +104,6 @@ test "the arrows cross the eye both ways and stop at the edge, and keys undo and
   expect tally(tab) == "1 of 11 veins labeled"
 }
 
-test "labels can be undone and redone, and outlast a reload" {
-  tab = open_game()
-  label(tab, "E1", "Soft")
-  tab.click("Hard")
-  tab.click("Undo")
-  expect rock_drawn(tab, "G1") == "Soft"
-  tab.click("Redo")
-  expect tab.is_disabled("Redo")
-  tab.reload()
-  expect rock_drawn(tab, "G1") == "Hard" and tab.is_disabled("Undo")
-}
-
-test "the game can be played when nothing can be saved" {
-  tab = open_game()
-  tab.set_storage_full(true)
-  label(tab, "E1", "Medium")
-  label(tab, "D2", "Soft")
-  expect tally(tab) == "2 of 11 veins labeled"
-}
-
-test "a damaged save starts a fresh game" {
-  tab = open_game()
-  key = each("stone-face", "stone-face/child", "stone-face/last-played")
-  tab.store(:local, key, `{"last_face": "sphinx"`)
-  tab.reload()
-  expect tab.texts(css(".heading h2")) == ["The Child"] and tally(tab) == "0 of 11 veins labeled"
-}
-
 test "the key's date is worded as a sample" {
   expect open_game().has_text(css(".map-key"), "A sample date. A block marked 3 fell in winter 3.")
 }

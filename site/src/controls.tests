@@ -1,8 +1,8 @@
 // Crosses and trials, on the page.
 import test_tabs { BrowserTab, css, wait }
 import ./player {
-  chart_rows, child_answer, click_block, cross_out, go_to_face, label, marking, open_first,
-  open_game, open_touch_phone, saved_in, sentences, suppose, supposition, tally,
+  chart_rows, child_answer, click_block, cross_out, label, marking, open_first, open_game,
+  open_touch_phone, saved_in, sentences, suppose, supposition, tally,
 }
 import ./rules/faces { Face }
 import ./saving { Progress }
@@ -124,19 +124,6 @@ test "crossing out medium narrows nothing, but begins the face" {
   expect saved_in(tab).progress_on(:child) == Progress { seed: 20 }
 }
 
-test "a save from before there were crosses loads as it did" {
-  tab = open_game()
-  tab.store(
-    :local,
-    "stone-face",
-    `{"last_face":"child","progress":{"child":{"seed":20,"labels":["medium",null],"hinted":[0],"checks":2}},"solved":[]}`,
-  )
-  tab.reload()
-  expect tally(tab) == "1 of 11 veins labeled" and marking(tab, "E1") == "labeled medium"
-  cross_out(tab, "C3", "soft")
-  expect saved_in(tab).progress_on(:child).checks == 2
-}
-
 test "a trial is checked and ruled out, and ruling out a second rock labels the vein" {
   set_time_limit(120s)
   tab = open_first(:queen)
@@ -162,42 +149,6 @@ test "a trial is checked and ruled out, and ruling out a second rock labels the 
   expect supposition(tab) == "Supposing E11's vein is hard"
   tab.click("Redo")
   expect supposition(tab) == "" and marking(tab, "E11", face: :queen) == "labeled medium"
-}
-
-fn markings(tab: BrowserTab) -> List<Text> {
-  ["E1", "C3", "D2", "E9"].map(block => marking(tab, block))
-}
-
-test "a trial outlasts a visit and a reload, and Drop puts back what Keep would leave" {
-  set_time_limit(120s)
-  tab = open_game()
-  label(tab, "C3", "Hard")
-  cross_out(tab, "E9", "soft")
-  suppose(tab, "E1", "medium")
-  label(tab, "C3", "Soft")
-  label(tab, "D2", "Soft")
-  cross_out(tab, "E9", "hard")
-  click_block(tab, "I1")
-  expect tab.is_disabled("Suppose soft") and tab.is_enabled("Cross out soft")
-  click_block(tab, "E1")
-  tab.press("backspace")
-  expect tab.is_disabled("Medium") and tally(tab) == "4 of 11 veins labeled"
-
-  go_to_face(tab, "The Queen")
-  expect supposition(tab) == "" and tab.is_enabled("Hint")
-  go_to_face(tab, "The Child")
-  tab.reload()
-  expect supposition(tab) == "Supposing E1's vein is medium"
-  expect markings(tab) == ["supposed medium", "labeled soft", "labeled soft", "labeled medium"]
-
-  tab.click("Drop")
-  expect markings(tab)
-    == ["unlabeled", "labeled hard", "unlabeled", "unlabeled, with soft crossed out"]
-  expect tally(tab) == "1 of 11 veins labeled"
-  tab.click("Undo")
-  tab.click("Keep")
-  expect markings(tab) == ["labeled medium", "labeled soft", "labeled soft", "labeled medium"]
-  expect tally(tab) == "4 of 11 veins labeled" and supposition(tab) == ""
 }
 
 test "a supposition or a ruling that solves the face plays the film, and leaves no trial" {

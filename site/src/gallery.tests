@@ -8,19 +8,6 @@ import ./saving { Progress }
 
 with test_tabs
 
-test "each face keeps its own labels, and the last one opens again" {
-  tab = open_game()
-  label(tab, "E1", "Medium")
-  go_to_face(tab, "The Queen")
-  expect title(tab) == "The Queen"
-    and tally(tab) == "0 of 20 veins labeled"
-    and tab.is_disabled("Undo")
-  tab.reload()
-  expect title(tab) == "The Queen"
-  go_to_face(tab, "The Child")
-  expect tally(tab) == "1 of 11 veins labeled"
-}
-
 test "leaving a large face in the middle of a hint and a film leaves nothing of them behind" {
   set_time_limit(120s)
   tab = open_game()

@@ -96,6 +96,18 @@ pub fn save_elsewhere(tab: BrowserTab, face: Face, progress: Progress, is_heard:
   tab.store(:local, key_of(face), json.encode(saved), is_heard: is_heard)
 }
 
+pub data Write { key: Text, text: Text? }
+
+// All that a tab has stored, for `land` to bring to another browser.
+pub fn contents(tab: BrowserTab) -> List<Write> {
+  tab.stored_keys(:local).map(key => Write { key, text: tab.stored(:local, key) })
+}
+
+pub fn land(tab: BrowserTab, writes: [Write]) {
+  for write in writes { tab.store(:local, write.key, write.text) }
+  wait(100ms)
+}
+
 pub fn layout_of(tab: BrowserTab, face: Face) -> Layout {
   box = tab.bounding_box(css("#face"))
   Layout.fit(face.recipe().carving.grid, box.width.round(), box.height.round())
@@ -167,6 +179,13 @@ pub fn puzzle_named(tab: BrowserTab) -> Text {
   name = tab.texts(css(".open-puzzle h3")).join("")
   tab.click("Close")
   name
+}
+
+pub fn standings(tab: BrowserTab) -> List<Text> {
+  tab.click("Faces")
+  shown = tab.texts(css(".portrait small"))
+  tab.click("Close")
+  shown
 }
 
 pub fn solve_child(tab: BrowserTab) {

@@ -1,114 +1,113 @@
-// Tabs that save at the same moment, and saves from earlier versions. Each racing tab plays in a
-// browser of its own, so that it can't see what the others write, and then their writes land.
+// What's saved and what comes back, from this version of the page or an earlier one. What tabs do
+// about one another's saves is in tabs.tests.
 import test_tabs { BrowserTab, css, open_blank_tab, wait }
 import ./player {
-  click_block, go_to_face, label, marking, open_first, open_game, puzzle_named, solve_child,
-  take_hint, tally, title,
+  click_block, contents, cross_out, follow, go_to_face, label, land, marking, open_game, rock_drawn,
+  saved_in, standings, suppose, supposition, tally, title,
 }
-import ./rules/samples { first_puzzle, right_labels }
 
 with test_tabs
 
-data Write { key: Text, text: Text? }
-
-fn contents(tab: BrowserTab) -> List<Write> {
-  tab.stored_keys(:local).map(key => Write { key, text: tab.stored(:local, key) })
-}
-
-fn land(tab: BrowserTab, writes: [Write]) {
-  for write in writes { tab.store(:local, write.key, write.text) }
-  wait(100ms)
-}
-
-test "links that are opened together each open their own puzzle" {
-  set_time_limit(120s)
-  tabs = ["wolf&puzzle=41", "queen&puzzle=7", "giant&puzzle=3"].map(
-    query => open_game(address: "/?face={query}", browser: query)
-  )
-  writes = tabs.flat_map(tab => contents(tab))
-  for tab in tabs { land(tab, writes) }
-  names: List<Text> = ["The Wolf, no. 41", "The Queen, no. 7", "The Giant, no. 3"]
-  expect tabs.map(tab => puzzle_named(tab)) == names
-
-  later = open_game(browser: "wolf&puzzle=41")
-  for name in names {
-    go_to_face(later, name.cut(',').0)
-    expect puzzle_named(later) == name
-  }
-}
-
-test "a label outlasts a link to another face that opens behind it" {
-  set_time_limit(120s)
+test "labels can be undone and redone, and outlast a reload" {
   tab = open_game()
-  click_block(tab, "C3")
-  tab.press("h")
-  land(tab, contents(open_game(address: "/?face=giant&puzzle=3", browser: "behind")))
+  label(tab, "E1", "Soft")
+  tab.click("Hard")
+  tab.click("Undo")
+  expect rock_drawn(tab, "G1") == "Soft"
+  tab.click("Redo")
+  expect tab.is_disabled("Redo")
+  tab.reload()
+  expect rock_drawn(tab, "G1") == "Hard" and tab.is_disabled("Undo")
+}
+
+test "each face keeps its own labels, and the last one opens again" {
+  tab = open_game()
+  label(tab, "E1", "Medium")
+  go_to_face(tab, "The Queen")
+  expect title(tab) == "The Queen"
+    and tally(tab) == "0 of 20 veins labeled"
+    and tab.is_disabled("Undo")
+  tab.reload()
+  expect title(tab) == "The Queen"
+  go_to_face(tab, "The Child")
   expect tally(tab) == "1 of 11 veins labeled"
-  go_to_face(tab, "The Giant")
-  expect puzzle_named(tab) == "The Giant, no. 3"
 }
 
-// The Shepherd with one vein left to label, which is the one that the down arrow chooses.
-fn nearly_solved(browser: Str) -> BrowserTab {
-  labels = right_labels(first_puzzle(:shepherd), left_out: ["G1"])
-  tab = open_first(:shepherd, labels: labels, browser: browser)
-  tab.press("down")
-  tab
+fn markings(tab: BrowserTab) -> List<Text> {
+  ["E1", "C3", "D2", "E9"].map(block => marking(tab, block))
 }
 
-fn standings(tab: BrowserTab) -> List<Text> {
-  tab.click("Faces")
-  shown = tab.texts(css(".portrait small"))
-  tab.click("Close")
-  shown
-}
-
-test "whatever a tab saves, it leaves another face's puzzle, work and Solved mark alone" {
+test "a trial outlasts a visit and a reload, and Drop puts back what Keep would leave" {
   set_time_limit(120s)
-  (mine, theirs) = (nearly_solved("mine"), nearly_solved("theirs"))
-  before = contents(theirs)
-  match each("label", "cross", "trial", "hint", "check", "solve", "erase", "link", "choose") {
-    "label" => theirs.press("s")
-    "cross" => theirs.press("shift+s")
-    "trial" => theirs.press("1")
-    "hint" => theirs.click("Hint")
-    "check" => theirs.click("Check")
-    "solve" => take_hint(theirs)
-    "erase" => {
-      for step in ["Faces", "Lay new veins", "Erase"] { theirs.click(step) }
-    }
-    "link" => theirs.visit("/?face=wolf&puzzle=41")
-    else => go_to_face(theirs, "The Queen")
-  }
-
-  writes = contents(theirs).filter(it => not before.has(it))
-  expect not writes.is_empty()
-
-  go_to_face(mine, "The Child")
-  solve_child(mine)
-  mine.visit("/?face=child&puzzle=3")
-  mine.click("Erase")
-  label(mine, "E1", "Soft")
-  land(mine, writes)
-  expect puzzle_named(mine) == "The Child, no. 3" and tally(mine) == "1 of 12 veins labeled"
-  expect standings(mine)[0] == "A first look · Solved"
-}
-
-test "all six faces can be begun at the same moment" {
-  set_time_limit(120s)
-  writes = Face.all.flat_map(face => {
-    tab = open_game(address: "/?face={face.name}&puzzle={100 + Int(face)}", browser: face.name)
-    take_hint(tab)
-    contents(tab)
-  })
-
   tab = open_game()
-  land(tab, writes)
-  expect standings(tab) == Face.all.map(face => "{face.grade} · Begun")
-  for face in Face.all {
-    go_to_face(tab, face.title)
-    expect puzzle_named(tab) == "{face.title}, no. {100 + Int(face)}"
-  }
+  label(tab, "C3", "Hard")
+  cross_out(tab, "E9", "soft")
+  suppose(tab, "E1", "medium")
+  label(tab, "C3", "Soft")
+  label(tab, "D2", "Soft")
+  cross_out(tab, "E9", "hard")
+  click_block(tab, "I1")
+  expect tab.is_disabled("Suppose soft") and tab.is_enabled("Cross out soft")
+  click_block(tab, "E1")
+  tab.press("backspace")
+  expect tab.is_disabled("Medium") and tally(tab) == "4 of 11 veins labeled"
+
+  go_to_face(tab, "The Queen")
+  expect supposition(tab) == "" and tab.is_enabled("Hint")
+  go_to_face(tab, "The Child")
+  tab.reload()
+  expect supposition(tab) == "Supposing E1's vein is medium"
+  expect markings(tab) == ["supposed medium", "labeled soft", "labeled soft", "labeled medium"]
+
+  tab.click("Drop")
+  expect markings(tab)
+    == ["unlabeled", "labeled hard", "unlabeled", "unlabeled, with soft crossed out"]
+  expect tally(tab) == "1 of 11 veins labeled"
+  tab.click("Undo")
+  tab.click("Keep")
+  expect markings(tab) == ["labeled medium", "labeled soft", "labeled soft", "labeled medium"]
+  expect tally(tab) == "4 of 11 veins labeled" and supposition(tab) == ""
+}
+
+test "the game can be played when nothing can be saved" {
+  tab = open_game()
+  tab.set_storage_full(true)
+  label(tab, "E1", "Medium")
+  label(tab, "D2", "Soft")
+  expect tally(tab) == "2 of 11 veins labeled"
+}
+
+test "a link opens when nothing can be saved" {
+  set_time_limit(120s)
+  tab = open_game()
+  if each(true, false) { go_to_face(tab, "The Queen") }
+  tab.set_storage_full(true)
+  follow(tab, "/?face=wolf&puzzle=41")
+  expect title(tab) == "The Wolf" and tally(tab) == "0 of 21 veins labeled"
+  expect saved_in(tab).progress_on(:wolf).seed == 5
+}
+
+test "a damaged save starts a fresh game" {
+  tab = open_game()
+  key = each("stone-face", "stone-face/child", "stone-face/last-played")
+  tab.store(:local, key, `{"last_face": "sphinx"`)
+  tab.reload()
+  expect tab.texts(css(".heading h2")) == ["The Child"] and tally(tab) == "0 of 11 veins labeled"
+}
+
+// Saves from earlier versions of the page, from the oldest on.
+
+test "a save from before there were crosses loads as it did" {
+  tab = open_game()
+  tab.store(
+    :local,
+    "stone-face",
+    `{"last_face":"child","progress":{"child":{"seed":20,"labels":["medium",null],"hinted":[0],"checks":2}},"solved":[]}`,
+  )
+  tab.reload()
+  expect tally(tab) == "1 of 11 veins labeled" and marking(tab, "E1") == "labeled medium"
+  cross_out(tab, "C3", "soft")
+  expect saved_in(tab).progress_on(:child).checks == 2
 }
 
 // The page wrote this when it kept every face under one key. The Child is solved, and The Queen has

@@ -252,16 +252,6 @@ test "a link asks before it replaces a solved puzzle, and the face stays solved"
   expect tally(tab) == "0 of 12 veins labeled" and saved_in(tab).of(:child).standing() == :solved
 }
 
-test "a link opens when nothing can be saved" {
-  set_time_limit(120s)
-  tab = open_game()
-  if each(true, false) { go_to_face(tab, "The Queen") }
-  tab.set_storage_full(true)
-  follow(tab, "/?face=wolf&puzzle=41")
-  expect title(tab) == "The Wolf" and tally(tab) == "0 of 21 veins labeled"
-  expect saved_in(tab).progress_on(:wolf).seed == 5
-}
-
 test "How to play explains links" {
   tab = open_game()
   tab.click("How to play")

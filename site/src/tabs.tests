@@ -1,14 +1,14 @@
-// What a tab does about the saves of another. What one tab saves by itself is in saving.tests.
+// What a tab does about the saves of another. Reloads and old saves are in saving.tests.
 import json
 import test_tabs { BrowserTab, css }
 import ./commands
 import ./player {
-  asked_by, click_block, cross_out, follow, go_to_face, label, marking, open_game, open_puzzle,
-  open_solved_child, puzzle_named, rock_drawn, save_elsewhere, saved_in, sentences, supposition,
-  tally, title,
+  asked_by, click_block, contents, cross_out, follow, go_to_face, label, land, marking, open_first,
+  open_game, open_puzzle, open_solved_child, puzzle_named, rock_drawn, save_elsewhere, saved_in,
+  sentences, solve_child, standings, supposition, take_hint, tally, title,
 }
 import ./rules/faces { Face }
-import ./rules/samples { trial_at }
+import ./rules/samples { first_puzzle, right_labels, trial_at }
 import ./rules/weather { Rock }
 import ./saving { FaceSave, Progress }
 
@@ -374,4 +374,91 @@ test "a reload shows the face that was labeled last, and not one that a link ope
   tab.reload()
   expect title(tab) == "The Child" and tally(tab) == "2 of 11 veins labeled"
   expect puzzle_named(other) == "The Wolf, no. 41"
+}
+
+// Tabs that save at the same moment. Each plays in a browser of its own, so that it can't see what
+// the others write, and then their writes land.
+
+test "links that are opened together each open their own puzzle" {
+  set_time_limit(120s)
+  tabs = ["wolf&puzzle=41", "queen&puzzle=7", "giant&puzzle=3"].map(
+    query => open_game(address: "/?face={query}", browser: query)
+  )
+  writes = tabs.flat_map(tab => contents(tab))
+  for tab in tabs { land(tab, writes) }
+  names: List<Text> = ["The Wolf, no. 41", "The Queen, no. 7", "The Giant, no. 3"]
+  expect tabs.map(tab => puzzle_named(tab)) == names
+
+  later = open_game(browser: "wolf&puzzle=41")
+  for name in names {
+    go_to_face(later, name.cut(',').0)
+    expect puzzle_named(later) == name
+  }
+}
+
+test "a label outlasts a link to another face that opens behind it" {
+  set_time_limit(120s)
+  tab = open_game()
+  click_block(tab, "C3")
+  tab.press("h")
+  land(tab, contents(open_game(address: "/?face=giant&puzzle=3", browser: "behind")))
+  expect tally(tab) == "1 of 11 veins labeled"
+  go_to_face(tab, "The Giant")
+  expect puzzle_named(tab) == "The Giant, no. 3"
+}
+
+// The Shepherd with one vein left to label, which is the one that the down arrow chooses.
+fn nearly_solved(browser: Str) -> BrowserTab {
+  labels = right_labels(first_puzzle(:shepherd), left_out: ["G1"])
+  tab = open_first(:shepherd, labels: labels, browser: browser)
+  tab.press("down")
+  tab
+}
+
+test "whatever a tab saves, it leaves another face's puzzle, work and Solved mark alone" {
+  set_time_limit(120s)
+  (mine, theirs) = (nearly_solved("mine"), nearly_solved("theirs"))
+  before = contents(theirs)
+  match each("label", "cross", "trial", "hint", "check", "solve", "erase", "link", "choose") {
+    "label" => theirs.press("s")
+    "cross" => theirs.press("shift+s")
+    "trial" => theirs.press("1")
+    "hint" => theirs.click("Hint")
+    "check" => theirs.click("Check")
+    "solve" => take_hint(theirs)
+    "erase" => {
+      for step in ["Faces", "Lay new veins", "Erase"] { theirs.click(step) }
+    }
+    "link" => theirs.visit("/?face=wolf&puzzle=41")
+    else => go_to_face(theirs, "The Queen")
+  }
+
+  writes = contents(theirs).filter(it => not before.has(it))
+  expect not writes.is_empty()
+
+  go_to_face(mine, "The Child")
+  solve_child(mine)
+  mine.visit("/?face=child&puzzle=3")
+  mine.click("Erase")
+  label(mine, "E1", "Soft")
+  land(mine, writes)
+  expect puzzle_named(mine) == "The Child, no. 3" and tally(mine) == "1 of 12 veins labeled"
+  expect standings(mine)[0] == "A first look · Solved"
+}
+
+test "all six faces can be begun at the same moment" {
+  set_time_limit(120s)
+  writes = Face.all.flat_map(face => {
+    tab = open_game(address: "/?face={face.name}&puzzle={100 + Int(face)}", browser: face.name)
+    take_hint(tab)
+    contents(tab)
+  })
+
+  tab = open_game()
+  land(tab, writes)
+  expect standings(tab) == Face.all.map(face => "{face.grade} · Begun")
+  for face in Face.all {
+    go_to_face(tab, face.title)
+    expect puzzle_named(tab) == "{face.title}, no. {100 + Int(face)}"
+  }
 }
