@@ -3,8 +3,8 @@ import test_tabs { BrowserTab, TestColor, css, open_blank_tab, wait }
 import ./paint/brush { Lettering, Pen }
 import ./paint/layout { Layout }
 import ./player {
-  click_block, color_in, cross_out, label, layout_of, open_first, open_game, open_puzzle, point_in,
-  save_elsewhere, suppose,
+  click_block, color_in, cross_out, figure, label, layout_of, open_first, open_game, open_puzzle,
+  point_in, rock_drawn, save_elsewhere, suppose, tally,
 }
 import ./rules/faces { Face }
 import ./rules/grid { Side }
@@ -14,6 +14,32 @@ import ./rules/weather { Rock }
 import ./saving { Progress }
 
 with test_tabs
+
+test "the face starts with only its given rock showing" {
+  tab = open_game()
+  expect tally(tab) == "0 of 11 veins labeled" and tab.is_disabled("Soft")
+  drawn = ["E1", "D6", "G7", "I7", "H8"].map(block => rock_drawn(tab, block))
+  expect drawn == ["unlabeled", "unlabeled", "Soft", "Medium", "Hard"]
+}
+
+test "a label colors its whole vein and no other, and a second press takes it off" {
+  tab = open_game()
+  label(tab, "E1", "Medium")
+  expect ["F1", "G3", "I1"].map(block => rock_drawn(tab, block))
+    == ["Medium", "Medium", "unlabeled"]
+  expect tally(tab) == "1 of 11 veins labeled"
+  tab.click("Medium")
+  expect rock_drawn(tab, "G3") == "unlabeled" and tally(tab) == "0 of 11 veins labeled"
+}
+
+test "the dated blocks have a plaque, and their neighbors don't" {
+  tab = open_game()
+  for block in ["F2", "C3", "D3", "D4", "C5", "F5", "C8", "E10"] {
+    expect color_in(tab, block, 0.27, 0.5).r < 40
+  }
+
+  for block in ["E2", "C4", "D5", "D10"] { expect color_in(tab, block, 0.27, 0.5).r > 100 }
+}
 
 type NoInk {}
 
@@ -131,6 +157,25 @@ test "on every face and in any window, each figure has room, and is on the canva
   }
 }
 
+fn differences(one: [Bool], other: [Bool]) -> Int {
+  List.filled_by(one.size, spot => one[spot] != other[spot]).count(differs => differs)
+}
+
+test "blocks that fall in the same winter show the same figure, on record or in pencil" {
+  set_time_limit(120s)
+  tab = open_game()
+  three = figure(tab, "C3")
+  expect figure(tab, "D3") == three and figure(tab, "D4") != three
+
+  expect not figure(tab, "F1").has(true)
+  label(tab, "G3", "Medium")
+  penciled_three = figure(tab, "F1")
+
+  // Each block's own grain shows through the edge of a penciled stroke, and can tip a spot there.
+  expect differences(figure(tab, "H1"), penciled_three) <= 1
+  expect differences(figure(tab, "E1"), penciled_three) >= 5
+}
+
 // How many pixels lie between the ends of the figure on one of The Giant's plaques.
 fn figure_width(tab: BrowserTab, block: Str) -> Int {
   (x, y) = point_in(tab, block, 0.5, 0.5, face: :giant)
@@ -214,6 +259,23 @@ test "each outline is drawn along every side that it should be, and no other" {
   }))
 
   expect drawn == true_outline(winter)
+}
+
+// The test above only tells the two lines apart. This holds each to its own color, and finds no
+// trace of a line just outside it.
+test "the first outline is white and the second blue, inside the rock that outlasted each" {
+  tab = open_game()
+
+  // G1 falls in winter 4, just after the first outline, and F1 in winter 3.
+  first = color_in(tab, "G1", 0.14, 0.5)
+  expect first.r > 240 and first.b > 240 and color_in(tab, "F1", 0.14, 0.5).r < 210
+
+  // C3 is dated winter 3, so the first outline passes below it.
+  expect color_in(tab, "C3", 0.14, 0.25).r < 210 and color_in(tab, "C4", 0.5, 0.14).r > 240
+
+  // E9 falls in winter 7, just after the second, and D7 in winter 6.
+  second = color_in(tab, "E9", 0.14, 0.6)
+  expect second.r < 110 and second.b > 220 and color_in(tab, "D7", 0.14, 0.6).b < 200
 }
 
 test "just the blocks of the given veins are pinned" {

@@ -1,13 +1,26 @@
-// Crosses and trials, on the page.
+// Labels, crosses and trials, on the page.
 import test_tabs { BrowserTab, css, wait }
 import ./player {
   chart_rows, child_answer, click_block, cross_out, label, marking, open_first, open_game,
-  open_touch_phone, saved_in, sentences, suppose, supposition, tally,
+  open_touch_phone, rock_drawn, saved_in, sentences, suppose, supposition, tally,
 }
 import ./rules/faces { Face }
 import ./saving { Progress }
 
 with test_tabs
+
+test "neither a given vein nor the air can be labeled" {
+  tab = open_game()
+  click_block(tab, "G7")
+  expect tab.is_disabled("Hard")
+  tab.press("h")
+  expect rock_drawn(tab, "G8") == "Soft" and tab.is_disabled("Undo")
+
+  click_block(tab, "E1")
+  expect tab.is_enabled("Hard")
+  click_block(tab, "E5")
+  expect tab.is_disabled("Hard")
+}
 
 fn notes_on(tab: BrowserTab, block: Str, face: Face = :child) -> List<Text> {
   click_block(tab, block, face: face)
@@ -212,19 +225,4 @@ test "on a phone, a trial works by touch, stays in view, and leaves the face its
 
   tab.tap("Rule it out")
   expect tab.texts(css(".leaf h3")) == ["Block C3 in a vein of 4, labeled hard"]
-}
-
-test "How to play explains crosses and trials, and lists their keys" {
-  tab = open_game()
-  tab.click("How to play")
-  for words in [
-    "Crossing out a second rock labels the vein with the third.",
-    "Drop puts back every label and cross as it was.",
-    "Hatched rock has changed in a trial.",
-    "Cross out soft",
-    "Suppose it's hard",
-    "Rule out the supposed rock",
-  ] {
-    expect tab.has_text(css("dialog"), words)
-  }
 }

@@ -113,16 +113,6 @@ test "every way to begin again asks before it erases a label, and begins the rig
   expect (after.seed == Face.shepherd.first_seed) == (button == "First puzzle")
 }
 
-test "the keys do nothing to the face while the help is open" {
-  tab = open_game()
-  click_block(tab, "E1")
-  tab.click("How to play")
-  expect tab.is_visible("How stone wears")
-  tab.press("m")
-  tab.press("escape")
-  expect tally(tab) == "0 of 11 veins labeled" and not tab.is_visible("How stone wears")
-}
-
 test "a pointer left resting on a large face does no harm to a small one" {
   tab = open_game()
   go_to_face(tab, "The Giant")

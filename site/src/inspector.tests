@@ -104,3 +104,7 @@ test "a given block's page says why it's given" {
   expect tab.texts(css(".leaf h3")) == ["Block G7 in a vein of 6, given as soft"]
   expect tab.is_visible("This vein is given, since no date or outline could settle its rock.")
 }
+
+test "the key's date is worded as a sample" {
+  expect open_game().has_text(css(".map-key"), "A sample date. A block marked 3 fell in winter 3.")
+}

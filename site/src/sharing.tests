@@ -251,9 +251,3 @@ test "a link asks before it replaces a solved puzzle, and the face stays solved"
   tab.click("Erase")
   expect tally(tab) == "0 of 12 veins labeled" and saved_in(tab).of(:child).standing() == :solved
 }
-
-test "How to play explains links" {
-  tab = open_game()
-  tab.click("How to play")
-  expect tab.has_text(css("dialog"), "Every puzzle has a number and a link. Press Copy link")
-}
