@@ -36,7 +36,7 @@ pub view AdviceLeaf(advice: Advice) {
 
 view Hint(hint: Deduction) {
   live name = session.puzzle.survey.grid().name(hint.first_block())
-  live label = session.attempt.labels[hint.vein]
+  live label = session.attempt.markings.labels[hint.vein]
   live other_mistakes = session.attempt.mistakes() - (if @label is none { 0 } else { 1 })
 
   <h3 id="advice-heading">
@@ -78,14 +78,7 @@ view Steps(argument: Argument, number: Int, supposed: Int?) {
   for index, step in argument.steps key index {
     place = Place { argument: number, step: index }
     <p class="step">
-      {wording.conclusion(
-        @survey,
-        session.working_labels,
-        supposed,
-        argument.pace,
-        step,
-        crosses: session.working_crosses,
-      )}
+      {wording.conclusion(@survey, session.working, supposed, argument.pace, step)}
     </p>
     <Winters
       chart={Chart.of_step(@survey, session.estimate, argument, index)}
@@ -107,13 +100,7 @@ view Steps(argument: Argument, number: Int, supposed: Int?) {
 
 view Answer(why: Why, step_cell: Int) {
   live survey = session.puzzle.survey
-  live reason = Reason.of(
-    @survey,
-    session.working_labels,
-    session.estimate,
-    why.limit,
-    crosses: session.working_crosses,
-  )
+  live reason = Reason.of(@survey, session.working, session.estimate, why.limit)
   live trail = [step_cell] + why.from.asked.map(limit => limit.cell)
 
   <div class="answer" on.mount={element.scroll_into_view(block: :nearest)}>
@@ -121,14 +108,7 @@ view Answer(why: Why, step_cell: Int) {
       <strong>"Why “{why.note}”?"</strong>
       <small>"Asked from {@trail.map(cell => @survey.grid().name(cell)).join(" › ")}"</small>
     </header>
-    <p>
-      {wording.explanation(
-        @survey,
-        session.working_labels,
-        @reason,
-        crosses: session.working_crosses,
-      )}
-    </p>
+    <p>{wording.explanation(@survey, session.working, @reason)}</p>
     <Winters
       chart={Chart.of_reason(@survey, session.estimate, @reason)}
       cell={why.limit.cell}

@@ -17,25 +17,24 @@ pub view Board() {
   live hovered: Int? = if @pointer is some(point) { block_at(point, @size) } else { none }
 
   live penciled = List.filled_by(session.puzzle.survey.record.size, cell => {
-    session.estimate.penciled_date(session.puzzle.survey, session.working_labels, cell)
+    session.estimate.penciled_date(session.puzzle.survey, session.working.labels, cell)
   })
 
   live scene = Scene {
     survey: session.puzzle.survey,
-    labels: session.attempt.labels,
+    labels: session.attempt.markings.labels,
     falls: film.falls,
     time: if @is_calm { F64(film.winter) } else { film.time },
     has_snowfall: film.is_playing and not @is_calm,
   }
 
+  live vein_count = session.puzzle.survey.veins.count()
+
   live notes = Notes {
     is_solved: session.is_solved,
     givens: session.puzzle.givens,
-    crosses: List.filled_by(session.attempt.labels.size, vein => session.attempt.cross(vein)),
-    provisional: List.filled_by(
-      session.attempt.labels.size,
-      vein => session.attempt.is_provisional(vein),
-    ),
+    crosses: List.filled_by(@vein_count, vein => session.attempt.cross(vein)),
+    provisional: List.filled_by(@vein_count, vein => session.attempt.is_provisional(vein)),
     penciled: @penciled,
     witnesses: witnesses(),
     asked: asking.open.map(why => why.limit.cell),

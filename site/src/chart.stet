@@ -2,9 +2,10 @@
 import ./rules/argument { Argument, Premises, Step }
 import ./rules/estimate { Estimate, Pace }
 import ./rules/grid { Side }
+import ./rules/markings { Markings }
 import ./rules/reason { Limit, Reason }
 import ./rules/survey { Span, Survey }
-import ./rules/weather { Exposure, Rock, Winter, outlasts }
+import ./rules/weather { Exposure, Winter, outlasts }
 
 // A chart keeps at least this many winters, even if nothing happens in some of them.
 const fewest_winters = 6
@@ -62,21 +63,20 @@ pub fn Chart.of_step(survey: Survey, estimate: Estimate, argument: Argument, ind
   Chart.of_reason(survey, estimate, reason_in_step(survey, argument, index))
 }
 
-// Whatever a step's chart asks is a limit that has an answer. The labels `tried` may be any.
+// Whatever a step's chart asks is a limit that has an answer. The markings `tried` may be any.
 pub proof fn steps_ask_what_has_an_answer(
   survey: Survey,
-  labels: [Rock?],
-  crosses: [Rock?],
-  tried: [Rock?],
+  markings: Markings,
+  tried: Markings,
   argument: Argument,
   index: Int,
 ) {
-  require labels.size == survey.veins.count() == tried.size and 0 <= index < argument.steps.size
+  require markings.labels.size == survey.veins.count() == tried.labels.size
+  require 0 <= index < argument.steps.size
 
-  spec estimate = Estimate.of(survey, labels, crosses: crosses)
+  spec estimate = Estimate.of(survey, markings)
 
-  require Premises.of(survey, tried, estimate, argument.pace, crosses: crosses)
-    .are_refuted_by(argument.steps, none)
+  require Premises.of(survey, tried, estimate, argument.pace).are_refuted_by(argument.steps, none)
 
   claim if Chart.of_step(survey, estimate, argument, index) returns chart {
     every bar in chart.bars {

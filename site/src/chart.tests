@@ -1,9 +1,8 @@
 import random
-import ./rules/attempt { Attempt }
-import ./rules/estimate { Labels }
 import ./rules/faces { Face }
+import ./rules/markings { Labels }
 import ./rules/puzzle { Puzzle }
-import ./rules/samples { first_puzzle, hints_in_a_game }
+import ./rules/samples { attempt_with, first_puzzle, hints_in_a_game }
 import ./rules/weather { Rock }
 import ./wording
 
@@ -24,7 +23,7 @@ fn adds_up(chart: Chart, wear: [Int], counts_perhaps: Bool) -> Bool {
 test "every block's chart adds up, and its true wear lies between the totals" {
   face = each(Face.all)
   puzzle = first_puzzle(face)
-  estimate = Estimate.of(puzzle.survey, puzzle.givens)
+  estimate = Estimate.of(puzzle.survey, Markings.without_crosses(puzzle.givens))
   for cell, fall in puzzle.answer.falls {
     if fall == 0 { continue }
     chart = Chart.of_block(puzzle.survey, estimate, cell)
@@ -42,8 +41,8 @@ test "every chart in every hint adds up, and ends on the total that its sentence
   face = each(Face.all)
   puzzle = first_puzzle(face)
   var labels = copy puzzle.givens
-  while Attempt.resume(copy puzzle, labels).hint(none) is some(hint) {
-    estimate = Estimate.of(puzzle.survey, labels)
+  while attempt_with(copy puzzle, labels).hint(none) is some(hint) {
+    estimate = Estimate.of(puzzle.survey, Markings.without_crosses(labels))
     for refutation in hint.refutations {
       pace = refutation.argument.pace
       for index, step in refutation.argument.steps {
@@ -79,7 +78,7 @@ test "every note on a block's chart is true, and its bar says the same" (face: F
   var rng = random.new(seed)
   puzzle = Puzzle.make(face.recipe(), seed)
   labels = puzzle.answer.rocks.map(rock => if rng.chance(0.3) { some(rock) } else { none })
-  estimate = Estimate.of(puzzle.survey, labels)
+  estimate = Estimate.of(puzzle.survey, Markings.without_crosses(labels))
   for cell, fall in puzzle.answer.falls {
     if fall == 0 { continue }
     chart = Chart.of_block(puzzle.survey, estimate, cell)
@@ -118,8 +117,8 @@ fn read_step_chart(puzzle: Puzzle, estimate: Estimate, argument: Argument, index
 test "a hint's charts rest on nothing but the truth and the step before" (face: Face, seed: Int) {
   set_time_limit(120s)
   puzzle = Puzzle.make(face.recipe(), seed)
-  for (labels, hint) in hints_in_a_game(puzzle, seed) {
-    estimate = Estimate.of(puzzle.survey, labels)
+  for (markings, hint) in hints_in_a_game(puzzle, seed) {
+    estimate = Estimate.of(puzzle.survey, markings)
     for refutation in hint.refutations {
       for index in 0..refutation.argument.steps.size {
         read_step_chart(puzzle, estimate, refutation.argument, index)
@@ -137,12 +136,12 @@ test "whatever the labels, a clash's chart adds up to what its sentence relies o
   puzzle = Puzzle.make(face.recipe(), seed)
   for slip_rate in [0.05, 0.2, 1.0] {
     // A slip is any rock, or no label at all.
-    attempt = Attempt.resume(copy puzzle, puzzle.answer.rocks.map(rock => {
+    attempt = attempt_with(copy puzzle, puzzle.answer.rocks.map(rock => {
       if rng.chance(slip_rate) { Rock.all.get(rng.below(4)) } else { some(rock) }
     }))
 
     clash = attempt.clash() else continue
-    chart = Chart.of_step(puzzle.survey, Estimate.of(puzzle.survey, attempt.labels), clash, 0)
+    chart = Chart.of_step(puzzle.survey, Estimate.of(puzzle.survey, attempt.markings), clash, 0)
     wear = chart.totals[0].wear
     expect adds_up(chart, wear, clash.pace == :fastest)
     expect (wear[wear.size - 1] >= clash.steps[0].hardness) == (clash.pace == :slowest)
@@ -179,15 +178,9 @@ fn read_questions(survey: Survey, chart: Chart, cell: Int, cause: Int?) -> List<
 }
 
 // The rock that a block should be taken as, and how a sentence about it should open.
-fn expected_opening(
-  survey: Survey,
-  labels: [Rock?],
-  crosses: [Rock?],
-  cell: Int,
-  is_gone: Bool,
-) -> (Rock, Text) {
+fn expected_opening(survey: Survey, markings: Markings, cell: Int, is_gone: Bool) -> (Rock, Text) {
   vein = survey.veins.at(cell) else panic("air needs no reason")
-  match (labels[vein], crosses.get(vein) else none, is_gone) {
+  match (markings.labels[vein], markings.crosses.get(vein) else none, is_gone) {
     (some(label), _, _) => (label, "Being")
     (none, some(:hard), true) => (:medium, "With hard crossed out, even if it's")
     (none, some(:soft), false) => (:medium, "With soft crossed out, even if it's")
@@ -197,22 +190,16 @@ fn expected_opening(
 }
 
 // Checks that a sentence and a chart force their limit, and returns the chart.
-fn read_answer(
-  survey: Survey,
-  labels: [Rock?],
-  crosses: [Rock?],
-  estimate: Estimate,
-  limit: Limit,
-) -> Chart {
-  reason = Reason.of(survey, labels, estimate, limit, crosses: crosses)
+fn read_answer(survey: Survey, markings: Markings, estimate: Estimate, limit: Limit) -> Chart {
+  reason = Reason.of(survey, markings, estimate, limit)
   chart = Chart.of_reason(survey, estimate, reason)
   (is_gone, wear) = (limit.pace == :slowest, chart.totals[0].wear)
-  (rock, opening) = expected_opening(survey, labels, crosses, limit.cell, is_gone)
+  (rock, opening) = expected_opening(survey, markings, limit.cell, is_gone)
   expect adds_up(chart, wear, not is_gone) and chart.winters.last() == limit.winter
   expect (wear[wear.size - 1] >= rock.hardness) == is_gone
 
   fate = if is_gone { "is gone by" } else { "still stands after" }
-  sentence = wording.explanation(survey, labels, reason, crosses: crosses)
+  sentence = wording.explanation(survey, markings, reason)
   name = survey.grid().name(limit.cell)
   expect sentence.starts_with("{opening} {rock.name}, {name} {fate} winter {limit.winter}, ")
   expect sentence.contains(if is_gone { "reaches {rock.hardness}" } else { "of {rock.hardness}" })
@@ -229,13 +216,8 @@ fn read_answer(
 }
 
 // Presses every "Why?" that an argument leads to, and returns each limit with its chart.
-fn ask_everything(
-  survey: Survey,
-  labels: [Rock?],
-  argument: Argument,
-  crosses: [Rock?] = [],
-) -> Map<Limit, Chart> {
-  estimate = Estimate.of(survey, labels, crosses: crosses)
+fn ask_everything(survey: Survey, markings: Markings, argument: Argument) -> Map<Limit, Chart> {
+  estimate = Estimate.of(survey, markings)
   var waiting = List<Limit>(), answers = Map<Limit, Chart>()
   for index, step in argument.steps {
     cause: Int? = if index == 0 { none } else { argument.steps[index - 1].cell }
@@ -245,7 +227,7 @@ fn ask_everything(
 
   while waiting.pop() is some(limit) {
     if answers.has(limit) { continue }
-    chart = read_answer(survey, labels, crosses, estimate, limit)
+    chart = read_answer(survey, markings, estimate, limit)
     further = read_questions(survey, chart, limit.cell, none)
     expect further.all(next => next.winter < limit.winter)
     waiting.append(further)
@@ -262,9 +244,9 @@ test "every Why in a hint is offered by the rule, forces its limit, and is true"
   set_time_limit(120s)
   puzzle = Puzzle.make(face.recipe(), seed)
   (survey, falls) = (puzzle.survey, puzzle.answer.falls)
-  for (labels, hint) in hints_in_a_game(puzzle, seed) {
+  for (markings, hint) in hints_in_a_game(puzzle, seed) {
     for refutation in hint.refutations {
-      for limit, chart in ask_everything(survey, labels, refutation.argument) {
+      for limit, chart in ask_everything(survey, markings, refutation.argument) {
         expect (falls[limit.cell] <= limit.winter) == (limit.pace == :slowest)
         truth = Exposure.of(survey.grid(), falls, limit.cell)
         for bar in chart.bars {
@@ -283,11 +265,11 @@ test "whatever the labels, every Why in a check is offered by the rule, and forc
   var rng = random.new(seed)
   puzzle = Puzzle.make(face.recipe(), seed)
   for slip_rate in [0.02, 0.05, 0.1, 0.2, 1.0] {
-    attempt = Attempt.resume(copy puzzle, puzzle.answer.rocks.map(rock => {
+    attempt = attempt_with(copy puzzle, puzzle.answer.rocks.map(rock => {
       if rng.chance(slip_rate) { Rock.all.get(rng.below(4)) } else { some(rock) }
     }))
 
-    _ = ask_everything(puzzle.survey, attempt.labels, attempt.clash() else continue)
+    _ = ask_everything(puzzle.survey, attempt.markings, attempt.clash() else continue)
   }
 }
 
@@ -307,23 +289,22 @@ test "a check and its Why name just the crosses that they rely on, and right one
       if cross != rock or rng.chance(slip_rate) { cross } else { none }
     })
 
-    attempt = Attempt.resume(copy puzzle, labels, crosses: crosses)
-    estimate = Estimate.of(survey, attempt.labels, crosses: attempt.crosses)
+    attempt = attempt_with(copy puzzle, labels, crosses: crosses)
+    estimate = Estimate.of(survey, attempt.markings)
     if slip_rate == 0.0 {
       expect attempt.clash() is none
       for cell, fall in puzzle.answer.falls {
         expect estimate.span(cell).has(fall)
-        expect (estimate.penciled_date(survey, attempt.labels, cell) else fall) == fall
+        expect (estimate.penciled_date(survey, attempt.markings.labels, cell) else fall) == fall
       }
     }
 
     clash = attempt.clash() else continue
     (step, is_gone) = (clash.steps[0], clash.pace == :slowest)
-    (rock, opening) = expected_opening(survey, attempt.labels, attempt.crosses, step.cell, is_gone)
-    sentence =
-      wording.conclusion(survey, attempt.labels, none, clash.pace, step, crosses: attempt.crosses)
+    (rock, opening) = expected_opening(survey, attempt.markings, step.cell, is_gone)
+    sentence = wording.conclusion(survey, attempt.markings, none, clash.pace, step)
     expect sentence.starts_with("{opening} {rock.name}, {survey.grid().name(step.cell)} would ")
     expect step.hardness == rock.hardness
-    _ = ask_everything(survey, attempt.labels, clash, crosses: attempt.crosses)
+    _ = ask_everything(survey, attempt.markings, clash)
   }
 }

@@ -8,7 +8,7 @@ import ./sharing { CopyLink }
 // Pressing the rock that a vein already has takes the label off again, and likewise a cross.
 pub view Palette() {
   live current: Rock? = if session.selected_vein is some(vein) {
-    session.attempt.labels[vein]
+    session.attempt.markings.labels[vein]
   } else {
     none
   }

@@ -39,7 +39,7 @@ fn describe_label(vein: Int) -> Text {
     return "unlabeled, with {cross.name} crossed out"
   }
 
-  rock = session.attempt.labels[vein] else return "unlabeled"
+  rock = session.attempt.markings.labels[vein] else return "unlabeled"
   if session.attempt.supposed_vein() == vein { return "supposed {rock.name}" }
   if session.attempt.is_given(vein) { "given as {rock.name}" } else { "labeled {rock.name}" }
 }

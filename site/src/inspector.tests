@@ -1,6 +1,7 @@
 import test_tabs { css, wait }
 import ./player { chart_rows, charts_fit, click_block, go_to_face, open_first, open_game }
 import ./rules/estimate { Estimate }
+import ./rules/markings { Markings }
 import ./rules/puzzle { Puzzle }
 import ./rules/samples { first_puzzle }
 
@@ -71,7 +72,7 @@ test "the totals on a long chart don't run into one another" {
 
 // One block for each length of chart that the puzzle has.
 fn blocks_by_chart_length(puzzle: Puzzle) -> List<Text> {
-  estimate = Estimate.of(puzzle.survey, puzzle.givens)
+  estimate = Estimate.of(puzzle.survey, Markings.without_crosses(puzzle.givens))
   var blocks = Map<Int, Text>()
   for cell, fall in puzzle.answer.falls {
     if fall == 0 { continue }

@@ -19,8 +19,8 @@
 import json
 import test_tabs { BrowserTab, TestColor, css, open_blank_tab, open_tab, wait }
 import ./paint/layout { Layout }
-import ./rules/estimate { Labels }
 import ./rules/faces { Face }
+import ./rules/markings { Labels }
 import ./rules/samples { cell_of, first_puzzle, right_labels, vein_through }
 import ./saving { FaceSave, Progress }
 

@@ -3,8 +3,8 @@
 // veins. It would also change what the links that have been sent open.
 import json { Json }
 import ./rules/attempt { Trial, Work }
-import ./rules/estimate { Crosses, Labels }
 import ./rules/faces { Face }
+import ./rules/markings { Crosses, Labels, Markings }
 
 // `hinted` lists veins, so that reading the same hint again isn't counted twice.
 pub data Progress {
@@ -30,12 +30,15 @@ pub Progress is Json
 pub FaceSave is Json
 pub OldSave is Json
 
-pub fn Progress.work(self) -> Work { Work { labels: @labels, crosses: @crosses, trial: @trial } }
+pub fn Progress.work(self) -> Work {
+  Work { markings: Markings { labels: @labels, crosses: @crosses }, trial: @trial }
+}
 
 pub fn Progress.with_work(self, work: Work) -> Progress {
   claim result.work() == work
 
-  Progress { ..self, labels: work.labels, crosses: work.crosses, trial: work.trial }
+  Markings { labels, crosses } = work.markings
+  Progress { ..self, labels, crosses, trial: work.trial }
 }
 
 pub fn OldSave.of(self, face: Face) -> FaceSave {

@@ -7,10 +7,11 @@ import ./film
 import ./rules/argument { Argument }
 import ./rules/attempt { Attempt, Ending, Move, Work }
 import ./rules/deduction { Deduction }
-import ./rules/estimate { Crosses, Estimate, Labels }
+import ./rules/estimate { Estimate }
 import ./rules/faces { Face }
 import ./rules/grid { Side }
 import ./rules/link { Link, Number, last_number }
+import ./rules/markings { Markings }
 import ./rules/puzzle { Puzzle }
 import ./rules/weather { Rock }
 import ./saving { Progress, Standing }
@@ -41,26 +42,21 @@ tested claim @noticed == (@progress.seed, @progress.work())
 live seed = @progress.seed
 pub live puzzle: Puzzle = Puzzle.make(@face.recipe(), @seed)
 
-pub live attempt: Attempt =
-  Attempt.resume(@puzzle, @progress.labels, crosses: @progress.crosses, trial: @progress.trial)
+pub live attempt: Attempt = Attempt.resume(@puzzle, @progress.work())
 
 // What the player stands to lose if this puzzle is replaced.
 live stake: (Face, Int, Work) = (@face, @seed, @attempt.work())
 
 pub live is_solved: Bool = @attempt.is_solved()
 
-// A hint sets aside the wrong labels and all the crosses, so the dates on the face do too while
-// it's showing.
-pub live working_labels: Labels = if @advice is some(:hint(_)) {
-  @attempt.trusted()
+// While a hint is showing, the charts and the dates on the face go by the same markings as it does.
+pub live working: Markings = if @advice is some(:hint(_)) {
+  @attempt.markings_for_hints()
 } else {
-  @attempt.labels
+  @attempt.markings
 }
 
-pub live working_crosses: Crosses = if @advice is some(:hint(_)) { [] } else { @attempt.crosses }
-
-pub live estimate: Estimate =
-  Estimate.of(@puzzle.survey, @working_labels, crosses: @working_crosses)
+pub live estimate: Estimate = Estimate.of(@puzzle.survey, @working)
 
 pub live selected_vein: Int? = if @selected is some(cell) {
   @puzzle.survey.veins.at(cell)

@@ -2,10 +2,11 @@
 import ./chart { telling_winter }
 import ./rules/argument { Step }
 import ./rules/deduction { Refutation }
-import ./rules/estimate { Pace, cross_on, is_narrowed }
+import ./rules/estimate { Pace, is_narrowed }
 import ./rules/reason { Reason }
 import ./rules/survey { Survey }
 import ./rules/weather { Hardness, Rock, outlasts }
+import ./rules/markings { Markings }
 
 // What the record says of a block, as a clause such as "C3 fell in winter 3".
 pub fn recorded_fate(survey: Survey, cell: Int) -> Text {
@@ -82,26 +83,25 @@ pub fn supposition(refutation: Refutation) -> Text {
 // `supposed` is the vein whose rock the argument is trying out.
 pub fn conclusion(
   survey: Survey,
-  labels: [Rock?],
+  markings: Markings,
   supposed: Int?,
   pace: Pace,
   step: Step,
-  crosses: [Rock?] = [],
 ) -> Text {
-  require labels.size == survey.veins.count() and 0 <= step.cell < survey.record.size
+  require markings.labels.size == survey.veins.count() and 0 <= step.cell < survey.record.size
 
   // A block's rock is stated as a fact just when it has a label that isn't being tried out. Its
   // cross is named just when the count relies on that.
   claim if survey.veins.at(step.cell) is some(vein) {
-    is_crossed = is_narrowed(labels, crosses, pace, vein)
-    result.starts_with("Being ") == (supposed != vein and labels[vein] is not none)
+    is_crossed = is_narrowed(markings, pace, vein)
+    result.starts_with("Being ") == (supposed != vein and markings.labels[vein] is not none)
       and result.starts_with("Even if ")
-        == (supposed != vein and labels[vein] is none and not is_crossed)
+        == (supposed != vein and markings.labels[vein] is none and not is_crossed)
       and result.starts_with("With {pace.unlabeled.name} crossed out, even if ")
         == (supposed != vein and is_crossed)
   }
 
-  subject = introduce(survey, labels, crosses, supposed, pace, step.cell, step.hardness)
+  subject = introduce(survey, markings, supposed, pace, step.cell, step.hardness)
   winter = telling_winter(survey, pace, step)
   if pace == :slowest {
     "{subject} would be gone by winter {winter}, when its wear reaches {step.hardness}."
@@ -111,18 +111,18 @@ pub fn conclusion(
 }
 
 // The answer to a "Why?". It supposes nothing, so it says what is, and not what would be.
-pub fn explanation(survey: Survey, labels: [Rock?], reason: Reason, crosses: [Rock?] = []) -> Text {
-  require labels.size == survey.veins.count() and 0 <= reason.limit.cell < survey.record.size
+pub fn explanation(survey: Survey, markings: Markings, reason: Reason) -> Text {
+  require markings.labels.size == survey.veins.count()
+    and 0 <= reason.limit.cell < survey.record.size
   claim if survey.veins.at(reason.limit.cell) is some(vein) {
     pace = reason.limit.pace
-    is_crossed = is_narrowed(labels, crosses, pace, vein)
-    result.starts_with("Being ") == (labels[vein] is not none)
-      and result.starts_with("Even if ") == (labels[vein] is none and not is_crossed)
+    is_crossed = is_narrowed(markings, pace, vein)
+    result.starts_with("Being ") == (markings.labels[vein] is not none)
+      and result.starts_with("Even if ") == (markings.labels[vein] is none and not is_crossed)
       and result.starts_with("With {pace.unlabeled.name} crossed out, even if ") == is_crossed
   }
 
-  subject =
-    introduce(survey, labels, crosses, none, reason.limit.pace, reason.limit.cell, reason.hardness)
+  subject = introduce(survey, markings, none, reason.limit.pace, reason.limit.cell, reason.hardness)
   (winter, hardness) = (reason.limit.winter, reason.hardness)
   if reason.limit.pace == :slowest {
     "{subject} is gone by winter {winter}, as its wear reaches {hardness} by then."
@@ -134,8 +134,7 @@ pub fn explanation(survey: Survey, labels: [Rock?], reason: Reason, crosses: [Ro
 // Names a block, and the rock that it's taken to be.
 fn introduce(
   survey: Survey,
-  labels: [Rock?],
-  crosses: [Rock?],
+  markings: Markings,
   supposed: Int?,
   pace: Pace,
   cell: Int,
@@ -146,9 +145,9 @@ fn introduce(
   rock = Rock.all.first_where(it => it.hardness == hardness) else panic("a step is about air")
   if supposed == vein {
     "Then {name}"
-  } else if labels[vein] is not none {
+  } else if markings.labels[vein] is not none {
     "Being {rock.name}, {name}"
-  } else if cross_on(crosses, vein) == pace.unlabeled {
+  } else if markings.cross_on(vein) == pace.unlabeled {
     "With {pace.unlabeled.name} crossed out, even if it's {rock.name}, {name}"
   } else {
     "Even if it's {rock.name}, {name}"

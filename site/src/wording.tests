@@ -73,14 +73,14 @@ test "every hint reads as a true argument, and owns up to the rocks that it does
   set_time_limit(120s)
   puzzle = Puzzle.make(face.recipe(), seed)
   survey = puzzle.survey
-  for (labels, hint) in hints_in_a_game(puzzle, seed) {
+  for (markings, hint) in hints_in_a_game(puzzle, seed) {
     for refutation in hint.refutations {
       (pace, steps) = (refutation.argument.pace, refutation.argument.steps)
       for index, step in steps {
-        sentence = conclusion(survey, labels, hint.vein, pace, step)
+        sentence = conclusion(survey, markings, hint.vein, pace, step)
         vein = survey.veins.at(step.cell) else panic("a step is about air")
         kindest = if sentence.contains("would be gone") { Rock.hard } else { Rock.soft }
-        (opening, rock) = match labels[vein] {
+        (opening, rock) = match markings.labels[vein] {
           some(label) => ("Being {label.name},", label)
           none if vein == hint.vein => ("Then", refutation.rock)
           none => ("Even if it's {kindest.name},", kindest)

@@ -1,8 +1,8 @@
 // Paints what's written over the face: the record, the player's working, and what's being looked
 // at.
 import browser
-import ../rules/estimate { Crosses, Labels }
 import ../rules/grid { Side }
+import ../rules/markings { Crosses, Labels }
 import ../rules/survey { Survey }
 import ../rules/veins { Veins }
 import ../rules/weather { Exposure, Winter, outlasts }

@@ -1,7 +1,8 @@
 // Paints the whole picture from a plain description of it.
 import browser
-import ../rules/estimate { Estimate, Labels }
+import ../rules/estimate { Estimate }
 import ../rules/grid { Side }
+import ../rules/markings { Labels }
 import ../rules/survey { Survey }
 import ../rules/weather { Exposure }
 import ./brush { Pen }

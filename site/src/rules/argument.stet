@@ -3,8 +3,9 @@
 //
 // An argument gives them every benefit of the doubt. At the slowest pace, it finds a block
 // that still falls too soon, and at the fastest, one that still falls too late.
-import ./estimate { Estimate, Pace, agrees, avoids, is_replayed }
+import ./estimate { Estimate, Pace, is_replayed }
 import ./grid { Side }
+import ./markings { Markings, agrees }
 import ./survey { History, Survey, hardness_at, rocks_settle_falls }
 import ./weather { Exposure, Hardness, Rock, Winter }
 
@@ -19,24 +20,14 @@ pub data Argument { pace: Pace, steps: List<Step> }
 
 // What an argument starts from: the labels and crosses that it tests, and a limit on each block's
 // fall at this pace.
-pub data Premises {
-  survey: read Survey,
-  labels: [Rock?],
-  crosses: [Rock?],
-  pace: Pace,
-  falls: [Winter],
-} where labels.size == survey.veins.count() and falls.size == survey.record.size
+pub data Premises { survey: read Survey, markings: read Markings, pace: Pace, falls: [Winter] }
+  where markings.labels.size == survey.veins.count() and falls.size == survey.record.size
 
-pub fn Premises.of(
-  survey: Survey,
-  labels: [Rock?],
-  estimate: Estimate,
-  pace: Pace,
-  crosses: [Rock?] = [],
-) -> Premises {
-  require labels.size == survey.veins.count() and estimate.falls(pace).size == survey.record.size
+pub fn Premises.of(survey: Survey, markings: Markings, estimate: Estimate, pace: Pace) -> Premises {
+  require markings.labels.size == survey.veins.count()
+    and estimate.falls(pace).size == survey.record.size
 
-  Premises { survey, labels, crosses, pace, falls: estimate.falls(pace) }
+  Premises { survey, markings, pace, falls: estimate.falls(pace) }
 }
 
 // Whether these steps make a whole argument, with no gap for a reader to fill.
@@ -53,7 +44,7 @@ pub spec fn Premises.are_refuted_by(self, steps: [Step], cause: Step?) -> Bool {
 pub spec fn Premises.support(self, step: Step, cause: Step?) -> Bool {
   grid = @survey.grid()
   0 <= step.cell < @falls.size
-    and step.hardness == @pace.hardness(@survey, @labels, @crosses, step.cell)
+    and step.hardness == @pace.hardness(@survey, @markings, step.cell)
     and every side: Side {
       if cause is some(before) and grid.neighbor(step.cell, side) == before.cell {
         step.exposure.opens_after(side) == before.fall
@@ -69,7 +60,7 @@ pub spec fn Premises.allow(self, history: History) -> Bool {
     is_limit(@pace, @falls[cell], history.falls[cell])
       and is_limit(
         @pace,
-        @pace.hardness(@survey, @labels, @crosses, cell),
+        @pace.hardness(@survey, @markings, cell),
         hardness_at(@survey.veins, history.rocks, cell),
       )
   }
@@ -147,7 +138,7 @@ fn Premises.count_winters(self, cell: Int, cause: Step?) -> Step {
     if grid.neighbor(cell, :bottom) == before.cell { exposure.bottom = before.fall }
   }
 
-  hardness = @pace.hardness(@survey, @labels, @crosses, cell)
+  hardness = @pace.hardness(@survey, @markings, cell)
   Step { cell, exposure, hardness, fall: exposure.due(hardness) }
 }
 
@@ -166,47 +157,42 @@ fn Premises.are_narrowed_by(self, step: Step) -> Bool {
 
 // Finds the first place where the labels and crosses part ways with the record. It never sees the
 // answer.
-pub fn find_clash(survey: Survey, labels: [Rock?], crosses: [Rock?] = []) -> Argument? {
-  require labels.size == survey.veins.count()
+pub fn find_clash(survey: Survey, markings: Markings) -> Argument? {
+  require markings.labels.size == survey.veins.count()
   claim every history: History {
-    if result is not none and history.explains(survey) {
-      not (agrees(history, labels) and avoids(history, crosses))
-    }
+    if result is not none and history.explains(survey) { not markings.are_true_of(history) }
   }
 
   claim if result is some(clash) {
-    Premises.of(
-      survey,
-      labels,
-      Estimate.of(survey, labels, crosses: crosses),
-      clash.pace,
-      crosses: crosses,
-    ).are_refuted_by(clash.steps, none)
+    Premises.of(survey, markings, Estimate.of(survey, markings), clash.pace)
+      .are_refuted_by(clash.steps, none)
   }
 
   // Once every vein has a label, there's a clash unless the labels explain the whole record.
   claim every history: History {
-    if result is none and is_history_of(survey, labels, history) { history.explains(survey) }
+    if result is none and is_history_of(survey, markings.labels, history) {
+      history.explains(survey)
+    }
   }
 
-  estimate = Estimate.of(survey, labels, crosses: crosses)
-  too_late = Premises.of(survey, labels, estimate, :fastest, crosses: crosses).clashes()
-  too_soon = Premises.of(survey, labels, estimate, :slowest, crosses: crosses).clashes()
+  estimate = Estimate.of(survey, markings)
+  too_late = Premises.of(survey, markings, estimate, :fastest).clashes()
+  too_soon = Premises.of(survey, markings, estimate, :slowest).clashes()
   clash = (too_late + too_soon).min_by(
     it => min(it.steps[0].fall, survey.record[it.steps[0].cell].latest)
   ) else {
     prove every history: History {
-      if is_history_of(survey, labels, history) { history.explains(survey) }
+      if is_history_of(survey, markings.labels, history) { history.explains(survey) }
     } by {
-      full_labels_explain(survey, labels, crosses, estimate, history)
+      full_labels_explain(survey, markings, estimate, history)
     }
 
     return none
   }
 
-  spec premises = Premises.of(survey, labels, estimate, clash.pace, crosses: crosses)
+  spec premises = Premises.of(survey, markings, estimate, clash.pace)
   prove every history: History {
-    not (history.explains(survey) and agrees(history, labels) and avoids(history, crosses))
+    not (history.explains(survey) and markings.are_true_of(history))
   } by {
     steps_suffice(premises, clash.steps, history)
   }

@@ -1,6 +1,8 @@
 import random
 import ./faces { Face }
-import ./samples { all_choices, cell_of, first_puzzle, right_labels, trial_at, vein_through }
+import ./samples {
+  all_choices, attempt_with, cell_of, first_puzzle, right_labels, trial_at, vein_through,
+}
 
 // The Child's first five veins, by a block of each. They're medium, soft, soft, hard and hard.
 const e1 = vein_through(first_puzzle(:child), "E1")
@@ -14,16 +16,17 @@ fn supposing_e1(rock: Rock) -> Move {
 }
 
 test "a new attempt has only the givens" {
-  attempt = Attempt.resume(first_puzzle(:child), [])
-  expect attempt.labels == first_puzzle(:child).givens and attempt.unlabeled() == attempt.to_find()
+  attempt = attempt_with(first_puzzle(:child), [])
+  expect attempt.markings.labels == first_puzzle(:child).givens
+    and attempt.unlabeled() == attempt.to_find()
   expect not attempt.is_solved()
 }
 
 test "saved labels come back, but can't change a given" (saved: List<Rock?>) {
-  attempt = Attempt.resume(first_puzzle(:child), saved)
+  attempt = attempt_with(first_puzzle(:child), saved)
   for vein, given in attempt.puzzle.givens {
     expected: Rock? = if given is none { saved.get(vein) else none } else { given }
-    expect attempt.labels[vein] == expected
+    expect attempt.markings.labels[vein] == expected
   }
 }
 
@@ -35,11 +38,11 @@ test "hints alone solve every face, even from wrong labels and lucky guesses" {
   var labels: Labels =
     puzzle.givens.map(_ => if seed == 1000 { Rock.all.get(rng.below(4)) } else { none })
   for _ in 0..labels.size {
-    hint = Attempt.resume(copy puzzle, labels).hint(none) else break
+    hint = attempt_with(copy puzzle, labels).hint(none) else break
     labels[hint.vein] = hint.rock
   }
 
-  expect Attempt.resume(puzzle, labels).is_solved()
+  expect attempt_with(puzzle, labels).is_solved()
 }
 
 test "a fully labeled face clashes with the record unless it's the answer" {
@@ -48,7 +51,7 @@ test "a fully labeled face clashes with the record unless it's the answer" {
     for rock in Rock.all {
       var labels = right_labels(puzzle)
       if given is none { labels[vein] = rock }
-      expect (find_clash(puzzle.survey, labels) is none)
+      expect (find_clash(puzzle.survey, Markings.without_crosses(labels)) is none)
         == (labels[vein] == puzzle.answer.rocks[vein])
     }
   }
@@ -71,8 +74,8 @@ test "a check of full labels names a block that's the first to go wrong" (face: 
       some(rock)
     })
 
-    attempt = Attempt.resume(copy puzzle, labels)
-    guess = History.of(puzzle.survey.veins, attempt.labels.filter_map(it => it))
+    attempt = attempt_with(copy puzzle, labels)
+    guess = History.of(puzzle.survey.veins, attempt.markings.labels.filter_map(it => it))
     odds = List.filled_by(guess.falls.size, cell => first_at_odds(puzzle, cell, guess.falls[cell]))
     named: Int? = if attempt.clash() is some(clash) { odds[clash.steps[0].cell] } else { none }
     expect named == odds.filter_map(it => it).min()
@@ -84,24 +87,24 @@ test "saved crosses come back, but not on a given or on the rock of a label" (
   labels: List<Rock?>,
   crosses: List<Rock?>,
 ) {
-  attempt = Attempt.resume(first_puzzle(:child), labels, crosses: crosses)
+  attempt = attempt_with(first_puzzle(:child), labels, crosses: crosses)
   for vein, given in attempt.puzzle.givens {
     saved = crosses.get(vein) else none
-    is_kept = given is none and saved != attempt.labels[vein]
-    expect attempt.crosses[vein] == (if is_kept { saved } else { none })
+    is_kept = given is none and saved != attempt.markings.labels[vein]
+    expect attempt.markings.crosses[vein] == (if is_kept { saved } else { none })
   }
 }
 
 test "a second cross labels the vein with the third rock, and the first stays underneath" {
   [first, second, third] =
     each(all_choices(3).filter(it => Set.of(it).size == 3)) else panic("there are three rocks")
-  var attempt = Attempt.resume(first_puzzle(:child), [])
+  var attempt = attempt_with(first_puzzle(:child), [])
   attempt.play(:cross(e1, first))
   expect attempt.cross(e1) == first
-    and attempt.labels == first_puzzle(:child).givens
+    and attempt.markings.labels == first_puzzle(:child).givens
     and attempt.is_begun()
   attempt.play(:cross(e1, second))
-  expect attempt.labels[e1] == third and attempt.cross(e1) is none
+  expect attempt.markings.labels[e1] == third and attempt.cross(e1) is none
   expect not attempt.allows(:cross(e1, first))
   attempt.play(:label(e1, none))
   expect attempt.cross(e1) == first
@@ -115,7 +118,7 @@ test "a second cross labels the vein with the third rock, and the first stays un
 test "a hint argues as if there were no crosses, and puts a wrong one first" {
   // The first hint is about C3.
   puzzle = first_puzzle(:child)
-  plain = Attempt.resume(copy puzzle, [])
+  plain = attempt_with(copy puzzle, [])
   var attempt = copy plain
   attempt.play(:cross(e1, :hard))
   expect attempt.hint(none) == plain.hint(none) and plain.hint(none)?.vein != d2
@@ -185,18 +188,18 @@ test "any run of moves matches a plain model, and can be resumed after each" (se
   set_time_limit(120s)
   var rng = random.new(seed)
   puzzle = first_puzzle(:child)
-  var attempt = Attempt.resume(copy puzzle, [])
+  var attempt = attempt_with(copy puzzle, [])
   var model = Model { notes: puzzle.givens.map(label => Note { label, cross: none }), trial: none }
   for _ in 0..60 {
     move = random_move(puzzle, edit rng)
     attempt.play(move)
     model.play(puzzle, move)
-    expect attempt.labels == model.notes.map(it => it.label)
-    expect attempt.crosses == model.notes.map(it => it.cross)
+    expect attempt.markings.labels == model.notes.map(it => it.label)
+    expect attempt.markings.crosses == model.notes.map(it => it.cross)
     expect attempt.supposed_vein() == model.trial.map(it => it.0)
 
     work = attempt.work()
-    attempt = Attempt.resume(copy puzzle, work.labels, crosses: work.crosses, trial: work.trial)
+    attempt = Attempt.resume(copy puzzle, work)
     expect attempt.work() == work
   }
 }
@@ -204,7 +207,7 @@ test "any run of moves matches a plain model, and can be resumed after each" (se
 test "solving the face ends a trial for good, by a label, a cross, a supposition or ruling one out" {
   puzzle = first_puzzle(:child)
   labels = right_labels(puzzle, left_out: ["E1", "I1"])
-  var attempt = Attempt.resume(puzzle, labels)
+  var attempt = attempt_with(puzzle, labels)
   moves: List<Move> = match each(0..4) {
     0 => [supposing_e1(:medium), :label(i1, :soft)]
     1 => [supposing_e1(:medium), :cross(i1, :hard), :cross(i1, :medium)]
@@ -220,7 +223,7 @@ test "solving the face ends a trial for good, by a label, a cross, a supposition
 
 test "a vein is provisional just while it shows something else than before the trial" {
   var attempt =
-    Attempt.resume(first_puzzle(:child), [none, :soft, :hard], crosses: [none, none, none, :soft])
+    attempt_with(first_puzzle(:child), [none, :soft, :hard], crosses: [none, none, none, :soft])
   attempt.play(supposing_e1(:soft))
   attempt.play(:label(i1, none))
   attempt.play(:cross(c3, :hard))
@@ -236,7 +239,7 @@ test "a vein is provisional just while it shows something else than before the t
 
 test "a saved trial that couldn't have come about is kept" {
   sound = trial_at(:child, "E1", :soft)
-  expect Attempt.resume(first_puzzle(:child), [:soft], trial: sound).supposed_vein() == e1
+  expect attempt_with(first_puzzle(:child), [:soft], trial: sound).supposed_vein() == e1
 
   damaged = each(
     Trial { ..sound, cell: -1 },
@@ -247,6 +250,6 @@ test "a saved trial that couldn't have come about is kept" {
     Trial { ..sound, crosses: [:soft] },
   )
 
-  attempt = Attempt.resume(first_puzzle(:child), [:soft], trial: damaged)
-  expect attempt.trial is none and attempt.labels[e1] == :soft
+  attempt = attempt_with(first_puzzle(:child), [:soft], trial: damaged)
+  expect attempt.trial is none and attempt.markings.labels[e1] == :soft
 }

@@ -1,7 +1,8 @@
 // Deduces a vein's rock from the record and the veins that are already known.
 import ./argument { Argument, Premises, Step, is_limit, more_reach_will_do, steps_suffice }
-import ./estimate { Estimate, Labels, Pace, agrees }
-import ./survey { History, Survey, hardness_at, rocks_settle_falls }
+import ./estimate { Estimate, Pace }
+import ./markings { Labels, Markings, agrees }
+import ./survey { History, Survey, rocks_settle_falls }
 import ./weather { Exposure, Rock }
 
 part proofs/deduction
@@ -46,7 +47,7 @@ pub type Inquiry {
 }
   claim @known.size == @survey.veins.count()
   claim @estimate.earliest.size == @survey.record.size == @estimate.latest.size
-  claim @estimate.follows_from(@survey, @known, [])
+  claim @estimate.follows_from(@survey, Markings.without_crosses(@known))
   claim every history: History {
     if history.explains(@survey) and agrees(history, @known) { @estimate.covers(history) }
   }
@@ -55,7 +56,7 @@ pub fn Inquiry.new(take survey: Survey, take known: Labels, reach: Reach) -> Inq
   require known.size == survey.veins.count()
   claim result.survey == survey and result.known == known and result.reach == reach
 
-  Inquiry { estimate: Estimate.of(survey, known), survey, known, reach }
+  Inquiry { estimate: Estimate.of(survey, Markings.without_crosses(known)), survey, known, reach }
 }
 
 pub spec fn Inquiry.is_about(self, history: History) -> Bool {
@@ -95,7 +96,12 @@ spec fn Inquiry.upholds(self, refutation: Refutation, vein: Int) -> Bool {
 spec fn Inquiry.supposing(self, vein: Int, rock: Rock, pace: Pace) -> Premises {
   require 0 <= vein < @known.size
 
-  Premises.of(@survey, @known.with_item_at(vein, some(rock)), @estimate, pace)
+  Premises.of(
+    @survey,
+    Markings.without_crosses(@known.with_item_at(vein, some(rock))),
+    @estimate,
+    pace,
+  )
 }
 
 // Rule 6: the steps that a hint shows force its answer, whatever else the search came across.
@@ -161,8 +167,8 @@ fn Inquiry.refute(self, vein: Int, rock: Rock, pace: Pace) -> Refutation? {
 
   claim (result is not none) == @can_refute(vein, rock, pace)
 
-  var supposed = @known
-  supposed[vein] = rock
+  var supposed = Markings.without_crosses(@known)
+  supposed.labels[vein] = rock
   premises = Premises.of(@survey, supposed, @estimate, pace)
   prove identical(premises, @supposing(vein, rock, pace))
 

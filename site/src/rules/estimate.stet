@@ -1,25 +1,8 @@
 // Works out how early and how late each block can have fallen, when only some veins are labeled, or
 // have a rock crossed out.
-import ./survey { History, Span, Survey, hardness_at }
+import ./markings { Markings, agrees }
+import ./survey { History, Span, Survey }
 import ./weather { Exposure, Hardness, Rock, Winter, outlasts }
-
-// The rock that each vein is taken to be, if any.
-pub type Labels = List<Rock?>
-
-pub spec fn agrees(history: History, labels: [Rock?]) -> Bool {
-  history.rocks.size == labels.size
-    and every vein in 0..labels.size { labels[vein] is none or labels[vein] == history.rocks[vein] }
-}
-
-// The rock that each vein is taken not to be, if any. The veins past the list's end have no cross.
-pub type Crosses = List<Rock?>
-
-pub fn cross_on(crosses: [Rock?], vein: Int) -> Rock? { crosses.get(vein) else none }
-
-// Whether none of the history's rocks is crossed out.
-pub spec fn avoids(history: History, crosses: [Rock?]) -> Bool {
-  every vein, rock in history.rocks { cross_on(crosses, vein) != rock }
-}
 
 // The face weathers fastest if every unlabeled vein is soft, and slowest if they're all hard.
 pub table Pace | unlabeled: Rock {
@@ -42,22 +25,18 @@ pub fn Pace.rock_despite(self, cross: Rock?) -> Rock {
   if cross == @unlabeled { :medium } else { @unlabeled }
 }
 
-pub fn Pace.hardness(
-  self,
-  survey: Survey,
-  labels: [Rock?],
-  crosses: [Rock?],
-  cell: Int,
-) -> Hardness {
-  require labels.size == survey.veins.count() and 0 <= cell < survey.record.size
+pub fn Pace.hardness(self, survey: Survey, markings: Markings, cell: Int) -> Hardness {
+  require markings.labels.size == survey.veins.count() and 0 <= cell < survey.record.size
 
   vein = survey.veins.at(cell) else return 0
-  (labels[vein] else @rock_despite(cross_on(crosses, vein))).hardness
+  (markings.labels[vein] else @rock_despite(markings.cross_on(vein))).hardness
 }
 
 // Whether a count at this pace relies on the vein's cross.
-pub spec fn is_narrowed(labels: [Rock?], crosses: [Rock?], pace: Pace, vein: Int) -> Bool {
-  0 <= vein < labels.size and labels[vein] is none and cross_on(crosses, vein) == pace.unlabeled
+pub spec fn is_narrowed(markings: Markings, pace: Pace, vein: Int) -> Bool {
+  0 <= vein < markings.labels.size
+    and markings.labels[vein] is none
+    and markings.cross_on(vein) == pace.unlabeled
 }
 
 pub data Estimate { earliest: List<Winter>, latest: List<Winter> }
@@ -68,29 +47,27 @@ pub spec fn Estimate.covers(self, history: History) -> Bool {
 }
 
 // Whether this is just the estimate that the labels and crosses give, and no looser.
-pub spec fn Estimate.follows_from(self, survey: Survey, labels: [Rock?], crosses: [Rock?]) -> Bool {
+pub spec fn Estimate.follows_from(self, survey: Survey, markings: Markings) -> Bool {
   every pace: Pace {
-    is_replayed(survey, labels, crosses, pace, @falls(pace), survey.outlines.second + 1)
+    is_replayed(survey, markings, pace, @falls(pace), survey.outlines.second + 1)
   }
 }
 
-pub fn Estimate.of(survey: Survey, labels: [Rock?], crosses: [Rock?] = []) -> Estimate {
-  require labels.size == survey.veins.count()
+pub fn Estimate.of(survey: Survey, markings: Markings) -> Estimate {
+  require markings.labels.size == survey.veins.count()
   claim result.earliest.size == survey.record.size == result.latest.size
-  claim result.follows_from(survey, labels, crosses)
+  claim result.follows_from(survey, markings)
   claim every fall in result.earliest { fall <= survey.outlines.second + 1 }
   claim every fall in result.latest { fall <= survey.outlines.second or fall == outlasts }
   claim every history: History {
-    if history.explains(survey) and agrees(history, labels) and avoids(history, crosses) {
-      result.covers(history)
-    }
+    if history.explains(survey) and markings.are_true_of(history) { result.covers(history) }
   }
 
   // Nothing is known beyond the second outline, so what outlasts it may fall the very next winter.
   after_record = survey.outlines.second + 1
   Estimate {
-    earliest: replay(survey, labels, crosses, :fastest).map(fall => min(fall, after_record)),
-    latest: replay(survey, labels, crosses, :slowest),
+    earliest: replay(survey, markings, :fastest).map(fall => min(fall, after_record)),
+    latest: replay(survey, markings, :slowest),
   }
 }
 
@@ -145,13 +122,13 @@ pub fn Estimate.penciled_date(self, survey: Survey, labels: [Rock?], cell: Int) 
 }
 
 // Weathers the face up to the second outline, but holds each block to what the record says of it.
-fn replay(survey: Survey, labels: [Rock?], crosses: [Rock?], pace: Pace) -> List<Winter> {
-  require labels.size == survey.veins.count()
+fn replay(survey: Survey, markings: Markings, pace: Pace) -> List<Winter> {
+  require markings.labels.size == survey.veins.count()
   claim result.size == survey.record.size
   claim every fall in result { fall <= survey.outlines.second or fall == outlasts }
-  claim is_replayed(survey, labels, crosses, pace, result, survey.outlines.second + 1)
+  claim is_replayed(survey, markings, pace, result, survey.outlines.second + 1)
   claim every history: History {
-    if history.explains(survey) and agrees(history, labels) and avoids(history, crosses) {
+    if history.explains(survey) and markings.are_true_of(history) {
       is_bound(result, pace, survey.outlines.second + 1, history)
     }
   }
@@ -160,15 +137,15 @@ fn replay(survey: Survey, labels: [Rock?], crosses: [Rock?], pace: Pace) -> List
   for winter in 0..survey.outlines.second + 1 {
     invariant falls.size == survey.record.size
     invariant every fall in falls { fall < winter or fall == outlasts }
-    invariant is_replayed(survey, labels, crosses, pace, falls, winter)
+    invariant is_replayed(survey, markings, pace, falls, winter)
     invariant every history: History {
-      if history.explains(survey) and agrees(history, labels) and avoids(history, crosses) {
+      if history.explains(survey) and markings.are_true_of(history) {
         is_bound(falls, pace, winter, history)
       }
     }
 
     falls = List.filled_by(falls.size, cell => {
-      if falls[cell] > winter and is_gone(survey, labels, crosses, pace, falls, cell, winter) {
+      if falls[cell] > winter and is_gone(survey, markings, pace, falls, cell, winter) {
         winter
       } else {
         falls[cell]
@@ -181,39 +158,35 @@ fn replay(survey: Survey, labels: [Rock?], crosses: [Rock?], pace: Pace) -> List
 
 fn is_gone(
   survey: Survey,
-  labels: [Rock?],
-  crosses: [Rock?],
+  markings: Markings,
   pace: Pace,
   falls: [Winter],
   cell: Int,
   winter: Winter,
 ) -> Bool {
-  require labels.size == survey.veins.count() and falls.size == survey.record.size
+  require markings.labels.size == survey.veins.count() and falls.size == survey.record.size
   require 0 <= cell < falls.size
 
   recorded = survey.record[cell]
   if winter < recorded.earliest { return false }
   winter >= recorded.latest
-    or Exposure.of(survey.grid(), falls, cell).wear(winter)
-      >= pace.hardness(survey, labels, crosses, cell)
+    or Exposure.of(survey.grid(), falls, cell).wear(winter) >= pace.hardness(survey, markings, cell)
 }
 
 // Whether each block falls in the first winter that it's gone, in all the winters before `end`.
 pub spec fn is_replayed(
   survey: Survey,
-  labels: [Rock?],
-  crosses: [Rock?],
+  markings: Markings,
   pace: Pace,
   falls: [Winter],
   end: Int,
 ) -> Bool {
-  labels.size == survey.veins.count()
+  markings.labels.size == survey.veins.count()
     and falls.size == survey.record.size
     and every cell, fall in falls {
       last_standing = min(fall, end) - 1
-      (fall >= end or is_gone(survey, labels, crosses, pace, falls, cell, fall))
-        and (last_standing < 0
-          or not is_gone(survey, labels, crosses, pace, falls, cell, last_standing))
+      (fall >= end or is_gone(survey, markings, pace, falls, cell, fall))
+        and (last_standing < 0 or not is_gone(survey, markings, pace, falls, cell, last_standing))
     }
 }
 

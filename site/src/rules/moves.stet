@@ -19,32 +19,36 @@ pub fn Attempt.allows(self, move: Move) -> Bool {
   // A move is refused only where rules 14 and 18 say so.
   claim match move {
     :label(vein, _) => result
-      == (0 <= vein < @labels.size
+      == (0 <= vein < @markings.labels.size
         and not @is_given(vein)
         and @supposed_vein() != vein
         and not @is_solved())
-    :cross(vein, _) => result == (0 <= vein < @labels.size and @labels[vein] is none)
+    :cross(vein, _) =>
+      result == (0 <= vein < @markings.labels.size and @markings.labels[vein] is none)
     :suppose(cell, rock) => result
       == (@trial is none
         and vein_at(@puzzle, cell) is some(vein)
-        and @labels[vein] is none
+        and @markings.labels[vein] is none
         and @cross(vein) != rock)
     :end_trial(_) => result == (@trial is not none)
   }
 
   match move {
     :label(vein, _) => @can_change(vein)
-    :cross(vein, _) => @can_change(vein) and @labels[vein] is none
+    :cross(vein, _) => @can_change(vein) and @markings.labels[vein] is none
     :suppose(cell, rock) => {
       vein = vein_at(@puzzle, cell) else return false
-      @trial is none and @labels[vein] is none and @crosses[vein] != rock
+      @trial is none and @markings.labels[vein] is none and @markings.crosses[vein] != rock
     }
     :end_trial(_) => @trial is not none
   }
 }
 
 fn Attempt.can_change(self, vein: Int) -> Bool {
-  0 <= vein < @labels.size and not @is_given(vein) and @supposed_vein() != vein and not @is_solved()
+  0 <= vein < @markings.labels.size
+    and not @is_given(vein)
+    and @supposed_vein() != vein
+    and not @is_solved()
 }
 
 // A move that isn't allowed changes nothing.
@@ -74,67 +78,66 @@ pub fn Attempt.play(edit self, move: Move) {
 // Rules 14, 18 and 19: whether the labels, the crosses and the trial are what this move leaves.
 spec fn Attempt.follows(self, before: Attempt, move: Move) -> Bool {
   match move {
-    :label(vein, rock) => @is_labeled(before.labels, before.crosses, vein, rock)
-      and (@trial == before.trial or @is_solved())
-    :cross(vein, rock) => @is_crossed(before.labels, before.crosses, vein, rock)
-      and (@trial == before.trial or @is_solved())
+    :label(vein, rock) =>
+      @is_labeled(before.markings, vein, rock) and (@trial == before.trial or @is_solved())
+    :cross(vein, rock) =>
+      @is_crossed(before.markings, vein, rock) and (@trial == before.trial or @is_solved())
     :suppose(cell, rock) => vein_at(before.puzzle, cell) is some(vein)
-      and @is_labeled(before.labels, before.crosses, vein, rock)
-      and (@trial == Trial { cell, rock, labels: before.labels, crosses: before.crosses }
-        or @is_solved())
+      and @is_labeled(before.markings, vein, rock)
+      and (@trial == Trial(cell, rock, before.markings) or @is_solved())
     :end_trial(ending) => @trial is none and before.trial is some(trial) and match ending {
-      :keep => @labels == before.labels and @crosses == before.crosses
-      :drop => @labels == trial.labels and @crosses == trial.crosses
-      :rule_out => before.supposed_vein() is some(vein)
-        and @is_crossed(trial.labels, trial.crosses, vein, trial.rock)
+      :keep => @markings == before.markings
+      :drop => @markings == trial.before()
+      :rule_out =>
+        before.supposed_vein() is some(vein) and @is_crossed(trial.before(), vein, trial.rock)
     }
   }
 }
 
-spec fn Attempt.is_labeled(
-  self,
-  labels: [Rock?],
-  crosses: [Rock?],
-  vein: Int,
-  rock: Rock?,
-) -> Bool {
-  @differs_only_in(labels, crosses, vein)
-    and @labels[vein] == rock
-    and @crosses[vein] == (if crosses[vein] == rock { none } else { crosses[vein] })
+spec fn Attempt.is_labeled(self, before: Markings, vein: Int, rock: Rock?) -> Bool {
+  Markings { labels, crosses } = @markings
+  @differs_only_in(before, vein)
+    and labels[vein] == rock
+    and crosses[vein] == (if before.crosses[vein] == rock { none } else { before.crosses[vein] })
 }
 
-spec fn Attempt.is_crossed(self, labels: [Rock?], crosses: [Rock?], vein: Int, rock: Rock) -> Bool {
-  if not @differs_only_in(labels, crosses, vein) { return false }
-  first = crosses[vein] else return @labels[vein] is none and @crosses[vein] == rock
-  if first == rock { return @labels[vein] is none and @crosses[vein] is none }
-  @crosses[vein] == first and @labels[vein] is some(third) and third != first and third != rock
+spec fn Attempt.is_crossed(self, before: Markings, vein: Int, rock: Rock) -> Bool {
+  if not @differs_only_in(before, vein) { return false }
+  Markings { labels, crosses } = @markings
+  first = before.crosses[vein] else return labels[vein] is none and crosses[vein] == rock
+  if first == rock { return labels[vein] is none and crosses[vein] is none }
+  crosses[vein] == first and labels[vein] is some(third) and third != first and third != rock
 }
 
-spec fn Attempt.differs_only_in(self, labels: [Rock?], crosses: [Rock?], vein: Int) -> Bool {
-  0 <= vein < labels.size
-    and labels.size == @labels.size == crosses.size
-    and every other in 0..labels.size {
-      other == vein or (@labels[other] == labels[other] and @crosses[other] == crosses[other])
+spec fn Attempt.differs_only_in(self, before: Markings, vein: Int) -> Bool {
+  Markings { labels, crosses } = @markings
+  0 <= vein < before.labels.size
+    and before.labels.size == labels.size == before.crosses.size
+    and every other in 0..before.labels.size {
+      other == vein
+        or (labels[other] == before.labels[other] and crosses[other] == before.crosses[other])
     }
 }
 
 fn Attempt.label(edit self, vein: Int, rock: Rock?) {
-  proved require 0 <= vein < @labels.size and not @is_given(vein) and @supposed_vein() != vein
+  proved require 0 <= vein < @markings.labels.size
+    and not @is_given(vein)
+    and @supposed_vein() != vein
 
   trial = @trial.take()
-  @labels[vein] = rock
-  if @crosses[vein] == rock { @crosses[vein] = none }
+  @markings.labels[vein] = rock
+  if @markings.crosses[vein] == rock { @markings.crosses[vein] = none }
 
   // Solving the face ends a trial.
   if not @is_solved() { @trial = trial }
 }
 
 fn Attempt.cross_out(edit self, vein: Int, rock: Rock) {
-  proved require 0 <= vein < @labels.size and @labels[vein] is none
+  proved require 0 <= vein < @markings.labels.size and @markings.labels[vein] is none
 
-  match @crosses[vein] {
-    none => @crosses[vein] = rock
-    some(first) if first == rock => @crosses[vein] = none
+  match @markings.crosses[vein] {
+    none => @markings.crosses[vein] = rock
+    some(first) if first == rock => @markings.crosses[vein] = none
     some(first) => @label(vein, Rock.all.first_where(it => it != first and it != rock))
   }
 }
@@ -142,7 +145,7 @@ fn Attempt.cross_out(edit self, vein: Int, rock: Rock) {
 fn Attempt.suppose(edit self, cell: Int, rock: Rock) {
   proved require @allows(:suppose(cell, rock))
 
-  trial = Trial { cell, rock, labels: @labels, crosses: @crosses }
+  trial = Trial(cell, rock, @markings)
   @label(vein_at(@puzzle, cell) else panic("air has no rock to suppose"), rock)
   if not @is_solved() { @trial = trial }
 }
@@ -150,8 +153,7 @@ fn Attempt.suppose(edit self, cell: Int, rock: Rock) {
 fn Attempt.end_trial(edit self, ending: Ending) {
   trial = @trial.take() else panic("no trial is open")
   if ending == :keep { return }
-  @labels = trial.labels
-  @crosses = trial.crosses
+  @markings = trial.before()
   if ending == :rule_out {
     @cross_out(vein_at(@puzzle, trial.cell) else panic("a trial is about air"), trial.rock)
   }

@@ -2,7 +2,7 @@
 import random { Rng }
 import ./carving { Carving }
 import ./deduction { Inquiry, Reach, solve, still_settled, unsettled_is_silent }
-import ./estimate { Labels, agrees }
+import ./markings { Labels, agrees }
 import ./survey { History, Outlines, Survey }
 import ./veins { Veins }
 import ./weather { Rock }

@@ -1,9 +1,10 @@
 // Answers "Why?" about a limit on a block's fall, by counting that block's winters in their turn.
 import ./argument { is_limit }
-import ./estimate { Estimate, Pace, agrees, avoids, cross_on, is_narrowed }
+import ./estimate { Estimate, Pace, is_narrowed }
 import ./grid { Side }
+import ./markings { Markings }
 import ./survey { History, Survey, hardness_at }
-import ./weather { Exposure, Hardness, Rock, Winter }
+import ./weather { Exposure, Hardness, Winter }
 
 // At the fastest pace, the block still stood after this winter. At the slowest, it was gone by it.
 pub data Limit { cell: Int, pace: Pace, winter: Winter }
@@ -29,14 +30,8 @@ pub spec fn Limit.is_found_by(self, survey: Survey, estimate: Estimate) -> Bool 
 pub data Reason { limit: Limit, exposure: Exposure, hardness: Hardness, cause: Int? = none }
 
 // Counts the winters behind a limit that the estimate has found.
-pub fn Reason.of(
-  survey: Survey,
-  labels: [Rock?],
-  estimate: Estimate,
-  limit: Limit,
-  crosses: [Rock?] = [],
-) -> Reason {
-  require labels.size == survey.veins.count() and 0 <= limit.cell < survey.record.size
+pub fn Reason.of(survey: Survey, markings: Markings, estimate: Estimate, limit: Limit) -> Reason {
+  require markings.labels.size == survey.veins.count() and 0 <= limit.cell < survey.record.size
   require estimate.falls(limit.pace).size == survey.record.size
 
   // A cover is only said to last for as long as the count needs it to. If each were said to last
@@ -46,7 +41,7 @@ pub fn Reason.of(
   Reason {
     limit,
     exposure: Exposure.of(survey.grid(), falls, limit.cell),
-    hardness: limit.pace.hardness(survey, labels, crosses, limit.cell),
+    hardness: limit.pace.hardness(survey, markings, limit.cell),
   }
 }
 
@@ -96,14 +91,14 @@ spec fn Reason.outruns_record(self, survey: Survey, side: Side) -> Bool {
 
 // Each answer's wear forces its limit, and what it asks in turn has an answer of the same kind,
 // about an earlier winter. So every chain ends.
-pub proof fn answers_lead_back(survey: Survey, labels: [Rock?], crosses: [Rock?], limit: Limit) {
-  require labels.size == survey.veins.count()
+pub proof fn answers_lead_back(survey: Survey, markings: Markings, limit: Limit) {
+  require markings.labels.size == survey.veins.count()
 
-  spec estimate = Estimate.of(survey, labels, crosses: crosses)
+  spec estimate = Estimate.of(survey, markings)
 
   require limit.is_found_by(survey, estimate)
 
-  spec reason = Reason.of(survey, labels, estimate, limit, crosses: crosses)
+  spec reason = Reason.of(survey, markings, estimate, limit)
   claim reason.limit == limit
   claim (reason.exposure.wear(limit.winter) >= reason.hardness) == (limit.pace == :slowest)
   claim every side: Side {
@@ -117,26 +112,24 @@ pub proof fn answers_lead_back(survey: Survey, labels: [Rock?], crosses: [Rock?]
 // offers a "Why?" for. The history's other rocks may be anything.
 pub proof fn answer_rests_on_no_more(
   survey: Survey,
-  labels: [Rock?],
-  crosses: [Rock?],
+  markings: Markings,
   limit: Limit,
   history: History,
 ) {
-  require labels.size == survey.veins.count() and history.explains(survey)
+  require markings.labels.size == survey.veins.count() and history.explains(survey)
 
-  spec estimate = Estimate.of(survey, labels, crosses: crosses)
+  spec estimate = Estimate.of(survey, markings)
 
   require limit.is_found_by(survey, estimate)
 
-  spec reason = Reason.of(survey, labels, estimate, limit, crosses: crosses)
+  spec reason = Reason.of(survey, markings, estimate, limit)
 
-  require if survey.veins.at(limit.cell) is some(vein) and labels[vein] is some(rock) {
+  require if survey.veins.at(limit.cell) is some(vein) and markings.labels[vein] is some(rock) {
     history.rocks[vein] == rock
   }
 
-  require if survey.veins.at(limit.cell) is some(vein)
-      and is_narrowed(labels, crosses, limit.pace, vein) {
-    cross_on(crosses, vein) != history.rocks[vein]
+  require if survey.veins.at(limit.cell) is some(vein) and is_narrowed(markings, limit.pace, vein) {
+    markings.cross_on(vein) != history.rocks[vein]
   }
 
   require every side: Side {
@@ -145,25 +138,19 @@ pub proof fn answer_rests_on_no_more(
 
   claim limit.allows(history.falls[limit.cell])
 
-  answers_lead_back(survey, labels, crosses, limit)
+  answers_lead_back(survey, markings, limit)
 }
 
 // With no wrong label or cross, as in a hint, an answer is about a real block and its limit is
 // true.
-pub proof fn answer_is_true(
-  survey: Survey,
-  labels: [Rock?],
-  crosses: [Rock?],
-  limit: Limit,
-  history: History,
-) {
-  require history.explains(survey) and agrees(history, labels) and avoids(history, crosses)
+pub proof fn answer_is_true(survey: Survey, markings: Markings, limit: Limit, history: History) {
+  require history.explains(survey) and markings.are_true_of(history)
 
-  spec estimate = Estimate.of(survey, labels, crosses: crosses)
+  spec estimate = Estimate.of(survey, markings)
 
   require limit.is_found_by(survey, estimate)
 
-  spec reason = Reason.of(survey, labels, estimate, limit, crosses: crosses)
+  spec reason = Reason.of(survey, markings, estimate, limit)
   claim survey.veins.at(limit.cell) is not none and limit.allows(history.falls[limit.cell])
   claim is_limit(limit.pace, reason.hardness, hardness_at(survey.veins, history.rocks, limit.cell))
   claim every side: Side {

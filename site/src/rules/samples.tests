@@ -1,11 +1,11 @@
 // Puzzles, labels and games for the tests to start from. None of them needs a page.
 import random
-import ./attempt { Attempt, Trial }
+import ./attempt { Attempt, Trial, Work }
 import ./carving { Carving }
 import ./deduction { Deduction }
-import ./estimate { Labels }
 import ./faces { Face }
 import ./grid { Grid }
+import ./markings { Crosses, Labels, Markings }
 import ./puzzle { Puzzle }
 import ./survey { History, Outlines, Survey }
 import ./veins { Veins }
@@ -28,6 +28,15 @@ pub fn right_labels(puzzle: Puzzle, left_out: [Str] = []) -> Labels {
   var labels: Labels = puzzle.answer.rocks.map(it => some(it))
   for block in left_out { labels[vein_through(puzzle, block)] = none }
   labels
+}
+
+pub fn attempt_with(
+  take puzzle: Puzzle,
+  labels: Labels,
+  crosses: Crosses = [],
+  trial: Trial? = none,
+) -> Attempt {
+  Attempt.resume(puzzle, Work { markings: Markings { labels, crosses }, trial })
 }
 
 // A trial of the vein through a block, begun when nothing was labeled or crossed out.
@@ -78,13 +87,13 @@ fn fits(history: History, survey: Survey) -> Bool {
   true
 }
 
-// Solves a puzzle by asking about its veins in a random order. Each hint comes with the labels that
-// it was given on.
-pub fn hints_in_a_game(puzzle: Puzzle, seed: Int) -> List<(Labels, Deduction)> {
+// Solves a puzzle by asking about its veins in a random order. Each hint comes with the markings
+// that it was given on.
+pub fn hints_in_a_game(puzzle: Puzzle, seed: Int) -> List<(Markings, Deduction)> {
   var rng = random.new(seed)
-  var labels = copy puzzle.givens, hints = List<(Labels, Deduction)>()
-  while Attempt.resume(copy puzzle, labels).hint(rng.below(labels.size)) is some(hint) {
-    hints.push((labels, hint))
+  var labels = copy puzzle.givens, hints = List<(Markings, Deduction)>()
+  while attempt_with(copy puzzle, labels).hint(rng.below(labels.size)) is some(hint) {
+    hints.push((Markings.without_crosses(labels), hint))
     labels[hint.vein] = hint.rock
   }
 

@@ -8,11 +8,11 @@ spec fn Premises.fit_before(self, end: Int) -> Bool {
 spec fn Premises.hardness(self, cell: Int) -> Hardness {
   require 0 <= cell < @falls.size
 
-  @pace.hardness(@survey, @labels, @crosses, cell)
+  @pace.hardness(@survey, @markings, cell)
 }
 
 spec fn Premises.are_replayed(self) -> Bool {
-  is_replayed(@survey, @labels, @crosses, @pace, @falls, @survey.outlines.second + 1)
+  is_replayed(@survey, @markings, @pace, @falls, @survey.outlines.second + 1)
 }
 
 // If no block is harder in one replay than in another, then none falls later.
@@ -30,16 +30,16 @@ pub proof fn softer_falls_sooner(softer: Premises, harder: Premises) {
 // had to correct that replay, so it's the labels' own history.
 proof fn full_labels_explain(
   survey: Survey,
-  labels: [Rock?],
-  crosses: [Rock?],
+  markings: Markings,
   estimate: Estimate,
   history: History,
 ) {
-  spec fastest = Premises.of(survey, labels, estimate, :fastest, crosses: crosses)
-  spec slowest = Premises.of(survey, labels, estimate, :slowest, crosses: crosses)
+  spec fastest = Premises.of(survey, markings, estimate, :fastest)
+  spec slowest = Premises.of(survey, markings, estimate, :slowest)
 
-  require history.is_lawful(survey.veins) and agrees(history, labels) and not labels.has(none)
-  require estimate.follows_from(survey, labels, crosses)
+  require history.is_lawful(survey.veins)
+  require agrees(history, markings.labels) and not markings.labels.has(none)
+  require estimate.follows_from(survey, markings)
   require fastest.fit_before(survey.record.size) and slowest.fit_before(survey.record.size)
 
   claim history.explains(survey)

@@ -7,21 +7,18 @@ pub proof fn right_work_never_misleads(attempt: Attempt, cell: Int) {
 
   require 0 <= cell < survey.record.size
   require every vein, rock in answer.rocks {
-    (attempt.labels[vein] else rock) == rock and attempt.cross(vein) != rock
+    (attempt.markings.labels[vein] else rock) == rock and attempt.cross(vein) != rock
   }
 
-  spec estimate = Estimate.of(survey, attempt.labels, crosses: attempt.crosses)
-  spec penciled = estimate.penciled_date(survey, attempt.labels, cell)
+  spec estimate = Estimate.of(survey, attempt.markings)
+  spec penciled = estimate.penciled_date(survey, attempt.markings.labels, cell)
   claim estimate.span(cell).has(answer.falls[cell])
   claim penciled is none or penciled == answer.falls[cell]
   claim attempt.clash() is none
 }
 
 // The page resumes what it has saved after every move, and so do a reload, another tab and Undo.
-spec fn Attempt.resumed(self) -> Attempt {
-  work = @work()
-  Attempt.resume(@puzzle, work.labels, crosses: work.crosses, trial: work.trial)
-}
+spec fn Attempt.resumed(self) -> Attempt { Attempt.resume(@puzzle, @work()) }
 
 // Resuming loses nothing.
 pub proof fn work_comes_back(attempt: Attempt) { claim attempt.resumed().work() == attempt.work() }

@@ -102,8 +102,9 @@ proof fn still_refuted(
   require earlier.can_refute(vein, rock, pace)
   claim later.can_refute(vein, rock, pace)
 
-  knew = Premises.of(earlier.survey, earlier.known, earlier.estimate, pace)
-  knows = Premises.of(later.survey, later.known, later.estimate, pace)
+  knew =
+    Premises.of(earlier.survey, Markings.without_crosses(earlier.known), earlier.estimate, pace)
+  knows = Premises.of(later.survey, Markings.without_crosses(later.known), later.estimate, pace)
   if pace == :fastest {
     argument.softer_falls_sooner(knew, knows)
   } else {
