@@ -8,7 +8,7 @@ import ./sharing { CopyLink }
 
 pub view Gallery(on.close) {
   fn begin_again(start: Start) {
-    if await session.begin_again(start) { await on.close() }
+    if await session.begin_again(start) is not :declined { await on.close() }
   }
 
   <dialog.Dialog class="wide-dialog" aria-label="Faces" on.close={on.close()}>

@@ -34,18 +34,25 @@ tested claim asking.open.is_empty() or @advice is some(:hint(_) | :clash(_))
 
 pub live progress: Progress = @saved.of(@face).progress
 
-// The seed and the work as this tab last knew them, which the history and the advice are about.
-var noticed: (Int, Work) = (@progress.seed, @progress.work())
-tested claim @noticed == (@progress.seed, @progress.work())
-
 // This is a value of its own so that the puzzle isn't remade at each label.
 live seed = @progress.seed
 pub live puzzle: Puzzle = Puzzle.make(@face.recipe(), @seed)
 
 pub live attempt: Attempt = Attempt.resume(@puzzle, @progress.work())
 
+// A puzzle and the work on it, without the counts of hints and checks.
+data Stake { face: Face, seed: Int, work: Work }
+
 // What the player stands to lose if this puzzle is replaced.
-live stake: (Face, Int, Work) = (@face, @seed, @attempt.work())
+live stake = Stake { face: @face, seed: @seed, work: @attempt.work() }
+
+// The same, with the work just as it's saved. This can change while `stake` doesn't, as when
+// another tab starts over after its labels were all taken off, and that too ends this tab's Undo.
+live saved_stake = Stake { face: @face, seed: @seed, work: @progress.work() }
+
+// What this tab last knew to be saved, which its Undo and its advice are about.
+var noticed = @saved_stake
+tested claim @noticed == @saved_stake
 
 pub live is_solved: Bool = @attempt.is_solved()
 
@@ -88,7 +95,7 @@ fn show_face(chosen: Face) {
   @selected = none
   forget_recent()
   @face = chosen
-  @noticed = (@progress.seed, @progress.work())
+  @noticed = @saved_stake
 }
 
 // The face is shown first, so that the player can see any work that the link would erase. If it has
@@ -98,7 +105,7 @@ pub fn open_link(link: Link) {
 
   // This comes round again only if another tab has changed the face, and then asks afresh.
   while @seed != link.number {
-    if not await begin_again(:linked(link.number)) {
+    if await begin_again(:linked(link.number)) is :declined {
       @saved.recall_last_played()
       return show_face(@saved.last_played)
     }
@@ -107,16 +114,16 @@ pub fn open_link(link: Link) {
   @saved.set_last_played(link.face)
 }
 
-// This is the only way to replace a puzzle. It returns false if the player would rather not. If
-// another tab has changed the face meanwhile, that change is shown instead.
-pub fn begin_again(start: Start) -> Bool {
-  consent = await seek_consent(start)
-  if consent == :refused { return false }
-  if consent == :outdated or not replace_puzzle(start) {
-    toasts.show("Nothing was erased, since another tab has changed this face.", duration: 10s)
-  }
+// It's `overtaken` if another tab changed the face first. That change is then shown instead.
+pub type Outcome = begun | declined | overtaken
 
-  true
+// This is the only way to replace a puzzle.
+pub fn begin_again(start: Start) -> Outcome {
+  consent = await seek_consent(start)
+  if consent == :refused { return :declined }
+  if consent == :given and replace_puzzle(start) { return :begun }
+  toasts.show("Nothing was erased, since another tab has changed this face.", duration: 10s)
+  :overtaken
 }
 
 type Consent = given | refused | outdated
@@ -245,11 +252,15 @@ fn play(move: Move) {
 
 fn save_work(work: Work) {
   dismiss_advice()
-  if save(@progress.with_work(work)) and @is_solved { celebrate() }
+  if save(@progress.with_work(work)) and @is_solved {
+    save_solved_mark()
+    celebrate()
+  }
 }
 
+fn save_solved_mark() { @saved.change(@face, it => it.was_solved = true) }
+
 fn celebrate() {
-  @saved.change(@face, it => it.was_solved = true)
   forget_recent()
   @selected = none
   film.play_or_pause()
@@ -259,7 +270,10 @@ fn celebrate() {
 fn save(next: Progress) -> Bool {
   (seen, before) = (copy @progress, copy @stake)
   is_saved = @saved.change(@face, it => it.replace(seen, next))
-  @noticed = (@progress.seed, @progress.work())
+
+  // `change` may first report a save that this tab had missed, which has to be compared with what
+  // the tab knew before. So this comes after it.
+  @noticed = @saved_stake
   if not is_saved { forget_recent() }
 
   // A hint or a check only changes a count, which doesn't make this the face last played.
@@ -269,8 +283,8 @@ fn save(next: Progress) -> Bool {
 
 // A save of another face, or of a count of hints or checks, has no bearing on this tab's play.
 fn notice_other_tab() {
-  if @noticed == (@progress.seed, @progress.work()) { return }
-  @noticed = (@progress.seed, @progress.work())
+  if @noticed == @saved_stake { return }
+  @noticed = @saved_stake
   forget_recent()
 }
 
