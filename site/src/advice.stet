@@ -1,12 +1,13 @@
 // The notebook's pages for a hint and for a check.
 import browser
+import ./advising { Advice }
 import ./asking { Place, Why }
 import ./chart { Chart }
 import ./ledger { Ledger }
 import ./rules/argument { Argument }
 import ./rules/deduction { Deduction }
 import ./rules/reason { Reason }
-import ./session { Advice }
+import ./session
 import ./wording
 
 pub view AdviceLeaf(advice: Advice) {
@@ -78,10 +79,10 @@ view Steps(argument: Argument, number: Int, supposed: Int?) {
   for index, step in argument.steps key index {
     place = Place { argument: number, step: index }
     <p class="step">
-      {wording.conclusion(@survey, session.working, supposed, argument.pace, step)}
+      {wording.conclusion(@survey, advising.working, supposed, argument.pace, step)}
     </p>
     <Winters
-      chart={Chart.of_step(@survey, session.estimate, argument, index)}
+      chart={Chart.of_step(@survey, advising.estimate, argument, index)}
       cell={step.cell}
       place={place}
     />
@@ -100,7 +101,7 @@ view Steps(argument: Argument, number: Int, supposed: Int?) {
 
 view Answer(why: Why, step_cell: Int) {
   live survey = session.puzzle.survey
-  live reason = Reason.of(@survey, session.working, session.estimate, why.limit)
+  live reason = Reason.of(@survey, advising.working, advising.estimate, why.limit)
   live trail = [step_cell] + why.from.asked.map(limit => limit.cell)
 
   <div class="answer" on.mount={element.scroll_into_view(block: :nearest)}>
@@ -108,9 +109,9 @@ view Answer(why: Why, step_cell: Int) {
       <strong>"Why “{why.note}”?"</strong>
       <small>"Asked from {@trail.map(cell => @survey.grid().name(cell)).join(" › ")}"</small>
     </header>
-    <p>{wording.explanation(@survey, session.working, @reason)}</p>
+    <p>{wording.explanation(@survey, advising.working, @reason)}</p>
     <Winters
-      chart={Chart.of_reason(@survey, session.estimate, @reason)}
+      chart={Chart.of_reason(@survey, advising.estimate, @reason)}
       cell={why.limit.cell}
       place={why.place()}
     />

@@ -4,6 +4,7 @@ import widgets/shortcuts
 import widgets/toasts
 import widgets/tooltips
 import ./advice { AdviceLeaf }
+import ./advising
 import ./board { Board }
 import ./commands
 import ./controls { Onward, Palette, Tools }
@@ -11,6 +12,7 @@ import ./gallery { Gallery }
 import ./help { Help }
 import ./inspector { Inspector, Solved, Welcome }
 import ./paint/brush { CanvasLettering, Lettering }
+import ./selection
 import ./session
 import ./sharing { BrowserCopier, Copier }
 import ./timeline { Timeline }
@@ -78,15 +80,15 @@ view Leaf() {
   live is_full_but_wrong = session.attempt.unlabeled() == 0 and not session.is_solved
 
   // In a trial, nothing is flagged until the player asks.
-  if @is_full_but_wrong and session.advice is none and session.attempt.trial is none {
+  if @is_full_but_wrong and advising.advice is none and session.attempt.trial is none {
     <p class="verdict wrong" role="status">
       "Every vein has a label, but they don't fit the record. Check will show where."
     </p>
   }
 
-  if session.advice is some(given) {
+  if advising.advice is some(given) {
     <AdviceLeaf advice={given}/>
-  } else if session.selected is some(cell) and session.selected_vein is some(vein) {
+  } else if selection.cell is some(cell) and selection.vein is some(vein) {
     <Inspector cell={cell} vein={vein}/>
   } else if session.is_solved {
     <Solved/>

@@ -1,10 +1,12 @@
 // The canvas that the face is drawn on.
 import browser
+import ./advising
 import ./asking
 import ./film
 import ./paint/layout { Layout }
 import ./paint/notes { Notes }
 import ./paint/scene { Scene }
+import ./selection
 import ./session
 
 pub view Board() {
@@ -17,7 +19,7 @@ pub view Board() {
   live hovered: Int? = if @pointer is some(point) { block_at(point, @size) } else { none }
 
   live penciled = List.filled_by(session.puzzle.survey.record.size, cell => {
-    session.estimate.penciled_date(session.puzzle.survey, session.working.labels, cell)
+    advising.estimate.penciled_date(session.puzzle.survey, advising.working.labels, cell)
   })
 
   live scene = Scene {
@@ -38,7 +40,7 @@ pub view Board() {
     penciled: @penciled,
     witnesses: witnesses(),
     asked: asking.open.map(why => why.limit.cell),
-    selected: session.selected,
+    selected: selection.cell,
     hovered: if film.is_playing { none } else { @hovered },
   }
 
@@ -63,7 +65,7 @@ pub view Board() {
     on.mount={measure(element)}
     on.pointerdown={@is_pressed = event.button == 0}
     on.pointerup={
-      if @is_pressed { session.select(block_at((event.x, event.y), @size)) }
+      if @is_pressed { selection.choose(block_at((event.x, event.y), @size)) }
       @is_pressed = false
     }
     on.pointermove={if not event.touch { @pointer = (event.x, event.y) }}
@@ -75,7 +77,7 @@ pub view Board() {
 }
 
 fn witnesses() -> List<Int> {
-  match session.advice {
+  match advising.advice {
     some(:hint(hint)) => hint.steps().map(step => step.cell)
     some(:clash(clash)) => clash.steps.map(step => step.cell)
     else => []

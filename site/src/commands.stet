@@ -1,9 +1,11 @@
 // The keyboard's shortcuts. The same list is shown in the help.
 import widgets/shortcuts { Command, Keys }
+import ./advising
 import ./film
 import ./rules/attempt { Ending }
 import ./rules/grid { Side }
 import ./rules/weather { Rock }
+import ./selection
 import ./session
 
 pub type Order =
@@ -55,10 +57,10 @@ pub fn run(order: Order) {
     :cross(rock) => session.cross_selected(rock)
     :suppose(rock) => session.suppose_selected(rock)
     :end_trial(ending) => session.end_trial(ending)
-    :move(side) => session.move_selection(side)
-    :let_go => session.select(none)
-    :hint => session.ask_for_hint()
-    :check => session.check_labels()
+    :move(side) => selection.move_toward(side)
+    :let_go => selection.let_go()
+    :hint => advising.ask_for_hint()
+    :check => advising.check_labels()
     :play => film.play_or_pause()
     :undo => session.undo()
     :redo => session.redo()

@@ -1,19 +1,21 @@
 // The notebook's buttons.
 import icons { Icon }
+import ./advising
 import ./rules/attempt { Ending, Trial }
 import ./rules/weather { Rock }
+import ./selection
 import ./session
 import ./sharing { CopyLink }
 
 // Pressing the rock that a vein already has takes the label off again, and likewise a cross.
 pub view Palette() {
-  live current: Rock? = if session.selected_vein is some(vein) {
+  live current: Rock? = if selection.vein is some(vein) {
     session.attempt.markings.labels[vein]
   } else {
     none
   }
 
-  live crossed: Rock? = if session.selected_vein is some(vein) {
+  live crossed: Rock? = if selection.vein is some(vein) {
     session.attempt.cross(vein)
   } else {
     none
@@ -87,13 +89,13 @@ view OpenTrial(trial: Trial) {
 pub view Tools() {
   <div class="tools">
     if session.attempt.trial is some(trial) { <OpenTrial trial={trial}/> }
-    <button disabled={not session.can_hint} on.click={session.ask_for_hint()}>
+    <button disabled={not advising.can_hint} on.click={advising.ask_for_hint()}>
       <Icon name={icons.lightbulb}/>"Hint"
     </button>
     <button
-      class.primary={session.can_check and session.attempt.unlabeled() == 0}
-      disabled={not session.can_check}
-      on.click={session.check_labels()}
+      class.primary={advising.can_check and session.attempt.unlabeled() == 0}
+      disabled={not advising.can_check}
+      on.click={advising.check_labels()}
     >
       <Icon name={icons.search_check}/>"Check"
     </button>

@@ -1,4 +1,5 @@
 // The passing of the winters. Until a face is solved, the film shows only what's known so far.
+import ./advising
 import ./rules/estimate { Estimate }
 import ./rules/weather { Winter, last_winter }
 import ./session
@@ -13,7 +14,7 @@ pub var is_playing = false
 pub live falls: Estimate = if session.is_solved {
   Estimate { earliest: session.puzzle.answer.falls, latest: session.puzzle.answer.falls }
 } else {
-  session.estimate
+  advising.estimate
 }
 
 pub live length: Winter = if session.is_solved {

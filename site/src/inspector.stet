@@ -1,4 +1,5 @@
 // The notebook's page on the chosen block, and the pages that it shows when there's none.
+import ./advising
 import ./chart { Chart }
 import ./ledger { Ledger }
 import ./rules/survey { hardness_at }
@@ -9,7 +10,7 @@ import ./wording
 pub view Inspector(cell: Int, vein: Int) {
   live survey = session.puzzle.survey
   live name = @survey.grid().name(cell)
-  live chart = Chart.of_block(@survey, session.estimate, cell)
+  live chart = Chart.of_block(@survey, advising.estimate, cell)
 
   <div class="leaf">
     <h3 aria-live="polite">

@@ -2,23 +2,16 @@
 import extra/undo
 import widgets/dialog
 import widgets/toasts
-import ./asking
+import ./advising
 import ./film
-import ./rules/argument { Argument }
 import ./rules/attempt { Attempt, Ending, Move, Work }
-import ./rules/deduction { Deduction }
-import ./rules/estimate { Estimate }
 import ./rules/faces { Face }
-import ./rules/grid { Side }
 import ./rules/link { Link, Number, last_number }
-import ./rules/markings { Markings }
 import ./rules/puzzle { Puzzle }
 import ./rules/weather { Rock }
 import ./saving { Progress, Standing }
+import ./selection
 import ./slots { slots }
-
-// The answer to the latest press of Hint or Check. It lasts until the work or the block changes.
-pub type Advice = hint(Deduction) | clash(Argument) | no_clash
 
 // New veins keep the face's shape, and make another puzzle in it.
 pub type Start = same_puzzle | first_puzzle | new_veins | linked(Number)
@@ -26,11 +19,7 @@ pub type Start = same_puzzle | first_puzzle | new_veins | linked(Number)
 live saved = slots(on.outside_change: notice_other_tab())
 
 pub var face: Face = @saved.last_played
-pub var selected: Int? = none
-pub var advice: Advice? = none
 pub var history = undo.History<Work>.new()
-
-tested claim asking.open.is_empty() or @advice is some(:hint(_) | :clash(_))
 
 pub live progress: Progress = @saved.of(@face).progress
 
@@ -56,35 +45,15 @@ tested claim @noticed == @saved_stake
 
 pub live is_solved: Bool = @attempt.is_solved()
 
-// While a hint is showing, the charts and the dates on the face go by the same markings as it does.
-pub live working: Markings = if @advice is some(:hint(_)) {
-  @attempt.markings_for_hints()
-} else {
-  @attempt.markings
-}
-
-pub live estimate: Estimate = Estimate.of(@puzzle.survey, @working)
-
-pub live selected_vein: Int? = if @selected is some(cell) {
-  @puzzle.survey.veins.at(cell)
-} else {
-  none
-}
-
-pub live can_label: Bool = @selected_vein is some(vein) and @attempt.allows(:label(vein, none))
+pub live can_label: Bool = selection.vein is some(vein) and @attempt.allows(:label(vein, none))
 
 pub fn can_cross(rock: Rock) -> Bool {
-  @selected_vein is some(vein) and @attempt.allows(:cross(vein, rock))
+  selection.vein is some(vein) and @attempt.allows(:cross(vein, rock))
 }
 
 pub fn can_suppose(rock: Rock) -> Bool {
-  @selected is some(cell) and @attempt.allows(:suppose(cell, rock))
+  selection.cell is some(cell) and @attempt.allows(:suppose(cell, rock))
 }
-
-pub live can_hint: Bool = @attempt.trial is none
-
-pub live can_check: Bool =
-  not @is_solved and @attempt.is_begun() and @advice is not some(:clash(_) | :no_clash)
 
 pub fn open_face(chosen: Face) {
   if chosen != @face { show_face(chosen) }
@@ -92,7 +61,7 @@ pub fn open_face(chosen: Face) {
 }
 
 fn show_face(chosen: Face) {
-  @selected = none
+  selection.let_go()
   forget_recent()
   @face = chosen
   @noticed = @saved_stake
@@ -163,36 +132,16 @@ fn replace_puzzle(start: Start) -> Bool {
     :linked(number) => number
   }
 
-  @selected = none
+  selection.let_go()
   forget_recent()
   save(Progress { seed: next_seed })
 }
 
 pub fn standing(of: Face) -> Standing { @saved.of(of).standing() }
 
-// Choosing open air chooses nothing.
-pub fn select(cell: Int?) {
-  dismiss_advice()
-  @selected = if cell is some(chosen) and @puzzle.survey.veins.at(chosen) is not none {
-    cell
-  } else {
-    none
-  }
-}
-
-// Moves to the next block that way, across any air. With nothing chosen, it picks the first block.
-pub fn move_selection(side: Side) {
-  veins = @puzzle.survey.veins
-  var cell = @selected else return select(veins.blocks(0).first())
-  loop {
-    cell = veins.grid.neighbor(cell, side) else return
-    if veins.at(cell) is not none { return select(cell) }
-  }
-}
-
-pub fn label_selected(rock: Rock?) { play(:label(@selected_vein else return, rock)) }
-pub fn cross_selected(rock: Rock) { play(:cross(@selected_vein else return, rock)) }
-pub fn suppose_selected(rock: Rock) { play(:suppose(@selected else return, rock)) }
+pub fn label_selected(rock: Rock?) { play(:label(selection.vein else return, rock)) }
+pub fn cross_selected(rock: Rock) { play(:cross(selection.vein else return, rock)) }
+pub fn suppose_selected(rock: Rock) { play(:suppose(selection.cell else return, rock)) }
 pub fn end_trial(ending: Ending) { play(:end_trial(ending)) }
 
 pub fn undo() {
@@ -205,42 +154,6 @@ pub fn redo() {
   if @history.redo(edit work) { save_work(work) }
 }
 
-pub fn ask_for_hint() {
-  if not @can_hint { return }
-  hint = @attempt.hint(@selected_vein) else return
-  var next = copy @progress
-  if not next.hinted.has(hint.vein) { next.hinted.push(hint.vein) }
-  if not save(next) { return }
-  film.rewind()
-  select(hint.first_block())
-  give_advice(:hint(hint))
-}
-
-pub fn check_labels() {
-  if not @can_check { return }
-  if not save(Progress { ..@progress, checks: @progress.checks.saturating_add(1) }) { return }
-  if @attempt.clash() is some(clash) {
-    film.rewind()
-    select(clash.steps[0].cell)
-    give_advice(:clash(clash))
-  } else {
-    give_advice(:no_clash)
-  }
-}
-
-// The heading is scrolled to last, so that it's what shows if the window is too short for both.
-fn give_advice(given: Advice) {
-  dismiss_advice()
-  @advice = given
-  Window.scroll_into_view("advice-opening")
-  Window.scroll_into_view("advice-heading")
-}
-
-fn dismiss_advice() {
-  @advice = none
-  asking.close_all()
-}
-
 // A move that changes anything is one step of Undo.
 fn play(move: Move) {
   var next = copy @attempt
@@ -251,7 +164,7 @@ fn play(move: Move) {
 }
 
 fn save_work(work: Work) {
-  dismiss_advice()
+  advising.dismiss()
   if save(@progress.with_work(work)) and @is_solved {
     save_solved_mark()
     celebrate()
@@ -262,12 +175,12 @@ fn save_solved_mark() { @saved.change(@face, it => it.was_solved = true) }
 
 fn celebrate() {
   forget_recent()
-  @selected = none
+  selection.let_go()
   film.play_or_pause()
 }
 
 // Returns false if this tab had missed another's save. It then shows that, and saves nothing.
-fn save(next: Progress) -> Bool {
+pub fn save(next: Progress) -> Bool {
   (seen, before) = (copy @progress, copy @stake)
   is_saved = @saved.change(@face, it => it.replace(seen, next))
 
@@ -291,6 +204,6 @@ fn notice_other_tab() {
 // What was done on one puzzle means nothing on another, or once another tab has changed it.
 fn forget_recent() {
   @history.clear()
-  dismiss_advice()
+  advising.dismiss()
   film.rewind()
 }
