@@ -4,6 +4,7 @@ import ./advising { Advice }
 import ./asking { Place, Why }
 import ./chart { Chart }
 import ./ledger { Ledger }
+import ./playing
 import ./rules/argument { Argument }
 import ./rules/deduction { Deduction }
 import ./rules/reason { Reason }
@@ -63,7 +64,7 @@ view Hint(hint: Deduction) {
   <button
     class="primary"
     on.click={
-      session.label_selected(hint.rock)
+      playing.label_selected(hint.rock)
       Window.focus("face")
     }
   >

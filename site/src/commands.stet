@@ -2,11 +2,11 @@
 import widgets/shortcuts { Command, Keys }
 import ./advising
 import ./film
+import ./playing
 import ./rules/attempt { Ending }
 import ./rules/grid { Side }
 import ./rules/weather { Rock }
 import ./selection
-import ./session
 
 pub type Order =
   | label(Rock)
@@ -52,17 +52,17 @@ fn command(id: Order, label: Str, keys: Keys) -> Command<Order> { Command { id, 
 
 pub fn run(order: Order) {
   match order {
-    :label(rock) => session.label_selected(rock)
-    :erase => session.label_selected(none)
-    :cross(rock) => session.cross_selected(rock)
-    :suppose(rock) => session.suppose_selected(rock)
-    :end_trial(ending) => session.end_trial(ending)
+    :label(rock) => playing.label_selected(rock)
+    :erase => playing.label_selected(none)
+    :cross(rock) => playing.cross_selected(rock)
+    :suppose(rock) => playing.suppose_selected(rock)
+    :end_trial(ending) => playing.end_trial(ending)
     :move(side) => selection.move_toward(side)
     :let_go => selection.let_go()
     :hint => advising.ask_for_hint()
     :check => advising.check_labels()
     :play => film.play_or_pause()
-    :undo => session.undo()
-    :redo => session.redo()
+    :undo => playing.undo()
+    :redo => playing.redo()
   }
 }

@@ -1,6 +1,8 @@
 // The notebook's buttons.
 import icons { Icon }
 import ./advising
+import ./playing
+import ./replacing
 import ./rules/attempt { Ending, Trial }
 import ./rules/weather { Rock }
 import ./selection
@@ -28,8 +30,8 @@ pub view Palette() {
         class.crossed={@crossed == rock}
         aria-label={rock.title}
         aria-pressed={@current == rock}
-        disabled={not session.can_label}
-        on.click={session.label_selected(if @current == rock { none } else { rock })}
+        disabled={not playing.can_label}
+        on.click={playing.label_selected(if @current == rock { none } else { rock })}
       >
         <span class="swatch">"{rock.hardness}"</span>
         <span>{rock.title}</span>
@@ -40,8 +42,8 @@ pub view Palette() {
         class="plain working"
         aria-label="Cross out {rock.name}"
         aria-pressed={@crossed == rock}
-        disabled={not session.can_cross(rock)}
-        on.click={session.cross_selected(rock)}
+        disabled={not playing.can_cross(rock)}
+        on.click={playing.cross_selected(rock)}
       >
         <Icon name={icons.x}/>"Cross out"
       </button>
@@ -50,8 +52,8 @@ pub view Palette() {
       <button
         class="plain working"
         aria-label="Suppose {rock.name}"
-        disabled={not session.can_suppose(rock)}
-        on.click={session.suppose_selected(rock)}
+        disabled={not playing.can_suppose(rock)}
+        on.click={playing.suppose_selected(rock)}
       >
         <Icon name={icons.flask_conical}/>"Suppose"
       </button>
@@ -66,7 +68,7 @@ pub view Onward() {
         "On to {next.title}"<Icon name={icons.arrow_right}/>
       </button>
     }
-    <button on.click={_ = await session.begin_again(:new_veins)}>
+    <button on.click={_ = await replacing.begin_again(:new_veins)}>
       <Icon name={icons.shuffle}/>"New veins"
     </button>
     <CopyLink/>
@@ -81,7 +83,7 @@ view OpenTrial(trial: Trial) {
       <strong>{trial.rock.name}</strong>
     </p>
     for ending in Ending.all {
-      <button class="small" on.click={session.end_trial(ending)}>{ending.title}</button>
+      <button class="small" on.click={playing.end_trial(ending)}>{ending.title}</button>
     }
   </div>
 }
@@ -103,8 +105,8 @@ pub view Tools() {
       class="ghost icon end"
       aria-label="Undo"
       data-tip="Undo"
-      disabled={not session.history.can_undo()}
-      on.click={session.undo()}
+      disabled={not playing.history.can_undo()}
+      on.click={playing.undo()}
     >
       <Icon name={icons.undo_2}/>
     </button>
@@ -112,8 +114,8 @@ pub view Tools() {
       class="ghost icon"
       aria-label="Redo"
       data-tip="Redo"
-      disabled={not session.history.can_redo()}
-      on.click={session.redo()}
+      disabled={not playing.history.can_redo()}
+      on.click={playing.redo()}
     >
       <Icon name={icons.redo_2}/>
     </button>

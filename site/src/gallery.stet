@@ -1,14 +1,15 @@
 // The dialog in which a player picks a face, or begins the present one again.
 import icons { Icon }
 import widgets/dialog
+import ./replacing { Start }
 import ./rules/carving { Carving }
 import ./rules/faces { Face }
-import ./session { Start }
+import ./session
 import ./sharing { CopyLink }
 
 pub view Gallery(on.close) {
   fn begin_again(start: Start) {
-    if await session.begin_again(start) is not :declined { await on.close() }
+    if await replacing.begin_again(start) is not :declined { await on.close() }
   }
 
   <dialog.Dialog class="wide-dialog" aria-label="Faces" on.close={on.close()}>

@@ -3,6 +3,7 @@ import browser
 import icons { Icon }
 import router
 import widgets/toasts
+import ./replacing
 import ./rules/link { Link }
 import ./session
 
@@ -52,8 +53,23 @@ pub fn follow_link() {
       _ = await Window.next_frame()
       toasts.show("That link isn't a puzzle.", kind: :warning, duration: 10s)
     }
-    :link(given) => await session.open_link(given)
+    :link(given) => await open_link(given)
   }
 
   router.replace(Href.on_this_site(link.plain(router.url)) else "/")
+}
+
+// The face is shown first, so that the player can see any work that the link would erase. If it has
+// the link's puzzle already, that work is kept.
+fn open_link(link: Link) {
+  session.show_face(link.face)
+
+  // This comes round again only if another tab has changed the face, and then asks afresh.
+  while session.seed != link.number {
+    if await replacing.begin_again(:linked(link.number)) is :declined {
+      return session.show_last_played()
+    }
+  }
+
+  session.mark_last_played(link.face)
 }
