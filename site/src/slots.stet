@@ -1,5 +1,9 @@
 // Where the saves are kept. A browser has no lock on its storage, so two tabs that write one key
 // together can undo each other. That's why each face has a key of its own.
+//
+// The six faces have to be spelled out. A slot is a helper, which needs a `live` line to itself,
+// and can't be put in a list or returned, so `of` and `change` each pick one by a `match`. And Stet
+// only checks that a key is still read (see saved/) if the call gives it as a literal.
 import storage
 import ./rules/faces { Face }
 import ./saving { FaceSave, OldSave }
