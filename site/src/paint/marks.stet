@@ -15,7 +15,22 @@ pub const witness_color = "#ff7d9c"
 const asked_color = "#9cf08a"
 const cross_color = "#e8594c"
 
+const cream = "#fff8e8"
+const ink = "#1b1d29"
 const casing_color = "rgb(20 23 36 / 0.5)"
+
+// These are fractions of a block. An outline runs a little way inside the rock, so that it hides no
+// seam. A penciled date reaches farther from its center than half its size, if it has two digits.
+const outline_inset = 0.14
+const pencil_size = 0.42
+const pencil_reach = pencil_size * 2.0 / 3.0
+
+// These are pixels. A penciled date stops shrinking while it can still be read.
+const smallest_pencil_size = 12.0
+const smallest_pencil_reach = smallest_pencil_size / 2.0 + 0.5
+const plaque_rim = 1.5
+const ring_overhang = 2.0
+const ring_casing = 1.5
 
 // Draws round the rock that was still standing once this winter was over. The second outline is
 // dashed, so that both show where they run together.
@@ -27,8 +42,7 @@ pub fn paint_outline(pen: Pen, layout: Layout, survey: Survey, winter: Winter) {
     pen.set_line_dash([layout.block * 0.26, layout.block * 0.24])
   }
 
-  // The line runs a little way inside the rock, so that it hides no seam.
-  trace_border(pen, layout, is_standing, 0.14, skips_mountain: true)
+  trace_border(pen, layout, is_standing, outline_inset, skips_mountain: true)
   color = if is_first { first_outline_color } else { second_outline_color }
   stroke_cased(pen, color, (layout.block * 0.06).clamp(1.5, 3.5))
   pen.restore()
@@ -50,11 +64,11 @@ fn plaque_radius(layout: Layout) -> F64 { max(layout.block * 0.3, 8.0) }
 pub fn paint_date(pen: Pen, layout: Layout, cell: Int, date: Winter) {
   (x, y) = layout.point(cell, 0.5, 0.5)
   radius = plaque_radius(layout)
-  pen.fill_style = "#fff8e8"
-  fill_circle(pen, x, y, radius + 1.5)
-  pen.fill_style = "#1b1d29"
+  pen.fill_style = cream
+  fill_circle(pen, x, y, radius + plaque_rim)
+  pen.fill_style = ink
   fill_circle(pen, x, y, radius)
-  pen.fill_style = "#fff8e8"
+  pen.fill_style = cream
   pen.font = "700 {radius * 1.2}px {sans}"
   write_centered(pen, "{date}", x, y + radius * 0.07)
 }
@@ -68,7 +82,7 @@ pub fn paint_penciled_date(
 ) {
   (x, y) = layout.point(cell, 0.5, 0.53)
   pen.fill_style = if is_on_dark { "#eef3ff" } else { "#2a1c14" }
-  pen.font = "italic 600 {max(layout.block * 0.42, 12.0)}px {serif}"
+  pen.font = "italic 600 {max(layout.block * pencil_size, smallest_pencil_size)}px {serif}"
   write_centered(pen, "{date}", x, y)
 }
 
@@ -83,7 +97,7 @@ pub fn paint_hatching(pen: Pen, layout: Layout, cell: Int, opacity: F64, spares_
   pen.begin_path()
   pen.rect(0.07, 0.07, 0.86, 0.86)
   if spares_center {
-    radius = max(0.28, 6.5 / layout.block)
+    radius = max(pencil_reach, smallest_pencil_reach / layout.block)
     pen.move_to(0.5 + radius, 0.5)
     pen.arc(0.5, 0.5, radius, 0, tau)
   }
@@ -108,7 +122,7 @@ pub fn paint_hatching(pen: Pen, layout: Layout, cell: Int, opacity: F64, spares_
 pub fn paint_cross(pen: Pen, layout: Layout, center: (F64, F64), rock: Rock) {
   (x, y) = center
   size = max(layout.block * 0.5, 12.0)
-  pen.fill_style = "#fff8e8"
+  pen.fill_style = cream
   fill_circle(pen, x, y, size * 0.56)
 
   // The stroke goes under the letter, which would be lost under it on a phone.
@@ -118,7 +132,7 @@ pub fn paint_cross(pen: Pen, layout: Layout, center: (F64, F64), rock: Rock) {
   pen.stroke_style = cross_color
   pen.line_width = size * 0.1
   pen.stroke()
-  pen.fill_style = "#1b1d29"
+  pen.fill_style = ink
   pen.font = "700 {size * 0.86}px {sans}"
   write_centered(pen, rock.title.first_bytes(1), x, y + size * 0.05)
 }
@@ -128,7 +142,7 @@ pub fn paint_pin(pen: Pen, layout: Layout, cell: Int) {
   (x, y) = layout.point(cell, 0.76, 0.76)
   pen.fill_style = "rgb(20 23 36 / 0.7)"
   fill_circle(pen, x, y, layout.block * 0.055 + 1.0)
-  pen.fill_style = "#fff8e8"
+  pen.fill_style = cream
   fill_circle(pen, x, y, layout.block * 0.04)
 }
 
@@ -140,28 +154,33 @@ pub fn paint_wash(pen: Pen, layout: Layout, members: [Bool], color: Str) {
   }
 }
 
-// How far a ring reaches from its block's center. On a small face, a plaque is wider than its
-// block.
-pub fn ring_reach(layout: Layout, survey: Survey, cell: Int) -> F64 {
-  reach = layout.block * 0.5 + 2.0
-  if survey.date(cell) is none { reach } else { max(reach, plaque_radius(layout) + 3.5) }
+// How far a ring reaches from its block's center. It overhangs the block, so that it shows outside
+// any outline, and it overhangs a plaque too, which on a small face is wider than its block.
+fn ring_reach(layout: Layout, survey: Survey, cell: Int) -> F64 {
+  plaque = if survey.date(cell) is none { 0.0 } else { plaque_radius(layout) + plaque_rim }
+  max(layout.block * 0.5, plaque) + ring_overhang
 }
 
-// A ring is a band round a block's edge, wide enough to show outside any outline that's drawn on
-// it. It leaves room for a penciled date.
+// A ring comes in as far as an outline would run, unless its casing would touch a penciled date.
+fn ring_hollow(layout: Layout) -> F64 {
+  max(layout.block * (0.5 - outline_inset), smallest_pencil_reach + ring_casing / 2.0)
+}
+
+// A ring is a band round a block's edge.
 pub fn paint_ring(pen: Pen, layout: Layout, survey: Survey, cell: Int, color: Str) {
   pen.begin_path()
   add_square(pen, layout, cell, ring_reach(layout, survey, cell), 0.1)
-  add_square(pen, layout, cell, max(layout.block * 0.36, 7.25), 0.2)
+  add_square(pen, layout, cell, ring_hollow(layout), 0.2)
   pen.stroke_style = casing_color
-  pen.line_width = 1.5
+  pen.line_width = ring_casing
   pen.stroke()
   pen.fill_style = color
   pen.fill(:evenodd)
 }
 
-// Marks a block that's been asked about.
-pub fn paint_frame(pen: Pen, layout: Layout, cell: Int, reach: F64) {
+// Marks a block that's been asked about, at its edge or else just outside its ring.
+pub fn paint_frame(pen: Pen, layout: Layout, survey: Survey, cell: Int, has_ring: Bool) {
+  reach = if has_ring { ring_reach(layout, survey, cell) + 1.0 } else { layout.block * 0.5 }
   pen.begin_path()
   add_square(pen, layout, cell, reach, 0.12)
   stroke_cased(pen, asked_color, (layout.block * 0.09).clamp(2.5, 5.0))
@@ -171,25 +190,4 @@ pub fn paint_frame(pen: Pen, layout: Layout, cell: Int, reach: F64) {
 fn add_square(pen: Pen, layout: Layout, cell: Int, reach: F64, rounding: F64) {
   (x, y) = layout.point(cell, 0.5, 0.5)
   pen.round_rect(x - reach, y - reach, 2.0 * reach, 2.0 * reach, layout.block * rounding)
-}
-
-// The eye is only light and shadow in a hollow, and isn't a block.
-pub fn paint_eye(pen: Pen, layout: Layout, cell: Int) {
-  (x, y) = layout.point(cell, 0.0, 0.0)
-  pen.save()
-  pen.translate(x, y)
-  pen.scale(layout.block, layout.block)
-  pen.fill_style = "#10131e"
-  pen.fill_rect(0, 0, 1, 1)
-  pen.begin_path()
-  pen.move_to(0.07, 0.56)
-  pen.quadratic_curve_to(0.42, 0.0, 0.95, 0.54)
-  pen.quadratic_curve_to(0.46, 0.92, 0.07, 0.56)
-  pen.fill_style = "#f3dfc0"
-  pen.fill()
-  pen.fill_style = "#10131e"
-  fill_circle(pen, 0.37, 0.49, 0.2)
-  pen.fill_style = "#ffffff"
-  fill_circle(pen, 0.3, 0.44, 0.045)
-  pen.restore()
 }

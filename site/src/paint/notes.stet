@@ -141,12 +141,9 @@ fn Notes.paint_attention(self, pen: Pen, layout: Layout, survey: Survey) {
   if has_room { @paint_frames(pen, layout, survey) }
 }
 
-// A frame is at its block's edge, or else just outside its ring.
 fn Notes.paint_frames(self, pen: Pen, layout: Layout, survey: Survey) {
   for cell in @asked {
-    outside_ring = marks.ring_reach(layout, survey, cell) + 1.0
-    reach = if @witnesses.has(cell) { outside_ring } else { layout.block * 0.5 }
-    marks.paint_frame(pen, layout, cell, reach)
+    marks.paint_frame(pen, layout, survey, cell, @witnesses.has(cell))
   }
 }
 

@@ -29,7 +29,7 @@ pub fn Scene.paint_background(self, pen: Pen, layout: Layout) {
   }
 
   for cell in 0..layout.grid.size() {
-    if @is_eye(cell) { marks.paint_eye(pen, layout, cell) }
+    if @is_eye(cell) { scenery.paint_eye(pen, layout, cell) }
   }
 
   for stone in stones {

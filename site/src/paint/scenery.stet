@@ -1,4 +1,5 @@
 // The landscape around the face: a dawn sky, far ranges, pines, and the mountain it's carved from.
+// The eye is here too, since it plays no part in the puzzle.
 import browser
 import ../rules/grid { column_name }
 import ./brush { Pen, downward, fill_circle, fill_polygon, noise, sans, write_centered }
@@ -144,4 +145,25 @@ fn paint_names(pen: Pen, layout: Layout) {
       layout.top + (F64(row) + 0.5) * layout.block,
     )
   }
+}
+
+// The eye is only light and shadow in a hollow, and isn't a block.
+pub fn paint_eye(pen: Pen, layout: Layout, cell: Int) {
+  (x, y) = layout.point(cell, 0.0, 0.0)
+  pen.save()
+  pen.translate(x, y)
+  pen.scale(layout.block, layout.block)
+  pen.fill_style = "#10131e"
+  pen.fill_rect(0, 0, 1, 1)
+  pen.begin_path()
+  pen.move_to(0.07, 0.56)
+  pen.quadratic_curve_to(0.42, 0.0, 0.95, 0.54)
+  pen.quadratic_curve_to(0.46, 0.92, 0.07, 0.56)
+  pen.fill_style = "#f3dfc0"
+  pen.fill()
+  pen.fill_style = "#10131e"
+  fill_circle(pen, 0.37, 0.49, 0.2)
+  pen.fill_style = "#ffffff"
+  fill_circle(pen, 0.3, 0.44, 0.045)
+  pen.restore()
 }
