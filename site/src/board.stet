@@ -3,6 +3,7 @@ import browser
 import ./advising
 import ./asking
 import ./film
+import ./paint/attention { Attention }
 import ./paint/layout { Layout }
 import ./paint/notes { Notes }
 import ./paint/scene { Scene }
@@ -38,10 +39,12 @@ pub view Board() {
     crosses: List.filled_by(@vein_count, vein => session.attempt.cross(vein)),
     provisional: List.filled_by(@vein_count, vein => session.attempt.is_provisional(vein)),
     penciled: @penciled,
-    witnesses: witnesses(),
-    asked: asking.open.map(why => why.limit.cell),
-    selected: selection.cell,
-    hovered: if film.is_playing { none } else { @hovered },
+    attention: Attention {
+      witnesses: witnesses(),
+      asked: asking.open.map(why => why.limit.cell),
+      selected: selection.cell,
+      hovered: if film.is_playing { none } else { @hovered },
+    },
   }
 
   fn measure(canvas: HTMLCanvasElement) {

@@ -32,6 +32,9 @@ const plaque_rim = 1.5
 const ring_overhang = 2.0
 const ring_casing = 1.5
 
+// On a block of this many pixels, about one of a ring still shows past a neighbor's frame.
+const smallest_block_for_both = 24.0
+
 // Draws round the rock that was still standing once this winter was over. The second outline is
 // dashed, so that both show where they run together.
 pub fn paint_outline(pen: Pen, layout: Layout, survey: Survey, winter: Winter) {
@@ -185,6 +188,10 @@ pub fn paint_frame(pen: Pen, layout: Layout, survey: Survey, cell: Int, has_ring
   add_square(pen, layout, cell, reach, 0.12)
   stroke_cased(pen, asked_color, (layout.block * 0.09).clamp(2.5, 5.0))
 }
+
+// A frame runs along the middle of its neighbor's ring. A ring gets thinner with its block, but a
+// frame stops doing so, and would cover all of one on a small face.
+pub fn frame_would_hide_ring(layout: Layout) -> Bool { layout.block < smallest_block_for_both }
 
 // `rounding` is a fraction of a block.
 fn add_square(pen: Pen, layout: Layout, cell: Int, reach: F64, rounding: F64) {
