@@ -24,7 +24,7 @@ pub view AdviceLeaf(advice: Advice) {
         <p>
           "Here's the first place where your {@suspects} part ways with the record. The fault may be in this vein, in the rock that covers it, or farther out."
         </p>
-        <div class="refutation"><Steps argument={clash} number={0} supposed={none}/></div>
+        <div class="refutation"><Steps argument={clash} number={0} hinted={none}/></div>
       }
       :no_clash => {
         <h3 id="advice-heading">"Nothing clashes so far"</h3>
@@ -57,8 +57,8 @@ view Hint(hint: Deduction) {
   }
   for number, refutation in hint.refutations key refutation.rock {
     <div class="refutation">
-      <h4>{wording.supposition(refutation)}</h4>
-      <Steps argument={refutation.argument} number={number} supposed={hint.vein}/>
+      <h4>{wording.assumption(refutation)}</h4>
+      <Steps argument={refutation.argument} number={number} hinted={hint.vein}/>
     </div>
   }
   <button
@@ -72,15 +72,14 @@ view Hint(hint: Deduction) {
   </button>
 }
 
-// `number` tells a hint's two arguments apart. `supposed` is the vein whose rock is being tried
-// out.
-view Steps(argument: Argument, number: Int, supposed: Int?) {
+// `number` tells a hint's two arguments apart. `hinted` is the vein that a hint is about.
+view Steps(argument: Argument, number: Int, hinted: Int?) {
   live survey = session.puzzle.survey
 
   for index, step in argument.steps key index {
     place = Place { argument: number, step: index }
     <p class="step">
-      {wording.conclusion(@survey, advising.working, supposed, argument.pace, step)}
+      {wording.conclusion(@survey, advising.working, hinted, argument.pace, step)}
     </p>
     <Winters
       chart={Chart.of_step(@survey, advising.estimate, argument, index)}

@@ -29,7 +29,7 @@ pub live estimate: Estimate = Estimate.of(session.puzzle.survey, @working)
 pub live can_hint: Bool = session.attempt.trial is none
 
 pub live can_check: Bool = not session.is_solved
-  and session.attempt.is_begun()
+  and session.attempt.is_marked_now()
   and @advice is not some(:clash(_) | :no_clash)
 
 pub fn ask_for_hint() {

@@ -75,7 +75,7 @@ test "Why shows that a neighbor was gone, and a second press closes it" {
   expect headings(tab).is_empty()
 }
 
-test "a chain of Why can come back to the vein on trial, which counts as unlabeled" {
+test "a chain of Why can come back to the hinted vein, which counts as unlabeled" {
   set_time_limit(120s)
   tab = open_game()
 

@@ -63,20 +63,20 @@ pub fn Chart.of_step(survey: Survey, estimate: Estimate, argument: Argument, ind
   Chart.of_reason(survey, estimate, reason_in_step(survey, argument, index))
 }
 
-// Whatever a step's chart asks is a limit that has an answer. The markings `tried` may be any.
+// Whatever a step's chart asks is a limit that has an answer. The markings `assumed` may be any.
 pub proof fn steps_ask_what_has_an_answer(
   survey: Survey,
   markings: Markings,
-  tried: Markings,
+  assumed: Markings,
   argument: Argument,
   index: Int,
 ) {
-  require markings.labels.size == survey.veins.count() == tried.labels.size
+  require markings.labels.size == survey.veins.count() == assumed.labels.size
   require 0 <= index < argument.steps.size
 
   spec estimate = Estimate.of(survey, markings)
 
-  require Premises.of(survey, tried, estimate, argument.pace).are_refuted_by(argument.steps, none)
+  require Premises.of(survey, assumed, estimate, argument.pace).are_refuted_by(argument.steps, none)
 
   claim if Chart.of_step(survey, estimate, argument, index) returns chart {
     every bar in chart.bars {

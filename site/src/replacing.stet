@@ -10,13 +10,13 @@ import ./session
 pub type Start = same_puzzle | first_puzzle | new_veins | linked(Number)
 
 // It's `overtaken` if another tab changed the face first. That change is then shown instead.
-pub type Outcome = begun | declined | overtaken
+pub type Outcome = replaced | declined | overtaken
 
 // This is the only way to replace a puzzle.
 pub fn begin_again(start: Start) -> Outcome {
   consent = await seek_consent(start)
   if consent == :refused { return :declined }
-  if consent == :given and replace_puzzle(start) { return :begun }
+  if consent == :given and replace_puzzle(start) { return :replaced }
   toasts.show("Nothing was erased, since another tab has changed this face.", duration: 10s)
   :overtaken
 }
@@ -25,12 +25,12 @@ type Consent = given | refused | outdated
 
 fn seek_consent(start: Start) -> Consent {
   // No single press throws away a puzzle that has the player's labels or crosses.
-  claim if result == :given and (old session.attempt).is_begun() { dialog.confirm returned true }
+  claim if result == :given and (old session.attempt).is_marked_now() { dialog.confirm returned true }
 
   // A yes counts only for the puzzle and the work that were there when it was asked for.
   claim if result == :given { session.stake == old session.stake }
 
-  if not session.attempt.is_begun() { return :given }
+  if not session.attempt.is_marked_now() { return :given }
   asked_about = copy session.stake
   lost = if session.attempt.shows_a_cross() { "labels and crosses" } else { "labels" }
   detail = if start is :linked(number) {

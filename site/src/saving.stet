@@ -41,6 +41,10 @@ pub fn Progress.with_work(self, work: Work) -> Progress {
   Progress { ..self, labels, crosses, trial: work.trial }
 }
 
+// Any move saves an entry for every vein, and only beginning again empties the lists. So unlike
+// `Attempt.is_marked_now`, this stays true once the last label is taken off.
+fn Progress.was_ever_marked(self) -> Bool { not @labels.is_empty() or not @crosses.is_empty() }
+
 pub fn OldSave.of(self, face: Face) -> FaceSave {
   FaceSave {
     progress: @progress.get(face.name) else Progress { seed: face.first_seed },
@@ -68,5 +72,5 @@ pub table Standing | title: Str {
 
 pub fn FaceSave.standing(self) -> Standing {
   if @was_solved { return :solved }
-  if @progress.labels.is_empty() and @progress.crosses.is_empty() { :untouched } else { :begun }
+  if @progress.was_ever_marked() { :begun } else { :untouched }
 }

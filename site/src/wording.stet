@@ -71,7 +71,7 @@ pub fn hardness_limits(survey: Survey, cell: Int) -> Text {
   if span.latest > survey.outlines.second { above } else { "{above}, and {within}" }
 }
 
-pub fn supposition(refutation: Refutation) -> Text {
+pub fn assumption(refutation: Refutation) -> Text {
   if refutation.rock != :medium { return "Suppose it were {refutation.rock.name}" }
   if refutation.argument.pace == :slowest {
     "Suppose it were medium or soft"
@@ -80,28 +80,28 @@ pub fn supposition(refutation: Refutation) -> Text {
   }
 }
 
-// `supposed` is the vein whose rock the argument is trying out.
+// `hinted` is the vein whose rock a hint's argument assumes. A check has none.
 pub fn conclusion(
   survey: Survey,
   markings: Markings,
-  supposed: Int?,
+  hinted: Int?,
   pace: Pace,
   step: Step,
 ) -> Text {
   require markings.labels.size == survey.veins.count() and 0 <= step.cell < survey.record.size
 
-  // A block's rock is stated as a fact just when it has a label that isn't being tried out. Its
+  // A block's rock is stated as a fact just when it has a label, outside the hinted vein. Its
   // cross is named just when the count relies on that.
   claim if survey.veins.at(step.cell) is some(vein) {
     is_crossed = is_narrowed(markings, pace, vein)
-    result.starts_with("Being ") == (supposed != vein and markings.labels[vein] is not none)
+    result.starts_with("Being ") == (hinted != vein and markings.labels[vein] is not none)
       and result.starts_with("Even if ")
-        == (supposed != vein and markings.labels[vein] is none and not is_crossed)
+        == (hinted != vein and markings.labels[vein] is none and not is_crossed)
       and result.starts_with("With {pace.unlabeled.name} crossed out, even if ")
-        == (supposed != vein and is_crossed)
+        == (hinted != vein and is_crossed)
   }
 
-  subject = introduce(survey, markings, supposed, pace, step.cell, step.hardness)
+  subject = introduce(survey, markings, hinted, pace, step.cell, step.hardness)
   winter = telling_winter(survey, pace, step)
   if pace == :slowest {
     "{subject} would be gone by winter {winter}, when its wear reaches {step.hardness}."
@@ -110,7 +110,7 @@ pub fn conclusion(
   }
 }
 
-// The answer to a "Why?". It supposes nothing, so it says what is, and not what would be.
+// The answer to a "Why?". It assumes nothing, so it says what is, and not what would be.
 pub fn explanation(survey: Survey, markings: Markings, reason: Reason) -> Text {
   require markings.labels.size == survey.veins.count()
     and 0 <= reason.limit.cell < survey.record.size
@@ -135,7 +135,7 @@ pub fn explanation(survey: Survey, markings: Markings, reason: Reason) -> Text {
 fn introduce(
   survey: Survey,
   markings: Markings,
-  supposed: Int?,
+  hinted: Int?,
   pace: Pace,
   cell: Int,
   hardness: Hardness,
@@ -143,7 +143,7 @@ fn introduce(
   name = survey.grid().name(cell)
   vein = survey.veins.at(cell) else panic("a step is about air")
   rock = Rock.all.first_where(it => it.hardness == hardness) else panic("a step is about air")
-  if supposed == vein {
+  if hinted == vein {
     "Then {name}"
   } else if markings.labels[vein] is not none {
     "Being {rock.name}, {name}"

@@ -99,7 +99,7 @@ test "every hint reads as a true argument, and owns up to the rocks that it does
       }
     }
 
-    headings = hint.refutations.map(supposition).join(" ")
+    headings = hint.refutations.map(assumption).join(" ")
     expect Rock.all.filter(rock => not headings.contains(rock.name)) == [hint.rock]
   }
 }

@@ -123,8 +123,9 @@ pub fn Attempt.is_provisional(self, vein: Int) -> Bool {
     or (@markings.labels[vein] is none and @markings.crosses[vein] != before.crosses[vein])
 }
 
-// Whether the player has labeled or crossed out anything.
-pub fn Attempt.is_begun(self) -> Bool {
+// Whether any label or cross of the player's is on the face, to be checked or erased. A face can be
+// Begun without one (see `Progress.was_ever_marked`).
+pub fn Attempt.is_marked_now(self) -> Bool {
   claim result == any vein, label in @markings.labels {
     (label is not none and not @is_given(vein)) or @markings.crosses[vein] is not none
   }

@@ -102,7 +102,7 @@ test "a second cross labels the vein with the third rock, and the first stays un
   attempt.play(:cross(e1, first))
   expect attempt.cross(e1) == first
     and attempt.markings.labels == first_puzzle(:child).givens
-    and attempt.is_begun()
+    and attempt.is_marked_now()
   attempt.play(:cross(e1, second))
   expect attempt.markings.labels[e1] == third and attempt.cross(e1) is none
   expect not attempt.allows(:cross(e1, first))
@@ -112,7 +112,7 @@ test "a second cross labels the vein with the third rock, and the first stays un
   // Either of these takes the cross off.
   attempt.play(each(Move.cross(e1, first), Move.label(e1, first)))
   attempt.play(:label(e1, none))
-  expect attempt.cross(e1) is none and not attempt.is_begun()
+  expect attempt.cross(e1) is none and not attempt.is_marked_now()
 }
 
 test "a hint argues as if there were no crosses, and puts a wrong one first" {

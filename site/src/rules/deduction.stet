@@ -89,11 +89,11 @@ pub spec fn Inquiry.bears_out(self, deduction: Deduction) -> Bool {
 spec fn Inquiry.upholds(self, refutation: Refutation, vein: Int) -> Bool {
   Argument { pace, steps } = refutation.argument
   0 <= vein < @known.size
-    and @supposing(vein, refutation.rock, pace).are_refuted_by(steps, none)
+    and @assuming(vein, refutation.rock, pace).are_refuted_by(steps, none)
     and @survey.veins.at(steps[0].cell) == vein
 }
 
-spec fn Inquiry.supposing(self, vein: Int, rock: Rock, pace: Pace) -> Premises {
+spec fn Inquiry.assuming(self, vein: Int, rock: Rock, pace: Pace) -> Premises {
   require 0 <= vein < @known.size
 
   Premises.of(
@@ -116,7 +116,7 @@ pub proof fn shown_steps_force(inquiry: Inquiry, deduction: Deduction) {
       }
     }
   } by {
-    premises = inquiry.supposing(deduction.vein, refutation.rock, refutation.argument.pace)
+    premises = inquiry.assuming(deduction.vein, refutation.rock, refutation.argument.pace)
     steps_suffice(premises, refutation.argument.steps, history)
   }
 }
@@ -148,7 +148,7 @@ pub spec fn Inquiry.settles(self, vein: Int) -> Bool {
 }
 
 spec fn Inquiry.can_refute(self, vein: Int, rock: Rock, pace: Pace) -> Bool {
-  0 <= vein < @known.size and @supposing(vein, rock, pace).break_in(vein, @reach)
+  0 <= vein < @known.size and @assuming(vein, rock, pace).break_in(vein, @reach)
 }
 
 // Whether the vein has this rock in every history that fits the record and what's known.
@@ -167,10 +167,10 @@ fn Inquiry.refute(self, vein: Int, rock: Rock, pace: Pace) -> Refutation? {
 
   claim (result is not none) == @can_refute(vein, rock, pace)
 
-  var supposed = Markings.without_crosses(@known)
-  supposed.labels[vein] = rock
-  premises = Premises.of(@survey, supposed, @estimate, pace)
-  prove identical(premises, @supposing(vein, rock, pace))
+  var assumed = Markings.without_crosses(@known)
+  assumed.labels[vein] = rock
+  premises = Premises.of(@survey, assumed, @estimate, pace)
+  prove identical(premises, @assuming(vein, rock, pace))
 
   blocks = @survey.veins.blocks(vein)
     .sorted_by(cell => (@survey.date(cell) is none, @estimate.earliest[cell]))

@@ -15,7 +15,7 @@ fn fingerprint(face: Face, seed: Int) -> u32 {
 }
 
 // A save holds only a seed and its labels, and a link only the seed. If these change on purpose,
-// give the storage slot in session.stet a new key, and keep the old puzzles for the old links.
+// give the slots in slots.stet new keys, and keep the old puzzles for the old links.
 test "a saved seed makes the puzzle that it always has" {
   expect Face.all.map(face => fingerprint(face, face.first_seed))
     == [135815875, 2965080409, 626936, 3844663641, 674851080, 2476140760]

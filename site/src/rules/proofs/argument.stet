@@ -132,16 +132,16 @@ pub spec fn Premises.are_spent_at(self, cell: Int) -> Bool {
   not @contradict(step) and @is_as_tight(@falls[cell], step.fall)
 }
 
-// A replay has already counted the winters of each block whose rock isn't on trial.
-pub proof fn replay_is_spent(known: Premises, supposed: Premises, history: History, cell: Int) {
+// A replay has already counted the winters of each block whose rock isn't being assumed.
+pub proof fn replay_is_spent(known: Premises, assumed: Premises, history: History, cell: Int) {
   require known.are_replayed() and known.allow(history) and 0 <= cell < known.falls.size
-  require identical(supposed.survey, known.survey)
-    and supposed.pace == known.pace
-    and supposed.falls == known.falls
-  require supposed.hardness(cell) == known.hardness(cell)
-  claim supposed.are_spent_at(cell)
+  require identical(assumed.survey, known.survey)
+    and assumed.pace == known.pace
+    and assumed.falls == known.falls
+  require assumed.hardness(cell) == known.hardness(cell)
+  claim assumed.are_spent_at(cell)
 
-  prove is_limit(known.pace, supposed.count_winters(cell, none).fall, history.falls[cell])
+  prove is_limit(known.pace, assumed.count_winters(cell, none).fall, history.falls[cell])
 }
 
 spec fn Premises.is_tighter_count(self, step: Step, loose: Step) -> Bool {

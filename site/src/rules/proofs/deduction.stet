@@ -43,8 +43,8 @@ proof fn unrefuted_is_hidden(
         .seems_to_fell(rock.hardness, fall, survey.outlines.second)
     }
   } by {
-    prove not inquiry.supposing(vein, softest, :slowest).break_within(cell, none, 1)
-    prove not inquiry.supposing(vein, hardest, :fastest).break_within(cell, none, 1)
+    prove not inquiry.assuming(vein, softest, :slowest).break_within(cell, none, 1)
+    prove not inquiry.assuming(vein, hardest, :fastest).break_within(cell, none, 1)
   }
 
   prove every other: History {
@@ -81,7 +81,7 @@ proof fn refuted_is_false(inquiry: Inquiry, answer: History, vein: Int, rock: Ro
     not is_limit(pace, rock.hardness, answer.rocks[vein].hardness)
   }
 
-  premises = inquiry.supposing(vein, rock, pace)
+  premises = inquiry.assuming(vein, rock, pace)
   if not is_limit(pace, rock.hardness, answer.rocks[vein].hardness) { return }
   prove every cell in 0..premises.falls.size {
     not premises.break_within(cell, none, inquiry.reach)
@@ -111,8 +111,8 @@ proof fn still_refuted(
     argument.softer_falls_sooner(knows, knew)
   }
 
-  loose = earlier.supposing(vein, rock, pace)
-  tight = later.supposing(vein, rock, pace)
+  loose = earlier.assuming(vein, rock, pace)
+  tight = later.assuming(vein, rock, pace)
 
   // More labels give a tighter estimate, which leaves nothing to learn outside the vein.
   prove tight.tighten(loose)
