@@ -3,8 +3,8 @@ import test_tabs { BrowserTab, TestColor, css, open_blank_tab, wait }
 import ./paint/brush { Lettering, Pen }
 import ./paint/layout { Layout }
 import ./player {
-  click_block, color_in, cross_out, figure, label, layout_of, open_first, open_game, open_puzzle,
-  point_in, rock_drawn, save_elsewhere, suppose, tally,
+  chart_rows, click_block, color_in, cross_out, figure, label, layout_of, open_first, open_game,
+  open_puzzle, point_in, rock_drawn, save_elsewhere, suppose, tally, title,
 }
 import ./rules/faces { Face }
 import ./rules/grid { Side }
@@ -90,6 +90,25 @@ test "a label pencils in its dates, and a wrong one never hides a date on record
   expect dates_written(tab, :child)[..4] == ["E1=2", "F1=3", "G1=4", "H1=3"]
   label(tab, "C3", "Soft")
   expect dates_written(tab, :child).filter(it => it.starts_with("C3")) == ["C3=3"]
+}
+
+test "the README's first vein works out as it's shown there" with Lettering = NoInk {} {
+  tab = open_game()
+  expect title(tab) == "The Child" and tally(tab) == "0 of 11 veins labeled"
+  expect dates_written(tab, :child).has("C3=3")
+  click_block(tab, "C3")
+  expect tab.is_visible("C3 fell in winter 3.")
+  expect chart_rows(tab) == [
+    "Top open air: # # #",
+    "Left open air: # # #",
+    "Right D3 falls in 3: . . .",
+    "Bottom C4 falls in 4–5: . . .",
+    "Wear: 2 4 6",
+  ]
+
+  tab.click("Hard")
+  expect ["C3", "C4", "C5", "C6"].all(block => rock_drawn(tab, block) == "Hard")
+  expect tally(tab) == "1 of 11 veins labeled" and dates_written(tab, :child).has("C4=5")
 }
 
 test "a label pencils in no date that its rock couldn't have fallen on" with Lettering = NoInk {} {

@@ -1,5 +1,5 @@
 // The order in which everything is painted over the rock. The outlines and the dates come last, so
-// that no other mark can hide or dim them.
+// that no other mark can hide or dim them (rule 17).
 import browser
 import ../rules/markings { Crosses, Labels }
 import ../rules/weather { Winter }

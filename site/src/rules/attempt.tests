@@ -129,7 +129,7 @@ test "a hint argues as if there were no crosses, and puts a wrong one first" {
   expect attempt.hint(e1)?.vein != d2
 }
 
-// One vein in a plain model of rules 14, 18 and 19.
+// One vein in a plain model of rules 6, 9 and 10.
 data Note { label: Rock?, cross: Rock? }
 
 fn Note.crossing(self, rock: Rock) -> Note {

@@ -104,7 +104,7 @@ spec fn Inquiry.assuming(self, vein: Int, rock: Rock, pace: Pace) -> Premises {
   )
 }
 
-// Rule 6: the steps that a hint shows force its answer, whatever else the search came across.
+// Rule 12: the steps that a hint shows force its answer, whatever else the search came across.
 pub proof fn shown_steps_force(inquiry: Inquiry, deduction: Deduction) {
   require inquiry.bears_out(deduction)
   claim is_forced(inquiry.survey, inquiry.known, deduction.vein, deduction.rock)

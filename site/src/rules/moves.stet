@@ -16,7 +16,7 @@ pub type Move =
   | end_trial(Ending)
 
 pub fn Attempt.allows(self, move: Move) -> Bool {
-  // A move is refused only where rules 14 and 18 say so.
+  // A move is refused only where rules 6 and 9 say so.
   claim match move {
     :label(vein, _) => result
       == (0 <= vein < @markings.labels.size
@@ -75,7 +75,7 @@ pub fn Attempt.play(edit self, move: Move) {
   }
 }
 
-// Rules 14, 18 and 19: whether the labels, the crosses and the trial are what this move leaves.
+// Rules 6, 9 and 10: whether the labels, the crosses and the trial are what this move leaves.
 spec fn Attempt.follows(self, before: Attempt, move: Move) -> Bool {
   match move {
     :label(vein, rock) =>

@@ -1,6 +1,6 @@
 part of attempt
 
-// Rule 16: while the labels and crosses that show are right, so is all that follows from them.
+// Rule 8: while the labels and crosses that show are right, so is all that follows from them.
 pub proof fn right_work_never_misleads(attempt: Attempt, cell: Int) {
   spec survey = attempt.puzzle.survey
   spec answer = attempt.puzzle.answer
@@ -36,7 +36,7 @@ spec fn Attempt.after_all(self, moves: [Move]) -> Attempt {
   @after(first).after_all(moves[1..])
 }
 
-// Rule 19: whatever is done in a trial, short of ending it or solving the face, dropping it gives
+// Rule 10: whatever is done in a trial, short of ending it or solving the face, dropping it gives
 // back exactly the labels and crosses from before.
 pub proof fn dropping_gives_back(start: Attempt, cell: Int, rock: Rock, moves: [Move]) {
   require start.allows(:suppose(cell, rock)) and every move in moves { move is not :end_trial(_) }
