@@ -78,9 +78,7 @@ view Steps(argument: Argument, number: Int, hinted: Int?) {
 
   for index, step in argument.steps key index {
     place = Place { argument: number, step: index }
-    <p class="step">
-      {wording.conclusion(@survey, advising.working, hinted, argument.pace, step)}
-    </p>
+    <p class="step">{wording.conclusion(@survey, advising.working, hinted, argument.pace, step)}</p>
     <Winters
       chart={Chart.of_step(@survey, advising.estimate, argument, index)}
       cell={step.cell}

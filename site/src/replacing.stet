@@ -25,7 +25,9 @@ type Consent = given | refused | outdated
 
 fn seek_consent(start: Start) -> Consent {
   // No single press throws away a puzzle that has the player's labels or crosses.
-  claim if result == :given and (old session.attempt).is_marked_now() { dialog.confirm returned true }
+  claim if result == :given and (old session.attempt).is_marked_now() {
+    dialog.confirm returned true
+  }
 
   // A yes counts only for the puzzle and the work that were there when it was asked for.
   claim if result == :given { session.stake == old session.stake }
